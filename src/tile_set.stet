@@ -1,0 +1,106 @@
+// The user's tile set, and the choice of a tile for four corners.
+import colors { Color }
+
+// A terrain is known by the letter that its tile set gives it. Saved maps hold the same letters, so
+// the set's lines can be put in any order.
+pub type Terrain = Char
+
+// Tiles count from 1, which leaves 0 for a missing tile in a saved map.
+pub type TileNumber = Int where it >= 1
+
+pub type Extent = Size where it >= 1
+
+pub data Corners {
+  north_west: Terrain,
+  north_east: Terrain,
+  south_west: Terrain,
+  south_east: Terrain,
+}
+
+pub fn Corners.all(terrain: Terrain) -> Corners {
+  Corners { north_west: terrain, north_east: terrain, south_west: terrain, south_east: terrain }
+}
+
+// In reading order.
+pub fn Corners.list(self) -> [Terrain; 4] { [@north_west, @north_east, @south_west, @south_east] }
+
+// As a tile set's file has them, such as "gg/gs".
+pub fn Corners.code(self) -> Text { "{@north_west}{@north_east}/{@south_west}{@south_east}" }
+
+// A color that's left out comes from whatever is underneath.
+pub data Tint { ink: Color? = none, paper: Color? = none }
+
+// One character of a picture. `tint` is the letter of one of the set's colors.
+pub data Glyph { char: Char, tint: Char? = none }
+
+pub type Picture = List<List<Glyph>>
+
+pub data TerrainLook { name: Text, tint: Tint }
+
+// Tiles that have the same corners are variants, and `weight` is this one's share of the picks. At
+// 0 it's only ever placed by hand.
+pub data Tile { corners: Corners, weight: u32 = 1, picture: Picture }
+
+pub type TileSet {
+  // The size of every tile, in characters.
+  pub readonly columns: Extent,
+  pub readonly rows: Extent,
+  pub readonly terrains: Map<Terrain, TerrainLook> = Map(),
+  pub readonly tints: Map<Char, Tint> = Map(),
+  pub readonly tiles: Map<TileNumber, Tile> = Map(),
+  // The tiles that may be picked for each arrangement of corners.
+  choices: Map<Corners, List<TileNumber>> = Map(),
+}
+  claim every corners, numbers in @choices {
+    numbers.size > 0 and every number in numbers { offers(@tiles, number, corners) }
+  }
+  claim every _, tile in @tiles { tile.weight == 0 or @choices.has(tile.corners) }
+
+spec fn offers(tiles: Map<TileNumber, Tile>, number: TileNumber, corners: Corners) -> Bool {
+  tiles.get(number) is some(tile) and tile.corners == corners and tile.weight > 0
+}
+
+// Whether the set has no tile that the editor may put between these corners.
+pub spec fn lacks(set: TileSet, corners: Corners) -> Bool {
+  every _, tile in set.tiles { tile.weight == 0 or tile.corners != corners }
+}
+
+pub fn TileSet.new(columns: Extent, rows: Extent) -> TileSet { TileSet { columns, rows } }
+
+pub fn TileSet.add_terrain(edit self, terrain: Terrain, take look: TerrainLook) {
+  @terrains[terrain] = look
+}
+
+pub fn TileSet.add_tint(edit self, letter: Char, tint: Tint) { @tints[letter] = tint }
+
+pub fn TileSet.add_tile(edit self, number: TileNumber, take tile: Tile) {
+  require not @tiles.has(number)
+
+  if tile.weight > 0 { @choices.get_or_insert(tile.corners, []).push(number) }
+  @tiles[number] = tile
+}
+
+// Whether the set has this tile, and these are its corners.
+pub fn TileSet.fits(self, number: TileNumber, corners: Corners) -> Bool {
+  @tiles.get(number) is some(tile) and tile.corners == corners
+}
+
+pub fn TileSet.can_pick(self, corners: Corners) -> Bool {
+  claim result == not lacks(self, corners)
+
+  @choices.has(corners)
+}
+
+// Picks one of the variants that have these corners. The same `roll` picks the same one.
+pub fn TileSet.pick(self, corners: Corners, roll: u32) -> TileNumber? {
+  claim if result is some(number) { offers(@tiles, number, corners) } else { lacks(self, corners) }
+
+  numbers = try @choices.get(corners)
+  var left = Int(roll) % numbers.sum(number => Int(@tiles[number].weight))
+  for number in numbers[..numbers.size - 1] {
+    left -= @tiles[number].weight
+    if left < 0 { return number }
+  }
+
+  numbers[numbers.size - 1]
+}

@@ -1,0 +1,25 @@
+const grass = Corners.all('g')
+
+fn with_weights(weights: [u32]) -> TileSet {
+  var set = TileSet.new(1, 1)
+  for at, weight in weights {
+    set.add_tile(at + 1, Tile { corners: grass, weight, picture: [] })
+  }
+
+  set
+}
+
+test "variants are picked in proportion to their weights" {
+  set = with_weights([3, 0, 1, 2])
+  picks = List.filled_by(12, roll => set.pick(grass, u32(roll)))
+  expect picks == [1, 1, 1, 3, 4, 4, 1, 1, 1, 3, 4, 4]
+}
+
+test "nothing is picked for corners that no tile has" {
+  expect with_weights([1]).pick(Corners { ..grass, south_east: 'w' }, 0) is none
+}
+
+test "a tile of weight 0 fits, but is never picked" {
+  set = with_weights([0])
+  expect set.fits(1, grass) and not set.can_pick(grass) and set.pick(grass, 0) is none
+}
