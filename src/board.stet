@@ -1,0 +1,299 @@
+// The ground layer of a map: a terrain at every corner, and a tile between each four of them.
+//
+// The corner at a point is the top left one of the cell at that point. Cells that touch read the
+// same corners, so tiles that each fit their own corners also agree with each other.
+import ./grid { Area, Grid, Point }
+import ./tile_set { Corners, Extent, Terrain, TileNumber, TileSet, lacks }
+
+pub type Cell = missing | chosen(TileNumber) | locked(TileNumber)
+
+// What the user sees at a cell: a tile, or a mark with the corners of the tile that's needed.
+pub type Spot = tile(TileNumber) | missing(Corners)
+
+pub type Board {
+  pub readonly set: Frozen<TileSet>,
+  pub readonly ground: Grid<Terrain>,
+  pub readonly cells: Grid<Cell>,
+}
+  claim surrounds(@ground, @cells)
+  claim every point: Point {
+    if @cells.has(point) {
+      is_settled(@set.value, @cells.at(point), corners_of(@ground, point))
+    }
+  }
+  // A locked tile is never replaced, and the terrain at its corners stays too.
+  claim every method except [unlock] {
+    every point: Point {
+      if (old @cells).has(point) and (old @cells).at(point) is :locked(_) {
+        @cells.has(point)
+          and @cells.at(point) == (old @cells).at(point)
+          and corners_of(@ground, point) == corners_of(old @ground, point)
+      }
+    }
+  }
+
+spec fn surrounds(ground: Grid<Terrain>, cells: Grid<Cell>) -> Bool {
+  ground.width == cells.width + 1 and ground.height == cells.height + 1
+}
+
+// A locked tile may not fit, if the set has changed since it was locked. `spot` then marks it.
+spec fn is_settled(set: TileSet, cell: Cell, corners: Corners) -> Bool {
+  match cell {
+    :missing => lacks(set, corners)
+    :chosen(number) => set.fits(number, corners)
+    :locked(_) => true
+  }
+}
+
+fn corners_of(ground: Grid<Terrain>, point: Point) -> Corners {
+  Corners {
+    north_west: ground.at(point),
+    north_east: ground.at(point.moved(1, 0)),
+    south_west: ground.at(point.moved(0, 1)),
+    south_east: ground.at(point.moved(1, 1)),
+  }
+}
+
+pub fn Board.new(take set: Frozen<TileSet>, width: Extent, height: Extent, base: Terrain) -> Board {
+  ground = Grid.filled(width + 1, height + 1, base)
+  var cells = Grid.filled(width, height, Cell.missing)
+  settle(edit cells, cells.area(), set.value, ground)
+  Board { set, ground, cells }
+}
+
+pub fn Board.corners(self, point: Point) -> Corners { corners_of(@ground, point) }
+
+pub fn Board.spot(self, point: Point) -> Spot {
+  require @cells.has(point)
+  claim if result is :missing(needed) {
+    needed == @corners(point) and (lacks(@set.value, needed) or @cells.at(point) is :locked(_))
+  }
+
+  corners = @corners(point)
+  match @cells.at(point) {
+    :chosen(number) => :tile(number)
+    :locked(number) if @set.value.fits(number, corners) => :tile(number)
+    :locked(_) | :missing => :missing(corners)
+  }
+}
+
+// Any two tiles that are side by side, one above the other or diagonal agree where they touch.
+pub proof fn neighbors_agree(board: Board, a: Point, b: Point) {
+  require board.cells.has(a), board.cells.has(b)
+  claim if board.spot(a) is :tile(first) and board.spot(b) is :tile(second) {
+    board.set.tiles.get(first) is some(one)
+      and board.set.tiles.get(second) is some(other)
+      and agree(one.corners, other.corners, b.x - a.x, b.y - a.y)
+  }
+}
+
+spec fn agree(a: Corners, b: Corners, right: Int, down: Int) -> Bool {
+  match (right, down) {
+    (1, 0) => a.north_east == b.north_west and a.south_east == b.south_west
+    (0, 1) => a.south_west == b.north_west and a.south_east == b.north_east
+    (1, 1) => a.south_east == b.north_west
+    (-1, 1) => a.south_west == b.north_east
+    else => true
+  }
+}
+
+pub fn Board.is_locked(self, point: Point) -> Bool { is_locked(@cells, point) }
+
+fn is_locked(cells: Grid<Cell>, point: Point) -> Bool {
+  cells.has(point) and cells.at(point) is :locked(_)
+}
+
+// Whether a locked tile touches this corner.
+pub fn Board.is_pinned(self, corner: Point) -> Bool { is_pinned(@cells, corner) }
+
+fn is_pinned(cells: Grid<Cell>, corner: Point) -> Bool {
+  is_locked(cells, corner)
+    or is_locked(cells, corner.moved(-1, 0))
+    or is_locked(cells, corner.moved(0, -1))
+    or is_locked(cells, corner.moved(-1, -1))
+}
+
+// Takes the corners in `area` from `proposed`, apart from pinned ones, and picks tiles to match.
+pub fn Board.repaint(edit self, area: Area, proposed: Grid<Terrain>) {
+  claim identical(@set, old @set)
+  claim @cells.area() == (old @cells).area()
+  claim every corner: Point {
+    if @ground.has(corner) {
+      @ground.at(corner)
+        == if area.has(corner) and not (old self).is_pinned(corner) {
+          proposed.at(corner)
+        } else {
+          (old @ground).at(corner)
+        }
+    }
+  }
+
+  // Variants are never reshuffled where the terrain hasn't changed.
+  claim every point: Point {
+    if @cells.has(point) and @corners(point) == (old self).corners(point) {
+      @cells.at(point) == (old @cells).at(point)
+    }
+  }
+
+  inside = area.within(@ground.area())
+  copy_unpinned(edit @ground, inside, proposed, @cells)
+  touched = Area { ..area, left: area.left - 1, top: area.top - 1 }
+  prove every point: Point {
+    if @cells.has(point) and (is_locked(@cells, point) or not touched.has(point)) {
+      corners_of(@ground, point) == corners_of(old @ground, point)
+    }
+  } by {
+    corner_stays(@ground, old @ground, proposed, @cells, inside, point.moved(1, 0))
+    corner_stays(@ground, old @ground, proposed, @cells, inside, point.moved(0, 1))
+    corner_stays(@ground, old @ground, proposed, @cells, inside, point.moved(1, 1))
+  }
+  settle(edit @cells, touched.within(@cells.area()), @set.value, @ground)
+}
+
+// A spot that's marked has no tile to lock, and stays as it is.
+pub fn Board.lock(edit self, point: Point) {
+  claim if (old @cells).at(point) is :chosen(number) { @cells.at(point) == :locked(number) }
+
+  if @cells.at(point) is :chosen(number) { @cells.put(point, :locked(number)) }
+}
+
+pub fn Board.unlock(edit self, point: Point) {
+  claim identical(@ground, old @ground)
+  claim every other: Point {
+    if @cells.has(other) and other != point { @cells.at(other) == (old @cells).at(other) }
+  }
+
+  if @cells.at(point) is :locked(number) {
+    @cells.put(point, settled(@set.value, :chosen(number), @corners(point), point))
+  }
+}
+
+// Whether a loop over the rows of `area` has passed `point` when it comes to (x, y).
+spec fn is_behind(area: Area, x: Int, y: Int, point: Point) -> Bool {
+  area.has(point) and (point.y < y or (point.y == y and point.x < x))
+}
+
+fn copy_unpinned(
+  edit ground: Grid<Terrain>,
+  area: Area,
+  proposed: Grid<Terrain>,
+  cells: Grid<Cell>,
+) {
+  claim ground.area() == (old ground).area()
+  claim is_copied(ground, old ground, proposed, cells, area, area.left, area.bottom)
+
+  for y in area.top..area.bottom {
+    invariant ground.area() == (old ground).area()
+    invariant is_copied(ground, old ground, proposed, cells, area, area.left, y)
+
+    for x in area.left..area.right {
+      invariant ground.area() == (old ground).area()
+      invariant is_copied(ground, old ground, proposed, cells, area, x, y)
+
+      corner = Point { x, y }
+      if ground.at(corner) != proposed.at(corner) and not is_pinned(cells, corner) {
+        ground.put(corner, proposed.at(corner))
+      }
+    }
+  }
+}
+
+spec fn is_copied(
+  now: Grid<Terrain>,
+  was: Grid<Terrain>,
+  proposed: Grid<Terrain>,
+  cells: Grid<Cell>,
+  area: Area,
+  x: Int,
+  y: Int,
+) -> Bool {
+  every corner: Point {
+    if was.has(corner) {
+      now.at(corner)
+        == if is_behind(area, x, y, corner) and not is_pinned(cells, corner) {
+          proposed.at(corner)
+        } else {
+          was.at(corner)
+        }
+    }
+  }
+}
+
+proof fn corner_stays(
+  now: Grid<Terrain>,
+  was: Grid<Terrain>,
+  proposed: Grid<Terrain>,
+  cells: Grid<Cell>,
+  area: Area,
+  corner: Point,
+) {
+  require is_copied(now, was, proposed, cells, area, area.left, area.bottom)
+  claim if was.has(corner) and (is_pinned(cells, corner) or not area.has(corner)) {
+    now.at(corner) == was.at(corner)
+  }
+}
+
+// Picks a tile for each cell in `area` that doesn't match its corners, and leaves the rest alone.
+fn settle(edit cells: Grid<Cell>, area: Area, set: TileSet, ground: Grid<Terrain>) {
+  proved require surrounds(ground, cells)
+  claim cells.area() == (old cells).area()
+  claim has_settled(cells, old cells, set, ground, area, area.left, area.bottom)
+
+  for y in area.top..area.bottom {
+    invariant cells.area() == (old cells).area()
+    invariant has_settled(cells, old cells, set, ground, area, area.left, y)
+
+    for x in area.left..area.right {
+      invariant cells.area() == (old cells).area()
+      invariant has_settled(cells, old cells, set, ground, area, x, y)
+
+      point = Point { x, y }
+      cell = settled(set, cells.at(point), corners_of(ground, point), point)
+      if cell != cells.at(point) { cells.put(point, cell) }
+    }
+  }
+}
+
+spec fn has_settled(
+  now: Grid<Cell>,
+  was: Grid<Cell>,
+  set: TileSet,
+  ground: Grid<Terrain>,
+  area: Area,
+  x: Int,
+  y: Int,
+) -> Bool {
+  every point: Point {
+    if was.has(point) {
+      if is_behind(area, x, y, point)
+          and not is_settled(set, was.at(point), corners_of(ground, point)) {
+        is_settled(set, now.at(point), corners_of(ground, point))
+          and now.at(point) is not :locked(_)
+      } else {
+        now.at(point) == was.at(point)
+      }
+    }
+  }
+}
+
+fn settled(set: TileSet, cell: Cell, corners: Corners, point: Point) -> Cell {
+  claim is_settled(set, result, corners)
+  claim if is_settled(set, cell, corners) { result == cell } else { result is not :locked(_) }
+
+  match cell {
+    :locked(_) => cell
+    :chosen(number) if set.fits(number, corners) => cell
+    else => if set.pick(corners, roll_at(point)) is some(number) {
+      :chosen(number)
+    } else {
+      :missing
+    }
+  }
+}
+
+// A hash of the position, so that variants look scattered, but a stroke always gives the same ones.
+fn roll_at(point: Point) -> u32 {
+  var mixed = (u64.wrap(point.x) *% 0x9e3779b97f4a7c15) ^ (u64.wrap(point.y) *% 0xc2b2ae3d27d4eb4f)
+  mixed = (mixed ^ (mixed >> 29)) *% 0xbf58476d1ce4e5b9
+  u32(mixed >> 32)
+}

@@ -1,0 +1,63 @@
+// Points, rectangles, and grids whose copies share their rows.
+
+// x counts from the left and y from the top, both from 0.
+pub data Point { x: Int, y: Int }
+
+pub fn Point.moved(self, right: Int, down: Int) -> Point { Point { x: @x + right, y: @y + down } }
+
+// `right` and `bottom` are just outside it.
+pub data Area { left: Int, top: Int, right: Int, bottom: Int }
+
+pub fn Area.at(origin: Point, width: Int, height: Int) -> Area {
+  Area { left: origin.x, top: origin.y, right: origin.x + width, bottom: origin.y + height }
+}
+
+pub fn Area.has(self, point: Point) -> Bool {
+  @left <= point.x < @right and @top <= point.y < @bottom
+}
+
+pub fn Area.within(self, other: Area) -> Area {
+  Area {
+    left: max(@left, other.left),
+    top: max(@top, other.top),
+    right: min(@right, other.right),
+    bottom: min(@bottom, other.bottom),
+  }
+}
+
+// A copy costs a pointer for each row, and a change copies only the row that it's in. That's what
+// makes drafts and undo cheap.
+pub type Grid<T: Plain> {
+  pub readonly width: Size,
+  pub readonly height: Size,
+  rows: List<Frozen<List<T>>>,
+}
+  claim @rows.size == @height and every row in @rows { row.value.size == @width }
+
+pub fn Grid.filled<T: Plain>(width: Size, height: Size, value: T) -> Grid<T> {
+  Grid { width, height, rows: List.filled(height, Frozen.of(List.filled(width, value))) }
+}
+
+pub fn Grid.area(self) -> Area { Area { left: 0, top: 0, right: @width, bottom: @height } }
+
+pub fn Grid.has(self, point: Point) -> Bool { @area().has(point) }
+
+pub fn Grid.at<T: Plain>(self, point: Point) -> T { @rows[point.y].value[point.x] }
+
+pub fn Grid.put<T: Plain>(edit self, point: Point, value: T) {
+  claim @width == old @width and @height == old @height
+  claim @at(point) == value
+  claim every other: Point {
+    if @has(other) and other != point { @at(other) == (old self).at(other) }
+  }
+
+  @rows[point.y].edit_value(row => row[point.x] = value)
+}
+
+test "a change to a copy leaves the original, and the other rows, as they were" {
+  original = Grid.filled(2, 2, 0)
+  var draft = copy original
+  draft.put(Point { x: 1, y: 0 }, 7)
+  expect draft.at(Point { x: 1, y: 0 }) == 7 and draft.at(Point { x: 1, y: 1 }) == 0
+  expect original.at(Point { x: 1, y: 0 }) == 0
+}

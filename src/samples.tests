@@ -1,0 +1,51 @@
+// Tile sets for tests, and ways to look at a board.
+import ./board { Board }
+import ./grid { Point }
+import ./set_file
+import ./tile_set { TileSet }
+
+// The text of a set in which each pair, such as "gs", has all of its tiles. Each terrain has three
+// plain variants, and the first terrain's are numbered 1 to 3.
+pub fn joining_text(terrains: Str, pairs: [Str]) -> Text {
+  var text = "size 2x1\n", codes = List<Text>()
+  for letter in terrains.chars {
+    text.add("terrain {letter} {letter}-land\n")
+    for _ in 0..3 { codes.push("{letter}{letter}/{letter}{letter}") }
+  }
+
+  for pair in pairs {
+    for bits in 1..15 {
+      letters = List.filled_by(4, at => Char(pair[(bits >> at) & 1]))
+      codes.push("{letters[0]}{letters[1]}/{letters[2]}{letters[3]}")
+    }
+  }
+
+  for at, code in codes { text.add("tile {at + 1} {code}\n|{(at + 1).zero_pad(2)}|\n") }
+  text
+}
+
+pub fn set_from(text: Str) -> Frozen<TileSet> {
+  Frozen.of(set_file.parse(text) catch e { panic("line {e.line}: {e.message}") })
+}
+
+pub fn joining(terrains: Str, pairs: [Str]) -> Frozen<TileSet> {
+  set_from(joining_text(terrains, pairs))
+}
+
+pub fn at(x: Int, y: Int) -> Point { Point { x, y } }
+
+// The letters of the corners' terrains, a row at a time.
+pub fn ground_rows(board: Board) -> List<Text> {
+  List.filled_by(board.ground.height, y => {
+    List.filled_by(board.ground.width, x => "{board.ground.at(at(x, y))}").join("")
+  })
+}
+
+pub fn every_cell(board: Board) -> List<Point> {
+  width = board.cells.width
+  List.filled_by(width * board.cells.height, index => at(index % width, index / width))
+}
+
+pub fn marked_cells(board: Board) -> List<Point> {
+  every_cell(board).filter(point => board.spot(point) is :missing(_))
+}
