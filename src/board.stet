@@ -147,6 +147,7 @@ pub fn Board.repaint(edit self, area: Area, proposed: Grid<Terrain>) {
     corner_stays(@ground, old @ground, proposed, @cells, inside, point.moved(0, 1))
     corner_stays(@ground, old @ground, proposed, @cells, inside, point.moved(1, 1))
   }
+
   settle(edit @cells, touched.within(@cells.area()), @set.value, @ground)
 }
 

@@ -25,6 +25,35 @@ pub fn Area.within(self, other: Area) -> Area {
   }
 }
 
+pub fn Area.grown(self, margin: Int) -> Area {
+  Area {
+    left: @left - margin,
+    top: @top - margin,
+    right: @right + margin,
+    bottom: @bottom + margin,
+  }
+}
+
+// The smallest area that has this one and the point.
+pub fn Area.including(self, point: Point) -> Area {
+  Area {
+    left: min(@left, point.x),
+    top: min(@top, point.y),
+    right: max(@right, point.x + 1),
+    bottom: max(@bottom, point.y + 1),
+  }
+}
+
+// In reading order.
+pub fn Area.points(self) -> List<Point> {
+  var points = List<Point>()
+  for y in @top..@bottom {
+    for x in @left..@right { points.push(Point { x, y }) }
+  }
+
+  points
+}
+
 // A copy costs a pointer for each row, and a change copies only the row that it's in. That's what
 // makes drafts and undo cheap.
 pub type Grid<T: Plain> {

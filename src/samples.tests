@@ -20,7 +20,10 @@ pub fn joining_text(terrains: Str, pairs: [Str]) -> Text {
     }
   }
 
-  for at, code in codes { text.add("tile {at + 1} {code}\n|{(at + 1).zero_pad(2)}|\n") }
+  for at, code in codes {
+    text.add("tile {at + 1} {code}\n|{((at + 1) % 100).zero_pad(2)}|\n")
+  }
+
   text
 }
 
@@ -41,10 +44,7 @@ pub fn ground_rows(board: Board) -> List<Text> {
   })
 }
 
-pub fn every_cell(board: Board) -> List<Point> {
-  width = board.cells.width
-  List.filled_by(width * board.cells.height, index => at(index % width, index / width))
-}
+pub fn every_cell(board: Board) -> List<Point> { board.cells.area().points() }
 
 pub fn marked_cells(board: Board) -> List<Point> {
   every_cell(board).filter(point => board.spot(point) is :missing(_))

@@ -1,0 +1,75 @@
+// Painting terrain, with strips of other terrain where the set has no direct join.
+//
+// The idea is that corners which touch may differ by one join at most. So a corner that's n corners
+// from the paint is brought to within n joins of it, and paint that's near a locked tile gives way.
+// This module only proposes corners. The board picks the tiles, and keeps its own rules.
+import ./board { Board }
+import ./grid { Area, Grid, Point }
+import ./routes { Routes }
+import ./tile_set { Terrain }
+
+// Paints these corners. Any that are off the map or pinned by a lock are left out.
+pub fn paint(edit board: Board, corners: [Point], terrain: Terrain) {
+  targets = corners.filter(corner => board.ground.has(corner) and not board.is_pinned(corner))
+  first = targets.first() else return
+  var bounds = Area.at(first, 1, 1)
+  for corner in targets { bounds = bounds.including(corner) }
+
+  routes = Routes.to(board.set.value, terrain)
+  limits = limits_near_locks(board, bounds, routes)
+  var draft = Draft { ground: board.ground, touched: bounds }
+  for corner in targets { draft.put(corner, limits.get(corner) else terrain) }
+  draft.add_strips(board, targets, routes)
+  board.repaint(draft.touched, draft.ground)
+}
+
+type Draft { ground: Grid<Terrain>, touched: Area }
+
+fn Draft.put(edit self, corner: Point, terrain: Terrain) {
+  @ground.put(corner, terrain)
+  @touched = @touched.including(corner)
+}
+
+// Works outward from `sources`, and brings each corner to within one join of those it touches.
+fn Draft.add_strips(edit self, board: Board, sources: [Point], routes: Routes) {
+  var waiting = Deque<Point>()
+  for source in sources { waiting.push_back(source) }
+  while waiting.pop_front() is some(corner) {
+    allowed = 1 + (routes.distance(@ground.at(corner)) else continue)
+    for (right, down) in around {
+      neighbor = corner.moved(right, down)
+      if not @ground.has(neighbor) { continue }
+      terrain = @ground.at(neighbor)
+      if routes.distance(terrain) is some(far) and far > allowed and not board.is_pinned(neighbor) {
+        @put(neighbor, routes.on_the_way(terrain, allowed))
+        waiting.push_back(neighbor)
+      }
+    }
+  }
+}
+
+// Corners that are diagonal share a tile too.
+const around = [(-1, -1), (0, -1), (1, -1), (-1, 0), (1, 0), (-1, 1), (0, 1), (1, 1)]
+
+// For each corner in `area` that's too near a locked tile to take the paint, returns the terrain
+// nearest to the paint that leaves room for the strips between them.
+fn limits_near_locks(board: Board, area: Area, routes: Routes) -> Map<Point, Terrain> {
+  var limits = Map<Point, Terrain>()
+  for pin in area.grown(routes.longest()).within(board.ground.area()).points() {
+    if not board.is_pinned(pin) { continue }
+    terrain = board.ground.at(pin)
+    far = routes.distance(terrain) else continue
+    for corner in Area.at(pin, 1, 1).grown(far - 1).within(area).points() {
+      needed = far - max((corner.x - pin.x).abs(), (corner.y - pin.y).abs())
+      if limits.get(corner) is some(limit)
+          and routes.distance(limit) is some(had)
+          and had >= needed {
+        continue
+      }
+
+      limits[corner] = routes.on_the_way(terrain, needed)
+    }
+  }
+
+  limits
+}

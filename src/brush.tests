@@ -1,0 +1,152 @@
+import ./samples { at, every_cell, ground_rows, joining, joining_text, marked_cells, set_from }
+import ./tile_set { TileSet }
+
+// Water joins sand, sand joins grass, and grass joins cliff and forest.
+fn coast() -> Frozen<TileSet> { joining("gswcf", ["gs", "sw", "gc", "gf"]) }
+
+fn dab(edit board: Board, x: Int, y: Int, terrain: Terrain) {
+  paint(edit board, [at(x, y)], terrain)
+}
+
+test "water on grass gets a strip of sand" {
+  var board = Board.new(coast(), 5, 4, 'g')
+  dab(edit board, 2, 2, 'w')
+  expect ground_rows(board) == ["gggggg", "gsssgg", "gswsgg", "gsssgg", "gggggg"]
+  expect marked_cells(board) == []
+}
+
+test "grass on water gets one too, and a cliff gets two" {
+  var board = Board.new(coast(), 8, 2, 'w')
+  dab(edit board, 0, 0, 'g')
+  dab(edit board, 6, 0, 'c')
+  expect ground_rows(board) == ["gswwsgcgs", "sswwsgggs", "wwwwsssss"]
+}
+
+test "there's no strip where the set has a direct join" {
+  var board = Board.new(joining("gsw", ["gs", "sw", "gw"]), 2, 2, 'g')
+  dab(edit board, 1, 1, 'w')
+  expect ground_rows(board) == ["ggg", "gwg", "ggg"] and marked_cells(board) == []
+}
+
+test "a join that's half drawn shows what it lacks" {
+  set = set_from(joining_text("gsw", ["gs", "sw"]) + "tile 99 gg/gw\n|..|")
+  var board = Board.new(set, 2, 2, 'g')
+  dab(edit board, 1, 1, 'w')
+  expect marked_cells(board) == [at(1, 0), at(0, 1), at(1, 1)]
+}
+
+test "a tile of three terrains, or one that's only placed by hand, is no direct join" {
+  extra = each("tile 99 gs/gw\n|..|", "tile 99 gg/gw weight 0\n|..|")
+  var board = Board.new(set_from(joining_text("gsw", ["gs", "sw"]) + extra), 2, 1, 'g')
+  dab(edit board, 0, 0, 'w')
+  expect ground_rows(board) == ["wsg", "ssg"]
+}
+
+test "terrain that joins nothing is painted and marked" {
+  var board = Board.new(joining("gsl", ["gs"]), 2, 1, 'g')
+  dab(edit board, 0, 0, 'l')
+  expect ground_rows(board) == ["lgg", "ggg"] and marked_cells(board) == [at(0, 0)]
+}
+
+test "of two equal routes, the terrain that's declared first makes the strip" {
+  (terrains, strip) = each(("gwsm", "wsg"), ("gwms", "wmg"))
+  var board = Board.new(joining(terrains, ["gs", "sw", "gm", "mw"]), 2, 1, 'g')
+  dab(edit board, 0, 0, 'w')
+  expect ground_rows(board)[0] == strip
+}
+
+test "beside a locked tile, the strips are made inside the paint" {
+  var board = Board.new(coast(), 5, 1, 'c')
+  board.lock(at(0, 0))
+  paint(edit board, board.ground.area().points(), 'w')
+  expect ground_rows(board) == ["ccgsww", "ccgsww"] and marked_cells(board) == []
+}
+
+test "painting on a locked tile, or off the map, leaves no beach around it" {
+  var board = Board.new(coast(), 3, 3, 'g')
+  board.lock(at(1, 1))
+  before = copy board
+  paint(edit board, Area.at(at(1, 1), 2, 2).points() + [at(-1, 0), at(4, 4)], 'w')
+  expect board == before
+}
+
+type Place = Int where 0 <= it < 7
+type Kind = Int where 0 <= it < 5
+type Span = Int where 1 <= it <= 3
+type Step = stroke(Place, Place, Span, Kind) | lock(Place, Place) | unlock(Place, Place)
+
+// The terrains on the way from one of the coast's terrains to another, with both ends.
+fn way(from: Terrain, to: Terrain) -> List<Terrain> {
+  for line in ["wsgc", "wsgf", "cgf", "cgsw", "fgsw", "fgc"] {
+    letters = line.char_list()
+    if letters.find(from) is some(start) and letters.find(to) is some(end) and start <= end {
+      return copy letters[start..=end]
+    }
+  }
+
+  panic("the coast joins all of its terrains")
+}
+
+// Checks that putting any changed corner one step back would break a join or undo the paint.
+fn expect_no_needless_strip(before: Board, after: Board, stroke: Area) {
+  for corner in after.ground.area().points() {
+    (was, now) = (before.ground.at(corner), after.ground.at(corner))
+    if was == now or stroke.has(corner) { continue }
+    neighbors = Area.at(corner, 1, 1).grown(1).within(after.ground.area()).points()
+    expect neighbors.any(other => way(way(now, was)[1], after.ground.at(other)).size > 2)
+  }
+}
+
+// Checks that each corner of the stroke has the paint, unless a locked tile is too near for that.
+fn expect_painted(board: Board, stroke: Area, terrain: Terrain) {
+  pins = board.ground.area().points().filter(corner => board.is_pinned(corner))
+  for corner in stroke.within(board.ground.area()).points() {
+    has_room = pins.all(pin => {
+      not Area.at(pin, 1, 1).grown(way(board.ground.at(pin), terrain).size - 2).has(corner)
+    })
+
+    expect (board.ground.at(corner) == terrain) == has_room
+  }
+}
+
+test "with all of its joins drawn, the coast never has a mark" (base: Kind, steps: List<Step>) {
+  var board = Board.new(coast(), 7, 7, Char("gswcf"[base]))
+  for step in steps {
+    before = copy board
+    match step {
+      :lock(x, y) => board.lock(at(x, y))
+      :unlock(x, y) => board.unlock(at(x, y))
+      :stroke(x, y, span, kind) => {
+        (stroke, terrain) = (Area.at(at(x, y), span, span), Char("gswcf"[kind]))
+        paint(edit board, stroke.points(), terrain)
+        expect_painted(board, stroke, terrain)
+        expect_no_needless_strip(before, board, stroke)
+      }
+    }
+
+    expect marked_cells(board) == []
+  }
+}
+
+type Pair = (Kind, Kind)
+
+test "whichever joins a set has, paint lands and locks hold" (pairs: Set<Pair>, steps: List<Step>) {
+  names = pairs.filter_map(((a, b)) => {
+    if a < b { "{Char("gswcf"[a])}{Char("gswcf"[b])}" } else { none }
+  })
+
+  var board = Board.new(joining("gswcf", names.map(name => name[..])), 7, 7, 'g')
+  for step in steps {
+    before = copy board
+    match step {
+      :lock(x, y) => board.lock(at(x, y))
+      :unlock(x, y) => board.unlock(at(x, y))
+      :stroke(x, y, span, kind) => {
+        paint(edit board, Area.at(at(x, y), span, span).points(), Char("gswcf"[kind]))
+        locked = every_cell(before).filter(point => before.is_locked(point))
+        expect locked.all(point => board.spot(point) == before.spot(point))
+        expect not locked.is_empty() or board.ground.at(at(x, y)) == Char("gswcf"[kind])
+      }
+    }
+  }
+}
