@@ -1,4 +1,6 @@
-import ./samples { at, every_cell, ground_rows, joining, joining_text, marked_cells, set_from }
+import ./samples {
+  at, every_cell, example_text, ground_rows, joining, joining_text, marked_cells, set_from,
+}
 import ./tile_set { TileSet }
 
 // Water joins sand, sand joins grass, and grass joins cliff and forest.
@@ -149,4 +151,20 @@ test "whichever joins a set has, paint lands and locks hold" (pairs: Set<Pair>, 
       }
     }
   }
+}
+
+test "the example set lacks only its two diagonal cliffs" {
+  set = set_from(example_text())
+  var board = Board.new(set, 1, 1, 'g'), lacking = List<Text>()
+  for pair in ["gs", "sw", "gc"] {
+    for bits in 0..16 {
+      for index, corner in board.ground.area().points() {
+        paint(edit board, [corner], Char(pair[(bits >> index) & 1]))
+      }
+
+      if board.spot(at(0, 0)) is :missing(corners) { lacking.push(corners.code()) }
+    }
+  }
+
+  expect lacking == ["gc/cg", "cg/gc"]
 }

@@ -49,3 +49,7 @@ pub fn every_cell(board: Board) -> List<Point> { board.cells.area().points() }
 pub fn marked_cells(board: Board) -> List<Point> {
   every_cell(board).filter(point => board.spot(point) is :missing(_))
 }
+
+const example: [u8] = embed "../examples/coast.tiles"
+
+pub fn example_text() -> Text { example.utf8_lossy() }
