@@ -12,6 +12,9 @@ pub fn Area.at(origin: Point, width: Int, height: Int) -> Area {
   Area { left: origin.x, top: origin.y, right: origin.x + width, bottom: origin.y + height }
 }
 
+pub fn Area.width(self) -> Int { @right - @left }
+pub fn Area.height(self) -> Int { @bottom - @top }
+
 pub fn Area.has(self, point: Point) -> Bool {
   @left <= point.x < @right and @top <= point.y < @bottom
 }

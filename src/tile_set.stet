@@ -30,6 +30,10 @@ pub fn Corners.code(self) -> Text { "{@north_west}{@north_east}/{@south_west}{@s
 // A color that's left out comes from whatever is underneath.
 pub data Tint { ink: Color? = none, paper: Color? = none }
 
+pub fn Tint.over(self, under: Tint) -> Tint {
+  Tint { ink: @ink else under.ink, paper: @paper else under.paper }
+}
+
 // One character of a picture. `tint` is the letter of one of the set's colors.
 pub data Glyph { char: Char, tint: Char? = none }
 

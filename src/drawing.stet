@@ -1,0 +1,92 @@
+// Draws tiles, and the map that's made of them, on a frame.
+import colors
+import extra/tui { Color, Frame, Style }
+import ./app { App }
+import ./grid { Area, Point }
+import ./tile_set { Corners, Glyph, Picture, TileSet, Tint }
+
+const mark_style = Style { color: :rgb(255, 255, 255), background: :rgb(200, 20, 130), bold: true }
+
+pub fn draw_map(edit frame: Frame, app: App) {
+  // The cells at the right and the bottom may only partly fit.
+  visible = Area { ..app.window, right: app.window.right + 1, bottom: app.window.bottom + 1 }
+  for cell in visible.within(app.board.cells.area()).points() {
+    origin = on_screen(app, cell)
+    match app.board.spot(cell) {
+      :tile(number) => {
+        tile = app.set().tiles[number]
+        draw_tile(edit frame, origin, app.set(), tile.corners, tile.picture)
+      }
+      :missing(corners) => draw_mark(edit frame, origin, app.set(), corners)
+    }
+  }
+
+  draw_cursor(edit frame, app)
+}
+
+// Where a cell's top left character goes.
+fn on_screen(app: App, cell: Point) -> Point {
+  Point {
+    x: (cell.x - app.window.left) * app.set().columns,
+    y: (cell.y - app.window.top) * app.set().rows,
+  }
+}
+
+pub fn draw_tile(edit frame: Frame, origin: Point, set: TileSet, corners: Corners, art: Picture) {
+  for row, glyphs in art {
+    for column, glyph in glyphs {
+      tint = tint_of(set, glyph).over(ground_tint(set, corners, column, row))
+      frame.put(origin.x + column, origin.y + row, "{glyph.char}", style_of(tint))
+    }
+  }
+}
+
+// A missing tile is drawn as question marks, with its terrains' letters in its corners.
+fn draw_mark(edit frame: Frame, origin: Point, set: TileSet, corners: Corners) {
+  for row in 0..set.rows {
+    frame.put(origin.x, origin.y + row, "?".repeat(set.columns), mark_style)
+  }
+
+  if set.columns < 2 or set.rows < 2 { return }
+  for index, terrain in corners.list() {
+    place = origin.moved(index % 2 * (set.columns - 1), index / 2 * (set.rows - 1))
+    frame.put(place.x, place.y, "{terrain}", mark_style)
+  }
+}
+
+fn draw_cursor(edit frame: Frame, app: App) {
+  ink: Color = if app.is_pen_down { :rgb(255, 90, 60) } else { :rgb(255, 255, 255) }
+  style = Style { color: ink, background: :rgb(20, 20, 20), bold: true }
+  area = app.brush_area()
+  first = on_screen(app, Point { x: area.left, y: area.top })
+  if area.width() == 0 { return frame.put(first.x, first.y, "┼", style) }
+
+  last = on_screen(app, Point { x: area.right, y: area.bottom }).moved(-1, -1)
+  frame.put(last.x, last.y, "┘", style)
+  frame.put(first.x, last.y, "└", style)
+  frame.put(last.x, first.y, "┐", style)
+  frame.put(first.x, first.y, "┌", style)
+}
+
+// A character has the colors of the terrain at the corner that it's nearest to.
+fn ground_tint(set: TileSet, corners: Corners, column: Int, row: Int) -> Tint {
+  terrain = match (row * 2 < set.rows, column * 2 < set.columns) {
+    (true, true) => corners.north_west
+    (true, false) => corners.north_east
+    (false, true) => corners.south_west
+    (false, false) => corners.south_east
+  }
+
+  set.terrains[terrain].tint
+}
+
+fn tint_of(set: TileSet, glyph: Glyph) -> Tint { set.tints[glyph.tint else return Tint {}] }
+
+fn style_of(tint: Tint) -> Style {
+  Style { color: screen_color(tint.ink), background: screen_color(tint.paper) }
+}
+
+fn screen_color(color: colors.Color?) -> Color {
+  given = color else return :usual
+  :rgb(given.red(), given.green(), given.blue())
+}
