@@ -2,7 +2,12 @@
 import ./board { Board }
 import ./brush
 import ./grid { Area, Point }
-import ./tile_set { Terrain, TileSet }
+import ./tile_set { Terrain, TileNumber, TileSet }
+
+pub table Tool | title: Str {
+  terrain      | "Terrain"
+  tile         | "Tiles"
+}
 
 pub type Action =
   | move(right: Int, down: Int)
@@ -12,18 +17,33 @@ pub type Action =
   | apply
   | toggle_pen
   | widen_brush(Int)
+  | next_tool
+  | toggle_lock
+  | next_variant
+
+// Why an action did nothing.
+table Refusal     | message: Str {
+  locked          | "That tile is locked. Press l to unlock it."
+  blocked         | "A locked tile is in the way."
+  nothing_to_lock | "There's no tile here to lock."
+  no_variant      | "No other tile has these corners."
+  empty_palette   | "The tile set has none of these."
+}
 
 pub type App {
   pub readonly board: Board,
   pub readonly cursor: Point = Point { x: 0, y: 0 },
   // The cells that are wholly on the screen. It may reach past the map.
   pub readonly window: Area = Area { left: 0, top: 0, right: 1, bottom: 1 },
-  // The position in the palette.
-  pub readonly selected: Size = 0,
+  pub readonly tool: Tool = :terrain,
+  // The position in each tool's palette.
+  selections: [Size; Tool.all.size] = [0; Tool.all.size],
   // The brush is a square of this many tiles. At 0 it's just the cursor's top left corner.
   pub readonly brush_size: Size = 1,
   // While the pen is down, every move paints.
   pub readonly is_pen_down: Bool = false,
+  // Shown until the next action.
+  pub notice: Text = "",
 }
 
 pub fn App.new(take board: Board) -> App { App { board } }
@@ -31,17 +51,30 @@ pub fn App.new(take board: Board) -> App { App { board } }
 pub fn App.set(self) -> read TileSet { @board.set.value }
 
 pub fn App.perform(edit self, action: Action) {
+  @notice = ""
+  @attempt(action) catch refusal { @notice = refusal.message }
+}
+
+fn App.attempt(edit self, action: Action) {
   match action {
     :move(right, down) => @move(right, down)
     :turn_page(right, down) => @move(right * @window.width(), down * @window.height())
-    :select(position) => if position < @palette_size() { @selected = position }
-    :select_next(step) => @selected = (@selected + step).floor_mod(@palette_size())
+    :select(position) => @select(position)
+    :select_next(step) => if @palette_size() > 0 {
+      @select((@selected() + step).floor_mod(@palette_size()))
+    }
     :apply => @apply()
     :toggle_pen => {
       @is_pen_down = not @is_pen_down
       if @is_pen_down { @apply() }
     }
     :widen_brush(step) => @brush_size = max(@brush_size + step, 0)
+    :next_tool => {
+      @tool = Tool.all[(Int(@tool) + 1) % Tool.all.size]
+      @is_pen_down = false
+    }
+    :toggle_lock => @toggle_lock()
+    :next_variant => @next_variant()
   }
 }
 
@@ -51,24 +84,69 @@ fn App.move(edit self, right: Int, down: Int) {
     next = @cursor.moved(right.sign(), down.sign())
     if not @board.cells.has(next) { return }
     @cursor = next
-    if @is_pen_down { @apply() }
+    if @is_pen_down {
+      @apply() catch refusal { @notice = refusal.message }
+    }
   }
 }
 
-pub fn App.palette_size(self) -> Size { @set().terrains.size }
+pub fn App.palette_size(self) -> Size {
+  match @tool {
+    :terrain => @set().terrains.size
+    :tile => @set().tiles.size
+  }
+}
 
-pub fn App.terrain(self) -> Terrain { @set().terrains.keys()[@selected] }
+pub fn App.selected(self) -> Size { @selections[Int(@tool)] }
 
-// The cells that the brush covers. Its corners reach one further to the right and down.
-pub fn App.brush_area(self) -> Area {
+fn App.select(edit self, position: Size) {
+  if position < @palette_size() { @selections[Int(@tool)] = position }
+}
+
+// The cells that Space would cover. The brush's corners reach one further to the right and down.
+pub fn App.target(self) -> Area {
   back = max(@brush_size - 1, 0) / 2
-  Area.at(@cursor.moved(-back, -back), @brush_size, @brush_size).within(@board.cells.area())
+  area = match @tool {
+    :terrain => Area.at(@cursor.moved(-back, -back), @brush_size, @brush_size)
+    :tile => Area.at(@cursor, 1, 1)
+  }
+
+  area.within(@board.cells.area())
 }
 
 fn App.apply(edit self) {
-  cells = @brush_area()
-  corners = Area { ..cells, right: cells.right + 1, bottom: cells.bottom + 1 }
-  brush.paint(edit @board, corners.points(), @terrain())
+  if @palette_size() == 0 { fail Refusal.empty_palette }
+  match @tool {
+    :terrain => {
+      cells = @target()
+      corners = Area { ..cells, right: cells.right + 1, bottom: cells.bottom + 1 }.points()
+      if corners.all(corner => @board.is_pinned(corner)) { fail Refusal.blocked }
+      brush.paint(edit @board, corners, @set().terrains.keys()[@selected()])
+    }
+    :tile => brush.place(edit @board, @cursor, @set().tiles.keys()[@selected()]) catch _ {
+      fail Refusal.blocked
+    }
+  }
+}
+
+fn App.toggle_lock(edit self) {
+  match @board.cells.at(@cursor) {
+    :missing => fail Refusal.nothing_to_lock
+    :chosen(_) => @board.lock(@cursor)
+    :locked(_) => @board.unlock(@cursor)
+  }
+}
+
+fn App.next_variant(edit self) {
+  variants = @set().variants(@board.corners(@cursor))
+  position = match @board.cells.at(@cursor) {
+    :locked(_) => fail Refusal.locked
+    :missing if variants.size > 0 => 0
+    :chosen(number) if variants.size > 1 and variants.find(number) is some(at) => at + 1
+    :missing | :chosen(_) => fail Refusal.no_variant
+  }
+
+  @board.choose(@cursor, variants[position % variants.size])
 }
 
 // Scrolls as little as will keep the cursor in a window of this many cells.

@@ -151,6 +151,17 @@ pub fn Board.repaint(edit self, area: Area, proposed: Grid<Terrain>) {
   settle(edit @cells, touched.within(@cells.area()), @set.value, @ground)
 }
 
+// Puts the tile that the user chose in place of the one that the editor picked.
+pub fn Board.choose(edit self, point: Point, number: TileNumber) {
+  require not @is_locked(point), @set.value.fits(number, @corners(point))
+  claim identical(@ground, old @ground) and @cells.at(point) == :chosen(number)
+  claim every other: Point {
+    if @cells.has(other) and other != point { @cells.at(other) == (old @cells).at(other) }
+  }
+
+  @cells.put(point, :chosen(number))
+}
+
 // A spot that's marked has no tile to lock, and stays as it is.
 pub fn Board.lock(edit self, point: Point) {
   claim if (old @cells).at(point) is :chosen(number) { @cells.at(point) == :locked(number) }

@@ -6,7 +6,7 @@
 import ./board { Board }
 import ./grid { Area, Grid, Point }
 import ./routes { Routes }
-import ./tile_set { Terrain }
+import ./tile_set { Terrain, TileNumber }
 
 // Paints these corners. Any that are off the map or pinned by a lock are left out.
 pub fn paint(edit board: Board, corners: [Point], terrain: Terrain) {
@@ -23,6 +23,32 @@ pub fn paint(edit board: Board, corners: [Point], terrain: Terrain) {
   board.repaint(draft.touched, draft.ground)
 }
 
+// The cell is locked, or shares a corner with a locked tile that has another terrain there.
+pub data BlockedByLock {}
+
+// Puts down one particular tile and locks it, with whatever strips its corners need.
+pub fn place(edit board: Board, point: Point, number: TileNumber) {
+  if board.is_locked(point) { fail BlockedByLock {} }
+  terrains = board.set.tiles[number].corners.list()
+  area = Area.at(point, 2, 2)
+  var draft = Draft { ground: board.ground, touched: area }
+  for index, corner in area.points() {
+    if board.is_pinned(corner) and board.ground.at(corner) != terrains[index] {
+      fail BlockedByLock {}
+    }
+
+    draft.put(corner, terrains[index])
+  }
+
+  for index, corner in area.points() {
+    draft.add_strips(board, [corner], Routes.to(board.set.value, terrains[index]), spared: area)
+  }
+
+  board.repaint(draft.touched, draft.ground)
+  board.choose(point, number)
+  board.lock(point)
+}
+
 type Draft { ground: Grid<Terrain>, touched: Area }
 
 fn Draft.put(edit self, corner: Point, terrain: Terrain) {
@@ -31,7 +57,13 @@ fn Draft.put(edit self, corner: Point, terrain: Terrain) {
 }
 
 // Works outward from `sources`, and brings each corner to within one join of those it touches.
-fn Draft.add_strips(edit self, board: Board, sources: [Point], routes: Routes) {
+fn Draft.add_strips(
+  edit self,
+  board: Board,
+  sources: [Point],
+  routes: Routes,
+  spared: Area? = none,
+) {
   var waiting = Deque<Point>()
   for source in sources { waiting.push_back(source) }
   while waiting.pop_front() is some(corner) {
@@ -40,7 +72,8 @@ fn Draft.add_strips(edit self, board: Board, sources: [Point], routes: Routes) {
       neighbor = corner.moved(right, down)
       if not @ground.has(neighbor) { continue }
       terrain = @ground.at(neighbor)
-      if routes.distance(terrain) is some(far) and far > allowed and not board.is_pinned(neighbor) {
+      if routes.distance(terrain) is some(far) and far > allowed {
+        if board.is_pinned(neighbor) or (spared is some(area) and area.has(neighbor)) { continue }
         @put(neighbor, routes.on_the_way(terrain, allowed))
         waiting.push_back(neighbor)
       }

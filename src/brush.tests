@@ -72,6 +72,46 @@ test "painting on a locked tile, or off the map, leaves no beach around it" {
   expect board == before
 }
 
+fn tile_with(set: TileSet, code: Str) -> TileNumber {
+  set.tiles.keys().first_where(number => set.tiles[number].corners.code() == code)
+    else panic("{code}")
+}
+
+test "a tile that's placed by hand is locked, and gets its strips" {
+  var board = Board.new(coast(), 5, 1, 'g')
+  shore = tile_with(board.set.value, "ws/ws")
+  place(edit board, at(2, 0), shore)
+  expect ground_rows(board) == ["gswsgg", "gswsgg"] and marked_cells(board) == []
+  expect board.cells.at(at(2, 0)) == :locked(shore)
+}
+
+test "a tile whose own corners don't join is still placed as it is" {
+  var board = Board.new(
+    set_from(joining_text("gsw", ["gs", "sw"]) + "tile 99 gw/gw weight 0\n|..|"),
+    3,
+    1,
+    'g',
+  )
+  place(edit board, at(0, 0), 99)
+  expect ground_rows(board) == ["gwsg", "gwsg"] and board.spot(at(0, 0)) == :tile(99)
+}
+
+test "a tile isn't placed on a locked one, or against one that disagrees" {
+  var board = Board.new(coast(), 3, 3, 'g')
+  board.lock(at(1, 1))
+  before = copy board
+  (point, code) = each((at(1, 1), "gg/gg"), (at(2, 2), "sg/gg"), (at(0, 1), "ww/ww"))
+  expect place(edit board, point, tile_with(before.set.value, code)) fails BlockedByLock {}
+  expect board == before
+}
+
+test "any tile of the coast can be placed on any terrain without a mark" {
+  set = coast()
+  var board = Board.new(set, 7, 7, each('g', 's', 'w', 'c'))
+  place(edit board, at(3, 3), each(1..=set.tiles.size))
+  expect marked_cells(board) == []
+}
+
 type Place = Int where 0 <= it < 7
 type Kind = Int where 0 <= it < 5
 type Span = Int where 1 <= it <= 3

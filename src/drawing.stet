@@ -7,6 +7,8 @@ import ./tile_set { Corners, Glyph, Picture, TileSet, Tint }
 
 const mark_style = Style { color: :rgb(255, 255, 255), background: :rgb(200, 20, 130), bold: true }
 
+const lock_style = Style { color: :rgb(255, 215, 0), background: :rgb(60, 50, 20) }
+
 pub fn draw_map(edit frame: Frame, app: App) {
   // The cells at the right and the bottom may only partly fit.
   visible = Area { ..app.window, right: app.window.right + 1, bottom: app.window.bottom + 1 }
@@ -18,6 +20,10 @@ pub fn draw_map(edit frame: Frame, app: App) {
         draw_tile(edit frame, origin, app.set(), tile.corners, tile.picture)
       }
       :missing(corners) => draw_mark(edit frame, origin, app.set(), corners)
+    }
+
+    if app.board.is_locked(cell) {
+      frame.put(origin.x + (app.set().columns - 1) / 2, origin.y, "●", lock_style)
     }
   }
 
@@ -57,11 +63,18 @@ fn draw_mark(edit frame: Frame, origin: Point, set: TileSet, corners: Corners) {
 fn draw_cursor(edit frame: Frame, app: App) {
   ink: Color = if app.is_pen_down { :rgb(255, 90, 60) } else { :rgb(255, 255, 255) }
   style = Style { color: ink, background: :rgb(20, 20, 20), bold: true }
-  area = app.brush_area()
+  area = app.target()
   first = on_screen(app, Point { x: area.left, y: area.top })
   if area.width() == 0 { return frame.put(first.x, first.y, "┼", style) }
 
   last = on_screen(app, Point { x: area.right, y: area.bottom }).moved(-1, -1)
+
+  // Locks and variants act on the cursor's own cell, so that's shown inside a wide target.
+  if area.width() > 1 or area.height() > 1 {
+    middle = on_screen(app, app.cursor).moved(app.set().columns / 2, app.set().rows / 2)
+    frame.put(middle.x, middle.y, "+", style)
+  }
+
   frame.put(last.x, last.y, "┘", style)
   frame.put(first.x, last.y, "└", style)
   frame.put(last.x, first.y, "┐", style)

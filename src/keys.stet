@@ -31,5 +31,8 @@ table bound_action(key: Key, mods: Mods) -> Action? {
   :char('d')               | :plain => :toggle_pen
   :char('+') or :char('=') | :plain => :widen_brush(1)
   :char('-')               | :plain => :widen_brush(-1)
+  :tab                     | :plain => :next_tool
+  :char('l')               | :plain => :toggle_lock
+  :char('v')               | :plain => :next_variant
   _                        | _      => none
 }

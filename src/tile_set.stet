@@ -89,6 +89,11 @@ pub fn TileSet.fits(self, number: TileNumber, corners: Corners) -> Bool {
   @tiles.get(number) is some(tile) and tile.corners == corners
 }
 
+// All the tiles that have these corners, even those that are never picked.
+pub fn TileSet.variants(self, corners: Corners) -> List<TileNumber> {
+  @tiles.filter_map((number, tile) => if tile.corners == corners { number } else { none })
+}
+
 pub fn TileSet.can_pick(self, corners: Corners) -> Bool {
   claim result == not lacks(self, corners)
 

@@ -1,7 +1,7 @@
 // The screen's layout, and where its keys go.
 import extra/term_ui as ui
 import extra/tui { Style }
-import ./app { App }
+import ./app { App, Tool }
 import ./drawing
 import ./keys
 import ./palette
@@ -18,6 +18,7 @@ pub fn show(edit app: App) {
     })
 
     ui.column(width: :fixed(sidebar_columns), () => {
+      tool_titles(app)
       ui.label(describe_brush(app), style: Style { bold: app.is_pen_down })
       ui.separator()
       ui.canvas((edit frame) => palette.draw_palette(edit frame, app))
@@ -25,27 +26,48 @@ pub fn show(edit app: App) {
   })
 
   ui.label(" {app.cursor.x},{app.cursor.y}  {describe_spot(app)}", style: Style { reverse: true })
-  ui.label(hints, style: Style { dim: true })
+  if app.notice.is_empty() {
+    ui.label(hints, style: Style { dim: true })
+  } else {
+    ui.label(" {app.notice}", style: Style { bold: true })
+  }
 
   if ui.is_pressed(:char('q')) { ui.quit() }
-  ui.on_event(event => {
+  ui.intercept_keys(event => {
     :key(key, mods) = event else return false
     app.perform(keys.action_for(key, mods) else return false)
     true
   })
 }
 
-const hints = " Space paint  d pen  1-9 choose  +/- size  q quit"
+const hints = " Space paint  d pen  1-9 choose  Tab tool  l lock  q quit"
+
+fn tool_titles(app: App) {
+  ui.row(
+    gap: 1,
+    () => for tool in Tool.all {
+      ui.label(tool.title, style: Style { reverse: tool == app.tool, dim: tool != app.tool })
+    },
+  )
+}
 
 fn describe_brush(app: App) -> Text {
-  size = if app.brush_size == 0 { "corner" } else { "{app.brush_size}x{app.brush_size}" }
-  "Brush {size}{if app.is_pen_down { ", pen down" } else { "" }}"
+  brush = match app.tool {
+    :terrain if app.brush_size == 0 => "Brush corner"
+    :terrain => "Brush {app.brush_size}x{app.brush_size}"
+    :tile => "Place and lock"
+  }
+
+  if app.is_pen_down { "{brush}, pen on" } else { brush }
 }
 
 fn describe_spot(app: App) -> Text {
+  corners = app.board.corners(app.cursor)
+  terrains = describe_corners(app.set(), corners)
   match app.board.spot(app.cursor) {
-    :tile(number) => "tile {number}: {describe_corners(app.set(), app.board.corners(app.cursor))}"
-    :missing(corners) => "MISSING {corners.code()}: {describe_corners(app.set(), corners)}"
+    :tile(number) if app.board.is_locked(app.cursor) => "tile {number}, locked: {terrains}"
+    :tile(number) => "tile {number}: {terrains}"
+    :missing(_) => "MISSING {corners.code()}: {terrains}"
   }
 }
 

@@ -75,3 +75,43 @@ test "a screen of any size can be drawn" {
   editor.press("{right}{down}2 ")
   expect editor.app.board.ground.at(at(1, 1)) == 'w'
 }
+
+test "a locked tile shows a dot, and refuses paint, variants and other tiles" {
+  var editor = Editor.new()
+  editor.press("l")
+  before = editor.app.board
+  expect editor.shows(", locked: grass") and editor.lines[0].contains("●")
+  editor.press(each("2 ", "v", "\t2 "))
+  expect editor.app.board == before and editor.app.notice.contains("locked")
+  editor.press("l")
+  expect not editor.shows("locked")
+}
+
+test "v goes round the variants, and paint beside one leaves it" {
+  var editor = Editor.new(), seen = Set<Text>()
+  for _ in 0..5 {
+    editor.press("v")
+    seen.add(editor.lines[22])
+  }
+
+  expect seen.size == 5
+  editor.press("v")
+  chosen = editor.app.board.spot(at(0, 0))
+  editor.press("1 {right}{right}4 ")
+  expect editor.app.board.spot(at(0, 0)) == chosen
+}
+
+test "the tile tool places any tile of the set, and locks it" {
+  var editor = Editor.new(3, 1)
+  editor.press("\t[{right} ")
+  expect editor.shows("80 cc/gg") and editor.shows("tile 80, locked") and editor.shows("≡")
+  expect ground_rows(editor.app.board) == ["gccg", "gggg"]
+}
+
+test "a set with no tiles is all marks, which can't be locked" {
+  var editor = Editor.new(tiles: "size 1x1\nterrain g grass")
+  editor.press("l")
+  expect editor.shows("????") and editor.shows("no tile here to lock")
+  editor.press("\t] ")
+  expect editor.shows("has none of these")
+}
