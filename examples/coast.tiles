@@ -168,16 +168,16 @@ tile 65 cg/cg
   | ▕  | .l..
 tile 66 gc/gg
   |  ▏ | ..l.
-  |  ╲│| ..kk
+  |  \│| ..kk
 tile 67 cg/gg
   | ▕  | .l..
-  |│╱  | kk..
+  |│/  | kk..
 tile 68 cc/gg weight 2
   |    |
   |│╵│╷| kkkk
 tile 69 cc/gg
   |    |
-  |╷│╱│| kkkk
+  |╷│/│| kkkk
 tile 70 gc/cc
   |▁▁▏ | lll.
   |    |
@@ -195,3 +195,30 @@ tile 73 cc/cg
 tile 80 cc/gg weight 0
   |    |
   |│≡≡│| kkkk
+
+# Stamps can be any size. A space with no color shows the ground.
+color t #1c5a2a
+color T #5fb350 on #1c5a2a
+color b #5a3c22
+color r #b5432f
+color R #7e2a1c on #b5432f
+color h #3a5f8a on #f0e6d0
+color d #5a3c22 on #f0e6d0
+color x #777b80
+
+stamp tree
+  |▟♣♣▙| tTTt
+  | ▐▌ | .bb.
+stamp pine
+  | ▗▖ | .tt.
+  |▗██▖| tttt
+  |▟^^▙| tTTt
+  | ▐▌ | .bb.
+stamp house
+  | ▄▄▄▄█▄ | .rrrrxr.
+  |▟//////▙| rRRRRRRr
+  | ▪ ▄▄ ▪ | .hddddh.
+  |   ██   | .dddddd.
+stamp rock
+  |    |
+  |▗█▙▖| xxxx

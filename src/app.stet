@@ -1,11 +1,12 @@
 // The editor's state, and what each action does to it. This module knows nothing about the screen.
-import ./board { Board }
 import ./brush
 import ./grid { Area, Point }
+import ./level { Level, Object, footprint }
 import ./tile_set { Terrain, TileNumber, TileSet }
 
 pub table Tool | title: Str {
   terrain      | "Terrain"
+  stamp        | "Stamps"
   tile         | "Tiles"
 }
 
@@ -20,6 +21,7 @@ pub type Action =
   | next_tool
   | toggle_lock
   | next_variant
+  | remove_object
 
 // Why an action did nothing.
 table Refusal     | message: Str {
@@ -27,11 +29,14 @@ table Refusal     | message: Str {
   blocked         | "A locked tile is in the way."
   nothing_to_lock | "There's no tile here to lock."
   no_variant      | "No other tile has these corners."
+  crowded         | "Another object is in the way."
+  off_the_map     | "That would hang off the map."
+  no_object       | "There's no object here."
   empty_palette   | "The tile set has none of these."
 }
 
 pub type App {
-  pub readonly board: Board,
+  pub readonly level: Level,
   pub readonly cursor: Point = Point { x: 0, y: 0 },
   // The cells that are wholly on the screen. It may reach past the map.
   pub readonly window: Area = Area { left: 0, top: 0, right: 1, bottom: 1 },
@@ -46,9 +51,9 @@ pub type App {
   pub notice: Text = "",
 }
 
-pub fn App.new(take board: Board) -> App { App { board } }
+pub fn App.new(take level: Level) -> App { App { level } }
 
-pub fn App.set(self) -> read TileSet { @board.set.value }
+pub fn App.set(self) -> read TileSet { @level.board.set.value }
 
 pub fn App.perform(edit self, action: Action) {
   @notice = ""
@@ -75,6 +80,7 @@ fn App.attempt(edit self, action: Action) {
     }
     :toggle_lock => @toggle_lock()
     :next_variant => @next_variant()
+    :remove_object => if not @level.remove_object(@cursor) { fail Refusal.no_object }
   }
 }
 
@@ -82,7 +88,7 @@ fn App.attempt(edit self, action: Action) {
 fn App.move(edit self, right: Int, down: Int) {
   for _ in 0..max(right.abs(), down.abs()) {
     next = @cursor.moved(right.sign(), down.sign())
-    if not @board.cells.has(next) { return }
+    if not @level.board.cells.has(next) { return }
     @cursor = next
     if @is_pen_down {
       @apply() catch refusal { @notice = refusal.message }
@@ -93,6 +99,7 @@ fn App.move(edit self, right: Int, down: Int) {
 pub fn App.palette_size(self) -> Size {
   match @tool {
     :terrain => @set().terrains.size
+    :stamp => @set().stamps.size
     :tile => @set().tiles.size
   }
 }
@@ -103,15 +110,22 @@ fn App.select(edit self, position: Size) {
   if position < @palette_size() { @selections[Int(@tool)] = position }
 }
 
+// The object that Space would put down.
+pub fn App.held_object(self) -> Object? {
+  if @tool != :stamp { return none }
+  Object { stamp: try @set().stamps.keys().get(@selected()), at: @cursor }
+}
+
 // The cells that Space would cover. The brush's corners reach one further to the right and down.
 pub fn App.target(self) -> Area {
   back = max(@brush_size - 1, 0) / 2
   area = match @tool {
     :terrain => Area.at(@cursor.moved(-back, -back), @brush_size, @brush_size)
-    :tile => Area.at(@cursor, 1, 1)
+    :stamp if @held_object() is some(object) => footprint(@level.board, object)
+    :stamp | :tile => Area.at(@cursor, 1, 1)
   }
 
-  area.within(@board.cells.area())
+  area.within(@level.board.cells.area())
 }
 
 fn App.apply(edit self) {
@@ -120,42 +134,50 @@ fn App.apply(edit self) {
     :terrain => {
       cells = @target()
       corners = Area { ..cells, right: cells.right + 1, bottom: cells.bottom + 1 }.points()
-      if corners.all(corner => @board.is_pinned(corner)) { fail Refusal.blocked }
-      brush.paint(edit @board, corners, @set().terrains.keys()[@selected()])
+      if corners.all(corner => @level.board.is_pinned(corner)) { fail Refusal.blocked }
+      brush.paint(edit @level.board, corners, @set().terrains.keys()[@selected()])
     }
-    :tile => brush.place(edit @board, @cursor, @set().tiles.keys()[@selected()]) catch _ {
+    :stamp => if @held_object() is some(object) {
+      @level.stamp(object) catch refusal {
+        fail match refusal {
+          :crowded => Refusal.crowded
+          :off_the_map => Refusal.off_the_map
+        }
+      }
+    }
+    :tile => brush.place(edit @level.board, @cursor, @set().tiles.keys()[@selected()]) catch _ {
       fail Refusal.blocked
     }
   }
 }
 
 fn App.toggle_lock(edit self) {
-  match @board.cells.at(@cursor) {
+  match @level.board.cells.at(@cursor) {
     :missing => fail Refusal.nothing_to_lock
-    :chosen(_) => @board.lock(@cursor)
-    :locked(_) => @board.unlock(@cursor)
+    :chosen(_) => @level.board.lock(@cursor)
+    :locked(_) => @level.board.unlock(@cursor)
   }
 }
 
 fn App.next_variant(edit self) {
-  variants = @set().variants(@board.corners(@cursor))
-  position = match @board.cells.at(@cursor) {
+  variants = @set().variants(@level.board.corners(@cursor))
+  position = match @level.board.cells.at(@cursor) {
     :locked(_) => fail Refusal.locked
     :missing if variants.size > 0 => 0
     :chosen(number) if variants.size > 1 and variants.find(number) is some(at) => at + 1
     :missing | :chosen(_) => fail Refusal.no_variant
   }
 
-  @board.choose(@cursor, variants[position % variants.size])
+  @level.board.choose(@cursor, variants[position % variants.size])
 }
 
 // Scrolls as little as will keep the cursor in a window of this many cells.
 pub fn App.fit_window(edit self, width: Int, height: Int) {
-  require width >= 1, height >= 1, @board.cells.has(@cursor)
+  require width >= 1, height >= 1, @level.board.cells.has(@cursor)
   claim @window.has(@cursor)
 
-  left = scrolled(@window.left, width, @cursor.x, @board.cells.width)
-  top = scrolled(@window.top, height, @cursor.y, @board.cells.height)
+  left = scrolled(@window.left, width, @cursor.x, @level.board.cells.width)
+  top = scrolled(@window.top, height, @cursor.y, @level.board.cells.height)
   @window = Area.at(Point { x: left, y: top }, width, height)
 }
 

@@ -3,6 +3,7 @@ import colors
 import extra/tui { Color, Frame, Style }
 import ./app { App }
 import ./grid { Area, Point }
+import ./level { Object, footprint }
 import ./tile_set { Corners, Glyph, Picture, TileSet, Tint }
 
 const mark_style = Style { color: :rgb(255, 255, 255), background: :rgb(200, 20, 130), bold: true }
@@ -10,19 +11,28 @@ const mark_style = Style { color: :rgb(255, 255, 255), background: :rgb(200, 20,
 const lock_style = Style { color: :rgb(255, 215, 0), background: :rgb(60, 50, 20) }
 
 pub fn draw_map(edit frame: Frame, app: App) {
-  // The cells at the right and the bottom may only partly fit.
-  visible = Area { ..app.window, right: app.window.right + 1, bottom: app.window.bottom + 1 }
-  for cell in visible.within(app.board.cells.area()).points() {
-    origin = on_screen(app, cell)
-    match app.board.spot(cell) {
-      :tile(number) => {
-        tile = app.set().tiles[number]
-        draw_tile(edit frame, origin, app.set(), tile.corners, tile.picture)
-      }
-      :missing(corners) => draw_mark(edit frame, origin, app.set(), corners)
-    }
+  board = app.level.board
 
-    if app.board.is_locked(cell) {
+  // The cells at the right and the bottom may only partly fit.
+  window = Area { ..app.window, right: app.window.right + 1, bottom: app.window.bottom + 1 }
+  visible = window.within(board.cells.area())
+  for cell in visible.points() {
+    origin = on_screen(app, cell)
+    if board.spot(cell) is :tile(number) {
+      tile = app.set().tiles[number]
+      draw_picture(edit frame, origin, app.set(), tile.corners, tile.picture)
+    }
+  }
+
+  for object in app.level.objects.value {
+    if footprint(board, object).overlaps(visible) { draw_object(edit frame, app, object) }
+  }
+
+  // These come after the objects, so that nothing can hide them.
+  for cell in visible.points() {
+    origin = on_screen(app, cell)
+    if board.spot(cell) is :missing(corners) { draw_mark(edit frame, origin, app.set(), corners) }
+    if board.is_locked(cell) {
       frame.put(origin.x + (app.set().columns - 1) / 2, origin.y, "●", lock_style)
     }
   }
@@ -38,11 +48,33 @@ fn on_screen(app: App, cell: Point) -> Point {
   }
 }
 
-pub fn draw_tile(edit frame: Frame, origin: Point, set: TileSet, corners: Corners, art: Picture) {
+// `corners` gives the picture the colors of its ground.
+pub fn draw_picture(
+  edit frame: Frame,
+  origin: Point,
+  set: TileSet,
+  corners: Corners,
+  art: Picture,
+) {
   for row, glyphs in art {
     for column, glyph in glyphs {
       tint = tint_of(set, glyph).over(ground_tint(set, corners, column, row))
       frame.put(origin.x + column, origin.y + row, "{glyph.char}", style_of(tint))
+    }
+  }
+}
+
+fn draw_object(edit frame: Frame, app: App, object: Object) {
+  set = app.set()
+  origin = on_screen(app, object.at)
+  picture = set.stamps.get(object.stamp) else return frame.put(origin.x, origin.y, "!", mark_style)
+  for row, glyphs in picture {
+    for column, glyph in glyphs {
+      cell = object.at.moved(column / set.columns, row / set.rows)
+      if glyph == (Glyph { char: ' ' }) or not app.level.board.cells.has(cell) { continue }
+      ground = ground_tint(set, app.level.board.corners(cell), column % set.columns, row % set.rows)
+      style = style_of(tint_of(set, glyph).over(ground))
+      frame.put(origin.x + column, origin.y + row, "{glyph.char}", style)
     }
   }
 }

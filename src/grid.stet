@@ -28,6 +28,11 @@ pub fn Area.within(self, other: Area) -> Area {
   }
 }
 
+pub fn Area.overlaps(self, other: Area) -> Bool {
+  common = @within(other)
+  common.width() > 0 and common.height() > 0
+}
+
 pub fn Area.grown(self, margin: Int) -> Area {
   Area {
     left: @left - margin,

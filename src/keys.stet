@@ -34,5 +34,6 @@ table bound_action(key: Key, mods: Mods) -> Action? {
   :tab                     | :plain => :next_tool
   :char('l')               | :plain => :toggle_lock
   :char('v')               | :plain => :next_variant
+  :char('x') or :delete    | :plain => :remove_object
   _                        | _      => none
 }

@@ -9,6 +9,7 @@ import terminal
 import extra/term_ui as ui
 import ./app { App }
 import ./board { Board }
+import ./level { Level }
 import ./set_file
 import ./tile_set { Extent, TileSet }
 import ./view
@@ -67,7 +68,8 @@ fn main() -> u8 {
   }
 
   base = set.terrains.keys()[0]
-  var app = App.new(Board.new(Frozen.of(set), options.size.width, options.size.height, base))
+  board = Board.new(Frozen.of(set), options.size.width, options.size.height, base)
+  var app = App.new(Level { board })
   ending = run_on_screen(edit app) catch e {
     return io.report(1, "tilemap: can't use the terminal: {e}")
   }

@@ -5,22 +5,30 @@ import ./drawing
 import ./grid { Point }
 import ./tile_set { Corners, Glyph, Picture, TileSet }
 
-// `corners` gives the picture the colors of its ground.
 data Item { title: Text, corners: Corners, picture: Picture }
 
 pub fn draw_palette(edit frame: Frame, app: App) {
-  height = app.set().rows + 1
+  height = 1 + tallest_item(app)
   per_page = max((frame.rows + 1) / height, 1)
-  first = app.selected() - app.selected() % per_page
+  selected = app.selected()
+  first = selected - selected % per_page
   for position in first..min(first + per_page, app.palette_size()) {
     item = item_at(app, position)
     top = (position - first) * height
-    if position == app.selected() { frame.put(0, top, "▶", Style { bold: true }) }
+    if position == selected { frame.put(0, top, "▶", Style { bold: true }) }
     if position < 9 { frame.put(1, top, "{position + 1}", Style { dim: true }) }
-    drawing.draw_tile(edit frame, Point { x: 3, y: top }, app.set(), item.corners, item.picture)
-    frame.put(item.picture[0].size + 4, top, item.title, Style {
-      reverse: position == app.selected(),
-    })
+    drawing.draw_picture(edit frame, Point { x: 3, y: top }, app.set(), item.corners, item.picture)
+
+    // The title goes over the edge of a picture that's too wide to leave it room.
+    left = min(item.picture[0].size + 4, frame.columns - item.title.char_count())
+    frame.put(max(left, 3), top, item.title, Style { reverse: position == selected })
+  }
+}
+
+fn tallest_item(app: App) -> Int {
+  match app.tool {
+    :terrain | :tile => app.set().rows
+    :stamp => app.set().stamps.map((_, picture) => picture.size).max() else 0
   }
 }
 
@@ -31,6 +39,10 @@ fn item_at(app: App, position: Size) -> Item {
       terrain = set.terrains.keys()[position]
       corners = Corners.all(terrain)
       Item { title: set.terrains[terrain].name, corners, picture: swatch(set, corners) }
+    }
+    :stamp => {
+      name = set.stamps.keys()[position]
+      Item { title: name, corners: Corners.all(set.terrains.keys()[0]), picture: set.stamps[name] }
     }
     :tile => {
       number = set.tiles.keys()[position]

@@ -24,7 +24,8 @@ pub fn parse(text: Str) -> TileSet {
       "terrain" => read_terrain(edit set, entry)
       "color" => read_color(edit set, entry)
       "tile" => read_tile(edit set, entry)
-      else => fail entry.mistake("expected terrain, color or tile")
+      "stamp" => read_stamp(edit set, entry)
+      else => fail entry.mistake("expected terrain, color, tile or stamp")
     }
   }
 
@@ -125,6 +126,14 @@ fn read_tile(edit set: TileSet, entry: Entry) {
   corners = read_corners(set, entry, code)
   if entry.rows.size != set.rows { fail entry.mistake("a tile has {set.rows.with_noun("row")}") }
   set.add_tile(number, Tile { corners, weight, picture: read_picture(set, entry, set.columns) })
+}
+
+fn read_stamp(edit set: TileSet, entry: Entry) {
+  [_, name] = entry.words else fail entry.mistake("expected a name, as in: stamp oak_tree")
+  if set.stamps.has(name) { fail entry.mistake("there's already a stamp {name}") }
+  top = entry.rows.first() else fail entry.mistake("a stamp needs a picture")
+  columns = max(read_row(set, entry.line + 1, top).size, 1)
+  set.add_stamp(name, read_picture(set, entry, columns))
 }
 
 fn parse_tile_number(text: Str) -> TileNumber? { TileNumber.of(try text.parse_digits(10)) }

@@ -34,7 +34,12 @@ test "a set starts with a size and has a terrain" {
 
 test "each mistake is reported at its line" {
   (rest, expected) = each(
-    ("tiles", "5: expected terrain, color or tile"),
+    ("tiles", "5: expected terrain, color, tile or stamp"),
+    ("stamp", "5: expected a name, as in: stamp oak_tree"),
+    ("stamp oak", "5: a stamp needs a picture"),
+    ("stamp oak\n||", "6: expected 1 character between the bars"),
+    ("stamp oak\n|...|\n|.|", "7: expected 3 characters between the bars"),
+    ("stamp oak\n|.|\nstamp oak\n|.|", "7: there's already a stamp oak"),
     ("terrain g gravel", "5: there's already a terrain g"),
     ("terrain ss sand", "5: ss isn't a single letter or digit"),
     ("terrain s sand yelow", "5: yelow isn't a color"),
@@ -61,5 +66,7 @@ test "each mistake is reported at its line" {
 
 test "no text makes the reader panic" (lead: Text, rest: Text) {
   _ = complaint(lead)
-  _ = complaint("{start}{each("", "tile ", "terrain ", "color ", "tile 1 gg/gg\n|")}{rest}")
+  _ = complaint(
+    "{start}{each("", "tile ", "terrain ", "color ", "stamp a\n", "tile 1 gg/gg\n|")}{rest}"
+  )
 }

@@ -52,6 +52,7 @@ pub type TileSet {
   pub readonly terrains: Map<Terrain, TerrainLook> = Map(),
   pub readonly tints: Map<Char, Tint> = Map(),
   pub readonly tiles: Map<TileNumber, Tile> = Map(),
+  pub readonly stamps: Map<Text, Picture> = Map(),
   // The tiles that may be picked for each arrangement of corners.
   choices: Map<Corners, List<TileNumber>> = Map(),
 }
@@ -76,6 +77,8 @@ pub fn TileSet.add_terrain(edit self, terrain: Terrain, take look: TerrainLook) 
 }
 
 pub fn TileSet.add_tint(edit self, letter: Char, tint: Tint) { @tints[letter] = tint }
+
+pub fn TileSet.add_stamp(edit self, name: Str, take picture: Picture) { @stamps[name] = picture }
 
 pub fn TileSet.add_tile(edit self, number: TileNumber, take tile: Tile) {
   require not @tiles.has(number)

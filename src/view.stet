@@ -25,7 +25,8 @@ pub fn show(edit app: App) {
     })
   })
 
-  ui.label(" {app.cursor.x},{app.cursor.y}  {describe_spot(app)}", style: Style { reverse: true })
+  status = " {app.cursor.x},{app.cursor.y}  {describe_spot(app)}{describe_object(app)}"
+  ui.label(status, style: Style { reverse: true })
   if app.notice.is_empty() {
     ui.label(hints, style: Style { dim: true })
   } else {
@@ -55,6 +56,7 @@ fn describe_brush(app: App) -> Text {
   brush = match app.tool {
     :terrain if app.brush_size == 0 => "Brush corner"
     :terrain => "Brush {app.brush_size}x{app.brush_size}"
+    :stamp => "x removes"
     :tile => "Place and lock"
   }
 
@@ -62,13 +64,18 @@ fn describe_brush(app: App) -> Text {
 }
 
 fn describe_spot(app: App) -> Text {
-  corners = app.board.corners(app.cursor)
+  corners = app.level.board.corners(app.cursor)
   terrains = describe_corners(app.set(), corners)
-  match app.board.spot(app.cursor) {
-    :tile(number) if app.board.is_locked(app.cursor) => "tile {number}, locked: {terrains}"
+  match app.level.board.spot(app.cursor) {
+    :tile(number) if app.level.board.is_locked(app.cursor) => "tile {number}, locked: {terrains}"
     :tile(number) => "tile {number}: {terrains}"
     :missing(_) => "MISSING {corners.code()}: {terrains}"
   }
+}
+
+fn describe_object(app: App) -> Text {
+  stamp = app.level.objects.value[app.level.find_object(app.cursor) else return ""].stamp
+  if app.set().stamps.has(stamp) { "  + {stamp}" } else { "  + {stamp} (not in the tile set)" }
 }
 
 fn describe_corners(set: TileSet, corners: Corners) -> Text {

@@ -1,5 +1,6 @@
 // A Session runs the view with no terminal.
 import ./board { Board }
+import ./level { Level, Object }
 import ./samples { at, example_text, ground_rows, set_from }
 
 const up = "\x1b[A"
@@ -12,7 +13,7 @@ type Editor { app: App, session: ui.Session, lines: List<Text> = [] }
 // Opens a map of grass on a screen of 80 by 24.
 fn Editor.new(width: Int = 40, height: Int = 30, tiles: Str = example_text()) -> Editor {
   var editor = Editor {
-    app: App.new(Board.new(set_from(tiles), width, height, 'g')),
+    app: App.new(Level { board: Board.new(set_from(tiles), width, height, 'g') }),
     session: ui.Session.new((80, 24)),
   }
 
@@ -31,22 +32,22 @@ fn Editor.shows(self, text: Str) -> Bool { @lines.any(line => line.contains(text
 test "Space paints the chosen terrain under the cursor" {
   var editor = Editor.new(4, 1)
   editor.press("{right}2 ")
-  expect ground_rows(editor.app.board) == ["swwsg", "swwsg"]
+  expect ground_rows(editor.app.level.board) == ["swwsg", "swwsg"]
   expect editor.shows("1,0  tile ") and editor.shows(": water")
 }
 
 test "the pen paints every cell of a leap, until it's lifted" {
   var editor = Editor.new(12, 1)
   editor.press("]]d\x1b[1;2Cd{right}{right}")
-  expect ground_rows(editor.app.board)[0] == "ccccccccccggg"
+  expect ground_rows(editor.app.level.board)[0] == "ccccccccccggg"
 }
 
 test "the brush grows around the cursor, and shrinks to one corner" {
   var editor = Editor.new(6, 3)
   editor.press("4{right}{right}{down}++ ")
-  expect ground_rows(editor.app.board) == ["gssssgg", "gssssgg", "gssssgg", "gssssgg"]
+  expect ground_rows(editor.app.level.board) == ["gssssgg", "gssssgg", "gssssgg", "gssssgg"]
   editor.press("-----2 ")
-  expect ground_rows(editor.app.board)[1] == "gswssgg" and editor.shows("Brush corner")
+  expect ground_rows(editor.app.level.board)[1] == "gswssgg" and editor.shows("Brush corner")
 }
 
 test "a missing tile is drawn with its corners, and named under the cursor" {
@@ -73,16 +74,16 @@ test "a screen of any size can be drawn" {
   var editor = Editor.new()
   editor.session.resize((each(0, 1, 24, 30, 300), each(0, 1, 3, 100)))
   editor.press("{right}{down}2 ")
-  expect editor.app.board.ground.at(at(1, 1)) == 'w'
+  expect editor.app.level.board.ground.at(at(1, 1)) == 'w'
 }
 
 test "a locked tile shows a dot, and refuses paint, variants and other tiles" {
   var editor = Editor.new()
   editor.press("l")
-  before = editor.app.board
+  before = editor.app.level.board
   expect editor.shows(", locked: grass") and editor.lines[0].contains("●")
-  editor.press(each("2 ", "v", "\t2 "))
-  expect editor.app.board == before and editor.app.notice.contains("locked")
+  editor.press(each("2 ", "v", "\t\t2 "))
+  expect editor.app.level.board == before and editor.app.notice.contains("locked")
   editor.press("l")
   expect not editor.shows("locked")
 }
@@ -96,22 +97,48 @@ test "v goes round the variants, and paint beside one leaves it" {
 
   expect seen.size == 5
   editor.press("v")
-  chosen = editor.app.board.spot(at(0, 0))
+  chosen = editor.app.level.board.spot(at(0, 0))
   editor.press("1 {right}{right}4 ")
-  expect editor.app.board.spot(at(0, 0)) == chosen
+  expect editor.app.level.board.spot(at(0, 0)) == chosen
 }
 
 test "the tile tool places any tile of the set, and locks it" {
   var editor = Editor.new(3, 1)
-  editor.press("\t[{right} ")
+  editor.press("\t\t[{right} ")
   expect editor.shows("80 cc/gg") and editor.shows("tile 80, locked") and editor.shows("≡")
-  expect ground_rows(editor.app.board) == ["gccg", "gggg"]
+  expect ground_rows(editor.app.level.board) == ["gccg", "gggg"]
 }
 
 test "a set with no tiles is all marks, which can't be locked" {
   var editor = Editor.new(tiles: "size 1x1\nterrain g grass")
   editor.press("l")
   expect editor.shows("????") and editor.shows("no tile here to lock")
-  editor.press("\t] ")
+  editor.press(each("\t] ", "\t\t] "))
   expect editor.shows("has none of these")
+}
+
+test "a stamp stays through painting, and x takes it off the ground that's there" {
+  var editor = Editor.new()
+  editor.press("\t3 {right}{down}")
+  expect editor.shows("+ house") and editor.lines[1].starts_with("▟//////▙")
+  editor.press(" ")
+  expect editor.shows("Another object is in the way")
+
+  editor.press("\t\t2 ")
+  expect editor.app.level.objects.value == [Object { stamp: "house", at: at(0, 0) }]
+  lake = editor.app.level.board
+  editor.press("x")
+  expect editor.app.level == Level { board: lake } and not editor.shows("//")
+}
+
+test "the pen plants a row of objects, and goes on past one that doesn't fit" {
+  var editor = Editor.new()
+  editor.press("\t3d\x1b[1;2C")
+  expect editor.app.level.objects.value.map(object => object.at.x) == [0, 2, 4, 6, 8]
+}
+
+test "an object that's partly scrolled away is still drawn" {
+  var editor = Editor.new()
+  editor.press("\t3 {right.repeat(12)}")
+  expect editor.app.window.left == 1 and editor.lines[1].starts_with("///▙")
 }

@@ -1,0 +1,45 @@
+// A whole map: the ground, and the layer of objects that stand on it.
+import ./board { Board }
+import ./grid { Area, Point }
+
+// `at` is the object's top left cell.
+pub data Object { stamp: Text, at: Point }
+
+pub data Level { board: Board, objects: Frozen<List<Object>> = Frozen.of([]) }
+
+pub type StampRefusal = off_the_map | crowded
+
+// The cells that an object covers. One whose stamp has left the set stays, and covers one cell.
+pub fn footprint(board: Board, object: Object) -> Area {
+  picture = board.set.stamps.get(object.stamp) else return Area.at(object.at, 1, 1)
+  width = picture[0].size.ceil_div(board.set.columns)
+  Area.at(object.at, width, picture.size.ceil_div(board.set.rows))
+}
+
+pub fn Level.stamp(edit self, take object: Object) {
+  claim identical(@board, old @board)
+  claim @objects.value
+    == if succeeds { (old @objects).value + [old object] } else { (old @objects).value }
+
+  area = footprint(@board, object)
+  if area.within(@board.cells.area()) != area { fail StampRefusal.off_the_map }
+  if @objects.value.any(other => footprint(@board, other).overlaps(area)) {
+    fail StampRefusal.crowded
+  }
+
+  @objects.edit_value(objects => objects.push(object))
+}
+
+// Objects can only overlap if a stamp has grown since. Then this finds the one that's drawn on top.
+pub fn Level.find_object(self, point: Point) -> Size? {
+  @objects.value.find_last_where(object => footprint(@board, object).has(point))
+}
+
+// Returns whether there was an object to remove.
+pub fn Level.remove_object(edit self, point: Point) -> Bool {
+  claim identical(@board, old @board)
+
+  index = @find_object(point) else return false
+  @objects.edit_value(objects => _ = objects.remove(index))
+  true
+}
