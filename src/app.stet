@@ -1,6 +1,7 @@
 // The editor's state, and what each action does to it. This module knows nothing about the screen.
 import ./brush
 import ./grid { Area, Point }
+import ./history { History }
 import ./level { Level, Object, footprint }
 import ./tile_set { Terrain, TileNumber, TileSet }
 
@@ -22,6 +23,8 @@ pub type Action =
   | toggle_lock
   | next_variant
   | remove_object
+  | undo
+  | redo
 
 // Why an action did nothing.
 table Refusal     | message: Str {
@@ -32,6 +35,8 @@ table Refusal     | message: Str {
   crowded         | "Another object is in the way."
   off_the_map     | "That would hang off the map."
   no_object       | "There's no object here."
+  nothing_to_undo | "There's nothing to undo."
+  nothing_to_redo | "There's nothing to redo."
   empty_palette   | "The tile set has none of these."
 }
 
@@ -47,6 +52,9 @@ pub type App {
   pub readonly brush_size: Size = 1,
   // While the pen is down, every move paints.
   pub readonly is_pen_down: Bool = false,
+  // Whether the pen has changed anything since it went down. A stroke is one step to undo.
+  is_in_stroke: Bool = false,
+  history: History = History.new(),
   // Shown until the next action.
   pub notice: Text = "",
 }
@@ -57,7 +65,13 @@ pub fn App.set(self) -> read TileSet { @level.board.set.value }
 
 pub fn App.perform(edit self, action: Action) {
   @notice = ""
+  if action is not (:move(_, _) | :turn_page(_, _)) { @is_in_stroke = false }
+  before = @level
   @attempt(action) catch refusal { @notice = refusal.message }
+  if action is :undo | :redo or @level == before { return }
+
+  if @is_in_stroke { @history.extend_step() } else { @history.add_step(before) }
+  @is_in_stroke = @is_pen_down and action is (:move(_, _) | :turn_page(_, _) | :toggle_pen)
 }
 
 fn App.attempt(edit self, action: Action) {
@@ -79,6 +93,11 @@ fn App.attempt(edit self, action: Action) {
       @is_pen_down = false
     }
     :toggle_lock => @toggle_lock()
+    :undo => {
+      @is_pen_down = false
+      if not @history.undo(edit @level) { fail Refusal.nothing_to_undo }
+    }
+    :redo => if not @history.redo(edit @level) { fail Refusal.nothing_to_redo }
     :next_variant => @next_variant()
     :remove_object => if not @level.remove_object(@cursor) { fail Refusal.no_object }
   }

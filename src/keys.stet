@@ -35,5 +35,7 @@ table bound_action(key: Key, mods: Mods) -> Action? {
   :char('l')               | :plain => :toggle_lock
   :char('v')               | :plain => :next_variant
   :char('x') or :delete    | :plain => :remove_object
+  :char('u')               | :plain => :undo
+  :char('U')               | :plain => :redo
   _                        | _      => none
 }

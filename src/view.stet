@@ -41,7 +41,7 @@ pub fn show(edit app: App) {
   })
 }
 
-const hints = " Space paint  d pen  1-9 choose  Tab tool  l lock  q quit"
+const hints = " Space paint  d pen  1-9 choose  Tab tool  l lock  u undo  q quit"
 
 fn tool_titles(app: App) {
   ui.row(

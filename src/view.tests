@@ -142,3 +142,57 @@ test "an object that's partly scrolled away is still drawn" {
   editor.press("\t3 {right.repeat(12)}")
   expect editor.app.window.left == 1 and editor.lines[1].starts_with("///▙")
 }
+
+test "a stroke of the pen is one step to undo, and a dab that changed nothing is none" {
+  var editor = Editor.new()
+  blank = editor.app.level
+  editor.press("2d{right}{right}{down}d  ")
+  river = editor.app.level
+  editor.press("u")
+  expect editor.app.level == blank
+  editor.press("u")
+  expect editor.shows("nothing to undo")
+  editor.press("U")
+  expect editor.app.level == river
+}
+
+test "a new change ends what could be redone" {
+  var editor = Editor.new()
+  editor.press("2 u3 U")
+  expect editor.shows("nothing to redo") and editor.shows(": cliff")
+}
+
+// Keys that edit the map, or move about it.
+const editing_keys = [up, down, left, right, " ", " ", "d", "]", "[", "+", "-", "\t", "l", "v", "x"]
+
+fn key_for(choice: u8) -> Str { editing_keys[Int(choice) % editing_keys.size] }
+
+test "any edits can be undone to the start, and redone" (choices: List<u8>) {
+  var editor = Editor.new(6, 5)
+  blank = editor.app.level
+  editor.press(choices.map(key_for).join(""))
+  finished = editor.app.level
+  editor.press("u".repeat(choices.size))
+  expect editor.app.level == blank
+  editor.press("U".repeat(choices.size))
+  expect editor.app.level == finished
+}
+
+test "whatever keys are pressed, the rules hold" (choices: List<u8>) {
+  var editor = Editor.new(6, 5)
+  for choice in choices {
+    (before, key, is_stamping) = (editor.app.level, key_for(choice), editor.app.tool == :stamp)
+    editor.press(key)
+    after = editor.app.level
+    for cell in after.board.cells.area().points() {
+      is_by_hand =
+        cell == editor.app.cursor and (key == "l" or key == "v" or editor.app.tool == :tile)
+      is_same = after.board.cells.at(cell) == before.board.cells.at(cell)
+      if after.board.corners(cell) == before.board.corners(cell) { expect is_same or is_by_hand }
+      if before.board.is_locked(cell) { expect is_same or (key == "l" and is_by_hand) }
+    }
+
+    expect is_stamping or key == "x" or after.objects == before.objects
+    expect not is_stamping or key == "l" or key == "v" or after.board == before.board
+  }
+}

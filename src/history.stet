@@ -1,0 +1,49 @@
+// Undo and redo. Each step keeps a whole level, which shares its unchanged rows with the others.
+import ./level { Level }
+
+data Version { level: Level, revision: Int }
+
+pub type History {
+  // Every change gets a new number, and undo brings the old one back. So comparing this with the
+  // number at the last save tells whether there's anything to save.
+  pub readonly revision: Int = 0,
+  last_revision: Int = 0,
+  past: List<Frozen<Version>> = [],
+  future: List<Frozen<Version>> = [],
+}
+
+pub fn History.new() -> History { History {} }
+
+// Records a change as a step of its own. `before` is the level that it changed.
+pub fn History.add_step(edit self, take before: Level) {
+  @past.push(Frozen.of(Version { level: before, revision: @revision }))
+  @extend_step()
+}
+
+// Records a change that's undone together with the one before it.
+pub fn History.extend_step(edit self) {
+  @future.clear()
+  @last_revision += 1
+  @revision = @last_revision
+}
+
+// These two return whether there was a step to take.
+pub fn History.undo(edit self, edit level: Level) -> Bool {
+  travel(edit @past, edit @future, edit level, edit @revision)
+}
+
+pub fn History.redo(edit self, edit level: Level) -> Bool {
+  travel(edit @future, edit @past, edit level, edit @revision)
+}
+
+fn travel(
+  edit from: List<Frozen<Version>>,
+  edit to: List<Frozen<Version>>,
+  edit level: Level,
+  edit revision: Int,
+) -> Bool {
+  next = from.pop() else return false
+  to.push(Frozen.of(Version { level, revision }))
+  (level, revision) = (next.level, next.revision)
+  true
+}
