@@ -56,7 +56,25 @@ fn corners_of(ground: Grid<Terrain>, point: Point) -> Corners {
 
 pub fn Board.new(take set: Frozen<TileSet>, width: Extent, height: Extent, base: Terrain) -> Board {
   ground = Grid.filled(width + 1, height + 1, base)
-  var cells = Grid.filled(width, height, Cell.missing)
+  Board.restore(set, ground, Grid.filled(width, height, Cell.missing))
+}
+
+// Makes a board from parts that may have been made with another set. It keeps every tile that's
+// locked or still fits, and picks the others again.
+pub fn Board.restore(
+  take set: Frozen<TileSet>,
+  take ground: Grid<Terrain>,
+  take cells: Grid<Cell>,
+) -> Board {
+  require ground.width == cells.width + 1, ground.height == cells.height + 1
+  claim identical(result.ground, old ground)
+  claim every point: Point {
+    if (old cells).has(point)
+        and is_settled((old set).value, (old cells).at(point), corners_of(old ground, point)) {
+      result.cells.at(point) == (old cells).at(point)
+    }
+  }
+
   settle(edit cells, cells.area(), set.value, ground)
   Board { set, ground, cells }
 }
