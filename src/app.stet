@@ -55,6 +55,7 @@ pub type App {
   // Whether the pen has changed anything since it went down. A stroke is one step to undo.
   is_in_stroke: Bool = false,
   history: History = History.new(),
+  saved_revision: Int = 0,
   // Shown until the next action.
   pub notice: Text = "",
 }
@@ -62,6 +63,10 @@ pub type App {
 pub fn App.new(take level: Level) -> App { App { level } }
 
 pub fn App.set(self) -> read TileSet { @level.board.set.value }
+
+pub fn App.has_unsaved_changes(self) -> Bool { @history.revision != @saved_revision }
+
+pub fn App.mark_saved(edit self) { @saved_revision = @history.revision }
 
 pub fn App.perform(edit self, action: Action) {
   @notice = ""

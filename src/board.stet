@@ -95,6 +95,18 @@ pub fn Board.spot(self, point: Point) -> Spot {
   }
 }
 
+// The cells that are marked as missing, in reading order.
+pub fn Board.marks(self) -> List<Point> {
+  var marks = List<Point>()
+  for y in 0..@cells.height {
+    for x in 0..@cells.width {
+      if @spot(Point { x, y }) is :missing(_) { marks.push(Point { x, y }) }
+    }
+  }
+
+  marks
+}
+
 // Any two tiles that are side by side, one above the other or diagonal agree where they touch.
 pub proof fn neighbors_agree(board: Board, a: Point, b: Point) {
   require board.cells.has(a), board.cells.has(b)

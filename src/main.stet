@@ -1,4 +1,4 @@
-// tilemap TILES
+// tilemap TILES MAP
 //
 // A map editor that picks edge and corner tiles from the user's own tile set.
 import cli
@@ -8,19 +8,21 @@ import system
 import terminal
 import extra/term_ui as ui
 import ./app { App }
-import ./board { Board }
-import ./level { Level }
+import ./editor { Editor }
+import ./map_file
 import ./set_file
-import ./tile_set { Extent, TileSet }
+import ./storage
+import ./tile_set { Extent }
 import ./view
 
-// Paints a map with the tile set in TILES.
+// Edits the map in MAP, which needn't exist yet, with the tile set in TILES.
 data Options {
   tiles: cli.File,
-  size: MapSize = MapSize { width: 64, height: 48 },  // the map's width and height, in tiles
+  map: cli.File,
+  size: MapSize?,  // a new map's width and height in tiles, if not 64x48
 }
 
-Options is cli.Cli { tiles as "TILES", size as "--size WxH" }
+Options is cli.Cli { tiles as "TILES", map as "MAP", size as "--size WxH" }
 
 data MapSize { width: Extent, height: Extent }
 
@@ -38,20 +40,11 @@ MapSize is Shown, FromText {
 // How long the program has to finish after a signal such as SIGTERM.
 const time_to_stop = 5s
 
-type Problem { message: Text }
-
-fn read_set(path: Path) -> TileSet {
-  text = io.read_text(path) catch e { fail Problem { message: "{e.unquoted()}" } }
-  set_file.parse(text) catch e {
-    fail Problem { message: "{path.display()}:{e.line}: {e.message}" }
-  }
-}
-
 // Takes over the terminal, runs the view until it ends, and then puts the terminal back.
-fn run_on_screen(edit app: App) -> ui.Ending {
+fn run_on_screen(edit editor: Editor) -> ui.Ending {
   options = ui.Options { uses_mouse: false, uses_alt: false }
   (ending, received) = terminal.full_screen(time_to_stop, screen => with ScreenIo = screen.io() {
-    ui.run(edit app, options, (edit draft, edit provider) => with ui.View = edit provider {
+    ui.run(edit editor, options, (edit draft, edit provider) => with ui.View = edit provider {
       view.show(edit draft)
     })
   })
@@ -61,21 +54,37 @@ fn run_on_screen(edit app: App) -> ui.Ending {
   ending
 }
 
+// Keeps the user's changes when the terminal has gone, or a signal has come, and nobody can be
+// asked.
+fn rescue(editor: Editor) {
+  var files = copy editor.storage
+  files.save(editor.app.level) catch e {
+    io.print_error("tilemap: can't save the map: {e.unquoted()}")
+    contents = map_file.encode(editor.app.level)
+    io.save_new("tilemap-rescued.json", contents) catch _ {
+      Console.print(contents)
+      return io.print_error("tilemap: it's printed above")
+    }
+
+    io.print_error("tilemap: it's in tilemap-rescued.json")
+  }
+}
+
 fn main() -> u8 {
   options = cli.read<Options>("tilemap") catch e { return cli.report(e) }
-  set = read_set(options.tiles.path()) catch e {
+  size = options.size.map(given => (given.width, given.height))
+  (files, level) = storage.open(options.tiles.path(), options.map.path(), size) catch e {
     return io.report(1, "tilemap: {system.unquoted_line(e.message)}")
   }
 
-  base = set.terrains.keys()[0]
-  board = Board.new(Frozen.of(set), options.size.width, options.size.height, base)
-  var app = App.new(Level { board })
-  ending = run_on_screen(edit app) catch e {
-    return io.report(1, "tilemap: can't use the terminal: {e}")
-  }
-
-  match ending {
+  var editor = Editor.new(App.new(level), files)
+  status: u8 = match run_on_screen(edit editor) {
     :quit => 0
     :interrupted => 130  // as a shell reports Ctrl-C
+  } catch e {
+    io.report(1, "tilemap: can't use the terminal: {e}")
   }
+
+  if not editor.has_quit and editor.app.has_unsaved_changes() { rescue(editor) }
+  status
 }

@@ -1,8 +1,9 @@
 // These tests run the real main on a fake terminal. Time is simulated, so waiting takes no time.
 import sockets { FakeSignals }
 import system { FakeDisk, FakeEnv, FakeLog, FakeStdin, FakeStdout }
+import tasks
 import unix { FakeTerminal }
-import ./samples { example_text }
+import ./samples { at, example_text }
 
 fn disk_with_tiles() -> FakeDisk {
   var disk = FakeDisk.new()
@@ -10,7 +11,7 @@ fn disk_with_tiles() -> FakeDisk {
   disk
 }
 
-with Env = FakeEnv { vars: Map(), arguments: ["my.tiles"] },
+with Env = FakeEnv { vars: Map(), arguments: ["my.tiles", "map.json"] },
   Fs, Disk = disk_with_tiles(),
   Log = FakeLog.new(),
   Signals = FakeSignals.new(),
@@ -53,4 +54,91 @@ test "a size that isn't one is refused" {
   run_as_written()
   Env.arguments += ["--size", each("0x5", "5", "5x")]
   expect main() == 2
+}
+
+// The terrain at the saved map's top left corner.
+fn saved_terrain(path: Path = "map.json") -> Char? {
+  if not io.exists(path) { return none }
+  storage.open("my.tiles", path, none).1.board.ground.at(at(0, 0))
+}
+
+// Runs the program, and types these keys a second after it starts.
+fn run_typing(keys: Str) -> u8 {
+  Stdin.after(1s, keys)
+  main()
+}
+
+test "s saves, and the next run carries on from there" {
+  run_as_written()
+  expect run_typing("2 sq") == 0 and saved_terrain() == 'w'
+  expect run_typing("lsq") == 0 and saved_terrain() == 'w'
+  expect io.read_text("map.json").contains(`{"x":0,"y":0,"tile":`)
+}
+
+test "quitting with changes asks first" {
+  run_as_written()
+  (keys, expected) =
+    each(("qy", some('w')), ("qn", none), ("\x03y", 'w'), ("q\x1b3 qy", 'c'), ("uq", none))
+  expect run_typing("2 {keys}") == 0 and saved_terrain() == expected
+}
+
+test "undoing past a save counts as a change" {
+  run_as_written()
+  expect run_typing("2 suqy") == 0 and saved_terrain() == 'g'
+}
+
+test "changes are saved at a signal" {
+  run_as_written()
+  Signals.after(2s, each(:term, :hup))
+  _ = run_typing("2 ")
+  expect saved_terrain() == 'w'
+}
+
+test "a save that fails doesn't quit, and at a signal the map is printed" {
+  run_as_written()
+  Fs.free_bytes = 0
+  Signals.after(2s, :term)
+  _ = run_typing("2 qy")
+  expect Stdout.out.contains("NOT SAVED") and Stdout.out.contains(`"wws`)
+}
+
+// Runs the editor while a second one, which starts from the same file, saves a cliff.
+fn run_beside_another(late_keys: Str) {
+  Stdin.after(3s, late_keys)
+  Signals.after(4s, :term)
+  _ = tasks.all(
+    () => run_typing("2 "),
+    () => {
+      (files, level) = storage.open("my.tiles", "map.json", none)
+      var other = Editor.new(App.new(level), files)
+      _ = tasks.sleep(2s)
+      for key in "3 s".chars { _ = other.press(:char(key), :plain) }
+    },
+  )
+}
+
+test "another editor's save is only replaced if the user says so" {
+  run_as_written()
+  (keys, expected) = each(("syq", 'w'), ("qyy", 'w'), ("snqn", 'c'))
+  run_beside_another(keys)
+  expect saved_terrain() == expected and saved_terrain("tilemap-rescued.json") is none
+}
+
+test "at a signal, neither editor's work is lost" {
+  run_as_written()
+  run_beside_another("s")
+  expect saved_terrain() == 'c' and saved_terrain("tilemap-rescued.json") == 'w'
+}
+
+test "a file that isn't a map is left alone" {
+  run_as_written()
+  Fs.files["map.json"] = copy "shopping list".bytes
+  expect main() == 1 and Fs.files["map.json"] == "shopping list"
+}
+
+test "--size doesn't change a map that's there" {
+  run_as_written()
+  expect run_typing("sq") == 0
+  Env.arguments += ["--size", "10x10"]
+  expect main() == 1 and Log.lines[0].contains("map.json is 64x48")
 }

@@ -3,14 +3,21 @@ import extra/term_ui as ui
 import extra/tui { Style }
 import ./app { App, Tool }
 import ./drawing
-import ./keys
+import ./editor { Dialog, Editor }
 import ./palette
 import ./tile_set { Corners, TileSet }
 
 const sidebar_columns = 23
 
 // This runs several times for each key, so the map changes only inside a handler.
-pub fn show(edit app: App) {
+pub fn show(edit editor: Editor) {
+  workspace(edit editor.app, editor.storage.map_path.display())
+  if editor.dialog is some(dialog) { show_dialog(dialog) }
+  ui.intercept_keys(event => event is :key(key, mods) and editor.press(key, mods))
+  if editor.has_quit { ui.quit() }
+}
+
+fn workspace(edit app: App, file_name: Str) {
   ui.row(height: :fill, gap: 1, () => {
     ui.with_size((columns, rows) => {
       app.fit_window(max(columns / app.set().columns, 1), max(rows / app.set().rows, 1))
@@ -25,23 +32,37 @@ pub fn show(edit app: App) {
     })
   })
 
-  status = " {app.cursor.x},{app.cursor.y}  {describe_spot(app)}{describe_object(app)}"
-  ui.label(status, style: Style { reverse: true })
+  status_line(app, file_name)
   if app.notice.is_empty() {
     ui.label(hints, style: Style { dim: true })
   } else {
-    ui.label(" {app.notice}", style: Style { bold: true })
+    ui.text(" {app.notice}", style: Style { bold: true })
   }
+}
 
-  if ui.is_pressed(:char('q')) { ui.quit() }
-  ui.intercept_keys(event => {
-    :key(key, mods) = event else return false
-    app.perform(keys.action_for(key, mods) else return false)
-    true
+fn show_dialog(dialog: Dialog) {
+  match dialog {
+    :quit_unsaved => ui.dialog("quit", "Save the map before quitting?", () => {
+      ui.text("y save and quit   n don't save   Esc go back")
+    })
+    :overwrite(_) => ui.dialog("overwrite", "Something else has changed the map's file", () => {
+      ui.text("y replace it with this map   Esc go back")
+    })
+  }
+}
+
+fn status_line(app: App, file_name: Str) {
+  ui.row(style: Style { reverse: true }, () => {
+    place = "{app.cursor.x},{app.cursor.y}"
+    ui.label(" {place}  {describe_spot(app)}{describe_object(app)}", width: :fill)
+    ui.label(
+      " {if app.has_unsaved_changes() { "*" } else { "" }}{file_name} ",
+      width: :at_most(sidebar_columns),
+    )
   })
 }
 
-const hints = " Space paint  d pen  1-9 choose  Tab tool  l lock  u undo  q quit"
+const hints = " Space paint  d pen  1-9 choose  Tab tool  l lock  u undo  s save  q quit"
 
 fn tool_titles(app: App) {
   ui.row(

@@ -1,6 +1,4 @@
 // Types into the built program, PROGRAM, on a terminal of its own, and checks what it draws.
-//
-// Keep this to starting, a key or two and quitting. Test whole screens with a ui.Session.
 import exec
 import io
 import net
@@ -29,15 +27,16 @@ fn main() {
   }
 
   io.save("my.tiles", example)
-  :started(child) = exec.start("{program} my.tiles", options) else panic("it didn't start")
+  :started(child) = exec.start("{program} my.tiles map.json", options) else panic("it didn't start")
   terminal = Exec.stream(child, :input) else panic("it has no terminal")
   var screen = tui.Pane.new(80, 24, 0)
   wait_for(terminal, edit screen, ": grass")
   terminal.add("2 ".bytes)
   wait_for(terminal, edit screen, ": water")
-  terminal.add("q".bytes)
+  terminal.add("qy".bytes)
 
   // Read to the end, since it can't end while the terminal's buffer is full.
   while tasks.limit_waits(10s, () => terminal.next()) is not none {}
   if not exec.wait_for_end(child) is :exited(0) { panic("it didn't end cleanly") }
+  if not io.read_text("map.json").contains(`"wwsggg`) { panic("the lake wasn't saved") }
 }

@@ -1,0 +1,74 @@
+// The running editor: what each key does, given the dialog that's open, and when files are written.
+import extra/tui { Key, Mods }
+import ./app { App }
+import ./keys
+import ./storage { Storage }
+
+pub type Dialog = quit_unsaved | overwrite(then_quit: Bool)
+
+pub type Editor {
+  pub app: App,
+  pub readonly storage: Storage,
+  pub readonly dialog: Dialog? = none,
+  pub readonly has_quit: Bool = false,
+}
+
+pub fn Editor.new(take app: App, take storage: Storage) -> Editor { Editor { app, storage } }
+
+// Returns whether the key meant anything.
+pub fn Editor.press(edit self, key: Key, mods: Mods) -> Bool {
+  is_interrupt = key == :char('c') and mods == :ctrl
+  if @dialog is some(dialog) {
+    if key == :escape or is_interrupt {
+      @dialog = none
+    } else if mods == :plain {
+      @answer(dialog, key)
+    } else {
+      return false
+    }
+
+    return true
+  }
+
+  match (key, mods) {
+    (:char('s'), :plain | :ctrl) => @save(then_quit: false)
+    (:char('q'), :plain) | (:char('c'), :ctrl) if @app.has_unsaved_changes() =>
+      @dialog = :quit_unsaved
+    (:char('q'), :plain) => @has_quit = true
+    else => @app.perform(keys.action_for(key, mods) else return false)
+  }
+
+  true
+}
+
+fn Editor.answer(edit self, dialog: Dialog, key: Key) {
+  match (dialog, key) {
+    (:quit_unsaved, :char('y')) => @save(then_quit: true)
+    (:quit_unsaved, :char('n')) => @has_quit = true
+    (:overwrite(then_quit), :char('y')) => @save(then_quit, overwrites: true)
+    (:overwrite(_), :char('n')) => @dialog = none
+    else => {}
+  }
+}
+
+fn Editor.save(edit self, then_quit: Bool, overwrites: Bool = false) {
+  @dialog = none
+  @storage.save(@app.level, overwrites) catch e {
+    if e.reason is :changed {
+      @dialog = :overwrite(then_quit)
+    } else {
+      @app.notice = "NOT SAVED: {e.unquoted()}"
+    }
+
+    return
+  }
+
+  @app.mark_saved()
+  @has_quit = then_quit
+  marks = @app.level.board.marks().size
+  @app.notice = if marks == 0 {
+    "Saved."
+  } else {
+    "Saved, with {marks.with_noun("spot")} missing a tile."
+  }
+}

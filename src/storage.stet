@@ -1,0 +1,65 @@
+// The two files that the editor works on.
+import file_changes { Snapshot }
+import io
+import ./board { Board }
+import ./level { Level }
+import ./map_file
+import ./set_file
+import ./tile_set { Extent, TileSet }
+
+pub data Problem { message: Text }
+
+pub type Storage {
+  pub readonly tiles_path: Path,
+  pub readonly map_path: Path,
+  // What the map's file held when we last read or wrote it.
+  last_seen: Frozen<Snapshot>,
+}
+
+const usual_size: (Extent, Extent) = (64, 48)
+
+// Reads the map, or if there's no such file, starts one that's covered in the set's first terrain.
+pub fn open(
+  take tiles_path: Path,
+  take map_path: Path,
+  size: (Extent, Extent)?,
+) -> (Storage, Level) {
+  set = read_set(tiles_path)
+  found = file_changes.snapshot(map_path) catch e { fail Problem { message: "{e.unquoted()}" } }
+  level = if found.bytes is some(source) {
+    map_file.decode(source, set) catch e {
+      fail Problem { message: "{map_path.display()}: {e.message}" }
+    }
+  } else {
+    (width, height) = size else usual_size
+    Level { board: Board.new(set, width, height, set.terrains.keys()[0]) }
+  }
+
+  cells = level.board.cells
+  if size is some((width, height)) and (width != cells.width or height != cells.height) {
+    fail Problem {
+      message: "{map_path.display()} is {cells.width}x{cells.height}, and --size is for a new map",
+    }
+  }
+
+  (Storage { tiles_path, map_path, last_seen: Frozen.of(found) }, level)
+}
+
+fn read_set(path: Path) -> Frozen<TileSet> {
+  text = io.read_text(path) catch e { fail Problem { message: "{e.unquoted()}" } }
+  Frozen.of(set_file.parse(text) catch e {
+    fail Problem { message: "{path.display()}:{e.line}: {e.message}" }
+  })
+}
+
+// Fails with `changed` if something else has changed the file, unless `overwrites` is true.
+pub fn Storage.save(edit self, level: Level, overwrites: Bool = false) {
+  contents = map_file.encode(level).into_bytes()
+  if overwrites {
+    io.save(@map_path, contents)
+  } else {
+    @last_seen.value.replace_if_unchanged(@map_path, contents)
+  }
+
+  @last_seen = Frozen.of(Snapshot { bytes: contents })
+}
