@@ -17,12 +17,14 @@ pub type Action =
   | select(Size)
   | select_next(Int)
   | apply
+  | fill
   | toggle_pen
   | widen_brush(Int)
   | next_tool
   | toggle_lock
   | next_variant
   | remove_object
+  | next_mark
   | undo
   | redo
 
@@ -37,6 +39,8 @@ table Refusal     | message: Str {
   no_object       | "There's no object here."
   nothing_to_undo | "There's nothing to undo."
   nothing_to_redo | "There's nothing to redo."
+  not_terrain     | "Only terrain can fill. Tab changes the tool."
+  no_marks        | "No tiles are missing."
   empty_palette   | "The tile set has none of these."
 }
 
@@ -88,6 +92,8 @@ fn App.attempt(edit self, action: Action) {
       @select((@selected() + step).floor_mod(@palette_size()))
     }
     :apply => @apply()
+    :fill if @tool == :terrain => brush.fill(edit @level.board, @cursor, @terrain())
+    :fill => fail Refusal.not_terrain
     :toggle_pen => {
       @is_pen_down = not @is_pen_down
       if @is_pen_down { @apply() }
@@ -98,6 +104,7 @@ fn App.attempt(edit self, action: Action) {
       @is_pen_down = false
     }
     :toggle_lock => @toggle_lock()
+    :next_mark => @go_to_next_mark()
     :undo => {
       @is_pen_down = false
       if not @history.undo(edit @level) { fail Refusal.nothing_to_undo }
@@ -134,6 +141,8 @@ fn App.select(edit self, position: Size) {
   if position < @palette_size() { @selections[Int(@tool)] = position }
 }
 
+fn App.terrain(self) -> Terrain { @set().terrains.keys()[@selected()] }
+
 // The object that Space would put down.
 pub fn App.held_object(self) -> Object? {
   if @tool != :stamp { return none }
@@ -159,7 +168,7 @@ fn App.apply(edit self) {
       cells = @target()
       corners = Area { ..cells, right: cells.right + 1, bottom: cells.bottom + 1 }.points()
       if corners.all(corner => @level.board.is_pinned(corner)) { fail Refusal.blocked }
-      brush.paint(edit @level.board, corners, @set().terrains.keys()[@selected()])
+      brush.paint(edit @level.board, corners, @terrain())
     }
     :stamp => if @held_object() is some(object) {
       @level.stamp(object) catch refusal {
@@ -193,6 +202,20 @@ fn App.next_variant(edit self) {
   }
 
   @level.board.choose(@cursor, variants[position % variants.size])
+}
+
+// Goes on in reading order, and round from the last mark to the first.
+fn App.go_to_next_mark(edit self) {
+  marks = @level.board.marks()
+  if marks.is_empty() { fail Refusal.no_marks }
+  index = marks.find_where(mark => (mark.y, mark.x) > (@cursor.y, @cursor.x)) else 0
+  @cursor = marks[index]
+  @is_pen_down = false
+
+  needed = @level.board.corners(@cursor)
+  count = marks.count(mark => @level.board.corners(mark) == needed)
+  @notice =
+    "Mark {index + 1} of {marks.size}. {needed.code()} is needed at {count.with_noun("spot")}."
 }
 
 // Scrolls as little as will keep the cursor in a window of this many cells.

@@ -23,6 +23,33 @@ pub fn paint(edit board: Board, corners: [Point], terrain: Terrain) {
   board.repaint(draft.touched, draft.ground)
 }
 
+// Paints the whole patch of one terrain that this corner is in.
+pub fn fill(edit board: Board, start: Point, terrain: Terrain) {
+  original = board.ground.at(start)
+  var patch: List<Point> = [start]
+  var is_found = Grid.filled(board.ground.width, board.ground.height, false)
+  is_found.put(start, true)
+  var next = 0
+  while next < patch.size {
+    for (right, down) in beside {
+      corner = patch[next].moved(right, down)
+      if board.ground.has(corner)
+          and board.ground.at(corner) == original
+          and not is_found.at(corner) {
+        is_found.put(corner, true)
+        patch.push(corner)
+      }
+    }
+
+    next += 1
+  }
+
+  paint(edit board, patch, terrain)
+}
+
+// A fill doesn't leak through a diagonal line.
+const beside = [(0, -1), (-1, 0), (1, 0), (0, 1)]
+
 // The cell is locked, or shares a corner with a locked tile that has another terrain there.
 pub data BlockedByLock {}
 

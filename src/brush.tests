@@ -72,6 +72,20 @@ test "painting on a locked tile, or off the map, leaves no beach around it" {
   expect board == before
 }
 
+test "a fill stops at a diagonal line of other terrain" {
+  var board = Board.new(coast(), 3, 3, 'g')
+  paint(edit board, [at(2, 0), at(1, 1), at(0, 2)], 's')
+  fill(edit board, at(0, 0), 'w')
+  expect ground_rows(board) == ["wwsg", "wssg", "ssgg", "gggg"]
+}
+
+test "a fill leaves an island around a locked tile" {
+  var board = Board.new(coast(), 5, 3, 'g')
+  board.lock(at(2, 0))
+  fill(edit board, at(2, 0), 'w')
+  expect ground_rows(board) == ["wsggsw", "wsggsw", "wssssw", "wwwwww"]
+}
+
 fn tile_with(set: TileSet, code: Str) -> TileNumber {
   set.tiles.keys().first_where(number => set.tiles[number].corners.code() == code)
     else panic("{code}")

@@ -37,5 +37,7 @@ table bound_action(key: Key, mods: Mods) -> Action? {
   :char('x') or :delete    | :plain => :remove_object
   :char('u')               | :plain => :undo
   :char('U')               | :plain => :redo
+  :char('f')               | :plain => :fill
+  :char('m')               | :plain => :next_mark
   _                        | _      => none
 }

@@ -168,7 +168,25 @@ test "a new change ends what could be redone" {
 }
 
 // Keys that edit the map, or move about it.
-const editing_keys = [up, down, left, right, " ", " ", "d", "]", "[", "+", "-", "\t", "l", "v", "x"]
+const editing_keys = [
+  up,
+  down,
+  left,
+  right,
+  " ",
+  " ",
+  "d",
+  "]",
+  "[",
+  "+",
+  "-",
+  "\t",
+  "l",
+  "v",
+  "x",
+  "f",
+  "m",
+]
 
 fn key_for(choice: u8) -> Str { editing_keys[Int(choice) % editing_keys.size] }
 
@@ -208,4 +226,22 @@ test "a star shows that there are changes to save, and a save counts the marks" 
   expect user.shows("*map.json")
   user.press("s")
   expect user.shows(" map.json") and user.shows("Saved, with 1 spot missing a tile.")
+}
+
+test "f fills with terrain, and with nothing else" {
+  var user = User.new(2, 1)
+  user.press("2f")
+  expect ground_rows(user.app().level.board) == ["www", "www"]
+  user.press("\tf")
+  expect user.shows("Only terrain can fill")
+}
+
+test "m goes round the missing tiles" {
+  var user = User.new()
+  user.press("m")
+  expect user.shows("No tiles are missing")
+  user.press("3-{right}{down} {right}{down} {right}{down} m")
+  expect user.app().cursor == at(1, 1) and user.shows("Mark 1 of 2. cg/gc is needed at 2 spots.")
+  user.press("m")
+  expect user.app().cursor == at(2, 2)
 }
