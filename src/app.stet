@@ -11,6 +11,14 @@ pub table Tool | title: Str {
   tile         | "Tiles"
 }
 
+fn Tool.palette_size(self, set: TileSet) -> Size {
+  match self {
+    :terrain => set.terrains.size
+    :stamp => set.stamps.size
+    :tile => set.tiles.size
+  }
+}
+
 pub type Action =
   | move(right: Int, down: Int)
   | turn_page(right: Int, down: Int)
@@ -41,6 +49,7 @@ table Refusal     | message: Str {
   nothing_to_redo | "There's nothing to redo."
   not_terrain     | "Only terrain can fill. Tab changes the tool."
   no_marks        | "No tiles are missing."
+  lost_terrain    | "That step has a terrain that's no longer in the tile set."
   empty_palette   | "The tile set has none of these."
 }
 
@@ -59,7 +68,7 @@ pub type App {
   // Whether the pen has changed anything since it went down. A stroke is one step to undo.
   is_in_stroke: Bool = false,
   history: History = History.new(),
-  saved_revision: Int = 0,
+  saved_revision: Int? = 0,
   // Shown until the next action.
   pub notice: Text = "",
 }
@@ -71,6 +80,15 @@ pub fn App.set(self) -> read TileSet { @level.board.set.value }
 pub fn App.has_unsaved_changes(self) -> Bool { @history.revision != @saved_revision }
 
 pub fn App.mark_saved(edit self) { @saved_revision = @history.revision }
+
+pub fn App.mark_unsaved(edit self) { @saved_revision = none }
+
+pub fn App.use_set(edit self, take set: Frozen<TileSet>) {
+  @level.use_set(set)
+  for tool in Tool.all {
+    if @selections[Int(tool)] >= tool.palette_size(@set()) { @selections[Int(tool)] = 0 }
+  }
+}
 
 pub fn App.perform(edit self, action: Action) {
   @notice = ""
@@ -105,14 +123,21 @@ fn App.attempt(edit self, action: Action) {
     }
     :toggle_lock => @toggle_lock()
     :next_mark => @go_to_next_mark()
-    :undo => {
-      @is_pen_down = false
-      if not @history.undo(edit @level) { fail Refusal.nothing_to_undo }
-    }
-    :redo => if not @history.redo(edit @level) { fail Refusal.nothing_to_redo }
+    :undo => @travel(is_undo: true)
+    :redo => @travel(is_undo: false)
     :next_variant => @next_variant()
     :remove_object => if not @level.remove_object(@cursor) { fail Refusal.no_object }
   }
+}
+
+// The tile set isn't part of what's undone, so a step from before it changed is brought up to date.
+fn App.travel(edit self, is_undo: Bool) {
+  @is_pen_down = false
+  var steps = @history, reached = @level
+  if is_undo and not steps.undo(edit reached) { fail Refusal.nothing_to_undo }
+  if not is_undo and not steps.redo(edit reached) { fail Refusal.nothing_to_redo }
+  reached.use_set(@level.board.set) catch _ { fail Refusal.lost_terrain }
+  (@history, @level) = (steps, reached)
 }
 
 // Moves a cell at a time, so that the pen leaves no gaps, and stops at the map's edge.
@@ -127,13 +152,7 @@ fn App.move(edit self, right: Int, down: Int) {
   }
 }
 
-pub fn App.palette_size(self) -> Size {
-  match @tool {
-    :terrain => @set().terrains.size
-    :stamp => @set().stamps.size
-    :tile => @set().tiles.size
-  }
-}
+pub fn App.palette_size(self) -> Size { @tool.palette_size(@set()) }
 
 pub fn App.selected(self) -> Size { @selections[Int(@tool)] }
 

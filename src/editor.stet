@@ -2,6 +2,7 @@
 import extra/tui { Key, Mods }
 import ./app { App }
 import ./keys
+import ./level { LostTerrain }
 import ./storage { Storage }
 
 pub type Dialog = quit_unsaved | overwrite(then_quit: Bool)
@@ -13,7 +14,15 @@ pub type Editor {
   pub readonly has_quit: Bool = false,
 }
 
-pub fn Editor.new(take app: App, take storage: Storage) -> Editor { Editor { app, storage } }
+pub fn Editor.new(take app: App, take files: Storage) -> Editor {
+  var editor = Editor { app, storage: files }
+  if editor.storage.is_behind(editor.app.level) {
+    editor.app.mark_unsaved()
+    editor.app.notice = "The map's tiles have been brought up to date with the tile set."
+  }
+
+  editor
+}
 
 // Returns whether the key meant anything.
 pub fn Editor.press(edit self, key: Key, mods: Mods) -> Bool {
@@ -35,6 +44,7 @@ pub fn Editor.press(edit self, key: Key, mods: Mods) -> Bool {
     (:char('q'), :plain) | (:char('c'), :ctrl) if @app.has_unsaved_changes() =>
       @dialog = :quit_unsaved
     (:char('q'), :plain) => @has_quit = true
+    (:char('r'), :plain) => @reload_set()
     else => @app.perform(keys.action_for(key, mods) else return false)
   }
 
@@ -65,10 +75,28 @@ fn Editor.save(edit self, then_quit: Bool, overwrites: Bool = false) {
 
   @app.mark_saved()
   @has_quit = then_quit
-  marks = @app.level.board.marks().size
-  @app.notice = if marks == 0 {
-    "Saved."
+  @app.notice = "Saved. {describe_marks(@app)}"
+}
+
+fn Editor.reload_set(edit self) {
+  @app.use_set(storage.read_set(@storage.tiles_path)) catch e {
+    @app.notice = match e {
+      storage.Problem(problem) => "Not reloaded: {problem.message}"
+      LostTerrain(lost) => "Not reloaded: the map has terrain {lost.terrain}, and the set doesn't"
+    }
+
+    return
+  }
+
+  if @storage.is_behind(@app.level) { @app.mark_unsaved() }
+  @app.notice = "Read the tile set. {describe_marks(@app)}"
+}
+
+fn describe_marks(app: App) -> Text {
+  marks = app.level.board.marks().size
+  if marks == 0 {
+    "No tiles are missing."
   } else {
-    "Saved, with {marks.with_noun("spot")} missing a tile."
+    "A tile is missing at {marks.with_noun("spot")}."
   }
 }

@@ -1,6 +1,7 @@
 // A whole map: the ground, and the layer of objects that stand on it.
 import ./board { Board }
 import ./grid { Area, Point }
+import ./tile_set { Terrain, TileSet }
 
 // `at` is the object's top left cell.
 pub data Object { stamp: Text, at: Point }
@@ -42,4 +43,19 @@ pub fn Level.remove_object(edit self, point: Point) -> Bool {
   index = @find_object(point) else return false
   @objects.edit_value(objects => _ = objects.remove(index))
   true
+}
+
+pub data LostTerrain { terrain: Terrain }
+
+// Moves the map to another version of its tile set, which has to have each terrain that's in use.
+pub fn Level.use_set(edit self, take set: Frozen<TileSet>) {
+  if set == @board.set { return }
+  for y in 0..@board.ground.height {
+    for x in 0..@board.ground.width {
+      terrain = @board.ground.at(Point { x, y })
+      if not set.terrains.has(terrain) { fail LostTerrain { terrain } }
+    }
+  }
+
+  @board = Board.restore(set, @board.ground, @board.cells)
 }

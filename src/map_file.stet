@@ -105,6 +105,11 @@ pub fn decode(source: [u8], take set: Frozen<TileSet>) -> Level {
   Level { board: Board.restore(set, ground, cells), objects: Frozen.of(objects) }
 }
 
+// Whether a file holds just this level, however it's laid out.
+pub fn holds(source: [u8], level: Level) -> Bool {
+  (json.decode_saved<SavedMap>(source) catch _ { return false }) == to_saved(level)
+}
+
 fn read_cells(saved: SavedMap) -> Grid<Cell> {
   if saved.tiles.size != saved.height or saved.tiles.any(row => row.size != saved.width) {
     fail BadMap { message: "the tiles don't match the width and height" }

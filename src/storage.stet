@@ -45,11 +45,16 @@ pub fn open(
   (Storage { tiles_path, map_path, last_seen: Frozen.of(found) }, level)
 }
 
-fn read_set(path: Path) -> Frozen<TileSet> {
+pub fn read_set(path: Path) -> Frozen<TileSet> {
   text = io.read_text(path) catch e { fail Problem { message: "{e.unquoted()}" } }
   Frozen.of(set_file.parse(text) catch e {
     fail Problem { message: "{path.display()}:{e.line}: {e.message}" }
   })
+}
+
+// Whether the map has a file that a save would change, as it may after the tile set has changed.
+pub fn Storage.is_behind(self, level: Level) -> Bool {
+  @last_seen.bytes is some(source) and not map_file.holds(source, level)
 }
 
 // Fails with `changed` if something else has changed the file, unless `overwrites` is true.

@@ -90,6 +90,9 @@ fn describe_spot(app: App) -> Text {
   match app.level.board.spot(app.cursor) {
     :tile(number) if app.level.board.is_locked(app.cursor) => "tile {number}, locked: {terrains}"
     :tile(number) => "tile {number}: {terrains}"
+    :missing(_) if app.level.board.cells.at(app.cursor) is :locked(number) => {
+      "MISSING {corners.code()}: locked tile {number} is gone, or has other corners"
+    }
     :missing(_) => "MISSING {corners.code()}: {terrains}"
   }
 }

@@ -225,7 +225,7 @@ test "a star shows that there are changes to save, and a save counts the marks" 
   user.press("3-{right}{down} {right}{down} ")
   expect user.shows("*map.json")
   user.press("s")
-  expect user.shows(" map.json") and user.shows("Saved, with 1 spot missing a tile.")
+  expect user.shows(" map.json") and user.shows("Saved. A tile is missing at 1 spot.")
 }
 
 test "f fills with terrain, and with nothing else" {
@@ -244,4 +244,60 @@ test "m goes round the missing tiles" {
   expect user.app().cursor == at(1, 1) and user.shows("Mark 1 of 2. cg/gc is needed at 2 spots.")
   user.press("m")
   expect user.app().cursor == at(2, 2)
+}
+
+const diagonal = "tile 90 cg/gc\n|diag|\n|onal|\n"
+
+// Paints two cliff corners that touch diagonally, in the cell at 1,1.
+fn User.paint_diagonal(edit self) { @press("3-{right}{down} {right}{down} ") }
+
+test "r fills a mark with a tile that's been added, even in the steps that undo brings back" {
+  var user = User.new()
+  user.paint_diagonal()
+  user.press("{right.repeat(5)} s")
+  io.save("my.tiles", example_text() + diagonal)
+  user.press("r")
+  expect user.shows("diag") and user.shows("No tiles are missing") and user.shows("*map.json")
+  user.press("u")
+  expect user.shows("diag")
+}
+
+test "a map that's opened with a newer set has changes to save" {
+  var user = User.new()
+  user.paint_diagonal()
+  user.press("s")
+  expect not User.new().shows("*map.json")
+  expect User.new(tiles: example_text() + diagonal).shows("*map.json")
+}
+
+test "a set with a mistake, or without a terrain that's in use, changes nothing" {
+  var user = User.new()
+  user.press("2 ")
+  before = user.app().level
+  (text, message) =
+    each(("size 4x2\nbogus", "my.tiles:2:"), ("size 1x1\nterrain g grass", "terrain w"))
+  io.save("my.tiles", text)
+  user.press("r")
+  expect user.app().level == before and user.shows("Not reloaded") and user.shows(message)
+}
+
+test "a smaller set resets the palette, and stops redo at a terrain that it has lost" {
+  var user = User.new()
+  user.press("\t4 \t\t4 u")
+  io.save("my.tiles", "size 1x1\nterrain g grass\ntile 1 gg/gg\n|.|")
+  user.press("rU")
+  expect user.app().selected() == 0 and user.shows("no longer in the tile set")
+  expect user.shows("+ rock (not in the tile set)")
+}
+
+test "a locked tile that the set loses is marked, and comes back with it" {
+  var user = User.new(tiles: example_text() + diagonal)
+  user.paint_diagonal()
+  user.press("{up}{left}l")
+  io.save("my.tiles", example_text() + diagonal.replace("90", "91"))
+  user.press("r")
+  expect user.shows("MISSING cg/gc: locked tile 90 is gone")
+  io.save("my.tiles", example_text() + diagonal)
+  user.press("r")
+  expect user.shows("tile 90, locked")
 }
