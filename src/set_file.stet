@@ -190,3 +190,48 @@ fn read_row(set: TileSet, line: Int, text: Str) -> List<Glyph> {
     tint: if letters[at] == '.' { none } else { letters[at] },
   })
 }
+
+// Returns the text with this tile in place of the one that has its number, or else at the end. With
+// no number, it gets the one after the highest. Every other line stays as the user wrote it.
+pub fn with_tile(text: Str, number: TileNumber?, tile: Tile) -> Text {
+  highest = parse(text).tiles.keys().max() else 0
+  given = number else (highest.checked_add(1)
+    else fail Mistake { line: 1, message: "there's no number left after tile {highest}" })
+  newline = if text.contains("\r\n") { "\r\n" } else { "\n" }
+  written = tile_lines(given, tile).join(newline) + newline
+
+  existing = split_entries(text).first_where(entry => {
+    entry.words is ["tile", digits, ..] and parse_tile_number(digits) == given
+  })
+
+  if existing is some(entry) {
+    end = line_start(text, entry.line + entry.rows.size + 1)
+    return "{text[..line_start(text, entry.line)]}{written}{text[end..]}"
+  }
+
+  "{text}{if text.ends_with("\n") { "" } else { newline }}{newline}{written}"
+}
+
+// The offset of a line, counting from 1, or the text's size if it has too few.
+fn line_start(text: Str, line: Int) -> Int {
+  var offset = 0
+  for _ in 1..line {
+    offset += 1 + (text[offset..].find('\n') else return text.size)
+  }
+
+  offset
+}
+
+fn tile_lines(number: Int, tile: Tile) -> List<Text> {
+  weight = if tile.weight == 1 { "" } else { " weight {tile.weight}" }
+  var lines: List<Text> = ["tile {number} {tile.corners.code()}{weight}"]
+  for row in tile.picture {
+    art = row.map(glyph => "{glyph.char}").join("")
+    letters = row.map(glyph => "{glyph.tint else '.'}").join("")
+    lines.push(
+      if row.all(glyph => glyph.tint is none) { "  |{art}|" } else { "  |{art}| {letters}" }
+    )
+  }
+
+  lines
+}

@@ -70,3 +70,32 @@ test "no text makes the reader panic" (lead: Text, rest: Text) {
     "{start}{each("", "tile ", "terrain ", "color ", "stamp a\n", "tile 1 gg/gg\n|")}{rest}"
   )
 }
+
+const shore = Tile {
+  corners: Corners { ..Corners.all('g'), south_east: 'w' },
+  weight: 2,
+  picture: [[Glyph { char: '|' }, Glyph { char: '#', tint: 'r' }]],
+}
+
+const shore_text = "gg/gw weight 2\n  ||#| .r\n"
+
+test "a tile is rewritten where it was, and the other lines stay" {
+  newline = each("\n", "\r\n")
+  (before, after) = ("{start}# Mine.\n", "\n   tile 9 ww/ww\n|~~|   ")
+  text = "{before}tile 04 gg/gg\n|..|\n{after}".replace("\n", newline)
+  expect with_tile(text, 4, shore) == "{before}tile 4 {shore_text}{after}".replace("\n", newline)
+}
+
+test "a new tile goes at the end, with the next number" {
+  text = "{start}tile 9 ww/ww\n|~~|"
+  expect with_tile(text + each("", "\n"), none, shore) == "{text}\n\ntile 10 {shore_text}"
+  expect with_tile(text, 9, shore) == "{start}tile 9 {shore_text}"
+  expect with_tile(start, none, shore) == "{start}\ntile 1 {shore_text}"
+  expect with_tile(text.replace("9", "{Int.max_value()}"), none, shore) fails Mistake { .. }
+}
+
+test "any tile that's written reads back" (left: Char, right: Char, weight: u32) {
+  if not is_drawable(left) or not is_drawable(right) { return }
+  tile = Tile { ..shore, weight, picture: [[Glyph { char: left }, Glyph { char: right }]] }
+  expect parse(with_tile(start, 3, tile)).tiles[3] == tile
+}
