@@ -3,9 +3,10 @@ import extra/tui { Key, Mods }
 import ./app { App }
 import ./keys
 import ./level { LostTerrain }
+import ./sketch { Sketch }
 import ./storage { Storage }
 
-pub type Dialog = quit_unsaved | overwrite(then_quit: Bool)
+pub type Dialog = quit_unsaved | overwrite(then_quit: Bool) | sketch(Sketch)
 
 pub type Editor {
   pub app: App,
@@ -30,8 +31,8 @@ pub fn Editor.press(edit self, key: Key, mods: Mods) -> Bool {
   if @dialog is some(dialog) {
     if key == :escape or is_interrupt {
       @dialog = none
-    } else if mods == :plain {
-      @answer(dialog, key)
+    } else if mods == :plain or key == :tab {
+      @answer(dialog, key, mods)
     } else {
       return false
     }
@@ -44,15 +45,32 @@ pub fn Editor.press(edit self, key: Key, mods: Mods) -> Bool {
     (:char('q'), :plain) | (:char('c'), :ctrl) if @app.has_unsaved_changes() =>
       @dialog = :quit_unsaved
     (:char('q'), :plain) => @has_quit = true
-    (:char('r'), :plain) => @reload_set()
+    (:char('r'), :plain) => if @reload_set() {
+      @app.notice = "Read the tile set. {describe_marks(@app)}"
+    }
+    (:char('e'), :plain) => @start_sketch(as_new_variant: false)
+    (:char('n'), :plain) => @start_sketch(as_new_variant: true)
     else => @app.perform(keys.action_for(key, mods) else return false)
   }
 
   true
 }
 
-fn Editor.answer(edit self, dialog: Dialog, key: Key) {
+// Pasting is the usual way to enter characters that have no key. Elsewhere, it does nothing.
+pub fn Editor.paste(edit self, text: Str) {
+  if edit @dialog is some(:sketch(sketch)) {
+    for char in text.chars {
+      sketch.press(@app.level.board.set.value, :char(char), :plain)
+    }
+  }
+}
+
+fn Editor.answer(edit self, dialog: Dialog, key: Key, mods: Mods) {
   match (dialog, key) {
+    (:sketch(sketch), :enter) => @save_sketch(sketch)
+    (:sketch(_), _) => if edit @dialog is some(:sketch(sketch)) {
+      sketch.press(@app.level.board.set.value, key, mods)
+    }
     (:quit_unsaved, :char('y')) => @save(then_quit: true)
     (:quit_unsaved, :char('n')) => @has_quit = true
     (:overwrite(then_quit), :char('y')) => @save(then_quit, overwrites: true)
@@ -78,18 +96,37 @@ fn Editor.save(edit self, then_quit: Bool, overwrites: Bool = false) {
   @app.notice = "Saved. {describe_marks(@app)}"
 }
 
-fn Editor.reload_set(edit self) {
+// Returns whether it worked. If not, the notice says why.
+fn Editor.reload_set(edit self) -> Bool {
+  before = @app.level.board.set
   @app.use_set(storage.read_set(@storage.tiles_path)) catch e {
     @app.notice = match e {
       storage.Problem(problem) => "Not reloaded: {problem.message}"
       LostTerrain(lost) => "Not reloaded: the map has terrain {lost.terrain}, and the set doesn't"
     }
 
+    return false
+  }
+
+  if @app.level.board.set != before and @storage.is_behind(@app.level) { @app.mark_unsaved() }
+  true
+}
+
+// The set is read first, or the sketch could overwrite a newer drawing that's only in the file.
+fn Editor.start_sketch(edit self, as_new_variant: Bool) {
+  if not @reload_set() { return }
+  @app.notice = ""
+  @dialog = :sketch(Sketch.of_cell(@app.level.board, @app.cursor, as_new_variant))
+}
+
+fn Editor.save_sketch(edit self, sketch: Sketch) {
+  @storage.save_tile(sketch.number, sketch.tile) catch e {
+    @app.notice = "NOT SAVED: {e.message}"
     return
   }
 
-  if @storage.is_behind(@app.level) { @app.mark_unsaved() }
-  @app.notice = "Read the tile set. {describe_marks(@app)}"
+  @dialog = none
+  if @reload_set() { @app.notice = "Saved the tile. {describe_marks(@app)}" }
 }
 
 fn describe_marks(app: App) -> Text {

@@ -200,11 +200,8 @@ pub fn with_tile(text: Str, number: TileNumber?, tile: Tile) -> Text {
   newline = if text.contains("\r\n") { "\r\n" } else { "\n" }
   written = tile_lines(given, tile).join(newline) + newline
 
-  existing = split_entries(text).first_where(entry => {
-    entry.words is ["tile", digits, ..] and parse_tile_number(digits) == given
-  })
-
-  if existing is some(entry) {
+  for entry in split_entries(text) {
+    if not (entry.words is ["tile", digits, ..] and parse_tile_number(digits) == given) { continue }
     end = line_start(text, entry.line + entry.rows.size + 1)
     return "{text[..line_start(text, entry.line)]}{written}{text[end..]}"
   }

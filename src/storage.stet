@@ -5,7 +5,7 @@ import ./board { Board }
 import ./level { Level }
 import ./map_file
 import ./set_file
-import ./tile_set { Extent, TileSet }
+import ./tile_set { Extent, Tile, TileNumber, TileSet }
 
 pub data Problem { message: Text }
 
@@ -47,9 +47,7 @@ pub fn open(
 
 pub fn read_set(path: Path) -> Frozen<TileSet> {
   text = io.read_text(path) catch e { fail Problem { message: "{e.unquoted()}" } }
-  Frozen.of(set_file.parse(text) catch e {
-    fail Problem { message: "{path.display()}:{e.line}: {e.message}" }
-  })
+  Frozen.of(set_file.parse(text) catch e { fail located(path, e) })
 }
 
 // Whether the map has a file that a save would change, as it may after the tile set has changed.
@@ -67,4 +65,26 @@ pub fn Storage.save(edit self, level: Level, overwrites: Bool = false) {
   }
 
   @last_seen = Frozen.of(Snapshot { bytes: contents })
+}
+
+// Changes the tile set's file as it is now, so that what's been written there meanwhile stays.
+pub fn Storage.save_tile(self, number: TileNumber?, tile: Tile) {
+  io.update(@tiles_path, contents => {
+    source = contents else fail io.error(@tiles_path, :missing)
+    text = source.utf8() else fail io.error(@tiles_path, :not_utf8)
+    changed = set_file.with_tile(text, number, tile)
+
+    // The tile won't suit the file if its size, terrains or colors have just been changed.
+    _ = set_file.parse(changed)
+    changed.into_bytes()
+  }) catch e {
+    fail match e {
+      io.Error(problem) => Problem { message: "{problem.unquoted()}" }
+      set_file.Mistake(mistake) => located(@tiles_path, mistake)
+    }
+  }
+}
+
+fn located(path: Path, mistake: set_file.Mistake) -> Problem {
+  Problem { message: "{path.display()}:{mistake.line}: {mistake.message}" }
 }

@@ -5,6 +5,7 @@ import ./app { App, Tool }
 import ./drawing
 import ./editor { Dialog, Editor }
 import ./palette
+import ./sketch_view
 import ./tile_set { Corners, TileSet }
 
 const sidebar_columns = 23
@@ -12,8 +13,12 @@ const sidebar_columns = 23
 // This runs several times for each key, so the map changes only inside a handler.
 pub fn show(edit editor: Editor) {
   workspace(edit editor.app, editor.storage.map_path.display())
-  if editor.dialog is some(dialog) { show_dialog(dialog) }
-  ui.intercept_keys(event => event is :key(key, mods) and editor.press(key, mods))
+  if editor.dialog is some(dialog) { show_dialog(dialog, editor.app.set()) }
+  ui.intercept_keys(event => {
+    if event is :paste(text) { editor.paste(text) }
+    event is :key(key, mods) and editor.press(key, mods)
+  })
+
   if editor.has_quit { ui.quit() }
 }
 
@@ -40,8 +45,9 @@ fn workspace(edit app: App, file_name: Str) {
   }
 }
 
-fn show_dialog(dialog: Dialog) {
+fn show_dialog(dialog: Dialog, set: TileSet) {
   match dialog {
+    :sketch(sketch) => sketch_view.show(sketch, set)
     :quit_unsaved => ui.dialog("quit", "Save the map before quitting?", () => {
       ui.text("y save and quit   n don't save   Esc go back")
     })

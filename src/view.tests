@@ -301,3 +301,67 @@ test "a locked tile that the set loses is marked, and comes back with it" {
   user.press("r")
   expect user.shows("tile 90, locked")
 }
+
+test "e draws the missing tile, which goes into the set's file and onto the map" {
+  var user = User.new()
+  user.paint_diagonal()
+  user.press("medix\x7fag\x1b[200~on\n木al\x1b[201~")
+  expect user.shows("New tile") and user.shows("cliff    grass")
+  user.press("\r")
+  expect user.lines[2].contains("ia") and user.shows("tile 81: cliff grass / grass cliff")
+  expect io.read_text("my.tiles") == example_text() + "\ntile 81 cg/gc\n  |diag|\n  |onal|\n"
+}
+
+test "e redraws a tile in place, and Esc throws a sketch away" {
+  var user = User.new()
+  user.press("\t\t1 e{down}{right}q\x1b")
+  expect io.read_text("my.tiles") == example_text() and not user.editor.has_quit
+  user.press("e{down}{right}q\r")
+  expect user.app().set().tiles[1].picture[1][1].char == 'q' and user.shows("tile 1, locked")
+}
+
+test "n adds a variant, which doesn't disturb the map" {
+  var user = User.new()
+  before = user.app().level.board.cells
+  user.press("nnew!\x1b[Z\x7f500\r")
+  expect user.app().set().tiles[81].weight == 500 and user.app().level.board.cells == before
+}
+
+test "a tile with new corners makes a direct join" {
+  var user = User.new(2, 1)
+  user.press("n\tzw\r2- ")
+  expect ground_rows(user.app().level.board) == ["wgg", "ggg"]
+    and user.shows("tile 81: water grass")
+}
+
+test "a sketch keeps what's written to the set meanwhile, and stays open if it no longer suits" {
+  var user = User.new()
+  user.press("nmine")
+  smaller = "size 1x1\nterrain g grass"
+  io.save("my.tiles", smaller)
+  user.press("\r")
+  expect user.shows("NOT SAVED") and user.shows("New tile") and io.read_text("my.tiles") == smaller
+  io.save("my.tiles", example_text() + diagonal)
+  user.press("\r")
+  expect io.read_text("my.tiles").contains("{diagonal}\ntile 91 gg/gg\n  |mine|")
+}
+
+test "a tile that's drawn for a locked mark takes the lost tile's number" {
+  var user = User.new()
+  user.press("\t\t[ ")
+  io.save("my.tiles", example_text().replace("tile 80", "tile 200"))
+  user.press("e\r")
+  expect user.shows("tile 80, locked")
+}
+
+test "no keys make the editor panic, or leave a file that it can't open" (choices: List<u8>) {
+  others = ["e", "n", "\r", "\x7f", "\x03", "w", "0", "u", "U", "r", "s", "?"]
+  var user = User.new(6, 5)
+  for choice in choices {
+    user.press(
+      if choice % 2 == 0 { key_for(choice / 2) } else { others[Int(choice / 2) % others.size] }
+    )
+  }
+
+  _ = storage.open("my.tiles", "map.json", none)
+}

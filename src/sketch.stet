@@ -1,0 +1,93 @@
+// A tile that the user is drawing in the editor.
+import extra/tui { Key, Mods }
+import ./board { Board }
+import ./grid { Point }
+import ./set_file
+import ./tile_set { Corners, Glyph, Terrain, Tile, TileNumber, TileSet }
+
+pub type Field = picture | north_west | north_east | south_west | south_east | weight
+
+pub type Sketch {
+  // The tile that this will replace, or none for a new one.
+  pub readonly number: TileNumber?,
+  pub readonly tile: Tile,
+  pub readonly field: Field = :picture,
+  // The position in the picture.
+  pub readonly caret: Point = Point { x: 0, y: 0 },
+}
+
+// Starts from the tile at this cell, or at a mark, from a blank one with the corners that it needs.
+pub fn Sketch.of_cell(board: Board, cell: Point, as_new_variant: Bool) -> Sketch {
+  match board.spot(cell) {
+    :tile(number) if as_new_variant => {
+      Sketch { number: none, tile: Tile { ..board.set.tiles[number], weight: 1 } }
+    }
+    :tile(number) => Sketch { number, tile: board.set.tiles[number] }
+    :missing(corners) => {
+      picture = List.filled(board.set.rows, List.filled(board.set.columns, Glyph { char: ' ' }))
+      Sketch { number: lost_number(board, cell), tile: Tile { corners, picture } }
+    }
+  }
+}
+
+// A locked cell only ever shows its own tile, so one that's drawn for it has to get that number.
+fn lost_number(board: Board, cell: Point) -> TileNumber? {
+  if board.cells.at(cell) is :locked(number) and not board.set.tiles.has(number) {
+    number
+  } else {
+    none
+  }
+}
+
+pub fn Sketch.press(edit self, set: TileSet, key: Key, mods: Mods) {
+  if key == :tab {
+    step = if mods.has_shift { -1 } else { 1 }
+    @field = Field.all[(Int(@field) + step).floor_mod(Field.all.size)]
+    return
+  }
+
+  match @field {
+    :picture => @draw(set, key)
+    :north_west => choose_terrain(edit @tile.corners.north_west, set, key)
+    :north_east => choose_terrain(edit @tile.corners.north_east, set, key)
+    :south_west => choose_terrain(edit @tile.corners.south_west, set, key)
+    :south_east => choose_terrain(edit @tile.corners.south_east, set, key)
+    :weight => type_weight(edit @tile.weight, key)
+  }
+}
+
+// A character that's typed over another keeps that one's color.
+fn Sketch.draw(edit self, set: TileSet, key: Key) {
+  match key {
+    :left => @advance(set, -1)
+    :right => @advance(set, 1)
+    :up => @advance(set, -set.columns)
+    :down => @advance(set, set.columns)
+    :backspace => {
+      @advance(set, -1)
+      @tile.picture[@caret.y][@caret.x] = Glyph { char: ' ' }
+    }
+    :char(char) if set_file.is_drawable(char) => {
+      @tile.picture[@caret.y][@caret.x].char = char
+      @advance(set, 1)
+    }
+    else => {}
+  }
+}
+
+// Moves in reading order, and round from the last character to the first.
+fn Sketch.advance(edit self, set: TileSet, steps: Int) {
+  index = (@caret.y * set.columns + @caret.x + steps).floor_mod(set.columns * set.rows)
+  @caret = Point { x: index % set.columns, y: index / set.columns }
+}
+
+fn choose_terrain(edit terrain: Terrain, set: TileSet, key: Key) {
+  if key is :char(letter) and set.terrains.has(letter) { terrain = letter }
+}
+
+fn type_weight(edit weight: u32, key: Key) {
+  if key == :backspace { weight /= 10 }
+  if key is :char(char) and char.to_digit(10) is some(digit) {
+    weight = u32.of(Int(weight) * 10 + digit) else return
+  }
+}
