@@ -6,7 +6,7 @@ import ./level { LostTerrain }
 import ./sketch { Sketch }
 import ./storage { Storage }
 
-pub type Dialog = quit_unsaved | overwrite(then_quit: Bool) | sketch(Sketch)
+pub type Dialog = help | quit_unsaved | overwrite(then_quit: Bool) | sketch(Sketch)
 
 pub type Editor {
   pub app: App,
@@ -48,6 +48,7 @@ pub fn Editor.press(edit self, key: Key, mods: Mods) -> Bool {
     (:char('r'), :plain) => if @reload_set() {
       @app.notice = "Read the tile set. {describe_marks(@app)}"
     }
+    (:char('?'), :plain) => @dialog = :help
     (:char('e'), :plain) => @start_sketch(as_new_variant: false)
     (:char('n'), :plain) => @start_sketch(as_new_variant: true)
     else => @app.perform(keys.action_for(key, mods) else return false)
@@ -71,6 +72,7 @@ fn Editor.answer(edit self, dialog: Dialog, key: Key, mods: Mods) {
     (:sketch(_), _) => if edit @dialog is some(:sketch(sketch)) {
       sketch.press(@app.level.board.set.value, key, mods)
     }
+    (:help, _) => @dialog = none
     (:quit_unsaved, :char('y')) => @save(then_quit: true)
     (:quit_unsaved, :char('n')) => @has_quit = true
     (:overwrite(then_quit), :char('y')) => @save(then_quit, overwrites: true)

@@ -4,6 +4,27 @@ import ./app { Action }
 
 const leap = 8
 
+// The keys for files and dialogs are in editor.stet.
+pub const help = """
+  Arrows       move, or with Shift, move 8 tiles
+  PgUp PgDn    move a screen up or down, and Home and End, sideways
+  Tab          change the tool: terrain, stamps, or tiles by hand
+  1-9 [ ]      choose from the palette
+  Space Enter  paint, stamp or place
+  d            put the pen down, so that moving paints, or lift it
+  + -          change the brush's size, down to a single corner
+  f            fill the patch at the cursor's top left corner
+  x Delete     remove an object
+  l            lock or unlock a tile
+  v            change a tile to its next variant
+  m            go to the next missing tile
+  e            draw the missing tile, or redraw the one that's here
+  n            draw a new tile, starting from the one that's here
+  r            read the tile set's file again
+  u U          undo, redo
+  s q          save, quit
+  """
+
 pub fn action_for(key: Key, mods: Mods) -> Action? {
   if mods is :plain and key is :char(digit) and digit.to_digit(10) is some(number) and number > 0 {
     return :select(number - 1)

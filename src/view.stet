@@ -4,6 +4,7 @@ import extra/tui { Style }
 import ./app { App, Tool }
 import ./drawing
 import ./editor { Dialog, Editor }
+import ./keys
 import ./palette
 import ./sketch_view
 import ./tile_set { Corners, TileSet }
@@ -48,6 +49,7 @@ fn workspace(edit app: App, file_name: Str) {
 fn show_dialog(dialog: Dialog, set: TileSet) {
   match dialog {
     :sketch(sketch) => sketch_view.show(sketch, set)
+    :help => ui.dialog("help", "Keys", width: :fixed(74), () => ui.text(keys.help))
     :quit_unsaved => ui.dialog("quit", "Save the map before quitting?", () => {
       ui.text("y save and quit   n don't save   Esc go back")
     })
@@ -68,7 +70,7 @@ fn status_line(app: App, file_name: Str) {
   })
 }
 
-const hints = " Space paint  d pen  1-9 choose  Tab tool  l lock  u undo  s save  q quit"
+const hints = " Space put  d pen  1-9 choose  Tab tool  l lock  u undo  s save  q quit  ? help"
 
 fn tool_titles(app: App) {
   ui.row(

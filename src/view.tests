@@ -365,3 +365,11 @@ test "no keys make the editor panic, or leave a file that it can't open" (choice
 
   _ = storage.open("my.tiles", "map.json", none)
 }
+
+test "the help fits on the screen, and the key that closes it does nothing else" {
+  var user = User.new()
+  user.press("2?")
+  expect keys.help.lines().all(line => user.shows(line))
+  user.press(" ")
+  expect not user.shows("Arrows") and not user.app().has_unsaved_changes()
+}
