@@ -21,16 +21,27 @@ pub type Board {
       is_settled(@set.value, @cells.at(point), corners_of(@ground, point))
     }
   }
-  // A locked tile is never replaced, and the terrain at its corners stays too.
-  claim every method except [unlock] {
-    every point: Point {
-      if (old @cells).has(point) and (old @cells).at(point) is :locked(_) {
-        @cells.has(point)
-          and @cells.at(point) == (old @cells).at(point)
-          and corners_of(@ground, point) == corners_of(old @ground, point)
-      }
+  claim every method except [unlock] { keeps_locks(old self, self) }
+
+// Every cell that was locked is still locked, with the same tile and the same corners.
+pub spec fn keeps_locks(was: Board, now: Board) -> Bool {
+  every point: Point {
+    if was.cells.has(point) and was.cells.at(point) is :locked(_) {
+      now.cells.has(point)
+        and now.cells.at(point) == was.cells.at(point)
+        and corners_of(now.ground, point) == corners_of(was.ground, point)
     }
   }
+}
+
+// Every cell whose corners are the same has the same tile.
+pub spec fn keeps_variants(was: Board, now: Board) -> Bool {
+  now.cells.area() == was.cells.area() and every point: Point {
+    if was.cells.has(point) and corners_of(now.ground, point) == corners_of(was.ground, point) {
+      now.cells.at(point) == was.cells.at(point)
+    }
+  }
+}
 
 spec fn surrounds(ground: Grid<Terrain>, cells: Grid<Cell>) -> Bool {
   ground.width == cells.width + 1 and ground.height == cells.height + 1
@@ -146,7 +157,6 @@ fn is_pinned(cells: Grid<Cell>, corner: Point) -> Bool {
 // Takes the corners in `area` from `proposed`, apart from pinned ones, and picks tiles to match.
 pub fn Board.repaint(edit self, area: Area, proposed: Grid<Terrain>) {
   claim identical(@set, old @set)
-  claim @cells.area() == (old @cells).area()
   claim every corner: Point {
     if @ground.has(corner) {
       @ground.at(corner)
@@ -158,12 +168,7 @@ pub fn Board.repaint(edit self, area: Area, proposed: Grid<Terrain>) {
     }
   }
 
-  // Variants are never reshuffled where the terrain hasn't changed.
-  claim every point: Point {
-    if @cells.has(point) and @corners(point) == (old self).corners(point) {
-      @cells.at(point) == (old @cells).at(point)
-    }
-  }
+  claim keeps_variants(old self, self)
 
   inside = area.within(@ground.area())
   copy_unpinned(edit @ground, inside, proposed, @cells)

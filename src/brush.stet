@@ -3,13 +3,15 @@
 // The idea is that corners which touch may differ by one join at most. So a corner that's n corners
 // from the paint is brought to within n joins of it, and paint that's near a locked tile gives way.
 // This module only proposes corners. The board picks the tiles, and keeps its own rules.
-import ./board { Board }
+import ./board { Board, keeps_locks, keeps_variants }
 import ./grid { Area, Grid, Point }
 import ./routes { Routes }
 import ./tile_set { Terrain, TileNumber }
 
 // Paints these corners. Any that are off the map or pinned by a lock are left out.
 pub fn paint(edit board: Board, corners: [Point], terrain: Terrain) {
+  claim keeps_locks(old board, board) and keeps_variants(old board, board)
+
   targets = corners.filter(corner => board.ground.has(corner) and not board.is_pinned(corner))
   first = targets.first() else return
   var bounds = Area.at(first, 1, 1)
@@ -25,6 +27,8 @@ pub fn paint(edit board: Board, corners: [Point], terrain: Terrain) {
 
 // Paints the whole patch of one terrain that this corner is in.
 pub fn fill(edit board: Board, start: Point, terrain: Terrain) {
+  claim keeps_locks(old board, board) and keeps_variants(old board, board)
+
   original = board.ground.at(start)
   var patch: List<Point> = [start]
   var is_found = Grid.filled(board.ground.width, board.ground.height, false)
@@ -55,6 +59,8 @@ pub data BlockedByLock {}
 
 // Puts down one particular tile and locks it, with whatever strips its corners need.
 pub fn place(edit board: Board, point: Point, number: TileNumber) {
+  claim keeps_locks(old board, board)
+
   if board.is_locked(point) { fail BlockedByLock {} }
   terrains = board.set.tiles[number].corners.list()
   area = Area.at(point, 2, 2)

@@ -1,5 +1,5 @@
 // A whole map: the ground, and the layer of objects that stand on it.
-import ./board { Board }
+import ./board { Board, keeps_locks }
 import ./grid { Area, Point }
 import ./tile_set { Terrain, TileSet }
 
@@ -49,6 +49,8 @@ pub data LostTerrain { terrain: Terrain }
 
 // Moves the map to another version of its tile set, which has to have each terrain that's in use.
 pub fn Level.use_set(edit self, take set: Frozen<TileSet>) {
+  claim keeps_locks(old @board, @board) and identical(@objects, old @objects)
+
   if set == @board.set { return }
   for y in 0..@board.ground.height {
     for x in 0..@board.ground.width {
