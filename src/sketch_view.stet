@@ -51,7 +51,7 @@ fn advice(field: Field, set: TileSet) -> Text {
     :picture => "Type or paste the tile's characters."
     :weight => "Type its share of the picks, or 0 for none."
     :north_west | :north_east | :south_west | :south_east => {
-      "Type a terrain: {set.terrains.map((letter, look) => "{letter} {look.name}").join(", ")}"
+      "Type a terrain: {set.terrains.map((letter, look) => "{letter}={look.name}").join(", ")}"
     }
   }
 }
