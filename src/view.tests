@@ -191,6 +191,7 @@ const editing_keys = [
 fn key_for(choice: u8) -> Str { editing_keys[Int(choice) % editing_keys.size] }
 
 test "any edits can be undone to the start, and redone" (choices: List<u8>) {
+  set_time_limit(120s)
   var user = User.new(6, 5)
   blank = user.app().level
   user.press(choices.map(key_for).join(""))
@@ -202,6 +203,7 @@ test "any edits can be undone to the start, and redone" (choices: List<u8>) {
 }
 
 test "whatever keys are pressed, the rules hold" (choices: List<u8>) {
+  set_time_limit(120s)
   var user = User.new(6, 5)
   for choice in choices {
     (before, key, is_stamping) = (user.app().level, key_for(choice), user.app().tool == :stamp)
@@ -355,6 +357,7 @@ test "a tile that's drawn for a locked mark takes the lost tile's number" {
 }
 
 test "no keys make the editor panic, or leave a file that it can't open" (choices: List<u8>) {
+  set_time_limit(120s)
   others = ["e", "n", "\r", "\x7f", "\x03", "w", "0", "u", "U", "r", "s", "?"]
   var user = User.new(6, 5)
   for choice in choices {

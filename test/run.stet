@@ -1,6 +1,7 @@
-// Types into the built program, PROGRAM, on a terminal of its own, and checks what it draws.
+// Types into the built program, PROGRAM, on a terminal of its own, with a map of a million tiles.
 import exec
 import io
+import json
 import net
 import settings
 import tasks
@@ -11,12 +12,13 @@ const example: [u8] = embed "../examples/coast.tiles"
 // Plays the program's output on `screen`, which is a terminal emulator, until that shows `text`.
 fn wait_for(terminal: net.Conn, edit screen: tui.Pane, text: Str) {
   while not screen.frame(0).text().contains(text) {
-    output = tasks.limit_waits(10s, () => terminal.next()) catch _ { none }
+    output = tasks.limit_waits(60s, () => terminal.next()) catch _ { none }
     _ = screen.push(output else panic("it didn't show {text}, but {screen.frame(0).text()}"))
   }
 }
 
-fn main() {
+// Runs the editor once. Each step has some keys, and a text that the screen shows after them.
+fn run_editor(steps: [(Str, Str)], last_keys: Str) {
   program = settings.program("PROGRAM") else panic("PROGRAM isn't set")
   options = exec.Start {
     input: :terminal,
@@ -26,17 +28,48 @@ fn main() {
     input_permit: exec.any_input(),
   }
 
-  io.save("my.tiles", example)
-  :started(child) = exec.start("{program} my.tiles map.json", options) else panic("it didn't start")
+  :started(child) = exec.start("{program} my.tiles map.json", options) else {
+    panic("it didn't start")
+  }
+
   terminal = Exec.stream(child, :input) else panic("it has no terminal")
   var screen = tui.Pane.new(80, 24, 0)
-  wait_for(terminal, edit screen, ": grass")
-  terminal.add("2 ".bytes)
-  wait_for(terminal, edit screen, ": water")
-  terminal.add("qy".bytes)
+  wait_for(terminal, edit screen, "map.json")
+  for (keys, text) in steps {
+    terminal.add(keys.bytes)
+    wait_for(terminal, edit screen, text)
+  }
+
+  terminal.add(last_keys.bytes)
 
   // Read to the end, since it can't end while the terminal's buffer is full.
-  while tasks.limit_waits(10s, () => terminal.next()) is not none {}
+  while tasks.limit_waits(60s, () => terminal.next()) is not none {}
   if not exec.wait_for_end(child) is :exited(0) { panic("it didn't end cleanly") }
-  if not io.read_text("map.json").contains(`"wwsggg`) { panic("the lake wasn't saved") }
+}
+
+// A field of grass, whose tiles are left for the editor to pick.
+fn blank_map(side: Int) -> Text {
+  json.object()
+    .put("width", side)
+    .put("height", side)
+    .put("tiles", List.filled(side, List.filled(side, 0)))
+    .put("objects", List<Int>())
+    .put("missing", List<Int>())
+    .put("locked", List<Int>())
+    .put("corners", List.filled(side + 1, "g".repeat(side + 1)))
+    .finish()
+}
+
+fn main() {
+  io.save("my.tiles", example)
+  io.save("map.json", blank_map(1000))
+
+  // Lock one tile of grass with a tree on it, and flood all the rest.
+  run_editor([("l\t ", "locked: grass  + tree"), ("\t\t2f\x1b[F", ": water")], "qy")
+  run_editor([("", "locked: grass  + tree"), ("m", "No tiles are missing")], "q")
+
+  saved = json.parse(io.read("map.json"))
+  if not saved.at("corners").item(0).text().starts_with("ggswww") { panic("there's no beach") }
+  if not 6 <= saved.at("tiles").item(999).item(999).int() <= 8 { panic("the flood stopped short") }
+  if saved.at("objects").item(0).at("stamp").text() != "tree" { panic("the tree is gone") }
 }
