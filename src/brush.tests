@@ -222,3 +222,14 @@ test "the example set lacks only its two diagonal cliffs" {
 
   expect lacking == ["gc/cg", "cg/gc"]
 }
+
+test "placing a tile changes no variant whose corners stay" {
+  before = Board.new(coast(), 7, 7, 'g')
+  var board = copy before
+  place(edit board, at(3, 3), each(1..=before.set.tiles.size))
+  for cell in every_cell(board) {
+    if cell != at(3, 3) and board.corners(cell) == before.corners(cell) {
+      expect board.spot(cell) == before.spot(cell)
+    }
+  }
+}
