@@ -2,16 +2,44 @@
 
 ## Open questions
 - The spec doesn't say how tiles are defined. They're in a text file of the user's own, apart from
-  the map, so that several maps can share one set.
-- The spec doesn't say what happens when the set loses a tile that's locked on a map. The lock wins:
-  the spot keeps its number, and is marked as missing until the tile is back or it's unlocked.
+  the map, so that several maps can share one set. Tiles can also be drawn in the editor, but
+  terrains, colors and stamps are only written in the file.
+- The spec doesn't say how many tiles make a direct join. One is enough, if it has just those two
+  terrains and a weight above 0. So a first grass and water tile ends the sand strips in new paint,
+  and the rest of that shore is marked as missing.
+- The spec doesn't say what happens when the set loses a tile that's locked on a map, or gives it
+  other corners. The lock wins: the spot keeps its number under `locked`, and is marked as missing,
+  with 0 in `tiles`, until the tile is back or it's unlocked.
 
 ## Rules that must always hold
 1. Tiles that touch agree at the corners they share, or the spot is marked with the tile that's
    missing.
-2. A spot is never marked as missing when my set has a tile that the editor could put there.
+2. A spot that I haven't locked is never marked when my set has a tile that the editor may put there.
 3. A tile that I locked is never replaced.
 4. Painting never changes a tile whose corners stayed the same.
 5. Where my set can only join two terrains through others, I get a strip of those between them.
 6. Painting never moves my houses and trees, and stamping never changes the ground.
 7. What I saved is what I get back, and my work is never lost without my say.
+
+## Other rules
+- Strips go outside the paint, by the shortest chain of joins. In a tie, the terrain that's declared
+  first wins. Near a locked tile the paint gives way, and the strips go inside it.
+- A strip is ordinary terrain, so it stays when the water beside it is painted over.
+- Terrain that no chain of joins reaches is painted anyway, and its edge is marked. So is a spot
+  where three terrains meet, if the set has no tile for them.
+- A variant is picked by its position, so the same strokes always give the same map.
+- A tile that's placed by hand is locked, and gets strips around it. It's refused on a locked tile,
+  or against one that disagrees. `v` changes a variant without locking it.
+- A marked spot can't be locked.
+- Objects can stand on any terrain, but can't be put over each other or off the map. One whose stamp
+  has left the set is kept, and shown as `!`.
+- When the set has changed, tiles that still fit stay, and other unlocked ones are picked again. A
+  set that lacks a terrain which the map has is refused.
+- A stroke of the pen is one step to undo. Undo covers locks and objects, but not the tile set, whose
+  file is written as soon as Enter is pressed on a drawing.
+- A new map is 64x48 unless `--size` says otherwise, and a map's size never changes.
+- Quitting with unsaved changes asks first, and so does saving over a file that something else has
+  changed.
+- At a hangup or a signal, unsaved changes are saved to the map's file. If that fails, or something
+  else has changed it, they go to a new tilemap-rescued.json in the working folder, or else to
+  standard output.
