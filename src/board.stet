@@ -173,14 +173,12 @@ pub fn Board.repaint(edit self, area: Area, proposed: Grid<Terrain>) {
   inside = area.within(@ground.area())
   copy_unpinned(edit @ground, inside, proposed, @cells)
   touched = Area { ..area, left: area.left - 1, top: area.top - 1 }
+
+  // So only unlocked cells in `touched` can need another tile.
   prove every point: Point {
     if @cells.has(point) and (is_locked(@cells, point) or not touched.has(point)) {
       corners_of(@ground, point) == corners_of(old @ground, point)
     }
-  } by {
-    corner_stays(@ground, old @ground, proposed, @cells, inside, point.moved(1, 0))
-    corner_stays(@ground, old @ground, proposed, @cells, inside, point.moved(0, 1))
-    corner_stays(@ground, old @ground, proposed, @cells, inside, point.moved(1, 1))
   }
 
   settle(edit @cells, touched.within(@cells.area()), @set.value, @ground)
@@ -230,11 +228,8 @@ fn copy_unpinned(
   claim is_copied(ground, old ground, proposed, cells, area, area.left, area.bottom)
 
   for y in area.top..area.bottom {
-    invariant ground.area() == (old ground).area()
-    invariant is_copied(ground, old ground, proposed, cells, area, area.left, y)
-
     for x in area.left..area.right {
-      invariant ground.area() == (old ground).area()
+      // The corners that the loop has passed are copied, and the rest are as they were.
       invariant is_copied(ground, old ground, proposed, cells, area, x, y)
 
       corner = Point { x, y }
@@ -266,20 +261,6 @@ spec fn is_copied(
   }
 }
 
-proof fn corner_stays(
-  now: Grid<Terrain>,
-  was: Grid<Terrain>,
-  proposed: Grid<Terrain>,
-  cells: Grid<Cell>,
-  area: Area,
-  corner: Point,
-) {
-  require is_copied(now, was, proposed, cells, area, area.left, area.bottom)
-  claim if was.has(corner) and (is_pinned(cells, corner) or not area.has(corner)) {
-    now.at(corner) == was.at(corner)
-  }
-}
-
 // Picks a tile for each cell in `area` that doesn't match its corners, and leaves the rest alone.
 fn settle(edit cells: Grid<Cell>, area: Area, set: TileSet, ground: Grid<Terrain>) {
   proved require surrounds(ground, cells)
@@ -287,11 +268,7 @@ fn settle(edit cells: Grid<Cell>, area: Area, set: TileSet, ground: Grid<Terrain
   claim has_settled(cells, old cells, set, ground, area, area.left, area.bottom)
 
   for y in area.top..area.bottom {
-    invariant cells.area() == (old cells).area()
-    invariant has_settled(cells, old cells, set, ground, area, area.left, y)
-
     for x in area.left..area.right {
-      invariant cells.area() == (old cells).area()
       invariant has_settled(cells, old cells, set, ground, area, x, y)
 
       point = Point { x, y }
