@@ -1,6 +1,6 @@
 import ./brush
 import ./grid { Area }
-import ./samples { at, example_text, joining_text, marked_cells, set_from }
+import ./samples { at, example_text, island_text, joining_text, marked_cells, set_from }
 
 const tiles = joining_text("gsé", ["gs"]) + "stamp \"hut\"\n|^^|\n"
 
@@ -91,9 +91,7 @@ test "a damaged map is refused" {
   expect decode(small_map.replace(part, damaged), set_from(tiles)) fails BadMap { .. }
 }
 
-const island: [u8] = embed "../examples/island.json"
-
 test "the example map is up to date with the example set" {
-  level = decode(island, set_from(example_text()))
-  expect encode(level) == island and marked_cells(level.board) == []
+  level = decode(island_text(), set_from(example_text()))
+  expect encode(level) == island_text() and marked_cells(level.board) == []
 }

@@ -13,18 +13,21 @@ pub fn joining_text(terrains: Str, pairs: [Str]) -> Text {
     for _ in 0..3 { codes.push("{letter}{letter}/{letter}{letter}") }
   }
 
-  for pair in pairs {
-    for bits in 1..15 {
-      letters = List.filled_by(4, at => Char(pair[(bits >> at) & 1]))
-      codes.push("{letters[0]}{letters[1]}/{letters[2]}{letters[3]}")
-    }
-  }
+  for pair in pairs { codes.append(mixes(pair)) }
 
   for at, code in codes {
     text.add("tile {at + 1} {code}\n|{((at + 1) % 100).zero_pad(2)}|\n")
   }
 
   text
+}
+
+// The corners of the 14 tiles that have both of these terrains.
+fn mixes(pair: Str) -> List<Text> {
+  List.filled_by(14, index => {
+    letters = List.filled_by(4, at => Char(pair[((index + 1) >> at) & 1]))
+    "{letters[0]}{letters[1]}/{letters[2]}{letters[3]}"
+  })
 }
 
 pub fn set_from(text: Str) -> Frozen<TileSet> {
@@ -53,3 +56,18 @@ pub fn marked_cells(board: Board) -> List<Point> {
 const example: [u8] = embed "../examples/coast.tiles"
 
 pub fn example_text() -> Text { example.utf8_lossy() }
+
+// The example set with tiles for cliff and water, so that grass reaches water by sand or by cliff.
+pub fn sea_cliffs_text(is_sand_first: Bool = false) -> Text {
+  var text = example_text()
+  for at, code in mixes("cw") { text.add("tile {101 + at} {code}\n|    |\n|    |\n") }
+  if not is_sand_first { return text }
+
+  cliff = "terrain c cliff #c3dd8c on #7fae55\n"
+  sand = "terrain s sand #b99a58 on #e2cd8f\n"
+  text.replace(cliff + sand, sand + cliff)
+}
+
+const island: [u8] = embed "../examples/island.json"
+
+pub fn island_text() -> Text { island.utf8_lossy() }

@@ -2,7 +2,7 @@
 import io
 import system { FakeDisk }
 import ./level { Level, Object }
-import ./samples { at, example_text, ground_rows }
+import ./samples { at, example_text, ground_rows, sea_cliffs_text }
 import ./storage
 import ./tile_set { Extent }
 
@@ -45,6 +45,12 @@ test "the pen paints every cell of a leap, until it's lifted" {
   var user = User.new(12, 1)
   user.press("]]d\x1b[1;2Cd{right}{right}")
   expect ground_rows(user.app().level.board)[0] == "ccccccccccggg"
+}
+
+test "the pen carries a beach along, though the set has sea cliffs too" {
+  var user = User.new(8, 3, sea_cliffs_text())
+  user.press("{down}4++ --2d{right.repeat(4)}")
+  expect ground_rows(user.app().level.board) == ["sssssssgg", "wwwwwwsgg", "wwwwwwsgg", "sssssssgg"]
 }
 
 test "the brush grows around the cursor, and shrinks to one corner" {
