@@ -1,11 +1,14 @@
 // Which chain a strip takes, where several are equally short.
+import random
 import ./board { Board }
 import ./brush
-import ./grid { Area }
+import ./grid { Area, Grid }
 import ./map_file
 import ./samples {
-  at, every_cell, example_text, ground_rows, island_text, marked_cells, sea_cliffs_text, set_from,
+  at, every_cell, example_text, ground_rows, island_text, joining_text, marked_cells,
+  sea_cliffs_text, set_from,
 }
+import ./strip_model { Chain, Model, Outcome }
 import ./tile_set { Extent }
 
 fn field(width: Extent, height: Extent, is_sand_first: Bool = false) -> Board {
@@ -111,4 +114,109 @@ test "a fill leaves a beach around a locked tile that has sand" {
   brush.fill(edit board, at(0, 0), 'w')
   expect ground_rows(board) == ["wwsssw", "wssgsw", "wsggsw", "wssssw"]
   expect marked_cells(board) == []
+}
+
+// A ring of terrains has two chains to its far side. More joins make more chains, or shortcuts, and
+// a join that's left out makes fewer. The odd tiles may have three terrains, or be placed by hand.
+fn draw_set(edit rng: random.Rng) -> Text {
+  var letters = "gswcfmd".char_list()
+  rng.shuffle(edit letters)
+  declared = letters.map(letter => "{letter}").join("")
+  rng.shuffle(edit letters)
+
+  ring = 4 + 2 * rng.below(2)
+  var pairs = List<Text>()
+  for a in 0..letters.size {
+    for b in 0..a {
+      is_on_ring = a < ring and (a - b == 1 or a - b == ring - 1)
+      odds = if is_on_ring { 19 } else if a >= ring { 5 } else { 1 }
+      if rng.below(20) < odds { pairs.push("{letters[a]}{letters[b]}") }
+    }
+  }
+
+  var text = joining_text(declared, pairs.map(pair => pair[..]))
+  for number in 900..920 {
+    rng.shuffle(edit letters)
+    (a, b, c) = (letters[0], letters[1], letters[2])
+    text.add(
+      if number < 917 {
+        "tile {number} {a}{a}/{b}{c}\n|..|\n"
+      } else {
+        "tile {number} {a}{b}/{a}{b} weight 0\n|..|\n"
+      }
+    )
+  }
+
+  text
+}
+
+// A map with patches that may clash already, and a few locks.
+fn draw_board(edit rng: random.Rng, set: Frozen<TileSet>) -> Board {
+  terrains = set.terrains.keys()
+  var board = Board.new(set, 6, 6, terrains[rng.below(terrains.size)])
+  for _ in 0..rng.below(4) {
+    patch = Area.at(at(rng.below(7), rng.below(7)), 1 + rng.below(3), 1 + rng.below(3))
+    board.repaint(patch, Grid.filled(7, 7, terrains[rng.below(terrains.size)]))
+  }
+
+  for _ in 0..rng.below(3) { board.lock(at(rng.below(6), rng.below(6))) }
+  board
+}
+
+// Compares `after` with what the model does by each chain. `paints` are the stroke's terrains.
+fn expect_best_chain(
+  before: Board,
+  after: Board,
+  paints: [Terrain],
+  by: fn(Model, Chain) -> Outcome,
+) {
+  model = Model.new(before)
+  declared = by(model, [])
+
+  // The terrains that are declared first are only passed over for fewer clashes.
+  expect after.ground == declared.ground
+    or model.clashes(after.ground) < model.clashes(declared.ground)
+
+  // With one choice to make, no chain leaves fewer, and of those that tie it's the first.
+  if Set.of(paints).keys() is [paint] {
+    chains = model.chains(paint)
+    if declared.reached.keys().filter(from => chains[from].size > 1) is [from] {
+      grounds = chains[from].map(chain => by(model, chain).ground)
+      expect after.ground == grounds.min_by(ground => model.clashes(ground))
+    }
+  }
+}
+
+test "whatever the set and the map, paint takes the chain with the fewest clashes" (seed: Int) {
+  var rng = random.new(seed)
+  set = set_from(draw_set(edit rng))
+  for terrain, _ in set.terrains {
+    before = draw_board(edit rng, set)
+    stroke = Area.at(at(rng.below(7), rng.below(7)), 1, 1).grown(rng.below(4)).points()
+    var board = copy before
+    brush.paint(edit board, stroke, terrain)
+    expect_best_chain(
+      before,
+      board,
+      [terrain],
+      (model, chain) => model.paint(stroke, terrain, chain),
+    )
+  }
+}
+
+test "and so does a tile that's placed by hand" (seed: Int) {
+  var rng = random.new(seed)
+  set = set_from(draw_set(edit rng))
+  numbers = set.tiles.keys()
+
+  // The plain tiles come first, three to a terrain.
+  for number in List.filled_by(7, index => 1 + 3 * index)
+      + List.filled_by(3, _ => numbers[rng.below(numbers.size)]) {
+    before = draw_board(edit rng, set)
+    cell = at(rng.below(6), rng.below(6))
+    var board = copy before
+    brush.place(edit board, cell, number) catch _ { continue }
+    paints = set.tiles[number].corners.list()
+    expect_best_chain(before, board, paints, (model, chain) => model.place(cell, number, chain))
+  }
 }
