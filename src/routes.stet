@@ -7,13 +7,12 @@ pub type Routes { routes: Map<Terrain, List<Terrain>> }
 
 // Of routes that are equally short, the one through the terrain that's declared first wins.
 pub fn Routes.to(set: TileSet, goal: Terrain) -> Routes {
-  joins = direct_joins(set)
   var routes = Map<Terrain, List<Terrain>>(), waiting = Deque<Terrain>()
   routes[goal] = [goal]
   waiting.push_back(goal)
   while waiting.pop_front() is some(near) {
     for far, _ in set.terrains {
-      if joins.has((near, far)) and not routes.has(far) {
+      if set.joins(near, far) and not routes.has(far) {
         routes[far] = routes[near] + [far]
         waiting.push_back(far)
       }
@@ -21,19 +20,6 @@ pub fn Routes.to(set: TileSet, goal: Terrain) -> Routes {
   }
 
   Routes { routes }
-}
-
-// Two terrains join if the editor may pick a tile that has those two and no other. One tile is
-// enough: a shore that's half drawn should show what it lacks, and not grow a beach.
-fn direct_joins(set: TileSet) -> Set<(Terrain, Terrain)> {
-  var joins = Set<(Terrain, Terrain)>()
-  for _, tile in set.tiles {
-    if tile.weight > 0 and Set.of(tile.corners.list()).keys() is [a, b] {
-      joins.extend([(a, b), (b, a)])
-    }
-  }
-
-  joins
 }
 
 // How many joins there are between this terrain and the goal, or none if no route leads there.

@@ -55,6 +55,8 @@ pub type TileSet {
   pub readonly stamps: Map<Text, Picture> = Map(),
   // The tiles that may be picked for each arrangement of corners.
   choices: Map<Corners, List<TileNumber>> = Map(),
+  // The pairs of terrains that join directly, each both ways round.
+  direct_joins: Set<(Terrain, Terrain)> = Set(),
 }
   claim every corners, numbers in @choices {
     numbers.size > 0 and every number in numbers { offers(@tiles, number, corners) }
@@ -83,8 +85,22 @@ pub fn TileSet.add_stamp(edit self, name: Str, take picture: Picture) { @stamps[
 pub fn TileSet.add_tile(edit self, number: TileNumber, take tile: Tile) {
   require not @tiles.has(number)
 
-  if tile.weight > 0 { @choices.get_or_insert(tile.corners, []).push(number) }
+  if tile.weight > 0 {
+    @choices.get_or_insert(tile.corners, []).push(number)
+    if Set.of(tile.corners.list()).keys() is [a, b] { @direct_joins.extend([(a, b), (b, a)]) }
+  }
+
   @tiles[number] = tile
+}
+
+// Two terrains join if the editor may pick a tile that has those two and no other. One tile is
+// enough: a shore that's half drawn should show what it lacks, and not grow a beach.
+pub fn TileSet.joins(self, a: Terrain, b: Terrain) -> Bool { @direct_joins.has((a, b)) }
+
+// Whether two of these terrains have no direct join, and there's no tile to pick for them either.
+pub fn TileSet.is_clash(self, corners: Corners) -> Bool {
+  terrains = corners.list()
+  not @can_pick(corners) and terrains.any(a => terrains.any(b => a != b and not @joins(a, b)))
 }
 
 // Whether the set has this tile, and these are its corners.

@@ -1,3 +1,5 @@
+import ./samples { joining_text, set_from }
+
 const grass = Corners.all('g')
 
 fn with_weights(weights: [u32]) -> TileSet {
@@ -22,4 +24,20 @@ test "nothing is picked for corners that no tile has" {
 test "a tile of weight 0 fits, but is never picked" {
   set = with_weights([0])
   expect set.fits(1, grass) and not set.can_pick(grass) and set.pick(grass, 0) is none
+}
+
+test "a clash has two terrains that don't join, and no tile to pick" {
+  odd_tiles = "tile 97 gg/gc\n|..|\ntile 98 gs/ww\n|..|\ntile 99 gg/ww weight 0\n|..|"
+  set = set_from(joining_text("gswc", ["gs", "sw"]) + odd_tiles)
+  (letters, is_clash) = each(
+    ("gggg", false),
+    ("ggss", false),
+    ("ggcc", false),  // This tile is missing, but its terrains join.
+    ("gsww", false),
+    ("sgww", true),
+    ("ggww", true),
+    ("sggc", true),
+  )
+  [north_west, north_east, south_west, south_east] = letters.char_list() else panic("four corners")
+  expect set.value.is_clash(Corners { north_west, north_east, south_west, south_east }) == is_clash
 }
