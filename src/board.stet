@@ -56,7 +56,7 @@ spec fn is_settled(set: TileSet, cell: Cell, corners: Corners) -> Bool {
   }
 }
 
-fn corners_of(ground: Grid<Terrain>, point: Point) -> Corners {
+pub fn corners_of(ground: Grid<Terrain>, point: Point) -> Corners {
   Corners {
     north_west: ground.at(point),
     north_east: ground.at(point.moved(1, 0)),

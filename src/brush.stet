@@ -2,8 +2,11 @@
 //
 // The idea is that corners which touch may differ by one join at most. So a corner that's n corners
 // from the paint is brought to within n joins of it, and paint that's near a locked tile gives way.
+// Where the set has several equally short chains of joins, the strips take the one that leaves the
+// fewest clashes.
+//
 // This module only proposes corners. The board picks the tiles, and keeps its own rules.
-import ./board { Board, keeps_locks, keeps_variants }
+import ./board { Board, corners_of, keeps_locks, keeps_variants }
 import ./grid { Area, Grid, Point }
 import ./routes { Routes }
 import ./tile_set { Terrain, TileNumber }
@@ -17,12 +20,26 @@ pub fn paint(edit board: Board, corners: [Point], terrain: Terrain) {
   var bounds = Area.at(first, 1, 1)
   for corner in targets { bounds = bounds.including(corner) }
 
-  routes = Routes.to(board.set.value, terrain)
+  var routes = Routes.to(board.set.value, terrain)
   limits = limits_near_locks(board, bounds, routes)
   var draft = Draft { ground: board.ground, touched: bounds }
-  for corner in targets { draft.put(corner, limits.get(corner) else terrain) }
+  for corner in targets {
+    if limits.get(corner) is some(strip) {
+      draft.lay(strip, routes)
+    } else {
+      draft.put(corner, terrain)
+    }
+  }
+
   draft.add_strips(board, targets, routes)
-  board.repaint(draft.touched, draft.ground)
+
+  // The strips cover the same corners by any shortest route, so only those need another look.
+  cells = draft.cells_with_strips(board)
+  routes.avoid_clashes(board.set.value, draft.strip_ends(), trial => {
+    count_clashes(board, draft.rerouted(trial), cells)
+  })
+
+  board.repaint(draft.touched, draft.rerouted(routes))
 }
 
 // Paints the whole patch of one terrain that this corner is in.
@@ -82,11 +99,45 @@ pub fn place(edit board: Board, point: Point, number: TileNumber) {
   board.lock(point)
 }
 
-type Draft { ground: Grid<Terrain>, touched: Area }
+// One corner of a strip, which is `distance` joins from the paint on the route from `from`.
+data Strip { corner: Point, from: Terrain, distance: Int }
+
+type Draft { ground: Grid<Terrain>, touched: Area, strips: List<Strip> = [] }
 
 fn Draft.put(edit self, corner: Point, terrain: Terrain) {
   @ground.put(corner, terrain)
   @touched = @touched.including(corner)
+}
+
+fn Draft.lay(edit self, strip: Strip, routes: Routes) {
+  @put(strip.corner, routes.on_the_way(strip.from, strip.distance))
+  @strips.push(strip)
+}
+
+// The terrains that the strips join to the paint.
+fn Draft.strip_ends(self) -> Set<Terrain> { Set.of(@strips.map(strip => strip.from)) }
+
+// The ground as it would be if the strips had been laid by these routes.
+fn Draft.rerouted(self, routes: Routes) -> Grid<Terrain> {
+  var ground = @ground
+  for strip in @strips {
+    ground.put(strip.corner, routes.on_the_way(strip.from, strip.distance))
+  }
+
+  ground
+}
+
+fn Draft.cells_with_strips(self, board: Board) -> List<Point> {
+  var cells = Set<Point>()
+  for strip in @strips {
+    cells.extend(Area.at(strip.corner.moved(-1, -1), 2, 2).within(board.cells.area()).points())
+  }
+
+  cells.keys()
+}
+
+fn count_clashes(board: Board, ground: Grid<Terrain>, cells: [Point]) -> Int {
+  cells.count(cell => board.set.value.is_clash(corners_of(ground, cell)))
 }
 
 // Works outward from `sources`, and brings each corner to within one join of those it touches.
@@ -97,6 +148,7 @@ fn Draft.add_strips(
   routes: Routes,
   spared: Area? = none,
 ) {
+  before = @ground
   var waiting = Deque<Point>()
   for source in sources { waiting.push_back(source) }
   while waiting.pop_front() is some(corner) {
@@ -104,10 +156,9 @@ fn Draft.add_strips(
     for (right, down) in around {
       neighbor = corner.moved(right, down)
       if not @ground.has(neighbor) { continue }
-      terrain = @ground.at(neighbor)
-      if routes.distance(terrain) is some(far) and far > allowed {
+      if routes.distance(@ground.at(neighbor)) is some(far) and far > allowed {
         if board.is_pinned(neighbor) or (spared is some(area) and area.has(neighbor)) { continue }
-        @put(neighbor, routes.on_the_way(terrain, allowed))
+        @lay(Strip { corner: neighbor, from: before.at(neighbor), distance: allowed }, routes)
         waiting.push_back(neighbor)
       }
     }
@@ -117,23 +168,18 @@ fn Draft.add_strips(
 // Corners that are diagonal share a tile too.
 const around = [(-1, -1), (0, -1), (1, -1), (-1, 0), (1, 0), (-1, 1), (0, 1), (1, 1)]
 
-// For each corner in `area` that's too near a locked tile to take the paint, returns the terrain
-// nearest to the paint that leaves room for the strips between them.
-fn limits_near_locks(board: Board, area: Area, routes: Routes) -> Map<Point, Terrain> {
-  var limits = Map<Point, Terrain>()
+// For each corner in `area` that's too near a locked tile to take the paint, returns the strip
+// nearest to the paint that leaves room for the others between them.
+fn limits_near_locks(board: Board, area: Area, routes: Routes) -> Map<Point, Strip> {
+  var limits = Map<Point, Strip>()
   for pin in area.grown(routes.longest()).within(board.ground.area()).points() {
     if not board.is_pinned(pin) { continue }
     terrain = board.ground.at(pin)
     far = routes.distance(terrain) else continue
     for corner in Area.at(pin, 1, 1).grown(far - 1).within(area).points() {
       needed = far - max((corner.x - pin.x).abs(), (corner.y - pin.y).abs())
-      if limits.get(corner) is some(limit)
-          and routes.distance(limit) is some(had)
-          and had >= needed {
-        continue
-      }
-
-      limits[corner] = routes.on_the_way(terrain, needed)
+      if limits.get(corner) is some(limit) and limit.distance >= needed { continue }
+      limits[corner] = Strip { corner, from: terrain, distance: needed }
     }
   }
 

@@ -1,13 +1,16 @@
 // How a tile set gets from each terrain to a given one, such as from grass by sand to water.
 import ./tile_set { Terrain, TileSet }
 
-// The shortest route to the goal from each terrain that has one. A route starts with the goal and
-// ends with its terrain, so the item at n is the one that belongs n corners away from the goal.
-pub type Routes { routes: Map<Terrain, List<Terrain>> }
+// A route starts with the goal and ends with its terrain, so the item at n is the one that belongs
+// n corners away from the goal.
+type Route = List<Terrain>
 
-// Of routes that are equally short, the one through the terrain that's declared first wins.
+// A shortest route to the goal from each terrain that has one, with the nearest terrains first.
+pub type Routes { routes: Map<Terrain, Route> }
+
+// Of routes that are equally short, this takes the one through the terrain that's declared first.
 pub fn Routes.to(set: TileSet, goal: Terrain) -> Routes {
-  var routes = Map<Terrain, List<Terrain>>(), waiting = Deque<Terrain>()
+  var routes = Map<Terrain, Route>(), waiting = Deque<Terrain>()
   routes[goal] = [goal]
   waiting.push_back(goal)
   while waiting.pop_front() is some(near) {
@@ -33,3 +36,51 @@ pub fn Routes.longest(self) -> Int {
 
 // The terrain on the route from `from` that's `distance` joins from the goal.
 pub fn Routes.on_the_way(self, from: Terrain, distance: Int) -> Terrain { @routes[from][distance] }
+
+// Gives each of these terrains in turn the shortest route that leaves the fewest clashes. `clashes`
+// says how many there would be if the strips were laid by some routes.
+pub fn Routes.avoid_clashes(
+  edit self,
+  set: TileSet,
+  terrains: Set<Terrain>,
+  clashes: fn(Routes) -> Int,
+) {
+  for from in terrains {
+    proposed = @along(@best_route(set, from, clashes))
+    if proposed != self and clashes(proposed) < clashes(self) { self = proposed }
+  }
+}
+
+// There can be far too many routes to try them all. But a strip only touches the ones just before
+// and after it, so the best way on from a terrain is the same however the route got there. This
+// finds that for each terrain, from the far end back to the goal.
+fn Routes.best_route(self, set: TileSet, from: Terrain, clashes: fn(Routes) -> Int) -> Route {
+  var ways_on = Map<Terrain, Route>()
+  ways_on[from] = [from]
+  for near in @routes.keys().reversed() {
+    route = @routes[near]
+    options = set.terrains.filter_map((far, _) => {
+      if set.joins(near, far) and @distance(far) == route.size { ways_on.get(far) } else { none }
+    })
+
+    if options is [only] {
+      ways_on[near] = [near] + only
+    } else if options.min_by(way => clashes(@along(route[..] + way))) is some(best) {
+      // In a tie that's the first option, whose terrain is declared first.
+      ways_on[near] = [near] + best
+    }
+  }
+
+  ways_on[@routes[from][0]]
+}
+
+// These routes, except that any which meets `taken` follows it from there to the goal.
+fn Routes.along(self, taken: Route) -> Routes {
+  var routes = @routes
+  for _, edit route in routes {
+    met = route.find_last_where(terrain => taken.has(terrain)) else panic("both have the goal")
+    route = taken[..met] + route[met..]
+  }
+
+  Routes { routes }
+}

@@ -5,7 +5,7 @@ import ./brush
 import ./grid { Area, Grid }
 import ./map_file
 import ./samples {
-  at, every_cell, example_text, ground_rows, island_text, joining_text, marked_cells,
+  at, every_cell, example_text, ground_rows, island_text, joining, joining_text, marked_cells,
   sea_cliffs_text, set_from,
 }
 import ./strip_model { Chain, Model, Outcome }
@@ -114,6 +114,49 @@ test "a fill leaves a beach around a locked tile that has sand" {
   brush.fill(edit board, at(0, 0), 'w')
   expect ground_rows(board) == ["wwsssw", "wssgsw", "wsggsw", "wssssw"]
   expect marked_cells(board) == []
+}
+
+test "terrain beyond grass reaches the water by the same shore as the grass" {
+  var board = Board.new(joining("gwcsf", ["gc", "gs", "cw", "sw", "gf"]), 6, 4, 'f')
+  brush.paint(edit board, [at(2, 2)], 's')
+  brush.paint(edit board, [at(3, 2)], 'w')
+  expect ground_rows(board) == ["fgggggf", "fgsssgf", "fgswsgf", "fgsssgf", "fgggggf"]
+}
+
+test "two terrains in one dab each get their own chain" {
+  var board = Board.new(joining("gwcsf", ["gc", "gs", "cw", "sw", "fc", "fs", "gf"]), 4, 3, 'g')
+  board.repaint(Area.at(at(3, 0), 2, 4), Grid.filled(5, 4, 'f'))
+  board.repaint(Area.at(at(0, 0), 1, 1), Grid.filled(5, 4, 's'))
+  board.repaint(Area.at(at(4, 0), 1, 1), Grid.filled(5, 4, 'c'))
+  brush.paint(edit board, Area.at(at(2, 0), 1, 4).points(), 'w')
+  expect ground_rows(board) == ["sswcc", "gswcf", "gswcf", "gswcf"]
+}
+
+test "a long chain is judged whole, though neither of its turns helps alone" {
+  // Water reaches grass by a and b, by c and d, or by c and e. Only the last suits this beach.
+  set = joining("gwabcde", ["wa", "ab", "bg", "wc", "cd", "dg", "ce", "eg"])
+  var board = Board.new(set, 3, 3, 'g')
+  board.repaint(Area.at(at(2, 3), 1, 1), Grid.filled(4, 4, 'e'))
+  brush.paint(edit board, [at(0, 0)], 'w')
+  expect ground_rows(board) == ["wceg", "cceg", "eeeg", "ggeg"]
+}
+
+test "a set with half a million equal chains still paints, and by the best of them" {
+  // Each terrain joins the three in the next rung.
+  rungs = [
+    "0", "abc", "def", "ghi", "jkl", "mno", "pqr", "stu", "vwx", "ABC", "DEF", "GHI", "JKL", "1",
+  ]
+  var pairs = List<Text>()
+  for index in 1..rungs.size {
+    for near in rungs[index - 1].chars {
+      for far in rungs[index].chars { pairs.push("{near}{far}") }
+    }
+  }
+
+  var board = Board.new(joining(rungs.join(""), pairs.map(pair => pair[..])), 14, 1, '1')
+  board.repaint(Area.at(at(13, 0), 1, 1), Grid.filled(15, 2, 'L'))
+  brush.paint(edit board, Area.at(at(0, 0), 1, 2).points(), '0')
+  expect ground_rows(board) == ["0adgjmpsvADGLL1", "0adgjmpsvADGL11"]
 }
 
 // A ring of terrains has two chains to its far side. More joins make more chains, or shortcuts, and
