@@ -20,7 +20,7 @@ pub fn paint(edit board: Board, corners: [Point], terrain: Terrain) {
   var bounds = Area.at(first, 1, 1)
   for corner in targets { bounds = bounds.including(corner) }
 
-  var routes = Routes.to(board.set.value, terrain)
+  routes = Routes.to(board.set.value, terrain)
   limits = limits_near_locks(board, bounds, routes)
   var draft = Draft { ground: board.ground, touched: bounds }
   for corner in targets {
@@ -35,11 +35,11 @@ pub fn paint(edit board: Board, corners: [Point], terrain: Terrain) {
 
   // The strips cover the same corners by any shortest route, so only those need another look.
   cells = draft.cells_with_strips(board)
-  routes.avoid_clashes(board.set.value, draft.strip_ends(), trial => {
+  best = routes.avoiding_clashes(board.set.value, draft.strip_ends(), trial => {
     count_clashes(board, draft.rerouted(trial), cells)
   })
 
-  board.repaint(draft.touched, draft.rerouted(routes))
+  board.repaint(draft.touched, draft.rerouted(best))
 }
 
 // Paints the whole patch of one terrain that this corner is in.
@@ -90,13 +90,33 @@ pub fn place(edit board: Board, point: Point, number: TileNumber) {
     draft.put(corner, terrains[index])
   }
 
-  for index, corner in area.points() {
-    draft.add_strips(board, [corner], Routes.to(board.set.value, terrains[index]), spared: area)
-  }
-
-  board.repaint(draft.touched, draft.ground)
+  finished = draft.surrounded(board, area, plan_routes(board, draft, area))
+  board.repaint(finished.touched, finished.ground)
   board.choose(point, number)
   board.lock(point)
+}
+
+// The routes to each terrain of the tile whose corners are `tile`. One corner's strips can cover
+// another's, so each trial lays them all again.
+fn plan_routes(board: Board, draft: Draft, tile: Area) -> Map<Terrain, Routes> {
+  goals = Set.of(tile.points().map(corner => draft.ground.at(corner))).keys()
+  var plan = Map.of(goals, goal => (goal, Routes.to(board.set.value, goal)))
+
+  // These cells have every corner that a strip can cover, whichever routes it takes.
+  var reach = 0
+  for _, routes in plan { reach = max(reach, routes.longest()) }
+  cells = tile.grown(reach).within(board.cells.area()).points()
+
+  for goal in goals {
+    ends = draft.surrounded(board, tile, plan).strip_ends()
+    plan[goal] = plan[goal].avoiding_clashes(board.set.value, ends, trial => {
+      var tried = copy plan
+      tried[goal] = trial
+      count_clashes(board, draft.surrounded(board, tile, tried).ground, cells)
+    })
+  }
+
+  plan
 }
 
 // One corner of a strip, which is `distance` joins from the paint on the route from `from`.
@@ -138,6 +158,16 @@ fn Draft.cells_with_strips(self, board: Board) -> List<Point> {
 
 fn count_clashes(board: Board, ground: Grid<Terrain>, cells: [Point]) -> Int {
   cells.count(cell => board.set.value.is_clash(corners_of(ground, cell)))
+}
+
+// This draft with strips around the tile whose corners are `tile`.
+fn Draft.surrounded(self, board: Board, tile: Area, plan: Map<Terrain, Routes>) -> Draft {
+  var draft = self
+  for corner in tile.points() {
+    draft.add_strips(board, [corner], plan[@ground.at(corner)], spared: tile)
+  }
+
+  draft
 }
 
 // Works outward from `sources`, and brings each corner to within one join of those it touches.

@@ -39,16 +39,20 @@ pub fn Routes.on_the_way(self, from: Terrain, distance: Int) -> Terrain { @route
 
 // Gives each of these terrains in turn the shortest route that leaves the fewest clashes. `clashes`
 // says how many there would be if the strips were laid by some routes.
-pub fn Routes.avoid_clashes(
-  edit self,
+pub fn Routes.avoiding_clashes(
+  self,
   set: TileSet,
   terrains: Set<Terrain>,
   clashes: fn(Routes) -> Int,
-) {
+) -> Routes {
+  var best = self
   for from in terrains {
-    proposed = @along(@best_route(set, from, clashes))
-    if proposed != self and clashes(proposed) < clashes(self) { self = proposed }
+    if not @routes.has(from) { continue }
+    proposed = best.along(best.best_route(set, from, clashes))
+    if proposed != best and clashes(proposed) < clashes(best) { best = proposed }
   }
+
+  best
 }
 
 // There can be far too many routes to try them all. But a strip only touches the ones just before

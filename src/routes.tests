@@ -159,6 +159,21 @@ test "a set with half a million equal chains still paints, and by the best of th
   expect ground_rows(board) == ["0adgjmpsvADGLL1", "0adgjmpsvADGL11"]
 }
 
+test "any tile that may be picked can be placed on any terrain without a mark" {
+  set = joining(each("gwcs", "gwsc", "scwg"), ["gc", "gs", "cw", "sw"])
+  var board = Board.new(set, 5, 5, each('g', 'w', 'c', 's'))
+  brush.place(edit board, at(2, 2), each(1..=set.tiles.size))
+  expect marked_cells(board) == []
+}
+
+test "a tile whose terrains can't reach each other gets strips for each" {
+  set = set_from(joining_text("gswlmn", ["gs", "sw", "lm", "mn"]) + "tile 99 wn/wn weight 0\n|..|")
+  var board = Board.new(set, 5, 1, 'g')
+  board.repaint(Area.at(at(3, 0), 3, 2), Grid.filled(6, 2, 'l'))
+  brush.place(edit board, at(2, 0), 99)
+  expect ground_rows(board) == ["gswnml", "gswnml"]
+}
+
 // A ring of terrains has two chains to its far side. More joins make more chains, or shortcuts, and
 // a join that's left out makes fewer. The odd tiles may have three terrains, or be placed by hand.
 fn draw_set(edit rng: random.Rng) -> Text {
