@@ -122,7 +122,12 @@ fn plan_routes(board: Board, draft: Draft, tile: Area) -> Map<Terrain, Routes> {
 // One corner of a strip, which is `distance` joins from the paint on the route from `from`.
 data Strip { corner: Point, from: Terrain, distance: Int }
 
-type Draft { ground: Grid<Terrain>, touched: Area, strips: List<Strip> = [] }
+type Draft {
+  ground: Grid<Terrain>,
+  touched: Area,
+  // The strips that another route could change, in the order that they were laid.
+  strips: List<Strip> = [],
+}
 
 fn Draft.put(edit self, corner: Point, terrain: Terrain) {
   @ground.put(corner, terrain)
@@ -131,7 +136,7 @@ fn Draft.put(edit self, corner: Point, terrain: Terrain) {
 
 fn Draft.lay(edit self, strip: Strip, routes: Routes) {
   @put(strip.corner, routes.on_the_way(strip.from, strip.distance))
-  @strips.push(strip)
+  if routes.has_choice(strip.from) { @strips.push(strip) }
 }
 
 // The terrains that the strips join to the paint.

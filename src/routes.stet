@@ -5,25 +5,35 @@ import ./tile_set { Terrain, TileSet }
 // n corners away from the goal.
 type Route = List<Terrain>
 
-// A shortest route to the goal from each terrain that has one, with the nearest terrains first.
-pub type Routes { routes: Map<Terrain, Route> }
+pub type Routes {
+  // A shortest route to the goal from each terrain that has one, with the nearest terrains first.
+  routes: Map<Terrain, Route>,
+  // The terrains that have other routes which are just as short.
+  with_choice: Set<Terrain>,
+}
 
 // Of routes that are equally short, this takes the one through the terrain that's declared first.
 pub fn Routes.to(set: TileSet, goal: Terrain) -> Routes {
-  var routes = Map<Terrain, Route>(), waiting = Deque<Terrain>()
+  var routes = Map<Terrain, Route>(), with_choice = Set<Terrain>(), waiting = Deque<Terrain>()
   routes[goal] = [goal]
   waiting.push_back(goal)
   while waiting.pop_front() is some(near) {
     for far, _ in set.terrains {
-      if set.joins(near, far) and not routes.has(far) {
+      if not set.joins(near, far) { continue }
+      if not routes.has(far) {
         routes[far] = routes[near] + [far]
         waiting.push_back(far)
+        if with_choice.has(near) { with_choice.add(far) }
+      } else if routes[far].size > routes[near].size {
+        with_choice.add(far)
       }
     }
   }
 
-  Routes { routes }
+  Routes { routes, with_choice }
 }
+
+pub fn Routes.has_choice(self, from: Terrain) -> Bool { @with_choice.has(from) }
 
 // How many joins there are between this terrain and the goal, or none if no route leads there.
 pub fn Routes.distance(self, from: Terrain) -> Int? { (try @routes.get(from)).size - 1 }
@@ -45,11 +55,15 @@ pub fn Routes.avoiding_clashes(
   terrains: Set<Terrain>,
   clashes: fn(Routes) -> Int,
 ) -> Routes {
+  claim clashes(result) <= clashes(self)
+
   var best = self
   for from in terrains {
-    if not @routes.has(from) { continue }
+    if not @has_choice(from) { continue }
+    had = clashes(best)
+    if had == 0 { break }
     proposed = best.along(best.best_route(set, from, clashes))
-    if proposed != best and clashes(proposed) < clashes(best) { best = proposed }
+    if clashes(proposed) < had { best = proposed }
   }
 
   best
@@ -86,5 +100,5 @@ fn Routes.along(self, taken: Route) -> Routes {
     route = taken[..met] + route[met..]
   }
 
-  Routes { routes }
+  Routes { ..self, routes }
 }
