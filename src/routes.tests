@@ -276,5 +276,12 @@ test "and so does a tile that's placed by hand" (seed: Int) {
     brush.place(edit board, cell, number) catch _ { continue }
     paints = set.tiles[number].corners.list()
     expect_best_chain(before, board, paints, (model, chain) => model.place(cell, number, chain))
+
+    // The chains that were tried and dropped leave no trace.
+    for other in every_cell(board) {
+      if other != cell and board.corners(other) == before.corners(other) {
+        expect board.cells.at(other) == before.cells.at(other)
+      }
+    }
   }
 }
