@@ -1,15 +1,9 @@
 # Notes
 
 ## Open questions
-- The spec doesn't say how tiles are defined. They're in a text file of the user's own, apart from
-  the map, so that several maps can share one set. Tiles can also be drawn in the editor, but
-  terrains, colors and stamps are only written in the file.
-- The spec doesn't say how many tiles make a direct join. One is enough, if it has just those two
-  terrains and a weight above 0. So a first grass and water tile ends the sand strips in new paint,
-  and the rest of that shore is marked as missing.
-- The spec doesn't say what happens when the set loses a tile that's locked on a map, or gives it
-  other corners. The lock wins: the spot keeps its number under `locked`, and is marked as missing,
-  with 0 in `tiles`, until the tile is back or it's unlocked.
+- May one dab use two chains for the same terrain? Today a dab or a fill takes one chain for all of
+  its grass, even on shores that don't touch. So a dab that widens a channel on both sides, with a
+  beach on one and a sea cliff on the other, leaves marks on one bank. A dab for each bank doesn't.
 
 ## Rules that must always hold
 1. Tiles that touch agree at the corners they share, or the spot is marked with the tile that's
@@ -18,12 +12,21 @@
 3. A tile that I locked is never replaced.
 4. Painting never changes a tile whose corners stayed the same.
 5. Where my set can only join two terrains through others, I get a strip of those between them.
+   There are two limits, and at both the spots are marked: where every shortest chain leaves a
+   clash, and between a locked tile and one that I place too near it for a strip.
 6. Painting never moves my houses and trees, and stamping never changes the ground.
 7. What I saved is what I get back, and my work is never lost without my say.
+8. Paint never leaves more clashes than it would have by going with the terrain that's declared
+   first. A clash is a spot where two terrains have no direct join, and my set has no tile to pick.
 
 ## Other rules
-- Strips go outside the paint, by the shortest chain of joins. In a tie, the terrain that's declared
-  first wins. Near a locked tile the paint gives way, and the strips go inside it.
+- Tiles can be drawn in the editor, but terrains, colors and stamps are only written in the set's
+  file. That's apart from the map, so that several maps can share one set.
+- One tile makes a direct join, if it has just those two terrains and a weight above 0. So a first
+  grass and water tile ends the sand strips in new paint, and the rest of that shore is marked.
+- Strips go outside the paint. Near a locked tile the paint gives way, and the strips go inside it.
+- If a dab needs strips to several terrains, or a placed tile has several, their chains are decided
+  one at a time. Each step of the pen is a dab of its own.
 - A strip is ordinary terrain, so it stays when the water beside it is painted over.
 - Terrain that no chain of joins reaches is painted anyway, and its edge is marked. So is a spot
   where three terrains meet, if the set has no tile for them.
@@ -31,6 +34,9 @@
 - A tile that's placed by hand is locked, and gets strips around it. It's refused on a locked tile,
   or against one that disagrees. `v` changes a variant without locking it.
 - A marked spot can't be locked.
+- If the set loses a tile that's locked on a map, or gives it other corners, the lock wins. The spot
+  keeps its number under `locked`, and is marked as missing, with 0 in `tiles`, until the tile is
+  back or it's unlocked.
 - Objects can stand on any terrain, but can't be put over each other or off the map. One whose stamp
   has left the set is kept, and shown as `!`.
 - When the set has changed, tiles that still fit stay, and other unlocked ones are picked again. A

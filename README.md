@@ -16,6 +16,17 @@ lists every key.
 A spot that has no tile is pink, with the letters of the terrains that it needs in its corners. `m`
 goes to the next one, and `e` lets you draw that tile, which is added to your set's file.
 
+## Strips
+A strip follows the shortest chain of joins. If several are equally short, as when grass reaches
+water by sand or by cliff, it takes the one that leaves the fewest clashes. A clash is a spot where
+two terrains have no direct join and the set has no tile to pick. So a beach goes on as a beach, and
+a sea cliff as a sea cliff. In a tie, the terrain that's declared first wins.
+
+There are two limits:
+- If every shortest chain leaves a clash, as where a beach has to meet a sea cliff, the paint still
+  lands and those spots are marked.
+- If you place a tile too near a locked one for a strip, the spots between them are marked.
+
 ## The tile set
 A tile set is a text file. Start from a copy of examples/coast.tiles, or from this, and press `r` in
 the editor after you've changed it.
@@ -86,10 +97,13 @@ Proved, for any tile set and map:
   tile's number or the terrain at its corners.
 - Painting and filling never change a tile whose four corners stayed the same.
 - Adding or removing an object never changes the ground.
+- Choosing among chains never raises the editor's count of clashes above that for the terrains that
+  are declared first. That this count is right for the map you get is only tested.
 
 Those are about the map in memory. These are only tested:
 - That each key calls the right one of those, and that the screen and the saved file show that map.
 - That paint lands where it should, with strips that are wide enough and no wider.
+- That strips take the chain with the fewest clashes, against a slow model that tries every chain.
 - That painting leaves objects alone, and that placing a tile by hand leaves other variants alone.
 - Reading and writing tile sets, undo, and that a map reads back as it was saved.
 - That a crash or a failing disk leaves the old file or the new one.
