@@ -50,8 +50,11 @@ pub data LostTerrain { terrain: Terrain }
 // Moves the map to another version of its tile set, which has to have each terrain that's in use.
 pub fn Level.use_set(edit self, take set: Frozen<TileSet>) {
   claim keeps_locks(old @board, @board) and identical(@objects, old @objects)
+  claim if succeeds {
+    @board.set == old set and @board.set.terrains.keys() == (old set).terrains.keys()
+  }
 
-  if set == @board.set { return }
+  if set.value.is_same_as(@board.set.value) { return }
   for y in 0..@board.ground.height {
     for x in 0..@board.ground.width {
       terrain = @board.ground.at(Point { x, y })

@@ -93,6 +93,15 @@ pub fn TileSet.add_tile(edit self, number: TileNumber, take tile: Tile) {
   @tiles[number] = tile
 }
 
+// `==` ignores the order of declarations, which decides ties between chains and orders the
+// palettes.
+pub fn TileSet.is_same_as(self, other: TileSet) -> Bool {
+  self == other
+    and @terrains.keys() == other.terrains.keys()
+    and @tiles.keys() == other.tiles.keys()
+    and @stamps.keys() == other.stamps.keys()
+}
+
 // Two terrains join if the editor may pick a tile that has those two and no other. One tile is
 // enough: a shore that's half drawn should show what it lacks, and not grow a beach.
 pub fn TileSet.joins(self, a: Terrain, b: Terrain) -> Bool { @direct_joins.has((a, b)) }

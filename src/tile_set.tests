@@ -41,3 +41,15 @@ test "a clash has two terrains that don't join, and no tile to pick" {
   [north_west, north_east, south_west, south_east] = letters.char_list() else panic("four corners")
   expect set.value.is_clash(Corners { north_west, north_east, south_west, south_east }) == is_clash
 }
+
+test "a set whose terrains, tiles or stamps are in another order isn't the same set" {
+  (first, second) = each(
+    ("terrain a ash\n", "terrain b bog\n"),
+    ("tile 8 gg/gg weight 0\n|..|\n", "tile 9 gg/gg weight 0\n|..|\n"),
+    ("stamp hut\n|^|\n", "stamp post\n|i|\n"),
+  )
+  text = joining_text("g", [])
+  set = set_from(text + first + second)
+  expect set.value.is_same_as(set_from(text + first + second).value)
+  expect not set.value.is_same_as(set_from(text + second + first).value)
+}

@@ -270,6 +270,14 @@ test "r fills a mark with a tile that's been added, even in the steps that undo 
   expect user.shows("diag")
 }
 
+test "r takes up a new order of terrains, though nothing else in the set has changed" {
+  var user = User.new(3, 1, sea_cliffs_text())
+  user.press("l")
+  io.save("my.tiles", sea_cliffs_text(is_sand_first: true))
+  user.press(each("rl2- ", "ru2- "))
+  expect ground_rows(user.app().level.board) == ["wsgg", "ssgg"]
+}
+
 test "a map that's opened with a newer set has changes to save" {
   var user = User.new()
   user.paint_diagonal()
