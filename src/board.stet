@@ -21,25 +21,42 @@ pub type Board {
       is_settled(@set.value, @cells.at(point), corners_of(@ground, point))
     }
   }
+  claim every method {
+    identical(@set, old @set) and @cells.area() == (old @cells).area()
+  }
   claim every method except [unlock] { keeps_locks(old self, self) }
 
-// Every cell that was locked is still locked, with the same tile and the same corners.
 pub spec fn keeps_locks(was: Board, now: Board) -> Bool {
-  every point: Point {
-    if was.cells.has(point) and was.cells.at(point) is :locked(_) {
-      now.cells.has(point)
-        and now.cells.at(point) == was.cells.at(point)
-        and corners_of(now.ground, point) == corners_of(was.ground, point)
-    }
+  every point: Point { keeps_lock(was, now, point) }
+}
+
+// If this cell was locked, it's still locked, with the same tile and the same corners.
+pub spec fn keeps_lock(was: Board, now: Board, point: Point) -> Bool {
+  if was.cells.has(point) and was.cells.at(point) is :locked(_) {
+    now.cells.has(point)
+      and now.cells.at(point) == was.cells.at(point)
+      and corners_of(now.ground, point) == corners_of(was.ground, point)
   }
 }
 
-// Every cell whose corners are the same has the same tile.
 pub spec fn keeps_variants(was: Board, now: Board) -> Bool {
-  now.cells.area() == was.cells.area() and every point: Point {
-    if was.cells.has(point) and corners_of(now.ground, point) == corners_of(was.ground, point) {
-      now.cells.at(point) == was.cells.at(point)
-    }
+  now.cells.area() == was.cells.area() and every point: Point { keeps_variant(was, now, point) }
+}
+
+// If this cell's corners are the same, it has the same tile.
+pub spec fn keeps_variant(was: Board, now: Board, point: Point) -> Bool {
+  if was.cells.has(point) {
+    now.cells.has(point)
+      and if corners_of(now.ground, point) == corners_of(was.ground, point) {
+        now.cells.at(point) == was.cells.at(point)
+      }
+  }
+}
+
+// The ground is the same, and so is every cell but this one.
+pub spec fn changes_only(was: Board, now: Board, point: Point) -> Bool {
+  identical(now.ground, was.ground) and every other: Point {
+    if was.cells.has(other) and other != point { now.cells.at(other) == was.cells.at(other) }
   }
 }
 
@@ -156,7 +173,6 @@ fn is_pinned(cells: Grid<Cell>, corner: Point) -> Bool {
 
 // Takes the corners in `area` from `proposed`, apart from pinned ones, and picks tiles to match.
 pub fn Board.repaint(edit self, area: Area, proposed: Grid<Terrain>) {
-  claim identical(@set, old @set)
   claim every corner: Point {
     if @ground.has(corner) {
       @ground.at(corner)
@@ -187,26 +203,21 @@ pub fn Board.repaint(edit self, area: Area, proposed: Grid<Terrain>) {
 // Puts the tile that the user chose in place of the one that the editor picked.
 pub fn Board.choose(edit self, point: Point, number: TileNumber) {
   require not @is_locked(point), @set.value.fits(number, @corners(point))
-  claim identical(@ground, old @ground) and @cells.at(point) == :chosen(number)
-  claim every other: Point {
-    if @cells.has(other) and other != point { @cells.at(other) == (old @cells).at(other) }
-  }
+  claim changes_only(old self, self, point) and @cells.at(point) == :chosen(number)
 
   @cells.put(point, :chosen(number))
 }
 
 // A spot that's marked has no tile to lock, and stays as it is.
 pub fn Board.lock(edit self, point: Point) {
+  claim changes_only(old self, self, point)
   claim if (old @cells).at(point) is :chosen(number) { @cells.at(point) == :locked(number) }
 
   if @cells.at(point) is :chosen(number) { @cells.put(point, :locked(number)) }
 }
 
 pub fn Board.unlock(edit self, point: Point) {
-  claim identical(@ground, old @ground)
-  claim every other: Point {
-    if @cells.has(other) and other != point { @cells.at(other) == (old @cells).at(other) }
-  }
+  claim changes_only(old self, self, point)
 
   if @cells.at(point) is :locked(number) {
     @cells.put(point, settled(@set.value, :chosen(number), @corners(point), point))

@@ -6,7 +6,7 @@
 // fewest clashes.
 //
 // This module only proposes corners. The board picks the tiles, and keeps its own rules.
-import ./board { Board, corners_of, keeps_locks, keeps_variants }
+import ./board { Board, corners_of, keeps_locks, keeps_variant, keeps_variants }
 import ./grid { Area, Grid, Point }
 import ./routes { Routes }
 import ./tile_set { Terrain, TileNumber }
@@ -77,6 +77,12 @@ pub data BlockedByLock {}
 // Puts down one particular tile and locks it, with whatever strips its corners need.
 pub fn place(edit board: Board, point: Point, number: TileNumber) {
   claim keeps_locks(old board, board)
+  claim every other: Point { other == point or keeps_variant(old board, board, other) }
+  claim if succeeds {
+    board.cells.at(point) == :locked(number) and board.spot(point) == :tile(number)
+  } else {
+    identical(board, old board)
+  }
 
   if board.is_locked(point) { fail BlockedByLock {} }
   terrains = board.set.tiles[number].corners.list()
