@@ -142,14 +142,18 @@ fn App.travel(edit self, is_undo: Bool) {
 
 // Moves a cell at a time, so that the pen leaves no gaps, and stops at the map's edge.
 fn App.move(edit self, right: Int, down: Int) {
+  before = @level.board
   for _ in 0..max(right.abs(), down.abs()) {
     next = @cursor.moved(right.sign(), down.sign())
-    if not @level.board.cells.has(next) { return }
+    if not @level.board.cells.has(next) { break }
     @cursor = next
     if @is_pen_down {
       @apply() catch refusal { @notice = refusal.message }
     }
   }
+
+  // One step may have put back the corners that another changed, and picked a new tile for them.
+  if @is_pen_down and @tool != :stamp { @level.board.copy_variants(before, _ => true) }
 }
 
 pub fn App.palette_size(self) -> Size { @tool.palette_size(@set()) }

@@ -200,6 +200,56 @@ pub fn Board.repaint(edit self, area: Area, proposed: Grid<Terrain>) {
   settle(edit @cells, touched.within(@cells.area()), @set.value, @ground)
 }
 
+// Gives each wanted cell the tile that `other` has there, if neither is locked and their corners
+// are the same. `other` has the same set and size.
+pub fn Board.copy_variants(edit self, other: Board, is_wanted: fn(Point) -> Bool) {
+  require other.cells.area() == @cells.area()
+  proved require other.set == @set
+  claim identical(@ground, old @ground)
+  claim has_copied(@cells, old self, other, is_wanted, 0, @cells.height)
+
+  var cells = @cells
+  for y in 0..cells.height {
+    invariant has_copied(cells, self, other, is_wanted, 0, y)
+
+    if @cells.has_same_row(other.cells, y) { continue }
+    for x in 0..cells.width {
+      invariant has_copied(cells, self, other, is_wanted, x, y)
+
+      point = Point { x, y }
+      if @can_copy(other, point) and is_wanted(point) { cells.put(point, other.cells.at(point)) }
+    }
+  }
+
+  @cells = cells
+}
+
+fn Board.can_copy(self, other: Board, point: Point) -> Bool {
+  not @is_locked(point) and not other.is_locked(point) and @corners(point) == other.corners(point)
+}
+
+spec fn has_copied(
+  now: Grid<Cell>,
+  was: Board,
+  other: Board,
+  is_wanted: fn(Point) -> Bool,
+  x: Int,
+  y: Int,
+) -> Bool {
+  now.area() == was.cells.area() and every point: Point {
+    if was.cells.has(point) {
+      now.at(point)
+        == if is_behind(was.cells.area(), x, y, point)
+            and was.can_copy(other, point)
+            and is_wanted(point) {
+              other.cells.at(point)
+            } else {
+              was.cells.at(point)
+            }
+    }
+  }
+}
+
 // Puts the tile that the user chose in place of the one that the editor picked.
 pub fn Board.choose(edit self, point: Point, number: TileNumber) {
   require not @is_locked(point), @set.value.fits(number, @corners(point))

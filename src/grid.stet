@@ -81,6 +81,17 @@ pub fn Grid.has(self, point: Point) -> Bool { @area().has(point) }
 
 pub fn Grid.at<T: Plain>(self, point: Point) -> T { @rows[point.y].value[point.x] }
 
+// This is quick for a row that the two grids still share.
+pub fn Grid.has_same_row<T: Plain + Equal>(self, other: Grid<T>, y: Int) -> Bool {
+  claim if result {
+    every point: Point {
+      if @has(point) and point.y == y { @at(point) == other.at(point) }
+    }
+  }
+
+  @rows[y] == other.rows[y]
+}
+
 pub fn Grid.put<T: Plain>(edit self, point: Point, value: T) {
   claim @width == old @width and @height == old @height
   claim @at(point) == value

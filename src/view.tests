@@ -113,6 +113,17 @@ test "v goes round the variants, and paint beside one leaves it" {
   expect user.app().level.board.spot(at(0, 0)) == chosen
 }
 
+test "a leap of the pen leaves a variant whose corners one step changes and the next puts back" {
+  var user = User.new(6, 4, sea_cliffs_text() + "tile 99 gc/cc weight 0\n|mine|\n|mine|\n")
+  (there, back) = ("{right}{down}".repeat(2), "{left}{up}".repeat(2))
+  user.press("{there}3 {back}\t\t{"]".repeat(29)} {there}v{back}d")
+  expect user.app().level.board.spot(at(2, 2)) == :tile(99)
+  user.press("\x1b[1;2C")
+  expect ground_rows(user.app().level.board)
+    == ["ssssssg", "wswswsg", "gcgcggg", "ggccggg", "ggggggg"]
+  expect user.app().level.board.spot(at(2, 2)) == :tile(99)
+}
+
 test "the tile tool places any tile of the set, and locks it" {
   var user = User.new(3, 1)
   user.press("\t\t[{right} ")
