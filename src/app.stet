@@ -136,7 +136,7 @@ fn App.travel(edit self, is_undo: Bool) {
   var steps = @history, reached = @level
   if is_undo and not steps.undo(edit reached) { fail Refusal.nothing_to_undo }
   if not is_undo and not steps.redo(edit reached) { fail Refusal.nothing_to_redo }
-  reached.use_set(@level.board.set) catch _ { fail Refusal.lost_terrain }
+  reached.catch_up(@level.board) catch _ { fail Refusal.lost_terrain }
   (@history, @level) = (steps, reached)
 }
 

@@ -60,6 +60,15 @@ pub spec fn changes_only(was: Board, now: Board, point: Point) -> Bool {
   }
 }
 
+// The ground is the same, and so is every tile that's locked or that suits the new set.
+pub spec fn keeps_what_fits(was: Board, now: Board) -> Bool {
+  identical(now.ground, was.ground) and every point: Point {
+    if was.cells.has(point) and is_settled(now.set.value, was.cells.at(point), was.corners(point)) {
+      now.cells.at(point) == was.cells.at(point)
+    }
+  }
+}
+
 spec fn surrounds(ground: Grid<Terrain>, cells: Grid<Cell>) -> Bool {
   ground.width == cells.width + 1 and ground.height == cells.height + 1
 }

@@ -1,5 +1,5 @@
 // A whole map: the ground, and the layer of objects that stand on it.
-import ./board { Board, keeps_locks }
+import ./board { Board, keeps_locks, keeps_variant, keeps_what_fits }
 import ./grid { Area, Point }
 import ./tile_set { Terrain, TileSet }
 
@@ -50,8 +50,11 @@ pub data LostTerrain { terrain: Terrain }
 // Moves the map to another version of its tile set, which has to have each terrain that's in use.
 pub fn Level.use_set(edit self, take set: Frozen<TileSet>) {
   claim keeps_locks(old @board, @board) and identical(@objects, old @objects)
+  claim keeps_what_fits(old @board, @board)
   claim if succeeds {
     @board.set == old set and @board.set.terrains.keys() == (old set).terrains.keys()
+  } else {
+    identical(self, old self)
   }
 
   if set.value.is_same_as(@board.set.value) { return }
@@ -63,4 +66,29 @@ pub fn Level.use_set(edit self, take set: Frozen<TileSet>) {
   }
 
   @board = Board.restore(set, @board.ground, @board.cells)
+}
+
+// Moves an earlier version of the map to the set that `latest` has. A spot that needs another tile
+// for that gets the one that `latest` has there, since a fresh pick could be a newer variant.
+pub fn Level.catch_up(edit self, latest: Board) {
+  claim if succeeds { is_caught_up(old self, latest, self) }
+
+  before = @board.cells
+  @use_set(latest.set)
+  picked = @board.cells
+  @board.copy_variants(latest, cell => picked.at(cell) != before.at(cell))
+}
+
+// `now` is `step` with the set of `latest`. Where it differs from `step`, it agrees with `latest`
+// unless that has other corners or a lock.
+pub spec fn is_caught_up(step: Level, latest: Board, now: Level) -> Bool {
+  identical(now.objects, step.objects)
+    and now.board.set == latest.set
+    and keeps_what_fits(step.board, now.board)
+    and every cell: Point {
+      if step.board.cells.has(cell) and latest.cells.has(cell) and not latest.is_locked(cell) {
+        now.board.cells.at(cell) == step.board.cells.at(cell)
+          or keeps_variant(latest, now.board, cell)
+      }
+    }
 }

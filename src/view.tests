@@ -281,6 +281,20 @@ test "r fills a mark with a tile that's been added, even in the steps that undo 
   expect user.shows("diag")
 }
 
+test "undo doesn't pick again for a mark that's been filled, though it has a new variant since" {
+  var user = User.new()
+  user.paint_diagonal()
+  user.press("{right.repeat(5)} ")
+  io.save("my.tiles", example_text() + diagonal)
+  user.press("r")
+  io.save(
+    "my.tiles",
+    example_text() + diagonal + diagonal.replace("90 cg/gc", "91 cg/gc weight 999"),
+  )
+  user.press("ru")
+  expect user.app().level.board.spot(at(1, 1)) == :tile(90)
+}
+
 test "r takes up a new order of terrains, though nothing else in the set has changed" {
   var user = User.new(3, 1, sea_cliffs_text())
   user.press("l")
