@@ -1,5 +1,9 @@
 // The editor's state, and what each action does to it. This module knows nothing about the screen.
+import ./board { keeps_locks, keeps_variant, keeps_what_fits }
 import ./brush
+import ./effects {
+  is_allowed, is_between, keeps_set_and_objects, only_goes_to, only_puts, only_toggles, only_varies,
+}
 import ./grid { Area, Point }
 import ./history { History }
 import ./level { Level, Object, footprint }
@@ -67,11 +71,12 @@ pub type App {
   pub readonly is_pen_down: Bool = false,
   // Whether the pen has changed anything since it went down. A stroke is one step to undo.
   is_in_stroke: Bool = false,
-  history: History = History.new(),
+  pub readonly history: History = History.new(),
   saved_revision: Int? = 0,
   // Shown until the next action.
   pub notice: Text = "",
 }
+  claim every pub method except [perform, use_set] { identical(@level, old @level) }
 
 pub fn App.new(take level: Level) -> App { App { level } }
 
@@ -84,6 +89,9 @@ pub fn App.mark_saved(edit self) { @saved_revision = @history.revision }
 pub fn App.mark_unsaved(edit self) { @saved_revision = none }
 
 pub fn App.use_set(edit self, take set: Frozen<TileSet>) {
+  claim keeps_what_fits(old @level.board, @level.board)
+  claim identical(@level.objects, old @level.objects)
+
   @level.use_set(set)
   for tool in Tool.all {
     if @selections[Int(tool)] >= tool.palette_size(@set()) { @selections[Int(tool)] = 0 }
@@ -91,6 +99,18 @@ pub fn App.use_set(edit self, take set: Frozen<TileSet>) {
 }
 
 pub fn App.perform(edit self, action: Action) {
+  claim is_allowed(old self, action, self)
+
+  // Undo brings back the map from just before a change, or from before the stroke that it's part
+  // of.
+  claim if action is not (:undo | :redo) {
+    if @level == old @level or (old @is_in_stroke and action is (:move(_, _) | :turn_page(_, _))) {
+      identical(@history.step_back(), (old @history).step_back())
+    } else {
+      @history.step_back() is some(step) and identical(step, old @level)
+    }
+  }
+
   @notice = ""
   if action is not (:move(_, _) | :turn_page(_, _)) { @is_in_stroke = false }
   before = @level
@@ -102,6 +122,9 @@ pub fn App.perform(edit self, action: Action) {
 }
 
 fn App.attempt(edit self, action: Action) {
+  claim is_allowed(old self, action, self)
+  claim action is :undo | :redo or identical(@history, old @history)
+
   match action {
     :move(right, down) => @move(right, down)
     :turn_page(right, down) => @move(right * @window.width(), down * @window.height())
@@ -132,6 +155,12 @@ fn App.attempt(edit self, action: Action) {
 
 // The tile set isn't part of what's undone, so a step from before it changed is brought up to date.
 fn App.travel(edit self, is_undo: Bool) {
+  claim only_goes_to(
+    if is_undo { (old @history).step_back() } else { (old @history).step_on() },
+    old @level,
+    @level,
+  )
+
   @is_pen_down = false
   var steps = @history, reached = @level
   if is_undo and not steps.undo(edit reached) { fail Refusal.nothing_to_undo }
@@ -142,8 +171,24 @@ fn App.travel(edit self, is_undo: Bool) {
 
 // Moves a cell at a time, so that the pen leaves no gaps, and stops at the map's edge.
 fn App.move(edit self, right: Int, down: Int) {
+  claim if old @is_pen_down { only_puts(old self, self) } else { identical(@level, old @level) }
+
   before = @level.board
   for _ in 0..max(right.abs(), down.abs()) {
+    invariant is_heading(old @cursor, @cursor, right, down)
+    invariant if not @is_pen_down { identical(@level, old @level) }
+    invariant if @tool == :stamp {
+      only_puts(old self, self)
+    } else {
+      keeps_locks(before, @level.board) and keeps_set_and_objects(old @level, @level)
+    }
+
+    invariant every cell: Point {
+      if @level.board.is_locked(cell) and not before.is_locked(cell) {
+        @tool == :tile and is_between(old @cursor, @cursor, cell)
+      }
+    }
+
     next = @cursor.moved(right.sign(), down.sign())
     if not @level.board.cells.has(next) { break }
     @cursor = next
@@ -154,6 +199,11 @@ fn App.move(edit self, right: Int, down: Int) {
 
   // One step may have put back the corners that another changed, and picked a new tile for them.
   if @is_pen_down and @tool != :stamp { @level.board.copy_variants(before, _ => true) }
+}
+
+spec fn is_heading(from: Point, to: Point, right: Int, down: Int) -> Bool {
+  (if right < 0 { to.x <= from.x } else { to.x >= from.x })
+    and (if down < 0 { to.y <= from.y } else { to.y >= from.y })
 }
 
 pub fn App.palette_size(self) -> Size { @tool.palette_size(@set()) }
@@ -185,6 +235,13 @@ pub fn App.target(self) -> Area {
 }
 
 fn App.apply(edit self) {
+  claim only_puts(old self, self)
+  claim every cell: Point {
+    if @level.board.is_locked(cell) and not (old @level).board.is_locked(cell) {
+      @tool == :tile and cell == @cursor
+    }
+  }
+
   if @palette_size() == 0 { fail Refusal.empty_palette }
   match @tool {
     :terrain => {
@@ -208,6 +265,8 @@ fn App.apply(edit self) {
 }
 
 fn App.toggle_lock(edit self) {
+  claim only_toggles(old @level, @level, @cursor)
+
   match @level.board.cells.at(@cursor) {
     :missing => fail Refusal.nothing_to_lock
     :chosen(_) => @level.board.lock(@cursor)
@@ -216,6 +275,8 @@ fn App.toggle_lock(edit self) {
 }
 
 fn App.next_variant(edit self) {
+  claim only_varies(old @level, @level, @cursor)
+
   variants = @set().variants(@level.board.corners(@cursor))
   position = match @level.board.cells.at(@cursor) {
     :locked(_) => fail Refusal.locked

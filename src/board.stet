@@ -39,6 +39,12 @@ pub spec fn keeps_lock(was: Board, now: Board, point: Point) -> Bool {
   }
 }
 
+pub spec fn adds_no_locks(was: Board, now: Board) -> Bool {
+  every point: Point {
+    if now.is_locked(point) { was.is_locked(point) }
+  }
+}
+
 pub spec fn keeps_variants(was: Board, now: Board) -> Bool {
   now.cells.area() == was.cells.area() and every point: Point { keeps_variant(was, now, point) }
 }
@@ -193,7 +199,7 @@ pub fn Board.repaint(edit self, area: Area, proposed: Grid<Terrain>) {
     }
   }
 
-  claim keeps_variants(old self, self)
+  claim keeps_variants(old self, self) and adds_no_locks(old self, self)
 
   inside = area.within(@ground.area())
   copy_unpinned(edit @ground, inside, proposed, @cells)
@@ -277,6 +283,9 @@ pub fn Board.lock(edit self, point: Point) {
 
 pub fn Board.unlock(edit self, point: Point) {
   claim changes_only(old self, self, point)
+  claim if @cells.has(point) and (old self).spot(point) is :tile(number) {
+    @cells.at(point) == :chosen(number)
+  }
 
   if @cells.at(point) is :locked(number) {
     @cells.put(point, settled(@set.value, :chosen(number), @corners(point), point))

@@ -6,7 +6,7 @@
 // fewest clashes.
 //
 // This module only proposes corners. The board picks the tiles, and keeps its own rules.
-import ./board { Board, corners_of, keeps_locks, keeps_variant, keeps_variants }
+import ./board { Board, adds_no_locks, corners_of, keeps_locks, keeps_variant, keeps_variants }
 import ./grid { Area, Grid, Point }
 import ./routes { Routes }
 import ./tile_set { Terrain, TileNumber }
@@ -14,6 +14,7 @@ import ./tile_set { Terrain, TileNumber }
 // Paints these corners. Any that are off the map or pinned by a lock are left out.
 pub fn paint(edit board: Board, corners: [Point], terrain: Terrain) {
   claim keeps_locks(old board, board) and keeps_variants(old board, board)
+  claim adds_no_locks(old board, board) and identical(board.set, old board.set)
 
   targets = corners.filter(corner => board.ground.has(corner) and not board.is_pinned(corner))
   first = targets.first() else return
@@ -45,6 +46,7 @@ pub fn paint(edit board: Board, corners: [Point], terrain: Terrain) {
 // Paints the whole patch of one terrain that this corner is in.
 pub fn fill(edit board: Board, start: Point, terrain: Terrain) {
   claim keeps_locks(old board, board) and keeps_variants(old board, board)
+  claim adds_no_locks(old board, board) and identical(board.set, old board.set)
 
   original = board.ground.at(start)
   var patch: List<Point> = [start]
@@ -76,7 +78,11 @@ pub data BlockedByLock {}
 
 // Puts down one particular tile and locks it, with whatever strips its corners need.
 pub fn place(edit board: Board, point: Point, number: TileNumber) {
-  claim keeps_locks(old board, board)
+  claim keeps_locks(old board, board) and identical(board.set, old board.set)
+  claim every other: Point {
+    if other != point and board.is_locked(other) { (old board).is_locked(other) }
+  }
+
   claim every other: Point { other == point or keeps_variant(old board, board, other) }
   claim if succeeds {
     board.cells.at(point) == :locked(number) and board.spot(point) == :tile(number)

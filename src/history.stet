@@ -14,6 +14,10 @@ pub type History {
 
 pub fn History.new() -> History { History {} }
 
+// The levels that undo and redo would bring back.
+pub spec fn History.step_back(self) -> Level? { @past.last()?.level }
+pub spec fn History.step_on(self) -> Level? { @future.last()?.level }
+
 // Records a change as a step of its own. `before` is the level that it changed.
 pub fn History.add_step(edit self, take before: Level) {
   @past.push(Frozen.of(Version { level: before, revision: @revision }))

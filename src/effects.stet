@@ -1,0 +1,78 @@
+// All that each action may do to the map. These are only used in claims.
+import ./app { Action, App }
+import ./board { changes_only, keeps_locks, keeps_variant, keeps_variants }
+import ./grid { Point }
+import ./level { Level, footprint, is_caught_up }
+
+pub spec fn is_allowed(was: App, action: Action, now: App) -> Bool {
+  match action {
+    :apply | :toggle_pen | :fill => only_puts(was, now)
+    :move(_, _) | :turn_page(_, _) if was.is_pen_down => only_puts(was, now)
+    :toggle_lock => only_toggles(was.level, now.level, was.cursor)
+    :next_variant => only_varies(was.level, now.level, was.cursor)
+    :remove_object => only_removes(was.level, now.level, was.cursor)
+    :undo => only_goes_to(was.history.step_back(), was.level, now.level)
+    :redo => only_goes_to(was.history.step_on(), was.level, now.level)
+    else => identical(now.level, was.level)
+  }
+}
+
+// Paint keeps every lock, variant and object. So does a tile by hand, apart from the cells that get
+// it, which end up locked. A stamp leaves the ground alone, and the objects that were there.
+pub spec fn only_puts(was: App, now: App) -> Bool {
+  (before, after) = (was.level.board, now.level.board)
+  match was.tool {
+    :terrain => keeps_locks(before, after)
+      and keeps_variants(before, after)
+      and keeps_set_and_objects(was.level, now.level)
+    :tile => keeps_locks(before, after)
+      and keeps_set_and_objects(was.level, now.level)
+      and every cell: Point {
+        keeps_variant(before, after, cell) or is_placed(was, now, cell)
+      }
+    :stamp =>
+      identical(after, before) and was.level.objects.value.is_prefix_of(now.level.objects.value)
+  }
+}
+
+// Whether the cursor has been on this cell, and it's now locked.
+pub spec fn is_placed(was: App, now: App, cell: Point) -> Bool {
+  is_between(was.cursor, now.cursor, cell) and now.level.board.is_locked(cell)
+}
+
+pub spec fn is_between(a: Point, b: Point, cell: Point) -> Bool {
+  min(a.x, b.x) <= cell.x <= max(a.x, b.x) and min(a.y, b.y) <= cell.y <= max(a.y, b.y)
+}
+
+pub spec fn keeps_set_and_objects(was: Level, now: Level) -> Bool {
+  identical(now.board.set, was.board.set) and identical(now.objects, was.objects)
+}
+
+// A tile that's locked or unlocked is still the same tile.
+pub spec fn only_toggles(was: Level, now: Level, cursor: Point) -> Bool {
+  changes_only(was.board, now.board, cursor)
+    and keeps_set_and_objects(was, now)
+    and if was.board.cells.has(cursor) and was.board.spot(cursor) is :tile(number) {
+      now.board.spot(cursor) == :tile(number)
+    }
+}
+
+pub spec fn only_varies(was: Level, now: Level, cursor: Point) -> Bool {
+  changes_only(was.board, now.board, cursor)
+    and keeps_locks(was.board, now.board)
+    and keeps_set_and_objects(was, now)
+}
+
+// At most one object goes, and that one covers the cursor.
+pub spec fn only_removes(was: Level, now: Level, cursor: Point) -> Bool {
+  (before, after) = (was.objects.value, now.objects.value)
+  identical(now.board, was.board)
+    and (after == before or any index, object in before {
+      footprint(was.board, object).has(cursor) and after == before.without(index)
+    })
+}
+
+// The map is as it was at that step, or it's unchanged.
+pub spec fn only_goes_to(step: Level?, was: Level, now: Level) -> Bool {
+  identical(now, was) or (step is some(level) and is_caught_up(level, was.board, now))
+}
