@@ -1,6 +1,9 @@
 // The running editor: what each key does, given the dialog that's open, and when files are written.
 import extra/tui { Key, Mods }
 import ./app { App }
+import ./board { keeps_locks, keeps_variant, keeps_what_fits }
+import ./effects { is_allowed, is_placed, only_removes, only_toggles }
+import ./grid { Point }
 import ./keys
 import ./level { LostTerrain }
 import ./sketch { Sketch }
@@ -9,13 +12,17 @@ import ./storage { Storage }
 pub type Dialog = help | quit_unsaved | overwrite(then_quit: Bool) | sketch(Sketch)
 
 pub type Editor {
-  pub app: App,
+  pub readonly app: App,
   pub readonly storage: Storage,
   pub readonly dialog: Dialog? = none,
   pub readonly has_quit: Bool = false,
 }
+  // Only a key changes the map, and drawing the screen can't.
+  claim every pub method except [press] { identical(@app.level, old @app.level) }
 
 pub fn Editor.new(take app: App, take files: Storage) -> Editor {
+  claim identical(result.app.level, (old app).level)
+
   var editor = Editor { app, storage: files }
   if editor.storage.is_behind(editor.app.level) {
     editor.app.mark_unsaved()
@@ -25,8 +32,18 @@ pub fn Editor.new(take app: App, take files: Storage) -> Editor {
   editor
 }
 
+pub fn Editor.fit_window(edit self, width: Int, height: Int) { @app.fit_window(width, height) }
+
 // Returns whether the key meant anything.
 pub fn Editor.press(edit self, key: Key, mods: Mods) -> Bool {
+  // These name the keys themselves, so that they'd catch a wrong binding too.
+  claim is_undo_or_redo(key) or spares_locks(old @app, key, @app)
+  claim is_undo_or_redo(key) or spares_variants(old self, key, self)
+  claim is_undo_or_redo(key) or spares_objects(old @app, key, @app)
+  claim is_undo_or_redo(key) or stamps_spare_ground(old self, key, self)
+  claim if key == :char('u') { is_allowed(old @app, :undo, @app) }
+  claim if key == :char('U') { is_allowed(old @app, :redo, @app) }
+
   is_interrupt = key == :char('c') and mods == :ctrl
   if @dialog is some(dialog) {
     if key == :escape or is_interrupt {
@@ -55,6 +72,53 @@ pub fn Editor.press(edit self, key: Key, mods: Mods) -> Bool {
   }
 
   true
+}
+
+spec fn is_undo_or_redo(key: Key) -> Bool { key is :char('u' | 'U') }
+
+spec fn reads_set(editor: Editor, key: Key) -> Bool {
+  key is :char('r' | 'e' | 'n') or (key == :enter and editor.dialog is some(:sketch(_)))
+}
+
+// Only l changes a locked cell. It unlocks the one at the cursor, which keeps its tile.
+spec fn spares_locks(was: App, key: Key, now: App) -> Bool {
+  if key == :char('l') {
+    only_toggles(was.level, now.level, was.cursor)
+  } else {
+    keeps_locks(was.level.board, now.level.board)
+  }
+}
+
+// A cell whose corners are the same has the same tile, unless the user picked another for it by
+// hand, or a key that reads the set again finds that it no longer suits.
+spec fn spares_variants(was: Editor, key: Key, now: Editor) -> Bool {
+  (before, after) = (was.app.level.board, now.app.level.board)
+  if reads_set(was, key) {
+    keeps_what_fits(before, after)
+  } else {
+    every cell: Point {
+      keeps_variant(before, after, cell)
+        or (key is :char('l' | 'v') and cell == was.app.cursor)
+        or (was.app.tool == :tile and is_placed(was.app, now.app, cell))
+    }
+  }
+}
+
+// Only x and Delete remove an object, only the stamp tool adds any, and nothing moves one.
+spec fn spares_objects(was: App, key: Key, now: App) -> Bool {
+  if key is :char('x') | :delete {
+    only_removes(was.level, now.level, was.cursor)
+  } else if was.tool == :stamp {
+    was.level.objects.value.is_prefix_of(now.level.objects.value)
+  } else {
+    now.level.objects.value == was.level.objects.value
+  }
+}
+
+spec fn stamps_spare_ground(was: Editor, key: Key, now: Editor) -> Bool {
+  if was.app.tool == :stamp and key is not :char('l' | 'v') and not reads_set(was, key) {
+    identical(now.app.level.board, was.app.level.board)
+  }
 }
 
 // Pasting is the usual way to enter characters that have no key. Elsewhere, it does nothing.
@@ -100,6 +164,9 @@ fn Editor.save(edit self, then_quit: Bool, overwrites: Bool = false) {
 
 // Returns whether it worked. If not, the notice says why.
 fn Editor.reload_set(edit self) -> Bool {
+  claim keeps_what_fits(old @app.level.board, @app.level.board)
+  claim identical(@app.level.objects, old @app.level.objects)
+
   before = @app.level.board.set
   @app.use_set(storage.read_set(@storage.tiles_path)) catch e {
     @app.notice = match e {

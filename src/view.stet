@@ -13,7 +13,7 @@ const sidebar_columns = 23
 
 // This runs several times for each key, so the map changes only inside a handler.
 pub fn show(edit editor: Editor) {
-  workspace(edit editor.app, editor.storage.map_path.display())
+  workspace(edit editor)
   if editor.dialog is some(dialog) { show_dialog(dialog, editor.app.set()) }
   ui.intercept_keys(event => {
     if event is :paste(text) { editor.paste(text) }
@@ -23,27 +23,34 @@ pub fn show(edit editor: Editor) {
   if editor.has_quit { ui.quit() }
 }
 
-fn workspace(edit app: App, file_name: Str) {
+fn workspace(edit editor: Editor) {
   ui.row(height: :fill, gap: 1, () => {
     ui.with_size((columns, rows) => {
-      app.fit_window(max(columns / app.set().columns, 1), max(rows / app.set().rows, 1))
-      ui.canvas((edit frame) => drawing.draw_map(edit frame, app))
+      set = editor.app.set()
+      (width, height) = (max(columns / set.columns, 1), max(rows / set.rows, 1))
+      editor.fit_window(width, height)
+      ui.canvas((edit frame) => drawing.draw_map(edit frame, editor.app))
     })
 
-    ui.column(width: :fixed(sidebar_columns), () => {
-      tool_titles(app)
-      ui.label(describe_brush(app), style: Style { bold: app.is_pen_down })
-      ui.separator()
-      ui.canvas((edit frame) => palette.draw_palette(edit frame, app))
-    })
+    sidebar(editor.app)
   })
 
-  status_line(app, file_name)
+  app = editor.app
+  status_line(app, editor.storage.map_path.display())
   if app.notice.is_empty() {
     ui.label(hints, style: Style { dim: true })
   } else {
     ui.text(" {app.notice}", style: Style { bold: true })
   }
+}
+
+fn sidebar(app: App) {
+  ui.column(width: :fixed(sidebar_columns), () => {
+    tool_titles(app)
+    ui.label(describe_brush(app), style: Style { bold: app.is_pen_down })
+    ui.separator()
+    ui.canvas((edit frame) => palette.draw_palette(edit frame, app))
+  })
 }
 
 fn show_dialog(dialog: Dialog, set: TileSet) {
