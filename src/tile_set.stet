@@ -62,6 +62,37 @@ pub type TileSet {
     numbers.size > 0 and every number in numbers { offers(@tiles, number, corners) }
   }
   claim every _, tile in @tiles { tile.weight == 0 or @choices.has(tile.corners) }
+  claim every pair: (Terrain, Terrain) {
+    @direct_joins.has(pair) == any _, tile in @tiles { is_joining(tile, pair.0, pair.1) }
+  }
+
+// Whether the editor may pick this tile, and it has both of these terrains and no other.
+spec fn is_joining(tile: Tile, a: Terrain, b: Terrain) -> Bool {
+  tile.weight > 0
+    and a != b
+    and has_terrain(tile.corners, a)
+    and has_terrain(tile.corners, b)
+    and every terrain in tile.corners.list() { terrain == a or terrain == b }
+}
+
+spec fn has_terrain(corners: Corners, terrain: Terrain) -> Bool {
+  terrain == corners.north_west
+    or terrain == corners.north_east
+    or terrain == corners.south_west
+    or terrain == corners.south_east
+}
+
+// Whether the set has a direct join between these terrains.
+pub spec fn has_join(set: TileSet, a: Terrain, b: Terrain) -> Bool {
+  any _, tile in set.tiles { is_joining(tile, a, b) }
+}
+
+// Whether a spot with these corners has two terrains with no direct join, and no tile to pick.
+pub spec fn clashes_at(set: TileSet, corners: Corners) -> Bool {
+  lacks(set, corners) and any a in corners.list() {
+    any b in corners.list() { a != b and not has_join(set, a, b) }
+  }
+}
 
 spec fn offers(tiles: Map<TileNumber, Tile>, number: TileNumber, corners: Corners) -> Bool {
   tiles.get(number) is some(tile) and tile.corners == corners and tile.weight > 0
@@ -104,10 +135,16 @@ pub fn TileSet.is_same_as(self, other: TileSet) -> Bool {
 
 // Two terrains join if the editor may pick a tile that has those two and no other. One tile is
 // enough: a shore that's half drawn should show what it lacks, and not grow a beach.
-pub fn TileSet.joins(self, a: Terrain, b: Terrain) -> Bool { @direct_joins.has((a, b)) }
+pub fn TileSet.joins(self, a: Terrain, b: Terrain) -> Bool {
+  claim result == has_join(self, a, b)
+
+  @direct_joins.has((a, b))
+}
 
 // Whether two of these terrains have no direct join, and there's no tile to pick for them either.
 pub fn TileSet.is_clash(self, corners: Corners) -> Bool {
+  claim result == clashes_at(self, corners)
+
   terrains = corners.list()
   not @can_pick(corners) and terrains.any(a => terrains.any(b => a != b and not @joins(a, b)))
 }
