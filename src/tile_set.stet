@@ -84,6 +84,7 @@ spec fn has_terrain(corners: Corners, terrain: Terrain) -> Bool {
 
 // Whether the set has a direct join between these terrains.
 pub spec fn has_join(set: TileSet, a: Terrain, b: Terrain) -> Bool {
+  opaque
   any _, tile in set.tiles { is_joining(tile, a, b) }
 }
 
