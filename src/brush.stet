@@ -6,7 +6,8 @@
 // fewest clashes.
 //
 // This module only proposes corners. The board picks the tiles, and keeps its own rules.
-import ./board { Board, adds_no_locks, corners_of, keeps_locks, keeps_variant, keeps_variants }
+import ./board { Board, adds_no_locks, keeps_locks, keeps_variant, keeps_variants }
+import ./clashes
 import ./grid { Area, Grid, Point }
 import ./routes { Routes }
 import ./tile_set { Terrain, TileNumber }
@@ -37,7 +38,7 @@ pub fn paint(edit board: Board, corners: [Point], terrain: Terrain) {
   // The strips cover the same corners by any shortest route, so only those need another look.
   cells = draft.cells_with_strips(board)
   best = routes.avoiding_clashes(board.set.value, draft.strip_ends(), trial => {
-    count_clashes(board, draft.rerouted(trial), cells)
+    clashes.count(board.set.value, draft.rerouted(trial), cells)
   })
 
   board.repaint(draft.touched, draft.rerouted(best))
@@ -124,7 +125,7 @@ fn plan_routes(board: Board, draft: Draft, tile: Area) -> Map<Terrain, Routes> {
     plan[goal] = plan[goal].avoiding_clashes(board.set.value, ends, trial => {
       var tried = copy plan
       tried[goal] = trial
-      count_clashes(board, draft.surrounded(board, tile, tried).ground, cells)
+      clashes.count(board.set.value, draft.surrounded(board, tile, tried).ground, cells)
     })
   }
 
@@ -171,10 +172,6 @@ fn Draft.cells_with_strips(self, board: Board) -> List<Point> {
   }
 
   cells.keys()
-}
-
-fn count_clashes(board: Board, ground: Grid<Terrain>, cells: [Point]) -> Int {
-  cells.count(cell => board.set.value.is_clash(corners_of(ground, cell)))
 }
 
 // This draft with strips around the tile whose corners are `tile`.

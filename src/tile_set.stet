@@ -90,6 +90,7 @@ pub spec fn has_join(set: TileSet, a: Terrain, b: Terrain) -> Bool {
 
 // Whether a spot with these corners has two terrains with no direct join, and no tile to pick.
 pub spec fn clashes_at(set: TileSet, corners: Corners) -> Bool {
+  opaque
   lacks(set, corners) and any a in corners.list() {
     any b in corners.list() { a != b and not has_join(set, a, b) }
   }
