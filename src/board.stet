@@ -2,7 +2,7 @@
 //
 // The corner at a point is the top left one of the cell at that point. Cells that touch read the
 // same corners, so tiles that each fit their own corners also agree with each other.
-import ./grid { Area, Grid, Point }
+import ./grid { Area, Grid, Point, is_behind }
 import ./tile_set { Corners, Extent, Terrain, TileNumber, TileSet, lacks }
 
 pub type Cell = missing | chosen(TileNumber) | locked(TileNumber)
@@ -290,11 +290,6 @@ pub fn Board.unlock(edit self, point: Point) {
   if @cells.at(point) is :locked(number) {
     @cells.put(point, settled(@set.value, :chosen(number), @corners(point), point))
   }
-}
-
-// Whether a loop over the rows of `area` has passed `point` when it comes to (x, y).
-spec fn is_behind(area: Area, x: Int, y: Int, point: Point) -> Bool {
-  area.has(point) and (point.y < y or (point.y == y and point.x < x))
 }
 
 fn copy_unpinned(

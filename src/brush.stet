@@ -7,7 +7,7 @@
 //
 // This module only proposes corners. The board picks the tiles, and keeps its own rules.
 import ./board { Board, adds_no_locks, keeps_locks, keeps_variant, keeps_variants }
-import ./clashes
+import ./clashes { is_cell, is_corner_of, is_no_worse, surround }
 import ./grid { Area, Grid, Point }
 import ./routes { Routes }
 import ./tile_set { Terrain, TileNumber }
@@ -16,32 +16,19 @@ import ./tile_set { Terrain, TileNumber }
 pub fn paint(edit board: Board, corners: [Point], terrain: Terrain) {
   claim keeps_locks(old board, board) and keeps_variants(old board, board)
   claim adds_no_locks(old board, board) and identical(board.set, old board.set)
-
-  targets = corners.filter(corner => board.ground.has(corner) and not board.is_pinned(corner))
-  first = targets.first() else return
-  var bounds = Area.at(first, 1, 1)
-  for corner in targets { bounds = bounds.including(corner) }
+  claim is_no_worse(board.set.value, board.ground, painted_plainly(old board, corners, terrain))
 
   routes = Routes.to(board.set.value, terrain)
-  limits = limits_near_locks(board, bounds, routes)
-  var draft = Draft { ground: board.ground, touched: bounds }
-  for corner in targets {
-    if limits.get(corner) is some(strip) {
-      draft.lay(strip, routes)
-    } else {
-      draft.put(corner, terrain)
-    }
-  }
+  draft = Draft.of_paint(board, corners, terrain, routes)
+  ground = draft.with_fewest_clashes(board, routes)
+  board.repaint(draft.touched, ground)
+  proof clashes.same_corners_tie(board.set.value, board.ground, ground, [])
+}
 
-  draft.add_strips(board, targets, routes)
-
-  // The strips cover the same corners by any shortest route, so only those need another look.
-  cells = draft.cells_with_strips(board)
-  best = routes.avoiding_clashes(board.set.value, draft.strip_ends(), trial => {
-    clashes.count(board.set.value, draft.rerouted(trial), cells)
-  })
-
-  board.repaint(draft.touched, draft.rerouted(best))
+// The ground that `paint` would leave if strips always went by the terrains that are declared
+// first.
+fn painted_plainly(board: Board, corners: [Point], terrain: Terrain) -> Grid<Terrain> {
+  Draft.of_paint(board, corners, terrain, Routes.to(board.set.value, terrain)).ground
 }
 
 // Paints the whole patch of one terrain that this corner is in.
@@ -121,7 +108,7 @@ fn plan_routes(board: Board, draft: Draft, tile: Area) -> Map<Terrain, Routes> {
   cells = tile.grown(reach).within(board.cells.area()).points()
 
   for goal in goals {
-    ends = draft.surrounded(board, tile, plan).strip_ends()
+    ends = draft.surrounded(board, tile, plan).strip_ends
     plan[goal] = plan[goal].avoiding_clashes(board.set.value, ends, trial => {
       var tried = copy plan
       tried[goal] = trial
@@ -133,42 +120,182 @@ fn plan_routes(board: Board, draft: Draft, tile: Area) -> Map<Terrain, Routes> {
 }
 
 // One corner of a strip, which is `distance` joins from the paint on the route from `from`.
-data Strip { corner: Point, from: Terrain, distance: Int }
+data Strip { from: Terrain, distance: Int }
 
 type Draft {
   ground: Grid<Terrain>,
   touched: Area,
-  // The strips that another route could change, in the order that they were laid.
-  strips: List<Strip> = [],
+  // The corners that another route could change.
+  strips: Map<Point, Strip> = Map(),
+  // The terrains that those strips join to the paint, in the order that they were met.
+  strip_ends: Set<Terrain> = Set(),
+}
+
+// The board would take all of this draft, since it only changes corners that are free to change.
+spec fn Draft.suits(self, board: Board) -> Bool {
+  @ground.area() == board.ground.area() and every corner: Point {
+    if @strips.has(corner)
+        or (@ground.has(corner) and @ground.at(corner) != board.ground.at(corner)) {
+      @ground.has(corner) and @touched.has(corner) and not board.is_pinned(corner)
+    }
+  }
+}
+
+spec fn Draft.follows(self, routes: Routes) -> Bool {
+  every corner, strip in @strips {
+    @ground.has(corner) and routes.step(strip.from, strip.distance) == @ground.at(corner)
+  }
+}
+
+fn Draft.of_paint(board: Board, corners: [Point], terrain: Terrain, routes: Routes) -> Draft {
+  claim result.suits(board) and result.follows(routes)
+
+  targets = corners.filter(corner => board.ground.has(corner) and not board.is_pinned(corner))
+  first = targets.first() else return Draft {
+    ground: board.ground,
+    touched: Area { left: 0, top: 0, right: 0, bottom: 0 },
+  }
+
+  var bounds = Area.at(first, 1, 1)
+  for corner in targets { bounds = bounds.including(corner) }
+
+  limits = limits_near_locks(board, bounds, routes)
+  var draft = Draft { ground: board.ground, touched: bounds }
+  for corner in targets {
+    invariant draft.suits(board) and draft.follows(routes)
+
+    if limits.get(corner) is some(strip) {
+      draft.lay(corner, strip, routes)
+    } else {
+      draft.put(corner, terrain)
+    }
+  }
+
+  draft.add_strips(board, targets, routes)
+  draft
 }
 
 fn Draft.put(edit self, corner: Point, terrain: Terrain) {
+  claim is_put(old self, self, corner) and @ground.at(corner) == terrain and not @strips.has(corner)
+
   @ground.put(corner, terrain)
   @touched = @touched.including(corner)
+  _ = @strips.swap_remove(corner)
 }
 
-fn Draft.lay(edit self, strip: Strip, routes: Routes) {
-  @put(strip.corner, routes.on_the_way(strip.from, strip.distance))
-  if routes.has_choice(strip.from) { @strips.push(strip) }
+fn Draft.lay(edit self, corner: Point, strip: Strip, routes: Routes) {
+  claim is_put(old self, self, corner) and @has_laid(corner, strip, routes)
+
+  @put(corner, routes.on_the_way(strip.from, strip.distance))
+  if routes.has_choice(strip.from) {
+    @strips[corner] = strip
+    @strip_ends.add(strip.from)
+  }
 }
 
-// The terrains that the strips join to the paint.
-fn Draft.strip_ends(self) -> Set<Terrain> { Set.of(@strips.map(strip => strip.from)) }
+// Only this corner has changed.
+spec fn is_put(was: Draft, now: Draft, corner: Point) -> Bool {
+  now.ground.area() == was.ground.area()
+    and now.ground.has(corner)
+    and now.touched.has(corner)
+    and every other: Point { other == corner or is_untouched(was, now, other) }
+}
 
-// The ground as it would be if the strips had been laid by these routes.
-fn Draft.rerouted(self, routes: Routes) -> Grid<Terrain> {
-  var ground = @ground
-  for strip in @strips {
-    ground.put(strip.corner, routes.on_the_way(strip.from, strip.distance))
+spec fn is_untouched(was: Draft, now: Draft, corner: Point) -> Bool {
+  (not was.ground.has(corner)
+      or (now.ground.has(corner) and now.ground.at(corner) == was.ground.at(corner)))
+    and now.strips.get(corner) == was.strips.get(corner)
+    and (now.touched.has(corner) or not was.touched.has(corner))
+}
+
+spec fn Draft.has_laid(self, corner: Point, strip: Strip, routes: Routes) -> Bool {
+  @ground.has(corner)
+    and routes.step(strip.from, strip.distance) == @ground.at(corner)
+    and routes.depth(@ground.at(corner)) == strip.distance
+    and if routes.has_choice(strip.from) {
+      @strips.get(corner) == strip
+    } else {
+      not @strips.has(corner)
+    }
+}
+
+// This draft's ground, with its strips on the routes that leave the fewest clashes.
+fn Draft.with_fewest_clashes(self, board: Board, routes: Routes) -> Grid<Terrain> {
+  proved require @follows(routes), identical(routes.set, board.set.value)
+  claim result.area() == @ground.area() and every corner: Point {
+    if @ground.has(corner) and not @strips.has(corner) { result.at(corner) == @ground.at(corner) }
+  }
+
+  claim is_no_worse(board.set.value, result, @ground)
+
+  // The strips cover the same corners by any shortest route, so only those need another look.
+  cells = @cells_with_strips()
+  best = routes.avoiding_clashes(board.set.value, @strip_ends, trial => {
+    clashes.count(board.set.value, @rerouted(trial), cells)
+  })
+
+  ground = @rerouted(best)
+  proof clashes.other_cells_cancel(board.set.value, ground, @ground, cells)
+  prove if @rerouted(routes) returns _ {
+    clashes.among(board.set.value, @rerouted(routes), cells)
+      == clashes.among(board.set.value, @ground, cells)
+  } by {
+    clashes.same_corners_tie(board.set.value, @rerouted(routes), @ground, cells)
   }
 
   ground
 }
 
-fn Draft.cells_with_strips(self, board: Board) -> List<Point> {
+// The ground as it would be if the strips had been laid by these routes.
+fn Draft.rerouted(self, routes: Routes) -> Grid<Terrain> {
+  claim @is_rerouted(result, routes)
+
+  var ground = @ground
+  for corner, strip in @strips {
+    invariant ground.area() == @ground.area() and every other: Point {
+      if @ground.has(other) {
+        if @strips.get(other) is some(laid) and not _rest.has(other) {
+          routes.step(laid.from, laid.distance) == ground.at(other)
+        } else {
+          ground.at(other) == @ground.at(other)
+        }
+      }
+    }
+
+    ground.put(corner, routes.on_the_way(strip.from, strip.distance))
+  }
+
+  ground
+}
+
+spec fn Draft.is_rerouted(self, ground: Grid<Terrain>, routes: Routes) -> Bool {
+  ground.area() == @ground.area() and every corner: Point {
+    if @ground.has(corner) {
+      if @strips.get(corner) is some(strip) {
+        routes.step(strip.from, strip.distance) == ground.at(corner)
+      } else {
+        ground.at(corner) == @ground.at(corner)
+      }
+    }
+  }
+}
+
+fn Draft.cells_with_strips(self) -> List<Point> {
+  claim result.all_distinct(cell => cell)
+  claim every cell in result { is_cell(@ground, cell) }
+  claim every corner, _ in @strips { surround(@ground, result, corner) }
+
+  on_map = Area { left: 0, top: 0, right: @ground.width - 1, bottom: @ground.height - 1 }
   var cells = Set<Point>()
-  for strip in @strips {
-    cells.extend(Area.at(strip.corner.moved(-1, -1), 2, 2).within(board.cells.area()).points())
+  for corner, _ in @strips {
+    invariant every cell in cells { is_cell(@ground, cell) }
+    invariant every done, _ in @strips {
+      _rest.has(done) or every cell: Point {
+        if is_cell(@ground, cell) and is_corner_of(cell, done) { cells.has(cell) }
+      }
+    }
+
+    cells.extend(Area.at(corner.moved(-1, -1), 2, 2).within(on_map).points())
   }
 
   cells.keys()
@@ -192,21 +319,53 @@ fn Draft.add_strips(
   routes: Routes,
   spared: Area? = none,
 ) {
+  claim has_only_strips(old self, self, board, routes, spared)
+
   before = @ground
   var waiting = Deque<Point>()
   for source in sources { waiting.push_back(source) }
   while waiting.pop_front() is some(corner) {
+    invariant has_only_strips(old self, self, board, routes, spared)
+
     allowed = 1 + (routes.distance(@ground.at(corner)) else continue)
     for (right, down) in around {
+      invariant has_only_strips(old self, self, board, routes, spared)
+
       neighbor = corner.moved(right, down)
       if not @ground.has(neighbor) { continue }
       if routes.distance(@ground.at(neighbor)) is some(far) and far > allowed {
         if board.is_pinned(neighbor) or (spared is some(area) and area.has(neighbor)) { continue }
-        @lay(Strip { corner: neighbor, from: before.at(neighbor), distance: allowed }, routes)
+        @lay(neighbor, Strip { from: before.at(neighbor), distance: allowed }, routes)
         waiting.push_back(neighbor)
       }
     }
   }
+}
+
+// Each corner is as it was, or it was free to change, and has moved along its route to the paint.
+spec fn has_only_strips(
+  was: Draft,
+  now: Draft,
+  board: Board,
+  routes: Routes,
+  spared: Area?,
+) -> Bool {
+  now.ground.area() == was.ground.area() and every corner: Point {
+    is_untouched(was, now, corner)
+      or (was.ground.has(corner)
+        and now.touched.has(corner)
+        and is_free(board, spared, corner)
+        and routes.depth(now.ground.at(corner)) < routes.depth(was.ground.at(corner))
+        and now.has_laid(
+          corner,
+          Strip { from: was.ground.at(corner), distance: routes.depth(now.ground.at(corner)) },
+          routes,
+        ))
+  }
+}
+
+spec fn is_free(board: Board, spared: Area?, corner: Point) -> Bool {
+  not board.is_pinned(corner) and not (spared is some(area) and area.has(corner))
 }
 
 // Corners that are diagonal share a tile too.
@@ -223,7 +382,7 @@ fn limits_near_locks(board: Board, area: Area, routes: Routes) -> Map<Point, Str
     for corner in Area.at(pin, 1, 1).grown(far - 1).within(area).points() {
       needed = far - max((corner.x - pin.x).abs(), (corner.y - pin.y).abs())
       if limits.get(corner) is some(limit) and limit.distance >= needed { continue }
-      limits[corner] = Strip { corner, from: terrain, distance: needed }
+      limits[corner] = Strip { from: terrain, distance: needed }
     }
   }
 

@@ -6,6 +6,17 @@ import ./tile_set { Terrain, TileSet, clashes_at }
 // The number of clashes on the whole map.
 pub spec fn total(set: TileSet, ground: Grid<Terrain>) -> Int { count_outside(set, ground, []) }
 
+// Rule 8: this is the plain ground, or else it has fewer clashes.
+pub spec fn is_no_worse(set: TileSet, ground: Grid<Terrain>, plain: Grid<Terrain>) -> Bool {
+  are_same(ground, plain) or total(set, ground) < total(set, plain)
+}
+
+pub spec fn are_same(a: Grid<Terrain>, b: Grid<Terrain>) -> Bool {
+  a.area() == b.area() and every corner: Point {
+    if a.has(corner) { a.at(corner) == b.at(corner) }
+  }
+}
+
 spec fn count_outside(set: TileSet, ground: Grid<Terrain>, skipped: [Point]) -> Int {
   opaque
   range_list(0, ground.height).sum(y => count_in_row(set, ground, skipped, y))
@@ -41,10 +52,40 @@ pub fn count(set: TileSet, ground: Grid<Terrain>, cells: [Point]) -> Int {
   cells.count(cell => set.is_clash(corners_of(ground, cell)))
 }
 
-// The grounds are the same size, and any other cell has the same corners in both.
+// The grounds are the same size, and these cells include all that touch a corner where they differ.
 pub spec fn differ_only_at(a: Grid<Terrain>, b: Grid<Terrain>, cells: [Point]) -> Bool {
-  a.area() == b.area() and every cell: Point {
-    if is_cell(a, cell) and not cells.has(cell) { corners_of(a, cell) == corners_of(b, cell) }
+  a.area() == b.area() and every corner: Point {
+    if a.has(corner) and a.at(corner) != b.at(corner) { surround(a, cells, corner) }
+  }
+}
+
+pub spec fn surround(ground: Grid<Terrain>, cells: [Point], corner: Point) -> Bool {
+  every cell: Point {
+    if is_cell(ground, cell) and is_corner_of(cell, corner) { cells.has(cell) }
+  }
+}
+
+pub spec fn is_corner_of(cell: Point, corner: Point) -> Bool {
+  0 <= corner.x - cell.x <= 1 and 0 <= corner.y - cell.y <= 1
+}
+
+proof fn other_cell_agrees(
+  set: TileSet,
+  a: Grid<Terrain>,
+  b: Grid<Terrain>,
+  cells: [Point],
+  cell: Point,
+) {
+  require differ_only_at(a, b, cells), not cells.has(cell)
+  claim is_clash(set, a, cell) == is_clash(set, b, cell)
+
+  if is_cell(a, cell) {
+    east = Point { x: cell.x + 1, y: cell.y }
+    south = Point { x: cell.x, y: cell.y + 1 }
+    across = Point { x: cell.x + 1, y: cell.y + 1 }
+    prove a.has(east) and a.at(east) == b.at(east)
+    prove a.has(south) and a.at(south) == b.at(south)
+    prove a.has(across) and a.at(across) == b.at(across)
   }
 }
 
@@ -54,6 +95,12 @@ pub proof fn other_cells_cancel(set: TileSet, a: Grid<Terrain>, b: Grid<Terrain>
 
   total_splits(set, a, cells)
   total_splits(set, b, cells)
+  prove every cell: Point {
+    if not cells.has(cell) { is_clash(set, a, cell) == is_clash(set, b, cell) }
+  } by {
+    other_cell_agrees(set, a, b, cells, cell)
+  }
+
   prove every y in 0..a.height {
     count_in_row(set, a, cells, y) == count_in_row(set, b, cells, y)
   } by {
@@ -69,6 +116,18 @@ pub proof fn other_cells_cancel(set: TileSet, a: Grid<Terrain>, b: Grid<Terrain>
     y => count_in_row(set, a, cells, y),
     y => count_in_row(set, b, cells, y),
   )
+}
+
+pub proof fn same_corners_tie(set: TileSet, a: Grid<Terrain>, b: Grid<Terrain>, cells: [Point]) {
+  require are_same(a, b)
+  claim total(set, a) == total(set, b) and among(set, a, cells) == among(set, b, cells)
+
+  other_cells_cancel(set, a, b, [])
+  prove every cell in cells { is_clash(set, a, cell) == is_clash(set, b, cell) } by {
+    other_cell_agrees(set, a, b, [], cell)
+  }
+
+  count_same(cells, cell => is_clash(set, a, cell), cell => is_clash(set, b, cell))
 }
 
 proof fn total_splits(set: TileSet, ground: Grid<Terrain>, cells: [Point]) {

@@ -54,12 +54,25 @@ pub fn Area.including(self, point: Point) -> Area {
 
 // In reading order.
 pub fn Area.points(self) -> List<Point> {
+  claim every point: Point { result.has(point) == @has(point) }
+  claim result.all_distinct(point => point)
+
   var points = List<Point>()
   for y in @top..@bottom {
-    for x in @left..@right { points.push(Point { x, y }) }
+    for x in @left..@right {
+      invariant every point: Point { points.has(point) == is_behind(self, x, y, point) }
+      invariant points.all_distinct(point => point)
+
+      points.push(Point { x, y })
+    }
   }
 
   points
+}
+
+// Whether a loop over the rows of `area` has passed `point` when it comes to (x, y).
+pub spec fn is_behind(area: Area, x: Int, y: Int, point: Point) -> Bool {
+  area.has(point) and (point.y < y or (point.y == y and point.x < x))
 }
 
 // A copy costs a pointer for each row, and a change copies only the row that it's in. That's what

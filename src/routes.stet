@@ -133,7 +133,18 @@ pub fn Routes.longest(self) -> Int {
 }
 
 // The terrain on the route from `from` that's `distance` joins from the goal.
-pub fn Routes.on_the_way(self, from: Terrain, distance: Int) -> Terrain { @routes[from][distance] }
+pub fn Routes.on_the_way(self, from: Terrain, distance: Int) -> Terrain {
+  claim @step(from, distance) == result and @depth(result) == distance
+
+  @routes[from][distance]
+}
+
+// For claims, these are `on_the_way` with none for no such step, and `distance` with -1 for none.
+pub spec fn Routes.step(self, from: Terrain, distance: Int) -> Terrain? {
+  (try @routes.get(from)).get(distance)
+}
+
+pub spec fn Routes.depth(self, from: Terrain) -> Int { length(@routes, from) - 1 }
 
 // Gives each of these terrains in turn the shortest route that leaves the fewest clashes. `clashes`
 // says how many there would be if the strips were laid by some routes.
@@ -145,12 +156,12 @@ pub fn Routes.avoiding_clashes(
 ) -> Routes {
   proved require identical(set, @set)
   claim are_alternatives(self, result)
-  claim identical(result, self) or clashes(result) < clashes(self)
+  claim identical(result, self) or is_better(result, self, clashes) == some(true)
 
   var best = self
   for from in terrains {
     invariant are_alternatives(self, best)
-    invariant identical(best, self) or clashes(best) < clashes(self)
+    invariant identical(best, self) or is_better(best, self, clashes) == some(true)
 
     if not @has_choice(from) { continue }
     had = clashes(best)
@@ -161,6 +172,9 @@ pub fn Routes.avoiding_clashes(
 
   best
 }
+
+// This is only for claims. To a proof, its result is none if either count panics.
+fn is_better(a: Routes, b: Routes, clashes: fn(Routes) -> Int) -> Bool? { clashes(a) < clashes(b) }
 
 // There can be far too many routes to try them all. But a strip only touches the ones just before
 // and after it, so the best way on from a terrain is the same however the route got there. This
