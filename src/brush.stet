@@ -9,21 +9,80 @@
 import ./board { Board, adds_no_locks, keeps_locks, keeps_variant, keeps_variants }
 import ./clashes { is_cell, is_corner_of, is_no_worse, surround }
 import ./grid { Area, Grid, Point }
-import ./routes { Routes }
-import ./tile_set { Terrain, TileNumber }
+import ./routes { Routes, are_alternatives }
+import ./tile_set { Terrain, TileNumber, has_join }
 
 // Paints these corners. Any that are off the map or pinned by a lock are left out.
 pub fn paint(edit board: Board, corners: [Point], terrain: Terrain) {
   claim keeps_locks(old board, board) and keeps_variants(old board, board)
   claim adds_no_locks(old board, board) and identical(board.set, old board.set)
   claim is_no_worse(board.set.value, board.ground, painted_plainly(old board, corners, terrain))
+  claim lands(old board, board.ground, corners, Routes.to((old board).set.value, terrain))
+  claim has_joined_strips(
+    old board,
+    board.ground,
+    corners,
+    Routes.to((old board).set.value, terrain),
+  )
 
   routes = Routes.to(board.set.value, terrain)
   draft = Draft.of_paint(board, corners, terrain, routes)
   ground = draft.with_fewest_clashes(board, routes)
+  proof strips_join(board, corners, routes, draft, ground)
   board.repaint(draft.touched, ground)
   proof clashes.same_corners_tie(board.set.value, board.ground, ground, [])
 }
+
+// Each of these corners that's free has the paint, unless it's too near a locked tile.
+spec fn lands(board: Board, ground: Grid<Terrain>, corners: [Point], routes: Routes) -> Bool {
+  every corner in corners {
+    if is_plain(board, corners, routes, corner) {
+      ground.has(corner) and ground.at(corner) == routes.goal
+    }
+  }
+}
+
+// Rule 5: two corners that touch and had one terrain, which a chain joins to the paint, still have
+// one terrain, or two that join directly.
+spec fn has_joined_strips(
+  board: Board,
+  ground: Grid<Terrain>,
+  corners: [Point],
+  routes: Routes,
+) -> Bool {
+  ground.area() == board.ground.area() and every a: Point {
+    every b: Point {
+      if is_plain(board, corners, routes, a)
+          and is_plain(board, corners, routes, b)
+          and touch(a, b)
+          and board.ground.at(a) == board.ground.at(b)
+          and routes.depth(board.ground.at(a)) >= 0 {
+        ground.at(a) == ground.at(b) or has_join(board.set.value, ground.at(a), ground.at(b))
+      }
+    }
+  }
+}
+
+// This corner is on the map, and no lock holds it or keeps the paint off it.
+spec fn is_plain(board: Board, corners: [Point], routes: Routes, corner: Point) -> Bool {
+  board.ground.has(corner)
+    and not board.is_pinned(corner)
+    and not (corners.has(corner) and gives_way(board, routes, corner))
+}
+
+// A locked tile is too near this corner for the strips that would join it to the paint.
+spec fn gives_way(board: Board, routes: Routes, corner: Point) -> Bool {
+  opaque
+  any pin: Point {
+    board.ground.has(pin)
+      and board.is_pinned(pin)
+      and gap(pin, corner) < routes.depth(board.ground.at(pin))
+  }
+}
+
+spec fn gap(a: Point, b: Point) -> Int { max(max(a.x - b.x, b.x - a.x), max(a.y - b.y, b.y - a.y)) }
+
+spec fn touch(a: Point, b: Point) -> Bool { -1 <= a.x - b.x <= 1 and -1 <= a.y - b.y <= 1 }
 
 // The ground that `paint` would leave if strips always went by the terrains that are declared
 // first.
@@ -147,8 +206,113 @@ spec fn Draft.follows(self, routes: Routes) -> Bool {
   }
 }
 
+// The corner has the paint, or what it had, or a strip that leads from that to the paint.
+spec fn Draft.has_drafted(
+  self,
+  board: Board,
+  corners: [Point],
+  routes: Routes,
+  corner: Point,
+) -> Bool {
+  @ground.has(corner) and board.ground.has(corner) and {
+    (was, now) = (board.ground.at(corner), @ground.at(corner))
+    if corners.has(corner) {
+      now == routes.goal
+        and not @strips.has(corner)
+        and is_edged(@ground, board, routes, none, corner)
+    } else if now == was and not @strips.has(corner) {
+      true
+    } else {
+      @has_laid(corner, Strip { from: was, distance: routes.depth(now) }, routes)
+        and is_edged(@ground, board, routes, none, corner)
+    }
+  }
+}
+
+// Each free corner that touches this one is at most one join further from the paint.
+spec fn is_edged(
+  ground: Grid<Terrain>,
+  board: Board,
+  routes: Routes,
+  spared: Area?,
+  corner: Point,
+) -> Bool {
+  every other: Point {
+    if touch(corner, other) { is_in_step(ground, board, routes, spared, corner, other) }
+  }
+}
+
+spec fn is_in_step(
+  ground: Grid<Terrain>,
+  board: Board,
+  routes: Routes,
+  spared: Area?,
+  corner: Point,
+  other: Point,
+) -> Bool {
+  if ground.has(corner)
+      and ground.has(other)
+      and is_free(board, spared, other)
+      and routes.depth(ground.at(corner)) >= 0 {
+    routes.depth(ground.at(other)) <= routes.depth(ground.at(corner)) + 1
+  }
+}
+
+proof fn strips_join(
+  board: Board,
+  corners: [Point],
+  routes: Routes,
+  draft: Draft,
+  ground: Grid<Terrain>,
+) {
+  require identical(routes.set, board.set.value), draft.ground.area() == board.ground.area()
+  require every corner: Point {
+    if is_plain(board, corners, routes, corner) {
+      draft.has_drafted(board, corners, routes, corner)
+    }
+  }
+
+  require any taken: Routes {
+    are_alternatives(routes, taken) and draft.is_rerouted(ground, taken)
+  }
+
+  claim lands(board, ground, corners, routes) and has_joined_strips(board, ground, corners, routes)
+
+  prove every taken: Routes {
+    if are_alternatives(routes, taken) and draft.is_rerouted(ground, taken) {
+      has_joined_strips(board, ground, corners, routes)
+    }
+  } by {
+    prove every a: Point {
+      every b: Point {
+        if is_plain(board, corners, routes, a)
+            and is_plain(board, corners, routes, b)
+            and touch(a, b)
+            and board.ground.at(a) == board.ground.at(b)
+            and routes.depth(board.ground.at(a)) >= 0 {
+          ground.at(a) == ground.at(b) or has_join(board.set.value, ground.at(a), ground.at(b))
+        }
+      }
+    } by {
+      // Both corners are on the route that was taken from their terrain, at most a step apart.
+      from = board.ground.at(a)
+      (near, far) = (routes.depth(draft.ground.at(a)), routes.depth(draft.ground.at(b)))
+      prove taken.step(from, near) == ground.at(a)
+      prove taken.step(from, far) == ground.at(b)
+      prove -1 <= near - far <= 1
+      taken.steps_join(from, near, far)
+    }
+  }
+}
+
 fn Draft.of_paint(board: Board, corners: [Point], terrain: Terrain, routes: Routes) -> Draft {
+  proved require terrain == routes.goal
   claim result.suits(board) and result.follows(routes)
+  claim every corner: Point {
+    if is_plain(board, corners, routes, corner) {
+      result.has_drafted(board, corners, routes, corner)
+    }
+  }
 
   targets = corners.filter(corner => board.ground.has(corner) and not board.is_pinned(corner))
   first = targets.first() else return Draft {
@@ -161,8 +325,15 @@ fn Draft.of_paint(board: Board, corners: [Point], terrain: Terrain, routes: Rout
 
   limits = limits_near_locks(board, bounds, routes)
   var draft = Draft { ground: board.ground, touched: bounds }
-  for corner in targets {
+  for done, corner in targets {
     invariant draft.suits(board) and draft.follows(routes)
+    invariant every other: Point {
+      if is_plain(board, corners, routes, other) {
+        not draft.strips.has(other)
+          and draft.ground.at(other)
+            == if targets[..done].has(other) { terrain } else { board.ground.at(other) }
+      }
+    }
 
     if limits.get(corner) is some(strip) {
       draft.lay(corner, strip, routes)
@@ -227,6 +398,9 @@ fn Draft.with_fewest_clashes(self, board: Board, routes: Routes) -> Grid<Terrain
   }
 
   claim is_no_worse(board.set.value, result, @ground)
+  claim any taken: Routes {
+    are_alternatives(routes, taken) and @is_rerouted(result, taken)
+  }
 
   // The strips cover the same corners by any shortest route, so only those need another look.
   cells = @cells_with_strips()
@@ -320,16 +494,43 @@ fn Draft.add_strips(
   spared: Area? = none,
 ) {
   claim has_only_strips(old self, self, board, routes, spared)
+  claim every corner: Point {
+    if sources.has(corner) or not is_untouched(old self, self, corner) {
+      is_edged(@ground, board, routes, spared, corner)
+    }
+  }
 
   before = @ground
   var waiting = Deque<Point>()
-  for source in sources { waiting.push_back(source) }
+  for done, source in sources {
+    invariant waiting.items() == sources[..done]
+
+    waiting.push_back(source)
+  }
+
   while waiting.pop_front() is some(corner) {
     invariant has_only_strips(old self, self, board, routes, spared)
+    invariant every other: Point {
+      if sources.has(other) or not is_untouched(old self, self, other) {
+        waiting.items().has(other) or is_edged(@ground, board, routes, spared, other)
+      }
+    }
 
     allowed = 1 + (routes.distance(@ground.at(corner)) else continue)
-    for (right, down) in around {
+    for done, (right, down) in around {
       invariant has_only_strips(old self, self, board, routes, spared)
+      invariant @ground.has(corner) and routes.depth(@ground.at(corner)) == allowed - 1
+      invariant every other: Point {
+        if other != corner and (sources.has(other) or not is_untouched(old self, self, other)) {
+          waiting.items().has(other) or is_edged(@ground, board, routes, spared, other)
+        }
+      }
+
+      invariant every other: Point {
+        if touch(corner, other) and place_around(corner, other) < done {
+          is_in_step(@ground, board, routes, spared, corner, other)
+        }
+      }
 
       neighbor = corner.moved(right, down)
       if not @ground.has(neighbor) { continue }
@@ -371,9 +572,17 @@ spec fn is_free(board: Board, spared: Area?, corner: Point) -> Bool {
 // Corners that are diagonal share a tile too.
 const around = [(-1, -1), (0, -1), (1, -1), (-1, 0), (1, 0), (-1, 1), (0, 1), (1, 1)]
 
+// Where `around` has the step to a corner that touches this one, or -1 for itself.
+spec fn place_around(corner: Point, other: Point) -> Int {
+  at = 3 * (other.y - corner.y + 1) + other.x - corner.x + 1
+  if at < 4 { at } else if at == 4 { -1 } else { at - 1 }
+}
+
 // For each corner in `area` that's too near a locked tile to take the paint, returns the strip
 // nearest to the paint that leaves room for the others between them.
 fn limits_near_locks(board: Board, area: Area, routes: Routes) -> Map<Point, Strip> {
+  claim every corner, _ in result { gives_way(board, routes, corner) }
+
   var limits = Map<Point, Strip>()
   for pin in area.grown(routes.longest()).within(board.ground.area()).points() {
     if not board.is_pinned(pin) { continue }

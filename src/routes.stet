@@ -146,6 +146,14 @@ pub spec fn Routes.step(self, from: Terrain, distance: Int) -> Terrain? {
 
 pub spec fn Routes.depth(self, from: Terrain) -> Int { length(@routes, from) - 1 }
 
+// Two steps of a route that are at most one apart are the same terrain, or they join.
+pub proof fn Routes.steps_join(self, from: Terrain, i: Int, j: Int) {
+  require -1 <= i - j <= 1
+  claim if @step(from, i) is some(a) and @step(from, j) is some(b) {
+    a == b or has_join(@set, a, b)
+  }
+}
+
 // Gives each of these terrains in turn the shortest route that leaves the fewest clashes. `clashes`
 // says how many there would be if the strips were laid by some routes.
 pub fn Routes.avoiding_clashes(
