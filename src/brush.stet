@@ -137,11 +137,30 @@ pub fn place(edit board: Board, point: Point, number: TileNumber) {
     identical(board, old board)
   }
 
+  claim if succeeds {
+    plain =
+      Draft.of_tile(old board, point, number).surrounded_plainly(old board, Area.at(point, 2, 2))
+    is_no_worse(board.set.value, board.ground, plain)
+  }
+
+  draft = Draft.of_tile(board, point, number).surrounded_best(board, Area.at(point, 2, 2))
+  board.repaint(draft.touched, draft.ground)
+  prove clashes.are_same(board.ground, draft.ground)
+  proof clashes.same_corners_tie(board.set.value, board.ground, draft.ground, [])
+  board.choose(point, number)
+  board.lock(point)
+}
+
+fn Draft.of_tile(board: Board, point: Point, number: TileNumber) -> Draft {
+  claim if succeeds { result.suits(board) }
+
   if board.is_locked(point) { fail BlockedByLock {} }
   terrains = board.set.tiles[number].corners.list()
   area = Area.at(point, 2, 2)
   var draft = Draft { ground: board.ground, touched: area }
   for index, corner in area.points() {
+    invariant draft.suits(board)
+
     if board.is_pinned(corner) and board.ground.at(corner) != terrains[index] {
       fail BlockedByLock {}
     }
@@ -149,33 +168,107 @@ pub fn place(edit board: Board, point: Point, number: TileNumber) {
     draft.put(corner, terrains[index])
   }
 
-  finished = draft.surrounded(board, area, plan_routes(board, draft, area))
-  board.repaint(finished.touched, finished.ground)
-  board.choose(point, number)
-  board.lock(point)
+  draft
 }
 
-// The routes to each terrain of the tile whose corners are `tile`. One corner's strips can cover
-// another's, so each trial lays them all again.
-fn plan_routes(board: Board, draft: Draft, tile: Area) -> Map<Terrain, Routes> {
-  goals = Set.of(tile.points().map(corner => draft.ground.at(corner))).keys()
-  var plan = Map.of(goals, goal => (goal, Routes.to(board.set.value, goal)))
+// The routes to each terrain of a tile.
+type Plan = List<Routes>
+
+fn Draft.first_plan(self, board: Board, tile: Area) -> Plan {
+  claim every routes in result { identical(routes.set, board.set.value) }
+
+  goals = Set.of(tile.points().map(corner => @ground.at(corner))).keys()
+  goals.map(goal => Routes.to(board.set.value, goal))
+}
+
+// The ground that `place` would leave if strips always went by the terrains that are declared
+// first.
+fn Draft.surrounded_plainly(self, board: Board, tile: Area) -> Grid<Terrain> {
+  @surrounded(board, tile, @first_plan(board, tile)).ground
+}
+
+fn with_routes(plan: Plan, at: Int, routes: Routes) -> Plan {
+  var changed = copy plan
+  changed[at] = routes
+  changed
+}
+
+// This draft with strips around the tile whose corners are `tile`, by the routes that leave the
+// fewest clashes. One corner's strips can cover another's, so each trial lays them all again.
+fn Draft.surrounded_best(self, board: Board, tile: Area) -> Draft {
+  proved require @suits(board)
+  claim result.suits(board)
+  claim @surrounded_plainly(board, tile) returns _
+  claim is_no_worse(board.set.value, result.ground, @surrounded_plainly(board, tile))
+
+  set = board.set.value
+  var plan = @first_plan(board, tile), best = @surrounded(board, tile, plan)
+  spec plain = best.ground
 
   // These cells have every corner that a strip can cover, whichever routes it takes.
-  var reach = 0
-  for _, routes in plan { reach = max(reach, routes.longest()) }
+  reach = longest_in(plan)
   cells = tile.grown(reach).within(board.cells.area()).points()
 
-  for goal in goals {
-    ends = draft.surrounded(board, tile, plan).strip_ends
-    plan[goal] = plan[goal].avoiding_clashes(board.set.value, ends, trial => {
-      var tried = copy plan
-      tried[goal] = trial
-      clashes.count(board.set.value, draft.surrounded(board, tile, tried).ground, cells)
+  for at in 0..plan.size {
+    invariant every routes in plan { identical(routes.set, set) }
+    invariant is_within(plan, reach) and best.suits(board) and is_no_worse(set, best.ground, plain)
+    invariant @surrounded(board, tile, plan) returns _
+      and identical(best, @surrounded(board, tile, plan))
+
+    routes = plan[at].avoiding_clashes(set, best.strip_ends, trial => {
+      clashes.count(set, @surrounded(board, tile, with_routes(plan, at, trial)).ground, cells)
     })
+
+    prove identical(with_routes(plan, at, plan[at]), plan)
+    spec was = best.ground
+    spec is_kept = identical(routes, plan[at])
+    prove every cell in cells { is_cell(@ground, cell) }
+    prove differs_within(@ground, was, tile, reach)
+    prove clashes.count(set, was, cells) returns _ or is_kept
+    prove is_kept
+      or clashes.count(set, @surrounded(board, tile, with_routes(plan, at, routes)).ground, cells)
+        < clashes.count(set, was, cells)
+    plan = with_routes(plan, at, routes)
+    prove is_within(plan, reach)
+    best = @surrounded(board, tile, plan)
+    prove differs_within(@ground, was, tile, reach)
+      and differs_within(@ground, best.ground, tile, reach)
+    prove clashes.differ_only_at(best.ground, was, cells)
+    proof clashes.other_cells_cancel(set, best.ground, was, cells)
+    prove if is_kept { identical(best.ground, was) }
+    prove is_kept or clashes.count(set, best.ground, cells) returns _
+    prove is_kept or clashes.among(set, best.ground, cells) < clashes.among(set, was, cells)
+    prove is_no_worse(set, best.ground, was)
+    proof clashes.stays_no_worse(set, best.ground, was, plain)
   }
 
-  plan
+  best
+}
+
+fn longest_in(plan: Plan) -> Int {
+  claim is_within(plan, result)
+
+  var longest = 0
+  for routes in plan { longest = max(longest, routes.longest()) }
+  longest
+}
+
+spec fn is_within(plan: Plan, reach: Int) -> Bool {
+  every routes in plan {
+    every from: Terrain { routes.depth(from) <= reach }
+  }
+}
+
+// The grounds only differ at corners that are less than `reach` from the tile's.
+spec fn differs_within(was: Grid<Terrain>, now: Grid<Terrain>, tile: Area, reach: Int) -> Bool {
+  now.area() == was.area() and every corner: Point {
+    if was.has(corner) and now.at(corner) != was.at(corner) { is_near(tile, corner, reach - 1) }
+  }
+}
+
+spec fn is_near(area: Area, corner: Point, margin: Int) -> Bool {
+  area.left - margin <= corner.x < area.right + margin
+    and area.top - margin <= corner.y < area.bottom + margin
 }
 
 // One corner of a strip, which is `distance` joins from the paint on the route from `from`.
@@ -476,10 +569,22 @@ fn Draft.cells_with_strips(self) -> List<Point> {
 }
 
 // This draft with strips around the tile whose corners are `tile`.
-fn Draft.surrounded(self, board: Board, tile: Area, plan: Map<Terrain, Routes>) -> Draft {
+fn Draft.surrounded(self, board: Board, tile: Area, plan: Plan) -> Draft {
+  claim if @suits(board) { result.suits(board) }
+  claim every reach: Int {
+    if is_within(plan, reach) { differs_within(@ground, result.ground, tile, reach) }
+  }
+
   var draft = self
   for corner in tile.points() {
-    draft.add_strips(board, [corner], plan[@ground.at(corner)], spared: tile)
+    invariant if @suits(board) { draft.suits(board) }
+    invariant every reach: Int {
+      if is_within(plan, reach) { differs_within(@ground, draft.ground, tile, reach) }
+    }
+
+    routes =
+      plan.first_where(each => each.goal == @ground.at(corner)) else panic("it's in the plan")
+    draft.add_strips(board, [corner], routes, spared: tile)
   }
 
   draft
@@ -494,6 +599,7 @@ fn Draft.add_strips(
   spared: Area? = none,
 ) {
   claim has_only_strips(old self, self, board, routes, spared)
+  claim hugs(old self, self, sources, routes, spared)
   claim every corner: Point {
     if sources.has(corner) or not is_untouched(old self, self, corner) {
       is_edged(@ground, board, routes, spared, corner)
@@ -510,6 +616,11 @@ fn Draft.add_strips(
 
   while waiting.pop_front() is some(corner) {
     invariant has_only_strips(old self, self, board, routes, spared)
+    invariant every other in waiting.items() {
+      sources.has(other) or not is_untouched(old self, self, other)
+    }
+
+    invariant hugs(old self, self, sources, routes, spared)
     invariant every other: Point {
       if sources.has(other) or not is_untouched(old self, self, other) {
         waiting.items().has(other) or is_edged(@ground, board, routes, spared, other)
@@ -519,6 +630,12 @@ fn Draft.add_strips(
     allowed = 1 + (routes.distance(@ground.at(corner)) else continue)
     for done, (right, down) in around {
       invariant has_only_strips(old self, self, board, routes, spared)
+      invariant every other in waiting.items() {
+        sources.has(other) or not is_untouched(old self, self, other)
+      }
+
+      invariant sources.has(corner) or not is_untouched(old self, self, corner)
+      invariant hugs(old self, self, sources, routes, spared)
       invariant @ground.has(corner) and routes.depth(@ground.at(corner)) == allowed - 1
       invariant every other: Point {
         if other != corner and (sources.has(other) or not is_untouched(old self, self, other)) {
@@ -562,6 +679,17 @@ spec fn has_only_strips(
           Strip { from: was.ground.at(corner), distance: routes.depth(now.ground.at(corner)) },
           routes,
         ))
+  }
+}
+
+// Around a tile, a strip that's n joins from the paint is at most n corners from the tile.
+spec fn hugs(was: Draft, now: Draft, sources: [Point], routes: Routes, spared: Area?) -> Bool {
+  if spared is some(tile) and every source in sources { tile.has(source) } {
+    every corner: Point {
+      if now.ground.has(corner) and not is_untouched(was, now, corner) {
+        is_near(tile, corner, routes.depth(now.ground.at(corner)))
+      }
+    }
   }
 }
 

@@ -130,6 +130,14 @@ pub proof fn same_corners_tie(set: TileSet, a: Grid<Terrain>, b: Grid<Terrain>, 
   count_same(cells, cell => is_clash(set, a, cell), cell => is_clash(set, b, cell))
 }
 
+pub proof fn stays_no_worse(set: TileSet, a: Grid<Terrain>, b: Grid<Terrain>, c: Grid<Terrain>) {
+  require is_no_worse(set, a, b), is_no_worse(set, b, c)
+  claim is_no_worse(set, a, c)
+
+  if are_same(a, b) { same_corners_tie(set, a, b, []) }
+  if are_same(b, c) { same_corners_tie(set, b, c, []) }
+}
+
 proof fn total_splits(set: TileSet, ground: Grid<Terrain>, cells: [Point]) {
   require cells.all_distinct(cell => cell)
   claim total(set, ground) == count_outside(set, ground, cells) + among(set, ground, cells)

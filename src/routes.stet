@@ -7,7 +7,7 @@ type Route = List<Terrain>
 
 pub type Routes {
   pub readonly set: ProofOnly<TileSet>,
-  pub readonly goal: ProofOnly<Terrain>,
+  pub readonly goal: Terrain,
   // A shortest route to the goal from each terrain that has one, with the nearest terrains first.
   pub readonly routes: Map<Terrain, Route>,
   // The terrains that have other routes which are just as short.
@@ -109,7 +109,7 @@ pub fn Routes.to(set: TileSet, goal: Terrain) -> Routes {
     }
   }
 
-  Routes { set: proof_only(set), goal: proof_only(goal), routes, with_choice }
+  Routes { set: proof_only(set), goal, routes, with_choice }
 }
 
 // The queue is in order of distance, and no route is more than one longer than any in it.
@@ -127,6 +127,8 @@ pub fn Routes.has_choice(self, from: Terrain) -> Bool { @with_choice.has(from) }
 pub fn Routes.distance(self, from: Terrain) -> Int? { (try @routes.get(from)).size - 1 }
 
 pub fn Routes.longest(self) -> Int {
+  claim every from: Terrain { @depth(from) <= result }
+
   var longest = 0
   for _, route in @routes { longest = max(longest, route.size - 1) }
   longest
