@@ -179,6 +179,19 @@ fn is_locked(cells: Grid<Cell>, point: Point) -> Bool {
 // Whether a locked tile touches this corner.
 pub fn Board.is_pinned(self, corner: Point) -> Bool { is_pinned(@cells, corner) }
 
+pub spec fn is_corner_of(cell: Point, corner: Point) -> Bool {
+  0 <= corner.x - cell.x <= 1 and 0 <= corner.y - cell.y <= 1
+}
+
+pub proof fn only_locks_pin(board: Board, corner: Point) {
+  require board.ground.has(corner)
+  claim board.is_pinned(corner)
+    == any cell: Point { board.is_locked(cell) and is_corner_of(cell, corner) }
+
+  prove is_corner_of(corner.moved(-1, 0), corner) and is_corner_of(corner.moved(0, -1), corner)
+  prove is_corner_of(corner, corner) and is_corner_of(corner.moved(-1, -1), corner)
+}
+
 fn is_pinned(cells: Grid<Cell>, corner: Point) -> Bool {
   is_locked(cells, corner)
     or is_locked(cells, corner.moved(-1, 0))

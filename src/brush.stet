@@ -6,8 +6,8 @@
 // fewest clashes.
 //
 // This module only proposes corners. The board picks the tiles, and keeps its own rules.
-import ./board { Board, adds_no_locks, keeps_locks, keeps_variant, keeps_variants }
-import ./clashes { is_cell, is_corner_of, is_no_worse, surround }
+import ./board { Board, adds_no_locks, is_corner_of, keeps_locks, keeps_variant, keeps_variants }
+import ./clashes { is_cell, is_no_worse, surround }
 import ./grid { Area, Grid, Point }
 import ./routes { Routes, are_alternatives }
 import ./tile_set { Terrain, TileNumber, has_join }
@@ -94,6 +94,18 @@ fn painted_plainly(board: Board, corners: [Point], terrain: Terrain) -> Grid<Ter
 pub fn fill(edit board: Board, start: Point, terrain: Terrain) {
   claim keeps_locks(old board, board) and keeps_variants(old board, board)
   claim adds_no_locks(old board, board) and identical(board.set, old board.set)
+  claim any patch: List<Point> {
+    patch.has(start)
+      and is_covered_in((old board).ground, patch, (old board).ground.at(start))
+      and is_no_worse(board.set.value, board.ground, painted_plainly(old board, patch, terrain))
+      and lands(old board, board.ground, patch, Routes.to((old board).set.value, terrain))
+      and has_joined_strips(
+        old board,
+        board.ground,
+        patch,
+        Routes.to((old board).set.value, terrain),
+      )
+  }
 
   original = board.ground.at(start)
   var patch: List<Point> = [start]
@@ -101,7 +113,11 @@ pub fn fill(edit board: Board, start: Point, terrain: Terrain) {
   is_found.put(start, true)
   var next = 0
   while next < patch.size {
+    invariant patch.has(start) and is_covered_in(board.ground, patch, original)
+
     for (right, down) in beside {
+      invariant patch.has(start) and is_covered_in(board.ground, patch, original)
+
       corner = patch[next].moved(right, down)
       if board.ground.has(corner)
           and board.ground.at(corner) == original
@@ -115,6 +131,10 @@ pub fn fill(edit board: Board, start: Point, terrain: Terrain) {
   }
 
   paint(edit board, patch, terrain)
+}
+
+spec fn is_covered_in(ground: Grid<Terrain>, corners: [Point], terrain: Terrain) -> Bool {
+  every corner in corners { ground.has(corner) and ground.at(corner) == terrain }
 }
 
 // A fill doesn't leak through a diagonal line.
@@ -134,7 +154,7 @@ pub fn place(edit board: Board, point: Point, number: TileNumber) {
   claim if succeeds {
     board.cells.at(point) == :locked(number) and board.spot(point) == :tile(number)
   } else {
-    identical(board, old board)
+    identical(board, old board) and touches_lock(board, point)
   }
 
   claim if succeeds {
@@ -151,8 +171,12 @@ pub fn place(edit board: Board, point: Point, number: TileNumber) {
   board.lock(point)
 }
 
+spec fn touches_lock(board: Board, cell: Point) -> Bool {
+  any corner: Point { is_corner_of(cell, corner) and board.is_pinned(corner) }
+}
+
 fn Draft.of_tile(board: Board, point: Point, number: TileNumber) -> Draft {
-  claim if succeeds { result.suits(board) }
+  claim if succeeds { result.suits(board) } else { touches_lock(board, point) }
 
   if board.is_locked(point) { fail BlockedByLock {} }
   terrains = board.set.tiles[number].corners.list()

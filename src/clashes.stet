@@ -1,5 +1,5 @@
 // How many clashes a map has, and why it's enough to count them where two maps differ.
-import ./board { corners_of }
+import ./board { corners_of, is_corner_of }
 import ./grid { Grid, Point }
 import ./tile_set { Terrain, TileSet, clashes_at }
 
@@ -63,10 +63,6 @@ pub spec fn surround(ground: Grid<Terrain>, cells: [Point], corner: Point) -> Bo
   every cell: Point {
     if is_cell(ground, cell) and is_corner_of(cell, corner) { cells.has(cell) }
   }
-}
-
-pub spec fn is_corner_of(cell: Point, corner: Point) -> Bool {
-  0 <= corner.x - cell.x <= 1 and 0 <= corner.y - cell.y <= 1
 }
 
 proof fn other_cell_agrees(
