@@ -76,6 +76,7 @@ pub type App {
   // Shown until the next action.
   pub notice: Text = "",
 }
+  claim if @saved_revision is some(saved) { saved <= @history.last_revision }
   claim every pub method except [perform, use_set] { identical(@level, old @level) }
 
 pub fn App.new(take level: Level) -> App { App { level } }
@@ -100,6 +101,12 @@ pub fn App.use_set(edit self, take set: Frozen<TileSet>) {
 
 pub fn App.perform(edit self, action: Action) {
   claim is_allowed(old self, action, self)
+
+  // A change has to be saved, and only undo or redo can make that unnecessary.
+  claim if action is not (:undo | :redo)
+      and (@level != old @level or (old self).has_unsaved_changes()) {
+    @has_unsaved_changes()
+  }
 
   // Undo brings back the map from just before a change, or from before the stroke that it's part
   // of.

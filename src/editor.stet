@@ -5,7 +5,7 @@ import ./board { keeps_locks, keeps_variant, keeps_what_fits }
 import ./effects { is_allowed, is_placed, only_removes, only_toggles }
 import ./grid { Point }
 import ./keys
-import ./level { LostTerrain }
+import ./level { Level, LostTerrain }
 import ./sketch { Sketch }
 import ./storage { Storage }
 
@@ -44,6 +44,16 @@ pub fn Editor.press(edit self, key: Key, mods: Mods) -> Bool {
   claim if key == :char('u') { is_allowed(old @app, :undo, @app) }
   claim if key == :char('U') { is_allowed(old @app, :redo, @app) }
 
+  // Rule 7: an edit counts as unsaved until a save has worked, and only n quits without one.
+  claim if (old @app).has_unsaved_changes()
+      or (@app.level != old @app.level and not reads_set(old self, key)) {
+    is_undo_or_redo(key) or @app.has_unsaved_changes() or has_saved(@app.level)
+  }
+
+  claim if @has_quit and not old @has_quit and @app.has_unsaved_changes() {
+    old @dialog is some(:quit_unsaved) and key == :char('n')
+  }
+
   is_interrupt = key == :char('c') and mods == :ctrl
   if @dialog is some(dialog) {
     if key == :escape or is_interrupt {
@@ -72,6 +82,10 @@ pub fn Editor.press(edit self, key: Key, mods: Mods) -> Bool {
   }
 
   true
+}
+
+spec fn has_saved(level: Level) -> Bool {
+  any Storage.save(_, saved, _) returned _ { identical(saved, level) }
 }
 
 spec fn is_undo_or_redo(key: Key) -> Bool { key is :char('u' | 'U') }

@@ -7,9 +7,15 @@ pub type History {
   // Every change gets a new number, and undo brings the old one back. So comparing this with the
   // number at the last save tells whether there's anything to save.
   pub readonly revision: Int = 0,
-  last_revision: Int = 0,
+  pub readonly last_revision: Int = 0,
   past: List<Frozen<Version>> = [],
   future: List<Frozen<Version>> = [],
+}
+  claim are_up_to(@past, @last_revision) and are_up_to(@future, @last_revision)
+  claim @revision <= @last_revision
+
+spec fn are_up_to(versions: [Frozen<Version>], last: Int) -> Bool {
+  every version in versions { version.revision <= last }
 }
 
 pub fn History.new() -> History { History {} }

@@ -57,6 +57,15 @@ pub fn Storage.is_behind(self, level: Level) -> Bool {
 
 // Fails with `changed` if something else has changed the file, unless `overwrites` is true.
 pub fn Storage.save(edit self, level: Level, overwrites: Bool = false) {
+  claim if succeeds {
+    (overwrites and any io.save(path, bytes, _) returned _ {
+      path == @map_path and bytes == map_file.encode(level).bytes
+    })
+      or any Snapshot.replace_if_unchanged(_, path, bytes) returned _ {
+        path == @map_path and bytes == map_file.encode(level).bytes
+      }
+  }
+
   contents = map_file.encode(level).into_bytes()
   if overwrites {
     io.save(@map_path, contents)
