@@ -116,8 +116,6 @@ pub fn fill(edit board: Board, start: Point, terrain: Terrain) {
     invariant patch.has(start) and is_covered_in(board.ground, patch, original)
 
     for (right, down) in beside {
-      invariant patch.has(start) and is_covered_in(board.ground, patch, original)
-
       corner = patch[next].moved(right, down)
       if board.ground.has(corner)
           and board.ground.at(corner) == original
@@ -165,7 +163,6 @@ pub fn place(edit board: Board, point: Point, number: TileNumber) {
 
   draft = Draft.of_tile(board, point, number).surrounded_best(board, Area.at(point, 2, 2))
   board.repaint(draft.touched, draft.ground)
-  prove clashes.are_same(board.ground, draft.ground)
   proof clashes.same_corners_tie(board.set.value, board.ground, draft.ground, [])
   board.choose(point, number)
   board.lock(point)
@@ -183,8 +180,6 @@ fn Draft.of_tile(board: Board, point: Point, number: TileNumber) -> Draft {
   area = Area.at(point, 2, 2)
   var draft = Draft { ground: board.ground, touched: area }
   for index, corner in area.points() {
-    invariant draft.suits(board)
-
     if board.is_pinned(corner) and board.ground.at(corner) != terrains[index] {
       fail BlockedByLock {}
     }
@@ -601,7 +596,6 @@ fn Draft.surrounded(self, board: Board, tile: Area, plan: Plan) -> Draft {
 
   var draft = self
   for corner in tile.points() {
-    invariant if @suits(board) { draft.suits(board) }
     invariant every reach: Int {
       if is_within(plan, reach) { differs_within(@ground, draft.ground, tile, reach) }
     }

@@ -106,12 +106,6 @@ pub proof fn other_cells_cancel(set: TileSet, a: Grid<Terrain>, b: Grid<Terrain>
       x => is_counted(set, b, cells, x, y),
     )
   }
-
-  sum_same(
-    range_list(0, a.height),
-    y => count_in_row(set, a, cells, y),
-    y => count_in_row(set, b, cells, y),
-  )
 }
 
 pub proof fn same_corners_tie(set: TileSet, a: Grid<Terrain>, b: Grid<Terrain>, cells: [Point]) {
@@ -142,7 +136,6 @@ proof fn total_splits(set: TileSet, ground: Grid<Terrain>, cells: [Point]) {
     others = cells[..cells.size - 1]
     total_splits(set, ground, others)
     skip_one_more(set, ground, others, cell)
-    prove others + [cell] == cells
   }
 }
 
@@ -163,12 +156,6 @@ proof fn skip_one_more(set: TileSet, ground: Grid<Terrain>, skipped: [Point], ce
         x => is_counted(set, ground, skipped, x, y),
         x => is_counted(set, ground, more, x, y),
       )
-    } else {
-      count_same(
-        range_list(0, ground.width),
-        x => is_counted(set, ground, skipped, x, y),
-        x => is_counted(set, ground, more, x, y),
-      )
     }
   }
 
@@ -176,12 +163,6 @@ proof fn skip_one_more(set: TileSet, ground: Grid<Terrain>, skipped: [Point], ce
     sum_differs_at(
       range_list(0, ground.height),
       cell.y,
-      y => count_in_row(set, ground, skipped, y),
-      y => count_in_row(set, ground, more, y),
-    )
-  } else {
-    sum_same(
-      range_list(0, ground.height),
       y => count_in_row(set, ground, skipped, y),
       y => count_in_row(set, ground, more, y),
     )

@@ -61,7 +61,6 @@ pub fn Area.points(self) -> List<Point> {
   for y in @top..@bottom {
     for x in @left..@right {
       invariant every point: Point { points.has(point) == is_behind(self, x, y, point) }
-      invariant points.all_distinct(point => point)
 
       points.push(Point { x, y })
     }

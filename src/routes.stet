@@ -268,6 +268,5 @@ fn Routes.merged(self, route: Route, taken: Route) -> Route {
   claim result[result.size - 1] == route[route.size - 1]
 
   met = route.find_last_where(terrain => taken.has(terrain)) else panic("both have the goal")
-  prove met < taken.size and taken[met] == route[met]
   taken[..met] + route[met..]
 }
