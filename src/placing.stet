@@ -1,0 +1,127 @@
+// The strips around a tile that's placed by hand, which may have several terrains.
+part of brush
+
+fn Draft.of_tile(board: Board, point: Point, number: TileNumber) -> Draft {
+  claim if succeeds { result.suits(board) } else { touches_lock(board, point) }
+
+  if board.is_locked(point) { fail BlockedByLock {} }
+  terrains = board.set.tiles[number].corners.list()
+  area = Area.at(point, 2, 2)
+  var draft = Draft { ground: board.ground, touched: area }
+  for index, corner in area.points() {
+    if board.is_pinned(corner) and board.ground.at(corner) != terrains[index] {
+      fail BlockedByLock {}
+    }
+
+    draft.put(corner, terrains[index])
+  }
+
+  draft
+}
+
+// The routes to each terrain of a tile.
+type Plan = List<Routes>
+
+fn Draft.first_plan(self, board: Board, tile: Area) -> Plan {
+  claim every routes in result { identical(routes.set, board.set.value) }
+
+  goals = Set.of(tile.points().map(corner => @ground.at(corner))).keys()
+  goals.map(goal => Routes.to(board.set.value, goal))
+}
+
+// The ground that `place` would leave if strips always went by the terrains that are declared
+// first.
+fn Draft.surrounded_plainly(self, board: Board, tile: Area) -> Grid<Terrain> {
+  @surrounded(board, tile, @first_plan(board, tile)).ground
+}
+
+// This draft with strips around the tile whose corners are `tile`, by the routes that leave the
+// fewest clashes. One corner's strips can cover another's, so each trial lays them all again.
+fn Draft.surrounded_best(self, board: Board, tile: Area) -> Draft {
+  proved require @suits(board)
+  claim result.suits(board)
+  claim @surrounded_plainly(board, tile) returns _
+  claim is_no_worse(board.set.value, result.ground, @surrounded_plainly(board, tile))
+
+  set = board.set.value
+  var plan = @first_plan(board, tile), best = @surrounded(board, tile, plan)
+  spec plain = best.ground
+
+  // These cells have every corner that a strip can cover, whichever routes it takes.
+  reach = longest_in(plan)
+  cells = tile.grown(reach).within(board.cells.area()).points()
+
+  for at in 0..plan.size {
+    invariant every routes in plan { identical(routes.set, set) }
+    invariant is_within(plan, reach) and best.suits(board) and is_no_worse(set, best.ground, plain)
+    invariant @surrounded(board, tile, plan) returns _
+      and identical(best, @surrounded(board, tile, plan))
+
+    routes = plan[at].avoiding_clashes(set, best.strip_ends, trial => {
+      clashes.count(set, @surrounded(board, tile, with_routes(plan, at, trial)).ground, cells)
+    })
+
+    // Either the plan is kept, or the new one has fewer clashes in `cells`.
+    prove identical(with_routes(plan, at, plan[at]), plan)
+    spec was = best.ground
+    spec is_kept = identical(routes, plan[at])
+    prove every cell in cells { is_cell(@ground, cell) }
+    prove differs_within(@ground, was, tile, reach)
+    prove clashes.count(set, was, cells) returns _ or is_kept
+    prove is_kept
+      or clashes.count(set, @surrounded(board, tile, with_routes(plan, at, routes)).ground, cells)
+        < clashes.count(set, was, cells)
+
+    plan = with_routes(plan, at, routes)
+    prove is_within(plan, reach)
+    best = @surrounded(board, tile, plan)
+
+    // The two grounds agree at every other cell, so the same goes for the whole map.
+    prove differs_within(@ground, was, tile, reach)
+      and differs_within(@ground, best.ground, tile, reach)
+    prove clashes.differ_only_at(best.ground, was, cells)
+    proof clashes.other_cells_cancel(set, best.ground, was, cells)
+    prove if is_kept { identical(best.ground, was) }
+    prove is_kept or clashes.count(set, best.ground, cells) returns _
+    prove is_kept or clashes.among(set, best.ground, cells) < clashes.among(set, was, cells)
+    prove is_no_worse(set, best.ground, was)
+    proof clashes.stays_no_worse(set, best.ground, was, plain)
+  }
+
+  best
+}
+
+fn with_routes(plan: Plan, at: Int, routes: Routes) -> Plan {
+  var changed = copy plan
+  changed[at] = routes
+  changed
+}
+
+fn longest_in(plan: Plan) -> Int {
+  claim is_within(plan, result)
+
+  var longest = 0
+  for routes in plan { longest = max(longest, routes.longest()) }
+  longest
+}
+
+// This draft with strips around the tile whose corners are `tile`.
+fn Draft.surrounded(self, board: Board, tile: Area, plan: Plan) -> Draft {
+  claim if @suits(board) { result.suits(board) }
+  claim every reach: Int {
+    if is_within(plan, reach) { differs_within(@ground, result.ground, tile, reach) }
+  }
+
+  var draft = self
+  for corner in tile.points() {
+    invariant every reach: Int {
+      if is_within(plan, reach) { differs_within(@ground, draft.ground, tile, reach) }
+    }
+
+    routes =
+      plan.first_where(each => each.goal == @ground.at(corner)) else panic("it's in the plan")
+    draft.add_strips(board, [corner], routes, spared: tile)
+  }
+
+  draft
+}
