@@ -245,6 +245,7 @@ pub fn Board.copy_variants(edit self, other: Board, is_wanted: fn(Point) -> Bool
       invariant has_copied(cells, self, other, is_wanted, x, y)
 
       point = Point { x, y }
+      if @cells.at(point) == other.cells.at(point) { continue }
       if @can_copy(other, point) and is_wanted(point) { cells.put(point, other.cells.at(point)) }
     }
   }

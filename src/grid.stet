@@ -101,7 +101,8 @@ pub fn Grid.has_same_row<T: Plain + Equal>(self, other: Grid<T>, y: Int) -> Bool
     }
   }
 
-  @rows[y] == other.rows[y]
+  // Comparing slices notices a shared row. `@rows[y] == other.rows[y]` would read all of it.
+  @rows[y..=y] == other.rows[y..=y]
 }
 
 pub fn Grid.put<T: Plain>(edit self, point: Point, value: T) {
