@@ -387,6 +387,32 @@ test "a sketch keeps what's written to the set meanwhile, and stays open if it n
   expect io.read_text("my.tiles").contains("{diagonal}\ntile 91 gg/gg\n  |mine|")
 }
 
+test "a sketch stays open if the set's file is gone or isn't text, and can be saved once it's back" {
+  var user = User.new()
+  user.press("nmine")
+  if each(true, false) { io.remove("my.tiles") } else { io.save("my.tiles", [0xff]) }
+  user.press("\r")
+  expect user.shows("NOT SAVED") and user.shows("New tile")
+  io.save("my.tiles", example_text())
+  user.press("\r")
+  expect io.read_text("my.tiles").contains("tile 81 gg/gg\n  |mine|")
+}
+
+test "no sketch starts while the set's file has a mistake" {
+  var user = User.new()
+  io.save("my.tiles", "size 4x2\nbogus")
+  user.press(each("e", "n"))
+  expect user.editor.dialog is none and user.shows("Not reloaded")
+}
+
+test "each of a sketch's corners goes to its own place in the set's file" {
+  var user = User.new()
+  user.press("n\tw\ts\tc\tg\r")
+  expect io.read_text("my.tiles").contains("tile 81 ws/cg\n")
+  user.press("n\tg\tc\ts\tw\r")
+  expect io.read_text("my.tiles").contains("tile 82 gc/sw\n")
+}
+
 test "a tile that's drawn for a locked mark takes the lost tile's number" {
   var user = User.new()
   user.press("\t\t[ ")
