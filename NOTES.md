@@ -10,7 +10,8 @@
    missing.
 2. A spot that I haven't locked is never marked when my set has a tile that the editor may put there.
 3. A tile that I locked is never replaced.
-4. Painting never changes a tile whose corners stayed the same.
+4. Painting never changes a tile whose corners stayed the same. That goes for a whole key, even
+   if one step of a leap changes the corners and another puts them back.
 5. Where my set can only join two terrains through others, I get a strip of those between them.
    There are two limits, and at both the spots are marked: where every shortest chain leaves a
    clash, and between a locked tile and one that I place too near it for a strip.
@@ -40,9 +41,12 @@
 - Objects can stand on any terrain, but can't be put over each other or off the map. One whose stamp
   has left the set is kept, and shown as `!`.
 - When the set has changed, tiles that still fit stay, and other unlocked ones are picked again. A
-  set that lacks a terrain which the map has is refused.
+  set that lacks a terrain which the map has is refused. A new order of its lines counts as a
+  change.
 - A stroke of the pen is one step to undo. Undo covers locks and objects, but not the tile set, whose
   file is written as soon as Enter is pressed on a drawing.
+- Where an undone step's tile no longer suits the set, the spot keeps the tile that it has now, if
+  that's unlocked and has the same corners.
 - A new map is 64x48 unless `--size` says otherwise, and a map's size never changes.
 - Quitting with unsaved changes asks first, and so does saving over a file that something else has
   changed.

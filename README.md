@@ -89,27 +89,56 @@ A game needs only `tiles`, which is rows from the top with 0 for a missing tile,
 at its top left tile. x and y count from 0. `corners` is the terrain, which the editor paints on.
 
 ## How sure it is
-Proved, for any tile set and map:
+These are proved for any tile set and map.
+
+Tiles:
 - Tiles that touch agree at the corners they share. A spot that has no tile is marked with the
   corners that it needs.
 - A spot is marked only if the set has no tile for it with a weight above 0, or if it's locked.
-- Painting, filling, placing a tile, choosing a variant and reloading the set never change a locked
-  tile's number or the terrain at its corners.
-- Painting and filling never change a tile whose four corners stayed the same.
-- Adding or removing an object never changes the ground.
-- Choosing among chains never raises the editor's count of clashes above that for the terrains that
-  are declared first. That this count is right for the map you get is only tested.
 
-Those are about the map in memory. These are only tested:
-- That each key calls the right one of those, and that the screen and the saved file show that map.
-- That paint lands where it should, with strips that are wide enough and no wider.
-- That strips take the chain with the fewest clashes, against a slow model that tries every chain.
-- That painting leaves objects alone, and that placing a tile by hand leaves other variants alone.
-- Reading and writing tile sets, undo, and that a map reads back as it was saved.
+Every key but undo and redo, with any tool or dialog, and however far it moves the pen:
+- Only `l` changes a locked tile's number, its lock or the terrain at its corners. `l` changes just
+  the spot at the cursor, and a tile that shows there stays.
+- A tile whose four corners are the same after the key is the same tile. The exceptions are `l` and
+  `v` at the cursor, the spots that the tile tool fills and locks on the cursor's way, and unlocked
+  spots that no longer suit the set when it's read again.
+- No object moves. Only the stamp tool adds any, and only `x` or Delete removes one, at the cursor.
+- Stamping and removing objects never change the ground.
+- An edit counts as unsaved until a save of that map has succeeded. With unsaved changes, the editor
+  only decides to quit if you answer `n`.
+
+Undo and redo:
+- An edit records the map from before it, unless it carries on a stroke of the pen.
+- `u` and `U` either change nothing, or bring back the terrain, objects and locked tiles of the
+  recorded step, and its other tiles that still suit the set. So `u` can take back a locked tile.
+
+Strips:
+- A strip's chain is a shortest one from the paint, and the set has a tile that joins each of its
+  terrains to the next.
+- A dab of paint lands on each of its corners, unless a locked tile holds that corner or is too near
+  it for the strips. A tile that's placed by hand lands and is locked, and is only ever refused on
+  or beside a locked tile.
+- After a dab or a fill, two corners that touch and had the same terrain still do, or have two that
+  join directly. That leaves out terrain that no chain joins to the paint, and corners that a locked
+  tile holds or keeps the paint off.
+- A dab, a fill or a placed tile leaves the terrain that the editor's first chains would give, or
+  else fewer clashes than that, counted over the whole map. Each step of the pen is a dab.
+
+The proofs are about the map in memory, and most say what a key can't do. These are only tested:
+- That a key gets from the terminal to the editor and does its job, as that Space paints under the
+  cursor, a fill finds its whole patch, and `u` goes back at all.
+- Where a stroke of the pen ends, which spots an object covers, and that the screen shows the map.
+- That the first chains are those through the terrains that are declared first, and that the chain
+  that's taken has the fewest clashes of all. Both are against a slow model that tries every chain.
+- That strips are no wider than they need be, and that they join up around a placed tile and inside
+  the paint near a locked one.
+- Reading and writing tile sets, and that a map reads back as it was saved.
+- That undo, redo and reading the set again leave the right answer to whether there's anything to
+  save, and that unsaved changes are kept at a signal.
 - That a crash or a failing disk leaves the old file or the new one.
 
-Indexes and arithmetic are checked at run time. If one of those checks fails, the key is undone and
-the editor carries on.
+Indexes and arithmetic are checked at run time, and the proofs are about keys that pass those
+checks. If one fails, the key is undone and the editor carries on.
 
 On a map of 1000x1000, a brush stroke takes a few milliseconds, and filling all of it about a second
 and 80 MB.
