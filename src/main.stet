@@ -9,7 +9,7 @@ import terminal
 import extra/term_ui as ui
 import ./app { App }
 import ./editor { Editor }
-import ./map_file
+import ./rescue
 import ./set_file
 import ./storage
 import ./tile_set { Extent }
@@ -54,22 +54,6 @@ fn run_on_screen(edit editor: Editor) -> ui.Ending {
   ending
 }
 
-// Keeps the user's changes when the terminal has gone, or a signal has come, and nobody can be
-// asked.
-fn rescue(editor: Editor) {
-  var files = copy editor.storage
-  files.save(editor.app.level) catch e {
-    io.print_error("tilemap: can't save the map: {e.unquoted()}")
-    contents = map_file.encode(editor.app.level)
-    io.save_new("tilemap-rescued.json", contents) catch _ {
-      Console.print(contents)
-      return io.print_error("tilemap: it's printed above")
-    }
-
-    io.print_error("tilemap: it's in tilemap-rescued.json")
-  }
-}
-
 fn main() -> u8 {
   options = cli.read<Options>("tilemap") catch e { return cli.report(e) }
   size = options.size.map(given => (given.width, given.height))
@@ -85,6 +69,6 @@ fn main() -> u8 {
     io.report(1, "tilemap: can't use the terminal: {e}")
   }
 
-  if not editor.has_quit and editor.app.has_unsaved_changes() { rescue(editor) }
+  if not editor.has_quit { rescue.keep_work(editor) }
   status
 }
