@@ -130,6 +130,14 @@ test "at a signal, neither editor's work is lost" {
   expect saved_terrain() == 'c' and saved_terrain("tilemap-rescued.json") == 'w'
 }
 
+test "work is rescued to a file, though an earlier rescue's is still there" {
+  run_as_written()
+  Fs.files["tilemap-rescued.json"] = copy "last week's".bytes
+  run_beside_another("")
+  expect Fs.files["tilemap-rescued.json"] == "last week's"
+  expect saved_terrain() == 'c' and saved_terrain("tilemap-rescued-2.json") == 'w'
+}
+
 test "a file that isn't a map is left alone" {
   run_as_written()
   Fs.files["map.json"] = copy "shopping list".bytes
