@@ -51,5 +51,5 @@
 - Quitting with unsaved changes asks first, and so does saving over a file that something else has
   changed.
 - At a hangup or a signal, unsaved changes are saved to the map's file. If that fails, or something
-  else has changed it, they go to a new tilemap-rescued.json in the working folder, or else to
-  standard output.
+  else has changed it, they go to a new file in the working folder, or else to standard output. The
+  file is tilemap-rescued.json, or if that's taken, tilemap-rescued-2.json and so on.

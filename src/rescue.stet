@@ -8,12 +8,30 @@ pub fn keep_work(editor: Editor) {
   var files = copy editor.storage
   files.save(editor.app.level) catch e {
     io.print_error("tilemap: can't save the map: {e.unquoted()}")
-    contents = map_file.encode(editor.app.level)
-    io.save_new("tilemap-rescued.json", contents) catch _ {
-      Console.print(contents)
-      return io.print_error("tilemap: it's printed above")
+    set_aside(map_file.encode(editor.app.level))
+  }
+}
+
+// Printing is the last resort, since after a hangup nobody sees it.
+fn set_aside(contents: Str) {
+  name = save_under_free_name(contents) catch _ {
+    Console.print(contents)
+    return io.print_error("tilemap: it's printed above")
+  }
+
+  io.print_error("tilemap: it's in {name}")
+}
+
+// Returns the name. Files from earlier rescues stay as they are.
+fn save_under_free_name(contents: Str) -> Text {
+  var count = 0
+  loop {
+    count += 1
+    ending = if count == 1 { ".json" } else { "-{count}.json" }
+    io.save_new("./tilemap-rescued{ending}", contents) catch io.Error { reason: :exists, .. } {
+      continue
     }
 
-    io.print_error("tilemap: it's in tilemap-rescued.json")
+    return "tilemap-rescued{ending}"
   }
 }
