@@ -94,6 +94,16 @@ test "changes are saved at a signal" {
   expect saved_terrain() == 'w'
 }
 
+test "a map that's only looked at with another set is left as it was at a hangup" {
+  run_as_written()
+  expect run_typing("vsq") == 0
+  saved = copy Fs.files["map.json"]
+  Fs.files["my.tiles"] = example_text().replace("\ntile ", "\ntile 10").into_bytes()
+  Signals.after(1s, :hup)
+  _ = main()
+  expect Fs.files["map.json"] == saved
+}
+
 test "a save that fails doesn't quit, and at a signal the map is printed" {
   run_as_written()
   Fs.free_bytes = 0
