@@ -48,3 +48,28 @@ test "however many sessions are cut off, each one's map is kept, and nobody else
     }
   }
 }
+
+type Renumbering = Int where 1 <= it <= 3
+
+// Each of these leaves the user with no edit to save.
+type Visit = change_set(Renumbering) | read_set | reopen | edit_and_save | edit_and_undo
+
+test "without an edit to save, a signal changes no file, whatever became of the set" (
+  visits: List<Visit>,
+) {
+  var editor = open_editor()
+  editor.type_keys("vs")
+  for visit in visits {
+    match visit {
+      :change_set(digit) => io.save("my.tiles", example_text().replace("\ntile ", "\ntile {digit}"))
+      :read_set => editor.type_keys("r")
+      :reopen => editor = open_editor()
+      :edit_and_save => editor.type_keys("vs")
+      :edit_and_undo => editor.type_keys("vu")
+    }
+
+    before = copy Fs.files
+    keep_work(editor)
+    expect Fs.files == before
+  }
+}
