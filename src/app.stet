@@ -72,22 +72,29 @@ pub type App {
   // Whether the pen has changed anything since it went down. A stroke is one step to undo.
   is_in_stroke: Bool = false,
   pub readonly history: History = History.new(),
-  saved_revision: Int? = 0,
+  saved_revision: Int = 0,
+  // Whether a change to the tile set has made the map differ from its file.
+  is_file_behind: Bool = false,
   // Shown until the next action.
   pub notice: Text = "",
 }
-  claim if @saved_revision is some(saved) { saved <= @history.last_revision }
+  claim @saved_revision <= @history.last_revision
   claim every pub method except [perform, use_set] { identical(@level, old @level) }
 
 pub fn App.new(take level: Level) -> App { App { level } }
 
 pub fn App.set(self) -> read TileSet { @level.board.set.value }
 
-pub fn App.has_unsaved_changes(self) -> Bool { @history.revision != @saved_revision }
+// Edits are the user's own work. Changes also include the tiles that were picked for a new set.
+pub fn App.has_unsaved_edits(self) -> Bool { @history.revision != @saved_revision }
+pub fn App.has_unsaved_changes(self) -> Bool { @has_unsaved_edits() or @is_file_behind }
 
-pub fn App.mark_saved(edit self) { @saved_revision = @history.revision }
+pub fn App.mark_saved(edit self) {
+  @saved_revision = @history.revision
+  @is_file_behind = false
+}
 
-pub fn App.mark_unsaved(edit self) { @saved_revision = none }
+pub fn App.mark_file_behind(edit self) { @is_file_behind = true }
 
 pub fn App.use_set(edit self, take set: Frozen<TileSet>) {
   claim keeps_what_fits(old @level.board, @level.board)
@@ -102,11 +109,13 @@ pub fn App.use_set(edit self, take set: Frozen<TileSet>) {
 pub fn App.perform(edit self, action: Action) {
   claim is_allowed(old self, action, self)
 
-  // A change has to be saved, and only undo or redo can make that unnecessary.
+  // An edit has to be saved, and only undo or redo can make that unnecessary.
   claim if action is not (:undo | :redo)
-      and (@level != old @level or (old self).has_unsaved_changes()) {
-    @has_unsaved_changes()
+      and (@level != old @level or (old self).has_unsaved_edits()) {
+    @has_unsaved_edits()
   }
+
+  claim @is_file_behind == old @is_file_behind
 
   // Undo brings back the map from just before a change, or from before the stroke that it's part
   // of.

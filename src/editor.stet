@@ -25,7 +25,7 @@ pub fn Editor.new(take app: App, take files: Storage) -> Editor {
 
   var editor = Editor { app, storage: files }
   if editor.storage.is_behind(editor.app.level) {
-    editor.app.mark_unsaved()
+    editor.app.mark_file_behind()
     editor.app.notice = "The map's tiles have been brought up to date with the tile set."
   }
 
@@ -45,8 +45,12 @@ pub fn Editor.press(edit self, key: Key, mods: Mods) -> Bool {
   claim if key == :char('U') { is_allowed(old @app, :redo, @app) }
 
   // Rule 7: an edit counts as unsaved until a save has worked, and only n quits without one.
-  claim if (old @app).has_unsaved_changes()
+  claim if (old @app).has_unsaved_edits()
       or (@app.level != old @app.level and not reads_set(old self, key)) {
+    is_undo_or_redo(key) or @app.has_unsaved_edits() or has_saved(@app.level)
+  }
+
+  claim if (old @app).has_unsaved_changes() {
     is_undo_or_redo(key) or @app.has_unsaved_changes() or has_saved(@app.level)
   }
 
@@ -191,7 +195,7 @@ fn Editor.reload_set(edit self) -> Bool {
     return false
   }
 
-  if @app.level.board.set != before and @storage.is_behind(@app.level) { @app.mark_unsaved() }
+  if @app.level.board.set != before and @storage.is_behind(@app.level) { @app.mark_file_behind() }
   true
 }
 

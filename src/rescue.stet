@@ -2,9 +2,13 @@
 import io
 import ./editor { Editor }
 import ./map_file
+import ./storage { Storage }
 
 pub fn keep_work(editor: Editor) {
-  if not editor.app.has_unsaved_changes() { return }
+  // Tiles that were only picked for another set aren't the user's work, and mustn't replace it.
+  claim before Storage.save(_, _, overwrites) { editor.app.has_unsaved_edits() and not overwrites }
+
+  if not editor.app.has_unsaved_edits() { return }
   var files = copy editor.storage
   files.save(editor.app.level) catch e {
     io.print_error("tilemap: can't save the map: {e.unquoted()}")
