@@ -104,6 +104,14 @@ test "a map that's only looked at with another set is left as it was at a hangup
   expect Fs.files["map.json"] == saved
 }
 
+test "a tile that's being drawn is kept at a hangup" {
+  run_as_written()
+  Signals.after(2s, :hup)
+  _ = run_typing("nmine")
+  expect Fs.files.any((_, contents) => contents.contains("|mine|"))
+  expect Fs.files["my.tiles"] == example_text()
+}
+
 test "a save that fails doesn't quit, and at a signal the map is printed" {
   run_as_written()
   Fs.free_bytes = 0
