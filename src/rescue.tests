@@ -1,7 +1,9 @@
 import system { FakeDisk, FakeStdout }
+import extra/tui { Key }
 import ./app { App }
 import ./level { Level }
 import ./samples { example_text }
+import ./set_file
 import ./storage
 
 fn disk_with_tiles() -> FakeDisk {
@@ -72,4 +74,43 @@ test "without an edit to save, a signal changes no file, whatever became of the 
     keep_work(editor)
     expect Fs.files == before
   }
+}
+
+const drawing_keys: List<Key> = [
+  :char('w'),
+  :char('7'),
+  :char('|'),
+  :char(' '),
+  :backspace,
+  :left,
+  :down,
+  :tab,
+]
+
+test "whatever has been drawn is kept in lines that the set can take, beside the map's edits" (
+  choices: List<u8>,
+  is_map_edited: Bool,
+  is_new_tile: Bool,
+) {
+  var editor = open_editor()
+  if is_map_edited { editor.type_keys("v") }
+  editor.type_keys(if is_new_tile { "n" } else { "e" })
+  some(:sketch(begun)) = copy editor.dialog else panic("the key starts a sketch")
+  for choice in choices {
+    _ = editor.press(drawing_keys[Int(choice) % drawing_keys.size], :plain)
+  }
+
+  some(:sketch(drawn)) = copy editor.dialog else panic("none of those keys ends it")
+
+  keep_work(editor)
+  expect Fs.files["my.tiles"] == example_text()
+  expect count_files_with(editor.app.level) == Int(is_map_edited)
+
+  (declarations, _) = example_text().cut_text("\ntile 1 ")
+  others = Fs.files.keys().filter(name => name != "my.tiles" and name != "map.json")
+  kept = others.flat_map(name => {
+    set_file.parse("{declarations}\n{Fs.files[name].utf8_lossy()}").tiles.values()
+  })
+
+  expect kept == if drawn.tile == begun.tile { [] } else { [drawn.tile] }
 }
