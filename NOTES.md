@@ -54,3 +54,5 @@
   else has changed it, they go to a new file in the working folder, or else to standard output. The
   file is tilemap-rescued.json, or if that's taken, tilemap-rescued-2.json and so on. A map with no
   edits is left alone, even if its tiles were picked again for a changed set.
+- A tile that's being drawn then goes to tilemap-rescued.tiles in the same way, as lines to paste
+  into the set. The set's own file isn't touched.

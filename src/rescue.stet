@@ -2,23 +2,38 @@
 import io
 import ./editor { Editor }
 import ./map_file
+import ./set_file
+import ./sketch { Sketch }
 import ./storage { Storage }
 
 pub fn keep_work(editor: Editor) {
   // Tiles that were only picked for another set aren't the user's work, and mustn't replace it.
   claim before Storage.save(_, _, overwrites) { editor.app.has_unsaved_edits() and not overwrites }
 
-  if not editor.app.has_unsaved_edits() { return }
+  if editor.app.has_unsaved_edits() { keep_map(editor) }
+  if editor.dialog is some(:sketch(sketch)) and sketch.has_changes() { keep_sketch(editor, sketch) }
+}
+
+fn keep_map(editor: Editor) {
   var files = copy editor.storage
   files.save(editor.app.level) catch e {
     io.print_error("tilemap: can't save the map: {e.unquoted()}")
-    set_aside(map_file.encode(editor.app.level))
+    set_aside(map_file.encode(editor.app.level), "json")
   }
 }
 
+// A tile that's half drawn could spoil every map that uses the set, so it's kept out of that file.
+fn keep_sketch(editor: Editor, sketch: Sketch) {
+  io.print_error("tilemap: the tile that you were drawing isn't in the set")
+
+  // If no number is left, any will do, since the user can change it.
+  number = sketch.number else (editor.app.set().next_number() else 1)
+  set_aside(set_file.tile_lines(number, sketch.tile).join("\n") + "\n", "tiles")
+}
+
 // Printing is the last resort, since after a hangup nobody sees it.
-fn set_aside(contents: Str) {
-  name = save_under_free_name(contents) catch _ {
+fn set_aside(contents: Str, extension: Str) {
+  name = save_under_free_name(contents, extension) catch _ {
     Console.print(contents)
     return io.print_error("tilemap: it's printed above")
   }
@@ -27,11 +42,11 @@ fn set_aside(contents: Str) {
 }
 
 // Returns the name. Files from earlier rescues stay as they are.
-fn save_under_free_name(contents: Str) -> Text {
+fn save_under_free_name(contents: Str, extension: Str) -> Text {
   var count = 0
   loop {
     count += 1
-    ending = if count == 1 { ".json" } else { "-{count}.json" }
+    ending = if count == 1 { ".{extension}" } else { "-{count}.{extension}" }
     io.save_new("./tilemap-rescued{ending}", contents) catch io.Error { reason: :exists, .. } {
       continue
     }

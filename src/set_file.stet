@@ -194,9 +194,8 @@ fn read_row(set: TileSet, line: Int, text: Str) -> List<Glyph> {
 // Returns the text with this tile in place of the one that has its number, or else at the end. With
 // no number, it gets the one after the highest. Every other line stays as the user wrote it.
 pub fn with_tile(text: Str, number: TileNumber?, tile: Tile) -> Text {
-  highest = parse(text).tiles.keys().max() else 0
-  given = number else (highest.checked_add(1)
-    else fail Mistake { line: 1, message: "there's no number left after tile {highest}" })
+  next = parse(text).next_number()
+  given = number else (next else fail Mistake { line: 1, message: "there's no tile number left" })
   newline = if text.contains("\r\n") { "\r\n" } else { "\n" }
   written = tile_lines(given, tile).join(newline) + newline
 
@@ -219,7 +218,7 @@ fn line_start(text: Str, line: Int) -> Int {
   offset
 }
 
-fn tile_lines(number: Int, tile: Tile) -> List<Text> {
+pub fn tile_lines(number: Int, tile: Tile) -> List<Text> {
   weight = if tile.weight == 1 { "" } else { " weight {tile.weight}" }
   var lines: List<Text> = ["tile {number} {tile.corners.code()}{weight}"]
   for row in tile.picture {

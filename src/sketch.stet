@@ -11,21 +11,24 @@ pub type Sketch {
   // The tile that this will replace, or none for a new one.
   pub readonly number: TileNumber?,
   pub readonly tile: Tile,
+  // The tile as it was before the user typed anything.
+  begun: Tile,
   pub readonly field: Field = :picture,
   // The position in the picture.
   pub readonly caret: Point = Point { x: 0, y: 0 },
 }
 
+fn Sketch.new(number: TileNumber?, tile: Tile) -> Sketch { Sketch { number, tile, begun: tile } }
+
 // Starts from the tile at this cell, or at a mark, from a blank one with the corners that it needs.
 pub fn Sketch.of_cell(board: Board, cell: Point, as_new_variant: Bool) -> Sketch {
   match board.spot(cell) {
-    :tile(number) if as_new_variant => {
-      Sketch { number: none, tile: Tile { ..board.set.tiles[number], weight: 1 } }
-    }
-    :tile(number) => Sketch { number, tile: board.set.tiles[number] }
+    :tile(number) if as_new_variant =>
+      Sketch.new(none, Tile { ..board.set.tiles[number], weight: 1 })
+    :tile(number) => Sketch.new(number, board.set.tiles[number])
     :missing(corners) => {
       picture = List.filled(board.set.rows, List.filled(board.set.columns, Glyph { char: ' ' }))
-      Sketch { number: lost_number(board, cell), tile: Tile { corners, picture } }
+      Sketch.new(lost_number(board, cell), Tile { corners, picture })
     }
   }
 }
@@ -38,6 +41,8 @@ fn lost_number(board: Board, cell: Point) -> TileNumber? {
     none
   }
 }
+
+pub fn Sketch.has_changes(self) -> Bool { @tile != @begun }
 
 pub fn Sketch.press(edit self, set: TileSet, key: Key, mods: Mods) {
   if key == :tab {

@@ -126,6 +126,11 @@ pub fn TileSet.add_tile(edit self, number: TileNumber, take tile: Tile) {
   @tiles[number] = tile
 }
 
+// The number for a new tile, or none if there's none left.
+pub fn TileSet.next_number(self) -> TileNumber? {
+  TileNumber.of(try (@tiles.keys().max() else 0).checked_add(1))
+}
+
 // `==` ignores the order of declarations, which decides ties between chains and orders the
 // palettes.
 pub fn TileSet.is_same_as(self, other: TileSet) -> Bool {
