@@ -1,10 +1,11 @@
-// Types into the built program, PROGRAM, on a terminal of its own, with a map of a million tiles.
+// Types into the built program, PROGRAM, on a terminal of its own, with maps of millions of tiles.
 import exec
 import io
 import json
 import net
 import settings
 import tasks
+import unix
 import extra/tui
 
 const example: [u8] = embed "../examples/coast.tiles"
@@ -18,7 +19,8 @@ fn wait_for(terminal: net.Conn, edit screen: tui.Pane, text: Str) {
 }
 
 // Runs the editor once. Each step has some keys, and a text that the screen shows after them.
-fn run_editor(steps: [(Str, Str)], last_keys: Str) {
+// A signal comes while the editor is busy with the last keys.
+fn run_editor(steps: [(Str, Str)], last_keys: Str, signal: unix.SignalKind? = none) {
   program = settings.program("PROGRAM") else panic("PROGRAM isn't set")
   options = exec.Start {
     input: :terminal,
@@ -41,10 +43,20 @@ fn run_editor(steps: [(Str, Str)], last_keys: Str) {
   }
 
   terminal.add(last_keys.bytes)
+  if signal is some(kind) {
+    _ = tasks.limit_waits(500ms, () => terminal.next()) catch _ { none }
+    if Exec.signal(child, kind, false) is not :done { panic("it didn't get the signal") }
+  }
 
   // Read to the end, since it can't end while the terminal's buffer is full.
   while tasks.limit_waits(60s, () => terminal.next()) is not none {}
-  if not exec.wait_for_end(child) is :exited(0) { panic("it didn't end cleanly") }
+  is_clean = match exec.wait_for_end(child) {
+    :exited(0) => signal is none
+    :killed(_) => signal is not none
+    else => false
+  }
+
+  if not is_clean { panic("it didn't end cleanly") }
 }
 
 // A field of grass, whose tiles are left for the editor to pick.
@@ -72,4 +84,9 @@ fn main() {
   if not saved.at("corners").item(0).text().starts_with("ggswww") { panic("there's no beach") }
   if not 6 <= saved.at("tiles").item(999).item(999).int() <= 8 { panic("the flood stopped short") }
   if saved.at("objects").item(0).at("stamp").text() != "tree" { panic("the tree is gone") }
+
+  // A signal has to wait for a fill that takes several seconds, or the tree is never saved.
+  io.save("map.json", blank_map(2000))
+  run_editor([("\t ", "+ tree")], "\t\t2f", signal: :term)
+  if not io.read_text("map.json").contains(`"stamp":"tree"`) { panic("the signal lost the tree") }
 }
