@@ -56,3 +56,4 @@
   edits is left alone, even if its tiles were picked again for a changed set.
 - A tile that's being drawn then goes to tilemap-rescued.tiles in the same way, as lines to paste
   into the set. The set's own file isn't touched.
+- After a signal, the editor has five minutes to finish the key that it's on, and to save.

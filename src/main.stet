@@ -37,8 +37,9 @@ MapSize is Shown, FromText {
   }
 }
 
-// How long the program has to finish after a signal such as SIGTERM.
-const time_to_stop = 5s
+// How long the program has to finish after a signal such as SIGTERM. Unsaved work is lost if
+// this runs out, so it has to cover the slowest key, such as filling a huge map, and then a save.
+const time_to_stop = 5m
 
 // Takes over the terminal, runs the view until it ends, and then puts the terminal back.
 fn run_on_screen(edit editor: Editor) -> ui.Ending {
