@@ -421,6 +421,15 @@ test "a tile that's drawn for a locked mark takes the lost tile's number" {
   expect user.shows("tile 80, locked")
 }
 
+test "a new tile doesn't take the number of a locked tile that the set has lost" {
+  var user = User.new(tiles: example_text() + "tile 81 gg/gg weight 0\n|well|\n|well|\n")
+  user.press("\t\t[ ")
+  io.save("my.tiles", example_text())
+  user.press("{right}{right}nweed\r")
+  expect user.app().level.board.spot(at(0, 0)) is :missing(_)
+  expect io.read_text("my.tiles").contains("tile 82 gg/gg\n  |weed|")
+}
+
 test "no keys make the editor panic, or leave a file that it can't open" (choices: List<u8>) {
   set_time_limit(120s)
   others = ["e", "n", "\r", "\x7f", "\x03", "w", "0", "u", "U", "r", "s", "?"]
