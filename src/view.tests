@@ -4,7 +4,7 @@ import system { FakeDisk }
 import ./level { Level, Object }
 import ./samples { at, example_text, ground_rows, sea_cliffs_text }
 import ./storage
-import ./tile_set { Extent }
+import ./tile_set { Extent, Tile }
 
 with Fs, Disk = FakeDisk.new()
 
@@ -428,6 +428,43 @@ test "a new tile doesn't take the number of a locked tile that the set has lost"
   user.press("{right}{right}nweed\r")
   expect user.app().level.board.spot(at(0, 0)) is :missing(_)
   expect io.read_text("my.tiles").contains("tile 82 gg/gg\n  |weed|")
+}
+
+type Column = Int where 0 <= it < 3
+type SetStep = place_newest(Column) | lose_newest | draw_new(Column) | redraw(Column)
+
+// The tile that a cell shows, or none at a mark.
+fn User.tile_at(self, column: Column) -> Tile? {
+  :tile(number) = @app().level.board.spot(at(column, 0)) else return none
+  @app().set().tiles[number]
+}
+
+test "a drawing only changes a locked spot if it was begun on that spot's tile" (
+  steps: List<SetStep>,
+) {
+  set_time_limit(120s)
+  var user = User.new(3, 1, "size 1x1\nterrain g grass\ntile 1 gg/gg\n|.|\n\ntile 2 gg/gg\n|o|\n")
+  for index, step in steps.first_items(26) {
+    match step {
+      :place_newest(column) => user.press("\x1b[H{right.repeat(column)}\t\t1[ \t")
+      :lose_newest => {
+        text = io.read_text("my.tiles")
+        parts = text.split_text("\ntile ").list()
+        io.save("my.tiles", parts[..max(parts.size - 1, 2)].join("\ntile "))
+        user.press("r")
+      }
+      :draw_new(column) | :redraw(column) => {
+        (cells, shown) = (user.app().level.board.cells, [0, 1, 2].map(x => user.tile_at(x)))
+        key = if step is :redraw(_) { "e" } else { "n" }
+        user.press("\x1b[H{right.repeat(column)}{key}{Char(u8(65 + index))}\r")
+        for x in 0..3 {
+          :locked(number) = cells.at(at(x, 0)) else continue
+          is_begun_on_it = cells.at(at(column, 0)) is :locked(own) | :chosen(own) and own == number
+          expect user.tile_at(x) == shown[x] or is_begun_on_it
+        }
+      }
+    }
+  }
 }
 
 test "no keys make the editor panic, or leave a file that it can't open" (choices: List<u8>) {
