@@ -38,6 +38,8 @@
 - If the set loses a tile that's locked on a map, or gives it other corners, the lock wins. The spot
   keeps its number under `locked`, and is marked as missing, with 0 in `tiles`, until the tile is
   back or it's unlocked.
+- A newly drawn tile gets the number after the highest that's in the set or locked on this map. One
+  that's drawn on a locked mark gets the lost tile's number, if that's free.
 - Objects can stand on any terrain, but can't be put over each other or off the map. One whose stamp
   has left the set is kept, and shown as `!`.
 - When the set has changed, tiles that still fit stay, and other unlocked ones are picked again. A

@@ -150,6 +150,28 @@ pub fn Board.marks(self) -> List<Point> {
   marks
 }
 
+// The highest number that a lock holds, even if the set has lost that tile, or 0 with no locks.
+pub fn Board.highest_locked(self) -> Int {
+  claim every point: Point {
+    if @cells.has(point) and @cells.at(point) is :locked(number) { number <= result }
+  }
+
+  var highest = 0
+  for y in 0..@cells.height {
+    for x in 0..@cells.width {
+      invariant every point: Point {
+        if is_behind(@cells.area(), x, y, point) and @cells.at(point) is :locked(number) {
+          number <= highest
+        }
+      }
+
+      if @cells.at(Point { x, y }) is :locked(number) { highest = max(highest, number) }
+    }
+  }
+
+  highest
+}
+
 // Any two tiles that are side by side, one above the other or diagonal agree where they touch.
 pub proof fn neighbors_agree(board: Board, a: Point, b: Point) {
   require board.cells.has(a), board.cells.has(b)

@@ -207,7 +207,7 @@ fn Editor.start_sketch(edit self, as_new_variant: Bool) {
 }
 
 fn Editor.save_sketch(edit self, sketch: Sketch) {
-  @storage.save_tile(sketch.number, sketch.tile) catch e {
+  @storage.save_tile(sketch.number, sketch.tile, @app.level.board.highest_locked()) catch e {
     @app.notice = "NOT SAVED: {e.message}"
     return
   }

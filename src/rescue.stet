@@ -27,7 +27,8 @@ fn keep_sketch(editor: Editor, sketch: Sketch) {
   io.print_error("tilemap: the tile that you were drawing isn't in the set")
 
   // If no number is left, any will do, since the user can change it.
-  number = sketch.number else (editor.app.set().next_number() else 1)
+  next = editor.app.set().next_number(editor.app.level.board.highest_locked()) else 1
+  number = sketch.number else next
   set_aside(set_file.tile_lines(number, sketch.tile).join("\n") + "\n", "tiles")
 }
 

@@ -192,9 +192,9 @@ fn read_row(set: TileSet, line: Int, text: Str) -> List<Glyph> {
 }
 
 // Returns the text with this tile in place of the one that has its number, or else at the end. With
-// no number, it gets the one after the highest. Every other line stays as the user wrote it.
-pub fn with_tile(text: Str, number: TileNumber?, tile: Tile) -> Text {
-  next = parse(text).next_number()
+// no number, it gets the next one. Every other line stays as the user wrote it.
+pub fn with_tile(text: Str, number: TileNumber?, tile: Tile, highest_locked: Int = 0) -> Text {
+  next = parse(text).next_number(highest_locked)
   given = number else (next else fail Mistake { line: 1, message: "there's no tile number left" })
   newline = if text.contains("\r\n") { "\r\n" } else { "\n" }
   written = tile_lines(given, tile).join(newline) + newline

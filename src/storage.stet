@@ -77,11 +77,11 @@ pub fn Storage.save(edit self, level: Level, overwrites: Bool = false) {
 }
 
 // Changes the tile set's file as it is now, so that what's been written there meanwhile stays.
-pub fn Storage.save_tile(self, number: TileNumber?, tile: Tile) {
+pub fn Storage.save_tile(self, number: TileNumber?, tile: Tile, highest_locked: Int) {
   io.update(@tiles_path, contents => {
     source = contents else fail io.error(@tiles_path, :missing)
     text = source.utf8() else fail io.error(@tiles_path, :not_utf8)
-    changed = set_file.with_tile(text, number, tile)
+    changed = set_file.with_tile(text, number, tile, highest_locked)
 
     // The tile won't suit the file if its size, terrains or colors have just been changed.
     _ = set_file.parse(changed)

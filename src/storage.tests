@@ -35,7 +35,7 @@ test "whatever fails, the tile set is the old one or the new one, and a save tha
   tile = Tile { corners: Corners.all('g'), picture: [[Glyph { char: 'o' }, Glyph { char: 'k' }]] }
   is_saved = simulate(() => sim.with_crashes(() => {
     files = (open("my.tiles", "map.json", none) catch _ { return false }).0
-    files.save_tile(1, tile) catch _ { return false }
+    files.save_tile(1, tile, highest_locked: 0) catch _ { return false }
     true
   }))
 

@@ -126,9 +126,12 @@ pub fn TileSet.add_tile(edit self, number: TileNumber, take tile: Tile) {
   @tiles[number] = tile
 }
 
-// The number for a new tile, or none if there's none left.
-pub fn TileSet.next_number(self) -> TileNumber? {
-  TileNumber.of(try (@tiles.keys().max() else 0).checked_add(1))
+// The number for a new tile, or none if there's none left. A lock may hold the number of a tile
+// that the set has lost, and would show a new one that took it.
+pub fn TileSet.next_number(self, highest_locked: Int) -> TileNumber? {
+  claim if result is some(number) { number > highest_locked }
+
+  TileNumber.of(try max(@tiles.keys().max() else 0, highest_locked).checked_add(1))
 }
 
 // `==` ignores the order of declarations, which decides ties between chains and orders the
