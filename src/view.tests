@@ -398,6 +398,24 @@ test "a sketch stays open if the set's file is gone or isn't text, and can be sa
   expect io.read_text("my.tiles").contains("tile 81 gg/gg\n  |mine|")
 }
 
+test "a sketch asks before it replaces a tile that's been rewritten in the file meanwhile" {
+  var user = User.new(tiles: example_text() + diagonal)
+  user.paint_diagonal()
+  user.press("{up}{left}emine")
+  theirs = example_text() + diagonal.replace("onal", "oops")
+  io.save("my.tiles", theirs)
+  user.press("\r")
+  expect io.read_text("my.tiles") == theirs and user.shows("Something else has changed tile 90")
+
+  // Going back keeps the drawing, and Enter asks again.
+  user.press(each("\x1b", "n"))
+  user.press("\r\r")
+  expect io.read_text("my.tiles") == theirs
+  user.press("y")
+  expect io.read_text("my.tiles") == example_text() + "tile 90 cg/gc\n  |mine|\n  |onal|\n"
+  expect user.editor.dialog is none and user.lines[2].contains("in")
+}
+
 test "no sketch starts while the set's file has a mistake" {
   var user = User.new()
   io.save("my.tiles", "size 4x2\nbogus")
