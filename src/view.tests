@@ -3,6 +3,7 @@ import io
 import system { FakeDisk }
 import ./level { Level, Object }
 import ./samples { at, example_text, ground_rows, sea_cliffs_text }
+import ./set_file
 import ./storage
 import ./tile_set { Extent, Tile }
 
@@ -414,6 +415,20 @@ test "a sketch asks before it replaces a tile that's been rewritten in the file 
   user.press("y")
   expect io.read_text("my.tiles") == example_text() + "tile 90 cg/gc\n  |mine|\n  |onal|\n"
   expect user.editor.dialog is none and user.lines[2].contains("in")
+}
+
+test "of two editors that draw at once, neither replaces a tile that its user hasn't seen" {
+  // The first cell is a locked mark, whose tile 2 the set has lost, and the second has tile 1.
+  tiles = "size 1x1\nterrain g grass\ntile 1 gg/gg\n|.|\n"
+  User.new(2, 1, tiles + "tile 2 gg/gg weight 0\n|o|\n").press("\t\t2 s")
+  var first = User.new(2, 1, tiles), second = User.new(2, 1, tiles)
+  first.press("{each("", right)}{each("e", "n")}A")
+  second.press("{each("", right)}{each("e", "n")}B")
+  first.press("\r")
+  second.press("\r")
+
+  drawn = set_file.parse(io.read_text("my.tiles")).tiles.map((_, tile) => tile.picture[0][0].char)
+  expect drawn.has('A') and drawn.has('B') == (second.editor.dialog is none)
 }
 
 test "no sketch starts while the set's file has a mistake" {
