@@ -50,8 +50,8 @@
 - Where an undone step's tile no longer suits the set, the spot keeps the tile that it has now, if
   that's unlocked and has the same corners.
 - A new map is 64x48 unless `--size` says otherwise, and a map's size never changes.
-- Quitting with unsaved changes asks first, and so does saving over a file that something else has
-  changed.
+- Quitting with unsaved changes asks first, and so does saving over a map's file or a tile that
+  something else has changed.
 - At a hangup or a signal, unsaved edits are saved to the map's file. If that fails, or something
   else has changed it, they go to a new file in the working folder, or else to standard output. The
   file is tilemap-rescued.json, or if that's taken, tilemap-rescued-2.json and so on. A map with no

@@ -8,8 +8,14 @@ import ./keys
 import ./level { Level, LostTerrain }
 import ./sketch { Sketch }
 import ./storage { Storage }
+import ./tile_set { Tile }
 
-pub type Dialog = help | quit_unsaved | overwrite(then_quit: Bool) | sketch(Sketch)
+pub type Dialog =
+  | help
+  | quit_unsaved
+  | overwrite(then_quit: Bool)
+  | sketch(Sketch)
+  | overwrite_tile(sketch: Sketch, theirs: Tile)
 
 pub type Editor {
   pub readonly app: App,
@@ -61,7 +67,7 @@ pub fn Editor.press(edit self, key: Key, mods: Mods) -> Bool {
   is_interrupt = key == :char('c') and mods == :ctrl
   if @dialog is some(dialog) {
     if key == :escape or is_interrupt {
-      @dialog = none
+      @go_back(dialog)
     } else if mods == :plain or key == :tab {
       @answer(dialog, key, mods)
     } else {
@@ -95,7 +101,9 @@ spec fn has_saved(level: Level) -> Bool {
 spec fn is_undo_or_redo(key: Key) -> Bool { key is :char('u' | 'U') }
 
 spec fn reads_set(editor: Editor, key: Key) -> Bool {
-  key is :char('r' | 'e' | 'n') or (key == :enter and editor.dialog is some(:sketch(_)))
+  key is :char('r' | 'e' | 'n')
+    or (key == :enter and editor.dialog is some(:sketch(_)))
+    or (key == :char('y') and editor.dialog is some(:overwrite_tile(_, _)))
 }
 
 // Only l changes a locked cell. It unlocks the one at the cursor, which keeps its tile.
@@ -158,9 +166,14 @@ fn Editor.answer(edit self, dialog: Dialog, key: Key, mods: Mods) {
     (:quit_unsaved, :char('y')) => @save(then_quit: true)
     (:quit_unsaved, :char('n')) => @has_quit = true
     (:overwrite(then_quit), :char('y')) => @save(then_quit, overwrites: true)
-    (:overwrite(_), :char('n')) => @dialog = none
+    (:overwrite_tile(sketch, theirs), :char('y')) => @save_sketch(sketch.replacing(theirs))
+    (:overwrite(_) | :overwrite_tile(_, _), :char('n')) => @go_back(dialog)
     else => {}
   }
+}
+
+fn Editor.go_back(edit self, from: Dialog) {
+  @dialog = if from is :overwrite_tile(sketch, _) { :sketch(sketch) } else { none }
 }
 
 fn Editor.save(edit self, then_quit: Bool, overwrites: Bool = false) {
@@ -207,8 +220,15 @@ fn Editor.start_sketch(edit self, as_new_variant: Bool) {
 }
 
 fn Editor.save_sketch(edit self, sketch: Sketch) {
-  @storage.save_tile(sketch.number, sketch.tile, @app.level.board.highest_locked()) catch e {
-    @app.notice = "NOT SAVED: {e.message}"
+  @storage.save_tile(sketch, @app.level.board.highest_locked()) catch e {
+    match e {
+      storage.TileChanged(conflict) => @dialog = :overwrite_tile(sketch, conflict.theirs)
+      storage.Problem(problem) => {
+        @dialog = :sketch(sketch)
+        @app.notice = "NOT SAVED: {problem.message}"
+      }
+    }
+
     return
   }
 

@@ -11,7 +11,9 @@ pub fn keep_work(editor: Editor) {
   claim before Storage.save(_, _, overwrites) { editor.app.has_unsaved_edits() and not overwrites }
 
   if editor.app.has_unsaved_edits() { keep_map(editor) }
-  if editor.dialog is some(:sketch(sketch)) and sketch.has_changes() { keep_sketch(editor, sketch) }
+  if editor.dialog is some(:sketch(sketch) | :overwrite_tile(sketch, _)) and sketch.has_changes() {
+    keep_sketch(editor, sketch)
+  }
 }
 
 fn keep_map(editor: Editor) {

@@ -76,6 +76,17 @@ test "without an edit to save, a signal changes no file, whatever became of the 
   }
 }
 
+test "a drawing is kept while the editor is asking whether it may replace a tile" {
+  var editor = open_editor(), other = open_editor()
+  editor.type_keys("emine")
+  other.type_keys("eours")
+  _ = other.press(:enter, :plain)
+  _ = editor.press(:enter, :plain)
+  keep_work(editor)
+  expect io.read_text("my.tiles").contains("|ours|")
+  expect io.read_text("tilemap-rescued.tiles").contains("|mine|")
+}
+
 const drawing_keys: List<Key> = [
   :char('w'),
   :char('7'),

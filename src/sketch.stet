@@ -8,8 +8,10 @@ import ./tile_set { Corners, Glyph, Terrain, Tile, TileNumber, TileSet }
 pub type Field = picture | north_west | north_east | south_west | south_east | weight
 
 pub type Sketch {
-  // The tile that this will replace, or none for a new one.
+  // The number that this will get, or none for the next one that's free.
   pub readonly number: TileNumber?,
+  // The tile that the user knows to have that number, and means to replace.
+  pub readonly replaces: Tile? = none,
   pub readonly tile: Tile,
   // The tile as it was before the user typed anything.
   begun: Tile,
@@ -18,20 +20,22 @@ pub type Sketch {
   pub readonly caret: Point = Point { x: 0, y: 0 },
 }
 
-fn Sketch.new(number: TileNumber?, tile: Tile) -> Sketch { Sketch { number, tile, begun: tile } }
-
 // Starts from the tile at this cell, or at a mark, from a blank one with the corners that it needs.
 pub fn Sketch.of_cell(board: Board, cell: Point, as_new_variant: Bool) -> Sketch {
   match board.spot(cell) {
     :tile(number) if as_new_variant =>
       Sketch.new(none, Tile { ..board.set.tiles[number], weight: 1 })
-    :tile(number) => Sketch.new(number, board.set.tiles[number])
+    :tile(number) => Sketch.new(number, board.set.tiles[number]).replacing(board.set.tiles[number])
     :missing(corners) => {
       picture = List.filled(board.set.rows, List.filled(board.set.columns, Glyph { char: ' ' }))
       Sketch.new(lost_number(board, cell), Tile { corners, picture })
     }
   }
 }
+
+fn Sketch.new(number: TileNumber?, tile: Tile) -> Sketch { Sketch { number, tile, begun: tile } }
+
+pub fn Sketch.replacing(self, tile: Tile) -> Sketch { Sketch { ..self, replaces: tile } }
 
 // A locked cell only ever shows its own tile, so one that's drawn for it has to get that number.
 fn lost_number(board: Board, cell: Point) -> TileNumber? {
@@ -40,6 +44,10 @@ fn lost_number(board: Board, cell: Point) -> TileNumber? {
   } else {
     none
   }
+}
+
+pub fn Sketch.title(self) -> Text {
+  if @number is some(number) { "Tile {number}" } else { "New tile" }
 }
 
 pub fn Sketch.has_changes(self) -> Bool { @tile != @begun }

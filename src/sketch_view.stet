@@ -7,9 +7,8 @@ import ./sketch { Field, Sketch }
 import ./tile_set { Terrain, TileSet }
 
 pub fn show(sketch: Sketch, set: TileSet) {
-  title = if sketch.number is some(number) { "Tile {number}" } else { "New tile" }
   corners = sketch.tile.corners
-  ui.dialog("sketch", title, width: :fixed(set.columns + 46), gap: 1, () => {
+  ui.dialog("sketch", sketch.title(), width: :fixed(set.columns + 46), gap: 1, () => {
     ui.column(() => {
       corner_row(sketch, set, (:north_west, corners.north_west), (:north_east, corners.north_east))
       ui.canvas(height: :fixed(set.rows), (edit frame) => draw_centered(edit frame, sketch, set))

@@ -5,7 +5,8 @@ import ./board { Board }
 import ./level { Level }
 import ./map_file
 import ./set_file
-import ./tile_set { Extent, Tile, TileNumber, TileSet }
+import ./sketch { Sketch }
+import ./tile_set { Extent, Tile, TileSet }
 
 pub data Problem { message: Text }
 
@@ -76,20 +77,28 @@ pub fn Storage.save(edit self, level: Level, overwrites: Bool = false) {
   @last_seen = Frozen.of(Snapshot { bytes: contents })
 }
 
+// The set's file has this tile under a sketch's number, and the user hasn't agreed to replace it.
+pub data TileChanged { theirs: Tile }
+
 // Changes the tile set's file as it is now, so that what's been written there meanwhile stays.
-pub fn Storage.save_tile(self, number: TileNumber?, tile: Tile, highest_locked: Int) {
+pub fn Storage.save_tile(self, sketch: Sketch, highest_locked: Int) {
   io.update(@tiles_path, contents => {
     source = contents else fail io.error(@tiles_path, :missing)
     text = source.utf8() else fail io.error(@tiles_path, :not_utf8)
-    changed = set_file.with_tile(text, number, tile, highest_locked)
+    changed = set_file.with_tile(text, sketch.number, sketch.tile, highest_locked)
 
     // The tile won't suit the file if its size, terrains or colors have just been changed.
     _ = set_file.parse(changed)
+    if sketch.number is some(number) and set_file.parse(text).tiles.get(number) is some(theirs) {
+      if theirs != sketch.replaces { fail TileChanged { theirs } }
+    }
+
     changed.into_bytes()
   }) catch e {
-    fail match e {
-      io.Error(problem) => Problem { message: "{problem.unquoted()}" }
-      set_file.Mistake(mistake) => located(@tiles_path, mistake)
+    match e {
+      io.Error(problem) => fail Problem { message: "{problem.unquoted()}" }
+      set_file.Mistake(mistake) => fail located(@tiles_path, mistake)
+      TileChanged(conflict) => fail conflict
     }
   }
 }

@@ -2,7 +2,6 @@ import sim
 import system { FakeDisk }
 import ./brush
 import ./samples { at, joining_text, set_from }
-import ./tile_set { Corners, Glyph }
 
 const tiles = joining_text("gs", ["gs"])
 
@@ -32,10 +31,13 @@ test "whatever fails, the map is the old one or the new one, and a save that suc
 }
 
 test "whatever fails, the tile set is the old one or the new one, and a save that succeeds lasts" {
-  tile = Tile { corners: Corners.all('g'), picture: [[Glyph { char: 'o' }, Glyph { char: 'k' }]] }
+  var board = meadow().board
+  board.choose(at(0, 0), 1)
+  var sketch = Sketch.of_cell(board, at(0, 0), as_new_variant: false)
+  for char in "ok".chars { sketch.press(board.set.value, :char(char), :plain) }
   is_saved = simulate(() => sim.with_crashes(() => {
     files = (open("my.tiles", "map.json", none) catch _ { return false }).0
-    files.save_tile(1, tile, highest_locked: 0) catch _ { return false }
+    files.save_tile(sketch, highest_locked: 0) catch _ { return false }
     true
   }))
 

@@ -63,6 +63,13 @@ fn show_dialog(dialog: Dialog, set: TileSet) {
     :overwrite(_) => ui.dialog("overwrite", "Something else has changed the map's file", () => {
       ui.text("y replace it with this map   Esc go back")
     })
+    :overwrite_tile(sketch, _) => {
+      ui.dialog(
+        "overwrite_tile",
+        "Something else has changed {sketch.title().lower_ascii()}",
+        () => { ui.text("y replace it with this drawing   Esc go back") },
+      )
+    }
   }
 }
 
