@@ -9,6 +9,10 @@ import ./storage { Storage }
 pub fn keep_work(editor: Editor) {
   // Tiles that were only picked for another set aren't the user's work, and mustn't replace it.
   claim before Storage.save(_, _, overwrites) { editor.app.has_unsaved_edits() and not overwrites }
+  claim if editor.app.has_unsaved_edits() {
+    any Storage.save(_, level, _) returned _ { identical(level, editor.app.level) }
+      or any Storage.save(_, level, _) failed { identical(level, editor.app.level) }
+  }
 
   if editor.app.has_unsaved_edits() { keep_map(editor) }
   if editor.dialog is some(:sketch(sketch) | :overwrite_tile(sketch, _)) and sketch.has_changes() {
