@@ -1,3 +1,4 @@
+import random
 import ./samples {
   at, every_cell, example_text, ground_rows, joining, joining_text, marked_cells, set_from,
 }
@@ -177,6 +178,44 @@ test "with all of its joins drawn, the coast never has a mark" (base: Kind, step
         paint(edit board, stroke.points(), terrain)
         expect_painted(board, stroke, terrain)
         expect_no_needless_strip(before, board, stroke)
+      }
+    }
+
+    expect marked_cells(board) == []
+  }
+}
+
+// Whether a locked tile is too near this cell for the strips that the tile would need.
+fn is_crowded(board: Board, cell: Point, number: TileNumber) -> Bool {
+  pins = board.ground.area().points().filter(corner => board.is_pinned(corner))
+  for index, corner in Area.at(cell, 2, 2).points() {
+    routes = Routes.to(board.set.value, board.set.tiles[number].corners.list()[index])
+    for pin in pins {
+      joins = routes.distance(board.ground.at(pin)) else panic("all of the terrains are joined")
+      if Area.at(corner, 1, 1).grown(joins - 1).has(pin) { return true }
+    }
+  }
+
+  false
+}
+
+test "with one chain between any two terrains, dabs, fills and tiles leave no mark" (seed: Int) {
+  var rng = random.new(seed)
+  letters = "gswcfmd".char_list()
+  pairs = List.filled_by(6, index => "{letters[index + 1]}{letters[max(index - rng.below(3), 0)]}")
+  set = joining("gswcfmd", pairs.map(pair => pair[..]))
+  var board = Board.new(set, 12, 12, letters[rng.below(7)])
+  for _ in 0..40 {
+    (cell, terrain) = (at(rng.below(12), rng.below(12)), letters[rng.below(7)])
+    square = Area.at(cell, 1, 1).grown(rng.below(4))
+    number = 1 + rng.below(set.tiles.size)
+    match rng.below(6) {
+      0 => board.lock(cell)
+      1 => for each in square.within(board.cells.area()).points() { board.unlock(each) }
+      2 => fill(edit board, cell, terrain)
+      3 => paint(edit board, square.points(), terrain)
+      else => if not board.is_locked(cell) and not is_crowded(board, cell, number) {
+        place(edit board, cell, number)
       }
     }
 

@@ -2,7 +2,8 @@
 import io
 import system { FakeDisk }
 import ./level { Level, Object }
-import ./samples { at, example_text, ground_rows, sea_cliffs_text }
+import ./map_file
+import ./samples { at, example_text, ground_rows, joining_text, sea_cliffs_text }
 import ./set_file
 import ./storage
 import ./tile_set { Extent, Tile }
@@ -246,6 +247,27 @@ test "a star shows that there are changes to save, and a save counts the marks" 
   expect user.shows("*map.json")
   user.press("s")
   expect user.shows(" map.json") and user.shows("Saved. A tile is missing at 1 spot.")
+}
+
+test "whatever is undone, saved or changed in the set, a map with no star is in its file" (
+  choices: List<u8>,
+) {
+  set_time_limit(120s)
+  tiles = joining_text("gs", ["gs"])
+  sets = [tiles, tiles.replace("\ntile 1", "\ntile 91"), joining_text("sg", [])]
+  keys = ["1 ", "2 ", "d", "-", right, left, "l", "v", "u", "u", "U", "s", "s"]
+  var user = User.new(3, 1, tiles)
+  user.press("s")
+  for choice in choices {
+    if choice % 4 == 0 {
+      io.save("my.tiles", sets[Int(choice / 4) % sets.size])
+      user.press("r")
+    } else {
+      user.press(keys[Int(choice / 4) % keys.size])
+    }
+
+    expect user.shows("*map.json") or map_file.holds(io.read("map.json"), user.app().level)
+  }
 }
 
 test "f fills with terrain, and with nothing else" {
