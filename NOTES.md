@@ -4,6 +4,19 @@
 - May one dab use two chains for the same terrain? Today a dab or a fill takes one chain for all of
   its grass, even on shores that don't touch. So a dab that widens a channel on both sides, with a
   beach on one and a sea cliff on the other, leaves marks on one bank. A dab for each bank doesn't.
+- Should a dab try one chain for several terrains together? Say that grass and forest both reach
+  water by cliff or by sand, and cliff is declared first. Widening a beach where the two meet lays
+  cliff and leaves five marks, though sand for both leaves none, since changing either alone is no
+  better.
+- Should a tile's number never be used twice? If the set loses its highest tile, a new drawing takes
+  that number unless the open map has it locked. Another map's lock on it then shows the new tile.
+  Ruling that out needs a counter in the set's file.
+- What should `e` do on a locked mark whose tile is still in the set, with other corners? Today it
+  adds a tile with a new number, and the mark stays until it's unlocked. It could unlock it.
+- Should there be limits on a map's size and on undo? There are none. 8,000 dabs on a map of
+  1000x1000 take about 730 MB, and a `--size` that's too large for memory crashes at the start.
+- Should the editor look after rescued files? It doesn't mention one at its next start. And at a
+  hangup, if neither the map's file nor the working folder can be written, the work is lost.
 
 ## Rules that must always hold
 1. Tiles that touch agree at the corners they share, or the spot is marked with the tile that's
@@ -14,7 +27,8 @@
    if one step of a leap changes the corners and another puts them back.
 5. Where my set can only join two terrains through others, I get a strip of those between them.
    There are two limits, and at both the spots are marked: where every shortest chain leaves a
-   clash, and between a locked tile and one that I place too near it for a strip.
+   clash, and between a locked tile and one that I place too near it for a strip. Chains are judged
+   for one terrain at a time, over the whole dab.
 6. Painting never moves my houses and trees, and stamping never changes the ground.
 7. What I saved is what I get back, and my work is never lost without my say.
 8. Paint never leaves more clashes than it would have by going with the terrain that's declared

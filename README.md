@@ -16,11 +16,15 @@ lists every key.
 A spot that has no tile is pink, with the letters of the terrains that it needs in its corners. `m`
 goes to the next one, and `e` lets you draw that tile, which is added to your set's file.
 
+If the terminal closes, your unsaved edits are saved to the map. What can't go there, and a tile that
+you were drawing, go to files in the working folder whose names begin with `tilemap-rescued`.
+
 ## Strips
 A strip follows the shortest chain of joins. If several are equally short, as when grass reaches
 water by sand or by cliff, it takes the one that leaves the fewest clashes. A clash is a spot where
 two terrains have no direct join and the set has no tile to pick. So a beach goes on as a beach, and
-a sea cliff as a sea cliff. In a tie, the terrain that's declared first wins.
+a sea cliff as a sea cliff. In a tie, the terrain that's declared first wins. A dab takes one
+chain for each terrain that it meets, and decides them one at a time.
 
 There are two limits:
 - If every shortest chain leaves a clash, as where a beach has to meet a sea cliff, the paint still
@@ -107,6 +111,9 @@ Every key but undo and redo, with any tool or dialog, and however far it moves t
 - An edit counts as unsaved until a save of that map has succeeded. With unsaved changes, the editor
   only decides to quit if you answer `n`.
 
+At a hangup or a signal:
+- The editor tries to save the map if it has unsaved edits, and only then.
+
 Undo and redo:
 - An edit records the map from before it, unless it carries on a stroke of the pen.
 - `u` and `U` either change nothing, or bring back the terrain, objects and locked tiles of the
@@ -129,12 +136,15 @@ The proofs are about the map in memory, and most say what a key can't do. These 
   cursor, a fill finds its whole patch, and `u` goes back at all.
 - Where a stroke of the pen ends, which spots an object covers, and that the screen shows the map.
 - That the first chains are those through the terrains that are declared first, and that the chain
-  that's taken has the fewest clashes of all. Both are against a slow model that tries every chain.
+  that's taken has the fewest clashes of all, if just one terrain has a choice. Both are against a
+  slow model that tries every chain.
 - That strips are no wider than they need be, and that they join up around a placed tile and inside
   the paint near a locked one.
 - Reading and writing tile sets, and that a map reads back as it was saved.
 - That undo, redo and reading the set again leave the right answer to whether there's anything to
-  save, and that unsaved changes are kept at a signal.
+  save, and that a map that can't be saved at a signal, or a tile that's being drawn, is rescued.
+- That a drawing asks before it replaces a tile that has changed in the set's file, and doesn't take
+  the number of a locked tile. The proofs about locks are about a tile's number, not its picture.
 - That a crash or a failing disk leaves the old file or the new one.
 
 Indexes and arithmetic are checked at run time, and the proofs are about keys that pass those
