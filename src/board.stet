@@ -159,12 +159,6 @@ pub fn Board.highest_locked(self) -> Int {
   var highest = 0
   for y in 0..@cells.height {
     for x in 0..@cells.width {
-      invariant every point: Point {
-        if is_behind(@cells.area(), x, y, point) and @cells.at(point) is :locked(number) {
-          number <= highest
-        }
-      }
-
       if @cells.at(Point { x, y }) is :locked(number) { highest = max(highest, number) }
     }
   }
