@@ -476,6 +476,54 @@ test "a tile that's drawn for a locked mark takes the lost tile's number" {
   expect user.shows("tile 80, locked")
 }
 
+// Locks the grass tile 2 at 1,1, and then gives it corners of sand in the set's file.
+fn user_with_changed_lock() -> User {
+  var user = User.new(5, 3)
+  user.press("{right}{down}l")
+  expect user.shows("1,1  tile 2, locked")
+  io.save("my.tiles", example_text().replace("tile 2 gg/gg", "tile 2 ss/ss"))
+  user
+}
+
+test "e opens no drawing on a locked tile that has other corners now, and l mends the mark" {
+  var user = user_with_changed_lock()
+  tiles = io.read_text("my.tiles")
+  user.press(each("e", "re"))
+  expect user.editor.dialog is none
+  expect user.lines[23].trim() == "Locked tile 2 has other corners now. Press l to unlock it."
+  expect io.read_text("my.tiles") == tiles
+  expect user.app().level.board.cells.at(at(1, 1)) == :locked(2) and user.shows("MISSING gg/gg")
+
+  user.press("l")
+  expect user.app().level.board.cells.at(at(1, 1)) is :chosen(_) and user.shows(": grass")
+  expect user.app().level.board.marks().is_empty()
+}
+
+test "e redraws a locked tile whose corners are back in the set's file" {
+  var user = user_with_changed_lock()
+  user.press("r")
+  io.save("my.tiles", example_text())
+  user.press("e")
+  expect user.shows("Tile 2") and user.app().level.board.marks().is_empty()
+}
+
+test "e draws a locked tile again once it has left the set's file" {
+  var user = user_with_changed_lock()
+  user.press(each("", "r"))
+  without = example_text().replace("tile 2 gg/gg weight 4\n  | \"  |\n  |    |\n", "")
+  io.save("my.tiles", without)
+  user.press("eAB\r")
+  expect io.read_text("my.tiles") == without + "\ntile 2 gg/gg\n  |AB  |\n  |    |\n"
+  expect user.shows("tile 2, locked") and user.app().level.board.marks().is_empty()
+}
+
+test "n adds a variant on a locked tile that has other corners now, and leaves the lock" {
+  var user = user_with_changed_lock()
+  user.press("nAB\r")
+  expect io.read_text("my.tiles").contains("tile 81 gg/gg\n  |AB  |")
+  expect user.shows("MISSING gg/gg: locked tile 2")
+}
+
 test "a new tile doesn't take the number of a locked tile that the set has lost" {
   var user = User.new(tiles: example_text() + "tile 81 gg/gg weight 0\n|well|\n|well|\n")
   user.press("\t\t[ ")
