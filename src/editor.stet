@@ -1,7 +1,7 @@
 // The running editor: what each key does, given the dialog that's open, and when files are written.
 import extra/tui { Key, Mods }
 import ./app { App }
-import ./board { keeps_locks, keeps_variant, keeps_what_fits }
+import ./board { Board, keeps_locks, keeps_variant, keeps_what_fits }
 import ./effects { is_allowed, is_placed, only_removes, only_toggles }
 import ./grid { Point }
 import ./keys
@@ -49,6 +49,11 @@ pub fn Editor.press(edit self, key: Key, mods: Mods) -> Bool {
   claim is_undo_or_redo(key) or stamps_spare_ground(old self, key, self)
   claim if key == :char('u') { is_allowed(old @app, :undo, @app) }
   claim if key == :char('U') { is_allowed(old @app, :redo, @app) }
+
+  // e only opens a drawing that could show under the cursor.
+  claim if key == :char('e') and old @dialog is none and @dialog is some(:sketch(sketch)) {
+    is_for_spot(sketch, @app.level.board, @app.cursor)
+  }
 
   // Rule 7: an edit counts as unsaved until a save has worked, and only n quits without one.
   claim if (old @app).has_unsaved_edits()
@@ -145,6 +150,12 @@ spec fn stamps_spare_ground(was: Editor, key: Key, now: Editor) -> Bool {
   if was.app.tool == :stamp and key is not :char('l' | 'v') and not reads_set(was, key) {
     identical(now.app.level.board, was.app.level.board)
   }
+}
+
+spec fn is_for_spot(sketch: Sketch, board: Board, cell: Point) -> Bool {
+  board.cells.has(cell)
+    and sketch.tile.corners == board.corners(cell)
+    and if board.cells.at(cell) is :locked(number) | :chosen(number) { sketch.number == number }
 }
 
 // Pasting is the usual way to enter characters that have no key. Elsewhere, it does nothing.

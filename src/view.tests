@@ -570,6 +570,30 @@ test "a drawing only changes a locked spot if it was begun on that spot's tile" 
   }
 }
 
+test "whatever became of a spot's tile, what e draws shows there, or else e says what will help" {
+  plain = "size 1x1\nterrain g grass\nterrain s sand\n"
+  var user = User.new(1, 1, plain + "tile 7 gg/gg\n|.|\n")
+  is_locked = each(true, false)
+  if is_locked { user.press("l") }
+
+  // The editor reads the first of these changes at r, and finds the second at e.
+  for key in ["r", "e"] {
+    fate = each("7 gg/gg", "7 gg/gg weight 0", "7 gg/gs", "8 gg/gg", "8 ss/ss")
+    io.save("my.tiles", plain + "tile {fate}\n|.|\n")
+    user.press(key)
+  }
+
+  if user.editor.dialog is none {
+    expect is_locked and io.read_text("my.tiles") == plain + "tile 7 gg/gs\n|.|\n"
+    expect user.shows("Locked tile 7 has other corners now.")
+  } else {
+    user.press("A\r")
+    expect user.tile_at(0) is some(tile) and tile.picture[0][0].char == 'A'
+  }
+
+  expect (user.app().level.board.cells.at(at(0, 0)) == :locked(7)) == is_locked
+}
+
 test "no keys make the editor panic, or leave a file that it can't open" (choices: List<u8>) {
   set_time_limit(120s)
   others = ["e", "n", "\r", "\x7f", "\x03", "w", "0", "u", "U", "r", "s", "?"]
