@@ -11,8 +11,6 @@
 - Should a tile's number never be used twice? If the set loses its highest tile, a new drawing takes
   that number unless the open map has it locked. Another map's lock on it then shows the new tile.
   Ruling that out needs a counter in the set's file.
-- What should `e` do on a locked mark whose tile is still in the set, with other corners? Today it
-  adds a tile with a new number, and the mark stays until it's unlocked. It could unlock it.
 - Should there be limits on a map's size and on undo? There are none. 8,000 dabs on a map of
   1000x1000 take about 730 MB, and a `--size` that's too large for memory crashes at the start.
 - Should the editor look after rescued files? It doesn't mention one at its next start. And at a
@@ -22,7 +20,8 @@
 1. Tiles that touch agree at the corners they share, or the spot is marked with the tile that's
    missing.
 2. A spot that I haven't locked is never marked when my set has a tile that the editor may put there.
-3. A tile that I locked is never replaced.
+3. A tile that I locked is never replaced. Drawing a tile, or being refused one, never changes a
+   lock.
 4. Painting never changes a tile whose corners stayed the same. That goes for a whole key, even
    if one step of a leap changes the corners and another puts them back.
 5. Where my set can only join two terrains through others, I get a strip of those between them.
@@ -54,6 +53,8 @@
   back or it's unlocked.
 - A newly drawn tile gets the number after the highest that's in the set or locked on this map. One
   that's drawn on a locked mark gets the lost tile's number, if that's free.
+- On a locked mark whose tile is in the set's file with other corners, `e` opens no drawing, and says
+  to unlock it. `n` still draws a new tile there, and the mark stays.
 - Objects can stand on any terrain, but can't be put over each other or off the map. One whose stamp
   has left the set is kept, and shown as `!`.
 - When the set has changed, tiles that still fit stay, and other unlocked ones are picked again. A

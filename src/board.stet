@@ -150,6 +150,13 @@ pub fn Board.marks(self) -> List<Point> {
   marks
 }
 
+// The tile that's locked at this cell, if the set now has it with other corners.
+pub fn Board.misfit_lock(self, point: Point) -> TileNumber? {
+  :locked(number) = @cells.at(point) else return none
+  tile = try @set.tiles.get(number)
+  if tile.corners == @corners(point) { none } else { number }
+}
+
 // The highest number that a lock holds, even if the set has lost that tile, or 0 with no locks.
 pub fn Board.highest_locked(self) -> Int {
   claim every point: Point {

@@ -226,6 +226,11 @@ fn Editor.reload_set(edit self) -> Bool {
 // The set is read first, or the sketch could overwrite a newer drawing that's only in the file.
 fn Editor.start_sketch(edit self, as_new_variant: Bool) {
   if not @reload_set() { return }
+  if not as_new_variant and @app.level.board.misfit_lock(@app.cursor) is some(number) {
+    @app.notice = "Locked tile {number} has other corners now. Press l to unlock it."
+    return
+  }
+
   @app.notice = ""
   @dialog = :sketch(Sketch.of_cell(@app.level.board, @app.cursor, as_new_variant))
 }
