@@ -3,6 +3,7 @@ import sockets { FakeSignals }
 import system { FakeDisk, FakeEnv, FakeLog, FakeStdin, FakeStdout }
 import tasks
 import unix { FakeTerminal }
+import extra/tui
 import ./samples { at, example_text }
 
 fn disk_with_tiles() -> FakeDisk {
@@ -154,6 +155,54 @@ test "work is rescued to a file, though an earlier rescue's is still there" {
   run_beside_another("")
   expect Fs.files["tilemap-rescued.json"] == "last week's"
   expect saved_terrain() == 'c' and saved_terrain("tilemap-rescued-2.json") == 'w'
+}
+
+// Runs the program, typing one of these every second. Returns the lines of the screen, which is 80
+// by 24, as they were just before each.
+fn screens_before(keys: [Str]) -> List<List<Text>> {
+  for index, typed in keys { Stdin.after(1s * index + 1500ms, typed) }
+  (status, screens) = tasks.all(
+    () => main(),
+    () => keys.map(_ => {
+      _ = tasks.sleep(1s)
+      var screen = tui.Pane.new(80, 24, 0)
+      _ = screen.push(Stdout.out)
+      screen.frame(0).text().lines().map(line => "{line.trim()}")
+    }),
+  )
+
+  expect status == 0
+  screens
+}
+
+test "the start names the last rescued map until a key is pressed, and leaves the files alone" {
+  run_as_written()
+  names = [".json", "-2.json", "-10.json", "-11.tiles"].map(ending => "tilemap-rescued{ending}")
+  for name in names { Fs.files[name] = copy name.bytes }
+  screens = screens_before(["\x1b[C", "sq"])
+  expect screens[0][23] == "Rescued work is in tilemap-rescued-10.json and 3 more."
+  expect screens[1][23].starts_with("Space put")
+  expect names.all(name => Fs.files[name] == name)
+}
+
+test "the start tells of rescued work and of a map that's brought up to date, both whole" {
+  run_as_written()
+  expect run_typing("sq") == 0
+  Fs.files["my.tiles"] = example_text().replace("\ntile ", "\ntile 10").into_bytes()
+  Fs.files["tilemap-rescued-3.tiles"] = []
+  screens = screens_before(["\x1b[C", "qn"])
+  expect screens[0][23] == "Rescued work is in tilemap-rescued-3.tiles."
+  expect screens[0][22] == "The map's tiles have been brought up to date with the tile set."
+  expect screens[1][22].contains("*map.json") and screens[1][23].starts_with("Space put")
+}
+
+test "the start says nothing of a name that the editor doesn't write, or one numbered above 99" {
+  run_as_written()
+  for ending in ["-old.json", "-0.json", "-1.json", "-02.json", "-100.json", ".json.bak", ""] {
+    Fs.files["tilemap-rescued{ending}"] = []
+  }
+
+  expect screens_before(["q"])[0][23].starts_with("Space put")
 }
 
 test "a file that isn't a map is left alone" {
