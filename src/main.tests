@@ -1,4 +1,5 @@
 // These tests run the real main on a fake terminal. Time is simulated, so waiting takes no time.
+import file_details
 import sockets { FakeSignals }
 import system { FakeDisk, FakeEnv, FakeLog, FakeStdin, FakeStdout }
 import tasks
@@ -13,7 +14,7 @@ fn disk_with_tiles() -> FakeDisk {
 }
 
 with Env = FakeEnv { vars: Map(), arguments: ["my.tiles", "map.json"] },
-  Fs, Disk = disk_with_tiles(),
+  Fs, Disk, FileInfo, FileControl = disk_with_tiles(),
   Log = FakeLog.new(),
   Signals = FakeSignals.new(),
   Stdin = FakeStdin { input: [], stays_open: true },
@@ -203,6 +204,58 @@ test "the start says nothing of a name that the editor doesn't write, or one num
   }
 
   expect screens_before(["q"])[0][23].starts_with("Space put")
+}
+
+test "wherever a signal puts the work, the next start names that file" {
+  run_as_written()
+  (extension, keys, work) = each(("json", "2 ", `"wws`), ("tiles", "nmine", "|mine|"))
+  earlier = each(0, 1, 9, 98)
+  for number in 1..=earlier { Fs.files[rescued_name(number, extension)] = [] }
+  Env.arguments = ["my.tiles", "gone/map.json", "--size", "3x2"]
+  Signals.after(2s, :hup)
+  _ = run_typing(keys)
+
+  name = Fs.files.keys().first_where(name => Fs.files[name].contains(work)) else panic("it's lost")
+  more = if earlier == 0 { "" } else { " and {earlier} more" }
+  expect screens_before(["q"])[0][23] == "Rescued work is in {name}{more}."
+}
+
+fn rescued_name(number: Int, extension: Str) -> Text {
+  "tilemap-rescued-{number}.{extension}".replace("-1.", ".")
+}
+
+type RescueNumber = Int where 1 <= it <= 99
+
+test "whichever rescued files there are, and whatever they hold, it starts and counts them all" (
+  maps: List<RescueNumber>,
+  tiles: List<RescueNumber>,
+  contents: List<u8>,
+) {
+  run_as_written()
+  set_time_limit(120s)
+  Env.arguments += ["--size", "3x2"]
+  var names = tiles.sorted().map(number => rescued_name(number, "tiles"))
+    + maps.sorted().map(number => rescued_name(number, "json"))
+  names.dedup()
+  for name in names { Fs.files[name] = contents }
+
+  line = screens_before(["sq"])[0][23]
+  match names.size {
+    0 => expect line.starts_with("Space put")
+    1 => expect line == "Rescued work is in {names[0]}."
+    else => expect line == "Rescued work is in {names[names.size - 1]} and {names.size - 1} more."
+  }
+
+  expect names.all(name => Fs.files[name] == contents)
+}
+
+test "a rescued name that leads to no file doesn't stop the start, or hide the others" {
+  run_as_written()
+  io.make_folders("tilemap-rescued.json")
+  file_details.make_symlink("tilemap-rescued-2.json", "tilemap-rescued-2.json")
+  Fs.denied = ["tilemap-rescued-3.json"]
+  Fs.files["tilemap-rescued-4.json"] = []
+  expect screens_before(["q"])[0][23] == "Rescued work is in tilemap-rescued-4.json."
 }
 
 test "a file that isn't a map is left alone" {
