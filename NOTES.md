@@ -1,6 +1,9 @@
 # Notes
 
 ## Open questions
+- May I save over a rescued file that I've opened as my map? The ticket says that the editor never
+  changes a rescued file. But there's no "save as", so refusing would lose the edits, against rule
+  7. So it's saved like any other map: at `s`, at `y` on quitting, or at a signal if it has edits.
 - May one dab use two chains for the same terrain? Today a dab or a fill takes one chain for all of
   its grass, even on shores that don't touch. So a dab that widens a channel on both sides, with a
   beach on one and a sea cliff on the other, leaves marks on one bank. A dab for each bank doesn't.
@@ -13,8 +16,8 @@
   Ruling that out needs a counter in the set's file.
 - Should there be limits on a map's size and on undo? There are none. 8,000 dabs on a map of
   1000x1000 take about 730 MB, and a `--size` that's too large for memory crashes at the start.
-- Should the editor look after rescued files? It doesn't mention one at its next start. And at a
-  hangup, if neither the map's file nor the working folder can be written, the work is lost.
+- Should the editor look after rescued files? At a hangup, if neither the map's file nor the working
+  folder can be written, the work is lost.
 
 ## Rules that must always hold
 1. Tiles that touch agree at the corners they share, or the spot is marked with the tile that's
@@ -32,6 +35,8 @@
 7. What I saved is what I get back, and my work is never lost without my say.
 8. Paint never leaves more clashes than it would have by going with the terrain that's declared
    first. A clash is a spot where two terrains have no direct join, and my set has no tile to pick.
+9. The editor never changes or removes a rescued file, and whatever such a file holds, it still
+   starts. One that I name on the command line is my map or my set, like any other file.
 
 ## Other rules
 - Tiles can be drawn in the editor, but terrains, colors and stamps are only written in the set's
@@ -73,4 +78,8 @@
   edits is left alone, even if its tiles were picked again for a changed set.
 - A tile that's being drawn then goes to tilemap-rescued.tiles in the same way, as lines to paste
   into the set. The set's own file isn't touched.
+- At the start, the bottom line names the highest-numbered rescued map in the working folder, or
+  with no map, the highest-numbered tile, and counts the rest. It's below any other notice, and goes
+  as they do. Only the names that the editor writes count, up to number 99, though a rescue goes on
+  past that. A folder doesn't count, and nor does a name that can't be looked up.
 - After a signal, the editor has five minutes to finish the key that it's on, and to save.

@@ -38,6 +38,12 @@ pub fn Editor.new(take app: App, take files: Storage) -> Editor {
   editor
 }
 
+// This goes on a line of its own, below any notice that's already there.
+pub fn Editor.add_notice(edit self, notice: Str) {
+  if not @app.notice.is_empty() { @app.notice.add("\n") }
+  @app.notice.add(notice)
+}
+
 pub fn Editor.fit_window(edit self, width: Int, height: Int) { @app.fit_window(width, height) }
 
 // Returns whether the key meant anything.

@@ -63,6 +63,7 @@ fn main() -> u8 {
   }
 
   var editor = Editor.new(App.new(level), files)
+  if rescue.notice() is some(notice) { editor.add_notice(notice) }
   status: u8 = match run_on_screen(edit editor) {
     :quit => 0
     :interrupted => 130  // as a shell reports Ctrl-C

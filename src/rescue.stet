@@ -1,4 +1,5 @@
 // Keeps the user's work when the terminal has gone, or a signal has come, and nobody can be asked.
+// The next start says where it went.
 import io
 import ./editor { Editor }
 import ./map_file
@@ -50,14 +51,48 @@ fn set_aside(contents: Str, extension: Str) {
 
 // Returns the name. Files from earlier rescues stay as they are.
 fn save_under_free_name(contents: Str, extension: Str) -> Text {
+  claim never uses files except [io.save_new]
+
   var count = 0
   loop {
     count += 1
-    ending = if count == 1 { ".{extension}" } else { "-{count}.{extension}" }
+    ending = name_ending(count, extension)
     io.save_new("./tilemap-rescued{ending}", contents) catch io.Error { reason: :exists, .. } {
       continue
     }
 
     return "tilemap-rescued{ending}"
   }
+}
+
+fn name_ending(number: Int, extension: Str) -> Text {
+  if number == 1 { ".{extension}" } else { "-{number}.{extension}" }
+}
+
+// The program may not list the working folder, so it asks after each name, up to this number.
+const last_sought = 99
+
+// What to say at the start, if the working folder has rescued files.
+pub fn notice() -> Text? {
+  claim never uses files except [io.stat]
+
+  // The last of these is the highest-numbered map, or with no map, the highest-numbered tile.
+  names = find_files("tiles") + find_files("json")
+  name = try names.last()
+  more = if names.size > 1 { " and {names.size - 1} more" } else { "" }
+  "Rescued work is in {name}{more}."
+}
+
+// Returns their names, in the order of their numbers.
+fn find_files(extension: Str) -> List<Text> {
+  var names = List<Text>()
+  for number in 1..=last_sought {
+    ending = name_ending(number, extension)
+
+    // A name that can't be looked up, such as a link to itself, mustn't stop the editor starting.
+    found = io.stat("./tilemap-rescued{ending}") catch _ { continue }
+    if found?.kind == :file { names.push("tilemap-rescued{ending}") }
+  }
+
+  names
 }

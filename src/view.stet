@@ -40,7 +40,7 @@ fn workspace(edit editor: Editor) {
   if app.notice.is_empty() {
     ui.label(hints, style: Style { dim: true })
   } else {
-    ui.text(" {app.notice}", style: Style { bold: true })
+    for line in app.notice.lines() { ui.text(" {line}", style: Style { bold: true }) }
   }
 }
 
