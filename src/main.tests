@@ -5,7 +5,10 @@ import system { FakeDisk, FakeEnv, FakeLog, FakeStdin, FakeStdout }
 import tasks
 import unix { FakeTerminal }
 import extra/tui
-import ./samples { at, example_text }
+import ./board { Board }
+import ./level { Level }
+import ./map_file
+import ./samples { at, example_text, set_from }
 
 fn disk_with_tiles() -> FakeDisk {
   var disk = FakeDisk.new()
@@ -56,6 +59,23 @@ test "a size that isn't one is refused" {
   run_as_written()
   Env.arguments += ["--size", each("0x5", "5", "5x")]
   expect main() == 2
+}
+
+test "a size that's too large is refused with both limits, and no file is written" {
+  run_as_written()
+  Terminal.attached = false  // So that it ends, even if it takes the size.
+  size = each(
+    "99999999999x99999999999",
+    "99999999999999999999x1",
+    "10001x1",
+    "1x10001",
+    "2001x2000",
+    "100000x100000",
+  )
+
+  Env.arguments += ["--size", size]
+  expect main() == 2 and Fs.files.keys() == ["my.tiles"]
+  expect Log.lines is [line] and line.contains("10,000") and line.contains("4,000,000")
 }
 
 // The terrain at the saved map's top left corner.
@@ -269,4 +289,14 @@ test "--size doesn't change a map that's there" {
   expect run_typing("sq") == 0
   Env.arguments += ["--size", "10x10"]
   expect main() == 1 and Log.lines[0].contains("map.json is 64x48")
+}
+
+test "a saved map that's larger than --size allows still opens, and can be painted and saved" {
+  run_as_written()
+  io.save("map.json", map_file.encode(Level {
+    board: Board.new(set_from(example_text()), 10_001, 1, 'g'),
+  }))
+
+  expect run_typing("2 sq") == 0 and saved_terrain() == 'w'
+  expect io.read_text("map.json").contains(`"width": 10001`)
 }
