@@ -56,6 +56,13 @@ fn run_on_screen(edit editor: Editor) -> ui.Ending {
 }
 
 fn main() -> u8 {
+  // No map is ever begun at a size that's over the limits.
+  claim before storage.open(_, _, asked) {
+    if asked is some((width, height)) {
+      max(width, height) <= 10_000 and width * height <= 4_000_000
+    }
+  }
+
   options = cli.read<Options>("tilemap") catch e { return cli.report(e) }
   size = options.size.map(given => (given.width, given.height))
   (files, level) = storage.open(options.tiles.path(), options.map.path(), size) catch e {
