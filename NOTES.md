@@ -14,8 +14,7 @@
 - Should a tile's number never be used twice? If the set loses its highest tile, a new drawing takes
   that number unless the open map has it locked. Another map's lock on it then shows the new tile.
   Ruling that out needs a counter in the set's file.
-- Should there be limits on a map's size and on undo? There are none. 8,000 dabs on a map of
-  1000x1000 take about 730 MB, and a `--size` that's too large for memory crashes at the start.
+- Should there be a limit on undo? There's none. 8,000 dabs on a map of 1000x1000 take about 730 MB.
 - Should the editor look after rescued files? At a hangup, if neither the map's file nor the working
   folder can be written, the work is lost.
 
@@ -37,6 +36,7 @@
    first. A clash is a spot where two terrains have no direct join, and my set has no tile to pick.
 9. The editor never changes or removes a rescued file, and whatever such a file holds, it still
    starts. One that I name on the command line is my map or my set, like any other file.
+10. A map that once opened still opens, and paints as it did, even if it's over `--size`'s limits.
 
 ## Other rules
 - Tiles can be drawn in the editor, but terrains, colors and stamps are only written in the set's
@@ -70,6 +70,8 @@
 - Where an undone step's tile no longer suits the set, the spot keeps the tile that it has now, if
   that's unlocked and has the same corners.
 - A new map is 64x48 unless `--size` says otherwise, and a map's size never changes.
+- A `--size` with a side above 10,000, or more than 4,000,000 tiles, is refused before any file is
+  read, with exit status 2 and one line that gives both limits. A malformed one gets the same line.
 - Quitting with unsaved changes asks first, and so does saving over a map's file or a tile that
   something else has changed.
 - At a hangup or a signal, unsaved edits are saved to the map's file. If that fails, or something

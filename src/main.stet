@@ -24,16 +24,24 @@ data Options {
 
 Options is cli.Cli { tiles as "TILES", map as "MAP", size as "--size WxH" }
 
-data MapSize { width: Extent, height: Extent }
+// These only limit a new map. One that's already saved opens at any size.
+const max_side = 10_000
+const max_tiles = 4_000_000
+
+data MapSize { width: Extent, height: Extent } where is_within_limits(width, height)
+
+fn is_within_limits(width: Extent, height: Extent) -> Bool {
+  width <= max_side and height <= max_side and width * height <= max_tiles
+}
 
 MapSize is Shown, FromText {
-  misfit = "must be a width and a height, such as 64x48"
+  misfit = "must be a width and a height, such as 64x48, with no side above 10,000 and at most 4,000,000 tiles"
 
   fn text(self) -> Text { "{@width}x{@height}" }
 
   fn read(text: Str) -> MapSize? {
     (width, height) = try set_file.parse_size(text)
-    MapSize { width, height }
+    if is_within_limits(width, height) { MapSize { width, height } } else { none }
   }
 }
 

@@ -78,6 +78,11 @@ test "a size that's too large is refused with both limits, and no file is writte
   expect Log.lines is [line] and line.contains("10,000") and line.contains("4,000,000")
 }
 
+test "a size that's just within the limits is taken" {
+  size = each("2000x2000", "10000x400", "400x10000", "1x10000", "10000x1", "1x1")
+  expect MapSize.read(size)?.text() == size
+}
+
 // The terrain at the saved map's top left corner.
 fn saved_terrain(path: Path = "map.json") -> Char? {
   if not io.exists(path) { return none }

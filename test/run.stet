@@ -3,7 +3,6 @@ import exec
 import io
 import json
 import net
-import settings
 import tasks
 import unix
 import extra/tui
@@ -20,8 +19,13 @@ fn wait_for(terminal: net.Conn, edit screen: tui.Pane, text: Str) {
 
 // Runs the editor once. Each step has some keys, and a text that the screen shows after them.
 // A signal comes while the editor is busy with the last keys.
-fn run_editor(steps: [(Str, Str)], last_keys: Str, signal: unix.SignalKind? = none) {
-  program = settings.program("PROGRAM") else panic("PROGRAM isn't set")
+fn run_editor(
+  steps: [(Str, Str)],
+  last_keys: Str,
+  signal: unix.SignalKind? = none,
+  arguments: List<Text> = [],
+) {
+  program = Env.get("PROGRAM") else panic("PROGRAM isn't set")
   options = exec.Start {
     input: :terminal,
     output: :terminal,
@@ -30,10 +34,8 @@ fn run_editor(steps: [(Str, Str)], last_keys: Str, signal: unix.SignalKind? = no
     input_permit: exec.any_input(),
   }
 
-  :started(child) = exec.start("{program} my.tiles map.json", options) else {
-    panic("it didn't start")
-  }
-
+  command = exec.any_program(program, ["my.tiles", "map.json"] + arguments)
+  :started(child) = exec.start(command, options) else panic("it didn't start")
   terminal = Exec.stream(child, :input) else panic("it has no terminal")
   var screen = tui.Pane.new(80, 24, 0)
   wait_for(terminal, edit screen, "map.json")
@@ -89,4 +91,15 @@ fn main() {
   io.save("map.json", blank_map(2000))
   run_editor([("\t ", "+ tree")], "\t\t2f", signal: :term)
   if not io.read_text("map.json").contains(`"stamp":"tree"`) { panic("the signal lost the tree") }
+
+  // The largest new maps start, and the limits in package.stet let the editor find rescued work.
+  io.remove("map.json")
+  io.save("tilemap-rescued-99.tiles", "")
+  for size in ["2000x2000", "10000x400", "1x10000"] {
+    run_editor(
+      [("", "Rescued work is in tilemap-rescued-99.tiles."), ("2 ", ": water")],
+      "qn",
+      arguments: ["--size", size],
+    )
+  }
 }
