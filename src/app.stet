@@ -1,5 +1,5 @@
 // The editor's state, and what each action does to it. This module knows nothing about the screen.
-import ./board { keeps_locks, keeps_variant, keeps_what_fits }
+import ./board { adds_no_locks, keeps_locks, keeps_variant, keeps_what_fits }
 import ./brush
 import ./effects {
   is_allowed, is_between, keeps_set_and_objects, only_goes_to, only_puts, only_toggles, only_varies,
@@ -98,6 +98,7 @@ pub fn App.mark_file_behind(edit self) { @is_file_behind = true }
 
 pub fn App.use_set(edit self, take set: Frozen<TileSet>) {
   claim keeps_what_fits(old @level.board, @level.board)
+  claim adds_no_locks(old @level.board, @level.board)
   claim identical(@level.objects, old @level.objects)
 
   @level.use_set(set)

@@ -118,6 +118,10 @@ pub fn Board.restore(
     }
   }
 
+  claim every point: Point {
+    if result.is_locked(point) { is_locked(old cells, point) }
+  }
+
   settle(edit cells, cells.area(), set.value, ground)
   Board { set, ground, cells }
 }

@@ -1,7 +1,7 @@
 // The running editor: what each key does, given the dialog that's open, and when files are written.
 import extra/tui { Key, Mods }
 import ./app { App }
-import ./board { Board, keeps_locks, keeps_variant, keeps_what_fits }
+import ./board { Board, adds_no_locks, keeps_locks, keeps_variant, keeps_what_fits }
 import ./effects { is_allowed, is_placed, only_removes, only_toggles }
 import ./grid { Point }
 import ./keys
@@ -55,6 +55,12 @@ pub fn Editor.press(edit self, key: Key, mods: Mods) -> Bool {
   claim is_undo_or_redo(key) or stamps_spare_ground(old self, key, self)
   claim if key == :char('u') { is_allowed(old @app, :undo, @app) }
   claim if key == :char('U') { is_allowed(old @app, :redo, @app) }
+
+  // Nothing to do with drawing locks or unlocks a tile, not even an l or a u in the picture.
+  claim if key is :char('e' | 'n') or old @dialog is not none {
+    keeps_locks(old @app.level.board, @app.level.board)
+      and adds_no_locks(old @app.level.board, @app.level.board)
+  }
 
   // e only opens a drawing that could show under the cursor.
   claim if key == :char('e') and old @dialog is none and @dialog is some(:sketch(sketch)) {
@@ -158,6 +164,13 @@ spec fn stamps_spare_ground(was: Editor, key: Key, now: Editor) -> Bool {
   }
 }
 
+// All that reading the set again may do to the map.
+spec fn only_follows_set(was: Level, now: Level) -> Bool {
+  keeps_what_fits(was.board, now.board)
+    and adds_no_locks(was.board, now.board)
+    and identical(now.objects, was.objects)
+}
+
 spec fn is_for_spot(sketch: Sketch, board: Board, cell: Point) -> Bool {
   board.cells.has(cell)
     and sketch.tile.corners == board.corners(cell)
@@ -212,8 +225,7 @@ fn Editor.save(edit self, then_quit: Bool, overwrites: Bool = false) {
 
 // Returns whether it worked. If not, the notice says why.
 fn Editor.reload_set(edit self) -> Bool {
-  claim keeps_what_fits(old @app.level.board, @app.level.board)
-  claim identical(@app.level.objects, old @app.level.objects)
+  claim only_follows_set(old @app.level, @app.level)
 
   before = @app.level.board.set
   @app.use_set(storage.read_set(@storage.tiles_path)) catch e {
@@ -231,6 +243,11 @@ fn Editor.reload_set(edit self) -> Bool {
 
 // The set is read first, or the sketch could overwrite a newer drawing that's only in the file.
 fn Editor.start_sketch(edit self, as_new_variant: Bool) {
+  claim only_follows_set(old @app.level, @app.level)
+  claim if not as_new_variant and old @dialog is none and @dialog is some(:sketch(sketch)) {
+    is_for_spot(sketch, @app.level.board, @app.cursor)
+  }
+
   if not @reload_set() { return }
   if not as_new_variant and @app.level.board.misfit_lock(@app.cursor) is some(number) {
     @app.notice = "Locked tile {number} has other corners now. Press l to unlock it."

@@ -1,5 +1,5 @@
 // A whole map: the ground, and the layer of objects that stand on it.
-import ./board { Board, keeps_locks, keeps_variant, keeps_what_fits }
+import ./board { Board, adds_no_locks, keeps_locks, keeps_variant, keeps_what_fits }
 import ./grid { Area, Point }
 import ./tile_set { Terrain, TileSet }
 
@@ -50,7 +50,7 @@ pub data LostTerrain { terrain: Terrain }
 // Moves the map to another version of its tile set, which has to have each terrain that's in use.
 pub fn Level.use_set(edit self, take set: Frozen<TileSet>) {
   claim keeps_locks(old @board, @board) and identical(@objects, old @objects)
-  claim keeps_what_fits(old @board, @board)
+  claim keeps_what_fits(old @board, @board) and adds_no_locks(old @board, @board)
   claim if succeeds {
     @board.set == old set and @board.set.terrains.keys() == (old set).terrains.keys()
   } else {
