@@ -4,19 +4,6 @@
 - May I save over a rescued file that I've opened as my map? The ticket says that the editor never
   changes a rescued file. But there's no "save as", so refusing would lose the edits, against rule
   7. So it's saved like any other map: at `s`, at `y` on quitting, or at a signal if it has edits.
-- May one dab use two chains for the same terrain? Today a dab or a fill takes one chain for all of
-  its grass, even on shores that don't touch. So a dab that widens a channel on both sides, with a
-  beach on one and a sea cliff on the other, leaves marks on one bank. A dab for each bank doesn't.
-- Should a dab try one chain for several terrains together? Say that grass and forest both reach
-  water by cliff or by sand, and cliff is declared first. Widening a beach where the two meet lays
-  cliff and leaves five marks, though sand for both leaves none, since changing either alone is no
-  better.
-- Should a tile's number never be used twice? If the set loses its highest tile, a new drawing takes
-  that number unless the open map has it locked. Another map's lock on it then shows the new tile.
-  Ruling that out needs a counter in the set's file.
-- Should there be a limit on undo? There's none. 8,000 dabs on a map of 1000x1000 take about 730 MB.
-- Should the editor look after rescued files? At a hangup, if neither the map's file nor the working
-  folder can be written, the work is lost.
 
 ## Rules that must always hold
 1. Tiles that touch agree at the corners they share, or the spot is marked with the tile that's

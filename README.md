@@ -14,10 +14,12 @@ goes on to stamps and to tiles by hand, `l` locks a tile, `u` undoes, `s` saves 
 lists every key.
 
 A spot that has no tile is pink, with the letters of the terrains that it needs in its corners. `m`
-goes to the next one, and `e` lets you draw that tile, which is added to your set's file.
+goes to the next one, and `e` lets you draw that tile, which is added to your set's file. If a tile
+that you locked is marked because you've given it other corners, unlock it with `l` instead.
 
 If the terminal closes, your unsaved edits are saved to the map. What can't go there, and a tile that
-you were drawing, go to files in the working folder whose names begin with `tilemap-rescued`.
+you were drawing, go to files in the working folder whose names begin with `tilemap-rescued`. Each
+start in that folder says so on the bottom line, until you move or remove them.
 
 ## Strips
 A strip follows the shortest chain of joins. If several are equally short, as when grass reaches
@@ -92,6 +94,20 @@ the editor after you've changed it.
 A game needs only `tiles`, which is rows from the top with 0 for a missing tile, and `objects`, each
 at its top left tile. x and y count from 0. `corners` is the terrain, which the editor paints on.
 
+## Limits
+- A new map can have up to 10,000 tiles on a side, and 4,000,000 in all. A larger one that's already
+  saved opens without `--size`.
+- A dab takes one chain for each terrain, and decides them one at a time. That can leave marks where
+  a dab meets two kinds of shore, or two terrains behind one beach. The ways round are a dab for
+  each bank, and painting the beach first.
+- A new drawing can take a lost tile's number that another map has locked. That map's spot then
+  shows the new tile, if its corners fit.
+- Undo has no limit, so memory grows until you quit. 8,000 dabs on a map of 1000x1000 take about
+  730 MB.
+- At a hangup with nowhere to write, neither the map's file nor the working folder, unsaved work is
+  lost.
+- The start only looks for rescued files that are numbered up to 99.
+
 ## How sure it is
 These are proved for any tile set and map.
 
@@ -111,8 +127,18 @@ Every key but undo and redo, with any tool or dialog, and however far it moves t
 - An edit counts as unsaved until a save of that map has succeeded. With unsaved changes, the editor
   only decides to quit if you answer `n`.
 
+Drawing a tile:
+- `e`, `n` and the keys in a drawing never lock or unlock a spot, or change a lock's number or corners.
+- A drawing that `e` opens starts with the corners of the cursor's spot, and with the number of the
+  tile that the spot shows or has locked, if there is one.
+
+At the start:
+- A `--size` that's over the limits never gets as far as opening or beginning a map.
+- The search for rescued files neither reads their contents nor writes anything.
+
 At a hangup or a signal:
 - The editor tries to save the map if it has unsaved edits, and only then.
+- The function that writes a rescued file only ever creates a new one.
 
 Undo and redo:
 - An edit records the map from before it, unless it carries on a stroke of the pen.
@@ -145,6 +171,9 @@ The proofs are about the map in memory, and most say what a key can't do. These 
   save, and that a map that can't be saved at a signal, or a tile that's being drawn, is rescued.
 - That a drawing asks before it replaces a tile that has changed in the set's file, and doesn't take
   the number of a locked tile. The proofs about locks are about a tile's number, not its picture.
+- That `e` opens a drawing wherever one can help, and otherwise says why not.
+- That the start names and counts the rescued files, that a size within the limits is taken, and
+  what's said of one that isn't.
 - That a crash or a failing disk leaves the old file or the new one.
 
 Indexes and arithmetic are checked at run time, and the proofs are about keys that pass those
