@@ -133,7 +133,7 @@ Drawing a tile:
   tile that the spot shows or has locked, if there is one.
 
 At the start:
-- A `--size` that's over the limits never gets as far as opening or beginning a map.
+- The code that begins a map is never asked for a size that's over the limits.
 - The search for rescued files neither reads their contents nor writes anything.
 
 At a hangup or a signal:
@@ -173,11 +173,11 @@ The proofs are about the map in memory, and most say what a key can't do. These 
   the number of a locked tile. The proofs about locks are about a tile's number, not its picture.
 - That `e` opens a drawing wherever one can help, and otherwise says why not.
 - That the start names and counts the rescued files, that a size within the limits is taken, and
-  what's said of one that isn't.
+  that a larger one is refused with both limits.
 - That a crash or a failing disk leaves the old file or the new one.
 
 Indexes and arithmetic are checked at run time, and the proofs are about keys that pass those
 checks. If one fails, the key is undone and the editor carries on.
 
 On a map of 1000x1000, a brush stroke takes a few milliseconds, and filling all of it about a second
-and 80 MB.
+and 80 MB. Filling a map of 2000x2000 takes under 10 seconds, and one of 10000x400 about a minute.
