@@ -1,9 +1,8 @@
 # Notes
 
 ## Open questions
-- May I save over a rescued file that I've opened as my map? The ticket says that the editor never
-  changes a rescued file. But there's no "save as", so refusing would lose the edits, against rule
-  7. So it's saved like any other map: at `s`, at `y` on quitting, or at a signal if it has edits.
+- Should a copy be refused if its own objects overlap, because a stamp has grown? The map keeps such
+  objects, but a paste mustn't put an object over another. For now it's refused.
 
 ## Rules that must always hold
 1. Tiles that touch agree at the corners they share, or the spot is marked with the tile that's
@@ -15,15 +14,22 @@
    if one step of a leap changes the corners and another puts them back.
 5. Where my set can only join two terrains through others, I get a strip of those between them.
    There are two limits, and at both the spots are marked: where every shortest chain leaves a
-   clash, and between a locked tile and one that I place too near it for a strip. Chains are judged
-   for one terrain at a time, over the whole dab.
+   clash, and between a locked tile and what I place or paste too near it for a strip. Chains are
+   judged for one terrain at a time, over the whole dab or piece.
 6. Painting never moves my houses and trees, and stamping never changes the ground.
 7. What I saved is what I get back, and my work is never lost without my say.
-8. Paint never leaves more clashes than it would have by going with the terrain that's declared
-   first. A clash is a spot where two terrains have no direct join, and my set has no tile to pick.
+8. Paint or a paste never leaves more clashes than it would have by going with the terrain that's
+   declared first. A clash is a spot where two terrains have no direct join, and my set has no tile
+   to pick.
 9. The editor never changes or removes a rescued file, and whatever such a file holds, it still
    starts. One that I name on the command line is my map or my set, like any other file.
 10. A map that once opened still opens, and paints as it did, even if it's over `--size`'s limits.
+11. A paste lands exactly as copied, allowing for changes to the set, or changes nothing.
+12. No cut, box fill or paste replaces a locked tile, or changes a tile outside the box or piece
+    whose corners stayed the same. Of those, only a cut removes objects, and only those that it
+    copied.
+13. Where my set has exactly one chain between any two terrains, and no lock is in the way, pasting
+    a piece without clashes onto a map without clashes leaves none.
 
 ## Other rules
 - Tiles can be drawn in the editor, but terrains, colors and stamps are only written in the set's
@@ -56,6 +62,19 @@
   file is written as soon as Enter is pressed on a drawing.
 - Where an undone step's tile no longer suits the set, the spot keeps the tile that it has now, if
   that's unlocked and has the same corners.
+- In a box or a preview, the keys that move are the arrows, PgUp, PgDn, Home and End. `m` does
+  nothing there, and nor do `b` and `p`. Undo, redo, saving and the help leave it open.
+- A preview shows the terrains' palette, so the keys that choose pick a terrain. Esc goes back to the
+  tool that I had.
+- A preview shows the copy without the strips that it will get. The map scrolls to show as much of it
+  as fits, and it's outlined in red crosses where it would be refused.
+- A refused paste names the map's tile or object that's in the way. A locked tile isn't in the way if
+  the piece has the same number and corners for it, and it stays locked.
+- A copied object whose stamp has grown may stick out of the piece, but not off the map.
+- The copy follows the set each time that's read. While the set lacks one of its terrains it waits as
+  it was, and doesn't stop the set being read.
+- Where the cursor's frame or an outline would hide a mark's letter, the letter takes its colors, and
+  the frame's corner goes beside it.
 - A new map is 64x48 unless `--size` says otherwise, and a map's size never changes.
 - A `--size` with a side above 10,000, or more than 4,000,000 tiles, is refused before any file is
   read, with exit status 2 and one line that gives both limits. A malformed one gets the same line.
