@@ -4,11 +4,15 @@ import extra/tui { Color, Frame, Style }
 import ./app { App }
 import ./grid { Area, Point }
 import ./level { Object, footprint }
-import ./tile_set { Corners, Glyph, Picture, TileSet, Tint }
+import ./tile_set { Corners, Glyph, Picture, Terrain, TileSet, Tint }
 
 const mark_style = Style { color: :rgb(255, 255, 255), background: :rgb(200, 20, 130), bold: true }
 
 const lock_style = Style { color: :rgb(255, 215, 0), background: :rgb(60, 50, 20) }
+
+// Where the screen has the letters of marks and the dots of locks, so that the cursor can spare
+// them.
+data Signs { letters: Map<Point, Terrain> = Map(), dots: Set<Point> = Set() }
 
 pub fn draw_map(edit frame: Frame, app: App) {
   board = app.level.board
@@ -29,15 +33,17 @@ pub fn draw_map(edit frame: Frame, app: App) {
   }
 
   // These come after the objects, so that nothing can hide them.
+  var signs = Signs {}
   for cell in visible.points() {
     origin = on_screen(app, cell)
-    if board.spot(cell) is :missing(corners) { draw_mark(edit frame, origin, app.set(), corners) }
-    if board.is_locked(cell) {
-      frame.put(origin.x + (app.set().columns - 1) / 2, origin.y, "●", lock_style)
+    if board.spot(cell) is :missing(corners) {
+      signs.draw_mark(edit frame, origin, app.set(), corners)
     }
+
+    if board.is_locked(cell) { signs.draw_lock(edit frame, origin, app.set()) }
   }
 
-  draw_cursor(edit frame, app)
+  draw_cursor(edit frame, app, signs)
 }
 
 // Where a cell's top left character goes.
@@ -80,7 +86,7 @@ fn draw_object(edit frame: Frame, app: App, object: Object) {
 }
 
 // A missing tile is drawn as question marks, with its terrains' letters in its corners.
-fn draw_mark(edit frame: Frame, origin: Point, set: TileSet, corners: Corners) {
+fn Signs.draw_mark(edit self, edit frame: Frame, origin: Point, set: TileSet, corners: Corners) {
   for row in 0..set.rows {
     frame.put(origin.x, origin.y + row, "?".repeat(set.columns), mark_style)
   }
@@ -89,28 +95,51 @@ fn draw_mark(edit frame: Frame, origin: Point, set: TileSet, corners: Corners) {
   for index, terrain in corners.list() {
     place = origin.moved(index % 2 * (set.columns - 1), index / 2 * (set.rows - 1))
     frame.put(place.x, place.y, "{terrain}", mark_style)
+    @letters[place] = terrain
   }
 }
 
-fn draw_cursor(edit frame: Frame, app: App) {
+fn Signs.draw_lock(edit self, edit frame: Frame, origin: Point, set: TileSet) {
+  place = origin.moved((set.columns - 1) / 2, 0)
+  frame.put(place.x, place.y, "●", lock_style)
+  @dots.add(place)
+}
+
+// Draws one character of the cursor. A mark's letter stays, in the cursor's colors, and the
+// character goes `aside` columns from it if there's room.
+fn Signs.draw_around(self, edit frame: Frame, place: Point, char: Char, style: Style, aside: Int) {
+  letter = @letters.get(place) else return frame.put(place.x, place.y, "{char}", style)
+  frame.put(place.x, place.y, "{letter}", style)
+  beside = place.moved(aside, 0)
+  if not @letters.has(beside) and not @dots.has(beside) {
+    frame.put(beside.x, beside.y, "{char}", style)
+  }
+}
+
+fn draw_cursor(edit frame: Frame, app: App, signs: Signs) {
   ink: Color = if app.is_pen_down { :rgb(255, 90, 60) } else { :rgb(255, 255, 255) }
   style = Style { color: ink, background: :rgb(20, 20, 20), bold: true }
   area = app.target()
   first = on_screen(app, Point { x: area.left, y: area.top })
-  if area.width() == 0 { return frame.put(first.x, first.y, "┼", style) }
+
+  // A narrow mark has no room between its letters, so the frame goes outside them.
+  inward = if app.set().columns > 2 { 1 } else { -1 }
+  if area.width() == 0 {
+    return signs.draw_around(edit frame, first, '┼', style, inward)
+  }
 
   last = on_screen(app, Point { x: area.right, y: area.bottom }).moved(-1, -1)
 
   // Locks and variants act on the cursor's own cell, so that's shown inside a wide target.
   if area.width() > 1 or area.height() > 1 {
     middle = on_screen(app, app.cursor).moved(app.set().columns / 2, app.set().rows / 2)
-    frame.put(middle.x, middle.y, "+", style)
+    signs.draw_around(edit frame, middle, '+', style, -inward)
   }
 
-  frame.put(last.x, last.y, "┘", style)
-  frame.put(first.x, last.y, "└", style)
-  frame.put(last.x, first.y, "┐", style)
-  frame.put(first.x, first.y, "┌", style)
+  signs.draw_around(edit frame, last, '┘', style, -inward)
+  signs.draw_around(edit frame, Point { x: first.x, y: last.y }, '└', style, inward)
+  signs.draw_around(edit frame, Point { x: last.x, y: first.y }, '┐', style, -inward)
+  signs.draw_around(edit frame, first, '┌', style, inward)
 }
 
 // A character has the colors of the terrain at the corner that it's nearest to.

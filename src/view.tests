@@ -71,6 +71,34 @@ test "a missing tile is drawn with its corners, and named under the cursor" {
   expect user.shows("MISSING cg/gc: cliff grass / grass cliff")
 }
 
+test "a mark's letters and the cursor both show, whatever the brush or tool" {
+  var user = User.new()
+  user.paint_diagonal()
+  (keys, top, bottom) = each(
+    ("+", "c┌┐g", "g└┘c"),
+    ("", "c┼?g", "g??c"),
+    ("++", "c┌?g", "g?+c"),
+    ("+++", "c??g", "g?+c"),
+    ("\t2", "c┌┐g", "g?+c"),
+    ("\t\t", "c┌┐g", "g└┘c"),
+  )
+
+  user.press("{keys}m")
+  expect user.lines[2].contains(top) and user.lines[3].contains(bottom)
+}
+
+test "the cursor goes outside a mark that's all letters" {
+  var user = User.new(3, 1, "size 2x2\nterrain g grass\ntile 1 gg/gg weight 0\n|..|\n|..|")
+  user.press("v{right}{right}vm")
+  expect user.lines[0].starts_with(".┌gg┐.") and user.lines[1].starts_with(".└gg┘.")
+}
+
+test "a locked mark keeps its dot under the cursor" {
+  var user = user_with_changed_lock()
+  user.press("r")
+  expect user.lines[2].contains("g●┐g") and user.lines[3].contains("g└┘g")
+}
+
 test "the map scrolls to follow the cursor, and stops at its edges" {
   var user = User.new()
   user.press(right.repeat(11))
