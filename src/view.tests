@@ -1,4 +1,3 @@
-// A Session runs the view with no terminal.
 import io
 import system { FakeDisk }
 import ./level { Level, Object }
@@ -6,35 +5,10 @@ import ./map_file
 import ./samples { at, example_text, ground_rows, joining_text, sea_cliffs_text }
 import ./set_file
 import ./storage
-import ./tile_set { Extent, Tile }
+import ./tile_set { Tile }
+import ./users { User, down, left, right, up }
 
 with Fs, Disk = FakeDisk.new()
-
-const up = "\x1b[A"
-const down = "\x1b[B"
-const right = "\x1b[C"
-const left = "\x1b[D"
-
-type User { editor: Editor, session: ui.Session, lines: List<Text> = [] }
-
-// Opens a map of grass on a screen of 80 by 24.
-fn User.new(width: Extent = 40, height: Extent = 30, tiles: Str = example_text()) -> User {
-  io.save("my.tiles", tiles)
-  (files, level) = storage.open("my.tiles", "map.json", (width, height))
-  var user = User { editor: Editor.new(App.new(level), files), session: ui.Session.new((80, 24)) }
-  user.press("")
-  user
-}
-
-fn User.press(edit self, typed: Str) {
-  @session.send_keys(typed, uses_alt: false)
-  frame = @session.render((edit provider) => with ui.View = edit provider { show(edit @editor) })
-  @lines = frame.text().lines().map(line => "{line}")
-}
-
-fn User.app(self) -> read App { @editor.app }
-
-fn User.shows(self, text: Str) -> Bool { @lines.any(line => line.contains(text)) }
 
 test "Space paints the chosen terrain under the cursor" {
   var user = User.new(4, 1)
