@@ -39,6 +39,19 @@ pub type Action =
   | next_mark
   | undo
   | redo
+  | start_box
+  | leave
+
+// A box reaches from its anchor to the cursor.
+pub type Mode = editing | box(anchor: Point)
+
+pub fn Mode.allows(self, action: Action) -> Bool {
+  match action {
+    :move(_, _) | :turn_page(_, _) | :select(_) | :select_next(_) | :undo | :redo | :fill => true
+    :leave => self is not :editing
+    else => self is :editing
+  }
+}
 
 // Why an action did nothing.
 table Refusal     | message: Str {
@@ -62,6 +75,7 @@ pub type App {
   pub readonly cursor: Point = Point { x: 0, y: 0 },
   // The cells that are wholly on the screen. It may reach past the map.
   pub readonly window: Area = Area { left: 0, top: 0, right: 1, bottom: 1 },
+  pub readonly mode: Mode = :editing,
   pub readonly tool: Tool = :terrain,
   // The position in each tool's palette.
   selections: [Size; Tool.all.size] = [0; Tool.all.size],
@@ -79,6 +93,7 @@ pub type App {
   pub notice: Text = "",
 }
   claim @saved_revision <= @history.last_revision
+  claim @mode is :editing or not @is_pen_down
   claim every pub method except [perform, use_set] { identical(@level, old @level) }
 
 pub fn App.new(take level: Level) -> App { App { level } }
@@ -128,6 +143,7 @@ pub fn App.perform(edit self, action: Action) {
     }
   }
 
+  if not @mode.allows(action) { return }
   @notice = ""
   if action is not (:move(_, _) | :turn_page(_, _)) { @is_in_stroke = false }
   before = @level
@@ -150,6 +166,7 @@ fn App.attempt(edit self, action: Action) {
       @select((@selected() + step).floor_mod(@palette_size()))
     }
     :apply => @apply()
+    :fill if @mode is :box(_) => @dab(@end_box())
     :fill if @tool == :terrain => brush.fill(edit @level.board, @cursor, @terrain())
     :fill => fail Refusal.not_terrain
     :toggle_pen => {
@@ -167,7 +184,20 @@ fn App.attempt(edit self, action: Action) {
     :redo => @travel(is_undo: false)
     :next_variant => @next_variant()
     :remove_object => if not @level.remove_object(@cursor) { fail Refusal.no_object }
+    :start_box => {
+      @is_pen_down = false
+      @tool = :terrain
+      @mode = :box(@cursor)
+    }
+    :leave => @mode = :editing
   }
+}
+
+// Returns the cells that were in the box.
+fn App.end_box(edit self) -> Area {
+  cells = @target()
+  @mode = :editing
+  cells
 }
 
 // The tile set isn't part of what's undone, so a step from before it changed is brought up to date.
@@ -239,8 +269,9 @@ pub fn App.held_object(self) -> Object? {
   Object { stamp: try @set().stamps.keys().get(@selected()), at: @cursor }
 }
 
-// The cells that Space would cover. The brush's corners reach one further to the right and down.
+// The cells in the box, or else those that Space would cover.
 pub fn App.target(self) -> Area {
+  if @mode is :box(anchor) { return Area.at(anchor, 1, 1).including(@cursor) }
   back = max(@brush_size - 1, 0) / 2
   area = match @tool {
     :terrain => Area.at(@cursor.moved(-back, -back), @brush_size, @brush_size)
@@ -261,12 +292,7 @@ fn App.apply(edit self) {
 
   if @palette_size() == 0 { fail Refusal.empty_palette }
   match @tool {
-    :terrain => {
-      cells = @target()
-      corners = Area { ..cells, right: cells.right + 1, bottom: cells.bottom + 1 }.points()
-      if corners.all(corner => @level.board.is_pinned(corner)) { fail Refusal.blocked }
-      brush.paint(edit @level.board, corners, @terrain())
-    }
+    :terrain => @dab(@target())
     :stamp => if @held_object() is some(object) {
       @level.stamp(object) catch refusal {
         fail match refusal {
@@ -279,6 +305,12 @@ fn App.apply(edit self) {
       fail Refusal.blocked
     }
   }
+}
+
+fn App.dab(edit self, cells: Area) {
+  corners = cells.corners().points()
+  if corners.all(corner => @level.board.is_pinned(corner)) { fail Refusal.blocked }
+  brush.paint(edit @level.board, corners, @terrain())
 }
 
 fn App.toggle_lock(edit self) {

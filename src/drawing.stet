@@ -116,6 +116,18 @@ fn Signs.draw_around(self, edit frame: Frame, place: Point, char: Char, style: S
   }
 }
 
+// Draws the lines between a frame's corners, which may be far off the screen.
+fn Signs.draw_sides(self, edit frame: Frame, first: Point, last: Point, style: Style) {
+  for y in max(first.y, 0)..min(last.y + 1, frame.rows) {
+    for x in max(first.x, 0)..min(last.x + 1, frame.columns) {
+      (is_level, is_upright) = (y == first.y or y == last.y, x == first.x or x == last.x)
+      if is_level != is_upright and not @dots.has(Point { x, y }) {
+        @draw_around(edit frame, Point { x, y }, if is_level { '─' } else { '│' }, style, 0)
+      }
+    }
+  }
+}
+
 fn draw_cursor(edit frame: Frame, app: App, signs: Signs) {
   ink: Color = if app.is_pen_down { :rgb(255, 90, 60) } else { :rgb(255, 255, 255) }
   style = Style { color: ink, background: :rgb(20, 20, 20), bold: true }
@@ -129,6 +141,7 @@ fn draw_cursor(edit frame: Frame, app: App, signs: Signs) {
   }
 
   last = on_screen(app, Point { x: area.right, y: area.bottom }).moved(-1, -1)
+  if app.mode is :box(_) { signs.draw_sides(edit frame, first, last, style) }
 
   // Locks and variants act on the cursor's own cell, so that's shown inside a wide target.
   if area.width() > 1 or area.height() > 1 {

@@ -99,6 +99,7 @@ pub fn Editor.press(edit self, key: Key, mods: Mods) -> Bool {
     (:char('q'), :plain) | (:char('c'), :ctrl) if @app.has_unsaved_changes() =>
       @dialog = :quit_unsaved
     (:char('q'), :plain) => @has_quit = true
+    (:char('r' | 'e' | 'n'), _) if @app.mode is not :editing => return false
     (:char('r'), :plain) => if @reload_set() {
       @app.notice = "Read the tile set. {describe_marks(@app)}"
     }

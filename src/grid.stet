@@ -28,6 +28,9 @@ pub fn Area.within(self, other: Area) -> Area {
   }
 }
 
+// The corners of these cells, which reach one further to the right and down.
+pub fn Area.corners(self) -> Area { Area { ..self, right: @right + 1, bottom: @bottom + 1 } }
+
 pub fn Area.overlaps(self, other: Area) -> Bool {
   common = @within(other)
   common.width() > 0 and common.height() > 0

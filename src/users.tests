@@ -12,6 +12,7 @@ pub const up = "\x1b[A"
 pub const down = "\x1b[B"
 pub const right = "\x1b[C"
 pub const left = "\x1b[D"
+pub const escape = "\x1b"
 
 pub data User { editor: Editor, session: ui.Session, lines: List<Text> = [] }
 
@@ -29,6 +30,13 @@ pub fn User.press(edit self, typed: Str) {
   frame =
     @session.render((edit provider) => with ui.View = edit provider { view.show(edit @editor) })
   @lines = frame.text().lines().map(line => "{line}")
+}
+
+// Moves the cursor with the arrows.
+pub fn User.go_to(edit self, x: Int, y: Int) {
+  (across, along) = (x - @app().cursor.x, y - @app().cursor.y)
+  @press(if across < 0 { left.repeat(-across) } else { right.repeat(across) })
+  @press(if along < 0 { up.repeat(-along) } else { down.repeat(along) })
 }
 
 pub fn User.app(self) -> read App { @editor.app }

@@ -1,7 +1,7 @@
 // The screen's layout, and where its keys go.
 import extra/term_ui as ui
 import extra/tui { Style }
-import ./app { App, Tool }
+import ./app { App, Mode, Tool }
 import ./drawing
 import ./editor { Dialog, Editor }
 import ./keys
@@ -38,7 +38,7 @@ fn workspace(edit editor: Editor) {
   app = editor.app
   status_line(app, editor.storage.map_path.display())
   if app.notice.is_empty() {
-    ui.label(hints, style: Style { dim: true })
+    ui.label(hints(app.mode), style: Style { dim: true })
   } else {
     for line in app.notice.lines() { ui.text(" {line}", style: Style { bold: true }) }
   }
@@ -84,7 +84,10 @@ fn status_line(app: App, file_name: Str) {
   })
 }
 
-const hints = " Space put  d pen  1-9 choose  Tab tool  l lock  u undo  s save  q quit  ? help"
+table hints(mode: Mode) -> Str {
+  :editing => " Space put  d pen  1-9 choose  Tab tool  l lock  u undo  s save  q quit  ? help"
+  :box(_)  => " Arrows stretch  f fill  1-9 terrain  Esc end  ? help"
+}
 
 fn tool_titles(app: App) {
   ui.row(
@@ -97,6 +100,7 @@ fn tool_titles(app: App) {
 
 fn describe_brush(app: App) -> Text {
   brush = match app.tool {
+    _ if app.mode is :box(_) => "Box {app.target().width()}x{app.target().height()}"
     :terrain if app.brush_size == 0 => "Brush corner"
     :terrain => "Brush {app.brush_size}x{app.brush_size}"
     :stamp => "x removes"

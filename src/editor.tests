@@ -1,0 +1,82 @@
+// Boxes, copies and pastes, as the user types and sees them.
+import system { FakeDisk }
+import ./samples { at, ground_rows }
+import ./users { User, down, escape, left, right, up }
+
+with Fs, Disk = FakeDisk.new()
+
+// Starts a box at one cell, and stretches it to another.
+fn User.select(edit self, from: Point, to: Point) {
+  @go_to(from.x, from.y)
+  @press("b")
+  @go_to(to.x, to.y)
+}
+
+fn User.board(self) -> read Board { @editor.app.level.board }
+
+fn User.corners(self) -> Text { ground_rows(@board()).join(" ") }
+
+test "f paints a box as one dab, which is one step to undo, and ends it" {
+  var user = User.new(7, 4)
+  blank = user.app().level
+  user.select(at(2, 1), at(4, 1))
+  user.press("2f")
+  expect user.corners() == "gssssssg gswwwwsg gswwwwsg gssssssg gggggggg"
+  expect user.app().mode == :editing
+
+  // The second fill changes nothing.
+  user.press("bfu")
+  expect user.app().level == blank
+}
+
+test "a box stretches in any direction, and shows its outline, its size and its keys" {
+  var user = User.new(7, 4)
+  (from, to) = each((at(0, 0), at(2, 1)), (at(2, 1), at(0, 0)), (at(0, 1), at(2, 0)))
+  user.press("{right}ls")
+  user.select(from, to)
+  expect user.lines[0].starts_with("┌────●─────┐") and user.lines[3].starts_with("└─────────")
+  expect user.lines[2].char_list()[0] == '│' and user.lines[2].char_list()[11] == '│'
+  expect user.shows("Box 3x2") and user.lines[23].contains("f fill") and not user.shows("*map.json")
+  user.press(escape)
+  expect not user.shows("Box") and user.lines[23].contains("Space put")
+}
+
+test "b lifts the pen and goes to the terrain tool" {
+  var user = User.new(7, 4)
+  user.press("\td")
+  before = user.app().level
+  user.press("b{right}{down}{escape}")
+  user.press("{left}{up}")
+  expect user.app().level == before and user.app().tool == :terrain
+}
+
+test "a box fill gives way to a locked tile, and says so if that's all there is" {
+  var user = User.new(4, 1)
+  user.press("l2bf")
+  expect user.shows("A locked tile is in the way.") and user.app().mode == :editing
+  user.press("b\x1b[Ff")
+  expect user.corners() == "ggsww ggsww"
+}
+
+test "in a box, the keys for other things do nothing" {
+  var user = User.new(7, 4)
+  user.press("3-{right}{down} {right}{down} 2b{right}")
+  before = user.editor.app
+  user.press(each(" ", "\r", "d", "\t", "+", "-", "l", "v", "m", "e", "n", "r", "b"))
+  expect user.app() == before and user.editor.dialog is none
+}
+
+test "a box stays through undo, redo, a save, the help and the question at quitting" {
+  var user = User.new(7, 4)
+  user.press("2 b{right}u")
+  expect not user.corners().contains("w")
+  user.press("Uq")
+  expect user.corners().contains("w") and user.shows("Save the map before quitting?")
+  user.press(escape)
+  user.press("s?")
+  expect user.shows("start a box") and not user.app().has_unsaved_changes()
+  user.press(escape)
+  expect user.shows("Box 2x1")
+  user.press("q")
+  expect user.editor.has_quit
+}
