@@ -40,6 +40,7 @@ pub type Action =
   | undo
   | redo
   | start_box
+  | copy_box
   | leave
 
 // A box reaches from its anchor to the cursor.
@@ -47,7 +48,9 @@ pub type Mode = editing | box(anchor: Point)
 
 pub fn Mode.allows(self, action: Action) -> Bool {
   match action {
-    :move(_, _) | :turn_page(_, _) | :select(_) | :select_next(_) | :undo | :redo | :fill => true
+    :move(_, _) | :turn_page(_, _) | :select(_) | :select_next(_) | :undo | :redo => true
+    :fill | :remove_object => true
+    :copy_box => self is :box(_)
     :leave => self is not :editing
     else => self is :editing
   }
@@ -85,6 +88,8 @@ pub type App {
   pub readonly is_pen_down: Bool = false,
   // Whether the pen has changed anything since it went down. A stroke is one step to undo.
   is_in_stroke: Bool = false,
+  // What was last copied, as a small map. Undo leaves it alone.
+  pub readonly clipboard: Level? = none,
   pub readonly history: History = History.new(),
   saved_revision: Int = 0,
   // Whether a change to the tile set has made the map differ from its file.
@@ -183,12 +188,14 @@ fn App.attempt(edit self, action: Action) {
     :undo => @travel(is_undo: true)
     :redo => @travel(is_undo: false)
     :next_variant => @next_variant()
+    :remove_object if @mode is :box(_) => @cut(@end_box())
     :remove_object => if not @level.remove_object(@cursor) { fail Refusal.no_object }
     :start_box => {
       @is_pen_down = false
       @tool = :terrain
       @mode = :box(@cursor)
     }
+    :copy_box => @take_copy(@end_box(), "Copied", "Locked")
     :leave => @mode = :editing
   }
 }
@@ -198,6 +205,20 @@ fn App.end_box(edit self) -> Area {
   cells = @target()
   @mode = :editing
   cells
+}
+
+// `done` and `locks` are the notice's words for what's become of the cells, and of their locks.
+fn App.take_copy(edit self, cells: Area, done: Str, locks: Str) {
+  piece = @level.cropped(cells)
+  @notice = "{done} {cells.width()}x{cells.height()}. Objects: {piece.objects.value.size}. "
+    + "{locks}: {piece.board.count_locks()}."
+  @clipboard = piece
+}
+
+fn App.cut(edit self, cells: Area) {
+  @take_copy(cells, "Cut", "Locked and left")
+  @level.remove_objects_inside(cells)
+  brush.paint(edit @level.board, cells.corners().points(), @terrain())
 }
 
 // The tile set isn't part of what's undone, so a step from before it changed is brought up to date.

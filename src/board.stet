@@ -126,6 +126,11 @@ pub fn Board.restore(
   Board { set, ground, cells }
 }
 
+// A board of just these cells.
+pub fn Board.cropped(self, area: Area) -> Board {
+  Board { set: @set, ground: @ground.cropped(area.corners()), cells: @cells.cropped(area) }
+}
+
 pub fn Board.corners(self, point: Point) -> Corners { corners_of(@ground, point) }
 
 pub fn Board.spot(self, point: Point) -> Spot {
@@ -153,6 +158,8 @@ pub fn Board.marks(self) -> List<Point> {
 
   marks
 }
+
+pub fn Board.count_locks(self) -> Int { @cells.area().points().count(cell => @is_locked(cell)) }
 
 // The tile that's locked at this cell, if the set now has it with other corners.
 pub fn Board.misfit_lock(self, point: Point) -> TileNumber? {

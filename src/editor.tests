@@ -1,6 +1,7 @@
 // Boxes, copies and pastes, as the user types and sees them.
+import io
 import system { FakeDisk }
-import ./samples { at, ground_rows }
+import ./samples { at, ground_rows, island_text }
 import ./users { User, down, escape, left, right, up }
 
 with Fs, Disk = FakeDisk.new()
@@ -15,6 +16,20 @@ fn User.select(edit self, from: Point, to: Point) {
 fn User.board(self) -> read Board { @editor.app.level.board }
 
 fn User.corners(self) -> Text { ground_rows(@board()).join(" ") }
+
+fn on_island() -> User {
+  io.save("map.json", island_text())
+  User.new(28, 18)
+}
+
+fn User.copy_box(edit self, from: Point, to: Point) {
+  @select(from, to)
+  @press("c")
+}
+
+fn User.copy_hill(edit self) { @copy_box(at(13, 8), at(6, 3)) }
+
+fn User.bottom_line(self) -> Text { @lines[23].trim() }
 
 test "f paints a box as one dab, which is one step to undo, and ends it" {
   var user = User.new(7, 4)
@@ -79,4 +94,44 @@ test "a box stays through undo, redo, a save, the help and the question at quitt
   expect user.shows("Box 2x1")
   user.press("q")
   expect user.editor.has_quit
+}
+
+test "c copies a box, with the objects that are wholly inside, and changes nothing" {
+  var user = on_island()
+  island = user.app().level
+  user.copy_hill()
+  expect user.bottom_line() == "Copied 8x6. Objects: 5. Locked: 1." and user.app().mode == :editing
+  user.copy_box(at(14, 5), at(17, 6))
+  expect user.bottom_line() == "Copied 4x2. Objects: 1. Locked: 0."
+  expect user.app().level == island and not user.app().has_unsaved_changes()
+}
+
+test "a cut copies, removes the copied objects and paints, and leaves locked tiles behind" {
+  var user = on_island()
+  island = user.app().level
+  user.copy_hill()
+  hill = user.app().clipboard
+  user.press("bc")
+  user.select(at(6, 3), at(13, 8))
+  user.press(each("x", "\x1b[3~"))
+  expect user.bottom_line() == "Cut 8x6. Objects: 5. Locked and left: 1."
+  expect user.app().clipboard == hill and user.app().level.objects.value.size == 11
+  expect user.board().cells.at(at(8, 8)) == :locked(80) and user.corners().count("c") == 2
+  expect user.board().marks().is_empty() and user.app().mode == :editing
+  user.press("u")
+  expect user.app().level == island and user.app().clipboard == hill
+}
+
+test "a cut leaves an object that's partly inside, and is no step if it changed nothing" {
+  var user = User.new(7, 4)
+  user.press("\t3 sb{right}x")
+  expect user.bottom_line() == "Cut 2x1. Objects: 0. Locked and left: 0."
+  expect user.app().level.objects.value.size == 1 and not user.app().has_unsaved_changes()
+}
+
+test "a cut takes the objects off a box that's all locked" {
+  var user = User.new(7, 4)
+  user.press("l\t b2x")
+  expect user.bottom_line() == "Cut 1x1. Objects: 1. Locked and left: 1."
+  expect user.app().level.objects.value.is_empty()
 }

@@ -19,6 +19,8 @@ pub fn Area.has(self, point: Point) -> Bool {
   @left <= point.x < @right and @top <= point.y < @bottom
 }
 
+pub fn Area.contains(self, other: Area) -> Bool { other.within(self) == other }
+
 pub fn Area.within(self, other: Area) -> Area {
   Area {
     left: max(@left, other.left),
@@ -95,6 +97,12 @@ pub fn Grid.area(self) -> Area { Area { left: 0, top: 0, right: @width, bottom: 
 pub fn Grid.has(self, point: Point) -> Bool { @area().has(point) }
 
 pub fn Grid.at<T: Plain>(self, point: Point) -> T { @rows[point.y].value[point.x] }
+
+// Just this part of the grid, with its top left at 0,0.
+pub fn Grid.cropped<T: Plain>(self, area: Area) -> Grid<T> {
+  rows = @rows[area.top..area.bottom].map(row => Frozen.of(copy row.value[area.left..area.right]))
+  Grid { width: area.width(), height: area.height(), rows }
+}
 
 // This is quick for a row that the two grids still share.
 pub fn Grid.has_same_row<T: Plain + Equal>(self, other: Grid<T>, y: Int) -> Bool {

@@ -15,7 +15,8 @@ pub const help = """
   + -          change the brush's size, down to a single corner
   f            fill the patch at the cursor's top left corner
   x Delete     remove an object
-  b            start a box, and move to stretch it. Then f fills it
+  b            start a box, which moving stretches
+  c f x        copy, fill or cut the box. Delete cuts it too
   Esc          end a box
   l            lock or unlock a tile
   v            change a tile to its next variant
@@ -63,6 +64,7 @@ table bound_action(key: Key, mods: Mods) -> Action? {
   :char('f')               | :plain => :fill
   :char('m')               | :plain => :next_mark
   :char('b')               | :plain => :start_box
+  :char('c')               | :plain => :copy_box
   :escape                  | :plain => :leave
   _                        | _      => none
 }

@@ -6,6 +6,10 @@ import ./tile_set { Terrain, TileSet }
 // `at` is the object's top left cell.
 pub data Object { stamp: Text, at: Point }
 
+pub fn Object.moved(self, right: Int, down: Int) -> Object {
+  Object { ..self, at: @at.moved(right, down) }
+}
+
 pub data Level { board: Board, objects: Frozen<List<Object>> = Frozen.of([]) }
 
 pub type StampRefusal = off_the_map | crowded
@@ -23,7 +27,7 @@ pub fn Level.stamp(edit self, take object: Object) {
     == if succeeds { (old @objects).value + [old object] } else { (old @objects).value }
 
   area = footprint(@board, object)
-  if area.within(@board.cells.area()) != area { fail StampRefusal.off_the_map }
+  if not @board.cells.area().contains(area) { fail StampRefusal.off_the_map }
   if @objects.value.any(other => footprint(@board, other).overlaps(area)) {
     fail StampRefusal.crowded
   }
@@ -43,6 +47,18 @@ pub fn Level.remove_object(edit self, point: Point) -> Bool {
   index = @find_object(point) else return false
   @objects.edit_value(objects => _ = objects.remove(index))
   true
+}
+
+// A map of just these cells, and the objects that are wholly inside them.
+pub fn Level.cropped(self, area: Area) -> Level {
+  inside = @objects.value.filter(object => area.contains(footprint(@board, object)))
+  objects = inside.map(object => object.moved(-area.left, -area.top))
+  Level { board: @board.cropped(area), objects: Frozen.of(objects) }
+}
+
+pub fn Level.remove_objects_inside(edit self, area: Area) {
+  @objects =
+    Frozen.of(@objects.value.filter(object => not area.contains(footprint(@board, object))))
 }
 
 pub data LostTerrain { terrain: Terrain }
