@@ -262,6 +262,58 @@ pub fn Board.repaint(edit self, area: Area, proposed: Grid<Terrain>) {
   settle(edit @cells, touched.within(@cells.area()), @set.value, @ground)
 }
 
+// The cells that this board would cover as a piece, with its top left at `origin`.
+pub fn Board.area_at(self, origin: Point) -> Area { Area.at(origin, @cells.width, @cells.height) }
+
+// The first locked cell, in reading order, whose number or corners a piece would change.
+pub fn Board.lock_in_way(self, piece: Board, origin: Point) -> Point? {
+  near = piece.area_at(origin).grown(1)
+  for y in near.top..near.bottom {
+    for x in near.left..near.right {
+      cell = Point { x, y }
+      if @is_locked(cell) and not @agrees_with(piece, origin, cell) { return cell }
+    }
+  }
+
+  none
+}
+
+fn Board.agrees_with(self, piece: Board, origin: Point, cell: Point) -> Bool {
+  is_same_under(@cells, piece.cells, origin, cell)
+    and is_same_under(@ground, piece.ground, origin, cell)
+    and is_same_under(@ground, piece.ground, origin, cell.moved(1, 0))
+    and is_same_under(@ground, piece.ground, origin, cell.moved(0, 1))
+    and is_same_under(@ground, piece.ground, origin, cell.moved(1, 1))
+}
+
+// Whether a piece has the same as the map at this point, or doesn't cover it.
+fn is_same_under<T: Plain + Equal>(
+  map: Grid<T>,
+  piece: Grid<T>,
+  origin: Point,
+  point: Point,
+) -> Bool {
+  own = point.relative_to(origin)
+  not piece.has(own) or piece.at(own) == map.at(point)
+}
+
+// Takes a piece's tiles and locks, once its corners have been painted. A locked cell stays as it
+// is.
+pub fn Board.take_tiles(edit self, piece: Board, origin: Point) {
+  require piece.set == @set
+
+  area = piece.area_at(origin)
+  var cells = @cells
+  for y in area.top..area.bottom {
+    for x in area.left..area.right {
+      cell = Point { x, y }
+      if not @is_locked(cell) { cells.put(cell, piece.cells.at(cell.relative_to(origin))) }
+    }
+  }
+
+  @cells = cells
+}
+
 // Gives each wanted cell the tile that `other` has there, if neither is locked and their corners
 // are the same. `other` has the same set and size.
 pub fn Board.copy_variants(edit self, other: Board, is_wanted: fn(Point) -> Bool) {

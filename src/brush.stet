@@ -173,3 +173,14 @@ pub fn place(edit board: Board, point: Point, number: TileNumber) {
 spec fn touches_lock(board: Board, cell: Point) -> Bool {
   any corner: Point { is_corner_of(cell, corner) and board.is_pinned(corner) }
 }
+
+// Puts down a piece of a map with its top left at `origin`, and whatever strips its edge needs.
+pub fn paste(edit board: Board, piece: Board, origin: Point) {
+  proved require board.cells.area().contains(piece.area_at(origin))
+  proved require board.lock_in_way(piece, origin) is none
+
+  draft =
+    Draft.of_piece(board, piece, origin).surrounded_best(board, piece.area_at(origin).corners())
+  board.repaint(draft.touched, draft.ground)
+  board.take_tiles(piece, origin)
+}

@@ -272,3 +272,51 @@ test "placing a tile changes no variant whose corners stay" {
     }
   }
 }
+
+// A map of dabs, which has no clash if the set has one chain between any two terrains.
+fn draw_dabs(edit rng: random.Rng, set: Frozen<TileSet>) -> Board {
+  terrains = set.terrains.keys()
+  var board = Board.new(set, 10, 10, terrains[rng.below(terrains.size)])
+  for _ in 0..rng.below(12) {
+    square = Area.at(at(rng.below(11), rng.below(11)), 1, 1).grown(rng.below(3))
+    paint(edit board, square.points(), terrains[rng.below(terrains.size)])
+  }
+
+  board
+}
+
+// Some part of a map of 10x10, and a place for it on another.
+fn draw_piece(edit rng: random.Rng, source: Board) -> (Board, Point) {
+  (width, height) = (1 + rng.below(6), 1 + rng.below(6))
+  places = List.filled_by(2, _ => at(rng.below(11 - width), rng.below(11 - height)))
+  (source.cropped(Area.at(places[0], width, height)), places[1])
+}
+
+test "with one chain between any two terrains, a paste leaves no mark, and no needless strip" (
+  seed: Int,
+) {
+  var rng = random.new(seed)
+  var letters = "gswcfmd".char_list()
+  rng.shuffle(edit letters)
+  pairs = List.filled_by(6, index => "{letters[index + 1]}{letters[max(index - rng.below(3), 0)]}")
+  set = joining("gswcfmd", pairs.map(pair => pair[..]))
+  for _ in 0..8 {
+    (before, source) = (draw_dabs(edit rng, set), draw_dabs(edit rng, set))
+    (piece, origin) = draw_piece(edit rng, source)
+    var board = copy before
+    paste(edit board, piece, origin)
+    expect marked_cells(board) == [] and board.cropped(piece.area_at(origin)) == piece
+
+    // One join further back, a strip would be too many joins from some corner of the piece.
+    corners = piece.area_at(origin).corners()
+    for corner in board.ground.area().points_outside(corners) {
+      (was, now) = (before.ground.at(corner), board.ground.at(corner))
+      if was == now { continue }
+      back = Routes.to(set.value, Routes.to(set.value, now).on_the_way(was, 1))
+      expect corners.points().any(own => {
+        room = max((own.x - corner.x).abs(), (own.y - corner.y).abs())
+        back.distance(board.ground.at(own)) is some(joins) and joins > room
+      })
+    }
+  }
+}

@@ -5,6 +5,11 @@ pub data Point { x: Int, y: Int }
 
 pub fn Point.moved(self, right: Int, down: Int) -> Point { Point { x: @x + right, y: @y + down } }
 
+// Where this point is, counting from `origin`.
+pub fn Point.relative_to(self, origin: Point) -> Point {
+  Point { x: @x - origin.x, y: @y - origin.y }
+}
+
 // `right` and `bottom` are just outside it.
 pub data Area { left: Int, top: Int, right: Int, bottom: Int }
 
@@ -72,6 +77,10 @@ pub fn Area.points(self) -> List<Point> {
   }
 
   points
+}
+
+pub fn Area.points_outside(self, hole: Area) -> List<Point> {
+  @points().filter(point => not hole.has(point))
 }
 
 // Whether a loop over the rows of `area` has passed `point` when it comes to (x, y).

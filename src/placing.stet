@@ -1,4 +1,5 @@
-// The strips around a tile that's placed by hand, which may have several terrains.
+// The strips around a piece, which may have several terrains. That's a tile that's placed by hand,
+// or a copy that's pasted.
 part of brush
 
 fn Draft.of_tile(board: Board, point: Point, number: TileNumber) -> Draft {
@@ -19,46 +20,63 @@ fn Draft.of_tile(board: Board, point: Point, number: TileNumber) -> Draft {
   draft
 }
 
-// The routes to each terrain of a tile.
+fn Draft.of_piece(board: Board, piece: Board, origin: Point) -> Draft {
+  area = piece.area_at(origin).corners()
+  var ground = board.ground
+  for y in area.top..area.bottom {
+    for x in area.left..area.right {
+      corner = Point { x, y }
+      ground.put(corner, piece.ground.at(corner.relative_to(origin)))
+    }
+  }
+
+  Draft { ground, touched: area }
+}
+
+// The corners that strips start from, in reading order.
+fn edge_of(piece: Area) -> List<Point> { piece.points_outside(piece.grown(-1)) }
+
+// The routes to each terrain on a piece's edge.
 type Plan = List<Routes>
 
-fn Draft.first_plan(self, board: Board, tile: Area) -> Plan {
+fn Draft.first_plan(self, board: Board, piece: Area) -> Plan {
   claim every routes in result { identical(routes.set, board.set.value) }
 
-  goals = Set.of(tile.points().map(corner => @ground.at(corner))).keys()
+  goals = Set.of(edge_of(piece).map(corner => @ground.at(corner))).keys()
   goals.map(goal => Routes.to(board.set.value, goal))
 }
 
-// The ground that `place` would leave if strips always went by the terrains that are declared
+// The ground that a piece would leave if strips always went by the terrains that are declared
 // first.
-fn Draft.surrounded_plainly(self, board: Board, tile: Area) -> Grid<Terrain> {
-  @surrounded(board, tile, @first_plan(board, tile)).ground
+fn Draft.surrounded_plainly(self, board: Board, piece: Area) -> Grid<Terrain> {
+  @surrounded(board, piece, @first_plan(board, piece)).ground
 }
 
-// This draft with strips around the tile whose corners are `tile`, by the routes that leave the
+// This draft with strips around the piece whose corners are `piece`, by the routes that leave the
 // fewest clashes. One corner's strips can cover another's, so each trial lays them all again.
-fn Draft.surrounded_best(self, board: Board, tile: Area) -> Draft {
+fn Draft.surrounded_best(self, board: Board, piece: Area) -> Draft {
   proved require @suits(board)
   claim result.suits(board)
-  claim @surrounded_plainly(board, tile) returns _
-  claim is_no_worse(board.set.value, result.ground, @surrounded_plainly(board, tile))
+  claim @surrounded_plainly(board, piece) returns _
+  claim is_no_worse(board.set.value, result.ground, @surrounded_plainly(board, piece))
 
   set = board.set.value
-  var plan = @first_plan(board, tile), best = @surrounded(board, tile, plan)
+  var plan = @first_plan(board, piece), best = @surrounded(board, piece, plan)
   spec plain = best.ground
 
   // These cells have every corner that a strip can cover, whichever routes it takes.
   reach = longest_in(plan)
-  cells = tile.grown(reach).within(board.cells.area()).points()
+  own_cells = Area { ..piece, right: piece.right - 1, bottom: piece.bottom - 1 }
+  cells = piece.grown(reach).within(board.cells.area()).points_outside(own_cells)
 
   for at in 0..plan.size {
     invariant every routes in plan { identical(routes.set, set) }
     invariant is_within(plan, reach) and best.suits(board) and is_no_worse(set, best.ground, plain)
-    invariant @surrounded(board, tile, plan) returns _
-      and identical(best, @surrounded(board, tile, plan))
+    invariant @surrounded(board, piece, plan) returns _
+      and identical(best, @surrounded(board, piece, plan))
 
     routes = plan[at].avoiding_clashes(set, best.strip_ends, trial => {
-      clashes.count(set, @surrounded(board, tile, with_routes(plan, at, trial)).ground, cells)
+      clashes.count(set, @surrounded(board, piece, with_routes(plan, at, trial)).ground, cells)
     })
 
     // Either the plan is kept, or the new one has fewer clashes in `cells`.
@@ -66,19 +84,19 @@ fn Draft.surrounded_best(self, board: Board, tile: Area) -> Draft {
     spec was = best.ground
     spec is_kept = identical(routes, plan[at])
     prove every cell in cells { is_cell(@ground, cell) }
-    prove differs_within(@ground, was, tile, reach)
+    prove differs_within(@ground, was, piece, reach)
     prove clashes.count(set, was, cells) returns _ or is_kept
     prove is_kept
-      or clashes.count(set, @surrounded(board, tile, with_routes(plan, at, routes)).ground, cells)
+      or clashes.count(set, @surrounded(board, piece, with_routes(plan, at, routes)).ground, cells)
         < clashes.count(set, was, cells)
 
     plan = with_routes(plan, at, routes)
     prove is_within(plan, reach)
-    best = @surrounded(board, tile, plan)
+    best = @surrounded(board, piece, plan)
 
     // The two grounds agree at every other cell, so the same goes for the whole map.
-    prove differs_within(@ground, was, tile, reach)
-      and differs_within(@ground, best.ground, tile, reach)
+    prove differs_within(@ground, was, piece, reach)
+      and differs_within(@ground, best.ground, piece, reach)
     prove clashes.differ_only_at(best.ground, was, cells)
     proof clashes.other_cells_cancel(set, best.ground, was, cells)
     prove if is_kept { identical(best.ground, was) }
@@ -105,22 +123,22 @@ fn longest_in(plan: Plan) -> Int {
   longest
 }
 
-// This draft with strips around the tile whose corners are `tile`.
-fn Draft.surrounded(self, board: Board, tile: Area, plan: Plan) -> Draft {
+// This draft with strips around the piece whose corners are `piece`.
+fn Draft.surrounded(self, board: Board, piece: Area, plan: Plan) -> Draft {
   claim if @suits(board) { result.suits(board) }
   claim every reach: Int {
-    if is_within(plan, reach) { differs_within(@ground, result.ground, tile, reach) }
+    if is_within(plan, reach) { differs_within(@ground, result.ground, piece, reach) }
   }
 
   var draft = self
-  for corner in tile.points() {
+  for corner in edge_of(piece) {
     invariant every reach: Int {
-      if is_within(plan, reach) { differs_within(@ground, draft.ground, tile, reach) }
+      if is_within(plan, reach) { differs_within(@ground, draft.ground, piece, reach) }
     }
 
     routes =
       plan.first_where(each => each.goal == @ground.at(corner)) else panic("it's in the plan")
-    draft.add_strips(board, [corner], routes, spared: tile)
+    draft.add_strips(board, [corner], routes, spared: piece)
   }
 
   draft

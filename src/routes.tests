@@ -285,3 +285,25 @@ test "and so does a tile that's placed by hand" (seed: Int) {
     }
   }
 }
+
+test "and so does a piece that's pasted" (seed: Int) {
+  var rng = random.new(seed)
+  set = set_from(draw_set(edit rng))
+  for _ in 0..6 {
+    (width, height) = (1 + rng.below(3), 1 + rng.below(3))
+    piece = draw_board(edit rng, set).cropped(Area.at(at(1, 1), width, height))
+    (before, origin) = (draw_board(edit rng, set), at(rng.below(7 - width), rng.below(7 - height)))
+    if before.lock_in_way(piece, origin) is not none { continue }
+
+    var board = copy before
+    brush.paste(edit board, piece, origin)
+    paints = piece.ground.area().points().map(corner => piece.ground.at(corner))
+    expect_best_chain(before, board, paints, (model, chain) => model.paste(piece, origin, chain))
+  }
+}
+
+test "half of a sandy pond gets a beach when it's pasted, though cliff is declared first" {
+  var board = field(5, 5)
+  brush.paste(edit board, sandy_pond().cropped(Area.at(at(0, 0), 2, 5)), at(1, 0))
+  expect ground_rows(board) == ["gggggg", "ggsssg", "ggswsg", "ggswsg", "ggsssg", "gggggg"]
+}

@@ -84,8 +84,16 @@ pub fn Model.paint(self, corners: [Point], paint: Terrain, taken: Chain) -> Outc
 
 // The tile has to agree with the locked ones.
 pub fn Model.place(self, cell: Point, number: TileNumber, taken: Chain) -> Outcome {
-  corners = Area.at(cell, 2, 2).points()
-  terrains = @board.set.tiles[number].corners.list()
+  @put_down(Area.at(cell, 2, 2).points(), @board.set.tiles[number].corners.list(), taken)
+}
+
+// So does the piece.
+pub fn Model.paste(self, piece: Board, origin: Point, taken: Chain) -> Outcome {
+  terrains = piece.ground.area().points().map(corner => piece.ground.at(corner))
+  @put_down(Area.at(origin, piece.ground.width, piece.ground.height).points(), terrains, taken)
+}
+
+fn Model.put_down(self, corners: [Point], terrains: [Terrain], taken: Chain) -> Outcome {
   pins = @board.ground.area().points().filter(corner => @board.is_pinned(corner))
   var outcome = Outcome { ground: @board.ground }
   for index, corner in corners { outcome.ground.put(corner, terrains[index]) }
