@@ -7,6 +7,7 @@ import ./effects {
 import ./grid { Area, Point }
 import ./history { History }
 import ./level { Level, Object, footprint }
+import ./pasting
 import ./tile_set { Terrain, TileNumber, TileSet }
 
 pub table Tool | title: Str {
@@ -41,15 +42,17 @@ pub type Action =
   | redo
   | start_box
   | copy_box
+  | start_preview
   | leave
 
-// A box reaches from its anchor to the cursor.
-pub type Mode = editing | box(anchor: Point)
+// A box reaches from its anchor to the cursor. A preview is of the clipboard, at the cursor.
+pub type Mode = editing | box(anchor: Point) | preview
 
 pub fn Mode.allows(self, action: Action) -> Bool {
   match action {
     :move(_, _) | :turn_page(_, _) | :select(_) | :select_next(_) | :undo | :redo => true
-    :fill | :remove_object => true
+    :apply => self is not :box(_)
+    :fill | :remove_object => self is not :preview
     :copy_box => self is :box(_)
     :leave => self is not :editing
     else => self is :editing
@@ -71,6 +74,7 @@ table Refusal     | message: Str {
   no_marks        | "No tiles are missing."
   lost_terrain    | "That step has a terrain that's no longer in the tile set."
   empty_palette   | "The tile set has none of these."
+  nothing_copied  | "Nothing is copied."
 }
 
 pub type App {
@@ -170,6 +174,7 @@ fn App.attempt(edit self, action: Action) {
     :select_next(step) => if @palette_size() > 0 {
       @select((@selected() + step).floor_mod(@palette_size()))
     }
+    :apply if @mode is :preview => @paste()
     :apply => @apply()
     :fill if @mode is :box(_) => @dab(@end_box())
     :fill if @tool == :terrain => brush.fill(edit @level.board, @cursor, @terrain())
@@ -196,6 +201,7 @@ fn App.attempt(edit self, action: Action) {
       @mode = :box(@cursor)
     }
     :copy_box => @take_copy(@end_box(), "Copied", "Locked")
+    :start_preview => @start_preview()
     :leave => @mode = :editing
   }
 }
@@ -219,6 +225,22 @@ fn App.cut(edit self, cells: Area) {
   @take_copy(cells, "Cut", "Locked and left")
   @level.remove_objects_inside(cells)
   brush.paint(edit @level.board, cells.corners().points(), @terrain())
+}
+
+fn App.start_preview(edit self) {
+  @is_pen_down = false
+  if @clipboard is none { fail Refusal.nothing_copied }
+  @mode = :preview
+}
+
+// The piece that Space would paste.
+pub fn App.held_piece(self) -> read Level? {
+  if @mode is :preview and @clipboard is some(piece) { piece } else { none }
+}
+
+fn App.paste(edit self) {
+  piece = @clipboard else panic("a preview only starts with a copy")
+  pasting.paste(edit @level, piece, @cursor) catch obstacle { @notice = obstacle.message() }
 }
 
 // The tile set isn't part of what's undone, so a step from before it changed is brought up to date.
@@ -274,12 +296,17 @@ spec fn is_heading(from: Point, to: Point, right: Int, down: Int) -> Bool {
     and (if down < 0 { to.y <= from.y } else { to.y >= from.y })
 }
 
-pub fn App.palette_size(self) -> Size { @tool.palette_size(@set()) }
+// The tool whose palette is on show. In a preview, the keys choose a terrain whatever the tool is.
+pub fn App.palette(self) -> Tool {
+  if @mode is :preview { :terrain } else { @tool }
+}
 
-pub fn App.selected(self) -> Size { @selections[Int(@tool)] }
+pub fn App.palette_size(self) -> Size { @palette().palette_size(@set()) }
+
+pub fn App.selected(self) -> Size { @selections[Int(@palette())] }
 
 fn App.select(edit self, position: Size) {
-  if position < @palette_size() { @selections[Int(@tool)] = position }
+  if position < @palette_size() { @selections[Int(@palette())] = position }
 }
 
 fn App.terrain(self) -> Terrain { @set().terrains.keys()[@selected()] }
@@ -293,6 +320,7 @@ pub fn App.held_object(self) -> Object? {
 // The cells in the box, or else those that Space would cover.
 pub fn App.target(self) -> Area {
   if @mode is :box(anchor) { return Area.at(anchor, 1, 1).including(@cursor) }
+  if @held_piece() is some(piece) { return piece.board.area_at(@cursor) }
   back = max(@brush_size - 1, 0) / 2
   area = match @tool {
     :terrain => Area.at(@cursor.moved(-back, -back), @brush_size, @brush_size)

@@ -7,6 +7,10 @@ import ./tile_set { Corners, Extent, Terrain, TileNumber, TileSet, lacks }
 
 pub type Cell = missing | chosen(TileNumber) | locked(TileNumber)
 
+fn Cell.number(self) -> TileNumber? {
+  if self is :chosen(number) | :locked(number) { number } else { none }
+}
+
 // What the user sees at a cell: a tile, or a mark with the corners of the tile that's needed.
 pub type Spot = tile(TileNumber) | missing(Corners)
 
@@ -279,22 +283,18 @@ pub fn Board.lock_in_way(self, piece: Board, origin: Point) -> Point? {
 }
 
 fn Board.agrees_with(self, piece: Board, origin: Point, cell: Point) -> Bool {
-  is_same_under(@cells, piece.cells, origin, cell)
-    and is_same_under(@ground, piece.ground, origin, cell)
-    and is_same_under(@ground, piece.ground, origin, cell.moved(1, 0))
-    and is_same_under(@ground, piece.ground, origin, cell.moved(0, 1))
-    and is_same_under(@ground, piece.ground, origin, cell.moved(1, 1))
+  own = cell.relative_to(origin)
+  (not piece.cells.has(own) or piece.cells.at(own).number() == @cells.at(cell).number())
+    and @keeps_corner(piece, origin, cell)
+    and @keeps_corner(piece, origin, cell.moved(1, 0))
+    and @keeps_corner(piece, origin, cell.moved(0, 1))
+    and @keeps_corner(piece, origin, cell.moved(1, 1))
 }
 
-// Whether a piece has the same as the map at this point, or doesn't cover it.
-fn is_same_under<T: Plain + Equal>(
-  map: Grid<T>,
-  piece: Grid<T>,
-  origin: Point,
-  point: Point,
-) -> Bool {
-  own = point.relative_to(origin)
-  not piece.has(own) or piece.at(own) == map.at(point)
+// Whether a piece has the same terrain at this corner, or doesn't cover it.
+fn Board.keeps_corner(self, piece: Board, origin: Point, corner: Point) -> Bool {
+  own = corner.relative_to(origin)
+  not piece.ground.has(own) or piece.ground.at(own) == @ground.at(corner)
 }
 
 // Takes a piece's tiles and locks, once its corners have been painted. A locked cell stays as it

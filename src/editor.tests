@@ -1,6 +1,9 @@
 // Boxes, copies and pastes, as the user types and sees them.
 import io
+import json
 import system { FakeDisk }
+import ./grid { Area }
+import ./level { Object }
 import ./samples { at, ground_rows, island_text }
 import ./users { User, down, escape, left, right, up }
 
@@ -29,6 +32,13 @@ fn User.copy_box(edit self, from: Point, to: Point) {
 
 fn User.copy_hill(edit self) { @copy_box(at(13, 8), at(6, 3)) }
 
+// Leaves the preview open.
+fn User.paste_at(edit self, x: Int, y: Int) {
+  @press("p")
+  @go_to(x, y)
+  @press(" ")
+}
+
 fn User.bottom_line(self) -> Text { @lines[23].trim() }
 
 test "f paints a box as one dab, which is one step to undo, and ends it" {
@@ -37,7 +47,8 @@ test "f paints a box as one dab, which is one step to undo, and ends it" {
   user.select(at(2, 1), at(4, 1))
   user.press("2f")
   expect user.corners() == "gssssssg gswwwwsg gswwwwsg gssssssg gggggggg"
-  expect user.app().mode == :editing
+  user.press("p")
+  expect user.bottom_line() == "Nothing is copied." and user.app().mode == :editing
 
   // The second fill changes nothing.
   user.press("bfu")
@@ -77,7 +88,7 @@ test "in a box, the keys for other things do nothing" {
   var user = User.new(7, 4)
   user.press("3-{right}{down} {right}{down} 2b{right}")
   before = user.editor.app
-  user.press(each(" ", "\r", "d", "\t", "+", "-", "l", "v", "m", "e", "n", "r", "b"))
+  user.press(each(" ", "\r", "d", "\t", "+", "-", "l", "v", "m", "e", "n", "r", "b", "p"))
   expect user.app() == before and user.editor.dialog is none
 }
 
@@ -134,4 +145,154 @@ test "a cut takes the objects off a box that's all locked" {
   user.press("l\t b2x")
   expect user.bottom_line() == "Cut 1x1. Objects: 1. Locked and left: 1."
   expect user.app().level.objects.value.is_empty()
+}
+
+// Checks that the island's hill has been pasted at 20,12, on a map that had these objects.
+fn User.expect_second_hill(self, island: Level, others: [Object]) {
+  for cell in Area.at(at(6, 3), 8, 6).points() {
+    expect @board().cells.at(cell.moved(14, 9)) == island.board.cells.at(cell)
+  }
+
+  expect [at(8, 8), at(22, 17)].all(cell => @board().cells.at(cell) == :locked(80))
+  expect @board().marks().is_empty()
+
+  objects = @app().level.objects.value
+  expect objects[..others.size] == others
+  expect objects[others.size..].map(each => "{each.stamp} {each.at.x},{each.at.y}").sorted()
+    == ["pine 21,14", "pine 22,13", "pine 23,14", "rock 25,15", "tree 27,17"]
+}
+
+test "a paste lands as it was copied, is one step to undo, and can be made again" {
+  var user = on_island()
+  island = user.app().level
+  user.copy_hill()
+  user.paste_at(20, 12)
+  pasted = user.app().level
+  user.expect_second_hill(island, island.objects.value)
+  expect pasted.objects.value.size == 21 and user.shows("*map.json")
+  user.press("u")
+  expect user.app().level == island
+  user.press("\r")
+  expect user.app().level == pasted
+}
+
+test "a cut and a paste move the hill, in two steps" {
+  var user = on_island()
+  island = user.app().level
+  user.select(at(6, 3), at(13, 8))
+  user.press("x")
+  others = user.app().level.objects
+  user.paste_at(20, 12)
+  user.expect_second_hill(island, others.value)
+  expect user.app().level.objects.value.size == 16
+  user.press("uu")
+  expect user.app().level == island
+}
+
+fn on_headland() -> User {
+  corners = "ccgswwwwwwww ccgswwwwwwww gggswwwwwwww sssswwwwwwww wwwwwwwwwwww wwwwwwwwwwww"
+  map = json.object()
+    .put("width", 11)
+    .put("height", 5)
+    .put("tiles", List.filled(5, List.filled(11, 0)))
+    .put("objects", List<Int>())
+    .put("missing", List<Int>())
+    .put("locked", List<Int>())
+    .put("corners", corners.words().map(row => "{row}"))
+  io.save("map.json", map.finish())
+  User.new(11, 5)
+}
+
+test "a paste gets strips outside it, no wider than each of its corners needs" {
+  var user = on_headland()
+  user.press("bc")
+  user.paste_at(7, 2)
+  expect user.corners()
+    == "ccgswssssssw ccgswsggggsw gggswsgccgsw sssswsgccgsw wwwwwsggggsw wwwwwssssssw"
+  expect user.board().count_locks() == 0 and user.board().marks().is_empty()
+
+  user.press("u{escape}")
+  user.copy_box(at(1, 0), at(3, 0))
+  user.paste_at(7, 2)
+  expect user.corners()
+    == "ccgswsssssww ccgswsgggsww gggswsgcgsww sssswsgcgsww wwwwwsgggsww wwwwwsssssww"
+}
+
+test "where a locked tile leaves no room for a strip, the piece lands and the spots are marked" {
+  var user = on_headland()
+  user.go_to(9, 2)
+  user.press("l")
+  water = user.board().spot(at(9, 2))
+  user.copy_box(at(0, 0), at(0, 0))
+  user.paste_at(7, 2)
+  expect user.board().corners(at(7, 2)).code() == "cc/cc" and user.board().marks().has(at(8, 2))
+  expect user.board().spot(at(9, 2)) == water and user.board().is_locked(at(9, 2))
+
+  user.press(escape)
+  user.press("m")
+  expect user.app().cursor == at(8, 2)
+  expect user.lines[4].contains("c┌┐w") and user.lines[5].contains("c└┘w")
+}
+
+test "a paste is refused whole, for the first of its reasons" {
+  var user = on_island()
+  island = user.app().level
+  user.copy_hill()
+  user.paste_at(21, 12)
+  expect user.bottom_line() == "That would hang off the map."
+  user.paste_at(7, 3)
+  expect user.bottom_line() == "The locked tile at 8,8 is in the way."
+  user.paste_at(6, 3)
+  expect user.bottom_line() == "The pine at 8,4 is in the way."
+
+  user.press(escape)
+  user.copy_box(at(0, 0), at(0, 0))
+  user.paste_at(8, 9)
+  expect user.bottom_line() == "The locked tile at 8,8 is in the way."
+  user.press("u")
+  expect user.shows("nothing to undo")
+    and not user.shows("*map.json")
+    and user.app().level == island
+}
+
+test "a lock is in the way of another variant, and stays locked under the same one" {
+  var user = User.new(7, 4)
+  user.copy_box(at(1, 1), at(2, 1))
+  user.press("l{right}ls")
+  before = user.app().level
+  user.paste_at(2, 1)
+  expect user.bottom_line() == "The locked tile at 2,1 is in the way."
+  user.paste_at(1, 1)
+  expect user.app().notice.is_empty() and user.app().level == before and not user.shows("*map.json")
+}
+
+test "the map's objects stay on a piece, and one that reaches under a copied object is named" {
+  var user = User.new(7, 4)
+  user.press("\t3 {right.repeat(4)}1 ")
+  user.copy_box(at(3, 0), at(4, 0))
+  user.paste_at(0, 1)
+  expect user.bottom_line() == "The house at 0,0 is in the way."
+  user.paste_at(1, 1)
+  expect user.app().level.objects.value.map(object => object.at) == [at(0, 0), at(4, 0), at(2, 1)]
+}
+
+test "p lifts the pen, and a preview chooses terrains but keeps the tool" {
+  var user = User.new(7, 4)
+  user.press("bc\t3d")
+  before = user.app().level
+  user.press("p{right}{right}2")
+  expect user.shows("water") and user.shows("Paste 1x1") and user.bottom_line().contains("paste")
+  user.press(escape)
+  user.press(right)
+  expect user.app().level == before and user.app().held_object()?.stamp == "house"
+  user.press("bf")
+  expect user.shows(": water")
+}
+
+test "in a preview, the keys for other things do nothing" {
+  var user = User.new(7, 4)
+  user.press("\t bc2p")
+  before = user.editor.app
+  user.press(each("f", "x", "\x1b[3~", "c", "d", "\t", "+", "l", "v", "m", "e", "n", "r", "b", "p"))
+  expect user.app() == before and user.editor.dialog is none
 }

@@ -26,7 +26,7 @@ pub fn draw_palette(edit frame: Frame, app: App) {
 }
 
 fn tallest_item(app: App) -> Int {
-  match app.tool {
+  match app.palette() {
     :terrain | :tile => app.set().rows
     :stamp => app.set().stamps.map((_, picture) => picture.size).max() else 0
   }
@@ -34,7 +34,7 @@ fn tallest_item(app: App) -> Int {
 
 fn item_at(app: App, position: Size) -> Item {
   set = app.set()
-  match app.tool {
+  match app.palette() {
     :terrain => {
       terrain = set.terrains.keys()[position]
       corners = Corners.all(terrain)

@@ -87,20 +87,26 @@ fn status_line(app: App, file_name: Str) {
 table hints(mode: Mode) -> Str {
   :editing => " Space put  d pen  1-9 choose  Tab tool  l lock  u undo  s save  q quit  ? help"
   :box(_)  => " Arrows stretch  c copy  x cut  f fill  1-9 terrain  Esc end  ? help"
+  :preview => " Arrows move  Space/Enter paste  u undo  U redo  Esc end  ? help"
 }
 
 fn tool_titles(app: App) {
   ui.row(
     gap: 1,
     () => for tool in Tool.all {
-      ui.label(tool.title, style: Style { reverse: tool == app.tool, dim: tool != app.tool })
+      ui.label(tool.title, style: Style {
+        reverse: tool == app.palette(),
+        dim: tool != app.palette(),
+      })
     },
   )
 }
 
 fn describe_brush(app: App) -> Text {
+  size = "{app.target().width()}x{app.target().height()}"
   brush = match app.tool {
-    _ if app.mode is :box(_) => "Box {app.target().width()}x{app.target().height()}"
+    _ if app.mode is :box(_) => "Box {size}"
+    _ if app.mode is :preview => "Paste {size}"
     :terrain if app.brush_size == 0 => "Brush corner"
     :terrain => "Brush {app.brush_size}x{app.brush_size}"
     :stamp => "x removes"

@@ -1,0 +1,56 @@
+// Pasting a piece, which is a small map, onto another. Both have the same tile set.
+import ./board { Board }
+import ./brush
+import ./grid { Point }
+import ./level { Level, Object, footprint }
+
+// What a paste is refused for.
+pub type Obstacle = edge | lock(Point) | object(Object)
+
+pub fn Obstacle.message(self) -> Text {
+  match self {
+    :edge => "That would hang off the map."
+    :lock(cell) => "The locked tile at {cell.x},{cell.y} is in the way."
+    :object(object) => "The {object.stamp} at {object.at.x},{object.at.y} is in the way."
+  }
+}
+
+// Puts the piece's top left at `origin`, or fails with an Obstacle.
+pub fn paste(edit level: Level, piece: Level, origin: Point) {
+  if find_obstacle(level, piece, origin) is some(obstacle) { fail obstacle }
+
+  brush.paste(edit level.board, piece.board, origin)
+  if not piece.objects.value.is_empty() {
+    level.objects.edit_value(objects => objects.append(objects_at(piece, origin)))
+  }
+}
+
+pub fn find_obstacle(level: Level, piece: Level, origin: Point) -> Obstacle? {
+  (board, objects) = (level.board, objects_at(piece, origin))
+  map = board.cells.area()
+  if not map.contains(piece.board.area_at(origin)) { return :edge }
+
+  // An object sticks out of the piece if its stamp has grown since it was copied.
+  if not objects.all(object => map.contains(footprint(board, object))) { return :edge }
+  if board.lock_in_way(piece.board, origin) is some(cell) { return :lock(cell) }
+  :object(try covered_objects(level, objects).min_by(object => (object.at.y, object.at.x)))
+}
+
+fn objects_at(piece: Level, origin: Point) -> List<Object> {
+  piece.objects.value.map(object => object.moved(origin.x, origin.y))
+}
+
+// The objects that `added` would be put over. If a stamp has grown, that can include some of them.
+fn covered_objects(level: Level, added: [Object]) -> List<Object> {
+  var cells = Set<Point>(), own = List<Object>()
+  for object in reverse added {
+    if stands_on(level.board, object, cells) { own.push(object) }
+    cells.extend(footprint(level.board, object).points())
+  }
+
+  level.objects.value.filter(object => stands_on(level.board, object, cells)) + own
+}
+
+fn stands_on(board: Board, object: Object, cells: Set<Point>) -> Bool {
+  footprint(board, object).points().any(cell => cells.has(cell))
+}
