@@ -400,20 +400,24 @@ fn App.go_to_next_mark(edit self) {
     "Mark {index + 1} of {marks.size}. {needed.code()} is needed at {count.with_noun("spot")}."
 }
 
-// Scrolls as little as will keep the cursor in a window of this many cells.
+// Scrolls as little as will keep the cursor, or a preview, in a window of this many cells.
 pub fn App.fit_window(edit self, width: Int, height: Int) {
   require width >= 1, height >= 1, @level.board.cells.has(@cursor)
   claim @window.has(@cursor)
 
-  left = scrolled(@window.left, width, @cursor.x, @level.board.cells.width)
-  top = scrolled(@window.top, height, @cursor.y, @level.board.cells.height)
+  wanted = if @mode is :preview { @target() } else { Area.at(@cursor, 1, 1) }
+  left = scrolled(@window.left, width, @cursor.x, wanted.width(), @level.board.cells.width)
+  top = scrolled(@window.top, height, @cursor.y, wanted.height(), @level.board.cells.height)
   @window = Area.at(Point { x: left, y: top }, width, height)
 }
 
 // Scrolling starts this many cells before the cursor reaches the window's edge.
 const scroll_margin = 2
 
-fn scrolled(start: Int, span: Int, cursor: Int, limit: Int) -> Int {
-  margin = min(scroll_margin, (span - 1) / 2)
-  start.clamp(cursor + margin + 1 - span, cursor - margin).clamp(0, max(limit - span, 0))
+// Shows `wanted` cells from the cursor on. If they can't all fit, it keeps the margin before them,
+// so that the user can line them up.
+fn scrolled(start: Int, span: Int, cursor: Int, wanted: Int, limit: Int) -> Int {
+  shown = if wanted <= span { wanted } else { max(span - 2 * scroll_margin, 1) }
+  margin = min(scroll_margin, (span - shown) / 2)
+  start.clamp(cursor + margin + shown - span, cursor - margin).clamp(0, max(limit - span, 0))
 }

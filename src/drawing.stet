@@ -2,13 +2,21 @@
 import colors
 import extra/tui { Color, Frame, Style }
 import ./app { App }
+import ./board { Spot }
 import ./grid { Area, Point }
 import ./level { Object, footprint }
+import ./pasting
 import ./tile_set { Corners, Glyph, Picture, Terrain, TileSet, Tint }
 
 const mark_style = Style { color: :rgb(255, 255, 255), background: :rgb(200, 20, 130), bold: true }
 
 const lock_style = Style { color: :rgb(255, 215, 0), background: :rgb(60, 50, 20) }
+
+const refused_style = Style {
+  color: :rgb(255, 255, 255),
+  background: :rgb(190, 20, 20),
+  bold: true,
+}
 
 // Where the screen has the letters of marks and the dots of locks, so that the cursor can spare
 // them.
@@ -22,28 +30,48 @@ pub fn draw_map(edit frame: Frame, app: App) {
   visible = window.within(board.cells.area())
   for cell in visible.points() {
     origin = on_screen(app, cell)
-    if board.spot(cell) is :tile(number) {
+    if shown_spot(app, cell) is :tile(number) {
       tile = app.set().tiles[number]
       draw_picture(edit frame, origin, app.set(), tile.corners, tile.picture)
     }
   }
 
-  for object in app.level.objects.value {
-    if footprint(board, object).overlaps(visible) { draw_object(edit frame, app, object) }
+  draw_objects(edit frame, app, app.level.objects.value, visible)
+  if app.held_piece() is some(piece) {
+    draw_objects(edit frame, app, pasting.objects_at(piece, app.cursor), visible)
   }
 
   // These come after the objects, so that nothing can hide them.
   var signs = Signs {}
   for cell in visible.points() {
     origin = on_screen(app, cell)
-    if board.spot(cell) is :missing(corners) {
+    if shown_spot(app, cell) is :missing(corners) {
       signs.draw_mark(edit frame, origin, app.set(), corners)
     }
 
-    if board.is_locked(cell) { signs.draw_lock(edit frame, origin, app.set()) }
+    if shows_lock(app, cell) { signs.draw_lock(edit frame, origin, app.set()) }
   }
 
   draw_cursor(edit frame, app, signs)
+}
+
+// A preview covers the map's ground, but not its locks or its objects, since those would stay.
+fn shown_spot(app: App, cell: Point) -> Spot {
+  own = cell.relative_to(app.cursor)
+  if app.held_piece() is some(piece) and piece.board.cells.has(own) { return piece.board.spot(own) }
+  app.level.board.spot(cell)
+}
+
+fn shown_corners(app: App, cell: Point) -> Corners {
+  match shown_spot(app, cell) {
+    :tile(number) => app.set().tiles[number].corners
+    :missing(corners) => corners
+  }
+}
+
+fn shows_lock(app: App, cell: Point) -> Bool {
+  app.level.board.is_locked(cell)
+    or (app.held_piece() is some(piece) and piece.board.is_locked(cell.relative_to(app.cursor)))
 }
 
 // Where a cell's top left character goes.
@@ -70,6 +98,12 @@ pub fn draw_picture(
   }
 }
 
+fn draw_objects(edit frame: Frame, app: App, objects: [Object], visible: Area) {
+  for object in objects {
+    if footprint(app.level.board, object).overlaps(visible) { draw_object(edit frame, app, object) }
+  }
+}
+
 fn draw_object(edit frame: Frame, app: App, object: Object) {
   set = app.set()
   origin = on_screen(app, object.at)
@@ -78,7 +112,7 @@ fn draw_object(edit frame: Frame, app: App, object: Object) {
     for column, glyph in glyphs {
       cell = object.at.moved(column / set.columns, row / set.rows)
       if glyph == (Glyph { char: ' ' }) or not app.level.board.cells.has(cell) { continue }
-      ground = ground_tint(set, app.level.board.corners(cell), column % set.columns, row % set.rows)
+      ground = ground_tint(set, shown_corners(app, cell), column % set.columns, row % set.rows)
       style = style_of(tint_of(set, glyph).over(ground))
       frame.put(origin.x + column, origin.y + row, "{glyph.char}", style)
     }
@@ -116,15 +150,21 @@ fn Signs.draw_around(self, edit frame: Frame, place: Point, char: Char, style: S
   }
 }
 
-// Draws the lines between a frame's corners, which may be far off the screen.
-fn Signs.draw_sides(self, edit frame: Frame, first: Point, last: Point, style: Style) {
-  for y in max(first.y, 0)..min(last.y + 1, frame.rows) {
-    for x in max(first.x, 0)..min(last.x + 1, frame.columns) {
-      (is_level, is_upright) = (y == first.y or y == last.y, x == first.x or x == last.x)
-      if is_level != is_upright and not @dots.has(Point { x, y }) {
-        @draw_around(edit frame, Point { x, y }, if is_level { '─' } else { '│' }, style, 0)
-      }
-    }
+// Draws a rectangle, which may reach far off the screen. `lines` has the characters for going
+// across and for going down.
+fn Signs.draw_outline(
+  self,
+  edit frame: Frame,
+  first: Point,
+  last: Point,
+  lines: (Char, Char),
+  style: Style,
+) {
+  area = Area.at(first, 1, 1).including(last)
+  screen = Area { left: 0, top: 0, right: frame.columns, bottom: frame.rows }
+  for place in area.within(screen).points_outside(area.grown(-1)) {
+    line = if place.y == first.y or place.y == last.y { lines.0 } else { lines.1 }
+    @draw_around(edit frame, place, if @dots.has(place) { '●' } else { line }, style, aside: 0)
   }
 }
 
@@ -141,7 +181,14 @@ fn draw_cursor(edit frame: Frame, app: App, signs: Signs) {
   }
 
   last = on_screen(app, Point { x: area.right, y: area.bottom }).moved(-1, -1)
-  if app.mode is :box(_) { signs.draw_sides(edit frame, first, last, style) }
+  if app.mode is :box(_) {
+    signs.draw_outline(edit frame, first, last, ('─', '│'), style)
+  }
+
+  if app.held_piece() is some(piece)
+      and pasting.find_obstacle(app.level, piece, app.cursor) is not none {
+    return signs.draw_outline(edit frame, first, last, ('╳', '╳'), refused_style)
+  }
 
   // Locks and variants act on the cursor's own cell, so that's shown inside a wide target.
   if area.width() > 1 or area.height() > 1 {

@@ -296,3 +296,42 @@ test "in a preview, the keys for other things do nothing" {
   user.press(each("f", "x", "\x1b[3~", "c", "d", "\t", "+", "l", "v", "m", "e", "n", "r", "b", "p"))
   expect user.app() == before and user.editor.dialog is none
 }
+
+fn User.count_shown(self, text: Str) -> Int { @lines.sum(line => line.count(text)) }
+
+test "a preview scrolls into view whole, and is never saved" {
+  var user = on_island()
+  user.copy_hill()
+  user.press("p")
+  user.go_to(20, 12)
+  expect user.count_shown("▟^^▙") == 3
+    and user.count_shown("≡≡") == 1
+    and user.count_shown("●") == 1
+  expect not user.shows("╳") and not user.shows("*map.json")
+  user.press("s")
+  expect io.read_text("map.json") == island_text()
+  user.press(escape)
+  expect not user.shows("▟^^▙") and not user.shows("≡≡") and not user.shows("●")
+}
+
+test "a preview is crossed out just where Space is refused" {
+  var user = on_island()
+  user.copy_hill()
+  user.press("p")
+  (x, y, is_refused) =
+    each((21, 12, true), (27, 17, true), (7, 3, true), (6, 3, true), (0, 0, true), (20, 0, false))
+  user.go_to(x, y)
+  expect user.shows("╳") == is_refused
+  user.press(" ")
+  expect user.app().has_unsaved_edits() != is_refused
+}
+
+test "a preview that's larger than the screen starts near its top left" {
+  var user = User.new(60, 60)
+  user.copy_box(at(0, 0), at(19, 19))
+  user.press("p")
+  expect (user.app().window.left, user.app().window.top) == (17, 17)
+  user.session.resize((each(0, 30, 300), each(0, 3, 100)))
+  user.press(" ")
+  expect user.app().has_unsaved_edits()
+}

@@ -36,7 +36,7 @@ pub fn find_obstacle(level: Level, piece: Level, origin: Point) -> Obstacle? {
   :object(try covered_objects(level, objects).min_by(object => (object.at.y, object.at.x)))
 }
 
-fn objects_at(piece: Level, origin: Point) -> List<Object> {
+pub fn objects_at(piece: Level, origin: Point) -> List<Object> {
   piece.objects.value.map(object => object.moved(origin.x, origin.y))
 }
 
