@@ -6,7 +6,7 @@ import ./effects {
 }
 import ./grid { Area, Point }
 import ./history { History }
-import ./level { Level, Object, footprint }
+import ./level { Level, LostTerrain, Object, footprint }
 import ./pasting
 import ./tile_set { Terrain, TileNumber, TileSet }
 
@@ -75,6 +75,7 @@ table Refusal     | message: Str {
   lost_terrain    | "That step has a terrain that's no longer in the tile set."
   empty_palette   | "The tile set has none of these."
   nothing_copied  | "Nothing is copied."
+  stale_copy      | "The copy has a terrain that's no longer in the tile set."
 }
 
 pub type App {
@@ -126,6 +127,12 @@ pub fn App.use_set(edit self, take set: Frozen<TileSet>) {
   claim identical(@level.objects, old @level.objects)
 
   @level.use_set(set)
+
+  // A copy that has a lost terrain waits with the old set, and can't be previewed meanwhile.
+  if edit @clipboard is some(piece) {
+    piece.use_set(@level.board.set) catch LostTerrain(_) {}
+  }
+
   for tool in Tool.all {
     if @selections[Int(tool)] >= tool.palette_size(@set()) { @selections[Int(tool)] = 0 }
   }
@@ -229,7 +236,8 @@ fn App.cut(edit self, cells: Area) {
 
 fn App.start_preview(edit self) {
   @is_pen_down = false
-  if @clipboard is none { fail Refusal.nothing_copied }
+  piece = @clipboard else fail Refusal.nothing_copied
+  if piece.board.set != @level.board.set { fail Refusal.stale_copy }
   @mode = :preview
 }
 

@@ -4,7 +4,7 @@ import json
 import system { FakeDisk }
 import ./grid { Area }
 import ./level { Object }
-import ./samples { at, ground_rows, island_text }
+import ./samples { at, example_text, ground_rows, island_text }
 import ./users { User, down, escape, left, right, up }
 
 with Fs, Disk = FakeDisk.new()
@@ -334,4 +334,83 @@ test "a preview that's larger than the screen starts near its top left" {
   user.session.resize((each(0, 30, 300), each(0, 3, 100)))
   user.press(" ")
   expect user.app().has_unsaved_edits()
+}
+
+fn User.reload(edit self, tiles: Str) {
+  io.save("my.tiles", tiles)
+  @press("r")
+  expect @shows("Read the tile set.")
+}
+
+test "the copy follows the set: a lost tile is picked again, or if it's locked, it's marked" {
+  var user = User.new(7, 4)
+  user.press("{right}{down}l")
+  user.copy_box(at(1, 1), at(2, 1))
+  expect [at(1, 1), at(2, 1)].map(cell => user.board().spot(cell)) == [:tile(2), :tile(4)]
+
+  (grass, water) = ("terrain g grass #8fce62 on #4f9440\n", "terrain w water #8cc4f0 on #2c68ad\n")
+  user.reload(
+    example_text()
+      .replace("tile 2 gg/gg weight 4\n  | \"  |\n  |    |\n", "")
+      .replace("tile 4 gg/gg\n  |  * | ..f.\n  |,   |\n", "")
+      .replace(grass + water, water + grass)
+  )
+
+  user.paste_at(4, 2)
+  expect user.app().set().terrains.keys()[0] == 'w'
+  expect ground_rows(user.board()).all(row => row == "gggggggg")
+  expect user.board().cells.at(at(4, 2)) == :locked(2) and user.shows("MISSING gg/gg")
+  expect user.board().cells.at(at(5, 2)) is :chosen(1 | 3 | 5)
+}
+
+test "as on the map, a tile of the copy that's been picked again stays when the old one is back" {
+  var user = User.new(7, 4)
+  user.copy_box(at(2, 1), at(2, 1))
+  user.reload(example_text().replace("tile 4 gg/gg", "tile 4 ss/ss"))
+  user.reload(example_text())
+  user.paste_at(4, 2)
+  expect user.board().cells.at(at(4, 2)) is :chosen(1 | 2 | 3 | 5)
+}
+
+test "a tile that's drawn for a mark fills it in the copy too" {
+  var user = User.new(7, 4)
+  user.press("3-{right}{down} {right}{down} mbcediag\r")
+  user.paste_at(5, 1)
+  expect user.board().cells.at(at(5, 1)) == :chosen(81)
+}
+
+test "p is refused for as long as the set lacks one of the copy's terrains" {
+  var user = User.new(3, 1)
+  user.press("2 bcu")
+  user.reload("size 1x1\nterrain g grass\ntile 1 gg/gg\n|.|")
+  user.press("p")
+  expect user.bottom_line() == "The copy has a terrain that's no longer in the tile set."
+  expect user.app().mode == :editing
+  user.reload(example_text())
+  user.paste_at(2, 0)
+  expect user.corners() == "gsww gsww"
+}
+
+test "a copied object whose stamp has gone is kept" {
+  var user = User.new(3, 1)
+  user.press("\t4 bc")
+  user.reload(example_text().replace("stamp rock", "stamp stone"))
+  user.paste_at(2, 0)
+  expect user.shows("+ rock (not in the tile set)")
+}
+
+test "a copied object whose stamp has grown isn't put off the map, or over another" {
+  var user = User.new(7, 2, example_text() + "stamp log\n|====|\n")
+  user.press("\t5 {right} bc{right.repeat(3)}\t ")
+  user.reload(example_text() + "stamp log\n|========|\n")
+  user.paste_at(6, 0)
+  expect user.bottom_line() == "That would hang off the map."
+  user.paste_at(3, 0)
+  expect user.bottom_line() == "The log at 4,0 is in the way."
+
+  // The first two logs overlap now.
+  user.press(escape)
+  user.copy_box(at(0, 0), at(2, 0))
+  user.paste_at(2, 1)
+  expect user.bottom_line() == "The log at 2,1 is in the way."
 }
