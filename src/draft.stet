@@ -161,7 +161,9 @@ fn Draft.add_strips(
     }
   }
 
-  before = @ground
+  // What each strip has replaced. A piece calls this for every corner of its edge, so a copy of the
+  // ground would cost far more than the strips do.
+  var replaced = Map<Point, Terrain>()
   var waiting = Deque<Point>()
   for done, source in sources {
     invariant waiting.items() == sources[..done]
@@ -208,7 +210,8 @@ fn Draft.add_strips(
       if not @ground.has(neighbor) { continue }
       if routes.distance(@ground.at(neighbor)) is some(far) and far > allowed {
         if board.is_pinned(neighbor) or (spared is some(area) and area.has(neighbor)) { continue }
-        @lay(neighbor, Strip { from: before.at(neighbor), distance: allowed }, routes)
+        from = replaced.get_or_insert(neighbor, @ground.at(neighbor))
+        @lay(neighbor, Strip { from, distance: allowed }, routes)
         waiting.push_back(neighbor)
       }
     }
