@@ -1,6 +1,10 @@
 # Notes
 
 ## Open questions
+- What should a paste do where rule 13 can't be kept? A tile of three terrains, such as gs/ws, can put
+  grass beside water on a piece's edge, and the set may have no tile that could go next to that. With
+  such tiles, a paste searches for a few more corners to change outside the piece. If it finds no way,
+  it lands with its usual strips and the spots are marked, since the ticket gives no such refusal.
 - Should a copy be refused if its own objects overlap, because a stamp has grown? The map keeps such
   objects, but a paste mustn't put an object over another. For now it's refused.
 

@@ -6,13 +6,13 @@
 // fewest clashes.
 //
 // This module only proposes corners. The board picks the tiles, and keeps its own rules.
-part draft, placing, proofs/draft
+part draft, mending, placing, proofs/draft
 
 import ./board { Board, adds_no_locks, is_corner_of, keeps_locks, keeps_variant, keeps_variants }
 import ./clashes { is_cell, is_no_worse, surround }
 import ./grid { Area, Grid, Point }
 import ./routes { Routes, are_alternatives }
-import ./tile_set { Terrain, TileNumber, has_join }
+import ./tile_set { Corners, Terrain, TileNumber, TileSet, has_join }
 
 // Paints these corners. Any that are off the map or pinned by a lock are left out.
 pub fn paint(edit board: Board, corners: [Point], terrain: Terrain) {
@@ -179,8 +179,7 @@ pub fn paste(edit board: Board, piece: Board, origin: Point) {
   proved require board.cells.area().contains(piece.area_at(origin))
   proved require board.lock_in_way(piece, origin) is none
 
-  draft =
-    Draft.of_piece(board, piece, origin).surrounded_best(board, piece.area_at(origin).corners())
+  draft = Draft.of_piece(board, piece, origin).edged(board, piece.area_at(origin).corners())
   board.repaint(draft.touched, draft.ground)
   board.take_tiles(piece, origin)
 }

@@ -2,6 +2,7 @@ import random
 import ./samples {
   at, every_cell, example_text, ground_rows, joining, joining_text, marked_cells, set_from,
 }
+import ./strip_model { Model }
 import ./tile_set { TileSet }
 
 // Water joins sand, sand joins grass, and grass joins cliff and forest.
@@ -319,4 +320,76 @@ test "with one chain between any two terrains, a paste leaves no mark, and no ne
       })
     }
   }
+}
+
+// Changes corners at random, wherever that leaves no clash.
+fn roughen(edit rng: random.Rng, edit board: Board) {
+  terrains = board.set.terrains.keys()
+  var ground = copy board.ground
+  for _ in 0..2000 {
+    corner = at(rng.below(11), rng.below(11))
+    was = ground.at(corner)
+    ground.put(corner, terrains[rng.below(terrains.size)])
+    near = Area.at(corner.moved(-1, -1), 2, 2).within(board.cells.area()).points()
+    if clashes.count(board.set.value, ground, near) > 0 { ground.put(corner, was) }
+  }
+
+  board.repaint(ground.area(), ground)
+}
+
+test "with tiles of three terrains, a piece lands whole, and leaves no mark where it came from" (
+  seed: Int,
+) {
+  var rng = random.new(seed), text = joining_text("gswc", ["gs", "sw", "gc"])
+  for number in 900..990 {
+    [a, b, c, d] = List.filled_by(4, _ => Char("gswc"[rng.below(4)])) else panic("there are four")
+    if Set.of([a, b, c, d]).size > 2 { text.add("tile {number} {a}{b}/{c}{d}\n|..|\n") }
+  }
+
+  var before = draw_dabs(edit rng, set_from(text))
+  roughen(edit rng, edit before)
+  before.lock(at(rng.below(10), rng.below(10)))
+  home = at(rng.below(8), rng.below(8))
+  piece = before.cropped(Area.at(home, 3, 3))
+  for origin in [home, at(rng.below(8), rng.below(8))] {
+    if before.lock_in_way(piece, origin) is not none { continue }
+    var board = copy before
+    paste(edit board, piece, origin)
+    expect board.cropped(piece.area_at(origin)).ground == piece.ground
+    model = Model.new(before)
+    expect model.clashes(board.ground) <= model.clashes(model.paste(piece, origin, []).ground)
+    expect origin != home or marked_cells(board) == []
+  }
+}
+
+// A map with these corners, whose set has these tiles as well as those for grass, sand and water.
+fn with_junctions(codes: [Str], rows: [Str]) -> Board {
+  var text = joining_text("gsw", ["gs", "sw"])
+  for index, code in codes { text.add("tile {900 + index} {code}\n|..|\n") }
+  var ground = Grid.filled(rows[0].size, rows.size, 'g')
+  for corner in ground.area().points() { ground.put(corner, Char(rows[corner.y][corner.x])) }
+  var board = Board.new(set_from(text), ground.width - 1, ground.height - 1, 'g')
+  board.repaint(ground.area(), ground)
+  board
+}
+
+test "a strip that cuts through a tile of three terrains goes on until nothing clashes" {
+  var board = with_junctions(["gg/sw", "gs/ws"], ["ggggs", "ggsws"])
+  expect marked_cells(board) == []
+  paste(edit board, Board.new(board.set, 1, 1, 'w'), at(0, 0))
+  expect ground_rows(board) == ["wwsgs", "wwsgs"] and marked_cells(board) == []
+}
+
+test "a piece whose edge has grass beside water gets a tile that has them too" {
+  source = with_junctions(["gg/sw", "gs/ws"], ["ggs", "sws"])
+  var board = Board.new(source.set, 4, 1, 'w')
+  paste(edit board, source.cropped(Area.at(at(1, 0), 1, 1)), at(3, 0))
+  expect ground_rows(board) == ["wsggs", "wssws"] and marked_cells(board) == []
+}
+
+test "if no tile of the set can go beside a piece, it lands and the spot is marked" {
+  piece = with_junctions(["gs/ws"], ["gs", "ws"])
+  var board = Board.new(piece.set, 2, 1, 's')
+  paste(edit board, piece, at(1, 0))
+  expect ground_rows(board) == ["sgs", "sws"] and marked_cells(board) == [at(0, 0)]
 }

@@ -36,6 +36,12 @@ fn Draft.of_piece(board: Board, piece: Board, origin: Point) -> Draft {
 // The corners that strips start from, in reading order.
 fn edge_of(piece: Area) -> List<Point> { piece.points_outside(piece.grown(-1)) }
 
+// The board's cells in `area`, apart from those of the piece whose corners are `piece`.
+fn cells_around(board: Board, piece: Area, area: Area) -> List<Point> {
+  own = Area { ..piece, right: piece.right - 1, bottom: piece.bottom - 1 }
+  area.within(board.cells.area()).points_outside(own)
+}
+
 // The routes to each terrain on a piece's edge.
 type Plan = List<Routes>
 
@@ -66,8 +72,7 @@ fn Draft.surrounded_best(self, board: Board, piece: Area) -> Draft {
 
   // These cells have every corner that a strip can cover, whichever routes it takes.
   reach = longest_in(plan)
-  own_cells = Area { ..piece, right: piece.right - 1, bottom: piece.bottom - 1 }
-  cells = piece.grown(reach).within(board.cells.area()).points_outside(own_cells)
+  cells = cells_around(board, piece, piece.grown(reach))
 
   for at in 0..plan.size {
     invariant every routes in plan { identical(routes.set, set) }
