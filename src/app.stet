@@ -2,7 +2,8 @@
 import ./board { adds_no_locks, keeps_locks, keeps_variant, keeps_what_fits }
 import ./brush
 import ./effects {
-  is_allowed, is_between, keeps_set_and_objects, only_goes_to, only_puts, only_toggles, only_varies,
+  has_copy, is_allowed, is_between, is_clipboard_right, keeps_set_and_objects, only_cuts,
+  only_goes_to, only_pastes, only_puts, only_toggles, only_varies,
 }
 import ./grid { Area, Point }
 import ./history { History }
@@ -104,6 +105,7 @@ pub type App {
 }
   claim @saved_revision <= @history.last_revision
   claim @mode is :editing or not @is_pen_down
+  claim if @mode is :box(_) { @tool == :terrain }
   claim every pub method except [perform, use_set] { identical(@level, old @level) }
 
 pub fn App.new(take level: Level) -> App { App { level } }
@@ -140,6 +142,7 @@ pub fn App.use_set(edit self, take set: Frozen<TileSet>) {
 
 pub fn App.perform(edit self, action: Action) {
   claim is_allowed(old self, action, self)
+  claim is_clipboard_right(old self, action, self)
 
   // An edit has to be saved, and only undo or redo can make that unnecessary.
   claim if action is not (:undo | :redo)
@@ -171,7 +174,9 @@ pub fn App.perform(edit self, action: Action) {
 }
 
 fn App.attempt(edit self, action: Action) {
+  proved require @mode.allows(action)
   claim is_allowed(old self, action, self)
+  claim is_clipboard_right(old self, action, self)
   claim action is :undo | :redo or identical(@history, old @history)
 
   match action {
@@ -229,6 +234,8 @@ fn App.take_copy(edit self, cells: Area, done: Str, locks: Str) {
 }
 
 fn App.cut(edit self, cells: Area) {
+  claim only_cuts(old @level, @level, cells) and has_copy(old @level, self, cells)
+
   @take_copy(cells, "Cut", "Locked and left")
   @level.remove_objects_inside(cells)
   brush.paint(edit @level.board, cells.corners().points(), @terrain())
@@ -247,6 +254,8 @@ pub fn App.held_piece(self) -> read Level? {
 }
 
 fn App.paste(edit self) {
+  claim only_pastes(old self, self)
+
   piece = @clipboard else panic("a preview only starts with a copy")
   pasting.paste(edit @level, piece, @cursor) catch obstacle { @notice = obstacle.message() }
 }
@@ -425,7 +434,7 @@ const scroll_margin = 2
 // Shows `wanted` cells from the cursor on. If they can't all fit, it keeps the margin before them,
 // so that the user can line them up.
 fn scrolled(start: Int, span: Int, cursor: Int, wanted: Int, limit: Int) -> Int {
-  shown = if wanted <= span { wanted } else { max(span - 2 * scroll_margin, 1) }
+  shown = max(if wanted <= span { wanted } else { span - 2 * scroll_margin }, 1)
   margin = min(scroll_margin, (span - shown) / 2)
   start.clamp(cursor + margin + shown - span, cursor - margin).clamp(0, max(limit - span, 0))
 }

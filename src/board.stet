@@ -2,7 +2,7 @@
 //
 // The corner at a point is the top left one of the cell at that point. Cells that touch read the
 // same corners, so tiles that each fit their own corners also agree with each other.
-import ./grid { Area, Grid, Point, is_behind }
+import ./grid { Area, Grid, Point, is_behind, is_over }
 import ./tile_set { Corners, Extent, Terrain, TileNumber, TileSet, lacks }
 
 pub type Cell = missing | chosen(TileNumber) | locked(TileNumber)
@@ -79,6 +79,44 @@ pub spec fn keeps_what_fits(was: Board, now: Board) -> Bool {
   }
 }
 
+// Each of the piece's corners, tile numbers and locks is on the board, and so are the locks that
+// were.
+pub spec fn has_landed(was: Board, piece: Board, origin: Point, now: Board) -> Bool {
+  piece.ground.lies_in(now.ground, origin) and every own: Point {
+    every cell: Point {
+      if piece.cells.has(own) and is_over(own, origin, cell) {
+        now.cells.has(cell)
+          and now.cells.at(cell).number() == piece.cells.at(own).number()
+          and now.is_locked(cell) == (piece.is_locked(own) or was.is_locked(cell))
+      }
+    }
+  }
+}
+
+pub spec fn covers(piece: Board, origin: Point, cell: Point) -> Bool {
+  0 <= cell.x - origin.x < piece.cells.width and 0 <= cell.y - origin.y < piece.cells.height
+}
+
+pub spec fn respects_locks(board: Board, piece: Board, origin: Point) -> Bool {
+  every cell: Point {
+    if board.is_locked(cell) { respects_lock(board, piece, origin, cell) }
+  }
+}
+
+// As far as the piece covers this cell, it has the same number and the same corners.
+spec fn respects_lock(board: Board, piece: Board, origin: Point, cell: Point) -> Bool {
+  every own: Point {
+    (if piece.cells.has(own) and is_over(own, origin, cell) {
+      piece.cells.at(own).number() == board.cells.at(cell).number()
+    })
+      and every corner: Point {
+        if piece.ground.has(own) and is_over(own, origin, corner) and is_corner_of(cell, corner) {
+          piece.ground.at(own) == board.ground.at(corner)
+        }
+      }
+  }
+}
+
 spec fn surrounds(ground: Grid<Terrain>, cells: Grid<Cell>) -> Bool {
   ground.width == cells.width + 1 and ground.height == cells.height + 1
 }
@@ -132,7 +170,45 @@ pub fn Board.restore(
 
 // A board of just these cells.
 pub fn Board.cropped(self, area: Area) -> Board {
-  Board { set: @set, ground: @ground.cropped(area.corners()), cells: @cells.cropped(area) }
+  claim is_part(result, self, area)
+
+  (ground, cells) = (@ground.cropped(area.corners()), @cells.cropped(area))
+  prove every own: Point {
+    if cells.has(own) {
+      is_settled(@set.value, cells.at(own), corners_of(ground, own))
+    }
+  } by {
+    cell = Point { x: area.left + own.x, y: area.top + own.y }
+    same_corners(ground, @ground, own, area.origin(), cell)
+  }
+
+  Board { set: @set, ground, cells }
+}
+
+// A piece's cell has the same corners as the one that it's over.
+proof fn same_corners(
+  piece: Grid<Terrain>,
+  whole: Grid<Terrain>,
+  own: Point,
+  origin: Point,
+  cell: Point,
+) {
+  require piece.lies_in(whole, origin), is_over(own, origin, cell)
+  require 0 <= own.x < piece.width - 1, 0 <= own.y < piece.height - 1
+  claim corners_of(piece, own) == corners_of(whole, cell)
+
+  prove whole.has(cell) and whole.at(cell) == piece.at(own)
+  prove is_over(own.moved(1, 0), origin, cell.moved(1, 0))
+  prove is_over(own.moved(0, 1), origin, cell.moved(0, 1))
+  prove is_over(own.moved(1, 1), origin, cell.moved(1, 1))
+}
+
+// `piece` has all of the board's corners, tiles and locks in `area`, and no more.
+pub spec fn is_part(piece: Board, board: Board, area: Area) -> Bool {
+  piece.cells.width == area.right - area.left
+    and piece.cells.height == area.bottom - area.top
+    and piece.ground.lies_in(board.ground, area.origin())
+    and piece.cells.lies_in(board.cells, area.origin())
 }
 
 pub fn Board.corners(self, point: Point) -> Corners { corners_of(@ground, point) }
@@ -271,9 +347,17 @@ pub fn Board.area_at(self, origin: Point) -> Area { Area.at(origin, @cells.width
 
 // The first locked cell, in reading order, whose number or corners a piece would change.
 pub fn Board.lock_in_way(self, piece: Board, origin: Point) -> Point? {
+  claim if result is none { respects_locks(self, piece, origin) }
+
   near = piece.area_at(origin).grown(1)
   for y in near.top..near.bottom {
     for x in near.left..near.right {
+      invariant every done: Point {
+        if is_behind(near, x, y, done) and @is_locked(done) {
+          respects_lock(self, piece, origin, done)
+        }
+      }
+
       cell = Point { x, y }
       if @is_locked(cell) and not @agrees_with(piece, origin, cell) { return cell }
     }
@@ -283,6 +367,8 @@ pub fn Board.lock_in_way(self, piece: Board, origin: Point) -> Point? {
 }
 
 fn Board.agrees_with(self, piece: Board, origin: Point, cell: Point) -> Bool {
+  claim if result { respects_lock(self, piece, origin, cell) }
+
   own = cell.relative_to(origin)
   (not piece.cells.has(own) or piece.cells.at(own).number() == @cells.at(cell).number())
     and @keeps_corner(piece, origin, cell)
@@ -301,17 +387,46 @@ fn Board.keeps_corner(self, piece: Board, origin: Point, corner: Point) -> Bool 
 // is.
 pub fn Board.take_tiles(edit self, piece: Board, origin: Point) {
   require piece.set == @set
+  proved require piece.ground.lies_in(@ground, origin), respects_locks(self, piece, origin)
+  claim identical(@ground, old @ground) and has_landed(old self, piece, origin, self)
+  claim every cell: Point {
+    if @cells.has(cell) and not covers(piece, origin, cell) {
+      @cells.at(cell) == (old @cells).at(cell)
+    }
+  }
 
   area = piece.area_at(origin)
   var cells = @cells
   for y in area.top..area.bottom {
     for x in area.left..area.right {
+      invariant has_taken(cells, self, piece, area, x, y)
+
       cell = Point { x, y }
       if not @is_locked(cell) { cells.put(cell, piece.cells.at(cell.relative_to(origin))) }
     }
   }
 
+  prove every cell: Point {
+    if cells.has(cell) and area.has(cell) {
+      is_settled(@set.value, cells.at(cell), corners_of(@ground, cell))
+    }
+  } by {
+    own = cell.relative_to(origin)
+    same_corners(piece.ground, @ground, own, origin, cell)
+    prove is_settled(piece.set.value, piece.cells.at(own), corners_of(piece.ground, own))
+  }
+
   @cells = cells
+}
+
+spec fn has_taken(now: Grid<Cell>, was: Board, piece: Board, area: Area, x: Int, y: Int) -> Bool {
+  now.area() == was.cells.area() and every cell: Point {
+    if is_behind(area, x, y, cell) and not was.is_locked(cell) {
+      now.has(cell) and now.at(cell) == piece.cells.at(cell.relative_to(area.origin()))
+    } else {
+      not now.has(cell) or now.at(cell) == was.cells.at(cell)
+    }
+  }
 }
 
 // Gives each wanted cell the tile that `other` has there, if neither is locked and their corners

@@ -8,9 +8,12 @@
 // This module only proposes corners. The board picks the tiles, and keeps its own rules.
 part draft, mending, placing, proofs/draft
 
-import ./board { Board, adds_no_locks, is_corner_of, keeps_locks, keeps_variant, keeps_variants }
+import ./board {
+  Board, adds_no_locks, covers, has_landed, is_corner_of, keeps_locks, keeps_variant,
+  keeps_variants, only_locks_pin, respects_locks,
+}
 import ./clashes { is_cell, is_no_worse, surround }
-import ./grid { Area, Grid, Point }
+import ./grid { Area, Grid, Point, is_behind, is_over }
 import ./routes { Routes, are_alternatives }
 import ./tile_set { Corners, Terrain, TileNumber, TileSet, has_join }
 
@@ -176,10 +179,21 @@ spec fn touches_lock(board: Board, cell: Point) -> Bool {
 
 // Puts down a piece of a map with its top left at `origin`, and whatever strips its edge needs.
 pub fn paste(edit board: Board, piece: Board, origin: Point) {
-  proved require board.cells.area().contains(piece.area_at(origin))
-  proved require board.lock_in_way(piece, origin) is none
+  proved require respects_locks(board, piece, origin)
+  claim has_landed(old board, piece, origin, board)
+  claim keeps_locks(old board, board) and identical(board.set, old board.set)
+  claim every cell: Point {
+    covers(piece, origin, cell) or keeps_variant(old board, board, cell)
+  }
+
+  claim {
+    bare = Draft.of_piece(old board, piece, origin)
+    plain = bare.surrounded_plainly(old board, piece.area_at(origin).corners())
+    is_no_worse(board.set.value, board.ground, plain)
+  }
 
   draft = Draft.of_piece(board, piece, origin).edged(board, piece.area_at(origin).corners())
   board.repaint(draft.touched, draft.ground)
+  proof clashes.same_corners_tie(board.set.value, board.ground, draft.ground, [])
   board.take_tiles(piece, origin)
 }

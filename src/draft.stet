@@ -178,6 +178,7 @@ fn Draft.add_strips(
     }
 
     invariant hugs(old self, self, sources, routes, spared)
+    invariant has_replaced(old self, self, replaced)
     invariant every other: Point {
       if sources.has(other) or not is_untouched(old self, self, other) {
         waiting.items().has(other) or is_edged(@ground, board, routes, spared, other)
@@ -193,6 +194,7 @@ fn Draft.add_strips(
 
       invariant sources.has(corner) or not is_untouched(old self, self, corner)
       invariant hugs(old self, self, sources, routes, spared)
+      invariant has_replaced(old self, self, replaced)
       invariant @ground.has(corner) and routes.depth(@ground.at(corner)) == allowed - 1
       invariant every other: Point {
         if other != corner and (sources.has(other) or not is_untouched(old self, self, other)) {

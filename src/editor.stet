@@ -2,7 +2,9 @@
 import extra/tui { Key, Mods }
 import ./app { App }
 import ./board { Board, adds_no_locks, keeps_locks, keeps_variant, keeps_what_fits }
-import ./effects { is_allowed, is_placed, only_removes, only_toggles }
+import ./effects {
+  has_copy, is_allowed, is_placed, only_cuts, only_pastes, only_removes, only_toggles,
+}
 import ./grid { Point }
 import ./keys
 import ./level { Level, LostTerrain }
@@ -50,11 +52,35 @@ pub fn Editor.fit_window(edit self, width: Int, height: Int) { @app.fit_window(w
 pub fn Editor.press(edit self, key: Key, mods: Mods) -> Bool {
   // These name the keys themselves, so that they'd catch a wrong binding too.
   claim is_undo_or_redo(key) or spares_locks(old @app, key, @app)
-  claim is_undo_or_redo(key) or spares_variants(old self, key, self)
-  claim is_undo_or_redo(key) or spares_objects(old @app, key, @app)
-  claim is_undo_or_redo(key) or stamps_spare_ground(old self, key, self)
+  claim is_undo_or_redo(key) or pastes(old self, key) or spares_variants(old self, key, self)
+  claim is_undo_or_redo(key)
+    or pastes(old self, key)
+    or cuts(old self, key, mods)
+    or spares_objects(old @app, key, @app)
+  claim is_undo_or_redo(key) or pastes(old self, key) or stamps_spare_ground(old self, key, self)
   claim if key == :char('u') { is_allowed(old @app, :undo, @app) }
   claim if key == :char('U') { is_allowed(old @app, :redo, @app) }
+
+  // Rules 11 and 12, which say what the keys that were just let off may do.
+  claim if pastes(old self, key) { only_pastes(old @app, @app) }
+  claim if cuts(old self, key, mods) { only_cuts(old @app.level, @app.level, (old @app).target()) }
+
+  // The copy is what was in the box, and lasts until the next one, whatever is undone.
+  claim if cuts(old self, key, mods) or (is_for_box(old self, mods) and key == :char('c')) {
+    has_copy(old @app.level, @app, (old @app).target())
+  } else {
+    reads_set(old self, key) or identical(@app.clipboard, old @app.clipboard)
+  }
+
+  // No other key changes the map from a box or a preview, and starting one doesn't.
+  claim if old @app.mode is not :editing or key is :char('b' | 'p') {
+    identical(@app.level, old @app.level)
+      or is_undo_or_redo(key)
+      or pastes(old self, key)
+      or cuts(old self, key, mods)
+      or (is_for_box(old self, mods) and key == :char('f'))
+      or old @dialog is some(:sketch(_) | :overwrite_tile(_, _))
+  }
 
   // Nothing to do with drawing locks or unlocks a tile, not even an l or a u in the picture.
   claim if key is :char('e' | 'n') or old @dialog is not none {
@@ -117,6 +143,18 @@ spec fn has_saved(level: Level) -> Bool {
 }
 
 spec fn is_undo_or_redo(key: Key) -> Bool { key is :char('u' | 'U') }
+
+spec fn pastes(editor: Editor, key: Key) -> Bool {
+  editor.dialog is none and editor.app.mode is :preview and key is :char(' ') | :enter
+}
+
+spec fn cuts(editor: Editor, key: Key, mods: Mods) -> Bool {
+  is_for_box(editor, mods) and key is :char('x') | :delete
+}
+
+spec fn is_for_box(editor: Editor, mods: Mods) -> Bool {
+  editor.dialog is none and editor.app.mode is :box(_) and mods == :plain
+}
 
 spec fn reads_set(editor: Editor, key: Key) -> Bool {
   key is :char('r' | 'e' | 'n')

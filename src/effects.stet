@@ -1,11 +1,15 @@
 // All that each action may do to the map. These are only used in claims.
 import ./app { Action, App }
 import ./board { changes_only, keeps_locks, keeps_variant, keeps_variants }
-import ./grid { Point }
-import ./level { Level, footprint, is_caught_up }
+import ./grid { Area, Point }
+import ./level { Level, footprint, has_objects_outside, is_caught_up, is_copy }
+import ./pasting { is_pasted }
 
 pub spec fn is_allowed(was: App, action: Action, now: App) -> Bool {
   match action {
+    _ if not was.mode.allows(action) => identical(now.level, was.level)
+    :apply if was.mode is :preview => only_pastes(was, now)
+    :remove_object if was.mode is :box(_) => only_cuts(was.level, now.level, was.target())
     :apply | :toggle_pen | :fill => only_puts(was, now)
     :move(_, _) | :turn_page(_, _) if was.is_pen_down => only_puts(was, now)
     :toggle_lock => only_toggles(was.level, now.level, was.cursor)
@@ -70,6 +74,32 @@ pub spec fn only_removes(was: Level, now: Level, cursor: Point) -> Bool {
     and (after == before or any index, object in before {
       footprint(was.board, object).has(cursor) and after == before.without(index)
     })
+}
+
+// The copy lands whole at the cursor, or nothing changes.
+pub spec fn only_pastes(was: App, now: App) -> Bool {
+  identical(now.level, was.level)
+    or (was.clipboard is some(piece) and is_pasted(was.level, piece, was.cursor, now.level))
+}
+
+pub spec fn only_cuts(was: Level, now: Level, box: Area) -> Bool {
+  keeps_locks(was.board, now.board)
+    and keeps_variants(was.board, now.board)
+    and has_objects_outside(was, now, box)
+}
+
+// The clipboard has what was in the box.
+pub spec fn has_copy(was: Level, now: App, box: Area) -> Bool {
+  now.clipboard is some(piece) and is_copy(piece, was, box)
+}
+
+// Only a copy or a cut changes the clipboard.
+pub spec fn is_clipboard_right(was: App, action: Action, now: App) -> Bool {
+  if was.mode is :box(_) and action is :copy_box | :remove_object {
+    has_copy(was.level, now, was.target())
+  } else {
+    identical(now.clipboard, was.clipboard)
+  }
 }
 
 // The map is as it was at that step, or it's unchanged.

@@ -10,6 +10,11 @@ pub fn Point.relative_to(self, origin: Point) -> Point {
   Point { x: @x - origin.x, y: @y - origin.y }
 }
 
+// Whether a piece's point `own` is over `point`, when its top left is at `origin`.
+pub spec fn is_over(own: Point, origin: Point, point: Point) -> Bool {
+  point.x == origin.x + own.x and point.y == origin.y + own.y
+}
+
 // `right` and `bottom` are just outside it.
 pub data Area { left: Int, top: Int, right: Int, bottom: Int }
 
@@ -17,6 +22,7 @@ pub fn Area.at(origin: Point, width: Int, height: Int) -> Area {
   Area { left: origin.x, top: origin.y, right: origin.x + width, bottom: origin.y + height }
 }
 
+pub fn Area.origin(self) -> Point { Point { x: @left, y: @top } }
 pub fn Area.width(self) -> Int { @right - @left }
 pub fn Area.height(self) -> Int { @bottom - @top }
 
@@ -80,6 +86,9 @@ pub fn Area.points(self) -> List<Point> {
 }
 
 pub fn Area.points_outside(self, hole: Area) -> List<Point> {
+  claim every point: Point { result.has(point) == (@has(point) and not hole.has(point)) }
+  claim result.all_distinct(point => point)
+
   @points().filter(point => not hole.has(point))
 }
 
@@ -108,9 +117,23 @@ pub fn Grid.has(self, point: Point) -> Bool { @area().has(point) }
 pub fn Grid.at<T: Plain>(self, point: Point) -> T { @rows[point.y].value[point.x] }
 
 // Just this part of the grid, with its top left at 0,0.
-pub fn Grid.cropped<T: Plain>(self, area: Area) -> Grid<T> {
+pub fn Grid.cropped<T: Plain + Equal>(self, area: Area) -> Grid<T> {
+  claim result.width == area.width() and result.height == area.height()
+  claim result.lies_in(self, area.origin())
+
   rows = @rows[area.top..area.bottom].map(row => Frozen.of(copy row.value[area.left..area.right]))
   Grid { width: area.width(), height: area.height(), rows }
+}
+
+// Whether `whole` has the same as this grid from `origin` on.
+pub spec fn Grid.lies_in<T: Plain + Equal>(self, whole: Grid<T>, origin: Point) -> Bool {
+  every own: Point {
+    every point: Point {
+      if @has(own) and is_over(own, origin, point) {
+        whole.has(point) and whole.at(point) == @at(own)
+      }
+    }
+  }
 }
 
 // This is quick for a row that the two grids still share.

@@ -1,6 +1,6 @@
 // A whole map: the ground, and the layer of objects that stand on it.
-import ./board { Board, adds_no_locks, keeps_locks, keeps_variant, keeps_what_fits }
-import ./grid { Area, Point }
+import ./board { Board, adds_no_locks, is_part, keeps_locks, keeps_variant, keeps_what_fits }
+import ./grid { Area, Point, is_over }
 import ./tile_set { Terrain, TileSet }
 
 // `at` is the object's top left cell.
@@ -51,14 +51,36 @@ pub fn Level.remove_object(edit self, point: Point) -> Bool {
 
 // A map of just these cells, and the objects that are wholly inside them.
 pub fn Level.cropped(self, area: Area) -> Level {
+  claim is_copy(result, self, area)
+
   inside = @objects.value.filter(object => area.contains(footprint(@board, object)))
   objects = inside.map(object => object.moved(-area.left, -area.top))
   Level { board: @board.cropped(area), objects: Frozen.of(objects) }
 }
 
 pub fn Level.remove_objects_inside(edit self, area: Area) {
+  claim identical(@board, old @board) and has_objects_outside(old self, self, area)
+
   @objects =
     Frozen.of(@objects.value.filter(object => not area.contains(footprint(@board, object))))
+}
+
+pub spec fn is_copy(piece: Level, level: Level, area: Area) -> Bool {
+  inside = level.objects.value.filter(object => area.contains(footprint(level.board, object)))
+  is_part(piece.board, level.board, area) and are_over(piece.objects.value, area.origin(), inside)
+}
+
+// `now` has just the objects that a copy of this area leaves out.
+pub spec fn has_objects_outside(was: Level, now: Level, area: Area) -> Bool {
+  now.objects.value
+    == was.objects.value.filter(object => not area.contains(footprint(was.board, object)))
+}
+
+// Whether a piece's objects are the same as these, when its top left is at `origin`.
+pub spec fn are_over(own: [Object], origin: Point, objects: [Object]) -> Bool {
+  own.size == objects.size and every index, object in objects {
+    own[index].stamp == object.stamp and is_over(own[index].at, origin, object.at)
+  }
 }
 
 pub data LostTerrain { terrain: Terrain }

@@ -18,6 +18,11 @@ fn is_more_promising(a: Attempt, b: Attempt) -> Bool {
 
 // This draft with strips around the piece whose corners are `piece`, mended if rule 13 needs it.
 fn Draft.edged(self, board: Board, piece: Area) -> Draft {
+  proved require @suits(board)
+  claim result.extends(self, board, piece)
+  claim @surrounded_plainly(board, piece) returns _
+  claim is_no_worse(board.set.value, result.ground, @surrounded_plainly(board, piece))
+
   set = board.set.value
   best = @surrounded_best(board, piece)
   cells = cells_around(board, piece, best.touched.grown(1))
@@ -31,12 +36,24 @@ fn Draft.edged(self, board: Board, piece: Area) -> Draft {
     best.mended(board, piece, cells) else return best
   }
 
-  // The search isn't proved, so rule 8 is checked here.
-  near = cells_around(board, piece, mended.touched.grown(1))
-  if clashes.count(set, mended.ground, near) < clashes.count(set, best.ground, near) {
+  better = best.or_better(mended, board, piece)
+  proof clashes.stays_no_worse(set, better.ground, best.ground, @surrounded_plainly(board, piece))
+  better
+}
+
+// It isn't proved that mending helps, so this checks that it has.
+fn Draft.or_better(self, mended: Draft, board: Board, piece: Area) -> Draft {
+  proved require @suits(board), mended.extends(self, board, piece)
+  claim identical(result, self) or identical(result, mended)
+  claim is_no_worse(board.set.value, result.ground, @ground)
+
+  set = board.set.value
+  cells = cells_around(board, piece, mended.touched.grown(1))
+  proof clashes.other_cells_cancel(set, mended.ground, @ground, cells)
+  if clashes.count(set, mended.ground, cells) < clashes.count(set, @ground, cells) {
     mended
   } else {
-    best
+    self
   }
 }
 
@@ -49,6 +66,9 @@ fn has_single_chains(set: TileSet) -> Bool {
 
 // This draft with no clash in `cells` and no new one elsewhere, if a way can be found.
 fn Draft.mended(self, board: Board, piece: Area, cells: [Point]) -> Draft? {
+  proved require @suits(board)
+  claim if result is some(draft) { draft.extends(self, board, piece) }
+
   var draft = self
   for cell in cells {
     changes = try draft.find_changes(board, piece, cell)
@@ -61,12 +81,18 @@ fn Draft.mended(self, board: Board, piece: Area, cells: [Point]) -> Draft? {
 // Finds changes that leave no clash at this cell, or beside any corner that they change. It fits
 // each tile that it can at a clash, and goes on from the most promising attempt so far.
 fn Draft.find_changes(self, board: Board, piece: Area, cell: Point) -> Changes? {
+  claim if result is some(changes) { are_free(board, piece, changes) }
+
   var waiting = Heap<Attempt>()
   waiting.push(@attempt(board, cell, Map()), is_more_promising)
   for _ in 0..most_tries {
+    invariant every each in waiting.unordered() { are_free(board, piece, each.changes) }
+
     attempt = try waiting.pop(is_more_promising)
     clash = attempt.clashing.first() else return attempt.changes
     for _, tile in board.set.tiles {
+      invariant every each in waiting.unordered() { are_free(board, piece, each.changes) }
+
       if tile.weight == 0 { continue }
       changes = @fitting(board, piece, attempt.changes, clash, tile.corners) else continue
       waiting.push(@attempt(board, cell, changes), is_more_promising)
@@ -85,6 +111,10 @@ fn Draft.fitting(
   cell: Point,
   corners: Corners,
 ) -> Changes? {
+  claim if are_free(board, piece, made) and result is some(changes) {
+    are_free(board, piece, changes)
+  }
+
   var changes = made
   for index, terrain in corners.list() {
     corner = cell.moved(index % 2, index / 2)

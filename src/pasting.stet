@@ -1,8 +1,8 @@
 // Pasting a piece, which is a small map, onto another. Both have the same tile set.
-import ./board { Board }
+import ./board { Board, covers, has_landed, keeps_locks, keeps_variant, respects_locks }
 import ./brush
 import ./grid { Point }
-import ./level { Level, Object, footprint }
+import ./level { Level, Object, are_over, footprint }
 
 // What a paste is refused for.
 pub type Obstacle = edge | lock(Point) | object(Object)
@@ -17,6 +17,12 @@ pub fn Obstacle.message(self) -> Text {
 
 // Puts the piece's top left at `origin`, or fails with an Obstacle.
 pub fn paste(edit level: Level, piece: Level, origin: Point) {
+  claim if succeeds {
+    is_pasted(old level, piece, origin, level)
+  } else {
+    identical(level, old level)
+  }
+
   if find_obstacle(level, piece, origin) is some(obstacle) { fail obstacle }
 
   brush.paste(edit level.board, piece.board, origin)
@@ -25,7 +31,22 @@ pub fn paste(edit level: Level, piece: Level, origin: Point) {
   }
 }
 
+// Rules 11 and 12: all of the piece has landed, and the map has kept its own locks and objects, and
+// each tile outside the piece whose corners are the same.
+pub spec fn is_pasted(was: Level, piece: Level, origin: Point, now: Level) -> Bool {
+  (before, after) = (was.objects.value, now.objects.value)
+  has_landed(was.board, piece.board, origin, now.board)
+    and keeps_locks(was.board, now.board)
+    and before.is_prefix_of(after)
+    and are_over(piece.objects.value, origin, after[before.size..])
+    and every cell: Point {
+      covers(piece.board, origin, cell) or keeps_variant(was.board, now.board, cell)
+    }
+}
+
 pub fn find_obstacle(level: Level, piece: Level, origin: Point) -> Obstacle? {
+  claim if result is none { respects_locks(level.board, piece.board, origin) }
+
   (board, objects) = (level.board, objects_at(piece, origin))
   map = board.cells.area()
   if not map.contains(piece.board.area_at(origin)) { return :edge }
@@ -37,6 +58,8 @@ pub fn find_obstacle(level: Level, piece: Level, origin: Point) -> Obstacle? {
 }
 
 pub fn objects_at(piece: Level, origin: Point) -> List<Object> {
+  claim are_over(piece.objects.value, origin, result)
+
   piece.objects.value.map(object => object.moved(origin.x, origin.y))
 }
 

@@ -21,13 +21,33 @@ fn Draft.of_tile(board: Board, point: Point, number: TileNumber) -> Draft {
 }
 
 fn Draft.of_piece(board: Board, piece: Board, origin: Point) -> Draft {
+  proved require respects_locks(board, piece, origin)
+  claim result.suits(board) and piece.ground.lies_in(result.ground, origin)
+
   area = piece.area_at(origin).corners()
   var ground = board.ground
   for y in area.top..area.bottom {
     for x in area.left..area.right {
+      invariant ground.area() == board.ground.area() and every other: Point {
+        if is_behind(area, x, y, other) {
+          ground.has(other) and ground.at(other) == piece.ground.at(other.relative_to(origin))
+        } else {
+          not ground.has(other) or ground.at(other) == board.ground.at(other)
+        }
+      }
+
       corner = Point { x, y }
       ground.put(corner, piece.ground.at(corner.relative_to(origin)))
     }
+  }
+
+  prove every corner: Point {
+    if ground.has(corner) and area.has(corner) and board.is_pinned(corner) {
+      ground.at(corner) == board.ground.at(corner)
+    }
+  } by {
+    only_locks_pin(board, corner)
+    prove is_over(corner.relative_to(origin), origin, corner)
   }
 
   Draft { ground, touched: area }
@@ -62,7 +82,7 @@ fn Draft.surrounded_plainly(self, board: Board, piece: Area) -> Grid<Terrain> {
 // fewest clashes. One corner's strips can cover another's, so each trial lays them all again.
 fn Draft.surrounded_best(self, board: Board, piece: Area) -> Draft {
   proved require @suits(board)
-  claim result.suits(board)
+  claim result.extends(self, board, piece)
   claim @surrounded_plainly(board, piece) returns _
   claim is_no_worse(board.set.value, result.ground, @surrounded_plainly(board, piece))
 
@@ -130,7 +150,7 @@ fn longest_in(plan: Plan) -> Int {
 
 // This draft with strips around the piece whose corners are `piece`.
 fn Draft.surrounded(self, board: Board, piece: Area, plan: Plan) -> Draft {
-  claim if @suits(board) { result.suits(board) }
+  claim if @suits(board) { result.extends(self, board, piece) }
   claim every reach: Int {
     if is_within(plan, reach) { differs_within(@ground, result.ground, piece, reach) }
   }

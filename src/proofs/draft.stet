@@ -77,6 +77,17 @@ spec fn has_only_strips(
   }
 }
 
+// `replaced` has the old terrain of every corner that has changed.
+spec fn has_replaced(was: Draft, now: Draft, replaced: Map<Point, Terrain>) -> Bool {
+  every corner: Point {
+    if replaced.get(corner) is some(terrain) {
+      was.ground.has(corner) and was.ground.at(corner) == terrain
+    } else {
+      is_untouched(was, now, corner)
+    }
+  }
+}
+
 spec fn is_free(board: Board, spared: Area?, corner: Point) -> Bool {
   not board.is_pinned(corner) and not (spared is some(area) and area.has(corner))
 }
@@ -203,14 +214,36 @@ spec fn is_within(plan: Plan, reach: Int) -> Bool {
   }
 }
 
-// The grounds only differ at corners that are less than `reach` from the tile's.
+// The grounds only differ at corners that are outside the tile, and less than `reach` from it.
 spec fn differs_within(was: Grid<Terrain>, now: Grid<Terrain>, tile: Area, reach: Int) -> Bool {
   now.area() == was.area() and every corner: Point {
-    if was.has(corner) and now.at(corner) != was.at(corner) { is_near(tile, corner, reach - 1) }
+    if was.has(corner) and now.at(corner) != was.at(corner) {
+      is_near(tile, corner, reach - 1) and not tile.has(corner)
+    }
   }
 }
 
 spec fn is_near(area: Area, corner: Point, margin: Int) -> Bool {
   area.left - margin <= corner.x < area.right + margin
     and area.top - margin <= corner.y < area.bottom + margin
+}
+
+// The piece's corners are as they were.
+spec fn spares(was: Draft, now: Draft, piece: Area) -> Bool {
+  now.ground.area() == was.ground.area() and every corner: Point {
+    if was.ground.has(corner) and piece.has(corner) {
+      now.ground.at(corner) == was.ground.at(corner)
+    }
+  }
+}
+
+// This draft goes on from `was`, and only changes corners that are free.
+spec fn Draft.extends(self, was: Draft, board: Board, piece: Area) -> Bool {
+  @suits(board) and spares(was, self, piece) and every corner: Point {
+    if was.touched.has(corner) { @touched.has(corner) }
+  }
+}
+
+spec fn are_free(board: Board, piece: Area, changes: Changes) -> Bool {
+  every corner, _ in changes { is_free(board, piece, corner) }
 }
