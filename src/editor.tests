@@ -1,6 +1,7 @@
 // Boxes, copies and pastes, as the user types and sees them.
 import io
 import json
+import random
 import system { FakeDisk }
 import ./grid { Area }
 import ./level { Object }
@@ -413,4 +414,100 @@ test "a copied object whose stamp has grown isn't put off the map, or over anoth
   user.copy_box(at(0, 0), at(2, 0))
   user.paste_at(2, 1)
   expect user.bottom_line() == "The log at 2,1 is in the way."
+}
+
+// The cells that one of the example set's objects covers.
+fn cells_of(object: Object) -> List<Point> {
+  width = if object.stamp == "house" { 2 } else { 1 }
+  Area.at(object.at, width, if object.stamp is "house" | "pine" { 2 } else { 1 }).points()
+}
+
+// A plain model of the notice for a paste of `box` from `source`, moved by `shift`, onto `map`.
+fn model_notice(source: Level, box: Area, shift: Point, map: Level) -> Text {
+  if not box.points().all(cell => map.board.cells.has(cell.moved(shift.x, shift.y))) {
+    return "That would hang off the map."
+  }
+
+  for cell in map.board.cells.area().points() {
+    :locked(number) = map.board.cells.at(cell) else continue
+    from = cell.moved(-shift.x, -shift.y)
+    changes_corner = Area.at(from, 2, 2).within(box.corners()).points().any(corner => {
+      source.board.ground.at(corner) != map.board.ground.at(corner.moved(shift.x, shift.y))
+    })
+
+    if changes_corner or (box.has(from) and source.board.spot(from) != :tile(number)) {
+      return "The locked tile at {cell.x},{cell.y} is in the way."
+    }
+  }
+
+  taken = source.objects.value
+    .filter(object => cells_of(object).all(cell => box.has(cell)))
+    .flat_map(object => cells_of(object.moved(shift.x, shift.y)))
+  for cell in map.board.cells.area().points() {
+    object = map.objects.value.first_where(each => each.at == cell) else continue
+    if cells_of(object).any(own => taken.has(own)) {
+      return "The {object.stamp} at {cell.x},{cell.y} is in the way."
+    }
+  }
+
+  ""
+}
+
+test "any box of the island is refused just where a plain model says, and for its reason" (
+  seed: Int,
+) {
+  set_time_limit(120s)
+  var rng = random.new(seed), user = on_island()
+  for _ in 0..4 {
+    user.go_to(6 + rng.below(12), 4 + rng.below(8))
+    user.press("l")
+  }
+
+  source = user.app().level
+  box = Area.at(at(5 + rng.below(12), 3 + rng.below(8)), 1 + rng.below(7), 1 + rng.below(7))
+  user.copy_box(box.origin(), at(box.right - 1, box.bottom - 1))
+  for _ in 0..6 {
+    (before, shift) = (user.app().level, at(rng.below(11) - 5, rng.below(9) - 3))
+    user.paste_at(box.left + shift.x, box.top + shift.y)
+    expect user.app().notice == model_notice(source, box, shift, before)
+    if user.app().notice.is_empty() {
+      expect box.points()
+        .all(cell => user.board().spot(cell.moved(shift.x, shift.y)) == source.board.spot(cell))
+    } else {
+      expect user.app().level == before
+    }
+  }
+}
+
+test "any cuts, fills and pastes among other edits can be undone to the start, and redone" (
+  choices: List<u8>,
+) {
+  set_time_limit(120s)
+  typed = [
+    up,
+    down,
+    left,
+    right,
+    escape,
+    "b",
+    "b",
+    "c",
+    "x",
+    "f",
+    "p",
+    " ",
+    " ",
+    "]",
+    "d",
+    "l",
+    "\t",
+  ]
+  var user = User.new(6, 5)
+  blank = user.app().level
+  for choice in choices { user.press(typed[Int(choice) % typed.size]) }
+  finished = user.app().level
+  user.press("u".repeat(choices.size))
+  expect user.app().level == blank
+  user.press("U".repeat(choices.size))
+  expect user.app().level == finished
 }

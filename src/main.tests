@@ -131,6 +131,13 @@ test "a map that's only looked at with another set is left as it was at a hangup
   expect Fs.files["map.json"] == saved
 }
 
+test "a box or a preview isn't saved or rescued at a hangup" {
+  run_as_written()
+  Signals.after(2s, :hup)
+  _ = run_typing(each("2b\x1b[C", "2 bcup"))
+  expect Fs.files.keys() == ["my.tiles"]
+}
+
 test "a tile that's being drawn is kept at a hangup" {
   run_as_written()
   Signals.after(2s, :hup)
