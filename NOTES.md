@@ -1,17 +1,19 @@
 # Notes
 
 ## Open questions
-- What should a paste do where rule 13 can't be kept? A tile of three terrains, such as gs/ws, can put
-  grass beside water on a piece's edge, and the set may have no tile that could go next to that. With
-  such tiles, a paste searches for a few more corners to change outside the piece. If it finds no way,
-  it lands with its usual strips and the spots are marked, since the ticket gives no such refusal.
+- What should a paste do where rule 13 can't be kept? A tile of three terrains, such as gs/ws, can
+  put grass beside water on a piece's edge, and the set may have no tile that could go next to that.
+  With such tiles, a paste searches for a few more corners to change outside the piece. If it finds
+  no way, it lands with its usual strips and the spots are marked, since the ticket gives no such
+  refusal.
 - Should a copy be refused if its own objects overlap, because a stamp has grown? The map keeps such
   objects, but a paste mustn't put an object over another. For now it's refused.
 
 ## Rules that must always hold
 1. Tiles that touch agree at the corners they share, or the spot is marked with the tile that's
    missing.
-2. A spot that I haven't locked is never marked when my set has a tile that the editor may put there.
+2. A spot that I haven't locked is never marked when my set has a tile that the editor may put
+   there.
 3. A tile that I locked is never replaced. Drawing a tile, or being refused one, never changes a
    lock.
 4. Painting never changes a tile whose corners stayed the same. That goes for a whole key, even
@@ -55,30 +57,30 @@
   back or it's unlocked.
 - A newly drawn tile gets the number after the highest that's in the set or locked on this map. One
   that's drawn on a locked mark gets the lost tile's number, if that's free.
-- On a locked mark whose tile is in the set's file with other corners, `e` opens no drawing, and says
-  to unlock it. `n` still draws a new tile there, and the mark stays.
+- On a locked mark whose tile is in the set's file with other corners, `e` opens no drawing, and
+  says to unlock it. `n` still draws a new tile there, and the mark stays.
 - Objects can stand on any terrain, but can't be put over each other or off the map. One whose stamp
   has left the set is kept, and shown as `!`.
 - When the set has changed, tiles that still fit stay, and other unlocked ones are picked again. A
   set that lacks a terrain which the map has is refused. A new order of its lines counts as a
   change.
-- A stroke of the pen is one step to undo. Undo covers locks and objects, but not the tile set, whose
-  file is written as soon as Enter is pressed on a drawing.
+- A stroke of the pen is one step to undo. Undo covers locks and objects, but not the tile set,
+  whose file is written as soon as Enter is pressed on a drawing.
 - Where an undone step's tile no longer suits the set, the spot keeps the tile that it has now, if
   that's unlocked and has the same corners.
 - In a box or a preview, the keys that move are the arrows, PgUp, PgDn, Home and End. `m` does
   nothing there, and nor do `b` and `p`. Undo, redo, saving and the help leave it open.
-- A preview shows the terrains' palette, so the keys that choose pick a terrain. Esc goes back to the
-  tool that I had.
-- A preview shows the copy without the strips that it will get. The map scrolls to show as much of it
-  as fits, and it's outlined in red crosses where it would be refused.
-- A refused paste names the map's tile or object that's in the way. A locked tile isn't in the way if
-  the piece has the same number and corners for it, and it stays locked.
+- A preview shows the terrains' palette, so the keys that choose pick a terrain. Esc goes back to
+  the tool that I had.
+- A preview shows the copy without the strips that it will get. The map scrolls to show as much of
+  it as fits, and it's outlined in red crosses where it would be refused.
+- A refused paste names the map's tile or object that's in the way. A locked tile isn't in the way
+  if the piece has the same number and corners for it, and it stays locked.
 - A copied object whose stamp has grown may stick out of the piece, but not off the map.
-- The copy follows the set each time that's read. While the set lacks one of its terrains it waits as
-  it was, and doesn't stop the set being read.
-- Where the cursor's frame or an outline would hide a mark's letter, the letter takes its colors, and
-  the frame's corner goes beside it.
+- The copy follows the set each time that's read. While the set lacks one of its terrains it waits
+  as it was, and doesn't stop the set being read.
+- Where the cursor's frame or an outline would hide a mark's letter, the letter takes its colors,
+  and the frame's corner goes beside it.
 - A new map is 64x48 unless `--size` says otherwise, and a map's size never changes.
 - A `--size` with a side above 10,000, or more than 4,000,000 tiles, is refused before any file is
   read, with exit status 2 and one line that gives both limits. A malformed one gets the same line.

@@ -2,8 +2,8 @@
 
 A full-screen map editor. You paint terrain, and it picks the edge and corner tiles from your own
 tile set. Where the set has no direct join, as between grass and water, it lays a strip of whatever
-does join them. Houses and trees are stamps on a layer of their own. The result is a JSON file with a
-grid of tile numbers and an object list.
+does join them. Houses and trees are stamps on a layer of their own. The result is a JSON file with
+a grid of tile numbers and an object list.
 
     stet build
     tmp/main examples/coast.tiles examples/island.json
@@ -17,9 +17,20 @@ A spot that has no tile is pink, with the letters of the terrains that it needs 
 goes to the next one, and `e` lets you draw that tile, which is added to your set's file. If a tile
 that you locked is marked because you've given it other corners, unlock it with `l` instead.
 
-If the terminal closes, your unsaved edits are saved to the map. What can't go there, and a tile that
-you were drawing, go to files in the working folder whose names begin with `tilemap-rescued`. Each
-start in that folder says so on the bottom line, until you move or remove them.
+If the terminal closes, your unsaved edits are saved to the map. What can't go there, and a tile
+that you were drawing, go to files in the working folder whose names begin with `tilemap-rescued`.
+Each start in that folder says so on the bottom line, until you move or remove them.
+
+## Copy, cut and paste
+`b` starts a box at the cursor, and moving stretches it. Then `c` copies its terrain, tiles and
+locks, and the objects that are wholly inside. `f` fills it with the chosen terrain. `x` cuts: it
+copies, removes the copied objects and fills, and locked tiles stay behind. Esc just ends the box.
+
+`p` previews the copy at the cursor, and Space or Enter pastes it as often as you like, until Esc.
+Strips go outside the piece, and the map's own objects and locks stay. A paste is refused whole if
+it would hang off the map, change a locked tile, or put an object over another. The preview is
+outlined in red crosses there. The copy lasts until you copy again or quit, and follows changes to
+the set as the map does.
 
 ## Strips
 A strip follows the shortest chain of joins. If several are equally short, as when grass reaches
@@ -31,7 +42,7 @@ chain for each terrain that it meets, and decides them one at a time.
 There are two limits:
 - If every shortest chain leaves a clash, as where a beach has to meet a sea cliff, the paint still
   lands and those spots are marked.
-- If you place a tile too near a locked one for a strip, the spots between them are marked.
+- If you place a tile or paste too near a locked one for a strip, the spots between them are marked.
 
 ## The tile set
 A tile set is a text file. Start from a copy of examples/coast.tiles, or from this, and press `r` in
@@ -99,7 +110,11 @@ at its top left tile. x and y count from 0. `corners` is the terrain, which the 
   saved opens without `--size`.
 - A dab takes one chain for each terrain, and decides them one at a time. That can leave marks where
   a dab meets two kinds of shore, or two terrains behind one beach. The ways round are a dab for
-  each bank, and painting the beach first.
+  each bank, and painting the beach first. A pasted piece can get such marks too.
+- Tiles of three or four terrains let two touch that have no direct join. Where a paste cuts through
+  one, and your set has one chain between any two terrains, it looks for a few more corners to
+  change outside the piece. There may be no way, or it may not find one, and then the spots are
+  marked.
 - A new drawing can take a lost tile's number that another map has locked. That map's spot then
   shows the new tile, if its corners fit.
 - Undo has no limit, so memory grows until you quit. 8,000 dabs on a map of 1000x1000 take about
@@ -120,15 +135,25 @@ Every key but undo and redo, with any tool or dialog, and however far it moves t
 - Only `l` changes a locked tile's number, its lock or the terrain at its corners. `l` changes just
   the spot at the cursor, and a tile that shows there stays.
 - A tile whose four corners are the same after the key is the same tile. The exceptions are `l` and
-  `v` at the cursor, the spots that the tile tool fills and locks on the cursor's way, and unlocked
-  spots that no longer suit the set when it's read again.
-- No object moves. Only the stamp tool adds any, and only `x` or Delete removes one, at the cursor.
-- Stamping and removing objects never change the ground.
+  `v` at the cursor, the spots that the tile tool fills and locks on the cursor's way, those under a
+  pasted piece, and unlocked spots that no longer suit the set when it's read again.
+- No object moves. Only the stamp tool or a paste adds any. Only `x` or Delete removes any: one at
+  the cursor, or in a box, just those that it copies.
+- Stamping, and removing an object outside a box, never change the ground.
 - An edit counts as unsaved until a save of that map has succeeded. With unsaved changes, the editor
   only decides to quit if you answer `n`.
 
+Boxes and pastes:
+- `c` or a cut leaves a copy with exactly the box's corners, tiles and locks, and the objects that
+  are wholly inside. No other key changes the copy, unless it reads the set again.
+- A paste either changes nothing, or lands every corner, tile number, lock and object of the copy,
+  with its top left at the cursor. The map's own objects stay, and no others are added.
+- `b` and `p` never change the map. With no dialog open, only `f`, a cut, undo and redo change it
+  from a box, and only a paste, undo and redo from a preview.
+
 Drawing a tile:
-- `e`, `n` and the keys in a drawing never lock or unlock a spot, or change a lock's number or corners.
+- `e`, `n` and the keys in a drawing never lock or unlock a spot, or change a lock's number or
+  corners.
 - A drawing that `e` opens starts with the corners of the cursor's spot, and with the number of the
   tile that the spot shows or has locked, if there is one.
 
@@ -154,8 +179,8 @@ Strips:
 - After a dab or a fill, two corners that touch and had the same terrain still do, or have two that
   join directly. That leaves out terrain that no chain joins to the paint, and corners that a locked
   tile holds or keeps the paint off.
-- A dab, a fill or a placed tile leaves the terrain that the editor's first chains would give, or
-  else fewer clashes than that, counted over the whole map. Each step of the pen is a dab.
+- A dab, a fill, a placed tile or a paste leaves the terrain that the editor's first chains would
+  give, or else fewer clashes than that, counted over the whole map. Each step of the pen is a dab.
 
 The proofs are about the map in memory, and most say what a key can't do. These are only tested:
 - That a key gets from the terminal to the editor and does its job, as that Space paints under the
@@ -166,6 +191,10 @@ The proofs are about the map in memory, and most say what a key can't do. These 
   slow model that tries every chain.
 - That strips are no wider than they need be, and that they join up around a placed tile and inside
   the paint near a locked one.
+- That with one chain between any two terrains and no lock in the way, a paste leaves no clash if
+  the piece and the map had none. For tiles of three or four terrains, see the limit above.
+- That a paste is only refused for its three reasons, and names the first thing in its way.
+- Which spots a box covers, that a cut paints them, and that the copy follows a change to the set.
 - Reading and writing tile sets, and that a map reads back as it was saved.
 - That undo, redo and reading the set again leave the right answer to whether there's anything to
   save, and that a map that can't be saved at a signal, or a tile that's being drawn, is rescued.
@@ -181,3 +210,8 @@ checks. If one fails, the key is undone and the editor carries on.
 
 On a map of 1000x1000, a brush stroke takes a few milliseconds, and filling all of it about a second
 and 80 MB. Filling a map of 2000x2000 takes under 10 seconds, and one of 10000x400 about a minute.
+A cut or a box fill takes as long as a fill of that size, and a paste up to twice as long.
+
+Pasting 200x200 onto 1000x1000 takes about a tenth of a second. It's slower where there are many
+equal chains to judge: with twelve terrains joined in a grid, and all of them on the piece's edge,
+it takes one to two seconds.
