@@ -197,7 +197,6 @@ proof fn same_corners(
   require 0 <= own.x < piece.width - 1, 0 <= own.y < piece.height - 1
   claim corners_of(piece, own) == corners_of(whole, cell)
 
-  prove whole.has(cell) and whole.at(cell) == piece.at(own)
   prove is_over(own.moved(1, 0), origin, cell.moved(1, 0))
   prove is_over(own.moved(0, 1), origin, cell.moved(0, 1))
   prove is_over(own.moved(1, 1), origin, cell.moved(1, 1))

@@ -157,10 +157,6 @@ fn Draft.surrounded(self, board: Board, piece: Area, plan: Plan) -> Draft {
 
   var draft = self
   for corner in edge_of(piece) {
-    invariant every reach: Int {
-      if is_within(plan, reach) { differs_within(@ground, draft.ground, piece, reach) }
-    }
-
     routes =
       plan.first_where(each => each.goal == @ground.at(corner)) else panic("it's in the plan")
     draft.add_strips(board, [corner], routes, spared: piece)
