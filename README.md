@@ -139,7 +139,7 @@ Every key but undo and redo, with any tool or dialog, and however far it moves t
   pasted piece, and unlocked spots that no longer suit the set when it's read again.
 - No object moves. Only the stamp tool or a paste adds any. Only `x` or Delete removes any: one at
   the cursor, or in a box, just those that it copies.
-- Stamping, and removing an object outside a box, never change the ground.
+- Stamping, and removing an object other than by a cut, never change the ground.
 - An edit counts as unsaved until a save of that map has succeeded. With unsaved changes, the editor
   only decides to quit if you answer `n`.
 
@@ -148,7 +148,7 @@ Boxes and pastes:
   are wholly inside. No other key changes the copy, unless it reads the set again.
 - A paste either changes nothing, or lands every corner, tile number, lock and object of the copy,
   with its top left at the cursor. The map's own objects stay, and no others are added.
-- `b` and `p` never change the map. With no dialog open, only `f`, a cut, undo and redo change it
+- With no dialog open, `b` and `p` never change the map. Only `f`, a cut, undo and redo change it
   from a box, and only a paste, undo and redo from a preview.
 
 Drawing a tile:

@@ -8,6 +8,12 @@ import ./tile_set { Corners, Extent, Terrain, TileNumber, TileSet, lacks }
 pub type Cell = missing | chosen(TileNumber) | locked(TileNumber)
 
 fn Cell.number(self) -> TileNumber? {
+  claim if result is some(tile) {
+    self == :chosen(tile) or self == :locked(tile)
+  } else {
+    self == :missing
+  }
+
   if self is :chosen(number) | :locked(number) { number } else { none }
 }
 

@@ -30,7 +30,15 @@ pub fn Area.has(self, point: Point) -> Bool {
   @left <= point.x < @right and @top <= point.y < @bottom
 }
 
-pub fn Area.contains(self, other: Area) -> Bool { other.within(self) == other }
+pub fn Area.contains(self, other: Area) -> Bool {
+  claim result
+    == (@left <= other.left
+      and other.right <= @right
+      and @top <= other.top
+      and other.bottom <= @bottom)
+
+  other.within(self) == other
+}
 
 pub fn Area.within(self, other: Area) -> Area {
   Area {
