@@ -1,13 +1,10 @@
 # Notes
 
 ## Open questions
-- What should a paste do where rule 13 can't be kept? A tile of three terrains, such as gs/ws, can
-  put grass beside water on a piece's edge, and the set may have no tile that could go next to that.
-  With such tiles, a paste searches for a few more corners to change outside the piece. If it finds
-  no way, it lands with its usual strips and the spots are marked, since the ticket gives no such
-  refusal.
-- Should a copy be refused if its own objects overlap, because a stamp has grown? The map keeps such
-  objects, but a paste mustn't put an object over another. For now it's refused.
+- What should a mirror do about a locked tile? The ticket doesn't say. Rule 3 keeps the tile, and a
+  mirror is whole or nothing, so for now it's refused if it would change a locked tile's corners.
+  That includes the island's hill, until its steps at 8,8 are unlocked. The other way would be for a
+  lock to move across as an object does, but its picture can't be flipped.
 
 ## Rules that must always hold
 1. Tiles that touch agree at the corners they share, or the spot is marked with the tile that's
@@ -20,13 +17,13 @@
    if one step of a leap changes the corners and another puts them back.
 5. Where my set can only join two terrains through others, I get a strip of those between them.
    There are two limits, and at both the spots are marked: where every shortest chain leaves a
-   clash, and between a locked tile and what I place or paste too near it for a strip. Chains are
-   judged for one terrain at a time, over the whole dab or piece.
+   clash, and between a locked tile and what I place, paste or mirror too near it for a strip.
+   Chains are judged for one terrain at a time, over the whole dab, piece or box.
 6. Painting never moves my houses and trees, and stamping never changes the ground.
 7. What I saved is what I get back, and my work is never lost without my say.
-8. Paint or a paste never leaves more clashes than it would have by going with the terrain that's
-   declared first. A clash is a spot where two terrains have no direct join, and my set has no tile
-   to pick.
+8. Paint, a paste or a mirror never leaves more clashes than it would have by going with the terrain
+   that's declared first. A clash is a spot where two terrains have no direct join, and my set has
+   no tile to pick.
 9. The editor never changes or removes a rescued file, and whatever such a file holds, it still
    starts. One that I name on the command line is my map or my set, like any other file.
 10. A map that once opened still opens, and paints as it did, even if it's over `--size`'s limits.
@@ -35,7 +32,11 @@
     whose corners stayed the same. Of those, only a cut removes objects, and only those that it
     copied.
 13. Where my set has exactly one chain between any two terrains, and no lock is in the way, pasting
-    a piece without clashes onto a map without clashes leaves none.
+    a piece without clashes onto a map without clashes leaves none, and nor does mirroring a box on
+    such a map. The limit is a tile of three or four terrains that the editor finds no way round.
+14. A mirror is done whole, or changes nothing.
+15. A mirror never changes a tile whose corners stayed the same, and never adds or removes an
+    object.
 
 ## Other rules
 - Tiles can be drawn in the editor, but terrains, colors and stamps are only written in the set's
@@ -76,6 +77,11 @@
   it as fits, and it's outlined in red crosses where it would be refused.
 - A refused paste names the map's tile or object that's in the way. A locked tile isn't in the way
   if the piece has the same number and corners for it, and it stays locked.
+- After a paste, any key brings the crosses back, even one that does nothing else.
+- A mirror is refused if it would change the corners of a locked tile, in the box or beside it. Any
+  other locked tile stays where it is. As with a paste, a lock is named before an object.
+- A mirror is also refused if an object that's wholly inside would still overlap another, because a
+  stamp has grown. Its notice names an object by where it stands now.
 - A copied object whose stamp has grown may stick out of the piece, but not off the map.
 - The copy follows the set each time that's read. While the set lacks one of its terrains it waits
   as it was, and doesn't stop the set being read.

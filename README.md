@@ -113,8 +113,9 @@ at its top left tile. x and y count from 0. `corners` is the terrain, which the 
   each bank, and painting the beach first. A pasted piece can get such marks too.
 - Tiles of three or four terrains let two touch that have no direct join. Where a paste cuts through
   one, and your set has one chain between any two terrains, it looks for a few more corners to
-  change outside the piece. There may be no way, or it may not find one, and then the spots are
-  marked.
+  change outside the piece. There may be no way, or it may not find one, and then the paste lands
+  and the spots are marked.
+- A copy whose own objects overlap, because a stamp has grown, can't be pasted.
 - A new drawing can take a lost tile's number that another map has locked. That map's spot then
   shows the new tile, if its corners fit.
 - Undo has no limit, so memory grows until you quit. 8,000 dabs on a map of 1000x1000 take about
