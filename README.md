@@ -29,8 +29,8 @@ copies, removes the copied objects and fills, and locked tiles stay behind. Esc 
 `p` previews the copy at the cursor, and Space or Enter pastes it as often as you like, until Esc.
 Strips go outside the piece, and the map's own objects and locks stay. A paste is refused whole if
 it would hang off the map, change a locked tile, or put an object over another. The preview is
-outlined in red crosses there. The copy lasts until you copy again or quit, and follows changes to
-the set as the map does.
+outlined in red crosses there, except just after a paste, when the bottom line says what landed. The
+copy lasts until you copy again or quit, and follows changes to the set as the map does.
 
 ## Strips
 A strip follows the shortest chain of joins. If several are equally short, as when grass reaches

@@ -96,6 +96,8 @@ pub type App {
   is_in_stroke: Bool = false,
   // What was last copied, as a small map. Undo leaves it alone.
   pub readonly clipboard: Level? = none,
+  // Whether the last key was a paste that landed, whose objects are now in the preview's way.
+  pub readonly has_just_pasted: Bool = false,
   pub readonly history: History = History.new(),
   saved_revision: Int = 0,
   // Whether a change to the tile set has made the map differ from its file.
@@ -122,6 +124,8 @@ pub fn App.mark_saved(edit self) {
 }
 
 pub fn App.mark_file_behind(edit self) { @is_file_behind = true }
+
+pub fn App.start_key(edit self) { @has_just_pasted = false }
 
 pub fn App.use_set(edit self, take set: Frozen<TileSet>) {
   claim keeps_what_fits(old @level.board, @level.board)
@@ -228,9 +232,12 @@ fn App.end_box(edit self) -> Area {
 // `done` and `locks` are the notice's words for what's become of the cells, and of their locks.
 fn App.take_copy(edit self, cells: Area, done: Str, locks: Str) {
   piece = @level.cropped(cells)
-  @notice = "{done} {cells.width()}x{cells.height()}. Objects: {piece.objects.value.size}. "
-    + "{locks}: {piece.board.count_locks()}."
+  @notice = "{summary(done, cells, piece.objects.value.size)} {locks}: {piece.board.count_locks()}."
   @clipboard = piece
+}
+
+fn summary(done: Str, cells: Area, objects: Int) -> Text {
+  "{done} {cells.width()}x{cells.height()}. Objects: {objects}."
 }
 
 fn App.cut(edit self, cells: Area) {
@@ -257,7 +264,13 @@ fn App.paste(edit self) {
   claim only_pastes(old self, self)
 
   piece = @clipboard else panic("a preview only starts with a copy")
-  pasting.paste(edit @level, piece, @cursor) catch obstacle { @notice = obstacle.message() }
+  pasting.paste(edit @level, piece, @cursor) catch obstacle {
+    @notice = obstacle.message()
+    return
+  }
+
+  @notice = summary("Pasted", piece.board.cells.area(), piece.objects.value.size)
+  @has_just_pasted = true
 }
 
 // The tile set isn't part of what's undone, so a step from before it changed is brought up to date.

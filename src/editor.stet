@@ -107,6 +107,7 @@ pub fn Editor.press(edit self, key: Key, mods: Mods) -> Bool {
     old @dialog is some(:quit_unsaved) and key == :char('n')
   }
 
+  @app.start_key()
   is_interrupt = key == :char('c') and mods == :ctrl
   if @dialog is some(dialog) {
     if key == :escape or is_interrupt {

@@ -264,7 +264,8 @@ test "a lock is in the way of another variant, and stays locked under the same o
   user.paste_at(2, 1)
   expect user.bottom_line() == "The locked tile at 2,1 is in the way."
   user.paste_at(1, 1)
-  expect user.app().notice.is_empty() and user.app().level == before and not user.shows("*map.json")
+  expect user.bottom_line() == "Pasted 2x1. Objects: 0."
+  expect user.app().level == before and not user.shows("*map.json")
 }
 
 test "the map's objects stay on a piece, and one that reaches under a copied object is named" {
@@ -325,6 +326,26 @@ test "a preview is crossed out just where Space is refused" {
   expect user.shows("╳") == is_refused
   user.press(" ")
   expect user.app().has_unsaved_edits() != is_refused
+}
+
+test "a paste says that it has landed, and isn't crossed out until the next key" {
+  var user = on_island()
+  user.copy_box(at(14, 5), at(15, 6))
+  user.paste_at(14, 7)
+  expect user.bottom_line() == "Pasted 2x2. Objects: 1." and not user.shows("╳")
+  user.session.resize((81, 24))
+  user.press("")
+  expect not user.shows("╳")
+  user.press(" ")
+  expect user.bottom_line() == "The house at 14,7 is in the way." and user.shows("╳")
+}
+
+test "after a paste, any key brings the crosses back" {
+  var user = on_island()
+  user.copy_box(at(14, 5), at(15, 6))
+  user.paste_at(14, 7)
+  user.press(each(right, "2", "s", "??", "f", "e", "z"))
+  expect user.shows("╳")
 }
 
 test "a preview that's larger than the screen starts near its top left" {
@@ -440,9 +461,8 @@ fn model_notice(source: Level, box: Area, shift: Point, map: Level) -> Text {
     }
   }
 
-  taken = source.objects.value
-    .filter(object => cells_of(object).all(cell => box.has(cell)))
-    .flat_map(object => cells_of(object.moved(shift.x, shift.y)))
+  copied = source.objects.value.filter(object => cells_of(object).all(cell => box.has(cell)))
+  taken = copied.flat_map(object => cells_of(object.moved(shift.x, shift.y)))
   for cell in map.board.cells.area().points() {
     object = map.objects.value.first_where(each => each.at == cell) else continue
     if cells_of(object).any(own => taken.has(own)) {
@@ -450,7 +470,7 @@ fn model_notice(source: Level, box: Area, shift: Point, map: Level) -> Text {
     }
   }
 
-  ""
+  "Pasted {box.width()}x{box.height()}. Objects: {copied.size}."
 }
 
 test "any box of the island is refused just where a plain model says, and for its reason" (
@@ -470,7 +490,7 @@ test "any box of the island is refused just where a plain model says, and for it
     (before, shift) = (user.app().level, at(rng.below(11) - 5, rng.below(9) - 3))
     user.paste_at(box.left + shift.x, box.top + shift.y)
     expect user.app().notice == model_notice(source, box, shift, before)
-    if user.app().notice.is_empty() {
+    if user.app().notice.starts_with("Pasted") {
       expect box.points()
         .all(cell => user.board().spot(cell.moved(shift.x, shift.y)) == source.board.spot(cell))
     } else {
