@@ -8,6 +8,7 @@ import ./effects {
 import ./grid { Area, Point }
 import ./history { History }
 import ./level { Level, LostTerrain, Object, footprint }
+import ./mirroring
 import ./pasting
 import ./tile_set { Terrain, TileNumber, TileSet }
 
@@ -43,6 +44,7 @@ pub type Action =
   | redo
   | start_box
   | copy_box
+  | mirror_box
   | start_preview
   | leave
 
@@ -54,7 +56,7 @@ pub fn Mode.allows(self, action: Action) -> Bool {
     :move(_, _) | :turn_page(_, _) | :select(_) | :select_next(_) | :undo | :redo => true
     :apply => self is not :box(_)
     :fill | :remove_object => self is not :preview
-    :copy_box => self is :box(_)
+    :copy_box | :mirror_box => self is :box(_)
     :leave => self is not :editing
     else => self is :editing
   }
@@ -217,6 +219,7 @@ fn App.attempt(edit self, action: Action) {
       @mode = :box(@cursor)
     }
     :copy_box => @take_copy(@end_box(), "Copied", "Locked")
+    :mirror_box => @mirror(@end_box())
     :start_preview => @start_preview()
     :leave => @mode = :editing
   }
@@ -246,6 +249,11 @@ fn App.cut(edit self, cells: Area) {
   @take_copy(cells, "Cut", "Locked and left")
   @level.remove_objects_inside(cells)
   brush.paint(edit @level.board, cells.corners().points(), @terrain())
+}
+
+fn App.mirror(edit self, cells: Area) {
+  @notice = summary("Mirrored", cells, @level.objects_inside(cells).size)
+  mirroring.mirror(edit @level, cells) catch obstacle { @notice = obstacle.message() }
 }
 
 fn App.start_preview(edit self) {

@@ -388,6 +388,13 @@ fn Board.keeps_corner(self, piece: Board, origin: Point, corner: Point) -> Bool 
   not piece.ground.has(own) or piece.ground.at(own) == @ground.at(corner)
 }
 
+// The first locked cell, in reading order, that would be changed by the corners that `proposed` has
+// in `area`.
+pub fn Board.lock_against(self, area: Area, proposed: Grid<Terrain>) -> Point? {
+  near = area.grown(1).points()
+  near.first_where(cell => @is_locked(cell) and corners_of(proposed, cell) != @corners(cell))
+}
+
 // Takes a piece's tiles and locks, once its corners have been painted. A locked cell stays as it
 // is.
 pub fn Board.take_tiles(edit self, piece: Board, origin: Point) {

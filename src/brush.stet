@@ -197,3 +197,9 @@ pub fn paste(edit board: Board, piece: Board, origin: Point) {
   proof clashes.same_corners_tie(board.set.value, board.ground, draft.ground, [])
   board.take_tiles(piece, origin)
 }
+
+// Takes the corners in `area` from `proposed`, and lays strips around them as around a piece.
+pub fn reshape(edit board: Board, area: Area, proposed: Grid<Terrain>) {
+  draft = Draft { ground: proposed, touched: area }.edged(board, area)
+  board.repaint(draft.touched, draft.ground)
+}

@@ -1,4 +1,4 @@
-// Boxes, copies and pastes, as the user types and sees them.
+// Boxes, copies, pastes and mirrors, as the user types and sees them.
 import io
 import json
 import random
@@ -190,18 +190,24 @@ test "a cut and a paste move the hill, in two steps" {
   expect user.app().level == island
 }
 
-fn on_headland() -> User {
-  corners = "ccgswwwwwwww ccgswwwwwwww gggswwwwwwww sssswwwwwwww wwwwwwwwwwww wwwwwwwwwwww"
+// Opens a map that has these rows of corners.
+fn on_ground(corners: Str, tiles: Str = example_text()) -> User {
+  rows = corners.words().map(row => "{row}")
+  (width, height) = (rows[0].size - 1, rows.size - 1)
   map = json.object()
-    .put("width", 11)
-    .put("height", 5)
-    .put("tiles", List.filled(5, List.filled(11, 0)))
+    .put("width", width)
+    .put("height", height)
+    .put("tiles", List.filled(height, List.filled(width, 0)))
     .put("objects", List<Int>())
     .put("missing", List<Int>())
     .put("locked", List<Int>())
-    .put("corners", corners.words().map(row => "{row}"))
+    .put("corners", rows)
   io.save("map.json", map.finish())
-  User.new(11, 5)
+  User.new(width, height, tiles)
+}
+
+fn on_headland() -> User {
+  on_ground("ccgswwwwwwww ccgswwwwwwww gggswwwwwwww sssswwwwwwww wwwwwwwwwwww wwwwwwwwwwww")
 }
 
 test "a paste gets strips outside it, no wider than each of its corners needs" {
@@ -499,7 +505,109 @@ test "any box of the island is refused just where a plain model says, and for it
   }
 }
 
-test "any cuts, fills and pastes among other edits can be undone to the start, and redone" (
+fn User.mirror(edit self, from: Point, to: Point) {
+  @select(from, to)
+  @press("h")
+}
+
+const left_hill = "gggggggg gccggggg gcccgggg gggggggg"
+const right_hill = "gggggggg gggggccg ggggcccg gggggggg"
+
+test "h reverses a box's corners, picks tiles where they've changed, and ends the box" {
+  var user = on_ground(left_hill)
+  user.go_to(3, 0)
+  user.press("v")
+  variant = user.board().spot(at(3, 0))
+  user.mirror(at(6, 2), at(0, 0))
+  expect user.bottom_line() == "Mirrored 7x3. Objects: 0." and user.app().mode == :editing
+  expect user.corners() == right_hill and user.board().marks().is_empty()
+  expect [4, 5, 6].map(x => user.board().spot(at(x, 0))) == [:tile(61), :tile(63), :tile(62)]
+  expect user.board().spot(at(3, 0)) == variant
+  user.mirror(at(6, 2), at(0, 0))
+  expect user.corners() == left_hill
+}
+
+test "a mirrored spot that the set has no tile for is marked" {
+  var user =
+    on_ground(left_hill, example_text().replace("tile 70 gc/cc\n  |▁▁▏ | lll.\n  |    |\n", ""))
+  user.mirror(at(6, 2), at(0, 0))
+  expect user.corners() == right_hill and user.board().marks() == [at(4, 1)]
+  expect user.board().corners(at(4, 1)).code() == "gc/cc"
+}
+
+test "a mirror gets strips outside its box, and leaves the copy alone" {
+  var user = on_headland()
+  cliff = user.board().spot(at(0, 0))
+  user.press("bc")
+  user.mirror(at(1, 0), at(3, 0))
+  expect user.corners()
+    == "swsgcgswwwww swsgcgswwwww sssgggswwwww ssssssswwwww wwwwwwwwwwww wwwwwwwwwwww"
+  expect user.board().marks().is_empty()
+  user.paste_at(8, 2)
+  expect user.board().spot(at(8, 2)) == cliff and user.board().corners(at(8, 2)).code() == "cc/cc"
+}
+
+// Checks that the map is still this one, with nothing to save or undo, and that no box is open.
+fn User.expect_untouched(edit self, level: Level) {
+  expect @app().level == level and not @app().has_unsaved_changes() and @app().mode == :editing
+  @press("u")
+  expect @bottom_line() == "There's nothing to undo."
+}
+
+test "a mirror that changes nothing is no step" {
+  var user = User.new(7, 4)
+  user.press("s")
+  blank = user.app().level
+  user.mirror(at(1, 1), at(3, 2))
+  expect user.bottom_line() == "Mirrored 3x2. Objects: 0."
+  user.expect_untouched(blank)
+}
+
+test "outside a box, h does nothing" {
+  var user = on_island()
+  user.copy_hill()
+  user.press(each("", "p", "d"))
+  before = user.editor.app
+  user.press("h")
+  expect user.app() == before
+}
+
+test "a mirror is refused if it would change a locked tile, in the box or beside it" {
+  var user = on_island()
+  island = user.app().level
+  (from, to) = each((at(6, 3), at(13, 8)), (at(9, 8), at(11, 8)), (at(5, 7), at(7, 7)))
+  user.mirror(from, to)
+  expect user.bottom_line() == "The locked tile at 8,8 is in the way."
+  user.expect_untouched(island)
+}
+
+test "a locked tile whose corners a mirror keeps stays where it is" {
+  var user = on_ground(left_hill)
+  user.go_to(1, 2)
+  user.press("\t\t[ ")
+  user.mirror(at(0, 0), at(3, 2))
+  expect user.corners() == "gggggggg ggccgggg gcccgggg gggggggg"
+  expect user.board().cells.at(at(1, 2)) == :locked(80) and user.board().count_locks() == 1
+}
+
+test "where a locked tile leaves no room for a mirror's strip, the spots are marked" {
+  var user = on_headland()
+  user.go_to(5, 0)
+  user.press("l")
+  user.mirror(at(1, 0), at(3, 0))
+  expect user.corners().starts_with("swsgcwwwwwww swsgcwwwwwww ")
+  expect user.board().marks().has(at(4, 0)) and user.board().is_locked(at(5, 0))
+}
+
+test "a box's bottom line and the help both show h" {
+  var user = User.new()
+  user.press("b")
+  expect user.bottom_line().contains("h mirror") and user.bottom_line().ends_with("? help")
+  user.press("?")
+  expect user.shows("mirror the box")
+}
+
+test "any cuts, fills, pastes and mirrors among other edits can be undone to the start, and redone" (
   choices: List<u8>,
 ) {
   set_time_limit(120s)
@@ -514,6 +622,7 @@ test "any cuts, fills and pastes among other edits can be undone to the start, a
     "c",
     "x",
     "f",
+    "h",
     "p",
     " ",
     " ",

@@ -133,6 +133,16 @@ pub fn Grid.cropped<T: Plain + Equal>(self, area: Area) -> Grid<T> {
   Grid { width: area.width(), height: area.height(), rows }
 }
 
+// This grid with each row of `area` reversed.
+pub fn Grid.mirrored<T: Plain>(self, area: Area) -> Grid<T> {
+  var rows = @rows
+  for y in area.top..area.bottom {
+    rows[y].edit_value(row => row[area.left..area.right].reverse())
+  }
+
+  Grid { ..self, rows }
+}
+
 // Whether `whole` has the same as this grid from `origin` on.
 pub spec fn Grid.lies_in<T: Plain + Equal>(self, whole: Grid<T>, origin: Point) -> Bool {
   every own: Point {

@@ -17,6 +17,7 @@ pub const help = """
   x Delete     remove an object
   b            start a box, which moving stretches
   c f x        copy, fill or cut the box. Delete cuts it too
+  h            mirror the box from left to right
   p            preview the copy, which Space or Enter then pastes
   Esc          end a box or a preview
   l            lock or unlock a tile
@@ -66,6 +67,7 @@ table bound_action(key: Key, mods: Mods) -> Action? {
   :char('m')               | :plain => :next_mark
   :char('b')               | :plain => :start_box
   :char('c')               | :plain => :copy_box
+  :char('h')               | :plain => :mirror_box
   :char('p')               | :plain => :start_preview
   :escape                  | :plain => :leave
   _                        | _      => none

@@ -49,12 +49,15 @@ pub fn Level.remove_object(edit self, point: Point) -> Bool {
   true
 }
 
+pub fn Level.objects_inside(self, area: Area) -> List<Object> {
+  @objects.value.filter(object => area.contains(footprint(@board, object)))
+}
+
 // A map of just these cells, and the objects that are wholly inside them.
 pub fn Level.cropped(self, area: Area) -> Level {
   claim is_copy(result, self, area)
 
-  inside = @objects.value.filter(object => area.contains(footprint(@board, object)))
-  objects = inside.map(object => object.moved(-area.left, -area.top))
+  objects = @objects_inside(area).map(object => object.moved(-area.left, -area.top))
   Level { board: @board.cropped(area), objects: Frozen.of(objects) }
 }
 

@@ -4,7 +4,7 @@ import ./brush
 import ./grid { Point }
 import ./level { Level, Object, are_over, footprint }
 
-// What a paste is refused for.
+// What a paste or a mirror is refused for.
 pub type Obstacle = edge | lock(Point) | object(Object)
 
 pub fn Obstacle.message(self) -> Text {

@@ -1,5 +1,5 @@
 // The strips around a piece, which may have several terrains. That's a tile that's placed by hand,
-// or a copy that's pasted.
+// a copy that's pasted, or a box that's mirrored.
 part of brush
 
 fn Draft.of_tile(board: Board, point: Point, number: TileNumber) -> Draft {

@@ -86,7 +86,7 @@ fn status_line(app: App, file_name: Str) {
 
 table hints(mode: Mode) -> Str {
   :editing => " Space put  d pen  1-9 choose  Tab tool  l lock  u undo  s save  q quit  ? help"
-  :box(_)  => " Arrows stretch  c copy  x cut  f fill  1-9 terrain  Esc end  ? help"
+  :box(_)  => " Arrows stretch  c copy  x cut  f fill  h mirror  1-9 terrain  Esc end  ? help"
   :preview => " Arrows move  Space/Enter paste  u undo  U redo  Esc end  ? help"
 }
 

@@ -599,7 +599,7 @@ test "whatever became of a spot's tile, what e draws shows there, or else e says
 test "no keys make the editor panic, or leave a file that it can't open" (choices: List<u8>) {
   set_time_limit(120s)
   others = [
-    "e", "n", "\r", "\x7f", "\x03", "w", "0", "u", "U", "r", "s", "?", "b", "c", "p", "\x1b",
+    "e", "n", "\r", "\x7f", "\x03", "w", "0", "u", "U", "r", "s", "?", "b", "c", "h", "p", "\x1b",
   ]
   var user = User.new(6, 5)
   for choice in choices {
