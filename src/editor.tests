@@ -599,6 +599,62 @@ test "where a locked tile leaves no room for a mirror's strip, the spots are mar
   expect user.board().marks().has(at(4, 0)) and user.board().is_locked(at(5, 0))
 }
 
+test "a mirror moves the objects that are wholly inside, and is one step to undo" {
+  var user = on_island()
+  island = user.app().level
+  user.mirror(at(14, 5), at(20, 8))
+  expect user.bottom_line() == "Mirrored 7x4. Objects: 4." and user.board().marks().is_empty()
+
+  var objects = copy island.objects.value
+  for (index, x) in [(0, 19), (1, 16), (4, 14), (5, 15)] { objects[index].at.x = x }
+  expect user.app().level.objects.value == objects
+
+  var rows = ground_rows(island.board)
+  rows[4] = "wwwwssgccgggggggggssssswwwwww"
+  rows[5] = "wwwwsggccccccgssggggggswwwwww"
+  rows[6] = "wwwwsgcccccccgsgggggggsswwwww"
+  expect ground_rows(user.board()) == rows
+
+  mirrored = user.app().level
+  user.press("u")
+  expect user.app().level == island
+  user.press("U")
+  expect user.app().level == mirrored
+}
+
+test "a mirror that would put one object over another is refused, and ends the box" {
+  var user = on_island()
+  island = user.app().level
+  user.mirror(at(14, 5), at(17, 6))
+  expect user.bottom_line() == "The house at 17,6 is in the way."
+  user.expect_untouched(island)
+}
+
+test "a mirror that only moves an object is a step, and one that leaves it in the middle is none" {
+  var user = User.new(7, 4)
+  user.press("{right}\t3 s")
+  user.mirror(at(0, 0), at(3, 1))
+  expect user.bottom_line() == "Mirrored 4x2. Objects: 1." and not user.shows("*map.json")
+  user.mirror(at(0, 0), at(6, 1))
+  expect user.app().level.objects.value == [Object { stamp: "house", at: at(4, 0) }]
+  expect user.shows("*map.json")
+  user.press("u")
+  expect user.app().level.objects.value == [Object { stamp: "house", at: at(1, 0) }]
+}
+
+test "a mirror goes by the sizes that stamps have now" {
+  var user = User.new(7, 2, example_text() + "stamp log\n|====|\n")
+  user.press("\t5 {right} {down} {right.repeat(5)}4 ")
+  user.reload(example_text().replace("stamp rock", "stamp stone") + "stamp log\n|========|\n")
+
+  // The first two logs overlap now.
+  user.mirror(at(0, 0), at(6, 0))
+  expect user.bottom_line() == "The log at 0,0 is in the way."
+  user.mirror(at(0, 1), at(6, 1))
+  expect user.app().level.objects.value.map(object => object.at)
+    == [at(0, 0), at(1, 0), at(4, 1), at(0, 1)]
+}
+
 test "a box's bottom line and the help both show h" {
   var user = User.new()
   user.press("b")

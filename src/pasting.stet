@@ -64,7 +64,7 @@ pub fn objects_at(piece: Level, origin: Point) -> List<Object> {
 }
 
 // The objects that `added` would be put over. If a stamp has grown, that can include some of them.
-fn covered_objects(level: Level, added: [Object]) -> List<Object> {
+pub fn covered_objects(level: Level, added: [Object]) -> List<Object> {
   var cells = Set<Point>(), own = List<Object>()
   for object in reverse added {
     if stands_on(level.board, object, cells) { own.push(object) }
