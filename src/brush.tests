@@ -322,6 +322,16 @@ test "with one chain between any two terrains, a paste leaves no mark, and no ne
   }
 }
 
+test "with one chain between any two terrains, a mirror leaves no mark either" (seed: Int) {
+  var rng = random.new(seed), board = draw_dabs(edit rng, coast())
+  for _ in 0..8 {
+    (piece, origin) = draw_piece(edit rng, board)
+    corners = piece.area_at(origin).corners()
+    reshape(edit board, corners, board.ground.mirrored(corners))
+    expect marked_cells(board) == []
+  }
+}
+
 // Changes corners at random, wherever that leaves no clash.
 fn roughen(edit rng: random.Rng, edit board: Board) {
   terrains = board.set.terrains.keys()

@@ -3,9 +3,12 @@ import io
 import json
 import random
 import system { FakeDisk }
-import ./grid { Area }
+import ./board { Cell }
+import ./grid { Area, Grid }
 import ./level { Object }
 import ./samples { at, example_text, ground_rows, island_text }
+import ./strip_model { Model }
+import ./tile_set { Terrain }
 import ./users { User, down, escape, left, right, up }
 
 with Fs, Disk = FakeDisk.new()
@@ -661,6 +664,71 @@ test "a box's bottom line and the help both show h" {
   expect user.bottom_line().contains("h mirror") and user.bottom_line().ends_with("? help")
   user.press("?")
   expect user.shows("mirror the box")
+}
+
+// A plain model of a mirror's notice, and of the objects that it leaves if it's done.
+fn model_mirror(map: Level, box: Area, ground: Grid<Terrain>) -> (Text, List<Object>) {
+  var objects = List<Object>(), staying = List<Object>(), taken = List<Point>()
+  for object in map.objects.value {
+    if cells_of(object).all(cell => box.has(cell)) {
+      cells = cells_of(object).map(cell => at(box.right - 1 - (cell.x - box.left), cell.y))
+      objects.push(Object { ..object, at: cells.sorted_by(cell => (cell.y, cell.x))[0] })
+      taken.extend(cells)
+    } else {
+      objects.push(object)
+      staying.push(object)
+    }
+  }
+
+  for cell in map.board.cells.area().points() {
+    corners = Area.at(cell, 2, 2).points()
+    if map.board.is_locked(cell)
+        and corners.any(corner => ground.at(corner) != map.board.ground.at(corner)) {
+      return ("The locked tile at {cell.x},{cell.y} is in the way.", objects)
+    }
+  }
+
+  for object in staying.sorted_by(object => (object.at.y, object.at.x)) {
+    if cells_of(object).any(own => taken.has(own)) {
+      return ("The {object.stamp} at {object.at.x},{object.at.y} is in the way.", objects)
+    }
+  }
+
+  ("Mirrored {box.width()}x{box.height()}. Objects: {objects.size - staying.size}.", objects)
+}
+
+test "any box of the island is mirrored or refused as a plain model says" (seed: Int) {
+  set_time_limit(120s)
+  var rng = random.new(seed), user = on_island()
+  for _ in 0..6 {
+    user.go_to(6 + rng.below(14), 4 + rng.below(8))
+    user.press(["l", "v", "\t3 \t\t"][rng.below(3)])
+  }
+
+  for _ in 0..4 {
+    before = user.app().level
+    box = Area.at(at(rng.below(24), rng.below(14)), 1 + rng.below(12), 1 + rng.below(8))
+      .within(before.board.cells.area())
+    user.mirror(box.origin(), at(box.right - 1, box.bottom - 1))
+    ground = Model.new(before.board).mirror(box, []).ground
+    (notice, objects) = model_mirror(before, box, ground)
+    expect user.app().notice == notice and user.app().mode == :editing
+    if not notice.starts_with("Mirrored") {
+      expect user.app().level == before
+      continue
+    }
+
+    expect user.board().ground == ground and user.app().level.objects.value == objects
+
+    // A new board picks by position, as painting does.
+    blank = Grid.filled(28, 18, Cell.missing)
+    picked = Board.restore(before.board.set, ground, blank)
+    for cell in blank.area().points() {
+      is_same = picked.corners(cell) == before.board.corners(cell)
+      expected = if is_same { before.board.cells.at(cell) } else { picked.cells.at(cell) }
+      expect user.board().cells.at(cell) == expected
+    }
+  }
 }
 
 test "any cuts, fills, pastes and mirrors among other edits can be undone to the start, and redone" (

@@ -302,6 +302,22 @@ test "and so does a piece that's pasted" (seed: Int) {
   }
 }
 
+test "and a box that's mirrored" (seed: Int) {
+  var rng = random.new(seed)
+  set = set_from(draw_set(edit rng))
+  for _ in 0..6 {
+    before = draw_board(edit rng, set)
+    box = Area.at(at(rng.below(4), rng.below(4)), 1 + rng.below(3), 1 + rng.below(3))
+    ground = before.ground.mirrored(box.corners())
+    if before.lock_against(box.corners(), ground) is not none { continue }
+
+    var board = copy before
+    brush.reshape(edit board, box.corners(), ground)
+    paints = box.corners().points().map(corner => ground.at(corner))
+    expect_best_chain(before, board, paints, (model, chain) => model.mirror(box, chain))
+  }
+}
+
 test "half of a sandy pond gets a beach when it's pasted, though cliff is declared first" {
   var board = field(5, 5)
   brush.paste(edit board, sandy_pond().cropped(Area.at(at(0, 0), 2, 5)), at(1, 0))

@@ -93,6 +93,13 @@ pub fn Model.paste(self, piece: Board, origin: Point, taken: Chain) -> Outcome {
   @put_down(Area.at(origin, piece.ground.width, piece.ground.height).points(), terrains, taken)
 }
 
+// And so does the box, once each row of its corners is reversed.
+pub fn Model.mirror(self, box: Area, taken: Chain) -> Outcome {
+  corners = Area.at(box.origin(), box.width() + 1, box.height() + 1).points()
+  rows = corners.map(corner => @board.ground.at(corner))
+  @put_down(corners, rows.chunks(box.width() + 1).list().flat_map(row => row.reversed()), taken)
+}
+
 fn Model.put_down(self, corners: [Point], terrains: [Terrain], taken: Chain) -> Outcome {
   pins = @board.ground.area().points().filter(corner => @board.is_pinned(corner))
   var outcome = Outcome { ground: @board.ground }

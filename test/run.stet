@@ -107,6 +107,12 @@ fn main() {
   row = "{"g".repeat(319)}s{"w".repeat(201)}sg"
   if not io.read_text("map.json").contains(row) { panic("the pasted lake has no beach") }
 
+  // Mirror the whole map, which has that lake on its left.
+  _ = run_editor([("b{out.repeat(125)}", " 999,999 "), ("h", "Mirrored 1000x1000.")], "qy")
+  if not io.read_text("map.json").contains("gs{"w".repeat(201)}s{"g".repeat(319)}\"") {
+    panic("the lake isn't on the right")
+  }
+
   // A signal has to wait for a fill that takes several seconds, or the tree is never saved.
   io.save("map.json", blank_map(2000))
   _ = run_editor([("\t ", "+ tree")], "\t\t2f", signal: :term)
