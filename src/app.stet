@@ -3,7 +3,7 @@ import ./board { adds_no_locks, keeps_locks, keeps_variant, keeps_what_fits }
 import ./brush
 import ./effects {
   has_copy, is_allowed, is_between, is_clipboard_right, keeps_set_and_objects, only_cuts,
-  only_goes_to, only_pastes, only_puts, only_toggles, only_varies,
+  only_goes_to, only_mirrors, only_pastes, only_puts, only_toggles, only_varies,
 }
 import ./grid { Area, Point }
 import ./history { History }
@@ -252,6 +252,8 @@ fn App.cut(edit self, cells: Area) {
 }
 
 fn App.mirror(edit self, cells: Area) {
+  claim only_mirrors(old @level, @level, cells)
+
   @notice = summary("Mirrored", cells, @level.objects_inside(cells).size)
   mirroring.mirror(edit @level, cells) catch obstacle { @notice = obstacle.message() }
 }

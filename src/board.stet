@@ -123,6 +123,15 @@ spec fn respects_lock(board: Board, piece: Board, origin: Point, cell: Point) ->
   }
 }
 
+// `proposed` has the board's terrain at each corner in `area` that a locked tile touches.
+pub spec fn keeps_pins(board: Board, area: Area, proposed: Grid<Terrain>) -> Bool {
+  every corner: Point {
+    if board.ground.has(corner) and area.has(corner) and board.is_pinned(corner) {
+      proposed.has(corner) and proposed.at(corner) == board.ground.at(corner)
+    }
+  }
+}
+
 spec fn surrounds(ground: Grid<Terrain>, cells: Grid<Cell>) -> Bool {
   ground.width == cells.width + 1 and ground.height == cells.height + 1
 }
@@ -391,8 +400,25 @@ fn Board.keeps_corner(self, piece: Board, origin: Point, corner: Point) -> Bool 
 // The first locked cell, in reading order, that would be changed by the corners that `proposed` has
 // in `area`.
 pub fn Board.lock_against(self, area: Area, proposed: Grid<Terrain>) -> Point? {
+  require proposed.area() == @ground.area()
+  claim if result is none { keeps_pins(self, area, proposed) }
+  claim if result is some(cell) {
+    @is_locked(cell) and corners_of(proposed, cell) != @corners(cell)
+  }
+
   near = area.grown(1).points()
-  near.first_where(cell => @is_locked(cell) and corners_of(proposed, cell) != @corners(cell))
+  found =
+    near.first_where(cell => @is_locked(cell) and corners_of(proposed, cell) != @corners(cell))
+  prove every corner: Point {
+    if found is none and @ground.has(corner) and area.has(corner) and @is_pinned(corner) {
+      proposed.at(corner) == @ground.at(corner)
+    }
+  } by {
+    prove near.has(corner) and near.has(corner.moved(-1, -1))
+    prove near.has(corner.moved(-1, 0)) and near.has(corner.moved(0, -1))
+  }
+
+  found
 }
 
 // Takes a piece's tiles and locks, once its corners have been painted. A locked cell stays as it

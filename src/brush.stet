@@ -9,7 +9,7 @@
 part draft, mending, placing, proofs/draft
 
 import ./board {
-  Board, adds_no_locks, covers, has_landed, is_corner_of, keeps_locks, keeps_variant,
+  Board, adds_no_locks, covers, has_landed, is_corner_of, keeps_locks, keeps_pins, keeps_variant,
   keeps_variants, only_locks_pin, respects_locks,
 }
 import ./clashes { is_cell, is_no_worse, surround }
@@ -200,6 +200,19 @@ pub fn paste(edit board: Board, piece: Board, origin: Point) {
 
 // Takes the corners in `area` from `proposed`, and lays strips around them as around a piece.
 pub fn reshape(edit board: Board, area: Area, proposed: Grid<Terrain>) {
+  proved require proposed.differs_only_in(board.ground, area), keeps_pins(board, area, proposed)
+  claim board.ground.area() == proposed.area() and every corner: Point {
+    if proposed.has(corner) and area.has(corner) { board.ground.at(corner) == proposed.at(corner) }
+  }
+
+  claim keeps_locks(old board, board) and keeps_variants(old board, board)
+  claim adds_no_locks(old board, board) and identical(board.set, old board.set)
+  claim {
+    plain = Draft { ground: proposed, touched: area }.surrounded_plainly(old board, area)
+    is_no_worse(board.set.value, board.ground, plain)
+  }
+
   draft = Draft { ground: proposed, touched: area }.edged(board, area)
   board.repaint(draft.touched, draft.ground)
+  proof clashes.same_corners_tie(board.set.value, board.ground, draft.ground, [])
 }

@@ -3,7 +3,7 @@ import extra/tui { Key, Mods }
 import ./app { App }
 import ./board { Board, adds_no_locks, keeps_locks, keeps_variant, keeps_what_fits }
 import ./effects {
-  has_copy, is_allowed, is_placed, only_cuts, only_pastes, only_removes, only_toggles,
+  has_copy, is_allowed, is_placed, only_cuts, only_mirrors, only_pastes, only_removes, only_toggles,
 }
 import ./grid { Point }
 import ./keys
@@ -56,14 +56,18 @@ pub fn Editor.press(edit self, key: Key, mods: Mods) -> Bool {
   claim is_undo_or_redo(key)
     or pastes(old self, key)
     or cuts(old self, key, mods)
+    or mirrors(old self, key, mods)
     or spares_objects(old @app, key, @app)
   claim is_undo_or_redo(key) or pastes(old self, key) or stamps_spare_ground(old self, key, self)
   claim if key == :char('u') { is_allowed(old @app, :undo, @app) }
   claim if key == :char('U') { is_allowed(old @app, :redo, @app) }
 
-  // Rules 11 and 12, which say what the keys that were just let off may do.
+  // Rules 11, 12, 14 and 15, which say what the keys that were just let off may do.
   claim if pastes(old self, key) { only_pastes(old @app, @app) }
   claim if cuts(old self, key, mods) { only_cuts(old @app.level, @app.level, (old @app).target()) }
+  claim if mirrors(old self, key, mods) {
+    only_mirrors(old @app.level, @app.level, (old @app).target()) and @app.mode is :editing
+  }
 
   // The copy is what was in the box, and lasts until the next one, whatever is undone.
   claim if cuts(old self, key, mods) or (is_for_box(old self, mods) and key == :char('c')) {
@@ -72,12 +76,14 @@ pub fn Editor.press(edit self, key: Key, mods: Mods) -> Bool {
     reads_set(old self, key) or identical(@app.clipboard, old @app.clipboard)
   }
 
-  // No other key changes the map from a box or a preview, and starting one doesn't.
-  claim if old @app.mode is not :editing or key is :char('b' | 'p') {
+  // No other key changes the map from a box or a preview, and starting one doesn't. Nor does h
+  // outside a box.
+  claim if old @app.mode is not :editing or key is :char('b' | 'p' | 'h') {
     identical(@app.level, old @app.level)
       or is_undo_or_redo(key)
       or pastes(old self, key)
       or cuts(old self, key, mods)
+      or mirrors(old self, key, mods)
       or (is_for_box(old self, mods) and key == :char('f'))
       or old @dialog is some(:sketch(_) | :overwrite_tile(_, _))
   }
@@ -151,6 +157,10 @@ spec fn pastes(editor: Editor, key: Key) -> Bool {
 
 spec fn cuts(editor: Editor, key: Key, mods: Mods) -> Bool {
   is_for_box(editor, mods) and key is :char('x') | :delete
+}
+
+spec fn mirrors(editor: Editor, key: Key, mods: Mods) -> Bool {
+  is_for_box(editor, mods) and key == :char('h')
 }
 
 spec fn is_for_box(editor: Editor, mods: Mods) -> Bool {

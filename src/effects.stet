@@ -3,6 +3,7 @@ import ./app { Action, App }
 import ./board { changes_only, keeps_locks, keeps_variant, keeps_variants }
 import ./grid { Area, Point }
 import ./level { Level, footprint, has_objects_outside, is_caught_up, is_copy }
+import ./mirroring { is_mirrored }
 import ./pasting { is_pasted }
 
 pub spec fn is_allowed(was: App, action: Action, now: App) -> Bool {
@@ -10,6 +11,7 @@ pub spec fn is_allowed(was: App, action: Action, now: App) -> Bool {
     _ if not was.mode.allows(action) => identical(now.level, was.level)
     :apply if was.mode is :preview => only_pastes(was, now)
     :remove_object if was.mode is :box(_) => only_cuts(was.level, now.level, was.target())
+    :mirror_box => only_mirrors(was.level, now.level, was.target())
     :apply | :toggle_pen | :fill => only_puts(was, now)
     :move(_, _) | :turn_page(_, _) if was.is_pen_down => only_puts(was, now)
     :toggle_lock => only_toggles(was.level, now.level, was.cursor)
@@ -86,6 +88,11 @@ pub spec fn only_cuts(was: Level, now: Level, box: Area) -> Bool {
   keeps_locks(was.board, now.board)
     and keeps_variants(was.board, now.board)
     and has_objects_outside(was, now, box)
+}
+
+// All of the box is mirrored, or nothing changes.
+pub spec fn only_mirrors(was: Level, now: Level, box: Area) -> Bool {
+  identical(now, was) or is_mirrored(was, box, now)
 }
 
 // The clipboard has what was in the box.

@@ -134,13 +134,49 @@ pub fn Grid.cropped<T: Plain + Equal>(self, area: Area) -> Grid<T> {
 }
 
 // This grid with each row of `area` reversed.
-pub fn Grid.mirrored<T: Plain>(self, area: Area) -> Grid<T> {
+pub fn Grid.mirrored<T: Plain + Equal>(self, area: Area) -> Grid<T> {
+  require @area().contains(area)
+  claim result.reflects(self, area) and result.differs_only_in(self, area)
+
   var rows = @rows
   for y in area.top..area.bottom {
+    invariant rows.size == @height and every row in rows { row.value.size == @width }
+    invariant every point: Point {
+      if @has(point) {
+        rows[point.y].value[point.x]
+          == if area.has(point) and point.y < y {
+            @rows[point.y].value[area.left + area.right - 1 - point.x]
+          } else {
+            @at(point)
+          }
+      }
+    }
+
     rows[y].edit_value(row => row[area.left..area.right].reverse())
   }
 
   Grid { ..self, rows }
+}
+
+// Whether each point of `area` has what `was` has as far from the area's other side.
+pub spec fn Grid.reflects<T: Plain + Equal>(self, was: Grid<T>, area: Area) -> Bool {
+  every point: Point {
+    every other: Point {
+      if area.has(point) and are_opposite(area, point, other) {
+        @has(point) and was.has(other) and @at(point) == was.at(other)
+      }
+    }
+  }
+}
+
+spec fn are_opposite(area: Area, a: Point, b: Point) -> Bool {
+  a.y == b.y and a.x - area.left == area.right - 1 - b.x
+}
+
+pub spec fn Grid.differs_only_in<T: Plain + Equal>(self, was: Grid<T>, area: Area) -> Bool {
+  @area() == was.area() and every point: Point {
+    if was.has(point) and not area.has(point) { @at(point) == was.at(point) }
+  }
 }
 
 // Whether `whole` has the same as this grid from `origin` on.

@@ -1,5 +1,5 @@
 // Mirroring a box of a map from left to right, where it stands.
-import ./board { Board }
+import ./board { Board, adds_no_locks, keeps_locks, keeps_variants }
 import ./brush
 import ./grid { Area, Point }
 import ./level { Level, Object, footprint }
@@ -7,12 +7,38 @@ import ./pasting { Obstacle, covered_objects }
 
 // Mirrors all of the box, or fails with an Obstacle.
 pub fn mirror(edit level: Level, box: Area) {
+  claim if succeeds { is_mirrored(old level, box, level) } else { identical(level, old level) }
+
   ground = level.board.ground.mirrored(box.corners())
   if level.board.lock_against(box.corners(), ground) is some(cell) { fail Obstacle.lock(cell) }
   if object_in_way(level, box) is some(object) { fail Obstacle.object(object) }
 
   level.objects = Frozen.of(level.objects.value.map(object => across(level.board, box, object)))
   brush.reshape(edit level.board, box.corners(), ground)
+}
+
+// Rules 14 and 15: all of the box's corners and objects have crossed it, and the map has kept its
+// locks, its list of objects, and each tile whose corners are the same.
+pub spec fn is_mirrored(was: Level, box: Area, now: Level) -> Bool {
+  (before, after) = (was.objects.value, now.objects.value)
+  now.board.ground.reflects(was.board.ground, box.corners())
+    and keeps_locks(was.board, now.board)
+    and adds_no_locks(was.board, now.board)
+    and keeps_variants(was.board, now.board)
+    and after.size == before.size
+    and every index, object in before { has_crossed(was.board, box, object, after[index]) }
+}
+
+// An object that's wholly inside is as far from the right as it was from the left. Others stay.
+spec fn has_crossed(board: Board, box: Area, was: Object, now: Object) -> Bool {
+  area = footprint(board, was)
+  now.stamp == was.stamp
+    and now.at.y == was.at.y
+    and if box.contains(area) {
+      box.right - (now.at.x + area.right - area.left) == was.at.x - box.left
+    } else {
+      now.at.x == was.at.x
+    }
 }
 
 // Where a mirror leaves an object. Only one that's wholly inside the box moves.
