@@ -21,6 +21,12 @@ pub fn footprint(board: Board, object: Object) -> Area {
   Area.at(object.at, width, picture.size.ceil_div(board.set.rows))
 }
 
+pub spec fn are_apart(board: Board, a: Object, b: Object) -> Bool {
+  every cell: Point {
+    not (footprint(board, a).has(cell) and footprint(board, b).has(cell))
+  }
+}
+
 pub fn Level.stamp(edit self, take object: Object) {
   claim identical(@board, old @board)
   claim @objects.value

@@ -2,12 +2,27 @@
 import ./board { Board, adds_no_locks, keeps_locks, keeps_variants }
 import ./brush
 import ./grid { Area, Point }
-import ./level { Level, Object, footprint }
+import ./level { Level, Object, are_apart, footprint }
 import ./pasting { Obstacle, covered_objects }
 
 // Mirrors all of the box, or fails with an Obstacle.
 pub fn mirror(edit level: Level, box: Area) {
   claim if succeeds { is_mirrored(old level, box, level) } else { identical(level, old level) }
+
+  // No object is put off the map, or over another.
+  claim every index, object in level.objects.value {
+    object == (old level).objects.value[index] or box.contains(footprint(level.board, object))
+  }
+
+  claim if succeeds {
+    every a in level.objects.value {
+      every b in level.objects.value {
+        if a != b and box.contains(footprint((old level).board, a)) {
+          are_apart((old level).board, a, b)
+        }
+      }
+    }
+  }
 
   ground = level.board.ground.mirrored(box.corners())
   if level.board.lock_against(box.corners(), ground) is some(cell) { fail Obstacle.lock(cell) }
@@ -50,6 +65,16 @@ fn across(board: Board, box: Area, object: Object) -> Object {
 
 // The first object, in reading order, that a mirrored one would be put over.
 fn object_in_way(level: Level, box: Area) -> Object? {
+  claim if result is none {
+    every a in level.objects.value {
+      every b in level.objects.value {
+        if a != b and box.contains(footprint(level.board, a)) {
+          are_apart(level.board, across(level.board, box, a), across(level.board, box, b))
+        }
+      }
+    }
+  }
+
   moved = level.objects_inside(box).map(object => across(level.board, box, object))
   var rest = level
   rest.remove_objects_inside(box)

@@ -2,7 +2,7 @@
 import ./board { Board, covers, has_landed, keeps_locks, keeps_variant, respects_locks }
 import ./brush
 import ./grid { Point }
-import ./level { Level, Object, are_over, footprint }
+import ./level { Level, Object, are_apart, are_over, footprint }
 
 // What a paste or a mirror is refused for.
 pub type Obstacle = edge | lock(Point) | object(Object)
@@ -65,8 +65,27 @@ pub fn objects_at(piece: Level, origin: Point) -> List<Object> {
 
 // The objects that `added` would be put over. If a stamp has grown, that can include some of them.
 pub fn covered_objects(level: Level, added: [Object]) -> List<Object> {
+  claim if result.is_empty() {
+    every a in added {
+      (every b in level.objects.value { are_apart(level.board, a, b) })
+        and every b in added { a == b or are_apart(level.board, a, b) }
+    }
+  }
+
   var cells = Set<Point>(), own = List<Object>()
-  for object in reverse added {
+  for done, object in reverse added {
+    invariant every a in added[done..] {
+      every cell: Point {
+        if footprint(level.board, a).has(cell) { cells.has(cell) }
+      }
+    }
+
+    invariant if own.is_empty() {
+      every a in added[done..] {
+        every b in added[done..] { a == b or are_apart(level.board, a, b) }
+      }
+    }
+
     if stands_on(level.board, object, cells) { own.push(object) }
     cells.extend(footprint(level.board, object).points())
   }
@@ -75,5 +94,9 @@ pub fn covered_objects(level: Level, added: [Object]) -> List<Object> {
 }
 
 fn stands_on(board: Board, object: Object, cells: Set<Point>) -> Bool {
+  claim if not result {
+    every cell: Point { not (footprint(board, object).has(cell) and cells.has(cell)) }
+  }
+
   footprint(board, object).points().any(cell => cells.has(cell))
 }
