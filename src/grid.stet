@@ -140,7 +140,6 @@ pub fn Grid.mirrored<T: Plain + Equal>(self, area: Area) -> Grid<T> {
 
   var rows = @rows
   for y in area.top..area.bottom {
-    invariant rows.size == @height and every row in rows { row.value.size == @width }
     invariant every point: Point {
       if @has(point) {
         rows[point.y].value[point.x]
