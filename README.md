@@ -32,6 +32,13 @@ it would hang off the map, change a locked tile, or put an object over another. 
 outlined in red crosses there, except just after a paste, when the bottom line says what landed. The
 copy lasts until you copy again or quit, and follows changes to the set as the map does.
 
+## Mirror
+In a box, `h` mirrors the map from left to right, where it stands, and ends the box. The terrain is
+reversed, and strips go outside it. No picture is flipped: a spot whose corners change gets a tile
+that's picked for them, or a mark. Objects that are wholly inside cross to the other side, and the
+rest stay. It's refused whole if it would change a locked tile's corners, or put an object over
+another, and the bottom line names what's in the way.
+
 ## Strips
 A strip follows the shortest chain of joins. If several are equally short, as when grass reaches
 water by sand or by cliff, it takes the one that leaves the fewest clashes. A clash is a spot where
@@ -42,7 +49,8 @@ chain for each terrain that it meets, and decides them one at a time.
 There are two limits:
 - If every shortest chain leaves a clash, as where a beach has to meet a sea cliff, the paint still
   lands and those spots are marked.
-- If you place a tile or paste too near a locked one for a strip, the spots between them are marked.
+- If you place a tile, paste or mirror too near a locked tile for a strip, the spots between them
+  are marked.
 
 ## The tile set
 A tile set is a text file. Start from a copy of examples/coast.tiles, or from this, and press `r` in
@@ -110,12 +118,13 @@ at its top left tile. x and y count from 0. `corners` is the terrain, which the 
   saved opens without `--size`.
 - A dab takes one chain for each terrain, and decides them one at a time. That can leave marks where
   a dab meets two kinds of shore, or two terrains behind one beach. The ways round are a dab for
-  each bank, and painting the beach first. A pasted piece can get such marks too.
+  each bank, and painting the beach first. A paste or a mirror can get such marks too.
 - Tiles of three or four terrains let two touch that have no direct join. Where a paste cuts through
   one, and your set has one chain between any two terrains, it looks for a few more corners to
   change outside the piece. There may be no way, or it may not find one, and then the paste lands
-  and the spots are marked.
-- A copy whose own objects overlap, because a stamp has grown, can't be pasted.
+  and the spots are marked. So does a mirror.
+- A copy whose own objects overlap, because a stamp has grown, can't be pasted. Nor can a box with
+  such objects be mirrored.
 - A new drawing can take a lost tile's number that another map has locked. That map's spot then
   shows the new tile, if its corners fit.
 - Undo has no limit, so memory grows until you quit. 8,000 dabs on a map of 1000x1000 take about
@@ -138,19 +147,23 @@ Every key but undo and redo, with any tool or dialog, and however far it moves t
 - A tile whose four corners are the same after the key is the same tile. The exceptions are `l` and
   `v` at the cursor, the spots that the tile tool fills and locks on the cursor's way, those under a
   pasted piece, and unlocked spots that no longer suit the set when it's read again.
-- No object moves. Only the stamp tool or a paste adds any. Only `x` or Delete removes any: one at
-  the cursor, or in a box, just those that it copies.
+- Only a mirror moves an object. Only the stamp tool or a paste adds any. Only `x` or Delete removes
+  any: one at the cursor, or in a box, just those that it copies.
 - Stamping, and removing an object other than by a cut, never change the ground.
 - An edit counts as unsaved until a save of that map has succeeded. With unsaved changes, the editor
   only decides to quit if you answer `n`.
 
-Boxes and pastes:
+Boxes, pastes and mirrors:
 - `c` or a cut leaves a copy with exactly the box's corners, tiles and locks, and the objects that
   are wholly inside. No other key changes the copy, unless it reads the set again.
 - A paste either changes nothing, or lands every corner, tile number, lock and object of the copy,
   with its top left at the cursor. The map's own objects stay, and no others are added.
-- With no dialog open, `b` and `p` never change the map. Only `f`, a cut, undo and redo change it
-  from a box, and only a paste, undo and redo from a preview.
+- A mirror ends the box. It either changes nothing, or reverses every row of the box's corners and
+  leaves each object that's wholly inside as far from the right as it was from the left. Other
+  objects stay, the list keeps its order, and no lock is added.
+- A mirror never puts an object off the map, or over a different one.
+- With no dialog open, `b` and `p` never change the map, and nor does `h` outside a box. Only `f`, a
+  cut, a mirror, undo and redo change it from a box, and only a paste, undo and redo from a preview.
 
 Drawing a tile:
 - `e`, `n` and the keys in a drawing never lock or unlock a spot, or change a lock's number or
@@ -180,8 +193,9 @@ Strips:
 - After a dab or a fill, two corners that touch and had the same terrain still do, or have two that
   join directly. That leaves out terrain that no chain joins to the paint, and corners that a locked
   tile holds or keeps the paint off.
-- A dab, a fill, a placed tile or a paste leaves the terrain that the editor's first chains would
-  give, or else fewer clashes than that, counted over the whole map. Each step of the pen is a dab.
+- A dab, a fill, a placed tile, a paste or a mirror leaves the terrain that the editor's first
+  chains would give, or else fewer clashes than that, counted over the whole map. Each step of the
+  pen is a dab.
 
 The proofs are about the map in memory, and most say what a key can't do. These are only tested:
 - That a key gets from the terminal to the editor and does its job, as that Space paints under the
@@ -193,8 +207,10 @@ The proofs are about the map in memory, and most say what a key can't do. These 
 - That strips are no wider than they need be, and that they join up around a placed tile and inside
   the paint near a locked one.
 - That with one chain between any two terrains and no lock in the way, a paste leaves no clash if
-  the piece and the map had none. For tiles of three or four terrains, see the limit above.
-- That a paste is only refused for its three reasons, and names the first thing in its way.
+  the piece and the map had none, and nor does a mirror. For tiles of three or four terrains, see
+  the limit above.
+- That a paste is only refused for its three reasons and a mirror for its two, and that each names
+  the first thing in its way, or says what it has done.
 - Which spots a box covers, that a cut paints them, and that the copy follows a change to the set.
 - Reading and writing tile sets, and that a map reads back as it was saved.
 - That undo, redo and reading the set again leave the right answer to whether there's anything to
@@ -212,6 +228,8 @@ checks. If one fails, the key is undone and the editor carries on.
 On a map of 1000x1000, a brush stroke takes a few milliseconds, and filling all of it about a second
 and 80 MB. Filling a map of 2000x2000 takes under 10 seconds, and one of 10000x400 about a minute.
 A cut or a box fill takes as long as a fill of that size, and a paste up to twice as long.
+Mirroring all of a map takes half a second at 1000x1000, 4 seconds at 2000x2000, and half a minute
+at 10000x400.
 
 Pasting 200x200 onto 1000x1000 takes about a tenth of a second. It's slower where there are many
 equal chains to judge: with twelve terrains joined in a grid, and all of them on the piece's edge,
