@@ -151,7 +151,7 @@ Every key but undo and redo, with any tool or dialog, and however far it moves t
   any: one at the cursor, or in a box, just those that it copies.
 - Stamping, and removing an object other than by a cut, never change the ground.
 - An edit counts as unsaved until a save of that map has succeeded. With unsaved changes, the editor
-  only decides to quit if you answer `n`.
+  only decides to quit if it has asked whether to save, and you answer `n`.
 
 Boxes, pastes and mirrors:
 - `c` or a cut leaves a copy with exactly the box's corners, tiles and locks, and the objects that
@@ -161,7 +161,8 @@ Boxes, pastes and mirrors:
 - A mirror ends the box. It either changes nothing, or reverses every row of the box's corners and
   leaves each object that's wholly inside as far from the right as it was from the left. Other
   objects stay, the list keeps its order, and no lock is added.
-- A mirror never puts an object off the map, or over a different one.
+- A mirror never puts an object off the map, or over a different one. That goes by the stamps' sizes
+  at the time, and an object whose stamp has left the set counts as one tile.
 - With no dialog open, `b` and `p` never change the map, and nor does `h` outside a box. Only `f`, a
   cut, a mirror, undo and redo change it from a box, and only a paste, undo and redo from a preview.
 
@@ -176,13 +177,17 @@ At the start:
 - The search for rescued files neither reads their contents nor writes anything.
 
 At a hangup or a signal:
-- The editor tries to save the map if it has unsaved edits, and only then.
+- Once the editor has finished the key that it's on, it tries to save the map if there are unsaved
+  edits, and only then. That it gets this far is only tested. If the key takes five more minutes, as
+  a fill of a huge map can, the edits are lost.
 - The function that writes a rescued file only ever creates a new one.
 
 Undo and redo:
 - An edit records the map from before it, unless it carries on a stroke of the pen.
-- `u` and `U` either change nothing, or bring back the terrain, objects and locked tiles of the
-  recorded step, and its other tiles that still suit the set. So `u` can take back a locked tile.
+- `u` and `U` either change nothing, or bring back a recorded map: its terrain, objects and locked
+  tiles, and its other tiles that still suit the set. So `u` can take back a locked tile.
+- For `u` just after an edit, that's the map which the edit recorded. That further presses go back
+  in order, and that `U` brings back what `u` took, is only tested.
 
 Strips:
 - A strip's chain is a shortest one from the paint, and the set has a tile that joins each of its
@@ -190,22 +195,25 @@ Strips:
 - A dab of paint lands on each of its corners, unless a locked tile holds that corner or is too near
   it for the strips. A tile that's placed by hand lands and is locked, and is only ever refused on
   or beside a locked tile.
-- After a dab or a fill, two corners that touch and had the same terrain still do, or have two that
-  join directly. That leaves out terrain that no chain joins to the paint, and corners that a locked
-  tile holds or keeps the paint off.
-- A dab, a fill, a placed tile, a paste or a mirror leaves the terrain that the editor's first
-  chains would give, or else fewer clashes than that, counted over the whole map. Each step of the
-  pen is a dab.
+- Where two corners that touch had the same terrain, a dab or a fill leaves them the same as each
+  other, or with terrains that join directly. That leaves out terrain that no chain joins to the
+  paint, and corners that a locked tile holds or keeps the paint off.
+- A dab, a fill, a placed tile, a paste or a mirror leaves the same terrain as if the editor always
+  took the first chain that it finds, or else fewer clashes than that over the whole map. Each step
+  of the pen is a dab.
 
 The proofs are about the map in memory, and most say what a key can't do. These are only tested:
 - That a key gets from the terminal to the editor and does its job, as that Space paints under the
-  cursor, a fill finds its whole patch, and `u` goes back at all.
+  cursor, a fill finds its whole patch, `u` goes back at all, and Ctrl-C asks before quitting.
 - Where a stroke of the pen ends, which spots an object covers, and that the screen shows the map.
-- That the first chains are those through the terrains that are declared first, and that the chain
-  that's taken has the fewest clashes of all, if just one terrain has a choice. Both are against a
-  slow model that tries every chain.
-- That strips are no wider than they need be, and that they join up around a placed tile and inside
-  the paint near a locked one.
+- That the first chain found is the one through the terrains that are declared first, and that the
+  chain that's taken has the fewest clashes of all, if just one terrain has a choice. Both are
+  against a slow model that tries every chain.
+- That terrain outside a dab, a placed tile, a paste or a mirrored box only changes for strips, and
+  that those are no wider than they need be. With tiles of three or four terrains, more can change,
+  even around a mirror or a paste that changes no corner of its own.
+- That strips join up where a dab crosses a shore that's already there, around a placed tile, and
+  inside the paint near a locked one.
 - That with one chain between any two terrains and no lock in the way, a paste leaves no clash if
   the piece and the map had none, and nor does a mirror. For tiles of three or four terrains, see
   the limit above.
