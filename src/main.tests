@@ -8,7 +8,7 @@ import extra/tui
 import ./board { Board }
 import ./level { Level }
 import ./map_file
-import ./samples { at, example_text, set_from }
+import ./samples { at, example_text, island_text, set_from }
 
 fn disk_with_tiles() -> FakeDisk {
   var disk = FakeDisk.new()
@@ -311,4 +311,53 @@ test "a saved map that's larger than --size allows still opens, and can be paint
 
   expect run_typing("2 sq") == 0 and saved_terrain() == 'w'
   expect io.read_text("map.json").contains(`"width": 10001`)
+}
+
+const question = "Throw away this drawing?"
+
+fn shows(screen: [Text], text: Str) -> Bool { screen.any(line => line.contains(text)) }
+
+// The example set with a new tile for the island's top left cell.
+fn with_sea_tile(top: Str, bottom: Str) -> Text {
+  "{example_text()}\ntile 81 ww/ww\n  |{top}|\n  |{bottom}|\n"
+}
+
+test "Alt with a key leaves a drawing open, and the map as it was" {
+  run_as_written()
+  io.save("map.json", island_text())
+  _ = screens_before(["nabcdefg", "\x1bf", "\x1b\x7f", "\x1bb", "\x1bx", "\x1b\x1b", "\r", "sq"])
+  expect io.read_text("my.tiles") == with_sea_tile("abcd", "efg ")
+  expect io.read_text("map.json") == island_text()
+}
+
+test "Alt-f doesn't fill, and Alt-x neither cuts nor ends a box" {
+  run_as_written()
+  io.save("map.json", island_text())
+  screens = screens_before(["\x1bf", "b\x1b[C", "\x1bx", "sq"])
+  expect screens[1] == screens[0] and screens[3] == screens[2] and shows(screens[3], "Box 2x1")
+  expect io.read_text("map.json") == island_text()
+}
+
+test "Ctrl-C asks about a changed drawing, and n, Esc or Ctrl-C goes back to it" {
+  run_as_written()
+  io.save("map.json", island_text())
+  screens = screens_before(["nabcdefg", "\x03", each("n", "\x1b", "\x03"), "h\r", "sq"])
+  expect shows(screens[2], question) and screens[3] == screens[1]
+  expect io.read_text("my.tiles") == with_sea_tile("abcd", "efgh")
+}
+
+test "y or Esc alone closes a changed drawing, Ctrl-C an unchanged one, and none of them quits" {
+  run_as_written()
+  io.save("map.json", island_text())
+  (drawn, closing) = each(("nabcdefg", "\x03y"), ("nabcdefg", "\x1b"), ("n", "\x03"))
+  screens = screens_before([drawn, closing, "q"])
+  expect shows(screens[1], "New tile") and screens[2] == screens[0]
+  expect io.read_text("my.tiles") == example_text() and Fs.files.size == 2
+}
+
+test "a drawing is kept at a hangup while the editor asks whether to throw it away" {
+  run_as_written()
+  Signals.after(2s, :hup)
+  _ = run_typing("nabcdefg\x03")
+  expect io.read_text("tilemap-rescued.tiles").contains("|abcd|\n  |efg |")
 }
