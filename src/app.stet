@@ -129,6 +129,10 @@ pub fn App.mark_file_behind(edit self) { @is_file_behind = true }
 
 pub fn App.start_key(edit self) { @has_just_pasted = false }
 
+pub spec fn only_starts_key(was: App, now: App) -> Bool {
+  identical(now, App { ..was, has_just_pasted: false })
+}
+
 pub fn App.use_set(edit self, take set: Frozen<TileSet>) {
   claim keeps_what_fits(old @level.board, @level.board)
   claim adds_no_locks(old @level.board, @level.board)

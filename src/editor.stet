@@ -1,6 +1,6 @@
 // The running editor: what each key does, given the dialog that's open, and when files are written.
 import extra/tui { Key, Mods }
-import ./app { App }
+import ./app { App, only_starts_key }
 import ./board { Board, adds_no_locks, keeps_locks, keeps_variant, keeps_what_fits }
 import ./effects {
   has_copy, is_allowed, is_placed, only_cuts, only_mirrors, only_pastes, only_removes, only_toggles,
@@ -47,6 +47,11 @@ pub fn Editor.add_notice(edit self, notice: Str) {
 }
 
 pub fn Editor.fit_window(edit self, width: Int, height: Int) { @app.fit_window(width, height) }
+
+// The tile that's being drawn, even if a question about it is on top.
+pub fn Editor.sketch(self) -> read Sketch? {
+  if @dialog is some(:sketch(sketch) | :overwrite_tile(sketch, _)) { sketch } else { none }
+}
 
 // Returns whether the key meant anything.
 pub fn Editor.press(edit self, key: Key, mods: Mods) -> Bool {
@@ -113,6 +118,15 @@ pub fn Editor.press(edit self, key: Key, mods: Mods) -> Bool {
     old @dialog is some(:quit_unsaved) and key == :char('n')
   }
 
+  // Rule 16: a changed drawing stays open until it's saved, or the user says to throw it away.
+  claim if has_changed_drawing(old self) {
+    keeps_drawing(old self, self)
+      or Storage.save_tile returned _
+      or throws_away(old self, key, mods)
+  }
+
+  claim if mods.has_alt { does_nothing(old self, self) }
+
   @app.start_key()
   is_interrupt = key == :char('c') and mods == :ctrl
   if @dialog is some(dialog) {
@@ -147,6 +161,27 @@ pub fn Editor.press(edit self, key: Key, mods: Mods) -> Bool {
 
 spec fn has_saved(level: Level) -> Bool {
   any Storage.save(_, saved, _) returned _ { identical(saved, level) }
+}
+
+spec fn has_changed_drawing(editor: Editor) -> Bool {
+  editor.sketch() is some(sketch) and sketch.has_changes()
+}
+
+// The user may have typed in it, but going to a question and back leaves its tile as it was.
+spec fn keeps_drawing(was: Editor, now: Editor) -> Bool {
+  now.has_quit == was.has_quit
+    and ((was.dialog is some(:sketch(_)) and now.dialog is some(:sketch(_)))
+      or (was.sketch() is some(before)
+        and now.sketch() is some(after)
+        and after.tile == before.tile))
+}
+
+spec fn throws_away(editor: Editor, key: Key, mods: Mods) -> Bool {
+  mods == :plain and key == if editor.dialog is some(:sketch(_)) { :escape } else { :char('y') }
+}
+
+spec fn does_nothing(was: Editor, now: Editor) -> Bool {
+  only_starts_key(was.app, now.app) and identical(now, Editor { ..was, app: now.app })
 }
 
 spec fn is_undo_or_redo(key: Key) -> Bool { key is :char('u' | 'U') }

@@ -361,3 +361,22 @@ test "a drawing is kept at a hangup while the editor asks whether to throw it aw
   _ = run_typing("nabcdefg\x03")
   expect io.read_text("tilemap-rescued.tiles").contains("|abcd|\n  |efg |")
 }
+
+// Every ASCII character, and keys that send several bytes. The parser doesn't know the last one.
+fn every_key() -> List<Text> {
+  List.filled_by(128, code => "{Char(u8(code))}")
+    + ["é", "\x1b[C", "\x1bOB", "\x1b[1;2C", "\x1b[Z", "\x1b[3~", "\x1bOP", "\x1b\x1b", "\x1b[99~"]
+}
+
+test "wherever the user is, no key that comes with an Esc changes the screen or a file" {
+  run_as_written()
+  set_time_limit(120s)
+  Env.arguments += ["--size", "3x2"]
+  place = each("", "b", "bcp", "?", "q", "nmine", "nmine\t", "nmine\x1b[Z", "nmine\x03")
+  with_alt = every_key().map(key => "\x1b{key}")
+  var keys: List<Str> = ["2 1", place]
+  for key in with_alt { keys.push(key) }
+  screens = screens_before(keys + ["\x1b", "\x1b", "qn"])
+  for index, key in with_alt { expect (key, screens[index + 3]) == (key, screens[2]) }
+  expect Fs.files.keys() == ["my.tiles"] and io.read_text("my.tiles") == example_text()
+}

@@ -16,9 +16,7 @@ pub fn keep_work(editor: Editor) {
   }
 
   if editor.app.has_unsaved_edits() { keep_map(editor) }
-  if editor.dialog is some(:sketch(sketch) | :overwrite_tile(sketch, _)) and sketch.has_changes() {
-    keep_sketch(editor, sketch)
-  }
+  if editor.sketch() is some(sketch) and sketch.has_changes() { keep_sketch(editor, sketch) }
 }
 
 fn keep_map(editor: Editor) {
