@@ -37,6 +37,7 @@
 14. A mirror is done whole, or changes nothing.
 15. A mirror never changes a tile whose corners stayed the same, and never adds or removes an
     object.
+16. No key throws away a changed drawing, except Esc alone or my answering `y`.
 
 ## Other rules
 - Tiles can be drawn in the editor, but terrains, colors and stamps are only written in the set's
@@ -60,6 +61,8 @@
   that's drawn on a locked mark gets the lost tile's number, if that's free.
 - On a locked mark whose tile is in the set's file with other corners, `e` opens no drawing, and
   says to unlock it. `n` still draws a new tile there, and the mark stays.
+- Ctrl-C closes a drawing that's as it began, even if it was changed and changed back. At `Throw
+  away this drawing?`, `n`, Esc or Ctrl-C goes back to it, and other keys but `y` do nothing.
 - Objects can stand on any terrain, but can't be put over each other or off the map. One whose stamp
   has left the set is kept, and shown as `!`.
 - When the set has changed, tiles that still fit stay, and other unlocked ones are picked again. A
@@ -77,7 +80,8 @@
   it as fits, and it's outlined in red crosses where it would be refused.
 - A refused paste names the map's tile or object that's in the way. A locked tile isn't in the way
   if the piece has the same number and corners for it, and it stays locked.
-- After a paste, any key brings the crosses back, even one that does nothing else.
+- After a paste, any key brings the crosses back, even one that does nothing else, such as one with
+  Alt.
 - A mirror is refused if it would change the corners of a locked tile, in the box or beside it. Any
   other locked tile stays where it is. As with a paste, a lock is named before an object.
 - A mirror is also refused if an object that's wholly inside would still overlap another, because a

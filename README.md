@@ -15,7 +15,8 @@ lists every key.
 
 A spot that has no tile is pink, with the letters of the terrains that it needs in its corners. `m`
 goes to the next one, and `e` lets you draw that tile, which is added to your set's file. If a tile
-that you locked is marked because you've given it other corners, unlock it with `l` instead.
+that you locked is marked because you've given it other corners, unlock it with `l` instead. Esc
+throws a drawing away, and Ctrl-C asks first if you've changed it. Alt with a key does nothing.
 
 If the terminal closes, your unsaved edits are saved to the map. What can't go there, and a tile
 that you were drawing, go to files in the working folder whose names begin with `tilemap-rescued`.
@@ -131,6 +132,8 @@ at its top left tile. x and y count from 0. `corners` is the terrain, which the 
   730 MB.
 - At a hangup with nowhere to write, neither the map's file nor the working folder, unsaved work is
   lost.
+- An Esc that arrives together with another key counts as Alt, so neither does anything. That's a
+  key within 50 ms of it, or one that you type after it while the editor is busy.
 - The start only looks for rescued files that are numbered up to 99.
 
 ## How sure it is
@@ -171,6 +174,10 @@ Drawing a tile:
   corners.
 - A drawing that `e` opens starts with the corners of the cursor's spot, and with the number of the
   tile that the spot shows or has locked, if there is one.
+- A key only closes a changed drawing by saving it, unless it's Esc alone in the drawing, or `y` at
+  `Throw away this drawing?`
+- A key with Alt changes nothing, there or anywhere else, except to bring back a preview's crosses.
+  Telling Alt from Esc in what the terminal sends is only tested.
 
 At the start:
 - The code that begins a map is never asked for a size that's over the limits.

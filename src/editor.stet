@@ -18,6 +18,15 @@ pub type Dialog =
   | overwrite(then_quit: Bool)
   | sketch(Sketch)
   | overwrite_tile(sketch: Sketch, theirs: Tile)
+  | discard_sketch(Sketch)
+
+// The tile that's being drawn, even if this is a question about it.
+fn Dialog.drawing(self) -> read Sketch? {
+  match self {
+    :sketch(sketch) | :overwrite_tile(sketch, _) | :discard_sketch(sketch) => sketch
+    :help | :quit_unsaved | :overwrite(_) => none
+  }
+}
 
 pub type Editor {
   pub readonly app: App,
@@ -48,12 +57,9 @@ pub fn Editor.add_notice(edit self, notice: Str) {
 
 pub fn Editor.fit_window(edit self, width: Int, height: Int) { @app.fit_window(width, height) }
 
-// The tile that's being drawn, even if a question about it is on top.
-pub fn Editor.sketch(self) -> read Sketch? {
-  if @dialog is some(:sketch(sketch) | :overwrite_tile(sketch, _)) { sketch } else { none }
-}
+pub fn Editor.sketch(self) -> read Sketch? { (try @dialog).drawing() }
 
-// Returns whether the key meant anything.
+// Returns false for a key that's left to term_ui, which acts on a few, such as Ctrl-Z.
 pub fn Editor.press(edit self, key: Key, mods: Mods) -> Bool {
   // These name the keys themselves, so that they'd catch a wrong binding too.
   claim is_undo_or_redo(key) or spares_locks(old @app, key, @app)
@@ -128,14 +134,14 @@ pub fn Editor.press(edit self, key: Key, mods: Mods) -> Bool {
   claim if mods.has_alt { does_nothing(old self, self) }
 
   @app.start_key()
-  is_interrupt = key == :char('c') and mods == :ctrl
+  if mods.has_alt { return true }
   if @dialog is some(dialog) {
-    if key == :escape or is_interrupt {
-      @go_back(dialog)
-    } else if mods == :plain or key == :tab {
-      @answer(dialog, key, mods)
-    } else {
-      return false
+    match (key, mods) {
+      (:char('c'), :ctrl) if dialog is :sketch(sketch) and sketch.has_changes() =>
+        @dialog = :discard_sketch(sketch)
+      (:escape, :plain) | (:char('c'), :ctrl) => @go_back(dialog)
+      (_, :plain) | (:tab, _) => @answer(dialog, key, mods)
+      else => return false
     }
 
     return true
@@ -177,7 +183,8 @@ spec fn keeps_drawing(was: Editor, now: Editor) -> Bool {
 }
 
 spec fn throws_away(editor: Editor, key: Key, mods: Mods) -> Bool {
-  mods == :plain and key == if editor.dialog is some(:sketch(_)) { :escape } else { :char('y') }
+  mods == :plain
+    and (editor.dialog, key) is (some(:sketch(_)), :escape) | (some(:discard_sketch(_)), :char('y'))
 }
 
 spec fn does_nothing(was: Editor, now: Editor) -> Bool {
@@ -282,13 +289,18 @@ fn Editor.answer(edit self, dialog: Dialog, key: Key, mods: Mods) {
     (:quit_unsaved, :char('n')) => @has_quit = true
     (:overwrite(then_quit), :char('y')) => @save(then_quit, overwrites: true)
     (:overwrite_tile(sketch, theirs), :char('y')) => @save_sketch(sketch.replacing(theirs))
-    (:overwrite(_) | :overwrite_tile(_, _), :char('n')) => @go_back(dialog)
+    (:discard_sketch(_), :char('y')) => @dialog = none
+    (:overwrite(_) | :overwrite_tile(_, _) | :discard_sketch(_), :char('n')) => @go_back(dialog)
     else => {}
   }
 }
 
 fn Editor.go_back(edit self, from: Dialog) {
-  @dialog = if from is :overwrite_tile(sketch, _) { :sketch(sketch) } else { none }
+  @dialog = if from is :overwrite_tile(sketch, _) | :discard_sketch(sketch) {
+    :sketch(sketch)
+  } else {
+    none
+  }
 }
 
 fn Editor.save(edit self, then_quit: Bool, overwrites: Bool = false) {

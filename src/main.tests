@@ -104,9 +104,14 @@ test "s saves, and the next run carries on from there" {
 
 test "quitting with changes asks first" {
   run_as_written()
-  (keys, expected) =
-    each(("qy", some('w')), ("qn", none), ("\x03y", 'w'), ("q\x1b3 qy", 'c'), ("uq", none))
+  (keys, expected) = each(("qy", some('w')), ("qn", none), ("\x03y", 'w'), ("uq", none))
   expect run_typing("2 {keys}") == 0 and saved_terrain() == expected
+}
+
+test "Esc goes back from that question to the map" {
+  run_as_written()
+  _ = screens_before(["2 q", "\x1b", "3 qy"])
+  expect saved_terrain() == 'c'
 }
 
 test "undoing past a save counts as a change" {

@@ -26,7 +26,7 @@ pub fn User.new(width: Extent = 40, height: Extent = 30, tiles: Str = example_te
 }
 
 pub fn User.press(edit self, typed: Str) {
-  @session.send_keys(typed, uses_alt: false)
+  @session.send_keys(typed)
   frame =
     @session.render((edit provider) => with ui.View = edit provider { view.show(edit @editor) })
   @lines = frame.text().lines().map(line => "{line}")

@@ -70,6 +70,9 @@ fn show_dialog(dialog: Dialog, set: TileSet) {
         () => { ui.text("y replace it with this drawing   Esc go back") },
       )
     }
+    :discard_sketch(_) => ui.dialog("discard_sketch", "Throw away this drawing?", () => {
+      ui.text("y throw it away   n or Esc go back")
+    })
   }
 }
 
