@@ -1,0 +1,75 @@
+// Runs the built program, PROGRAM, on a terminal of its own, for the scripts beside this file.
+import exec
+import json
+import tasks
+import unix
+import extra/tui
+
+pub const example: [u8] = embed "../examples/coast.tiles"
+
+// `screen` is a terminal emulator, which plays the program's output.
+pub type Editor { child: exec.Child, screen: tui.Pane }
+
+// Starts on my.tiles and map.json.
+pub fn Editor.start(arguments: List<Text> = []) -> Editor {
+  program = Env.get("PROGRAM") else panic("PROGRAM isn't set")
+  options = exec.Start {
+    input: :terminal,
+    output: :terminal,
+    rows: 24,
+    columns: 80,
+    input_permit: exec.any_input(),
+  }
+
+  command = exec.any_program(program, ["my.tiles", "map.json"] + arguments)
+  :started(child) = exec.start(command, options) else panic("it didn't start")
+  var editor = Editor { child, screen: tui.Pane.new(80, 24, 0) }
+  _ = editor.press("", "map.json")
+  editor
+}
+
+// Types some keys, and returns how long it took for the screen to show `text`.
+pub fn Editor.press(edit self, keys: Str, text: Str) -> Duration {
+  start = Clock.monotonic()
+  terminal = Exec.stream(@child, :input) else panic("it has no terminal")
+  terminal.add(keys.bytes)
+  while not @screen.frame(0).text().contains(text) {
+    output = tasks.limit_waits(60s, () => terminal.next()) catch _ { none }
+    _ = @screen.push(output else panic("it didn't show {text}, but {@screen.frame(0).text()}"))
+  }
+
+  Clock.monotonic() - start
+}
+
+// Waits for the program to end after these keys. A signal comes while it's busy with them.
+pub fn Editor.finish(edit self, keys: Str, signal: unix.SignalKind? = none) {
+  terminal = Exec.stream(@child, :input) else panic("it has no terminal")
+  terminal.add(keys.bytes)
+  if signal is some(kind) {
+    _ = tasks.limit_waits(500ms, () => terminal.next()) catch _ { none }
+    if Exec.signal(@child, kind, false) is not :done { panic("it didn't get the signal") }
+  }
+
+  // Read to the end, since it can't end while the terminal's buffer is full.
+  while tasks.limit_waits(60s, () => terminal.next()) is not none {}
+  is_clean = match exec.wait_for_end(@child) {
+    :exited(0) => signal is none
+    :killed(_) => signal is not none
+    else => false
+  }
+
+  if not is_clean { panic("it didn't end cleanly") }
+}
+
+// A field of grass, whose tiles are left for the editor to pick.
+pub fn blank_map(width: Int, height: Int) -> Text {
+  json.object()
+    .put("width", width)
+    .put("height", height)
+    .put("tiles", List.filled(height, List.filled(width, 0)))
+    .put("objects", List<Int>())
+    .put("missing", List<Int>())
+    .put("locked", List<Int>())
+    .put("corners", List.filled(height + 1, "g".repeat(width + 1)))
+    .finish()
+}
