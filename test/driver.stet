@@ -1,6 +1,7 @@
 // Runs the built program, PROGRAM, on a terminal of its own, for the scripts beside this file.
 import exec
 import json
+import net { Net }
 import tasks
 import unix
 import extra/tui
@@ -38,6 +39,25 @@ pub fn Editor.press(edit self, keys: Str, text: Str) -> Duration {
     _ = @screen.push(output else panic("it didn't show {text}, but {@screen.frame(0).text()}"))
   }
 
+  Clock.monotonic() - start
+}
+
+// Returns how long some keys took, whatever they show. The help only opens once they're done.
+pub fn Editor.time(edit self, keys: Str) -> Duration {
+  taken = @press("{keys}?", "Keys")
+  _ = @press(" ", "map.json")
+  taken
+}
+
+// Closes the terminal while the program is busy with these keys, and returns how long it took
+// to end.
+pub fn Editor.hang_up(edit self, keys: Str) -> Duration {
+  terminal = Exec.stream(@child, :input) else panic("it has no terminal")
+  terminal.add(keys.bytes)
+  _ = tasks.sleep(50ms)
+  start = Clock.monotonic()
+  Net.close(terminal)
+  _ = exec.wait_for_end(@child)
   Clock.monotonic() - start
 }
 
