@@ -81,8 +81,14 @@ pub fn Editor.finish(edit self, keys: Str, signal: unix.SignalKind? = none) {
   if not is_clean { panic("it didn't end cleanly") }
 }
 
-// A field of grass, whose tiles are left for the editor to pick.
+// A field of grass.
 pub fn blank_map(width: Int, height: Int) -> Text {
+  map_of(List.filled(height + 1, "g".repeat(width + 1)))
+}
+
+// A map with these rows of corners, whose tiles are left for the editor to pick.
+pub fn map_of(corners: [Text]) -> Text {
+  (width, height) = (corners[0].size - 1, corners.size - 1)
   json.object()
     .put("width", width)
     .put("height", height)
@@ -90,6 +96,6 @@ pub fn blank_map(width: Int, height: Int) -> Text {
     .put("objects", List<Int>())
     .put("missing", List<Int>())
     .put("locked", List<Int>())
-    .put("corners", List.filled(height + 1, "g".repeat(width + 1)))
+    .put("corners", corners)
     .finish()
 }

@@ -1,29 +1,36 @@
 // Times the built program on very wide maps.
 import io
-import ./driver { Editor, blank_map, example }
+import ./driver { Editor, blank_map, example, map_of }
 
-// Keys that go to the far corner of a map of this size, and back. A screen has at least 10 tiles
-// each way.
-fn to_end(width: Int, height: Int) -> Text {
-  "\x1b[F".repeat(width.ceil_div(10)) + "\x1b[6~".repeat(height.ceil_div(10))
+// Presses one key until the cursor has crossed this many columns, and another for the rows. A
+// screen has at least 10 of each. The keys go in batches, since the terminal only holds so many.
+fn cross(edit editor: Editor, across: Str, width: Int, along: Str, height: Int) {
+  for _ in 0..width.ceil_div(1000) { _ = editor.time(across.repeat(100)) }
+  for _ in 0..height.ceil_div(1000) { _ = editor.time(along.repeat(100)) }
 }
 
-fn to_start(width: Int, height: Int) -> Text {
-  "\x1b[H".repeat(width.ceil_div(10)) + "\x1b[5~".repeat(height.ceil_div(10))
+fn go_to_end(edit editor: Editor, width: Int, height: Int) {
+  cross(edit editor, "\x1b[F", width, "\x1b[6~", height)
 }
 
-fn renumber_grass() {
-  io.save("my.tiles", example.utf8_lossy().replace("tile 1 ", "tile 99 "))
+fn go_to_start(edit editor: Editor, width: Int, height: Int) {
+  cross(edit editor, "\x1b[H", width, "\x1b[5~", height)
+}
+
+fn renumber(from: Int, to: Int) {
+  io.save("my.tiles", io.read_text("my.tiles").replace("tile {from} ", "tile {to} "))
 }
 
 fn check_whole_map_edits() {
   io.save("my.tiles", example)
   var editor = Editor.start(["--size", "10000x40"])
-  _ = editor.press("b{to_end(10_000, 40)}c", "Copied 10000x40.")
-  _ = editor.time(to_start(10_000, 40))
+  _ = editor.time("b")
+  go_to_end(edit editor, 10_000, 40)
+  _ = editor.press("c", "Copied 10000x40.")
+  go_to_start(edit editor, 10_000, 40)
   var times: List<Duration> = [editor.time("2f"), editor.time("p ")]
   _ = editor.press("\x1b", "Space put")
-  renumber_grass()
+  renumber(1, 99)
   for key in ["r", "u", "u"] { times.push(editor.time(key)) }
   editor.finish("sq")
 
@@ -42,7 +49,63 @@ fn check_hangup() {
   }
 }
 
+// Sand that's dotted with grass, so that water needs strips all over it.
+fn dotted_map(width: Int, height: Int) -> Text {
+  (plain, dotted) = ("s".repeat(width + 1), "sgs".repeat(width).first_bytes(width + 1))
+  map_of(List.filled_by(height + 1, y => if y % 3 == 1 { "{dotted}" } else { plain }))
+}
+
+// Times each key that edits the map or reads all of it. Those that can cover the whole map do.
+fn time_keys(width: Int, height: Int) -> List<(Text, Duration)> {
+  // With a tile of cliff and water, the strips have two chains to judge.
+  io.save("my.tiles", "{example.utf8_lossy()}tile 90 cc/ww\n|    |\n|    |\n")
+  io.save("map.json", dotted_map(width, height))
+  var editor = Editor.start(), times = List<(Text, Duration)>()
+  _ = editor.time("b")
+  go_to_end(edit editor, width, height)
+  for keys in ["c", "b"] { times.push((keys, editor.time(keys))) }
+  go_to_start(edit editor, width, height)
+  for keys in ["h", "u", "2f", "u", "U", "m", "s"] { times.push((keys, editor.time(keys))) }
+  go_to_start(edit editor, width, height)
+  times.push(("paste", editor.time("p ")))
+  _ = editor.press("\x1b", "Space put")
+  for number in 1..=90 { renumber(number, 100 + number) }
+  for keys in ["r", "u", "u", "U", "n\r", "3 ", "d\x1b[1;2C\x1b[1;2Bd", "vll", "\t x\t \tb"] {
+    times.push((keys, editor.time(keys)))
+  }
+
+  go_to_end(edit editor, width, height)
+  times.push(("cut", editor.time("x")))
+  editor.finish("qn")
+  times
+}
+
+// The keys that took much over twice as long on a wide map as on a tall one, by their positions.
+fn find_slow_keys() -> Map<Int, Text> {
+  (wide, tall) = (time_keys(8000, 30), time_keys(30, 8000))
+  var slow = Map<Int, Text>()
+  for at, (keys, time) in wide {
+    if time > tall[at].1 * 2 + 100ms { slow[at] = "{keys} took {time} against {tall[at].1}" }
+  }
+
+  slow
+}
+
+// A busy machine can hold up any key once, so a key is only slow if it's slow in three runs.
+fn check_every_key() {
+  var slow = find_slow_keys()
+  for _ in 0..2 {
+    if slow.is_empty() { return }
+    again = find_slow_keys()
+    slow.retain((at, _) => again.has(at))
+  }
+
+  for _, message in slow { Console.print(message) }
+  if not slow.is_empty() { panic("some keys are slow on a wide map") }
+}
+
 fn main() {
   check_whole_map_edits()
   check_hangup()
+  check_every_key()
 }
