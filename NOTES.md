@@ -106,4 +106,5 @@
   with no map, the highest-numbered tile, and counts the rest. It's below any other notice, and goes
   as they do. Only the names that the editor writes count, up to number 99, though a rescue goes on
   past that. A folder doesn't count, and nor does a name that can't be looked up.
+- No key takes much over twice as long on a wide map as on a tall one with as many tiles.
 - After a signal, the editor has five minutes to finish the key that it's on, and to save.

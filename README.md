@@ -185,8 +185,8 @@ At the start:
 
 At a hangup or a signal:
 - Once the editor has finished the key that it's on, it tries to save the map if there are unsaved
-  edits, and only then. That it gets this far is only tested. If the key takes five more minutes, as
-  a fill of a huge map can, the edits are lost.
+  edits, and only then. That it gets this far is only tested. If the key takes five more minutes,
+  the edits are lost.
 - The function that writes a rescued file only ever creates a new one.
 
 Undo and redo:
@@ -240,11 +240,10 @@ The proofs are about the map in memory, and most say what a key can't do. These 
 Indexes and arithmetic are checked at run time, and the proofs are about keys that pass those
 checks. If one fails, the key is undone and the editor carries on.
 
-On a map of 1000x1000, a brush stroke takes a few milliseconds, and filling all of it about a second
-and 80 MB. Filling a map of 2000x2000 takes under 10 seconds, and one of 10000x400 about a minute.
-A cut or a box fill takes as long as a fill of that size, and a paste up to twice as long.
-Mirroring all of a map takes half a second at 1000x1000, 4 seconds at 2000x2000, and half a minute
-at 10000x400.
+On a map of 1000x1000, a brush stroke takes a few milliseconds, and filling all of it about a quarter
+of a second and 100 MB. Filling 4,000,000 tiles takes about a second, whether the map is square, wide
+or tall. A cut, a box fill or a paste of that size takes about as long, and a mirror less. An edit
+copies each row that it changes, so a thin column costs more on a wide map, though less than a fill.
 
 Pasting 200x200 onto 1000x1000 takes about a tenth of a second. It's slower where there are many
 equal chains to judge: with twelve terrains joined in a grid, and all of them on the piece's edge,

@@ -26,6 +26,8 @@ pub type Board {
   pub readonly cells: Grid<Cell>,
 }
   claim surrounds(@ground, @cells)
+  // So a copy for undo shares every row.
+  claim @ground.is_sealed() and @cells.is_sealed()
   claim every point: Point {
     if @cells.has(point) {
       is_settled(@set.value, @cells.at(point), corners_of(@ground, point))
@@ -166,7 +168,7 @@ pub fn Board.restore(
   take ground: Grid<Terrain>,
   take cells: Grid<Cell>,
 ) -> Board {
-  require ground.width == cells.width + 1, ground.height == cells.height + 1
+  require ground.width == cells.width + 1, ground.height == cells.height + 1, ground.is_sealed()
   claim identical(result.ground, old ground)
   claim every point: Point {
     if (old cells).has(point)
@@ -227,17 +229,16 @@ pub spec fn is_part(piece: Board, board: Board, area: Area) -> Bool {
 
 pub fn Board.corners(self, point: Point) -> Corners { corners_of(@ground, point) }
 
-pub fn Board.spot(self, point: Point) -> Spot {
+pub inline fn Board.spot(self, point: Point) -> Spot {
   require @cells.has(point)
   claim if result is :missing(needed) {
     needed == @corners(point) and (lacks(@set.value, needed) or @cells.at(point) is :locked(_))
   }
 
-  corners = @corners(point)
   match @cells.at(point) {
     :chosen(number) => :tile(number)
-    :locked(number) if @set.value.fits(number, corners) => :tile(number)
-    :locked(_) | :missing => :missing(corners)
+    :locked(number) if @set.value.fits(number, @corners(point)) => :tile(number)
+    :locked(_) | :missing => :missing(@corners(point))
   }
 }
 
@@ -351,9 +352,27 @@ pub fn Board.repaint(edit self, area: Area, proposed: Grid<Terrain>) {
     if @cells.has(point) and (is_locked(@cells, point) or not touched.has(point)) {
       corners_of(@ground, point) == corners_of(old @ground, point)
     }
+  } by {
+    prove every corner: Point {
+      if is_corner_of(point, corner) { is_pinned(@cells, corner) or not inside.has(corner) }
+    }
+
+    keeps_corners(old @ground, @ground, point)
   }
 
   settle(edit @cells, touched.within(@cells.area()), @set.value, @ground)
+}
+
+proof fn keeps_corners(was: Grid<Terrain>, now: Grid<Terrain>, cell: Point) {
+  require now.area() == was.area(), 0 <= cell.x < was.width - 1, 0 <= cell.y < was.height - 1
+  require every corner: Point {
+    if is_corner_of(cell, corner) { now.at(corner) == was.at(corner) }
+  }
+
+  claim corners_of(now, cell) == corners_of(was, cell)
+
+  prove is_corner_of(cell, cell) and is_corner_of(cell, cell.moved(1, 1))
+  prove is_corner_of(cell, cell.moved(1, 0)) and is_corner_of(cell, cell.moved(0, 1))
 }
 
 // The cells that this board would cover as a piece, with its top left at `origin`.
@@ -454,6 +473,7 @@ pub fn Board.take_tiles(edit self, piece: Board, origin: Point) {
     prove is_settled(piece.set.value, piece.cells.at(own), corners_of(piece.ground, own))
   }
 
+  cells.seal()
   @cells = cells
 }
 
@@ -489,6 +509,7 @@ pub fn Board.copy_variants(edit self, other: Board, is_wanted: fn(Point) -> Bool
     }
   }
 
+  cells.seal()
   @cells = cells
 }
 
@@ -523,7 +544,7 @@ pub fn Board.choose(edit self, point: Point, number: TileNumber) {
   require not @is_locked(point), @set.value.fits(number, @corners(point))
   claim changes_only(old self, self, point) and @cells.at(point) == :chosen(number)
 
-  @cells.put(point, :chosen(number))
+  replace_cell(edit @cells, point, :chosen(number))
 }
 
 // A spot that's marked has no tile to lock, and stays as it is.
@@ -531,7 +552,7 @@ pub fn Board.lock(edit self, point: Point) {
   claim changes_only(old self, self, point)
   claim if (old @cells).at(point) is :chosen(number) { @cells.at(point) == :locked(number) }
 
-  if @cells.at(point) is :chosen(number) { @cells.put(point, :locked(number)) }
+  if @cells.at(point) is :chosen(number) { replace_cell(edit @cells, point, :locked(number)) }
 }
 
 pub fn Board.unlock(edit self, point: Point) {
@@ -541,8 +562,13 @@ pub fn Board.unlock(edit self, point: Point) {
   }
 
   if @cells.at(point) is :locked(number) {
-    @cells.put(point, settled(@set.value, :chosen(number), @corners(point), point))
+    replace_cell(edit @cells, point, settled(@set.value, :chosen(number), @corners(point), point))
   }
+}
+
+fn replace_cell(edit cells: Grid<Cell>, point: Point, cell: Cell) {
+  cells.put(point, cell)
+  cells.seal()
 }
 
 fn copy_unpinned(
@@ -551,7 +577,7 @@ fn copy_unpinned(
   proposed: Grid<Terrain>,
   cells: Grid<Cell>,
 ) {
-  claim ground.area() == (old ground).area()
+  claim ground.area() == (old ground).area() and ground.is_sealed()
   claim is_copied(ground, old ground, proposed, cells, area, area.left, area.bottom)
 
   for y in area.top..area.bottom {
@@ -565,6 +591,8 @@ fn copy_unpinned(
       }
     }
   }
+
+  ground.seal()
 }
 
 spec fn is_copied(
@@ -591,7 +619,7 @@ spec fn is_copied(
 // Picks a tile for each cell in `area` that doesn't match its corners, and leaves the rest alone.
 fn settle(edit cells: Grid<Cell>, area: Area, set: TileSet, ground: Grid<Terrain>) {
   proved require surrounds(ground, cells)
-  claim cells.area() == (old cells).area()
+  claim cells.area() == (old cells).area() and cells.is_sealed()
   claim has_settled(cells, old cells, set, ground, area, area.left, area.bottom)
 
   for y in area.top..area.bottom {
@@ -599,10 +627,13 @@ fn settle(edit cells: Grid<Cell>, area: Area, set: TileSet, ground: Grid<Terrain
       invariant has_settled(cells, old cells, set, ground, area, x, y)
 
       point = Point { x, y }
-      cell = settled(set, cells.at(point), corners_of(ground, point), point)
-      if cell != cells.at(point) { cells.put(point, cell) }
+      was = cells.at(point)
+      cell = settled(set, was, corners_of(ground, point), point)
+      if cell != was { cells.put(point, cell) }
     }
   }
+
+  cells.seal()
 }
 
 spec fn has_settled(

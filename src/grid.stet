@@ -107,12 +107,22 @@ pub spec fn is_behind(area: Area, x: Int, y: Int, point: Point) -> Bool {
 
 // A copy costs a pointer for each row, and a change copies only the row that it's in. That's what
 // makes drafts and undo cheap.
+//
+// term_ui handles each key in an isolated task, where every change to a Frozen copies all of it. So
+// a row that's changed is kept in `edited`, where it can change again for free, until `seal` makes
+// it shareable. Only compare sealed grids with `==`.
 pub type Grid<T: Plain> {
   pub readonly width: Size,
   pub readonly height: Size,
   rows: List<Frozen<List<T>>>,
+  // These take the place of the rows from `first_edited` on.
+  edited: List<List<T>?> = [],
+  first_edited: Size = 0,
 }
   claim @rows.size == @height and every row in @rows { row.value.size == @width }
+  claim @first_edited + @edited.size <= @height and every entry in @edited {
+    if entry is some(row) { row.size == @width }
+  }
 
 pub fn Grid.filled<T: Plain>(width: Size, height: Size, value: T) -> Grid<T> {
   Grid { width, height, rows: List.filled(height, Frozen.of(List.filled(width, value))) }
@@ -122,11 +132,19 @@ pub fn Grid.area(self) -> Area { Area { left: 0, top: 0, right: @width, bottom: 
 
 pub fn Grid.has(self, point: Point) -> Bool { @area().has(point) }
 
-pub fn Grid.at<T: Plain>(self, point: Point) -> T { @rows[point.y].value[point.x] }
+pub inline fn Grid.row<T: Plain>(self, y: Int) -> [T] {
+  if not @is_sealed() and @edited.get(y - @first_edited) is some(some(row)) { return row }
+  @rows[y].value
+}
+
+pub inline fn Grid.at<T: Plain>(self, point: Point) -> T { @row(point.y)[point.x] }
+
+pub fn Grid.is_sealed(self) -> Bool { @edited.is_empty() }
 
 // Just this part of the grid, with its top left at 0,0.
 pub fn Grid.cropped<T: Plain + Equal>(self, area: Area) -> Grid<T> {
-  claim result.width == area.width() and result.height == area.height()
+  require @is_sealed()
+  claim result.width == area.width() and result.height == area.height() and result.is_sealed()
   claim result.lies_in(self, area.origin())
 
   rows = @rows[area.top..area.bottom].map(row => Frozen.of(copy row.value[area.left..area.right]))
@@ -135,7 +153,7 @@ pub fn Grid.cropped<T: Plain + Equal>(self, area: Area) -> Grid<T> {
 
 // This grid with each row of `area` reversed.
 pub fn Grid.mirrored<T: Plain + Equal>(self, area: Area) -> Grid<T> {
-  require @area().contains(area)
+  require @is_sealed(), @area().contains(area)
   claim result.reflects(self, area) and result.differs_only_in(self, area)
 
   var rows = @rows
@@ -191,6 +209,7 @@ pub spec fn Grid.lies_in<T: Plain + Equal>(self, whole: Grid<T>, origin: Point) 
 
 // This is quick for a row that the two grids still share.
 pub fn Grid.has_same_row<T: Plain + Equal>(self, other: Grid<T>, y: Int) -> Bool {
+  require @is_sealed(), other.is_sealed()
   claim if result {
     every point: Point {
       if @has(point) and point.y == y { @at(point) == other.at(point) }
@@ -208,13 +227,63 @@ pub fn Grid.put<T: Plain>(edit self, point: Point, value: T) {
     if @has(other) and other != point { @at(other) == (old self).at(other) }
   }
 
-  @rows[point.y].edit_value(row => row[point.x] = value)
+  @make_room(point.y)
+  edit entry = @edited[point.y - @first_edited]
+  if entry is none { entry = copy @rows[point.y].value }
+  if edit entry is some(row) { row[point.x] = value }
+}
+
+// Gives `edited` a place for this row. It doubles as it grows upward, so that rows seldom move.
+fn Grid.make_room<T: Plain>(edit self, y: Int) {
+  require 0 <= y < @height
+  claim 0 <= y - @first_edited < @edited.size and reads_as(self, old self)
+
+  if @is_sealed() { @first_edited = y }
+  if y < @first_edited {
+    first = max(y - @edited.size, 0)
+    below = replace(edit @edited, List.filled(@first_edited - first, none))
+    @edited.append(below)
+    @first_edited = first
+  }
+
+  @edited.grow_to(y - @first_edited + 1, none)
+}
+
+pub fn Grid.seal<T: Plain>(edit self) {
+  claim @is_sealed() and reads_as(self, old self)
+
+  for at, entry in take replace(edit @edited, []) {
+    if take entry is some(row) { @rows[@first_edited + at] = Frozen.of(row) }
+  }
+
+  @first_edited = 0
+}
+
+spec fn reads_as<T: Plain>(now: Grid<T>, was: Grid<T>) -> Bool {
+  now.width == was.width and now.height == was.height and every point: Point {
+    if was.has(point) { identical(now.at(point), was.at(point)) }
+  }
 }
 
 test "a change to a copy leaves the original, and the other rows, as they were" {
   original = Grid.filled(2, 2, 0)
   var draft = copy original
   draft.put(Point { x: 1, y: 0 }, 7)
+  if each(true, false) { draft.seal() }
   expect draft.at(Point { x: 1, y: 0 }) == 7 and draft.at(Point { x: 1, y: 1 }) == 0
   expect original.at(Point { x: 1, y: 0 }) == 0
+}
+
+type Place = Int where 0 <= it < 9
+
+test "a grid has what was last put at each point, in any order of rows" (
+  steps: List<(Place, Place, Bool)>,
+) {
+  var grid = Grid.filled(9, 9, 0), model = Map<Point, Int>()
+  for at, (x, y, seals) in steps {
+    grid.put(Point { x, y }, at + 1)
+    model[Point { x, y }] = at + 1
+    if seals { grid.seal() }
+    expect grid.area().points().all(point => grid.at(point) == (model.get(point) else 0))
+  }
 }

@@ -106,8 +106,7 @@ pub fn Level.use_set(edit self, take set: Frozen<TileSet>) {
 
   if set.value.is_same_as(@board.set.value) { return }
   for y in 0..@board.ground.height {
-    for x in 0..@board.ground.width {
-      terrain = @board.ground.at(Point { x, y })
+    for terrain in @board.ground.row(y) {
       if not set.terrains.has(terrain) { fail LostTerrain { terrain } }
     }
   }

@@ -86,7 +86,7 @@ fn to_saved(level: Level) -> SavedMap {
 
 fn letters_in_row(ground: Grid<Terrain>, y: Int) -> Text {
   var letters = ""
-  for x in 0..ground.width { letters.push_char(ground.at(Point { x, y })) }
+  for terrain in ground.row(y) { letters.push_char(terrain) }
   letters
 }
 
@@ -148,5 +148,6 @@ fn read_ground(saved: SavedMap, set: TileSet) -> Grid<Terrain> {
     }
   }
 
+  ground.seal()
   ground
 }

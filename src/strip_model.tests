@@ -126,4 +126,6 @@ fn Outcome.spread(edit self, sources: [Point], plan: Map<Terrain, Chain>, fixed:
       }
     }
   }
+
+  @ground.seal()
 }

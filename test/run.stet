@@ -53,7 +53,7 @@ fn main() {
     panic("the lake isn't on the right")
   }
 
-  // A signal has to wait for a fill that takes several seconds, or the tree is never saved.
+  // A signal has to wait for a fill of 4,000,000 tiles, or the tree is never saved.
   io.save("map.json", blank_map(2000, 2000))
   _ = run_editor([("\t ", "+ tree")], "\t\t2f", signal: :term)
   if not io.read_text("map.json").contains(`"stamp":"tree"`) { panic("the signal lost the tree") }
