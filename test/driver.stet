@@ -62,7 +62,8 @@ pub fn Editor.hang_up(edit self, keys: Str) -> Duration {
 }
 
 // Waits for the program to end after these keys. A signal comes while it's busy with them.
-pub fn Editor.finish(edit self, keys: Str, signal: unix.SignalKind? = none) {
+// Returns the most bytes of memory that it took, or none if that's no more than this script has.
+pub fn Editor.finish(edit self, keys: Str, signal: unix.SignalKind? = none) -> Int? {
   terminal = Exec.stream(@child, :input) else panic("it has no terminal")
   terminal.add(keys.bytes)
   if signal is some(kind) {
@@ -72,6 +73,8 @@ pub fn Editor.finish(edit self, keys: Str, signal: unix.SignalKind? = none) {
 
   // Read to the end, since it can't end while the terminal's buffer is full.
   while tasks.limit_waits(60s, () => terminal.next()) is not none {}
+  _ = Exec.wait_without_reaping(@child)
+  :ok(_, _, peak) = Exec.resource_usage(@child) else panic("its memory isn't known")
   is_clean = match exec.wait_for_end(@child) {
     :exited(0) => signal is none
     :killed(_) => signal is not none
@@ -79,6 +82,7 @@ pub fn Editor.finish(edit self, keys: Str, signal: unix.SignalKind? = none) {
   }
 
   if not is_clean { panic("it didn't end cleanly") }
+  peak
 }
 
 // A field of grass.

@@ -14,7 +14,7 @@ fn run_editor(
 ) -> List<Duration> {
   var editor = Editor.start(arguments)
   times = steps.map(((keys, text)) => editor.press(keys, text))
-  editor.finish(last_keys, signal)
+  _ = editor.finish(last_keys, signal)
   times
 }
 

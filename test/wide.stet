@@ -32,7 +32,7 @@ fn check_whole_map_edits() {
   _ = editor.press("\x1b", "Space put")
   renumber(1, 99)
   for key in ["r", "u", "u"] { times.push(editor.time(key)) }
-  editor.finish("sq")
+  _ = editor.finish("sq")
 
   if times.any(time => time >= 1s) { panic("fill, paste, r, u and u took {times}") }
   if io.read_text("map.json").count("g".repeat(10_001)) != 41 { panic("it isn't all grass") }
@@ -76,7 +76,7 @@ fn time_keys(width: Int, height: Int) -> List<(Text, Duration)> {
 
   go_to_end(edit editor, width, height)
   times.push(("cut", editor.time("x")))
-  editor.finish("qn")
+  _ = editor.finish("qn")
   times
 }
 

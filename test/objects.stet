@@ -1,0 +1,27 @@
+// Watches the built program's memory on a map with many objects.
+import io
+import ./driver { Editor, blank_map, example }
+
+// Grass, with a tree on each tile of the last 100 rows.
+fn forest() -> Text {
+  trees =
+    List.filled_by(100_000, at => `{"stamp":"tree",` + "\"x\":{at % 1000},\"y\":{900 + at / 1000}}")
+  blank_map(1000, 1000).replace(`"objects":[]`, "\"objects\":[{trees.join(",")}]")
+}
+
+fn main() {
+  io.save("my.tiles", example)
+  io.save("map.json", forest())
+  var editor = Editor.start()
+  _ = editor.time("s\t")
+  start = io.read("map.json")
+
+  _ = editor.time(" \x1b[C".repeat(200))
+  _ = editor.time("\x1b[Dx".repeat(100) + "s")
+  count = io.read_text("map.json").count(`"stamp"`)
+  if count != 100_100 { panic("it has {count} objects") }
+
+  _ = editor.time("u".repeat(300) + "s")
+  if io.read("map.json") != start { panic("undo didn't bring back the map") }
+  if editor.finish("q") is some(peak) and peak > 200_000_000 { panic("it took {peak} bytes") }
+}
