@@ -129,7 +129,7 @@ at its top left tile. x and y count from 0. `corners` is the terrain, which the 
 - A new drawing can take a lost tile's number that another map has locked. That map's spot then
   shows the new tile, if its corners fit.
 - Undo has no limit, so memory grows until you quit. 8,000 dabs on a map of 1000x1000 take about
-  730 MB.
+  730 MB. Stamping or removing an object takes about as much as a dab, however many you have.
 - At a hangup with nowhere to write, neither the map's file nor the working folder, unsaved work is
   lost.
 - An Esc that arrives together with another key counts as Alt, so neither does anything. That's a
@@ -235,6 +235,8 @@ The proofs are about the map in memory, and most say what a key can't do. These 
 - That `e` opens a drawing wherever one can help, and otherwise says why not.
 - That the start names and counts the rescued files, that a size within the limits is taken, and
   that a larger one is refused with both limits.
+- That an edit of one object takes about as much memory as a dab, and that no key takes much over
+  twice as long on a wide map as on a tall one.
 - That a crash or a failing disk leaves the old file or the new one.
 
 Indexes and arithmetic are checked at run time, and the proofs are about keys that pass those

@@ -239,7 +239,7 @@ fn App.end_box(edit self) -> Area {
 // `done` and `locks` are the notice's words for what's become of the cells, and of their locks.
 fn App.take_copy(edit self, cells: Area, done: Str, locks: Str) {
   piece = @level.cropped(cells)
-  @notice = "{summary(done, cells, piece.objects.value.size)} {locks}: {piece.board.count_locks()}."
+  @notice = "{summary(done, cells, piece.objects.count())} {locks}: {piece.board.count_locks()}."
   @clipboard = piece
 }
 
@@ -283,7 +283,7 @@ fn App.paste(edit self) {
     return
   }
 
-  @notice = summary("Pasted", piece.board.cells.area(), piece.objects.value.size)
+  @notice = summary("Pasted", piece.board.cells.area(), piece.objects.count())
   @has_just_pasted = true
 }
 

@@ -36,10 +36,9 @@ pub fn draw_map(edit frame: Frame, app: App) {
     }
   }
 
-  draw_objects(edit frame, app, app.level.objects.value, visible)
-  if app.held_piece() is some(piece) {
-    draw_objects(edit frame, app, pasting.objects_at(piece, app.cursor), visible)
-  }
+  var objects = app.level.objects.filter(object => footprint(board, object).overlaps(visible))
+  if app.held_piece() is some(piece) { objects.append(pasting.objects_at(piece, app.cursor)) }
+  draw_objects(edit frame, app, objects, visible)
 
   // These come after the objects, so that nothing can hide them.
   var signs = Signs {}

@@ -244,9 +244,9 @@ spec fn spares_objects(was: App, key: Key, now: App) -> Bool {
   if key is :char('x') | :delete {
     only_removes(was.level, now.level, was.cursor)
   } else if was.tool == :stamp {
-    was.level.objects.value.is_prefix_of(now.level.objects.value)
+    was.level.objects.items().is_prefix_of(now.level.objects.items())
   } else {
-    now.level.objects.value == was.level.objects.value
+    now.level.objects.items() == was.level.objects.items()
   }
 }
 

@@ -130,7 +130,7 @@ test "a cut copies, removes the copied objects and paints, and leaves locked til
   user.select(at(6, 3), at(13, 8))
   user.press(each("x", "\x1b[3~"))
   expect user.bottom_line() == "Cut 8x6. Objects: 5. Locked and left: 1."
-  expect user.app().clipboard == hill and user.app().level.objects.value.size == 11
+  expect user.app().clipboard == hill and user.app().level.objects.list().size == 11
   expect user.board().cells.at(at(8, 8)) == :locked(80) and user.corners().count("c") == 2
   expect user.board().marks().is_empty() and user.app().mode == :editing
   user.press("u")
@@ -141,14 +141,14 @@ test "a cut leaves an object that's partly inside, and is no step if it changed 
   var user = User.new(7, 4)
   user.press("\t3 sb{right}x")
   expect user.bottom_line() == "Cut 2x1. Objects: 0. Locked and left: 0."
-  expect user.app().level.objects.value.size == 1 and not user.app().has_unsaved_changes()
+  expect user.app().level.objects.list().size == 1 and not user.app().has_unsaved_changes()
 }
 
 test "a cut takes the objects off a box that's all locked" {
   var user = User.new(7, 4)
   user.press("l\t b2x")
   expect user.bottom_line() == "Cut 1x1. Objects: 1. Locked and left: 1."
-  expect user.app().level.objects.value.is_empty()
+  expect user.app().level.objects.list().is_empty()
 }
 
 // Checks that the island's hill has been pasted at 20,12, on a map that had these objects.
@@ -160,7 +160,7 @@ fn User.expect_second_hill(self, island: Level, others: [Object]) {
   expect [at(8, 8), at(22, 17)].all(cell => @board().cells.at(cell) == :locked(80))
   expect @board().marks().is_empty()
 
-  objects = @app().level.objects.value
+  objects = @app().level.objects.list()
   expect objects[..others.size] == others
   expect objects[others.size..].map(each => "{each.stamp} {each.at.x},{each.at.y}").sorted()
     == ["pine 21,14", "pine 22,13", "pine 23,14", "rock 25,15", "tree 27,17"]
@@ -172,8 +172,8 @@ test "a paste lands as it was copied, is one step to undo, and can be made again
   user.copy_hill()
   user.paste_at(20, 12)
   pasted = user.app().level
-  user.expect_second_hill(island, island.objects.value)
-  expect pasted.objects.value.size == 21 and user.shows("*map.json")
+  user.expect_second_hill(island, island.objects.list())
+  expect pasted.objects.list().size == 21 and user.shows("*map.json")
   user.press("u")
   expect user.app().level == island
   user.press("\r")
@@ -187,8 +187,8 @@ test "a cut and a paste move the hill, in two steps" {
   user.press("x")
   others = user.app().level.objects
   user.paste_at(20, 12)
-  user.expect_second_hill(island, others.value)
-  expect user.app().level.objects.value.size == 16
+  user.expect_second_hill(island, others.list())
+  expect user.app().level.objects.list().size == 16
   user.press("uu")
   expect user.app().level == island
 }
@@ -284,7 +284,7 @@ test "the map's objects stay on a piece, and one that reaches under a copied obj
   user.paste_at(0, 1)
   expect user.bottom_line() == "The house at 0,0 is in the way."
   user.paste_at(1, 1)
-  expect user.app().level.objects.value.map(object => object.at) == [at(0, 0), at(4, 0), at(2, 1)]
+  expect user.app().level.objects.list().map(object => object.at) == [at(0, 0), at(4, 0), at(2, 1)]
 }
 
 test "p lifts the pen, and a preview chooses terrains but keeps the tool" {
@@ -470,10 +470,10 @@ fn model_notice(source: Level, box: Area, shift: Point, map: Level) -> Text {
     }
   }
 
-  copied = source.objects.value.filter(object => cells_of(object).all(cell => box.has(cell)))
+  copied = source.objects.list().filter(object => cells_of(object).all(cell => box.has(cell)))
   taken = copied.flat_map(object => cells_of(object.moved(shift.x, shift.y)))
   for cell in map.board.cells.area().points() {
-    object = map.objects.value.first_where(each => each.at == cell) else continue
+    object = map.objects.list().first_where(each => each.at == cell) else continue
     if cells_of(object).any(own => taken.has(own)) {
       return "The {object.stamp} at {cell.x},{cell.y} is in the way."
     }
@@ -608,9 +608,9 @@ test "a mirror moves the objects that are wholly inside, and is one step to undo
   user.mirror(at(14, 5), at(20, 8))
   expect user.bottom_line() == "Mirrored 7x4. Objects: 4." and user.board().marks().is_empty()
 
-  var objects = copy island.objects.value
+  var objects = copy island.objects.list()
   for (index, x) in [(0, 19), (1, 16), (4, 14), (5, 15)] { objects[index].at.x = x }
-  expect user.app().level.objects.value == objects
+  expect user.app().level.objects.list() == objects
 
   var rows = ground_rows(island.board)
   rows[4] = "wwwwssgccgggggggggssssswwwwww"
@@ -639,10 +639,10 @@ test "a mirror that only moves an object is a step, and one that leaves it in th
   user.mirror(at(0, 0), at(3, 1))
   expect user.bottom_line() == "Mirrored 4x2. Objects: 1." and not user.shows("*map.json")
   user.mirror(at(0, 0), at(6, 1))
-  expect user.app().level.objects.value == [Object { stamp: "house", at: at(4, 0) }]
+  expect user.app().level.objects.list() == [Object { stamp: "house", at: at(4, 0) }]
   expect user.shows("*map.json")
   user.press("u")
-  expect user.app().level.objects.value == [Object { stamp: "house", at: at(1, 0) }]
+  expect user.app().level.objects.list() == [Object { stamp: "house", at: at(1, 0) }]
 }
 
 test "a mirror goes by the sizes that stamps have now" {
@@ -654,7 +654,7 @@ test "a mirror goes by the sizes that stamps have now" {
   user.mirror(at(0, 0), at(6, 0))
   expect user.bottom_line() == "The log at 0,0 is in the way."
   user.mirror(at(0, 1), at(6, 1))
-  expect user.app().level.objects.value.map(object => object.at)
+  expect user.app().level.objects.list().map(object => object.at)
     == [at(0, 0), at(1, 0), at(4, 1), at(0, 1)]
 }
 
@@ -669,7 +669,7 @@ test "a box's bottom line and the help both show h" {
 // A plain model of a mirror's notice, and of the objects that it leaves if it's done.
 fn model_mirror(map: Level, box: Area, ground: Grid<Terrain>) -> (Text, List<Object>) {
   var objects = List<Object>(), staying = List<Object>(), taken = List<Point>()
-  for object in map.objects.value {
+  for object in map.objects.list() {
     if cells_of(object).all(cell => box.has(cell)) {
       cells = cells_of(object).map(cell => at(box.right - 1 - (cell.x - box.left), cell.y))
       objects.push(Object { ..object, at: cells.sorted_by(cell => (cell.y, cell.x))[0] })
@@ -718,7 +718,7 @@ test "any box of the island is mirrored or refused as a plain model says" (seed:
       continue
     }
 
-    expect user.board().ground == ground and user.app().level.objects.value == objects
+    expect user.board().ground == ground and user.app().level.objects.list() == objects
 
     // A new board picks by position, as painting does.
     blank = Grid.filled(28, 18, Cell.missing)

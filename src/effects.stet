@@ -37,7 +37,7 @@ pub spec fn only_puts(was: App, now: App) -> Bool {
         keeps_variant(before, after, cell) or is_placed(was, now, cell)
       }
     :stamp =>
-      identical(after, before) and was.level.objects.value.is_prefix_of(now.level.objects.value)
+      identical(after, before) and was.level.objects.items().is_prefix_of(now.level.objects.items())
   }
 }
 
@@ -71,7 +71,7 @@ pub spec fn only_varies(was: Level, now: Level, cursor: Point) -> Bool {
 
 // At most one object goes, and that one covers the cursor.
 pub spec fn only_removes(was: Level, now: Level, cursor: Point) -> Bool {
-  (before, after) = (was.objects.value, now.objects.value)
+  (before, after) = (was.objects.items(), now.objects.items())
   identical(now.board, was.board)
     and (after == before or any index, object in before {
       footprint(was.board, object).has(cursor) and after == before.without(index)

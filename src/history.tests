@@ -3,6 +3,7 @@ import tasks
 import ./app { Action, App }
 import ./board { Board }
 import ./level { Object }
+import ./object_list { ObjectList }
 import ./samples { at, example_text, set_from }
 
 const edits = 50
@@ -14,7 +15,7 @@ const bytes_per_edit = 32_000
 fn forest(rows: Int) -> App {
   trees = List.filled_by(100 * rows, n => Object { stamp: "tree", at: at(n % 100 * 2, n / 100) })
   board = Board.new(set_from(example_text()), 200, 200, 'g')
-  var app = App.new(Level { board, objects: Frozen.of(trees) })
+  var app = App.new(Level { board, objects: ObjectList.of(trees) })
   for action in [Action.start_box, :copy_box] { app.perform(action) }
   app
 }

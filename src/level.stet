@@ -1,6 +1,7 @@
 // A whole map: the ground, and the layer of objects that stand on it.
 import ./board { Board, adds_no_locks, is_part, keeps_locks, keeps_variant, keeps_what_fits }
 import ./grid { Area, Point, is_over }
+import ./object_list { ObjectList }
 import ./tile_set { Terrain, TileSet }
 
 // `at` is the object's top left cell.
@@ -10,7 +11,7 @@ pub fn Object.moved(self, right: Int, down: Int) -> Object {
   Object { ..self, at: @at.moved(right, down) }
 }
 
-pub data Level { board: Board, objects: Frozen<List<Object>> = Frozen.of([]) }
+pub data Level { board: Board, objects: ObjectList = ObjectList.of([]) }
 
 pub type StampRefusal = off_the_map | crowded
 
@@ -27,36 +28,34 @@ pub spec fn are_apart(board: Board, a: Object, b: Object) -> Bool {
   }
 }
 
-pub fn Level.stamp(edit self, take object: Object) {
+pub fn Level.stamp(edit self, object: Object) {
   claim identical(@board, old @board)
-  claim @objects.value
-    == if succeeds { (old @objects).value + [old object] } else { (old @objects).value }
+  claim @objects.items()
+    == if succeeds { (old @objects).items() + [object] } else { (old @objects).items() }
 
   area = footprint(@board, object)
   if not @board.cells.area().contains(area) { fail StampRefusal.off_the_map }
-  if @objects.value.any(other => footprint(@board, other).overlaps(area)) {
+  if not @objects.filter(other => footprint(@board, other).overlaps(area)).is_empty() {
     fail StampRefusal.crowded
   }
 
-  @objects.edit_value(objects => objects.push(object))
+  @objects.extend([object])
 }
 
 // Objects can only overlap if a stamp has grown since. Then this finds the one that's drawn on top.
-pub fn Level.find_object(self, point: Point) -> Size? {
-  @objects.value.find_last_where(object => footprint(@board, object).has(point))
+pub fn Level.find_object(self, point: Point) -> Object? {
+  @objects.filter(object => footprint(@board, object).has(point)).last()
 }
 
-// Returns whether there was an object to remove.
+// Removes the object that `find_object` finds, and returns whether there was one.
 pub fn Level.remove_object(edit self, point: Point) -> Bool {
   claim identical(@board, old @board)
 
-  index = @find_object(point) else return false
-  @objects.edit_value(objects => _ = objects.remove(index))
-  true
+  @objects.remove_last_where(object => footprint(@board, object).has(point))
 }
 
 pub fn Level.objects_inside(self, area: Area) -> List<Object> {
-  @objects.value.filter(object => area.contains(footprint(@board, object)))
+  @objects.filter(object => area.contains(footprint(@board, object)))
 }
 
 // A map of just these cells, and the objects that are wholly inside them.
@@ -64,25 +63,24 @@ pub fn Level.cropped(self, area: Area) -> Level {
   claim is_copy(result, self, area)
 
   objects = @objects_inside(area).map(object => object.moved(-area.left, -area.top))
-  Level { board: @board.cropped(area), objects: Frozen.of(objects) }
+  Level { board: @board.cropped(area), objects: ObjectList.of(objects) }
 }
 
 pub fn Level.remove_objects_inside(edit self, area: Area) {
   claim identical(@board, old @board) and has_objects_outside(old self, self, area)
 
-  @objects =
-    Frozen.of(@objects.value.filter(object => not area.contains(footprint(@board, object))))
+  @objects.retain(object => not area.contains(footprint(@board, object)))
 }
 
 pub spec fn is_copy(piece: Level, level: Level, area: Area) -> Bool {
-  inside = level.objects.value.filter(object => area.contains(footprint(level.board, object)))
-  is_part(piece.board, level.board, area) and are_over(piece.objects.value, area.origin(), inside)
+  inside = level.objects.items().filter(object => area.contains(footprint(level.board, object)))
+  is_part(piece.board, level.board, area) and are_over(piece.objects.items(), area.origin(), inside)
 }
 
 // `now` has just the objects that a copy of this area leaves out.
 pub spec fn has_objects_outside(was: Level, now: Level, area: Area) -> Bool {
-  now.objects.value
-    == was.objects.value.filter(object => not area.contains(footprint(was.board, object)))
+  now.objects.items()
+    == was.objects.items().filter(object => not area.contains(footprint(was.board, object)))
 }
 
 // Whether a piece's objects are the same as these, when its top left is at `origin`.

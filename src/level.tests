@@ -16,7 +16,7 @@ test "objects can touch, but not overlap or hang off the map" {
   expect level.stamp(Object { stamp: "hut", at: at(0, 2) }) fails StampRefusal.off_the_map
   level.stamp(Object { stamp: "post", at: at(3, 1) })
   level.stamp(Object { stamp: "post", at: at(2, 2) })
-  expect level.objects.value.size == 3
+  expect level.objects.list().size == 3
 }
 
 test "an object is removed from any of its cells, and the others stay" {
@@ -24,5 +24,5 @@ test "an object is removed from any of its cells, and the others stay" {
   post = Object { stamp: "post", at: at(0, 0) }
   level.stamp(post)
   expect not level.remove_object(at(3, 0))
-  expect level.remove_object(at(each(1, 2), each(0, 1))) and level.objects.value == [post]
+  expect level.remove_object(at(each(1, 2), each(0, 1))) and level.objects.list() == [post]
 }

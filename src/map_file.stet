@@ -3,6 +3,7 @@ import json { Json }
 import ./board { Board, Cell }
 import ./grid { Grid, Point }
 import ./level { Level, Object }
+import ./object_list { ObjectList }
 import ./tile_set { Extent, Terrain, TileNumber, TileSet }
 
 data SavedMap {
@@ -73,7 +74,7 @@ fn to_saved(level: Level) -> SavedMap {
     width: board.cells.width,
     height: board.cells.height,
     tiles,
-    objects: level.objects.value.map(each => SavedObject {
+    objects: level.objects.map(each => SavedObject {
       stamp: each.stamp,
       x: each.at.x,
       y: each.at.y,
@@ -102,7 +103,7 @@ pub fn decode(source: [u8], take set: Frozen<TileSet>) -> Level {
     fail BadMap { message: "an object is off the map" }
   }
 
-  Level { board: Board.restore(set, ground, cells), objects: Frozen.of(objects) }
+  Level { board: Board.restore(set, ground, cells), objects: ObjectList.of(objects) }
 }
 
 // Whether a file holds just this level, however it's laid out.

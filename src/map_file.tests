@@ -33,7 +33,7 @@ const small_map = """
 test "a map is a grid of tile numbers and an object list, and is written as it was read" {
   level = decode(small_map, set_from(tiles))
   expect level.board.cells.at(at(1, 1)) == :locked(3) and level.board.spot(at(2, 0)) == :tile(3)
-  expect level.objects.value == [Object { stamp: "\"hut\"", at: at(1, 0) }]
+  expect level.objects.list() == [Object { stamp: "\"hut\"", at: at(1, 0) }]
   expect encode(level) == small_map
 }
 

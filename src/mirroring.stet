@@ -10,13 +10,13 @@ pub fn mirror(edit level: Level, box: Area) {
   claim if succeeds { is_mirrored(old level, box, level) } else { identical(level, old level) }
 
   // No object is put off the map, or over another.
-  claim every index, object in level.objects.value {
-    object == (old level).objects.value[index] or box.contains(footprint(level.board, object))
+  claim every index, object in level.objects.items() {
+    object == (old level).objects.items()[index] or box.contains(footprint(level.board, object))
   }
 
   claim if succeeds {
-    every a in level.objects.value {
-      every b in level.objects.value {
+    every a in level.objects.items() {
+      every b in level.objects.items() {
         if a != b and box.contains(footprint((old level).board, a)) {
           are_apart((old level).board, a, b)
         }
@@ -28,14 +28,14 @@ pub fn mirror(edit level: Level, box: Area) {
   if level.board.lock_against(box.corners(), ground) is some(cell) { fail Obstacle.lock(cell) }
   if object_in_way(level, box) is some(object) { fail Obstacle.object(object) }
 
-  level.objects = Frozen.of(level.objects.value.map(object => across(level.board, box, object)))
+  level.objects.update(object => across(level.board, box, object))
   brush.reshape(edit level.board, box.corners(), ground)
 }
 
 // Rules 14 and 15: all of the box's corners and objects have crossed it, and the map has kept its
 // locks, its list of objects, and each tile whose corners are the same.
 pub spec fn is_mirrored(was: Level, box: Area, now: Level) -> Bool {
-  (before, after) = (was.objects.value, now.objects.value)
+  (before, after) = (was.objects.items(), now.objects.items())
   now.board.ground.reflects(was.board.ground, box.corners())
     and keeps_locks(was.board, now.board)
     and adds_no_locks(was.board, now.board)
@@ -66,8 +66,8 @@ fn across(board: Board, box: Area, object: Object) -> Object {
 // The first object, in reading order, that a mirrored one would be put over.
 fn object_in_way(level: Level, box: Area) -> Object? {
   claim if result is none {
-    every a in level.objects.value {
-      every b in level.objects.value {
+    every a in level.objects.items() {
+      every b in level.objects.items() {
         if a != b and box.contains(footprint(level.board, a)) {
           are_apart(level.board, across(level.board, box, a), across(level.board, box, b))
         }

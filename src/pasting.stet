@@ -26,19 +26,17 @@ pub fn paste(edit level: Level, piece: Level, origin: Point) {
   if find_obstacle(level, piece, origin) is some(obstacle) { fail obstacle }
 
   brush.paste(edit level.board, piece.board, origin)
-  if not piece.objects.value.is_empty() {
-    level.objects.edit_value(objects => objects.append(objects_at(piece, origin)))
-  }
+  level.objects.extend(objects_at(piece, origin))
 }
 
 // Rules 11 and 12: all of the piece has landed, and the map has kept its own locks and objects, and
 // each tile outside the piece whose corners are the same.
 pub spec fn is_pasted(was: Level, piece: Level, origin: Point, now: Level) -> Bool {
-  (before, after) = (was.objects.value, now.objects.value)
+  (before, after) = (was.objects.items(), now.objects.items())
   has_landed(was.board, piece.board, origin, now.board)
     and keeps_locks(was.board, now.board)
     and before.is_prefix_of(after)
-    and are_over(piece.objects.value, origin, after[before.size..])
+    and are_over(piece.objects.items(), origin, after[before.size..])
     and every cell: Point {
       covers(piece.board, origin, cell) or keeps_variant(was.board, now.board, cell)
     }
@@ -58,16 +56,16 @@ pub fn find_obstacle(level: Level, piece: Level, origin: Point) -> Obstacle? {
 }
 
 pub fn objects_at(piece: Level, origin: Point) -> List<Object> {
-  claim are_over(piece.objects.value, origin, result)
+  claim are_over(piece.objects.items(), origin, result)
 
-  piece.objects.value.map(object => object.moved(origin.x, origin.y))
+  piece.objects.map(object => object.moved(origin.x, origin.y))
 }
 
 // The objects that `added` would be put over. If a stamp has grown, that can include some of them.
 pub fn covered_objects(level: Level, added: [Object]) -> List<Object> {
   claim if result.is_empty() {
     every a in added {
-      (every b in level.objects.value { are_apart(level.board, a, b) })
+      (every b in level.objects.items() { are_apart(level.board, a, b) })
         and every b in added { a == b or are_apart(level.board, a, b) }
     }
   }
@@ -90,7 +88,7 @@ pub fn covered_objects(level: Level, added: [Object]) -> List<Object> {
     cells.extend(footprint(level.board, object).points())
   }
 
-  level.objects.value.filter(object => stands_on(level.board, object, cells)) + own
+  level.objects.filter(object => stands_on(level.board, object, cells)) + own
 }
 
 fn stands_on(board: Board, object: Object, cells: Set<Point>) -> Bool {

@@ -133,7 +133,7 @@ fn describe_spot(app: App) -> Text {
 }
 
 fn describe_object(app: App) -> Text {
-  stamp = app.level.objects.value[app.level.find_object(app.cursor) else return ""].stamp
+  stamp = (app.level.find_object(app.cursor) else return "").stamp
   if app.set().stamps.has(stamp) { "  + {stamp}" } else { "  + {stamp} (not in the tile set)" }
 }
 

@@ -151,7 +151,7 @@ test "a stamp stays through painting, and x takes it off the ground that's there
   expect user.shows("Another object is in the way")
 
   user.press("\t\t2 ")
-  expect user.app().level.objects.value == [Object { stamp: "house", at: at(0, 0) }]
+  expect user.app().level.objects.list() == [Object { stamp: "house", at: at(0, 0) }]
   lake = user.app().level.board
   user.press("x")
   expect user.app().level == Level { board: lake } and not user.shows("//")
@@ -160,7 +160,7 @@ test "a stamp stays through painting, and x takes it off the ground that's there
 test "the pen plants a row of objects, and goes on past one that doesn't fit" {
   var user = User.new()
   user.press("\t3d\x1b[1;2C")
-  expect user.app().level.objects.value.map(object => object.at.x) == [0, 2, 4, 6, 8]
+  expect user.app().level.objects.list().map(object => object.at.x) == [0, 2, 4, 6, 8]
 }
 
 test "an object that's partly scrolled away is still drawn" {
