@@ -566,6 +566,49 @@ test "a mirror that changes nothing is no step" {
   user.expect_untouched(blank)
 }
 
+fn with_tiles(codes: [Str]) -> Text {
+  var text = example_text()
+  for index, code in codes { text.add("tile {90 + index} {code}\n|    |\n|    |\n") }
+  text
+}
+
+const pond = "sssssss sssgsss ssswsss sssssss"
+
+fn beside_pond() -> User { on_ground(pond, with_tiles(["sg/sw", "gs/ws"])) }
+
+test "a mirror or a paste that changes none of its own corners leaves the pond beside it" {
+  var user = beside_pond()
+  user.press("s")
+  before = user.app().level
+  if each(true, false) {
+    user.mirror(at(2, 0), at(3, 0))
+    expect user.bottom_line() == "Mirrored 2x1. Objects: 0."
+  } else {
+    user.copy_box(at(2, 0), at(3, 0))
+    user.paste_at(2, 0)
+    expect user.bottom_line() == "Pasted 2x1. Objects: 0."
+    user.press(escape)
+  }
+
+  expect user.corners() == pond
+  user.expect_untouched(before)
+}
+
+test "such a mirror still moves its objects" {
+  var user = beside_pond()
+  user.go_to(2, 0)
+  user.press("\t4 ")
+  user.mirror(at(2, 0), at(3, 0))
+  expect user.app().level.objects.list() == [Object { stamp: "rock", at: at(3, 0) }]
+  expect user.corners() == pond
+}
+
+test "and it makes no mark" {
+  var user = on_ground("sss ggw ccc", with_tiles(["cc/ww", "ss/gw", "gw/cc"]))
+  user.press("bh")
+  expect user.corners() == "sss ggw ccc" and user.board().marks().is_empty()
+}
+
 test "outside a box, h does nothing" {
   var user = on_island()
   user.copy_hill()
