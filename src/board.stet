@@ -71,6 +71,13 @@ pub spec fn keeps_variant(was: Board, now: Board, point: Point) -> Bool {
   }
 }
 
+// Rule 17: if none of these corners has changed, nor has any other.
+pub spec fn has_no_idle_strips(was: Board, now: Board, corners: Area) -> Bool {
+  if now.ground.agrees_in(was.ground, corners) {
+    now.ground.agrees_in(was.ground, was.ground.area())
+  }
+}
+
 // The ground is the same, and so is every cell but this one.
 pub spec fn changes_only(was: Board, now: Board, point: Point) -> Bool {
   identical(now.ground, was.ground) and every other: Point {

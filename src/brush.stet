@@ -9,8 +9,8 @@
 part draft, mending, placing, proofs/draft
 
 import ./board {
-  Board, adds_no_locks, covers, has_landed, is_corner_of, keeps_locks, keeps_pins, keeps_variant,
-  keeps_variants, only_locks_pin, respects_locks,
+  Board, adds_no_locks, covers, has_landed, has_no_idle_strips, is_corner_of, keeps_locks,
+  keeps_pins, keeps_variant, keeps_variants, only_locks_pin, respects_locks,
 }
 import ./clashes { is_cell, is_no_worse, surround }
 import ./grid { Area, Grid, Point, is_behind, is_over }
@@ -181,6 +181,7 @@ spec fn touches_lock(board: Board, cell: Point) -> Bool {
 pub fn paste(edit board: Board, piece: Board, origin: Point) {
   proved require respects_locks(board, piece, origin)
   claim has_landed(old board, piece, origin, board)
+  claim has_no_idle_strips(old board, board, piece.area_at(origin).corners())
   claim keeps_locks(old board, board) and identical(board.set, old board.set)
   claim every cell: Point {
     covers(piece, origin, cell) or keeps_variant(old board, board, cell)
@@ -205,6 +206,7 @@ pub fn reshape(edit board: Board, area: Area, proposed: Grid<Terrain>) {
     if proposed.has(corner) and area.has(corner) { board.ground.at(corner) == proposed.at(corner) }
   }
 
+  claim has_no_idle_strips(old board, board, area)
   claim keeps_locks(old board, board) and keeps_variants(old board, board)
   claim adds_no_locks(old board, board) and identical(board.set, old board.set)
   claim {

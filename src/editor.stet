@@ -73,7 +73,7 @@ pub fn Editor.press(edit self, key: Key, mods: Mods) -> Bool {
   claim if key == :char('u') { is_allowed(old @app, :undo, @app) }
   claim if key == :char('U') { is_allowed(old @app, :redo, @app) }
 
-  // Rules 11, 12, 14 and 15, which say what the keys that were just let off may do.
+  // Rules 11, 12, 14, 15 and 17, which say what the keys that were just let off may do.
   claim if pastes(old self, key) { only_pastes(old @app, @app) }
   claim if cuts(old self, key, mods) { only_cuts(old @app.level, @app.level, (old @app).target()) }
   claim if mirrors(old self, key, mods) {

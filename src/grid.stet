@@ -196,6 +196,12 @@ pub spec fn Grid.differs_only_in<T: Plain + Equal>(self, was: Grid<T>, area: Are
   }
 }
 
+pub spec fn Grid.agrees_in<T: Plain + Equal>(self, other: Grid<T>, area: Area) -> Bool {
+  every point: Point {
+    if @has(point) and other.has(point) and area.has(point) { @at(point) == other.at(point) }
+  }
+}
+
 // Whether `whole` has the same as this grid from `origin` on.
 pub spec fn Grid.lies_in<T: Plain + Equal>(self, whole: Grid<T>, origin: Point) -> Bool {
   every own: Point {

@@ -1,5 +1,5 @@
 // Mirroring a box of a map from left to right, where it stands.
-import ./board { Board, adds_no_locks, keeps_locks, keeps_variants }
+import ./board { Board, adds_no_locks, has_no_idle_strips, keeps_locks, keeps_variants }
 import ./brush
 import ./grid { Area, Point }
 import ./level { Level, Object, are_apart, footprint }
@@ -37,6 +37,7 @@ pub fn mirror(edit level: Level, box: Area) {
 pub spec fn is_mirrored(was: Level, box: Area, now: Level) -> Bool {
   (before, after) = (was.objects.items(), now.objects.items())
   now.board.ground.reflects(was.board.ground, box.corners())
+    and has_no_idle_strips(was.board, now.board, box.corners())
     and keeps_locks(was.board, now.board)
     and adds_no_locks(was.board, now.board)
     and keeps_variants(was.board, now.board)

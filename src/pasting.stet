@@ -1,5 +1,7 @@
 // Pasting a piece, which is a small map, onto another. Both have the same tile set.
-import ./board { Board, covers, has_landed, keeps_locks, keeps_variant, respects_locks }
+import ./board {
+  Board, covers, has_landed, has_no_idle_strips, keeps_locks, keeps_variant, respects_locks,
+}
 import ./brush
 import ./grid { Point }
 import ./level { Level, Object, are_apart, are_over, footprint }
@@ -34,6 +36,7 @@ pub fn paste(edit level: Level, piece: Level, origin: Point) {
 pub spec fn is_pasted(was: Level, piece: Level, origin: Point, now: Level) -> Bool {
   (before, after) = (was.objects.items(), now.objects.items())
   has_landed(was.board, piece.board, origin, now.board)
+    and has_no_idle_strips(was.board, now.board, piece.board.area_at(origin).corners())
     and keeps_locks(was.board, now.board)
     and before.is_prefix_of(after)
     and are_over(piece.objects.items(), origin, after[before.size..])

@@ -318,6 +318,22 @@ test "and a box that's mirrored" (seed: Int) {
   }
 }
 
+test "whatever clashes there are, a piece that's pasted where it stands changes nothing" (
+  seed: Int,
+) {
+  var rng = random.new(seed)
+  before = draw_board(edit rng, set_from(draw_set(edit rng)))
+  for origin in Area.at(at(0, 0), 4, 4).points() {
+    var board = copy before
+    brush.paste(
+      edit board,
+      before.cropped(Area.at(origin, 1 + rng.below(3), 1 + rng.below(3))),
+      origin,
+    )
+    expect board == before
+  }
+}
+
 test "half of a sandy pond gets a beach when it's pasted, though cliff is declared first" {
   var board = field(5, 5)
   brush.paste(edit board, sandy_pond().cropped(Area.at(at(0, 0), 2, 5)), at(1, 0))

@@ -90,14 +90,31 @@ pub fn Model.place(self, cell: Point, number: TileNumber, taken: Chain) -> Outco
 // So does the piece.
 pub fn Model.paste(self, piece: Board, origin: Point, taken: Chain) -> Outcome {
   terrains = piece.ground.area().points().map(corner => piece.ground.at(corner))
-  @put_down(Area.at(origin, piece.ground.width, piece.ground.height).points(), terrains, taken)
+  @put_down_piece(
+    Area.at(origin, piece.ground.width, piece.ground.height).points(),
+    terrains,
+    taken,
+  )
 }
 
 // And so does the box, once each row of its corners is reversed.
 pub fn Model.mirror(self, box: Area, taken: Chain) -> Outcome {
   corners = Area.at(box.origin(), box.width() + 1, box.height() + 1).points()
   rows = corners.map(corner => @board.ground.at(corner))
-  @put_down(corners, rows.chunks(box.width() + 1).list().flat_map(row => row.reversed()), taken)
+  @put_down_piece(
+    corners,
+    rows.chunks(box.width() + 1).list().flat_map(row => row.reversed()),
+    taken,
+  )
+}
+
+// Unlike a tile, a piece or a box that changes none of its own corners gets no strips.
+fn Model.put_down_piece(self, corners: [Point], terrains: [Terrain], taken: Chain) -> Outcome {
+  if corners.map(corner => @board.ground.at(corner)) == terrains {
+    return Outcome { ground: @board.ground }
+  }
+
+  @put_down(corners, terrains, taken)
 }
 
 fn Model.put_down(self, corners: [Point], terrains: [Terrain], taken: Chain) -> Outcome {
