@@ -1,10 +1,7 @@
 # Notes
 
 ## Open questions
-- What should a mirror do about a locked tile? The ticket doesn't say. Rule 3 keeps the tile, and a
-  mirror is whole or nothing, so for now it's refused if it would change a locked tile's corners.
-  That includes the island's hill, until its steps at 8,8 are unlocked. The other way would be for a
-  lock to move across as an object does, but its picture can't be flipped.
+None.
 
 ## Rules that must always hold
 1. Tiles that touch agree at the corners they share, or the spot is marked with the tile that's
@@ -38,6 +35,8 @@
 15. A mirror never changes a tile whose corners stayed the same, and never adds or removes an
     object.
 16. No key throws away a changed drawing, except Esc alone or my answering `y`.
+17. A mirror or a paste that changes none of its own corners changes no corner at all. It lays no
+    strips by any chain, so a clash that's beside it stays, and rules 5 and 8 ask nothing of it.
 
 ## Other rules
 - Tiles can be drawn in the editor, but terrains, colors and stamps are only written in the set's

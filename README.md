@@ -40,6 +40,9 @@ that's picked for them, or a mark. Objects that are wholly inside cross to the o
 rest stay. It's refused whole if it would change a locked tile's corners, or put an object over
 another, and the bottom line names what's in the way.
 
+A mirror or a paste that changes none of its own corners lays no strips, even beside a clash. Its
+tiles, locks and objects land or move as usual.
+
 ## Strips
 A strip follows the shortest chain of joins. If several are equally short, as when grass reaches
 water by sand or by cliff, it takes the one that leaves the fewest clashes. A clash is a spot where
@@ -164,6 +167,7 @@ Boxes, pastes and mirrors:
 - A mirror ends the box. It either changes nothing, or reverses every row of the box's corners and
   leaves each object that's wholly inside as far from the right as it was from the left. Other
   objects stay, the list keeps its order, and no lock is added.
+- A paste or a mirror that changes none of its own corners changes no corner at all.
 - A mirror never puts an object off the map, or over a different one. That goes by the stamps' sizes
   at the time, and an object whose stamp has left the set counts as one tile.
 - With no dialog open, `b` and `p` never change the map, and nor does `h` outside a box. Only `f`, a
@@ -207,7 +211,7 @@ Strips:
   paint, and corners that a locked tile holds or keeps the paint off.
 - A dab, a fill, a placed tile, a paste or a mirror leaves the same terrain as if the editor always
   took the first chain that it finds, or else fewer clashes than that over the whole map. Each step
-  of the pen is a dab.
+  of the pen is a dab. A paste or a mirror that changes no corner takes no chain.
 
 The proofs are about the map in memory, and most say what a key can't do. These are only tested:
 - That a key gets from the terminal to the editor and does its job, as that Space paints under the
@@ -217,8 +221,7 @@ The proofs are about the map in memory, and most say what a key can't do. These 
   chain that's taken has the fewest clashes of all, if just one terrain has a choice. Both are
   against a slow model that tries every chain.
 - That terrain outside a dab, a placed tile, a paste or a mirrored box only changes for strips, and
-  that those are no wider than they need be. With tiles of three or four terrains, more can change,
-  even around a mirror or a paste that changes no corner of its own.
+  that those are no wider than they need be. With tiles of three or four terrains, more can change.
 - That strips join up where a dab crosses a shore that's already there, around a placed tile, and
   inside the paint near a locked one.
 - That with one chain between any two terrains and no lock in the way, a paste leaves no clash if

@@ -188,9 +188,9 @@ pub fn paste(edit board: Board, piece: Board, origin: Point) {
   }
 
   claim {
-    bare = Draft.of_piece(old board, piece, origin)
-    plain = bare.surrounded_plainly(old board, piece.area_at(origin).corners())
-    is_no_worse(board.set.value, board.ground, plain)
+    (bare, area) = (Draft.of_piece(old board, piece, origin), piece.area_at(origin).corners())
+    bare.ground.agrees_in((old board).ground, area)
+      or is_no_worse(board.set.value, board.ground, bare.surrounded_plainly(old board, area))
   }
 
   draft = Draft.of_piece(board, piece, origin).edged(board, piece.area_at(origin).corners())
@@ -209,7 +209,7 @@ pub fn reshape(edit board: Board, area: Area, proposed: Grid<Terrain>) {
   claim has_no_idle_strips(old board, board, area)
   claim keeps_locks(old board, board) and keeps_variants(old board, board)
   claim adds_no_locks(old board, board) and identical(board.set, old board.set)
-  claim {
+  claim proposed.agrees_in((old board).ground, area) or {
     plain = Draft { ground: proposed, touched: area }.surrounded_plainly(old board, area)
     is_no_worse(board.set.value, board.ground, plain)
   }

@@ -17,11 +17,18 @@ fn is_more_promising(a: Attempt, b: Attempt) -> Bool {
 }
 
 // This draft with strips around the piece whose corners are `piece`, mended if rule 13 needs it.
+// A piece that changes nothing gets none, by rule 17.
 fn Draft.edged(self, board: Board, piece: Area) -> Draft {
   proved require @suits(board)
   claim result.extends(self, board, piece)
-  claim @surrounded_plainly(board, piece) returns _
-  claim is_no_worse(board.set.value, result.ground, @surrounded_plainly(board, piece))
+  claim if @ground.agrees_in(board.ground, piece) {
+    identical(result, self)
+  } else {
+    @surrounded_plainly(board, piece) returns _
+      and is_no_worse(board.set.value, result.ground, @surrounded_plainly(board, piece))
+  }
+
+  if not @changes_any(board, piece) { return self }
 
   set = board.set.value
   best = @surrounded_best(board, piece)
@@ -39,6 +46,23 @@ fn Draft.edged(self, board: Board, piece: Area) -> Draft {
   better = best.or_better(mended, board, piece)
   proof clashes.stays_no_worse(set, better.ground, best.ground, @surrounded_plainly(board, piece))
   better
+}
+
+fn Draft.changes_any(self, board: Board, area: Area) -> Bool {
+  claim result == not @ground.agrees_in(board.ground, area)
+
+  for y in area.top..area.bottom {
+    for x in area.left..area.right {
+      invariant every done: Point {
+        if is_behind(area, x, y, done) { @ground.at(done) == board.ground.at(done) }
+      }
+
+      corner = Point { x, y }
+      if @ground.at(corner) != board.ground.at(corner) { return true }
+    }
+  }
+
+  false
 }
 
 // It isn't proved that mending helps, so this checks that it has.

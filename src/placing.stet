@@ -23,6 +23,7 @@ fn Draft.of_tile(board: Board, point: Point, number: TileNumber) -> Draft {
 fn Draft.of_piece(board: Board, piece: Board, origin: Point) -> Draft {
   proved require respects_locks(board, piece, origin)
   claim result.suits(board) and piece.ground.lies_in(result.ground, origin)
+  claim result.ground.differs_only_in(board.ground, piece.area_at(origin).corners())
 
   area = piece.area_at(origin).corners()
   var ground = board.ground
