@@ -2,7 +2,7 @@ import io
 import system { FakeDisk }
 import ./level { Level, Object }
 import ./map_file
-import ./samples { at, example_text, ground_rows, joining_text, sea_cliffs_text }
+import ./samples { at, example_text, ground_rows, island_text, joining_text, sea_cliffs_text }
 import ./set_file
 import ./storage
 import ./tile_set { Tile }
@@ -391,6 +391,22 @@ test "n adds a variant, which doesn't disturb the map" {
   before = user.app().level.board.cells
   user.press("nnew!\x1b[Z\x7f500\r")
   expect user.app().set().tiles[81].weight == 500 and user.app().level.board.cells == before
+}
+
+test "the first digit that's typed for a weight replaces it" {
+  io.save("map.json", island_text())
+  var user = User.new(28, 18)
+  (typed, weight) = each(("0", 0), ("25", 25), ("25\t\x1b[Z3", 3))
+  user.press("n\t\t\t\t\t{typed}\r")
+  expect io.read_text("my.tiles").contains("tile 81 ww/ww weight {weight}\n")
+}
+
+test "after Backspace, digits go on from what's left of the weight" {
+  var user = User.new()
+  user.press("e\t\t\t\t\t")
+  expect user.shows("Tile 1") and user.shows("weight 10")
+  user.press("\x7f5\r")
+  expect io.read_text("my.tiles").contains("tile 1 gg/gg weight 15\n")
 }
 
 test "a tile with new corners makes a direct join" {
