@@ -409,6 +409,51 @@ test "after Backspace, digits go on from what's left of the weight" {
   expect io.read_text("my.tiles").contains("tile 1 gg/gg weight 15\n")
 }
 
+type Digit = Int where 0 <= it <= 9
+
+type WeightKey =
+  | digit(Digit)
+  | pasted(Digit)
+  | backspace
+  | ignored
+  | ask_and_go_back
+  | leave_forward
+  | leave_back
+
+test "whatever is typed, the weight reads as a text that's selected when the user comes to it" (
+  typed: List<WeightKey>,
+) {
+  set_time_limit(120s)
+  var user = User.new(1, 1), kept = "10", selected = true
+  user.press("e#\x1b[Z")
+
+  // Seven more digits are within a weight's range.
+  for key in typed.first_items(7) {
+    user.press(match key {
+      :digit(digit) => "{digit}"
+      :pasted(digit) => "\x1b[200~{digit}\x1b[201~"
+      :backspace => "\x7f"
+      :ignored => "x{left}"
+      :ask_and_go_back => "\x03n"
+      :leave_forward => "\t\x1b[Z"
+      :leave_back => "\x1b[Z\t"
+    })
+
+    match key {
+      :digit(digit) | :pasted(digit) =>
+        (kept, selected) = ("{if selected { "" } else { kept }}{digit}", false)
+      :backspace => (kept, selected) = (kept.first_bytes(max(kept.size - 1, 0)), false)
+      :leave_forward | :leave_back => selected = true
+      :ignored | :ask_and_go_back => {}
+    }
+
+    expect user.shows("weight {"0{kept}".to_int() else panic("it's all digits")} ")
+  }
+
+  user.press("\r")
+  expect Int(user.app().set().tiles[1].weight) == "0{kept}".to_int()
+}
+
 test "a tile with new corners makes a direct join" {
   var user = User.new(2, 1)
   user.press("n\tzw\r2- ")
