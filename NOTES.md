@@ -62,6 +62,9 @@ None.
   says to unlock it. `n` still draws a new tile there, and the mark stays.
 - Ctrl-C closes a drawing that's as it began, even if it was changed and changed back. At `Throw
   away this drawing?`, `n`, Esc or Ctrl-C goes back to it, and other keys but `y` do nothing.
+- Each time Tab or Shift-Tab comes to a drawing's weight, a first digit replaces it, and later ones
+  go after that. Backspace removes the last digit, and typing goes on from what's left. Going to a
+  question and back doesn't start the weight afresh.
 - Objects can stand on any terrain, but can't be put over each other or off the map. One whose stamp
   has left the set is kept, and shown as `!`.
 - When the set has changed, tiles that still fit stay, and other unlocked ones are picked again. A

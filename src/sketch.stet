@@ -16,6 +16,8 @@ pub type Sketch {
   // The tile as it was before the user typed anything.
   begun: Tile,
   pub readonly field: Field = :picture,
+  // Whether the user has changed the weight since coming to it. Until then, a digit replaces it.
+  is_typing_weight: Bool = false,
   // The position in the picture.
   pub readonly caret: Point = Point { x: 0, y: 0 },
 }
@@ -56,6 +58,7 @@ pub fn Sketch.press(edit self, set: TileSet, key: Key, mods: Mods) {
   if key == :tab {
     step = if mods.has_shift { -1 } else { 1 }
     @field = Field.all[(Int(@field) + step).floor_mod(Field.all.size)]
+    @is_typing_weight = false
     return
   }
 
@@ -65,7 +68,7 @@ pub fn Sketch.press(edit self, set: TileSet, key: Key, mods: Mods) {
     :north_east => choose_terrain(edit @tile.corners.north_east, set, key)
     :south_west => choose_terrain(edit @tile.corners.south_west, set, key)
     :south_east => choose_terrain(edit @tile.corners.south_east, set, key)
-    :weight => type_weight(edit @tile.weight, key)
+    :weight => @type_weight(key)
   }
 }
 
@@ -98,9 +101,15 @@ fn choose_terrain(edit terrain: Terrain, set: TileSet, key: Key) {
   if key is :char(letter) and set.terrains.has(letter) { terrain = letter }
 }
 
-fn type_weight(edit weight: u32, key: Key) {
-  if key == :backspace { weight /= 10 }
-  if key is :char(char) and char.to_digit(10) is some(digit) {
-    weight = u32.of(Int(weight) * 10 + digit) else return
+fn Sketch.type_weight(edit self, key: Key) {
+  match key {
+    :backspace => @tile.weight /= 10
+    :char(char) if char.to_digit(10) is some(digit) => {
+      kept = if @is_typing_weight { Int(@tile.weight) } else { 0 }
+      @tile.weight = u32.of(kept * 10 + digit) else return
+    }
+    else => return
   }
+
+  @is_typing_weight = true
 }
