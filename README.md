@@ -126,11 +126,19 @@ at its top left tile. x and y count from 0. `corners` is the terrain, which the 
 - Tiles of three or four terrains let two touch that have no direct join. Where a paste cuts through
   one, and your set has one chain between any two terrains, it looks for a few more corners to
   change outside the piece. There may be no way, or it may not find one, and then the paste lands
-  and the spots are marked. So does a mirror.
+  and the spots are marked. So does a mirror. A dab can leave a clash beside such a tile too.
+- A tie between chains goes to the terrain that's declared first, even if its shore is unfinished
+  and leaves marks. Declaring the finished one first avoids that.
+- Pastes and mirrors are slow with dozens of terrains.
+- An object whose stamp has left the set counts as one tile. If it's mirrored or pasted meanwhile, it
+  may stick out of the map, or over another, once the stamp is back.
 - A copy whose own objects overlap, because a stamp has grown, can't be pasted. Nor can a box with
   such objects be mirrored.
 - A new drawing can take a lost tile's number that another map has locked. That map's spot then
-  shows the new tile, if its corners fit.
+  shows the new tile, if its corners fit. Undo can also bring back a lock on a lost number that a
+  new drawing has taken.
+- Text that's pasted into a drawing ignores line breaks, and goes round from the last character to
+  the first.
 - Undo has no limit, so memory grows until you quit. 8,000 dabs on a map of 1000x1000 take about
   730 MB. Stamping or removing an object takes about as much as a dab, however many you have.
 - At a hangup with nowhere to write, neither the map's file nor the working folder, unsaved work is
@@ -178,8 +186,8 @@ Drawing a tile:
   corners.
 - A drawing that `e` opens starts with the corners of the cursor's spot, and with the number of the
   tile that the spot shows or has locked, if there is one.
-- A key only closes a changed drawing by saving it, unless it's Esc alone in the drawing, or `y` at
-  `Throw away this drawing?`
+- A key only closes a changed drawing once a save of a tile has succeeded, unless it's Esc alone in
+  the drawing, or `y` at `Throw away this drawing?`
 - A key with Alt changes nothing, there or anywhere else, except to bring back a preview's crosses.
   Telling Alt from Esc in what the terminal sends is only tested.
 
@@ -235,6 +243,7 @@ The proofs are about the map in memory, and most say what a key can't do. These 
   save, and that a map that can't be saved at a signal, or a tile that's being drawn, is rescued.
 - That a drawing asks before it replaces a tile that has changed in the set's file, and doesn't take
   the number of a locked tile. The proofs about locks are about a tile's number, not its picture.
+- That Ctrl-C asks about a changed drawing, and what typing does to its picture and its weight.
 - That `e` opens a drawing wherever one can help, and otherwise says why not.
 - That the start names and counts the rescued files, that a size within the limits is taken, and
   that a larger one is refused with both limits.
@@ -250,6 +259,6 @@ of a second and 100 MB. Filling 4,000,000 tiles takes about a second, whether th
 or tall. A cut, a box fill or a paste of that size takes about as long, and a mirror less. An edit
 copies each row that it changes, so a thin column costs more on a wide map, though less than a fill.
 
-Pasting 200x200 onto 1000x1000 takes about a tenth of a second. It's slower where there are many
+Pasting 200x200 onto 1000x1000 takes a few hundredths of a second. It's slower where there are many
 equal chains to judge: with twelve terrains joined in a grid, and all of them on the piece's edge,
-it takes one to two seconds.
+it can take a second.
