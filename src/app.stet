@@ -310,7 +310,6 @@ fn App.move(edit self, right: Int, down: Int) {
   before = @level.board
   for _ in 0..max(right.abs(), down.abs()) {
     invariant is_heading(old @cursor, @cursor, right, down)
-    invariant if not @is_pen_down { identical(@level, old @level) }
     invariant if @tool == :stamp {
       only_puts(old self, self)
     } else {

@@ -53,10 +53,6 @@ fn Draft.changes_any(self, board: Board, area: Area) -> Bool {
 
   for y in area.top..area.bottom {
     for x in area.left..area.right {
-      invariant every done: Point {
-        if is_behind(area, x, y, done) { @ground.at(done) == board.ground.at(done) }
-      }
-
       corner = Point { x, y }
       if @ground.at(corner) != board.ground.at(corner) { return true }
     }

@@ -29,6 +29,13 @@ pub fn mirror(edit level: Level, box: Area) {
   if object_in_way(level, box) is some(object) { fail Obstacle.object(object) }
 
   level.objects.update(object => across(level.board, box, object))
+
+  // Settling the objects before the ground changes keeps the proof of `is_mirrored` short.
+  prove level.objects.items().size == (old level).objects.items().size
+    and every index, object in (old level).objects.items() {
+      has_crossed(level.board, box, object, level.objects.items()[index])
+    }
+
   brush.reshape(edit level.board, box.corners(), ground)
 }
 
