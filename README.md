@@ -130,8 +130,8 @@ at its top left tile. x and y count from 0. `corners` is the terrain, which the 
 - A tie between chains goes to the terrain that's declared first, even if its shore is unfinished
   and leaves marks. Declaring the finished one first avoids that.
 - Pastes and mirrors are slow with dozens of terrains.
-- An object whose stamp has left the set counts as one tile. If it's mirrored or pasted meanwhile, it
-  may stick out of the map, or over another, once the stamp is back.
+- An object whose stamp has left the set counts as one tile. If it's mirrored or pasted meanwhile,
+  it may stick out of the map, or over another, once the stamp is back.
 - A copy whose own objects overlap, because a stamp has grown, can't be pasted. Nor can a box with
   such objects be mirrored.
 - A new drawing can take a lost tile's number that another map has locked. That map's spot then
@@ -254,10 +254,11 @@ The proofs are about the map in memory, and most say what a key can't do. These 
 Indexes and arithmetic are checked at run time, and the proofs are about keys that pass those
 checks. If one fails, the key is undone and the editor carries on.
 
-On a map of 1000x1000, a brush stroke takes a few milliseconds, and filling all of it about a quarter
-of a second and 100 MB. Filling 4,000,000 tiles takes about a second, whether the map is square, wide
-or tall. A cut, a box fill or a paste of that size takes about as long, and a mirror less. An edit
-copies each row that it changes, so a thin column costs more on a wide map, though less than a fill.
+On a map of 1000x1000, a brush stroke takes a few milliseconds, and filling all of it about a
+quarter of a second and 100 MB. Filling 4,000,000 tiles takes about a second, whether the map is
+square, wide or tall. A cut, a box fill or a paste of that size takes about as long, and a mirror
+less. An edit copies each row that it changes, so filling one column takes 30 ms at 10000x400,
+against 10 ms for as many tiles at 400x10000.
 
 Pasting 200x200 onto 1000x1000 takes a few hundredths of a second. It's slower where there are many
 equal chains to judge: with twelve terrains joined in a grid, and all of them on the piece's edge,
