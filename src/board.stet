@@ -71,7 +71,7 @@ pub spec fn keeps_variant(was: Board, now: Board, point: Point) -> Bool {
   }
 }
 
-// Rule 17: if none of these corners has changed, nor has any other.
+// Rule 13: if none of these corners has changed, nor has any other.
 pub spec fn has_no_idle_strips(was: Board, now: Board, corners: Area) -> Bool {
   if now.ground.agrees_in(was.ground, corners) {
     now.ground.agrees_in(was.ground, was.ground.area())

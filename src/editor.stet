@@ -73,7 +73,7 @@ pub fn Editor.press(edit self, key: Key, mods: Mods) -> Bool {
   claim if key == :char('u') { is_allowed(old @app, :undo, @app) }
   claim if key == :char('U') { is_allowed(old @app, :redo, @app) }
 
-  // Rules 11, 12, 14, 15 and 17, which say what the keys that were just let off may do.
+  // Rules 3, 4, 6, 11 and 13, which say what the keys that were just let off may do.
   claim if pastes(old self, key) { only_pastes(old @app, @app) }
   claim if cuts(old self, key, mods) { only_cuts(old @app.level, @app.level, (old @app).target()) }
   claim if mirrors(old self, key, mods) {
@@ -124,7 +124,7 @@ pub fn Editor.press(edit self, key: Key, mods: Mods) -> Bool {
     old @dialog is some(:quit_unsaved) and key == :char('n')
   }
 
-  // Rule 16: a changed drawing stays open until it's saved, or the user says to throw it away.
+  // Rule 7: a changed drawing stays open until it's saved, or the user says to throw it away.
   claim if has_changed_drawing(old self) {
     keeps_drawing(old self, self)
       or Storage.save_tile returned _

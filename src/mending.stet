@@ -1,4 +1,4 @@
-// Rule 13, for sets with tiles of three or four terrains.
+// Rule 12, for sets with tiles of three or four terrains.
 //
 // Such a tile lets two terrains touch that have no direct join. If a piece's edge or a strip cuts
 // through one, strips alone can leave a clash, so this looks for a few more corners to change.
@@ -16,8 +16,8 @@ fn is_more_promising(a: Attempt, b: Attempt) -> Bool {
   a.changes.size + a.clashing.size < b.changes.size + b.clashing.size
 }
 
-// This draft with strips around the piece whose corners are `piece`, mended if rule 13 needs it.
-// A piece that changes nothing gets none, by rule 17.
+// This draft with strips around the piece whose corners are `piece`, mended if rule 12 needs it.
+// A piece that changes nothing gets none, by rule 13.
 fn Draft.edged(self, board: Board, piece: Area) -> Draft {
   proved require @suits(board)
   claim result.extends(self, board, piece)

@@ -39,8 +39,8 @@ pub fn mirror(edit level: Level, box: Area) {
   brush.reshape(edit level.board, box.corners(), ground)
 }
 
-// Rules 14 and 15: all of the box's corners and objects have crossed it, and the map has kept its
-// locks, its list of objects, and each tile whose corners are the same.
+// Rules 3, 4, 6 and 11: all of the box's corners and objects have crossed it, and the map has kept
+// its locks, its list of objects, and each tile whose corners are the same.
 pub spec fn is_mirrored(was: Level, box: Area, now: Level) -> Bool {
   (before, after) = (was.objects.items(), now.objects.items())
   now.board.ground.reflects(was.board.ground, box.corners())

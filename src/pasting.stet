@@ -31,8 +31,8 @@ pub fn paste(edit level: Level, piece: Level, origin: Point) {
   level.objects.extend(objects_at(piece, origin))
 }
 
-// Rules 11 and 12: all of the piece has landed, and the map has kept its own locks and objects, and
-// each tile outside the piece whose corners are the same.
+// Rules 3, 4, 6 and 11: all of the piece has landed, and the map has kept its own locks and
+// objects, and each tile outside the piece whose corners are the same.
 pub spec fn is_pasted(was: Level, piece: Level, origin: Point, now: Level) -> Bool {
   (before, after) = (was.objects.items(), now.objects.items())
   has_landed(was.board, piece.board, origin, now.board)
