@@ -9,7 +9,8 @@ import ./level { Object }
 import ./samples { at, example_text, ground_rows, island_text }
 import ./strip_model { Model }
 import ./tile_set { Terrain }
-import ./users { User, down, escape, left, right, up }
+import ./users { User }
+import /test/key_codes { delete, down, end, enter, escape, left, right, tab, up }
 
 with Fs, Disk = FakeDisk.new()
 
@@ -73,7 +74,7 @@ test "a box stretches in any direction, and shows its outline, its size and its 
 
 test "b lifts the pen and goes to the terrain tool" {
   var user = User.new(7, 4)
-  user.press("\td")
+  user.press("{tab}d")
   before = user.app().level
   user.press("b{right}{down}{escape}")
   user.press("{left}{up}")
@@ -84,7 +85,7 @@ test "a box fill gives way to a locked tile, and says so if that's all there is"
   var user = User.new(4, 1)
   user.press("l2bf")
   expect user.shows("A locked tile is in the way.") and user.app().mode == :editing
-  user.press("b\x1b[Ff")
+  user.press("b{end}f")
   expect user.corners() == "ggsww ggsww"
 }
 
@@ -92,7 +93,7 @@ test "in a box, the keys for other things do nothing" {
   var user = User.new(7, 4)
   user.press("3-{right}{down} {right}{down} 2b{right}")
   before = user.editor.app
-  user.press(each(" ", "\r", "d", "\t", "+", "-", "l", "v", "m", "e", "n", "r", "b", "p"))
+  user.press(each(" ", enter, "d", tab, "+", "-", "l", "v", "m", "e", "n", "r", "b", "p"))
   expect user.app() == before and user.editor.dialog is none
 }
 
@@ -128,7 +129,7 @@ test "a cut copies, removes the copied objects and paints, and leaves locked til
   hill = user.app().clipboard
   user.press("bc")
   user.select(at(6, 3), at(13, 8))
-  user.press(each("x", "\x1b[3~"))
+  user.press(each("x", delete))
   expect user.bottom_line() == "Cut 8x6. Objects: 5. Locked and left: 1."
   expect user.app().clipboard == hill and user.app().level.objects.list().size == 11
   expect user.board().cells.at(at(8, 8)) == :locked(80) and user.corners().count("c") == 2
@@ -139,14 +140,14 @@ test "a cut copies, removes the copied objects and paints, and leaves locked til
 
 test "a cut leaves an object that's partly inside, and is no step if it changed nothing" {
   var user = User.new(7, 4)
-  user.press("\t3 sb{right}x")
+  user.press("{tab}3 sb{right}x")
   expect user.bottom_line() == "Cut 2x1. Objects: 0. Locked and left: 0."
   expect user.app().level.objects.list().size == 1 and not user.app().has_unsaved_changes()
 }
 
 test "a cut takes the objects off a box that's all locked" {
   var user = User.new(7, 4)
-  user.press("l\t b2x")
+  user.press("l{tab} b2x")
   expect user.bottom_line() == "Cut 1x1. Objects: 1. Locked and left: 1."
   expect user.app().level.objects.list().is_empty()
 }
@@ -176,7 +177,7 @@ test "a paste lands as it was copied, is one step to undo, and can be made again
   expect pasted.objects.list().size == 21 and user.shows("*map.json")
   user.press("u")
   expect user.app().level == island
-  user.press("\r")
+  user.press(enter)
   expect user.app().level == pasted
 }
 
@@ -279,7 +280,7 @@ test "a lock is in the way of another variant, and stays locked under the same o
 
 test "the map's objects stay on a piece, and one that reaches under a copied object is named" {
   var user = User.new(7, 4)
-  user.press("\t3 {right.repeat(4)}1 ")
+  user.press("{tab}3 {right.repeat(4)}1 ")
   user.copy_box(at(3, 0), at(4, 0))
   user.paste_at(0, 1)
   expect user.bottom_line() == "The house at 0,0 is in the way."
@@ -289,7 +290,7 @@ test "the map's objects stay on a piece, and one that reaches under a copied obj
 
 test "p lifts the pen, and a preview chooses terrains but keeps the tool" {
   var user = User.new(7, 4)
-  user.press("bc\t3d")
+  user.press("bc{tab}3d")
   before = user.app().level
   user.press("p{right}{right}2")
   expect user.shows("water") and user.shows("Paste 1x1") and user.bottom_line().contains("paste")
@@ -302,9 +303,9 @@ test "p lifts the pen, and a preview chooses terrains but keeps the tool" {
 
 test "in a preview, the keys for other things do nothing" {
   var user = User.new(7, 4)
-  user.press("\t bc2p")
+  user.press("{tab} bc2p")
   before = user.editor.app
-  user.press(each("f", "x", "\x1b[3~", "c", "d", "\t", "+", "l", "v", "m", "e", "n", "r", "b", "p"))
+  user.press(each("f", "x", delete, "c", "d", tab, "+", "l", "v", "m", "e", "n", "r", "b", "p"))
   expect user.app() == before and user.editor.dialog is none
 }
 
@@ -405,7 +406,7 @@ test "as on the map, a tile of the copy that's been picked again stays when the 
 
 test "a tile that's drawn for a mark fills it in the copy too" {
   var user = User.new(7, 4)
-  user.press("3-{right}{down} {right}{down} mbcediag\r")
+  user.press("3-{right}{down} {right}{down} mbcediag{enter}")
   user.paste_at(5, 1)
   expect user.board().cells.at(at(5, 1)) == :chosen(81)
 }
@@ -424,7 +425,7 @@ test "p is refused for as long as the set lacks one of the copy's terrains" {
 
 test "a copied object whose stamp has gone is kept" {
   var user = User.new(3, 1)
-  user.press("\t4 bc")
+  user.press("{tab}4 bc")
   user.reload(example_text().replace("stamp rock", "stamp stone"))
   user.paste_at(2, 0)
   expect user.shows("+ rock (not in the tile set)")
@@ -432,7 +433,7 @@ test "a copied object whose stamp has gone is kept" {
 
 test "a copied object whose stamp has grown isn't put off the map, or over another" {
   var user = User.new(7, 2, example_text() + "stamp log\n|====|\n")
-  user.press("\t5 {right} bc{right.repeat(3)}\t ")
+  user.press("{tab}5 {right} bc{right.repeat(3)}{tab} ")
   user.reload(example_text() + "stamp log\n|========|\n")
   user.paste_at(6, 0)
   expect user.bottom_line() == "That would hang off the map."
@@ -597,7 +598,7 @@ test "a mirror or a paste that changes none of its own corners leaves the pond b
 test "such a mirror still moves its objects" {
   var user = beside_pond()
   user.go_to(2, 0)
-  user.press("\t4 ")
+  user.press("{tab}4 ")
   user.mirror(at(2, 0), at(3, 0))
   expect user.app().level.objects.list() == [Object { stamp: "rock", at: at(3, 0) }]
   expect user.corners() == pond
@@ -630,7 +631,7 @@ test "a mirror is refused if it would change a locked tile, in the box or beside
 test "a locked tile whose corners a mirror keeps stays where it is" {
   var user = on_ground(left_hill)
   user.go_to(1, 2)
-  user.press("\t\t[ ")
+  user.press("{tab}{tab}[ ")
   user.mirror(at(0, 0), at(3, 2))
   expect user.corners() == "gggggggg ggccgggg gcccgggg gggggggg"
   expect user.board().cells.at(at(1, 2)) == :locked(80) and user.board().count_locks() == 1
@@ -678,7 +679,7 @@ test "a mirror that would put one object over another is refused, and ends the b
 
 test "a mirror that only moves an object is a step, and one that leaves it in the middle is none" {
   var user = User.new(7, 4)
-  user.press("{right}\t3 s")
+  user.press("{right}{tab}3 s")
   user.mirror(at(0, 0), at(3, 1))
   expect user.bottom_line() == "Mirrored 4x2. Objects: 1." and not user.shows("*map.json")
   user.mirror(at(0, 0), at(6, 1))
@@ -690,7 +691,7 @@ test "a mirror that only moves an object is a step, and one that leaves it in th
 
 test "a mirror goes by the sizes that stamps have now" {
   var user = User.new(7, 2, example_text() + "stamp log\n|====|\n")
-  user.press("\t5 {right} {down} {right.repeat(5)}4 ")
+  user.press("{tab}5 {right} {down} {right.repeat(5)}4 ")
   user.reload(example_text().replace("stamp rock", "stamp stone") + "stamp log\n|========|\n")
 
   // The first two logs overlap now.
@@ -745,7 +746,7 @@ test "any box of the island is mirrored or refused as a plain model says" (seed:
   var rng = random.new(seed), user = on_island()
   for _ in 0..6 {
     user.go_to(6 + rng.below(14), 4 + rng.below(8))
-    user.press(["l", "v", "\t3 \t\t"][rng.below(3)])
+    user.press(["l", "v", "{tab}3 {tab}{tab}"][rng.below(3)])
   }
 
   for _ in 0..4 {
@@ -796,7 +797,7 @@ test "any cuts, fills, pastes and mirrors among other edits can be undone to the
     "]",
     "d",
     "l",
-    "\t",
+    tab,
   ]
   var user = User.new(6, 5)
   blank = user.app().level

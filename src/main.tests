@@ -9,6 +9,9 @@ import ./board { Board }
 import ./level { Level }
 import ./map_file
 import ./samples { at, example_text, island_text, set_from }
+import /test/key_codes {
+  alt, backspace, ctrl_c, delete, enter, escape, f1, right, shift_right, shift_tab, tab,
+}
 
 fn disk_with_tiles() -> FakeDisk {
   var disk = FakeDisk.new()
@@ -33,7 +36,7 @@ test "q quits, and the terminal is put back" {
 
 test "Ctrl-C isn't a success" {
   run_as_written()
-  Stdin.after(1s, "\x03")
+  Stdin.after(1s, ctrl_c)
   expect main() == 130
 }
 
@@ -104,13 +107,13 @@ test "s saves, and the next run carries on from there" {
 
 test "quitting with changes asks first" {
   run_as_written()
-  (keys, expected) = each(("qy", some('w')), ("qn", none), ("\x03y", 'w'), ("uq", none))
+  (keys, expected) = each(("qy", some('w')), ("qn", none), ("{ctrl_c}y", 'w'), ("uq", none))
   expect run_typing("2 {keys}") == 0 and saved_terrain() == expected
 }
 
 test "Esc goes back from that question to the map" {
   run_as_written()
-  _ = screens_before(["2 q", "\x1b", "3 qy"])
+  _ = screens_before(["2 q", escape, "3 qy"])
   expect saved_terrain() == 'c'
 }
 
@@ -139,7 +142,7 @@ test "a map that's only looked at with another set is left as it was at a hangup
 test "a box or a preview isn't saved or rescued at a hangup" {
   run_as_written()
   Signals.after(2s, :hup)
-  _ = run_typing(each("2b\x1b[C", "2 bcup"))
+  _ = run_typing(each("2b{right}", "2 bcup"))
   expect Fs.files.keys() == ["my.tiles"]
 }
 
@@ -217,7 +220,7 @@ test "the start names the last rescued map until a key is pressed, and leaves th
   run_as_written()
   names = [".json", "-2.json", "-10.json", "-11.tiles"].map(ending => "tilemap-rescued{ending}")
   for name in names { Fs.files[name] = copy name.bytes }
-  screens = screens_before(["\x1b[C", "sq"])
+  screens = screens_before([right, "sq"])
   expect screens[0][23] == "Rescued work is in tilemap-rescued-10.json and 3 more."
   expect screens[1][23].starts_with("Space put")
   expect names.all(name => Fs.files[name] == name)
@@ -228,7 +231,7 @@ test "the start tells of rescued work and of a map that's brought up to date, bo
   expect run_typing("sq") == 0
   Fs.files["my.tiles"] = example_text().replace("\ntile ", "\ntile 10").into_bytes()
   Fs.files["tilemap-rescued-3.tiles"] = []
-  screens = screens_before(["\x1b[C", "qn"])
+  screens = screens_before([right, "qn"])
   expect screens[0][23] == "Rescued work is in tilemap-rescued-3.tiles."
   expect screens[0][22] == "The map's tiles have been brought up to date with the tile set."
   expect screens[1][22].contains("*map.json") and screens[1][23].starts_with("Space put")
@@ -330,7 +333,16 @@ fn with_sea_tile(top: Str, bottom: Str) -> Text {
 test "Alt with a key leaves a drawing open, and the map as it was" {
   run_as_written()
   io.save("map.json", island_text())
-  _ = screens_before(["nabcdefg", "\x1bf", "\x1b\x7f", "\x1bb", "\x1bx", "\x1b\x1b", "\r", "sq"])
+  _ = screens_before([
+    "nabcdefg",
+    alt("f"),
+    alt(backspace),
+    alt("b"),
+    alt("x"),
+    alt(escape),
+    enter,
+    "sq",
+  ])
   expect io.read_text("my.tiles") == with_sea_tile("abcd", "efg ")
   expect io.read_text("map.json") == island_text()
 }
@@ -338,7 +350,7 @@ test "Alt with a key leaves a drawing open, and the map as it was" {
 test "Alt-f doesn't fill, and Alt-x neither cuts nor ends a box" {
   run_as_written()
   io.save("map.json", island_text())
-  screens = screens_before(["\x1bf", "b\x1b[C", "\x1bx", "sq"])
+  screens = screens_before([alt("f"), "b{right}", alt("x"), "sq"])
   expect screens[1] == screens[0] and screens[3] == screens[2] and shows(screens[3], "Box 2x1")
   expect io.read_text("map.json") == island_text()
 }
@@ -346,7 +358,7 @@ test "Alt-f doesn't fill, and Alt-x neither cuts nor ends a box" {
 test "Ctrl-C asks about a changed drawing, and n, Esc or Ctrl-C goes back to it" {
   run_as_written()
   io.save("map.json", island_text())
-  screens = screens_before(["nabcdefg", "\x03", each("n", "\x1b", "\x03"), "h\r", "sq"])
+  screens = screens_before(["nabcdefg", ctrl_c, each("n", escape, ctrl_c), "h{enter}", "sq"])
   expect shows(screens[2], question) and screens[3] == screens[1]
   expect io.read_text("my.tiles") == with_sea_tile("abcd", "efgh")
 }
@@ -354,7 +366,7 @@ test "Ctrl-C asks about a changed drawing, and n, Esc or Ctrl-C goes back to it"
 test "y or Esc alone closes a changed drawing, Ctrl-C an unchanged one, and none of them quits" {
   run_as_written()
   io.save("map.json", island_text())
-  (drawn, closing) = each(("nabcdefg", "\x03y"), ("nabcdefg", "\x1b"), ("n", "\x03"))
+  (drawn, closing) = each(("nabcdefg", "{ctrl_c}y"), ("nabcdefg", escape), ("n", ctrl_c))
   screens = screens_before([drawn, closing, "q"])
   expect shows(screens[1], "New tile") and screens[2] == screens[0]
   expect io.read_text("my.tiles") == example_text() and Fs.files.size == 2
@@ -363,25 +375,27 @@ test "y or Esc alone closes a changed drawing, Ctrl-C an unchanged one, and none
 test "a drawing is kept at a hangup while the editor asks whether to throw it away" {
   run_as_written()
   Signals.after(2s, :hup)
-  _ = run_typing("nabcdefg\x03")
+  _ = run_typing("nabcdefg{ctrl_c}")
   expect io.read_text("tilemap-rescued.tiles").contains("|abcd|\n  |efg |")
 }
 
-// Every ASCII character, and keys that send several bytes. The parser doesn't know the last one.
+// Every ASCII character, and keys that send several bytes.
 fn every_key() -> List<Text> {
+  (down_in_application_mode, unknown_key) = ("\x1bOB", "\x1b[99~")
   List.filled_by(128, code => "{Char(u8(code))}")
-    + ["é", "\x1b[C", "\x1bOB", "\x1b[1;2C", "\x1b[Z", "\x1b[3~", "\x1bOP", "\x1b\x1b", "\x1b[99~"]
+    + ["é", right, shift_right, shift_tab, delete, f1, alt(escape)]
+    + [down_in_application_mode, unknown_key]
 }
 
 test "wherever the user is, no key that comes with an Esc changes the screen or a file" {
   run_as_written()
   set_time_limit(120s)
   Env.arguments += ["--size", "3x2"]
-  place = each("", "b", "bcp", "?", "q", "nmine", "nmine\t", "nmine\x1b[Z", "nmine\x03")
-  with_alt = every_key().map(key => "\x1b{key}")
+  place = each("", "b", "bcp", "?", "q", "nmine", "nmine{tab}", "nmine{shift_tab}", "nmine{ctrl_c}")
+  with_alt = every_key().map(key => alt(key))
   var keys: List<Str> = ["2 1", place]
   for key in with_alt { keys.push(key) }
-  screens = screens_before(keys + ["\x1b", "\x1b", "qn"])
+  screens = screens_before(keys + [escape, escape, "qn"])
   for index, key in with_alt { expect (key, screens[index + 3]) == (key, screens[2]) }
   expect Fs.files.keys() == ["my.tiles"] and io.read_text("my.tiles") == example_text()
 }

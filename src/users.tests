@@ -7,12 +7,7 @@ import ./samples { example_text }
 import ./storage
 import ./tile_set { Extent }
 import ./view
-
-pub const up = "\x1b[A"
-pub const down = "\x1b[B"
-pub const right = "\x1b[C"
-pub const left = "\x1b[D"
-pub const escape = "\x1b"
+import /test/key_codes { down, left, right, up }
 
 pub data User { editor: Editor, session: ui.Session, lines: List<Text> = [] }
 

@@ -6,7 +6,11 @@ import ./samples { at, example_text, ground_rows, island_text, joining_text, sea
 import ./set_file
 import ./storage
 import ./tile_set { Tile }
-import ./users { User, down, left, right, up }
+import ./users { User }
+import /test/key_codes {
+  backspace, ctrl_c, down, end, enter, escape, home, left, page_down, paste_of, right, shift_right,
+  shift_tab, tab, up,
+}
 
 with Fs, Disk = FakeDisk.new()
 
@@ -19,7 +23,7 @@ test "Space paints the chosen terrain under the cursor" {
 
 test "the pen paints every cell of a leap, until it's lifted" {
   var user = User.new(12, 1)
-  user.press("]]d\x1b[1;2Cd{right}{right}")
+  user.press("]]d{shift_right}d{right}{right}")
   expect ground_rows(user.app().level.board)[0] == "ccccccccccggg"
 }
 
@@ -53,8 +57,8 @@ test "a mark's letters and the cursor both show, whatever the brush or tool" {
     ("", "c┼?g", "g??c"),
     ("++", "c┌?g", "g?+c"),
     ("+++", "c??g", "g?+c"),
-    ("\t2", "c┌┐g", "g?+c"),
-    ("\t\t", "c┌┐g", "g└┘c"),
+    ("{tab}2", "c┌┐g", "g?+c"),
+    ("{tab}{tab}", "c┌┐g", "g└┘c"),
   )
 
   user.press("{keys}m")
@@ -79,7 +83,7 @@ test "the map scrolls to follow the cursor, and stops at its edges" {
   expect user.app().window.left == 0
   user.press(right)
   expect user.app().window.left == 1
-  user.press("\x1b[F\x1b[6~".repeat(4))
+  user.press("{end}{page_down}".repeat(4))
   expect user.app().cursor == at(39, 29)
   expect (user.app().window.right, user.app().window.bottom) == (40, 30)
   expect user.lines[20].contains("┌") and user.lines[21].contains("┘")
@@ -97,7 +101,7 @@ test "a locked tile shows a dot, and refuses paint, variants and other tiles" {
   user.press("l")
   before = user.app().level.board
   expect user.shows(", locked: grass") and user.lines[0].contains("●")
-  user.press(each("2 ", "v", "\t\t2 "))
+  user.press(each("2 ", "v", "{tab}{tab}2 "))
   expect user.app().level.board == before and user.app().notice.contains("locked")
   user.press("l")
   expect not user.shows("locked")
@@ -120,9 +124,9 @@ test "v goes round the variants, and paint beside one leaves it" {
 test "a leap of the pen leaves a variant whose corners one step changes and the next puts back" {
   var user = User.new(6, 4, sea_cliffs_text() + "tile 99 gc/cc weight 0\n|mine|\n|mine|\n")
   (there, back) = ("{right}{down}".repeat(2), "{left}{up}".repeat(2))
-  user.press("{there}3 {back}\t\t{"]".repeat(29)} {there}v{back}d")
+  user.press("{there}3 {back}{tab}{tab}{"]".repeat(29)} {there}v{back}d")
   expect user.app().level.board.spot(at(2, 2)) == :tile(99)
-  user.press("\x1b[1;2C")
+  user.press(shift_right)
   expect ground_rows(user.app().level.board)
     == ["ssssssg", "wswswsg", "gcgcggg", "ggccggg", "ggggggg"]
   expect user.app().level.board.spot(at(2, 2)) == :tile(99)
@@ -130,7 +134,7 @@ test "a leap of the pen leaves a variant whose corners one step changes and the 
 
 test "the tile tool places any tile of the set, and locks it" {
   var user = User.new(3, 1)
-  user.press("\t\t[{right} ")
+  user.press("{tab}{tab}[{right} ")
   expect user.shows("80 cc/gg") and user.shows("tile 80, locked") and user.shows("≡")
   expect ground_rows(user.app().level.board) == ["gccg", "gggg"]
 }
@@ -139,18 +143,18 @@ test "a set with no tiles is all marks, which can't be locked" {
   var user = User.new(tiles: "size 1x1\nterrain g grass")
   user.press("l")
   expect user.shows("????") and user.shows("no tile here to lock")
-  user.press(each("\t] ", "\t\t] "))
+  user.press(each("{tab}] ", "{tab}{tab}] "))
   expect user.shows("has none of these")
 }
 
 test "a stamp stays through painting, and x takes it off the ground that's there" {
   var user = User.new()
-  user.press("\t3 {right}{down}")
+  user.press("{tab}3 {right}{down}")
   expect user.shows("+ house") and user.lines[1].starts_with("▟//////▙")
   user.press(" ")
   expect user.shows("Another object is in the way")
 
-  user.press("\t\t2 ")
+  user.press("{tab}{tab}2 ")
   expect user.app().level.objects.list() == [Object { stamp: "house", at: at(0, 0) }]
   lake = user.app().level.board
   user.press("x")
@@ -159,13 +163,13 @@ test "a stamp stays through painting, and x takes it off the ground that's there
 
 test "the pen plants a row of objects, and goes on past one that doesn't fit" {
   var user = User.new()
-  user.press("\t3d\x1b[1;2C")
+  user.press("{tab}3d{shift_right}")
   expect user.app().level.objects.list().map(object => object.at.x) == [0, 2, 4, 6, 8]
 }
 
 test "an object that's partly scrolled away is still drawn" {
   var user = User.new()
-  user.press("\t3 {right.repeat(12)}")
+  user.press("{tab}3 {right.repeat(12)}")
   expect user.app().window.left == 1 and user.lines[1].starts_with("///▙")
 }
 
@@ -201,7 +205,7 @@ const editing_keys = [
   "[",
   "+",
   "-",
-  "\t",
+  tab,
   "l",
   "v",
   "x",
@@ -276,7 +280,7 @@ test "f fills with terrain, and with nothing else" {
   var user = User.new(2, 1)
   user.press("2f")
   expect ground_rows(user.app().level.board) == ["www", "www"]
-  user.press("\tf")
+  user.press("{tab}f")
   expect user.shows("Only terrain can fill")
 }
 
@@ -349,7 +353,7 @@ test "a set with a mistake, or without a terrain that's in use, changes nothing"
 
 test "a smaller set resets the palette, and stops redo at a terrain that it has lost" {
   var user = User.new()
-  user.press("\t4 \t\t4 u")
+  user.press("{tab}4 {tab}{tab}4 u")
   io.save("my.tiles", "size 1x1\nterrain g grass\ntile 1 gg/gg\n|.|")
   user.press("rU")
   expect user.app().selected() == 0 and user.shows("no longer in the tile set")
@@ -371,41 +375,41 @@ test "a locked tile that the set loses is marked, and comes back with it" {
 test "e draws the missing tile, which goes into the set's file and onto the map" {
   var user = User.new()
   user.paint_diagonal()
-  user.press("medix\x7fag\x1b[200~on\n木al\x1b[201~")
+  user.press("medix{backspace}ag{paste_of("on\n木al")}")
   expect user.shows("New tile") and user.shows("cliff    grass")
-  user.press("\r")
+  user.press(enter)
   expect user.lines[2].contains("ia") and user.shows("tile 81: cliff grass / grass cliff")
   expect io.read_text("my.tiles") == example_text() + "\ntile 81 cg/gc\n  |diag|\n  |onal|\n"
 }
 
 test "e redraws a tile in place, and Esc throws a sketch away" {
   var user = User.new()
-  user.press("\t\t1 e{down}{right}q\x1b")
+  user.press("{tab}{tab}1 e{down}{right}q{escape}")
   expect io.read_text("my.tiles") == example_text() and not user.editor.has_quit
-  user.press("e{down}{right}q\r")
+  user.press("e{down}{right}q{enter}")
   expect user.app().set().tiles[1].picture[1][1].char == 'q' and user.shows("tile 1, locked")
 }
 
 test "n adds a variant, which doesn't disturb the map" {
   var user = User.new()
   before = user.app().level.board.cells
-  user.press("nnew!\x1b[Z\x7f500\r")
+  user.press("nnew!{shift_tab}{backspace}500{enter}")
   expect user.app().set().tiles[81].weight == 500 and user.app().level.board.cells == before
 }
 
 test "the first digit that's typed for a weight replaces it" {
   io.save("map.json", island_text())
   var user = User.new(28, 18)
-  (typed, weight) = each(("0", 0), ("25", 25), ("25\t\x1b[Z3", 3))
-  user.press("n\t\t\t\t\t{typed}\r")
+  (typed, weight) = each(("0", 0), ("25", 25), ("25{tab}{shift_tab}3", 3))
+  user.press("n{tab.repeat(5)}{typed}{enter}")
   expect io.read_text("my.tiles").contains("tile 81 ww/ww weight {weight}\n")
 }
 
 test "after Backspace, digits go on from what's left of the weight" {
   var user = User.new()
-  user.press("e\t\t\t\t\t")
+  user.press("e{tab.repeat(5)}")
   expect user.shows("Tile 1") and user.shows("weight 10")
-  user.press("\x7f5\r")
+  user.press("{backspace}5{enter}")
   expect io.read_text("my.tiles").contains("tile 1 gg/gg weight 15\n")
 }
 
@@ -425,18 +429,18 @@ test "whatever is typed, the weight reads as a text that's selected when the use
 ) {
   set_time_limit(120s)
   var user = User.new(1, 1), kept = "10", selected = true
-  user.press("e#\x1b[Z")
+  user.press("e#{shift_tab}")
 
   // Seven more digits are within a weight's range.
   for key in typed.first_items(7) {
     user.press(match key {
       :digit(digit) => "{digit}"
-      :pasted(digit) => "\x1b[200~{digit}\x1b[201~"
-      :backspace => "\x7f"
+      :pasted(digit) => paste_of("{digit}")
+      :backspace => backspace
       :ignored => "x{left}"
-      :ask_and_go_back => "\x03n"
-      :leave_forward => "\t\x1b[Z"
-      :leave_back => "\x1b[Z\t"
+      :ask_and_go_back => "{ctrl_c}n"
+      :leave_forward => "{tab}{shift_tab}"
+      :leave_back => "{shift_tab}{tab}"
     })
 
     match key {
@@ -450,13 +454,13 @@ test "whatever is typed, the weight reads as a text that's selected when the use
     expect user.shows("weight {"0{kept}".to_int() else panic("it's all digits")} ")
   }
 
-  user.press("\r")
+  user.press(enter)
   expect Int(user.app().set().tiles[1].weight) == "0{kept}".to_int()
 }
 
 test "a tile with new corners makes a direct join" {
   var user = User.new(2, 1)
-  user.press("n\tzw\r2- ")
+  user.press("n{tab}zw{enter}2- ")
   expect ground_rows(user.app().level.board) == ["wgg", "ggg"]
     and user.shows("tile 81: water grass")
 }
@@ -466,10 +470,10 @@ test "a sketch keeps what's written to the set meanwhile, and stays open if it n
   user.press("nmine")
   smaller = "size 1x1\nterrain g grass"
   io.save("my.tiles", smaller)
-  user.press("\r")
+  user.press(enter)
   expect user.shows("NOT SAVED") and user.shows("New tile") and io.read_text("my.tiles") == smaller
   io.save("my.tiles", example_text() + diagonal)
-  user.press("\r")
+  user.press(enter)
   expect io.read_text("my.tiles").contains("{diagonal}\ntile 91 gg/gg\n  |mine|")
 }
 
@@ -477,10 +481,10 @@ test "a sketch stays open if the set's file is gone or isn't text, and can be sa
   var user = User.new()
   user.press("nmine")
   if each(true, false) { io.remove("my.tiles") } else { io.save("my.tiles", [0xff]) }
-  user.press("\r")
+  user.press(enter)
   expect user.shows("NOT SAVED") and user.shows("New tile")
   io.save("my.tiles", example_text())
-  user.press("\r")
+  user.press(enter)
   expect io.read_text("my.tiles").contains("tile 81 gg/gg\n  |mine|")
 }
 
@@ -490,12 +494,12 @@ test "a sketch asks before it replaces a tile that's been rewritten in the file 
   user.press("{up}{left}emine")
   theirs = example_text() + diagonal.replace("onal", "oops")
   io.save("my.tiles", theirs)
-  user.press("\r")
+  user.press(enter)
   expect io.read_text("my.tiles") == theirs and user.shows("Something else has changed tile 90")
 
   // Going back keeps the drawing, and Enter asks again.
-  user.press(each("\x1b", "n"))
-  user.press("\r\r")
+  user.press(each(escape, "n"))
+  user.press("{enter}{enter}")
   expect io.read_text("my.tiles") == theirs
   user.press("y")
   expect io.read_text("my.tiles") == example_text() + "tile 90 cg/gc\n  |mine|\n  |onal|\n"
@@ -505,12 +509,12 @@ test "a sketch asks before it replaces a tile that's been rewritten in the file 
 test "of two editors that draw at once, neither replaces a tile that its user hasn't seen" {
   // The first cell is a locked mark, whose tile 2 the set has lost, and the second has tile 1.
   tiles = "size 1x1\nterrain g grass\ntile 1 gg/gg\n|.|\n"
-  User.new(2, 1, tiles + "tile 2 gg/gg weight 0\n|o|\n").press("\t\t2 s")
+  User.new(2, 1, tiles + "tile 2 gg/gg weight 0\n|o|\n").press("{tab}{tab}2 s")
   var first = User.new(2, 1, tiles), second = User.new(2, 1, tiles)
   first.press("{each("", right)}{each("e", "n")}A")
   second.press("{each("", right)}{each("e", "n")}B")
-  first.press("\r")
-  second.press("\r")
+  first.press(enter)
+  second.press(enter)
 
   drawn = set_file.parse(io.read_text("my.tiles")).tiles.map((_, tile) => tile.picture[0][0].char)
   expect drawn.has('A') and drawn.has('B') == (second.editor.dialog is none)
@@ -525,17 +529,17 @@ test "no sketch starts while the set's file has a mistake" {
 
 test "each of a sketch's corners goes to its own place in the set's file" {
   var user = User.new()
-  user.press("n\tw\ts\tc\tg\r")
+  user.press("n{tab}w{tab}s{tab}c{tab}g{enter}")
   expect io.read_text("my.tiles").contains("tile 81 ws/cg\n")
-  user.press("n\tg\tc\ts\tw\r")
+  user.press("n{tab}g{tab}c{tab}s{tab}w{enter}")
   expect io.read_text("my.tiles").contains("tile 82 gc/sw\n")
 }
 
 test "a tile that's drawn for a locked mark takes the lost tile's number" {
   var user = User.new()
-  user.press("\t\t[ ")
+  user.press("{tab}{tab}[ ")
   io.save("my.tiles", example_text().replace("tile 80", "tile 200"))
-  user.press("e\r")
+  user.press("e{enter}")
   expect user.shows("tile 80, locked")
 }
 
@@ -575,23 +579,23 @@ test "e draws a locked tile again once it has left the set's file" {
   user.press(each("", "r"))
   without = example_text().replace("tile 2 gg/gg weight 4\n  | \"  |\n  |    |\n", "")
   io.save("my.tiles", without)
-  user.press("eAB\r")
+  user.press("eAB{enter}")
   expect io.read_text("my.tiles") == without + "\ntile 2 gg/gg\n  |AB  |\n  |    |\n"
   expect user.shows("tile 2, locked") and user.app().level.board.marks().is_empty()
 }
 
 test "n adds a variant on a locked tile that has other corners now, and leaves the lock" {
   var user = user_with_changed_lock()
-  user.press("nAB\r")
+  user.press("nAB{enter}")
   expect io.read_text("my.tiles").contains("tile 81 gg/gg\n  |AB  |")
   expect user.shows("MISSING gg/gg: locked tile 2")
 }
 
 test "a new tile doesn't take the number of a locked tile that the set has lost" {
   var user = User.new(tiles: example_text() + "tile 81 gg/gg weight 0\n|well|\n|well|\n")
-  user.press("\t\t[ ")
+  user.press("{tab}{tab}[ ")
   io.save("my.tiles", example_text())
-  user.press("{right}{right}nweed\r")
+  user.press("{right}{right}nweed{enter}")
   expect user.app().level.board.spot(at(0, 0)) is :missing(_)
   expect io.read_text("my.tiles").contains("tile 82 gg/gg\n  |weed|")
 }
@@ -612,7 +616,7 @@ test "a drawing only changes a locked spot if it was begun on that spot's tile" 
   var user = User.new(3, 1, "size 1x1\nterrain g grass\ntile 1 gg/gg\n|.|\n\ntile 2 gg/gg\n|o|\n")
   for index, step in steps.first_items(26) {
     match step {
-      :place_newest(column) => user.press("\x1b[H{right.repeat(column)}\t\t1[ \t")
+      :place_newest(column) => user.press("{home}{right.repeat(column)}{tab}{tab}1[ {tab}")
       :lose_newest => {
         text = io.read_text("my.tiles")
         parts = text.split_text("\ntile ").list()
@@ -622,7 +626,7 @@ test "a drawing only changes a locked spot if it was begun on that spot's tile" 
       :draw_new(column) | :redraw(column) => {
         (cells, shown) = (user.app().level.board.cells, [0, 1, 2].map(x => user.tile_at(x)))
         key = if step is :redraw(_) { "e" } else { "n" }
-        user.press("\x1b[H{right.repeat(column)}{key}{Char(u8(65 + index))}\r")
+        user.press("{home}{right.repeat(column)}{key}{Char(u8(65 + index))}{enter}")
         for x in 0..3 {
           :locked(number) = cells.at(at(x, 0)) else continue
           is_begun_on_it = cells.at(at(column, 0)) is :locked(own) | :chosen(own) and own == number
@@ -650,7 +654,7 @@ test "whatever became of a spot's tile, what e draws shows there, or else e says
     expect is_locked and io.read_text("my.tiles") == plain + "tile 7 gg/gs\n|.|\n"
     expect user.shows("Locked tile 7 has other corners now.")
   } else {
-    user.press("A\r")
+    user.press("A{enter}")
     expect user.tile_at(0) is some(tile) and tile.picture[0][0].char == 'A'
   }
 
@@ -660,7 +664,23 @@ test "whatever became of a spot's tile, what e draws shows there, or else e says
 test "no keys make the editor panic, or leave a file that it can't open" (choices: List<u8>) {
   set_time_limit(120s)
   others = [
-    "e", "n", "\r", "\x7f", "\x03", "w", "0", "u", "U", "r", "s", "?", "b", "c", "h", "p", "\x1b",
+    "e",
+    "n",
+    enter,
+    backspace,
+    ctrl_c,
+    "w",
+    "0",
+    "u",
+    "U",
+    "r",
+    "s",
+    "?",
+    "b",
+    "c",
+    "h",
+    "p",
+    escape,
   ]
   var user = User.new(6, 5)
   for choice in choices {

@@ -1,6 +1,7 @@
 // Watches the built program's memory on a map with many objects.
 import io
 import ./driver { Editor, blank_map, example }
+import ./key_codes { left, right, tab }
 
 // Grass, with a tree on each tile of the last 100 rows.
 fn forest() -> Text {
@@ -13,11 +14,11 @@ fn main() {
   io.save("my.tiles", example)
   io.save("map.json", forest())
   var editor = Editor.start()
-  _ = editor.time("s\t")
+  _ = editor.time("s{tab}")
   start = io.read("map.json")
 
-  _ = editor.time(" \x1b[C".repeat(200))
-  _ = editor.time("\x1b[Dx".repeat(100) + "s")
+  _ = editor.time(" {right}".repeat(200))
+  _ = editor.time("{left}x".repeat(100) + "s")
   count = io.read_text("map.json").count(`"stamp"`)
   if count != 100_100 { panic("it has {count} objects") }
 

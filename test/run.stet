@@ -3,6 +3,7 @@ import io
 import json
 import unix
 import ./driver { Editor, blank_map, example }
+import ./key_codes { end, left, shift_down, shift_left, shift_right, shift_up, tab, up }
 
 // Runs the editor once. Each step has some keys, and a text that the screen shows after them.
 // Returns how long each step took.
@@ -23,7 +24,7 @@ fn main() {
   io.save("map.json", blank_map(1000, 1000))
 
   // Lock one tile of grass with a tree on it, and flood all the rest.
-  _ = run_editor([("l\t ", "locked: grass  + tree"), ("\t\t2f\x1b[F", ": water")], "qy")
+  _ = run_editor([("l{tab} ", "locked: grass  + tree"), ("{tab}{tab}2f{end}", ": water")], "qy")
   _ = run_editor([("", "locked: grass  + tree"), ("m", "No tiles are missing")], "q")
 
   saved = json.parse(io.read("map.json"))
@@ -33,10 +34,10 @@ fn main() {
 
   // Fill a box of 200x200 with water, copy it, and paste it into the grass.
   io.save("map.json", blank_map(1000, 1000))
-  (out, back) = ("\x1b[1;2C\x1b[1;2B", "\x1b[1;2D\x1b[1;2A")
+  (out, back) = ("{shift_right}{shift_down}", "{shift_left}{shift_up}")
   times = run_editor(
     [
-      ("b{out.repeat(25)}\x1b[D\x1b[A2fb{back.repeat(25)}c", "Copied 200x200."),
+      ("b{out.repeat(25)}{left}{up}2fb{back.repeat(25)}c", "Copied 200x200."),
       ("p{out.repeat(40)}", " 320,320 "),
       (" ", ": water"),
     ],
@@ -55,7 +56,7 @@ fn main() {
 
   // A signal has to wait for a fill of 4,000,000 tiles, or the tree is never saved.
   io.save("map.json", blank_map(2000, 2000))
-  _ = run_editor([("\t ", "+ tree")], "\t\t2f", signal: :term)
+  _ = run_editor([("{tab} ", "+ tree")], "{tab}{tab}2f", signal: :term)
   if not io.read_text("map.json").contains(`"stamp":"tree"`) { panic("the signal lost the tree") }
 
   // The largest new maps start, and the limits in package.stet let the editor find rescued work.

@@ -1,6 +1,7 @@
 // Times the built program on very wide maps.
 import io
 import ./driver { Editor, blank_map, example, map_of }
+import ./key_codes { end, enter, escape, home, page_down, page_up, shift_down, shift_right, tab }
 
 // Presses one key until the cursor has crossed this many columns, and another for the rows. A
 // screen has at least 10 of each. The keys go in batches, since the terminal only holds so many.
@@ -10,11 +11,11 @@ fn cross(edit editor: Editor, across: Str, width: Int, along: Str, height: Int) 
 }
 
 fn go_to_end(edit editor: Editor, width: Int, height: Int) {
-  cross(edit editor, "\x1b[F", width, "\x1b[6~", height)
+  cross(edit editor, end, width, page_down, height)
 }
 
 fn go_to_start(edit editor: Editor, width: Int, height: Int) {
-  cross(edit editor, "\x1b[H", width, "\x1b[5~", height)
+  cross(edit editor, home, width, page_up, height)
 }
 
 fn renumber(from: Int, to: Int) {
@@ -29,7 +30,7 @@ fn check_whole_map_edits() {
   _ = editor.press("c", "Copied 10000x40.")
   go_to_start(edit editor, 10_000, 40)
   var times: List<Duration> = [editor.time("2f"), editor.time("p ")]
-  _ = editor.press("\x1b", "Space put")
+  _ = editor.press(escape, "Space put")
   renumber(1, 99)
   for key in ["r", "u", "u"] { times.push(editor.time(key)) }
   _ = editor.finish("sq")
@@ -41,8 +42,8 @@ fn check_whole_map_edits() {
 fn check_hangup() {
   io.save("map.json", blank_map(40_000, 20))
   var editor = Editor.start()
-  _ = editor.press("\t ", "+ tree")
-  time = editor.hang_up("\t\t2f")
+  _ = editor.press("{tab} ", "+ tree")
+  time = editor.hang_up("{tab}{tab}2f")
   if time >= 10s { panic("it took {time} to end") }
   if not io.read_text("map.json").contains(`{"stamp":"tree","x":0,"y":0}`) {
     panic("the hangup lost the tree")
@@ -68,9 +69,19 @@ fn time_keys(width: Int, height: Int) -> List<(Text, Duration)> {
   for keys in ["h", "u", "2f", "u", "U", "m", "s"] { times.push((keys, editor.time(keys))) }
   go_to_start(edit editor, width, height)
   times.push(("paste", editor.time("p ")))
-  _ = editor.press("\x1b", "Space put")
+  _ = editor.press(escape, "Space put")
   for number in 1..=90 { renumber(number, 100 + number) }
-  for keys in ["r", "u", "u", "U", "n\r", "3 ", "d\x1b[1;2C\x1b[1;2Bd", "vll", "\t x\t \tb"] {
+  for keys in [
+    "r",
+    "u",
+    "u",
+    "U",
+    "n{enter}",
+    "3 ",
+    "d{shift_right}{shift_down}d",
+    "vll",
+    "{tab} x{tab} {tab}b",
+  ] {
     times.push((keys, editor.time(keys)))
   }
 
