@@ -1,50 +1,19 @@
 // Boxes, copies, pastes and mirrors, as the user types and sees them.
 import io
-import json
 import random
 import system { FakeDisk }
 import ./board { Cell }
 import ./grid { Area, Grid }
 import ./level { Object }
-import ./samples { at, example_text, ground_rows, island_text }
+import ./samples {
+  at, example_text, example_with, example_without, ground_rows, island_text, log_stamp,
+}
 import ./strip_model { Model }
 import ./tile_set { Terrain }
-import ./users { User }
+import ./users { User, on_ground, on_headland, on_island }
 import /test/key_codes { delete, down, end, enter, escape, left, right, tab, up }
 
 with Fs, Disk = FakeDisk.new()
-
-// Starts a box at one cell, and stretches it to another.
-fn User.select(edit self, from: Point, to: Point) {
-  @go_to(from.x, from.y)
-  @press("b")
-  @go_to(to.x, to.y)
-}
-
-fn User.board(self) -> read Board { @editor.app.level.board }
-
-fn User.corners(self) -> Text { ground_rows(@board()).join(" ") }
-
-fn on_island() -> User {
-  io.save("map.json", island_text())
-  User.new(28, 18)
-}
-
-fn User.copy_box(edit self, from: Point, to: Point) {
-  @select(from, to)
-  @press("c")
-}
-
-fn User.copy_hill(edit self) { @copy_box(at(13, 8), at(6, 3)) }
-
-// Leaves the preview open.
-fn User.paste_at(edit self, x: Int, y: Int) {
-  @press("p")
-  @go_to(x, y)
-  @press(" ")
-}
-
-fn User.bottom_line(self) -> Text { @lines[23].trim() }
 
 test "f paints a box as one dab, which is one step to undo, and ends it" {
   var user = User.new(7, 4)
@@ -91,7 +60,8 @@ test "a box fill gives way to a locked tile, and says so if that's all there is"
 
 test "in a box, the keys for other things do nothing" {
   var user = User.new(7, 4)
-  user.press("3-{right}{down} {right}{down} 2b{right}")
+  user.paint_diagonal()
+  user.press("2b{right}")
   before = user.editor.app
   user.press(each(" ", enter, "d", tab, "+", "-", "l", "v", "m", "e", "n", "r", "b", "p"))
   expect user.app() == before and user.editor.dialog is none
@@ -192,26 +162,6 @@ test "a cut and a paste move the hill, in two steps" {
   expect user.app().level.objects.list().size == 16
   user.press("uu")
   expect user.app().level == island
-}
-
-// Opens a map that has these rows of corners.
-fn on_ground(corners: Str, tiles: Str = example_text()) -> User {
-  rows = corners.words().map(row => "{row}")
-  (width, height) = (rows[0].size - 1, rows.size - 1)
-  map = json.object()
-    .put("width", width)
-    .put("height", height)
-    .put("tiles", List.filled(height, List.filled(width, 0)))
-    .put("objects", List<Int>())
-    .put("missing", List<Int>())
-    .put("locked", List<Int>())
-    .put("corners", rows)
-  io.save("map.json", map.finish())
-  User.new(width, height, tiles)
-}
-
-fn on_headland() -> User {
-  on_ground("ccgswwwwwwww ccgswwwwwwww gggswwwwwwww sssswwwwwwww wwwwwwwwwwww wwwwwwwwwwww")
 }
 
 test "a paste gets strips outside it, no wider than each of its corners needs" {
@@ -368,12 +318,6 @@ test "a preview that's larger than the screen starts near its top left" {
   expect user.app().has_unsaved_edits()
 }
 
-fn User.reload(edit self, tiles: Str) {
-  io.save("my.tiles", tiles)
-  @press("r")
-  expect @shows("Read the tile set.")
-}
-
 test "the copy follows the set: a lost tile is picked again, or if it's locked, it's marked" {
   var user = User.new(7, 4)
   user.press("{right}{down}l")
@@ -381,12 +325,7 @@ test "the copy follows the set: a lost tile is picked again, or if it's locked, 
   expect [at(1, 1), at(2, 1)].map(cell => user.board().spot(cell)) == [:tile(2), :tile(4)]
 
   (grass, water) = ("terrain g grass #8fce62 on #4f9440\n", "terrain w water #8cc4f0 on #2c68ad\n")
-  user.reload(
-    example_text()
-      .replace("tile 2 gg/gg weight 4\n  | \"  |\n  |    |\n", "")
-      .replace("tile 4 gg/gg\n  |  * | ..f.\n  |,   |\n", "")
-      .replace(grass + water, water + grass)
-  )
+  user.reload(example_without([2, 4]).replace(grass + water, water + grass))
 
   user.paste_at(4, 2)
   expect user.app().set().terrains.keys()[0] == 'w'
@@ -406,7 +345,8 @@ test "as on the map, a tile of the copy that's been picked again stays when the 
 
 test "a tile that's drawn for a mark fills it in the copy too" {
   var user = User.new(7, 4)
-  user.press("3-{right}{down} {right}{down} mbcediag{enter}")
+  user.paint_diagonal()
+  user.press("mbcediag{enter}")
   user.paste_at(5, 1)
   expect user.board().cells.at(at(5, 1)) == :chosen(81)
 }
@@ -432,9 +372,9 @@ test "a copied object whose stamp has gone is kept" {
 }
 
 test "a copied object whose stamp has grown isn't put off the map, or over another" {
-  var user = User.new(7, 2, example_text() + "stamp log\n|====|\n")
+  var user = User.new(7, 2, example_text() + log_stamp(1))
   user.press("{tab}5 {right} bc{right.repeat(3)}{tab} ")
-  user.reload(example_text() + "stamp log\n|========|\n")
+  user.reload(example_text() + log_stamp(2))
   user.paste_at(6, 0)
   expect user.bottom_line() == "That would hang off the map."
   user.paste_at(3, 0)
@@ -509,11 +449,6 @@ test "any box of the island is refused just where a plain model says, and for it
   }
 }
 
-fn User.mirror(edit self, from: Point, to: Point) {
-  @select(from, to)
-  @press("h")
-}
-
 const left_hill = "gggggggg gccggggg gcccgggg gggggggg"
 const right_hill = "gggggggg gggggccg ggggcccg gggggggg"
 
@@ -532,8 +467,7 @@ test "h reverses a box's corners, picks tiles where they've changed, and ends th
 }
 
 test "a mirrored spot that the set has no tile for is marked" {
-  var user =
-    on_ground(left_hill, example_text().replace("tile 70 gc/cc\n  |▁▁▏ | lll.\n  |    |\n", ""))
+  var user = on_ground(left_hill, example_without([70]))
   user.mirror(at(6, 2), at(0, 0))
   expect user.corners() == right_hill and user.board().marks() == [at(4, 1)]
   expect user.board().corners(at(4, 1)).code() == "gc/cc"
@@ -567,15 +501,9 @@ test "a mirror that changes nothing is no step" {
   user.expect_untouched(blank)
 }
 
-fn with_tiles(codes: [Str]) -> Text {
-  var text = example_text()
-  for index, code in codes { text.add("tile {90 + index} {code}\n|    |\n|    |\n") }
-  text
-}
-
 const pond = "sssssss sssgsss ssswsss sssssss"
 
-fn beside_pond() -> User { on_ground(pond, with_tiles(["sg/sw", "gs/ws"])) }
+fn beside_pond() -> User { on_ground(pond, example_with(["sg/sw", "gs/ws"])) }
 
 test "a mirror or a paste that changes none of its own corners leaves the pond beside it" {
   var user = beside_pond()
@@ -605,7 +533,7 @@ test "such a mirror still moves its objects" {
 }
 
 test "and it makes no mark" {
-  var user = on_ground("sss ggw ccc", with_tiles(["cc/ww", "ss/gw", "gw/cc"]))
+  var user = on_ground("sss ggw ccc", example_with(["cc/ww", "ss/gw", "gw/cc"]))
   user.press("bh")
   expect user.corners() == "sss ggw ccc" and user.board().marks().is_empty()
 }
@@ -690,9 +618,9 @@ test "a mirror that only moves an object is a step, and one that leaves it in th
 }
 
 test "a mirror goes by the sizes that stamps have now" {
-  var user = User.new(7, 2, example_text() + "stamp log\n|====|\n")
+  var user = User.new(7, 2, example_text() + log_stamp(1))
   user.press("{tab}5 {right} {down} {right.repeat(5)}4 ")
-  user.reload(example_text().replace("stamp rock", "stamp stone") + "stamp log\n|========|\n")
+  user.reload(example_text().replace("stamp rock", "stamp stone") + log_stamp(2))
 
   // The first two logs overlap now.
   user.mirror(at(0, 0), at(6, 0))

@@ -1,22 +1,16 @@
 // These tests run the real main on a fake terminal. Time is simulated, so waiting takes no time.
 import file_details
 import sockets { FakeSignals }
-import system { FakeDisk, FakeEnv, FakeLog, FakeStdin, FakeStdout }
+import system { FakeEnv, FakeLog, FakeStdin, FakeStdout }
 import tasks
 import unix { FakeTerminal }
 import extra/tui
 import ./board { Board }
 import ./level { Level }
 import ./map_file
-import ./samples { at, example_text, island_text, set_from }
+import ./samples { at, disk_with_tiles, example_text, island_text, save_island, set_from }
 import /test/key_codes {
   alt, backspace, ctrl_c, delete, enter, escape, f1, right, shift_right, shift_tab, tab,
-}
-
-fn disk_with_tiles() -> FakeDisk {
-  var disk = FakeDisk.new()
-  disk.files["my.tiles"] = example_text().into_bytes()
-  disk
 }
 
 with Env = FakeEnv { vars: Map(), arguments: ["my.tiles", "map.json"] },
@@ -332,7 +326,7 @@ fn with_sea_tile(top: Str, bottom: Str) -> Text {
 
 test "Alt with a key leaves a drawing open, and the map as it was" {
   run_as_written()
-  io.save("map.json", island_text())
+  save_island()
   _ = screens_before([
     "nabcdefg",
     alt("f"),
@@ -349,7 +343,7 @@ test "Alt with a key leaves a drawing open, and the map as it was" {
 
 test "Alt-f doesn't fill, and Alt-x neither cuts nor ends a box" {
   run_as_written()
-  io.save("map.json", island_text())
+  save_island()
   screens = screens_before([alt("f"), "b{right}", alt("x"), "sq"])
   expect screens[1] == screens[0] and screens[3] == screens[2] and shows(screens[3], "Box 2x1")
   expect io.read_text("map.json") == island_text()
@@ -357,7 +351,7 @@ test "Alt-f doesn't fill, and Alt-x neither cuts nor ends a box" {
 
 test "Ctrl-C asks about a changed drawing, and n, Esc or Ctrl-C goes back to it" {
   run_as_written()
-  io.save("map.json", island_text())
+  save_island()
   screens = screens_before(["nabcdefg", ctrl_c, each("n", escape, ctrl_c), "h{enter}", "sq"])
   expect shows(screens[2], question) and screens[3] == screens[1]
   expect io.read_text("my.tiles") == with_sea_tile("abcd", "efgh")
@@ -365,7 +359,7 @@ test "Ctrl-C asks about a changed drawing, and n, Esc or Ctrl-C goes back to it"
 
 test "y or Esc alone closes a changed drawing, Ctrl-C an unchanged one, and none of them quits" {
   run_as_written()
-  io.save("map.json", island_text())
+  save_island()
   (drawn, closing) = each(("nabcdefg", "{ctrl_c}y"), ("nabcdefg", escape), ("n", ctrl_c))
   screens = screens_before([drawn, closing, "q"])
   expect shows(screens[1], "New tile") and screens[2] == screens[0]

@@ -1,16 +1,10 @@
-import system { FakeDisk, FakeStdout }
+import system { FakeStdout }
 import extra/tui { Key }
 import ./app { App }
 import ./level { Level }
-import ./samples { example_text }
+import ./samples { disk_with_tiles, example_text }
 import ./set_file
 import ./storage
-
-fn disk_with_tiles() -> FakeDisk {
-  var disk = FakeDisk.new()
-  disk.files["my.tiles"] = example_text().into_bytes()
-  disk
-}
 
 // What's printed goes to a terminal that has closed, so these tests only look at the disk.
 with Fs, Disk = disk_with_tiles(), Stdout, Console = FakeStdout.new()

@@ -1,8 +1,10 @@
-// Tile sets for tests, and ways to look at a board.
+// Tile sets and files for tests, and ways to look at a board.
+import io
+import system { FakeDisk }
 import ./board { Board }
 import ./grid { Point }
 import ./set_file
-import ./tile_set { TileSet }
+import ./tile_set { TileNumber, TileSet }
 
 // The text of a set in which each pair, such as "gs", has all of its tiles. Each terrain has three
 // plain variants, and the first terrain's are numbered 1 to 3.
@@ -57,6 +59,33 @@ const example: [u8] = embed "../examples/coast.tiles"
 
 pub fn example_text() -> Text { example.utf8_lossy() }
 
+// The example set with a blank tile for each of these corners, numbered from 90.
+pub fn example_with(codes: [Str]) -> Text {
+  var text = example_text()
+  for index, code in codes { text.add("tile {90 + index} {code}\n|    |\n|    |\n") }
+  text
+}
+
+// The example set without these tiles.
+pub fn example_without(numbers: [TileNumber]) -> Text {
+  var text = "", is_cut = false
+  for line in example_text().lines() {
+    if not line.trim().starts_with("|") {
+      is_cut = numbers.any(number => line.starts_with("tile {number} "))
+    }
+
+    if not is_cut { text.add("{line}\n") }
+  }
+
+  text
+}
+
+// A stamp to add to the example set, which is this many tiles long.
+pub fn log_stamp(length: Int) -> Text { "stamp log\n|{"====".repeat(length)}|\n" }
+
+// A tile for the mark that `User.paint_diagonal` leaves.
+pub const diagonal = "tile 90 cg/gc\n|diag|\n|onal|\n"
+
 // The example set with tiles for cliff and water, so that grass reaches water by sand or by cliff.
 pub fn sea_cliffs_text(is_sand_first: Bool = false) -> Text {
   var text = example_text()
@@ -71,3 +100,11 @@ pub fn sea_cliffs_text(is_sand_first: Bool = false) -> Text {
 const island: [u8] = embed "../examples/island.json"
 
 pub fn island_text() -> Text { island.utf8_lossy() }
+
+pub fn save_island() { io.save("map.json", island_text()) }
+
+pub fn disk_with_tiles() -> FakeDisk {
+  var disk = FakeDisk.new()
+  disk.files["my.tiles"] = example_text().into_bytes()
+  disk
+}

@@ -2,11 +2,13 @@ import io
 import system { FakeDisk }
 import ./level { Level, Object }
 import ./map_file
-import ./samples { at, example_text, ground_rows, island_text, joining_text, sea_cliffs_text }
+import ./samples {
+  at, diagonal, example_text, example_without, ground_rows, joining_text, sea_cliffs_text,
+}
 import ./set_file
 import ./storage
 import ./tile_set { Tile }
-import ./users { User }
+import ./users { User, on_island }
 import /test/key_codes {
   backspace, ctrl_c, down, end, enter, escape, home, left, page_down, paste_of, right, shift_right,
   shift_tab, tab, up,
@@ -17,33 +19,33 @@ with Fs, Disk = FakeDisk.new()
 test "Space paints the chosen terrain under the cursor" {
   var user = User.new(4, 1)
   user.press("{right}2 ")
-  expect ground_rows(user.app().level.board) == ["swwsg", "swwsg"]
+  expect ground_rows(user.board()) == ["swwsg", "swwsg"]
   expect user.shows("1,0  tile ") and user.shows(": water")
 }
 
 test "the pen paints every cell of a leap, until it's lifted" {
   var user = User.new(12, 1)
   user.press("]]d{shift_right}d{right}{right}")
-  expect ground_rows(user.app().level.board)[0] == "ccccccccccggg"
+  expect ground_rows(user.board())[0] == "ccccccccccggg"
 }
 
 test "the pen carries a beach along, though the set has sea cliffs too" {
   var user = User.new(8, 3, sea_cliffs_text())
   user.press("{down}4++ --2d{right.repeat(4)}")
-  expect ground_rows(user.app().level.board) == ["sssssssgg", "wwwwwwsgg", "wwwwwwsgg", "sssssssgg"]
+  expect ground_rows(user.board()) == ["sssssssgg", "wwwwwwsgg", "wwwwwwsgg", "sssssssgg"]
 }
 
 test "the brush grows around the cursor, and shrinks to one corner" {
   var user = User.new(6, 3)
   user.press("4{right}{right}{down}++ ")
-  expect ground_rows(user.app().level.board) == ["gssssgg", "gssssgg", "gssssgg", "gssssgg"]
+  expect ground_rows(user.board()) == ["gssssgg", "gssssgg", "gssssgg", "gssssgg"]
   user.press("-----2 ")
-  expect ground_rows(user.app().level.board)[1] == "gswssgg" and user.shows("Brush corner")
+  expect ground_rows(user.board())[1] == "gswssgg" and user.shows("Brush corner")
 }
 
 test "a missing tile is drawn with its corners, and named under the cursor" {
   var user = User.new()
-  user.press("3-{right}{down} {right}{down} ")
+  user.paint_diagonal()
   expect user.lines[2].contains("c??g") and user.lines[3].contains("g??c")
   user.press("{up}{left}")
   expect user.shows("MISSING cg/gc: cliff grass / grass cliff")
@@ -93,16 +95,16 @@ test "a screen of any size can be drawn" {
   var user = User.new()
   user.session.resize((each(0, 1, 24, 30, 300), each(0, 1, 3, 100)))
   user.press("{right}{down}2 ")
-  expect user.app().level.board.ground.at(at(1, 1)) == 'w'
+  expect user.board().ground.at(at(1, 1)) == 'w'
 }
 
 test "a locked tile shows a dot, and refuses paint, variants and other tiles" {
   var user = User.new()
   user.press("l")
-  before = user.app().level.board
+  before = copy user.board()
   expect user.shows(", locked: grass") and user.lines[0].contains("●")
   user.press(each("2 ", "v", "{tab}{tab}2 "))
-  expect user.app().level.board == before and user.app().notice.contains("locked")
+  expect user.board() == before and user.app().notice.contains("locked")
   user.press("l")
   expect not user.shows("locked")
 }
@@ -116,27 +118,26 @@ test "v goes round the variants, and paint beside one leaves it" {
 
   expect seen.size == 5
   user.press("v")
-  chosen = user.app().level.board.spot(at(0, 0))
+  chosen = user.board().spot(at(0, 0))
   user.press("1 {right}{right}4 ")
-  expect user.app().level.board.spot(at(0, 0)) == chosen
+  expect user.board().spot(at(0, 0)) == chosen
 }
 
 test "a leap of the pen leaves a variant whose corners one step changes and the next puts back" {
   var user = User.new(6, 4, sea_cliffs_text() + "tile 99 gc/cc weight 0\n|mine|\n|mine|\n")
   (there, back) = ("{right}{down}".repeat(2), "{left}{up}".repeat(2))
   user.press("{there}3 {back}{tab}{tab}{"]".repeat(29)} {there}v{back}d")
-  expect user.app().level.board.spot(at(2, 2)) == :tile(99)
+  expect user.board().spot(at(2, 2)) == :tile(99)
   user.press(shift_right)
-  expect ground_rows(user.app().level.board)
-    == ["ssssssg", "wswswsg", "gcgcggg", "ggccggg", "ggggggg"]
-  expect user.app().level.board.spot(at(2, 2)) == :tile(99)
+  expect ground_rows(user.board()) == ["ssssssg", "wswswsg", "gcgcggg", "ggccggg", "ggggggg"]
+  expect user.board().spot(at(2, 2)) == :tile(99)
 }
 
 test "the tile tool places any tile of the set, and locks it" {
   var user = User.new(3, 1)
   user.press("{tab}{tab}[{right} ")
   expect user.shows("80 cc/gg") and user.shows("tile 80, locked") and user.shows("≡")
-  expect ground_rows(user.app().level.board) == ["gccg", "gggg"]
+  expect ground_rows(user.board()) == ["gccg", "gggg"]
 }
 
 test "a set with no tiles is all marks, which can't be locked" {
@@ -156,7 +157,7 @@ test "a stamp stays through painting, and x takes it off the ground that's there
 
   user.press("{tab}{tab}2 ")
   expect user.app().level.objects.list() == [Object { stamp: "house", at: at(0, 0) }]
-  lake = user.app().level.board
+  lake = copy user.board()
   user.press("x")
   expect user.app().level == Level { board: lake } and not user.shows("//")
 }
@@ -249,7 +250,7 @@ test "whatever keys are pressed, the rules hold" (choices: List<u8>) {
 
 test "a star shows that there are changes to save, and a save counts the marks" {
   var user = User.new()
-  user.press("3-{right}{down} {right}{down} ")
+  user.paint_diagonal()
   expect user.shows("*map.json")
   user.press("s")
   expect user.shows(" map.json") and user.shows("Saved. A tile is missing at 1 spot.")
@@ -279,7 +280,7 @@ test "whatever is undone, saved or changed in the set, a map with no star is in 
 test "f fills with terrain, and with nothing else" {
   var user = User.new(2, 1)
   user.press("2f")
-  expect ground_rows(user.app().level.board) == ["www", "www"]
+  expect ground_rows(user.board()) == ["www", "www"]
   user.press("{tab}f")
   expect user.shows("Only terrain can fill")
 }
@@ -288,16 +289,12 @@ test "m goes round the missing tiles" {
   var user = User.new()
   user.press("m")
   expect user.shows("No tiles are missing")
-  user.press("3-{right}{down} {right}{down} {right}{down} m")
+  user.paint_diagonal()
+  user.press("{right}{down} m")
   expect user.app().cursor == at(1, 1) and user.shows("Mark 1 of 2. cg/gc is needed at 2 spots.")
   user.press("m")
   expect user.app().cursor == at(2, 2)
 }
-
-const diagonal = "tile 90 cg/gc\n|diag|\n|onal|\n"
-
-// Paints two cliff corners that touch diagonally, in the cell at 1,1.
-fn User.paint_diagonal(edit self) { @press("3-{right}{down} {right}{down} ") }
 
 test "r fills a mark with a tile that's been added, even in the steps that undo brings back" {
   var user = User.new()
@@ -321,7 +318,7 @@ test "undo doesn't pick again for a mark that's been filled, though it has a new
     example_text() + diagonal + diagonal.replace("90 cg/gc", "91 cg/gc weight 999"),
   )
   user.press("ru")
-  expect user.app().level.board.spot(at(1, 1)) == :tile(90)
+  expect user.board().spot(at(1, 1)) == :tile(90)
 }
 
 test "r takes up a new order of terrains, though nothing else in the set has changed" {
@@ -329,7 +326,7 @@ test "r takes up a new order of terrains, though nothing else in the set has cha
   user.press("l")
   io.save("my.tiles", sea_cliffs_text(is_sand_first: true))
   user.press(each("rl2- ", "ru2- "))
-  expect ground_rows(user.app().level.board) == ["wsgg", "ssgg"]
+  expect ground_rows(user.board()) == ["wsgg", "ssgg"]
 }
 
 test "a map that's opened with a newer set has changes to save" {
@@ -392,14 +389,13 @@ test "e redraws a tile in place, and Esc throws a sketch away" {
 
 test "n adds a variant, which doesn't disturb the map" {
   var user = User.new()
-  before = user.app().level.board.cells
+  before = user.board().cells
   user.press("nnew!{shift_tab}{backspace}500{enter}")
-  expect user.app().set().tiles[81].weight == 500 and user.app().level.board.cells == before
+  expect user.app().set().tiles[81].weight == 500 and user.board().cells == before
 }
 
 test "the first digit that's typed for a weight replaces it" {
-  io.save("map.json", island_text())
-  var user = User.new(28, 18)
+  var user = on_island()
   (typed, weight) = each(("0", 0), ("25", 25), ("25{tab}{shift_tab}3", 3))
   user.press("n{tab.repeat(5)}{typed}{enter}")
   expect io.read_text("my.tiles").contains("tile 81 ww/ww weight {weight}\n")
@@ -461,8 +457,7 @@ test "whatever is typed, the weight reads as a text that's selected when the use
 test "a tile with new corners makes a direct join" {
   var user = User.new(2, 1)
   user.press("n{tab}zw{enter}2- ")
-  expect ground_rows(user.app().level.board) == ["wgg", "ggg"]
-    and user.shows("tile 81: water grass")
+  expect ground_rows(user.board()) == ["wgg", "ggg"] and user.shows("tile 81: water grass")
 }
 
 test "a sketch keeps what's written to the set meanwhile, and stays open if it no longer suits" {
@@ -557,13 +552,13 @@ test "e opens no drawing on a locked tile that has other corners now, and l mend
   tiles = io.read_text("my.tiles")
   user.press(each("e", "re"))
   expect user.editor.dialog is none
-  expect user.lines[23].trim() == "Locked tile 2 has other corners now. Press l to unlock it."
+  expect user.bottom_line() == "Locked tile 2 has other corners now. Press l to unlock it."
   expect io.read_text("my.tiles") == tiles
-  expect user.app().level.board.cells.at(at(1, 1)) == :locked(2) and user.shows("MISSING gg/gg")
+  expect user.board().cells.at(at(1, 1)) == :locked(2) and user.shows("MISSING gg/gg")
 
   user.press("l")
-  expect user.app().level.board.cells.at(at(1, 1)) is :chosen(_) and user.shows(": grass")
-  expect user.app().level.board.marks().is_empty()
+  expect user.board().cells.at(at(1, 1)) is :chosen(_) and user.shows(": grass")
+  expect user.board().marks().is_empty()
 }
 
 test "e redraws a locked tile whose corners are back in the set's file" {
@@ -571,17 +566,17 @@ test "e redraws a locked tile whose corners are back in the set's file" {
   user.press("r")
   io.save("my.tiles", example_text())
   user.press("e")
-  expect user.shows("Tile 2") and user.app().level.board.marks().is_empty()
+  expect user.shows("Tile 2") and user.board().marks().is_empty()
 }
 
 test "e draws a locked tile again once it has left the set's file" {
   var user = user_with_changed_lock()
   user.press(each("", "r"))
-  without = example_text().replace("tile 2 gg/gg weight 4\n  | \"  |\n  |    |\n", "")
+  without = example_without([2])
   io.save("my.tiles", without)
   user.press("eAB{enter}")
   expect io.read_text("my.tiles") == without + "\ntile 2 gg/gg\n  |AB  |\n  |    |\n"
-  expect user.shows("tile 2, locked") and user.app().level.board.marks().is_empty()
+  expect user.shows("tile 2, locked") and user.board().marks().is_empty()
 }
 
 test "n adds a variant on a locked tile that has other corners now, and leaves the lock" {
@@ -596,7 +591,7 @@ test "a new tile doesn't take the number of a locked tile that the set has lost"
   user.press("{tab}{tab}[ ")
   io.save("my.tiles", example_text())
   user.press("{right}{right}nweed{enter}")
-  expect user.app().level.board.spot(at(0, 0)) is :missing(_)
+  expect user.board().spot(at(0, 0)) is :missing(_)
   expect io.read_text("my.tiles").contains("tile 82 gg/gg\n  |weed|")
 }
 
@@ -605,7 +600,7 @@ type SetStep = place_newest(Column) | lose_newest | draw_new(Column) | redraw(Co
 
 // The tile that a cell shows, or none at a mark.
 fn User.tile_at(self, column: Column) -> Tile? {
-  :tile(number) = @app().level.board.spot(at(column, 0)) else return none
+  :tile(number) = @board().spot(at(column, 0)) else return none
   @app().set().tiles[number]
 }
 
@@ -624,7 +619,7 @@ test "a drawing only changes a locked spot if it was begun on that spot's tile" 
         user.press("r")
       }
       :draw_new(column) | :redraw(column) => {
-        (cells, shown) = (user.app().level.board.cells, [0, 1, 2].map(x => user.tile_at(x)))
+        (cells, shown) = (user.board().cells, [0, 1, 2].map(x => user.tile_at(x)))
         key = if step is :redraw(_) { "e" } else { "n" }
         user.press("{home}{right.repeat(column)}{key}{Char(u8(65 + index))}{enter}")
         for x in 0..3 {
@@ -658,7 +653,7 @@ test "whatever became of a spot's tile, what e draws shows there, or else e says
     expect user.tile_at(0) is some(tile) and tile.picture[0][0].char == 'A'
   }
 
-  expect (user.app().level.board.cells.at(at(0, 0)) == :locked(7)) == is_locked
+  expect (user.board().cells.at(at(0, 0)) == :locked(7)) == is_locked
 }
 
 test "no keys make the editor panic, or leave a file that it can't open" (choices: List<u8>) {

@@ -1,6 +1,5 @@
 // Runs the built program, PROGRAM, on a terminal of its own, for the scripts beside this file.
 import exec
-import json
 import net { Net }
 import tasks
 import unix
@@ -83,23 +82,4 @@ pub fn Editor.finish(edit self, keys: Str, signal: unix.SignalKind? = none) -> I
 
   if not is_clean { panic("it didn't end cleanly") }
   peak
-}
-
-// A field of grass.
-pub fn blank_map(width: Int, height: Int) -> Text {
-  map_of(List.filled(height + 1, "g".repeat(width + 1)))
-}
-
-// A map with these rows of corners, whose tiles are left for the editor to pick.
-pub fn map_of(corners: [Text]) -> Text {
-  (width, height) = (corners[0].size - 1, corners.size - 1)
-  json.object()
-    .put("width", width)
-    .put("height", height)
-    .put("tiles", List.filled(height, List.filled(width, 0)))
-    .put("objects", List<Int>())
-    .put("missing", List<Int>())
-    .put("locked", List<Int>())
-    .put("corners", corners)
-    .finish()
 }

@@ -1,7 +1,8 @@
 // Watches the built program's memory on a map with many objects.
 import io
-import ./driver { Editor, blank_map, example }
+import ./driver { Editor, example }
 import ./key_codes { left, right, tab }
+import ./maps { blank_map }
 
 // Grass, with a tree on each tile of the last 100 rows.
 fn forest() -> Text {

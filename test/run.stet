@@ -2,8 +2,9 @@
 import io
 import json
 import unix
-import ./driver { Editor, blank_map, example }
+import ./driver { Editor, example }
 import ./key_codes { end, left, shift_down, shift_left, shift_right, shift_up, tab, up }
+import ./maps { blank_map }
 
 // Runs the editor once. Each step has some keys, and a text that the screen shows after them.
 // Returns how long each step took.

@@ -1,7 +1,8 @@
 // Times the built program on very wide maps.
 import io
-import ./driver { Editor, blank_map, example, map_of }
+import ./driver { Editor, example }
 import ./key_codes { end, enter, escape, home, page_down, page_up, shift_down, shift_right, tab }
+import ./maps { blank_map, map_of }
 
 // Presses one key until the cursor has crossed this many columns, and another for the rows. A
 // screen has at least 10 of each. The keys go in batches, since the terminal only holds so many.
