@@ -2,7 +2,8 @@
 import io
 import system { FakeDisk }
 import ./board { Board }
-import ./grid { Point }
+import ./grid { Area, Point }
+import ./level { Object }
 import ./set_file
 import ./tile_set { TileNumber, TileSet }
 
@@ -107,4 +108,10 @@ pub fn disk_with_tiles() -> FakeDisk {
   var disk = FakeDisk.new()
   disk.files["my.tiles"] = example_text().into_bytes()
   disk
+}
+
+// The cells that one of the example set's objects covers.
+pub fn cells_of(object: Object) -> List<Point> {
+  width = if object.stamp == "house" { 2 } else { 1 }
+  Area.at(object.at, width, if object.stamp is "house" | "pine" { 2 } else { 1 }).points()
 }
