@@ -112,37 +112,3 @@ test "a cut takes the objects off a box that's all locked" {
   expect user.bottom_line() == "Cut 1x1. Objects: 1. Locked and left: 1."
   expect user.app().level.objects.list().is_empty()
 }
-
-test "any cuts, fills, pastes and mirrors among other edits can be undone to the start, and redone" (
-  choices: List<u8>,
-) {
-  set_time_limit(120s)
-  typed = [
-    up,
-    down,
-    left,
-    right,
-    escape,
-    "b",
-    "b",
-    "c",
-    "x",
-    "f",
-    "h",
-    "p",
-    " ",
-    " ",
-    "]",
-    "d",
-    "l",
-    tab,
-  ]
-  var user = User.new(6, 5)
-  blank = user.app().level
-  for choice in choices { user.press(typed[Int(choice) % typed.size]) }
-  finished = user.app().level
-  user.press("u".repeat(choices.size))
-  expect user.app().level == blank
-  user.press("U".repeat(choices.size))
-  expect user.app().level == finished
-}

@@ -9,7 +9,7 @@ import ./samples { at, example_text, ground_rows, save_island }
 import ./storage
 import ./tile_set { Extent }
 import ./view
-import /test/key_codes { down, left, right, up }
+import /test/key_codes { down, left, right, tab, up }
 import /test/maps { map_of }
 
 pub data User { editor: Editor, session: ui.Session, lines: List<Text> = [] }
@@ -37,6 +37,15 @@ pub fn on_ground(corners: Str, tiles: Str = example_text()) -> User {
 
 pub fn on_headland() -> User {
   on_ground("ccgswwwwwwww ccgswwwwwwww gggswwwwwwww sssswwwwwwww wwwwwwwwwwww wwwwwwwwwwww")
+}
+
+// Locks the grass tile 2 at 1,1, and then gives it corners of sand in the set's file.
+pub fn with_changed_lock() -> User {
+  var user = User.new(5, 3)
+  user.press("{right}{down}l")
+  expect user.shows("1,1  tile 2, locked")
+  io.save("my.tiles", example_text().replace("tile 2 gg/gg", "tile 2 ss/ss"))
+  user
 }
 
 pub fn User.press(edit self, typed: Str) {
@@ -98,3 +107,26 @@ pub fn User.corners(self) -> Text { ground_rows(@board()).join(" ") }
 pub fn User.shows(self, text: Str) -> Bool { @lines.any(line => line.contains(text)) }
 
 pub fn User.bottom_line(self) -> Text { @lines[23].trim() }
+
+// Keys that edit the map, or move about it.
+const editing_keys = [
+  up,
+  down,
+  left,
+  right,
+  " ",
+  " ",
+  "d",
+  "]",
+  "[",
+  "+",
+  "-",
+  tab,
+  "l",
+  "v",
+  "x",
+  "f",
+  "m",
+]
+
+pub fn key_for(choice: u8) -> Str { editing_keys[Int(choice) % editing_keys.size] }
