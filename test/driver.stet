@@ -30,12 +30,16 @@ pub fn Editor.start(arguments: List<Text> = []) -> Editor {
 
 // Types some keys, and returns how long it took for the screen to show `text`.
 pub fn Editor.press(edit self, keys: Str, text: Str) -> Duration {
+  @press_until(keys, text, is_shown: true)
+}
+
+fn Editor.press_until(edit self, keys: Str, text: Str, is_shown: Bool) -> Duration {
   start = Clock.monotonic()
   terminal = Exec.stream(@child, :input) else panic("it has no terminal")
   terminal.add(keys.bytes)
-  while not @screen.frame(0).text().contains(text) {
+  while @screen.frame(0).text().contains(text) != is_shown {
     output = tasks.limit_waits(60s, () => terminal.next()) catch _ { none }
-    _ = @screen.push(output else panic("it didn't show {text}, but {@screen.frame(0).text()}"))
+    _ = @screen.push(output else panic("while waiting on {text}, it has {@screen.frame(0).text()}"))
   }
 
   Clock.monotonic() - start
@@ -43,8 +47,10 @@ pub fn Editor.press(edit self, keys: Str, text: Str) -> Duration {
 
 // Returns how long some keys took, whatever they show. The help only opens once they're done.
 pub fn Editor.time(edit self, keys: Str) -> Duration {
-  taken = @press("{keys}?", "Keys")
-  _ = @press(" ", "map.json")
+  // A frame can arrive in pieces, so this goes by the help's last line, and waits until it's gone.
+  last_line = "save, quit"
+  taken = @press("{keys}?", last_line)
+  _ = @press_until(" ", last_line, is_shown: false)
   taken
 }
 
