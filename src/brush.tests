@@ -19,7 +19,7 @@ test "water on grass gets a strip of sand" {
   expect marked_cells(board) == []
 }
 
-test "grass on water gets one too, and a cliff gets two" {
+test "grass on water gets one strip, and a cliff gets two" {
   var board = Board.new(coast(), 8, 2, 'w')
   dab(edit board, 0, 0, 'g')
   dab(edit board, 6, 0, 'c')
@@ -322,7 +322,7 @@ test "with one chain between any two terrains, a paste leaves no mark, and no ne
   }
 }
 
-test "with one chain between any two terrains, a mirror leaves no mark either" (seed: Int) {
+test "with one chain between any two terrains, a mirror leaves no mark" (seed: Int) {
   var rng = random.new(seed), board = draw_dabs(edit rng, coast())
   for _ in 0..8 {
     (piece, origin) = draw_piece(edit rng, board)

@@ -9,7 +9,9 @@ import /test/key_codes { backspace, ctrl_c, enter, escape, left, right }
 
 with Fs, Disk = FakeDisk.new()
 
-test "whatever keys are pressed, the rules hold" (choices: List<u8>) {
+test "whatever keys are pressed, locks, variants and objects only change by hand" (
+  choices: List<u8>,
+) {
   set_time_limit(120s)
   var user = User.new(6, 5)
   for choice in choices {

@@ -41,7 +41,7 @@ test "the terminal is put back after SIGTERM" {
   expect Terminal.mode is :normal and Signals.exit_signal == :term
 }
 
-test "it says so if there's no terminal" {
+test "with no terminal, the editor says so and fails" {
   Terminal.attached = false
   expect main() == 1 and Log.lines.any(line => line.contains("can't use the terminal"))
 }
@@ -105,7 +105,7 @@ test "quitting with changes asks first" {
   expect run_typing("2 {keys}") == 0 and saved_terrain() == expected
 }
 
-test "Esc goes back from that question to the map" {
+test "Esc goes back to the map from the question at quitting" {
   run_as_written()
   _ = screens_before(["2 q", escape, "3 qy"])
   expect saved_terrain() == 'c'

@@ -88,7 +88,7 @@ test "a mirror or a paste that changes none of its own corners leaves the pond b
   user.expect_untouched(before)
 }
 
-test "such a mirror still moves its objects" {
+test "a mirror that changes none of its own corners still moves its objects" {
   var user = beside_pond()
   user.go_to(2, 0)
   user.press("{tab}4 ")
@@ -97,7 +97,7 @@ test "such a mirror still moves its objects" {
   expect user.corners() == pond
 }
 
-test "and it makes no mark" {
+test "a mirror that changes none of its own corners makes no mark" {
   var user = on_ground("sss ggw ccc", example_with(["cc/ww", "ss/gw", "gw/cc"]))
   user.press("bh")
   expect user.corners() == "sss ggw ccc" and user.board().marks().is_empty()

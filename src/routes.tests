@@ -41,14 +41,14 @@ test "a sandy pond that's widened keeps its beach" {
   expect ground_rows(board) == wider_pond and marked_cells(board) == []
 }
 
-test "so does one that's widened with a tile by hand" {
+test "a sandy pond that's widened with a tile by hand keeps its beach" {
   var board = sandy_pond()
   brush.place(edit board, at(3, 2), 6)
   expect ground_rows(board) == wider_pond and marked_cells(board) == []
   expect board.cells.at(at(3, 2)) == :locked(6)
 }
 
-test "so does the island's pond" {
+test "the island's pond keeps its beach when it's widened" {
   var board = island(), rows = ground_rows(board)
   dab(edit board, 16, 11, 'w')
   rows[10] = "wwwsgggggggggggssssggggggswww"
@@ -262,7 +262,7 @@ test "whatever the set and the map, paint takes the chain with the fewest clashe
   }
 }
 
-test "and so does a tile that's placed by hand" (seed: Int) {
+test "a tile that's placed by hand takes the chain with the fewest clashes" (seed: Int) {
   var rng = random.new(seed)
   set = set_from(draw_set(edit rng))
   numbers = set.tiles.keys()
@@ -286,7 +286,7 @@ test "and so does a tile that's placed by hand" (seed: Int) {
   }
 }
 
-test "and so does a piece that's pasted" (seed: Int) {
+test "a piece that's pasted takes the chain with the fewest clashes" (seed: Int) {
   var rng = random.new(seed)
   set = set_from(draw_set(edit rng))
   for _ in 0..6 {
@@ -302,7 +302,7 @@ test "and so does a piece that's pasted" (seed: Int) {
   }
 }
 
-test "and a box that's mirrored" (seed: Int) {
+test "a box that's mirrored takes the chain with the fewest clashes" (seed: Int) {
   var rng = random.new(seed)
   set = set_from(draw_set(edit rng))
   for _ in 0..6 {
