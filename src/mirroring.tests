@@ -203,6 +203,34 @@ test "a box's bottom line and the help both show h" {
   expect user.shows("mirror the box")
 }
 
+// A shore on the left half of a map, with a cliff and a rock behind it.
+fn on_left_half() -> User {
+  var user = on_ground("wsggggggg wsgcggggg wsggggggg")
+  user.go_to(2, 1)
+  user.press("{tab}4 ")
+  user
+}
+
+test "mirroring a half, copying it, undoing and pasting makes a symmetric map" {
+  var user = on_left_half()
+  user.mirror(at(0, 0), at(3, 1))
+  user.copy_box(at(0, 0), at(3, 1))
+  user.press("u")
+  user.paste_at(4, 0)
+  expect user.corners() == "wsgggggsw wsgcgcgsw wsgggggsw"
+  expect user.app().level.objects.list().map(object => object.at) == [at(2, 1), at(5, 1)]
+}
+
+test "pasting a half and then mirroring it leaves the paste's strips on the first half" {
+  var user = on_left_half()
+  user.copy_box(at(0, 0), at(3, 1))
+  user.paste_at(4, 0)
+  user.press(escape)
+  user.mirror(at(4, 0), at(7, 1))
+  expect user.corners() == "wsgsgggsw wsgsgcgsw wsgsgggsw"
+  expect user.app().level.objects.list().map(object => object.at) == [at(2, 1), at(5, 1)]
+}
+
 // A plain model of a mirror's notice, and of the objects that it leaves if it's done.
 fn model_mirror(map: Level, box: Area, ground: Grid<Terrain>) -> (Text, List<Object>) {
   var objects = List<Object>(), staying = List<Object>(), taken = List<Point>()

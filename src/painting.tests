@@ -1,9 +1,11 @@
 // Terrain, locks, variants, tiles by hand and stamps, as the user types and sees them.
+import io
 import system { FakeDisk }
 import ./level { Level, Object }
+import ./map_file
 import ./samples { at, ground_rows, sea_cliffs_text }
 import ./users { User }
-import /test/key_codes { down, left, right, shift_right, tab, up }
+import /test/key_codes { ctrl_s, down, left, right, shift_right, tab, up }
 
 with Fs, Disk = FakeDisk.new()
 
@@ -32,6 +34,23 @@ test "the brush grows around the cursor, and shrinks to one corner" {
   expect ground_rows(user.board()) == ["gssssgg", "gssssgg", "gssssgg", "gssssgg"]
   user.press("-----2 ")
   expect ground_rows(user.board())[1] == "gswssgg" and user.shows("Brush corner")
+}
+
+test "= widens the brush as + does, and Ctrl-S saves what it painted" {
+  var user = User.new(7, 4)
+  user.go_to(2, 1)
+  user.press("4== {ctrl_s}")
+  expect user.bottom_line() == "Saved. No tiles are missing."
+  saved = map_file.decode(io.read("map.json"), user.board().set)
+  expect ground_rows(saved.board).join(" ") == "gssssggg gssssggg gssssggg gssssggg gggggggg"
+}
+
+test "a digit past the palette's end chooses nothing, and [ goes round from its start" {
+  var user = User.new(7, 4)
+  user.press("29 ")
+  expect user.corners().starts_with("wwsggggg wwsggggg sssggggg ")
+  user.press("u1[ ")
+  expect user.corners().starts_with("ssgggggg ssgggggg gggggggg ")
 }
 
 test "f fills with terrain, and with nothing else" {
@@ -121,4 +140,19 @@ test "the pen plants a row of objects, and goes on past one that doesn't fit" {
   var user = User.new()
   user.press("{tab}3d{shift_right}")
   expect user.app().level.objects.list().map(object => object.at.x) == [0, 2, 4, 6, 8]
+}
+
+test "a variant, a stamp or a removal that's refused says why, and changes nothing" {
+  var user = User.new(7, 4)
+  user.go_to(2, 1)
+  user.press("4 ")
+  before = user.app().level
+  user.go_to(1, 0)
+  user.press("v")
+  expect user.bottom_line() == "No other tile has these corners." and user.app().level == before
+  user.go_to(6, 0)
+  user.press("{tab}3 ")
+  expect user.bottom_line() == "That would hang off the map." and user.app().level == before
+  user.press("x")
+  expect user.bottom_line() == "There's no object here." and user.app().level == before
 }

@@ -1,7 +1,8 @@
 // Reading a tile set that has changed, as the user types and sees it.
 import io
 import system { FakeDisk }
-import ./samples { at, diagonal, example_text, ground_rows, sea_cliffs_text }
+import ./level { Object }
+import ./samples { at, diagonal, example_text, ground_rows, log_stamp, sea_cliffs_text }
 import ./users { User }
 import /test/key_codes { left, right, tab, up }
 
@@ -78,4 +79,14 @@ test "a locked tile that the set loses is marked, and comes back with it" {
   io.save("my.tiles", example_text() + diagonal)
   user.press("r")
   expect user.shows("tile 90, locked")
+}
+
+test "where a stamp has grown under another object, x removes the one on top first" {
+  var user = User.new(7, 2, example_text() + log_stamp(1))
+  user.press("{tab}5 {right}4 ")
+  user.reload(example_text() + log_stamp(2))
+  user.press("x")
+  expect user.app().level.objects.list() == [Object { stamp: "log", at: at(0, 0) }]
+  user.press("x")
+  expect user.app().level.objects.list().is_empty()
 }

@@ -29,6 +29,24 @@ test "e redraws a tile in place, and Esc throws a sketch away" {
   expect user.app().set().tiles[1].picture[1][1].char == 'q' and user.shows("tile 1, locked")
 }
 
+test "a character that's typed over another keeps its color, unless Backspace came first" {
+  var user = User.new(7, 4)
+  user.go_to(2, 1)
+  expect user.board().spot(at(2, 1)) == :tile(4)
+  user.press("e{right}{right}o{enter}")
+  expect io.read_text("my.tiles").contains("tile 4 gg/gg\n  |  o | ..f.\n")
+  user.press("e{right.repeat(3)}{backspace}o{enter}")
+  expect io.read_text("my.tiles").contains("tile 4 gg/gg\n  |  o |\n")
+}
+
+test "Ctrl-C closes a drawing that was changed and changed back, without asking" {
+  var user = on_island()
+  user.press("n{tab}g")
+  expect user.editor.sketch()?.has_changes() == true
+  user.press("w{ctrl_c}")
+  expect user.editor.dialog is none and io.read_text("my.tiles") == example_text()
+}
+
 test "n adds a variant, which doesn't disturb the map" {
   var user = User.new()
   before = user.board().cells
@@ -49,6 +67,12 @@ test "after Backspace, digits go on from what's left of the weight" {
   expect user.shows("Tile 1") and user.shows("weight 10")
   user.press("{backspace}5{enter}")
   expect io.read_text("my.tiles").contains("tile 1 gg/gg weight 15\n")
+}
+
+test "a digit that would make the weight too large is ignored" {
+  var user = on_island()
+  user.press("n{tab.repeat(5)}{"9".repeat(11)}{enter}")
+  expect io.read_text("my.tiles").contains("tile 81 ww/ww weight 999999999\n")
 }
 
 type Digit = Int where 0 <= it <= 9

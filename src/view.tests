@@ -3,7 +3,9 @@ import system { FakeDisk }
 import ./keys
 import ./samples { at }
 import ./users { User, with_changed_lock }
-import /test/key_codes { down, end, left, page_down, right, tab, up }
+import /test/key_codes {
+  down, end, left, page_down, right, shift_down, shift_left, shift_right, shift_up, tab, up,
+}
 
 with Fs, Disk = FakeDisk.new()
 
@@ -41,6 +43,16 @@ test "a locked mark keeps its dot under the cursor" {
   var user = with_changed_lock()
   user.press("r")
   expect user.lines[2].contains("g●┐g") and user.lines[3].contains("g└┘g")
+}
+
+test "Shift with an arrow leaps eight tiles, and stops at the map's edge" {
+  var user = User.new(12, 12), stops = List<Text>()
+  for key in [shift_down, shift_down, shift_right, shift_right, shift_up, shift_left] {
+    user.press(key)
+    stops.push("{user.app().cursor.x},{user.app().cursor.y}")
+  }
+
+  expect stops.join(" ") == "0,8 0,11 8,11 11,11 11,3 3,3"
 }
 
 test "the map scrolls to follow the cursor, and stops at its edges" {

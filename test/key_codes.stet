@@ -23,6 +23,7 @@ pub const backspace = "\x7f"
 pub const delete = "\x1b[3~"
 pub const f1 = "\x1bOP"
 pub const ctrl_c = "\x03"
+pub const ctrl_s = "\x13"
 
 pub fn alt(key: Str) -> Text { "{escape}{key}" }
 
