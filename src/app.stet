@@ -1,5 +1,5 @@
 // The editor's state, and what each action does to it. This module knows nothing about the screen.
-import ./board { adds_no_locks, keeps_locks, keeps_variant, keeps_what_fits }
+import ./board { adds_no_locks, keeps_locks, keeps_what_fits }
 import ./brush
 import ./effects {
   has_copy, is_allowed, is_between, is_clipboard_right, keeps_set_and_objects, only_cuts,
@@ -10,7 +10,8 @@ import ./history { History }
 import ./level { Level, LostTerrain, Object, footprint }
 import ./mirroring
 import ./pasting
-import ./tile_set { Terrain, TileNumber, TileSet }
+import ./refusal { Refusal }
+import ./tile_set { Terrain, TileSet }
 
 pub table Tool | title: Str {
   terrain      | "Terrain"
@@ -60,25 +61,6 @@ pub fn Mode.allows(self, action: Action) -> Bool {
     :leave => self is not :editing
     else => self is :editing
   }
-}
-
-// Why an action did nothing.
-table Refusal     | message: Str {
-  locked          | "That tile is locked. Press l to unlock it."
-  blocked         | "A locked tile is in the way."
-  nothing_to_lock | "There's no tile here to lock."
-  no_variant      | "No other tile has these corners."
-  crowded         | "Another object is in the way."
-  off_the_map     | "That would hang off the map."
-  no_object       | "There's no object here."
-  nothing_to_undo | "There's nothing to undo."
-  nothing_to_redo | "There's nothing to redo."
-  not_terrain     | "Only terrain can fill. Tab changes the tool."
-  no_marks        | "No tiles are missing."
-  lost_terrain    | "That step has a terrain that's no longer in the tile set."
-  empty_palette   | "The tile set has none of these."
-  nothing_copied  | "Nothing is copied."
-  stale_copy      | "The copy has a terrain that's no longer in the tile set."
 }
 
 pub type App {
@@ -176,7 +158,7 @@ pub fn App.perform(edit self, action: Action) {
   @notice = ""
   if action is not (:move(_, _) | :turn_page(_, _)) { @is_in_stroke = false }
   before = @level
-  @attempt(action) catch refusal { @notice = refusal.message }
+  @attempt(action) catch refusal { @notice = refusal.message() }
   if action is :undo | :redo or @level == before { return }
 
   if @is_in_stroke { @history.extend_step() } else { @history.add_step(before) }
@@ -258,8 +240,8 @@ fn App.cut(edit self, cells: Area) {
 fn App.mirror(edit self, cells: Area) {
   claim only_mirrors(old @level, @level, cells)
 
+  mirroring.mirror(edit @level, cells)
   @notice = summary("Mirrored", cells, @level.objects_inside(cells).size)
-  mirroring.mirror(edit @level, cells) catch obstacle { @notice = obstacle.message() }
 }
 
 fn App.start_preview(edit self) {
@@ -278,11 +260,7 @@ fn App.paste(edit self) {
   claim only_pastes(old self, self)
 
   piece = @clipboard else panic("a preview only starts with a copy")
-  pasting.paste(edit @level, piece, @cursor) catch obstacle {
-    @notice = obstacle.message()
-    return
-  }
-
+  pasting.paste(edit @level, piece, @cursor)
   @notice = summary("Pasted", piece.board.cells.area(), piece.objects.count())
   @has_just_pasted = true
 }
@@ -303,11 +281,13 @@ fn App.travel(edit self, is_undo: Bool) {
   (@history, @level) = (steps, reached)
 }
 
-// Moves a cell at a time, so that the pen leaves no gaps, and stops at the map's edge.
+// Moves a cell at a time, so that the pen leaves no gaps, and stops at the map's edge. The pen goes
+// on past a cell that refuses it, and then the move fails with the last refusal.
 fn App.move(edit self, right: Int, down: Int) {
   claim if old @is_pen_down { only_puts(old self, self) } else { identical(@level, old @level) }
 
   before = @level.board
+  var refused: Refusal? = none
   for _ in 0..max(right.abs(), down.abs()) {
     invariant is_heading(old @cursor, @cursor, right, down)
     invariant if @tool == :stamp {
@@ -326,12 +306,13 @@ fn App.move(edit self, right: Int, down: Int) {
     if not @level.board.cells.has(next) { break }
     @cursor = next
     if @is_pen_down {
-      @apply() catch refusal { @notice = refusal.message }
+      @apply() catch refusal { refused = refusal }
     }
   }
 
   // One step may have put back the corners that another changed, and picked a new tile for them.
   if @is_pen_down and @tool != :stamp { @level.board.copy_variants(before, _ => true) }
+  if refused is some(refusal) { fail refusal }
 }
 
 spec fn is_heading(from: Point, to: Point, right: Int, down: Int) -> Bool {
@@ -385,23 +366,14 @@ fn App.apply(edit self) {
   if @palette_size() == 0 { fail Refusal.empty_palette }
   match @tool {
     :terrain => @dab(@target())
-    :stamp => if @held_object() is some(object) {
-      @level.stamp(object) catch refusal {
-        fail match refusal {
-          :crowded => Refusal.crowded
-          :off_the_map => Refusal.off_the_map
-        }
-      }
-    }
-    :tile => brush.place(edit @level.board, @cursor, @set().tiles.keys()[@selected()]) catch _ {
-      fail Refusal.blocked
-    }
+    :stamp => if @held_object() is some(object) { @level.stamp(object) }
+    :tile => brush.place(edit @level.board, @cursor, @set().tiles.keys()[@selected()])
   }
 }
 
 fn App.dab(edit self, cells: Area) {
   corners = cells.corners().points()
-  if corners.all(corner => @level.board.is_pinned(corner)) { fail Refusal.blocked }
+  if corners.all(corner => @level.board.is_pinned(corner)) { fail Refusal.blocked_by_lock }
   brush.paint(edit @level.board, corners, @terrain())
 }
 

@@ -14,6 +14,7 @@ import ./board {
 }
 import ./clashes { is_cell, is_no_worse, surround }
 import ./grid { Area, Grid, Point, is_behind, is_over }
+import ./refusal { Refusal }
 import ./routes { Routes, are_alternatives }
 import ./tile_set { Corners, Terrain, TileNumber, TileSet, has_join }
 
@@ -143,10 +144,8 @@ spec fn is_covered_in(ground: Grid<Terrain>, corners: [Point], terrain: Terrain)
 // A fill doesn't leak through a diagonal line.
 const beside = [(0, -1), (-1, 0), (1, 0), (0, 1)]
 
-// The cell is locked, or shares a corner with a locked tile that has another terrain there.
-pub data BlockedByLock {}
-
-// Puts down one particular tile and locks it, with whatever strips its corners need.
+// Puts down one particular tile and locks it, with whatever strips its corners need. It's refused
+// if the cell is locked, or shares a corner with a locked tile that has another terrain there.
 pub fn place(edit board: Board, point: Point, number: TileNumber) {
   claim keeps_locks(old board, board) and identical(board.set, old board.set)
   claim every other: Point {

@@ -117,7 +117,7 @@ test "a tile isn't placed on a locked one, or against one that disagrees" {
   board.lock(at(1, 1))
   before = copy board
   (point, code) = each((at(1, 1), "gg/gg"), (at(2, 2), "sg/gg"), (at(0, 1), "ww/ww"))
-  expect place(edit board, point, tile_with(before.set.value, code)) fails BlockedByLock {}
+  expect place(edit board, point, tile_with(before.set.value, code)) fails Refusal.blocked_by_lock
   expect board == before
 }
 

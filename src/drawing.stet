@@ -186,7 +186,7 @@ fn draw_cursor(edit frame: Frame, app: App, signs: Signs) {
 
   if app.held_piece() is some(piece)
       and not app.has_just_pasted
-      and pasting.find_obstacle(app.level, piece, app.cursor) is not none {
+      and pasting.find_refusal(app.level, piece, app.cursor) is not none {
     return signs.draw_outline(edit frame, first, last, ('╳', '╳'), refused_style)
   }
 

@@ -2,6 +2,7 @@
 import ./board { Board, adds_no_locks, is_part, keeps_locks, keeps_variant, keeps_what_fits }
 import ./grid { Area, Point, is_over }
 import ./object_list { ObjectList }
+import ./refusal { Refusal }
 import ./tile_set { Terrain, TileSet }
 
 // `at` is the object's top left cell.
@@ -12,8 +13,6 @@ pub fn Object.moved(self, right: Int, down: Int) -> Object {
 }
 
 pub data Level { board: Board, objects: ObjectList = ObjectList.of([]) }
-
-pub type StampRefusal = off_the_map | crowded
 
 // The cells that an object covers. One whose stamp has left the set stays, and covers one cell.
 pub fn footprint(board: Board, object: Object) -> Area {
@@ -34,9 +33,9 @@ pub fn Level.stamp(edit self, object: Object) {
     == if succeeds { (old @objects).items() + [object] } else { (old @objects).items() }
 
   area = footprint(@board, object)
-  if not @board.cells.area().contains(area) { fail StampRefusal.off_the_map }
+  if not @board.cells.area().contains(area) { fail Refusal.off_the_map }
   if not @objects.filter(other => footprint(@board, other).overlaps(area)).is_empty() {
-    fail StampRefusal.crowded
+    fail Refusal.crowded
   }
 
   @objects.extend([object])
@@ -52,6 +51,44 @@ pub fn Level.remove_object(edit self, point: Point) -> Bool {
   claim identical(@board, old @board)
 
   @objects.remove_last_where(object => footprint(@board, object).has(point))
+}
+
+// The objects that `added` would be put over. If a stamp has grown, that can include some of them.
+pub fn covered_objects(level: Level, added: [Object]) -> List<Object> {
+  claim if result.is_empty() {
+    every a in added {
+      (every b in level.objects.items() { are_apart(level.board, a, b) })
+        and every b in added { a == b or are_apart(level.board, a, b) }
+    }
+  }
+
+  var cells = Set<Point>(), own = List<Object>()
+  for done, object in reverse added {
+    invariant every a in added[done..] {
+      every cell: Point {
+        if footprint(level.board, a).has(cell) { cells.has(cell) }
+      }
+    }
+
+    invariant if own.is_empty() {
+      every a in added[done..] {
+        every b in added[done..] { a == b or are_apart(level.board, a, b) }
+      }
+    }
+
+    if stands_on(level.board, object, cells) { own.push(object) }
+    cells.extend(footprint(level.board, object).points())
+  }
+
+  level.objects.filter(object => stands_on(level.board, object, cells)) + own
+}
+
+fn stands_on(board: Board, object: Object, cells: Set<Point>) -> Bool {
+  claim if not result {
+    every cell: Point { not (footprint(board, object).has(cell) and cells.has(cell)) }
+  }
+
+  footprint(board, object).points().any(cell => cells.has(cell))
 }
 
 pub fn Level.objects_inside(self, area: Area) -> List<Object> {

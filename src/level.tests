@@ -10,10 +10,10 @@ fn village() -> Level {
 
 test "objects can touch, but not overlap or hang off the map" {
   var level = village()
-  expect level.stamp(Object { stamp: "post", at: at(2, 1) }) fails StampRefusal.crowded
-  expect level.stamp(Object { stamp: "hut", at: at(0, 1) }) fails StampRefusal.crowded
-  expect level.stamp(Object { stamp: "hut", at: at(3, 0) }) fails StampRefusal.off_the_map
-  expect level.stamp(Object { stamp: "hut", at: at(0, 2) }) fails StampRefusal.off_the_map
+  expect level.stamp(Object { stamp: "post", at: at(2, 1) }) fails Refusal.crowded
+  expect level.stamp(Object { stamp: "hut", at: at(0, 1) }) fails Refusal.crowded
+  expect level.stamp(Object { stamp: "hut", at: at(3, 0) }) fails Refusal.off_the_map
+  expect level.stamp(Object { stamp: "hut", at: at(0, 2) }) fails Refusal.off_the_map
   level.stamp(Object { stamp: "post", at: at(3, 1) })
   level.stamp(Object { stamp: "post", at: at(2, 2) })
   expect level.objects.list().size == 3

@@ -2,10 +2,10 @@
 import ./board { Board, adds_no_locks, has_no_idle_strips, keeps_locks, keeps_variants }
 import ./brush
 import ./grid { Area, Point }
-import ./level { Level, Object, are_apart, footprint }
-import ./pasting { Obstacle, covered_objects }
+import ./level { Level, Object, are_apart, covered_objects, footprint }
+import ./refusal { Refusal }
 
-// Mirrors all of the box, or fails with an Obstacle.
+// Mirrors all of the box, or fails with a Refusal.
 pub fn mirror(edit level: Level, box: Area) {
   claim if succeeds { is_mirrored(old level, box, level) } else { identical(level, old level) }
 
@@ -25,8 +25,11 @@ pub fn mirror(edit level: Level, box: Area) {
   }
 
   ground = level.board.ground.mirrored(box.corners())
-  if level.board.lock_against(box.corners(), ground) is some(cell) { fail Obstacle.lock(cell) }
-  if object_in_way(level, box) is some(object) { fail Obstacle.object(object) }
+  if level.board.lock_against(box.corners(), ground) is some(cell) {
+    fail Refusal.lock_in_way(cell)
+  }
+
+  if object_in_way(level, box) is some(object) { fail Refusal.object_in_way(object) }
 
   level.objects.update(object => across(level.board, box, object))
 

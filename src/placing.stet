@@ -5,13 +5,13 @@ part of brush
 fn Draft.of_tile(board: Board, point: Point, number: TileNumber) -> Draft {
   claim if succeeds { result.suits(board) } else { touches_lock(board, point) }
 
-  if board.is_locked(point) { fail BlockedByLock {} }
+  if board.is_locked(point) { fail Refusal.blocked_by_lock }
   terrains = board.set.tiles[number].corners.list()
   area = Area.at(point, 2, 2)
   var draft = Draft { ground: board.ground, touched: area }
   for index, corner in area.points() {
     if board.is_pinned(corner) and board.ground.at(corner) != terrains[index] {
-      fail BlockedByLock {}
+      fail Refusal.blocked_by_lock
     }
 
     draft.put(corner, terrains[index])
