@@ -32,7 +32,7 @@ pub type Action =
   | turn_page(right: Int, down: Int)
   | select(Size)
   | select_next(Int)
-  | apply
+  | put
   | fill
   | toggle_pen
   | widen_brush(Int)
@@ -44,9 +44,12 @@ pub type Action =
   | undo
   | redo
   | start_box
+  | fill_box
   | copy_box
+  | cut_box
   | mirror_box
   | start_preview
+  | paste
   | leave
 
 // A box reaches from its anchor to the cursor. A preview is of the clipboard, at the cursor.
@@ -55,9 +58,8 @@ pub type Mode = editing | box(anchor: Point) | preview
 pub fn Mode.allows(self, action: Action) -> Bool {
   match action {
     :move(_, _) | :turn_page(_, _) | :select(_) | :select_next(_) | :undo | :redo => true
-    :apply => self is not :box(_)
-    :fill | :remove_object => self is not :preview
-    :copy_box | :mirror_box => self is :box(_)
+    :fill_box | :copy_box | :cut_box | :mirror_box => self is :box(_)
+    :paste => self is :preview
     :leave => self is not :editing
     else => self is :editing
   }
@@ -178,14 +180,12 @@ fn App.attempt(edit self, action: Action) {
     :select_next(step) => if @palette_size() > 0 {
       @select((@selected() + step).floor_mod(@palette_size()))
     }
-    :apply if @mode is :preview => @paste()
-    :apply => @apply()
-    :fill if @mode is :box(_) => @dab(@end_box())
+    :put => @put()
     :fill if @tool == :terrain => brush.fill(edit @level.board, @cursor, @terrain())
     :fill => fail Refusal.not_terrain
     :toggle_pen => {
       @is_pen_down = not @is_pen_down
-      if @is_pen_down { @apply() }
+      if @is_pen_down { @put() }
     }
     :widen_brush(step) => @brush_size = max(@brush_size + step, 0)
     :next_tool => {
@@ -197,16 +197,18 @@ fn App.attempt(edit self, action: Action) {
     :undo => @travel(is_undo: true)
     :redo => @travel(is_undo: false)
     :next_variant => @next_variant()
-    :remove_object if @mode is :box(_) => @cut(@end_box())
     :remove_object => if not @level.remove_object(@cursor) { fail Refusal.no_object }
     :start_box => {
       @is_pen_down = false
       @tool = :terrain
       @mode = :box(@cursor)
     }
+    :fill_box => @dab(@end_box())
     :copy_box => @take_copy(@end_box(), "Copied", "Locked")
+    :cut_box => @cut(@end_box())
     :mirror_box => @mirror(@end_box())
     :start_preview => @start_preview()
+    :paste => @paste()
     :leave => @mode = :editing
   }
 }
@@ -306,7 +308,7 @@ fn App.move(edit self, right: Int, down: Int) {
     if not @level.board.cells.has(next) { break }
     @cursor = next
     if @is_pen_down {
-      @apply() catch refusal { refused = refusal }
+      @put() catch refusal { refused = refusal }
     }
   }
 
@@ -355,7 +357,8 @@ pub fn App.target(self) -> Area {
   area.within(@level.board.cells.area())
 }
 
-fn App.apply(edit self) {
+// Paints, stamps or places at the cursor, whichever the tool does.
+fn App.put(edit self) {
   claim only_puts(old self, self)
   claim every cell: Point {
     if @level.board.is_locked(cell) and not (old @level).board.is_locked(cell) {

@@ -159,7 +159,7 @@ pub fn Editor.press(edit self, key: Key, mods: Mods) -> Bool {
     (:char('?'), :plain) => @dialog = :help
     (:char('e'), :plain) => @start_sketch(as_new_variant: false)
     (:char('n'), :plain) => @start_sketch(as_new_variant: true)
-    else => @app.perform(keys.action_for(key, mods) else return false)
+    else => @app.perform(keys.action_for(key, mods, @app.mode) else return false)
   }
 
   true

@@ -9,10 +9,10 @@ import ./pasting { is_pasted }
 pub spec fn is_allowed(was: App, action: Action, now: App) -> Bool {
   match action {
     _ if not was.mode.allows(action) => identical(now.level, was.level)
-    :apply if was.mode is :preview => only_pastes(was, now)
-    :remove_object if was.mode is :box(_) => only_cuts(was.level, now.level, was.target())
+    :paste => only_pastes(was, now)
+    :cut_box => only_cuts(was.level, now.level, was.target())
     :mirror_box => only_mirrors(was.level, now.level, was.target())
-    :apply | :toggle_pen | :fill => only_puts(was, now)
+    :put | :toggle_pen | :fill | :fill_box => only_puts(was, now)
     :move(_, _) | :turn_page(_, _) if was.is_pen_down => only_puts(was, now)
     :toggle_lock => only_toggles(was.level, now.level, was.cursor)
     :next_variant => only_varies(was.level, now.level, was.cursor)
@@ -102,7 +102,7 @@ pub spec fn has_copy(was: Level, now: App, box: Area) -> Bool {
 
 // Only a copy or a cut changes the clipboard.
 pub spec fn is_clipboard_right(was: App, action: Action, now: App) -> Bool {
-  if was.mode is :box(_) and action is :copy_box | :remove_object {
+  if was.mode is :box(_) and action is :copy_box | :cut_box {
     has_copy(was.level, now, was.target())
   } else {
     identical(now.clipboard, was.clipboard)

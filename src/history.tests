@@ -26,12 +26,12 @@ type Edit = dab | stamp | pen | paste | remove | cut | mirror
 fn Edit.actions(self) -> List<Action> {
   (right, left) = (Action.move(1, 0), Action.move(-1, 0))
   match self {
-    :dab => [:select(3), :apply]
-    :stamp => [right, :next_tool, :apply, :next_tool, :next_tool, left]
+    :dab => [:select(3), :put]
+    :stamp => [right, :next_tool, :put, :next_tool, :next_tool, left]
     :pen => [:next_tool, :toggle_pen, right, :next_tool, :next_tool, left]
-    :paste => [right, :start_preview, :apply, :leave, left]
+    :paste => [right, :start_preview, :paste, :leave, left]
     :remove => [:remove_object]
-    :cut => [:start_box, :remove_object]
+    :cut => [:start_box, :cut_box]
     :mirror => [:start_box, right, :mirror_box, left]
   }
 }

@@ -1,6 +1,6 @@
 // Which key does what on the map.
 import extra/tui { Key, Mods }
-import ./app { Action }
+import ./app { Action, Mode }
 
 const leap = 8
 
@@ -30,45 +30,48 @@ pub const help = """
   s q          save, quit
   """
 
-pub fn action_for(key: Key, mods: Mods) -> Action? {
+pub fn action_for(key: Key, mods: Mods, mode: Mode) -> Action? {
   if mods is :plain and key is :char(digit) and digit.to_digit(10) is some(number) and number > 0 {
     return :select(number - 1)
   }
 
-  bound_action(key, mods)
+  bound_action(key, mods, mode)
 }
 
-table bound_action(key: Key, mods: Mods) -> Action? {
-  :left                    | :plain => :move(-1, 0)
-  :right                   | :plain => :move(1, 0)
-  :up                      | :plain => :move(0, -1)
-  :down                    | :plain => :move(0, 1)
-  :left                    | :shift => :move(-leap, 0)
-  :right                   | :shift => :move(leap, 0)
-  :up                      | :shift => :move(0, -leap)
-  :down                    | :shift => :move(0, leap)
-  :home                    | :plain => :turn_page(-1, 0)
-  :end                     | :plain => :turn_page(1, 0)
-  :page_up                 | :plain => :turn_page(0, -1)
-  :page_down               | :plain => :turn_page(0, 1)
-  :char('[')               | :plain => :select_next(-1)
-  :char(']')               | :plain => :select_next(1)
-  :char(' ') or :enter     | :plain => :apply
-  :char('d')               | :plain => :toggle_pen
-  :char('+') or :char('=') | :plain => :widen_brush(1)
-  :char('-')               | :plain => :widen_brush(-1)
-  :tab                     | :plain => :next_tool
-  :char('l')               | :plain => :toggle_lock
-  :char('v')               | :plain => :next_variant
-  :char('x') or :delete    | :plain => :remove_object
-  :char('u')               | :plain => :undo
-  :char('U')               | :plain => :redo
-  :char('f')               | :plain => :fill
-  :char('m')               | :plain => :next_mark
-  :char('b')               | :plain => :start_box
-  :char('c')               | :plain => :copy_box
-  :char('h')               | :plain => :mirror_box
-  :char('p')               | :plain => :start_preview
-  :escape                  | :plain => :leave
-  _                        | _      => none
+table bound_action(key: Key, mods: Mods, mode: Mode) -> Action? {
+  :left                    | :plain | _        => :move(-1, 0)
+  :right                   | :plain | _        => :move(1, 0)
+  :up                      | :plain | _        => :move(0, -1)
+  :down                    | :plain | _        => :move(0, 1)
+  :left                    | :shift | _        => :move(-leap, 0)
+  :right                   | :shift | _        => :move(leap, 0)
+  :up                      | :shift | _        => :move(0, -leap)
+  :down                    | :shift | _        => :move(0, leap)
+  :home                    | :plain | _        => :turn_page(-1, 0)
+  :end                     | :plain | _        => :turn_page(1, 0)
+  :page_up                 | :plain | _        => :turn_page(0, -1)
+  :page_down               | :plain | _        => :turn_page(0, 1)
+  :char('[')               | :plain | _        => :select_next(-1)
+  :char(']')               | :plain | _        => :select_next(1)
+  :char(' ') or :enter     | :plain | :preview => :paste
+  :char(' ') or :enter     | :plain | _        => :put
+  :char('d')               | :plain | _        => :toggle_pen
+  :char('+') or :char('=') | :plain | _        => :widen_brush(1)
+  :char('-')               | :plain | _        => :widen_brush(-1)
+  :tab                     | :plain | _        => :next_tool
+  :char('l')               | :plain | _        => :toggle_lock
+  :char('v')               | :plain | _        => :next_variant
+  :char('x') or :delete    | :plain | :box(_)  => :cut_box
+  :char('x') or :delete    | :plain | _        => :remove_object
+  :char('u')               | :plain | _        => :undo
+  :char('U')               | :plain | _        => :redo
+  :char('f')               | :plain | :box(_)  => :fill_box
+  :char('f')               | :plain | _        => :fill
+  :char('m')               | :plain | _        => :next_mark
+  :char('b')               | :plain | _        => :start_box
+  :char('c')               | :plain | _        => :copy_box
+  :char('h')               | :plain | _        => :mirror_box
+  :char('p')               | :plain | _        => :start_preview
+  :escape                  | :plain | _        => :leave
+  _                        | _      | _        => none
 }
