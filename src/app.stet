@@ -1,6 +1,7 @@
 // The editor's state, and what each action does to it. This module knows nothing about the screen.
 import ./board { adds_no_locks, keeps_locks, keeps_what_fits }
 import ./brush
+import ./commands { Action, Mode }
 import ./effects {
   has_copy, is_allowed, is_between, is_clipboard_right, keeps_set_and_objects, only_cuts,
   only_goes_to, only_mirrors, only_pastes, only_puts, only_toggles, only_varies,
@@ -24,44 +25,6 @@ fn Tool.palette_size(self, set: TileSet) -> Size {
     :terrain => set.terrains.size
     :stamp => set.stamps.size
     :tile => set.tiles.size
-  }
-}
-
-pub type Action =
-  | move(right: Int, down: Int)
-  | turn_page(right: Int, down: Int)
-  | select(Size)
-  | select_next(Int)
-  | put
-  | fill
-  | toggle_pen
-  | widen_brush(Int)
-  | next_tool
-  | toggle_lock
-  | next_variant
-  | remove_object
-  | next_mark
-  | undo
-  | redo
-  | start_box
-  | fill_box
-  | copy_box
-  | cut_box
-  | mirror_box
-  | start_preview
-  | paste
-  | leave
-
-// A box reaches from its anchor to the cursor. A preview is of the clipboard, at the cursor.
-pub type Mode = editing | box(anchor: Point) | preview
-
-pub fn Mode.allows(self, action: Action) -> Bool {
-  match action {
-    :move(_, _) | :turn_page(_, _) | :select(_) | :select_next(_) | :undo | :redo => true
-    :fill_box | :copy_box | :cut_box | :mirror_box => self is :box(_)
-    :paste => self is :preview
-    :leave => self is not :editing
-    else => self is :editing
   }
 }
 
@@ -156,7 +119,7 @@ pub fn App.perform(edit self, action: Action) {
     }
   }
 
-  if not @mode.allows(action) { return }
+  if not @mode.allows(:act(action)) { return }
   @notice = ""
   if action is not (:move(_, _) | :turn_page(_, _)) { @is_in_stroke = false }
   before = @level
@@ -168,7 +131,7 @@ pub fn App.perform(edit self, action: Action) {
 }
 
 fn App.attempt(edit self, action: Action) {
-  proved require @mode.allows(action)
+  proved require @mode.allows(:act(action))
   claim is_allowed(old self, action, self)
   claim is_clipboard_right(old self, action, self)
   claim action is :undo | :redo or identical(@history, old @history)

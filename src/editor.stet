@@ -2,6 +2,7 @@
 import extra/tui { Key, Mods }
 import ./app { App, only_starts_key }
 import ./board { Board, adds_no_locks, keeps_locks, keeps_variant, keeps_what_fits }
+import ./dialog { Dialog, Reply }
 import ./effects {
   has_copy, is_allowed, is_placed, only_cuts, only_mirrors, only_pastes, only_removes, only_toggles,
 }
@@ -10,23 +11,6 @@ import ./keys
 import ./level { Level, LostTerrain }
 import ./sketch { Sketch }
 import ./storage { Storage }
-import ./tile_set { Tile }
-
-pub type Dialog =
-  | help
-  | quit_unsaved
-  | overwrite(then_quit: Bool)
-  | sketch(Sketch)
-  | overwrite_tile(sketch: Sketch, theirs: Tile)
-  | discard_sketch(Sketch)
-
-// The tile that's being drawn, even if this is a question about it.
-fn Dialog.drawing(self) -> read Sketch? {
-  match self {
-    :sketch(sketch) | :overwrite_tile(sketch, _) | :discard_sketch(sketch) => sketch
-    :help | :quit_unsaved | :overwrite(_) => none
-  }
-}
 
 pub type Editor {
   pub readonly app: App,
@@ -57,7 +41,7 @@ pub fn Editor.add_notice(edit self, notice: Str) {
 
 pub fn Editor.fit_window(edit self, width: Int, height: Int) { @app.fit_window(width, height) }
 
-pub fn Editor.sketch(self) -> read Sketch? { (try @dialog).drawing() }
+pub fn Editor.sketch(self) -> read Sketch? { (try @dialog).open_sketch() }
 
 // Returns false for a key that's left to term_ui, which acts on a few, such as Ctrl-Z.
 pub fn Editor.press(edit self, key: Key, mods: Mods) -> Bool {
@@ -136,30 +120,22 @@ pub fn Editor.press(edit self, key: Key, mods: Mods) -> Bool {
   @app.start_key()
   if mods.has_alt { return true }
   if @dialog is some(dialog) {
-    match (key, mods) {
-      (:char('c'), :ctrl) if dialog is :sketch(sketch) and sketch.has_changes() =>
-        @dialog = :discard_sketch(sketch)
-      (:escape, :plain) | (:char('c'), :ctrl) => @go_back(dialog)
-      (_, :plain) | (:tab, _) => @answer(dialog, key, mods)
-      else => return false
-    }
-
+    @answer(dialog, keys.reply_for(key, mods, dialog) else return false, key, mods)
     return true
   }
 
-  match (key, mods) {
-    (:char('s'), :plain | :ctrl) => @save(then_quit: false)
-    (:char('q'), :plain) | (:char('c'), :ctrl) if @app.has_unsaved_changes() =>
-      @dialog = :quit_unsaved
-    (:char('q'), :plain) => @has_quit = true
-    (:char('r' | 'e' | 'n'), _) if @app.mode is not :editing => return false
-    (:char('r'), :plain) => if @reload_set() {
-      @app.notice = "Read the tile set. {describe_marks(@app)}"
-    }
-    (:char('?'), :plain) => @dialog = :help
-    (:char('e'), :plain) => @start_sketch(as_new_variant: false)
-    (:char('n'), :plain) => @start_sketch(as_new_variant: true)
-    else => @app.perform(keys.action_for(key, mods, @app.mode) else return false)
+  command = keys.command_for(key, mods, @app.mode) else return false
+  if not @app.mode.allows(command) { return true }
+  match command {
+    :act(action) => @app.perform(action)
+    :save => @save(then_quit: false)
+    :quit | :interrupt if @app.has_unsaved_changes() => @dialog = :quit_unsaved
+    :quit => @has_quit = true
+    :interrupt => return false  // term_ui then ends the program.
+    :show_help => @dialog = :help
+    :read_set => if @reload_set() { @app.notice = "Read the tile set. {describe_marks(@app)}" }
+    :sketch_this_tile => @start_sketch(as_new_variant: false)
+    :sketch_new_tile => @start_sketch(as_new_variant: true)
   }
 
   true
@@ -271,28 +247,32 @@ spec fn is_for_spot(sketch: Sketch, board: Board, cell: Point) -> Bool {
 
 // Pasting is the usual way to enter characters that have no key. Elsewhere, it does nothing.
 pub fn Editor.paste(edit self, text: Str) {
-  if edit @dialog is some(:sketch(sketch)) {
-    for char in text.chars {
-      sketch.press(@app.level.board.set.value, :char(char), :plain)
-    }
+  for char in text.chars { @type_in_sketch(:char(char), :plain) }
+}
+
+fn Editor.answer(edit self, dialog: Dialog, reply: Reply, key: Key, mods: Mods) {
+  match reply {
+    :accept => @accept(dialog)
+    :quit_without_saving => @has_quit = true
+    :interrupt if dialog is :sketch(sketch) and sketch.has_changes() =>
+      @dialog = :discard_sketch(sketch)
+    :interrupt | :go_back => @go_back(dialog)
+    :typed => @type_in_sketch(key, mods)
   }
 }
 
-fn Editor.answer(edit self, dialog: Dialog, key: Key, mods: Mods) {
-  match (dialog, key) {
-    (:sketch(sketch), :enter) => @save_sketch(sketch)
-    (:sketch(_), _) => if edit @dialog is some(:sketch(sketch)) {
-      sketch.press(@app.level.board.set.value, key, mods)
-    }
-    (:help, _) => @dialog = none
-    (:quit_unsaved, :char('y')) => @save(then_quit: true)
-    (:quit_unsaved, :char('n')) => @has_quit = true
-    (:overwrite(then_quit), :char('y')) => @save(then_quit, overwrites: true)
-    (:overwrite_tile(sketch, theirs), :char('y')) => @save_sketch(sketch.replacing(theirs))
-    (:discard_sketch(_), :char('y')) => @dialog = none
-    (:overwrite(_) | :overwrite_tile(_, _) | :discard_sketch(_), :char('n')) => @go_back(dialog)
-    else => {}
+fn Editor.accept(edit self, dialog: Dialog) {
+  match dialog {
+    :help | :discard_sketch(_) => @dialog = none
+    :quit_unsaved => @save(then_quit: true)
+    :overwrite(then_quit) => @save(then_quit, overwrites: true)
+    :sketch(sketch) => @save_sketch(sketch)
+    :overwrite_tile(sketch, theirs) => @save_sketch(sketch.replacing(theirs))
   }
+}
+
+fn Editor.type_in_sketch(edit self, key: Key, mods: Mods) {
+  if edit @dialog is some(:sketch(sketch)) { sketch.press(@app.level.board.set.value, key, mods) }
 }
 
 fn Editor.go_back(edit self, from: Dialog) {

@@ -1,6 +1,7 @@
 // All that each action may do to the map. These are only used in claims.
-import ./app { Action, App }
+import ./app { App }
 import ./board { changes_only, keeps_locks, keeps_variant, keeps_variants }
+import ./commands { Action }
 import ./grid { Area, Point }
 import ./level { Level, footprint, has_objects_outside, is_caught_up, is_copy }
 import ./mirroring { is_mirrored }
@@ -8,7 +9,7 @@ import ./pasting { is_pasted }
 
 pub spec fn is_allowed(was: App, action: Action, now: App) -> Bool {
   match action {
-    _ if not was.mode.allows(action) => identical(now.level, was.level)
+    _ if not was.mode.allows(:act(action)) => identical(now.level, was.level)
     :paste => only_pastes(was, now)
     :cut_box => only_cuts(was.level, now.level, was.target())
     :mirror_box => only_mirrors(was.level, now.level, was.target())

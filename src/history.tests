@@ -1,7 +1,8 @@
 // How much memory the steps of undo take.
 import tasks
-import ./app { Action, App }
+import ./app { App }
 import ./board { Board }
+import ./commands { Action }
 import ./level { Object }
 import ./object_list { ObjectList }
 import ./samples { at, example_text, set_from }

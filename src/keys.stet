@@ -1,10 +1,10 @@
-// Which key does what on the map.
+// Which key does what, on the map and in each dialog. A sketch takes the others as typing.
 import extra/tui { Key, Mods }
-import ./app { Action, Mode }
+import ./commands { Command, Mode }
+import ./dialog { Dialog, Reply }
 
 const leap = 8
 
-// The keys for files and dialogs are in editor.stet.
 pub const help = """
   Arrows       move, or with Shift, move 8 tiles
   PgUp PgDn    move a screen up or down, and Home and End, sideways
@@ -30,48 +30,71 @@ pub const help = """
   s q          save, quit
   """
 
-pub fn action_for(key: Key, mods: Mods, mode: Mode) -> Action? {
+pub fn command_for(key: Key, mods: Mods, mode: Mode) -> Command? {
   if mods is :plain and key is :char(digit) and digit.to_digit(10) is some(number) and number > 0 {
-    return :select(number - 1)
+    return :act(:select(number - 1))
   }
 
-  bound_action(key, mods, mode)
+  bound_command(key, mods, mode)
 }
 
-table bound_action(key: Key, mods: Mods, mode: Mode) -> Action? {
-  :left                    | :plain | _        => :move(-1, 0)
-  :right                   | :plain | _        => :move(1, 0)
-  :up                      | :plain | _        => :move(0, -1)
-  :down                    | :plain | _        => :move(0, 1)
-  :left                    | :shift | _        => :move(-leap, 0)
-  :right                   | :shift | _        => :move(leap, 0)
-  :up                      | :shift | _        => :move(0, -leap)
-  :down                    | :shift | _        => :move(0, leap)
-  :home                    | :plain | _        => :turn_page(-1, 0)
-  :end                     | :plain | _        => :turn_page(1, 0)
-  :page_up                 | :plain | _        => :turn_page(0, -1)
-  :page_down               | :plain | _        => :turn_page(0, 1)
-  :char('[')               | :plain | _        => :select_next(-1)
-  :char(']')               | :plain | _        => :select_next(1)
-  :char(' ') or :enter     | :plain | :preview => :paste
-  :char(' ') or :enter     | :plain | _        => :put
-  :char('d')               | :plain | _        => :toggle_pen
-  :char('+') or :char('=') | :plain | _        => :widen_brush(1)
-  :char('-')               | :plain | _        => :widen_brush(-1)
-  :tab                     | :plain | _        => :next_tool
-  :char('l')               | :plain | _        => :toggle_lock
-  :char('v')               | :plain | _        => :next_variant
-  :char('x') or :delete    | :plain | :box(_)  => :cut_box
-  :char('x') or :delete    | :plain | _        => :remove_object
-  :char('u')               | :plain | _        => :undo
-  :char('U')               | :plain | _        => :redo
-  :char('f')               | :plain | :box(_)  => :fill_box
-  :char('f')               | :plain | _        => :fill
-  :char('m')               | :plain | _        => :next_mark
-  :char('b')               | :plain | _        => :start_box
-  :char('c')               | :plain | _        => :copy_box
-  :char('h')               | :plain | _        => :mirror_box
-  :char('p')               | :plain | _        => :start_preview
-  :escape                  | :plain | _        => :leave
-  _                        | _      | _        => none
+// The mode only tells a key's meanings apart. `Mode.allows` says which commands work in it.
+table bound_command(key: Key, mods: Mods, mode: Mode) -> Command? {
+  :left                    | :plain          | _        => :act(:move(-1, 0))
+  :right                   | :plain          | _        => :act(:move(1, 0))
+  :up                      | :plain          | _        => :act(:move(0, -1))
+  :down                    | :plain          | _        => :act(:move(0, 1))
+  :left                    | :shift          | _        => :act(:move(-leap, 0))
+  :right                   | :shift          | _        => :act(:move(leap, 0))
+  :up                      | :shift          | _        => :act(:move(0, -leap))
+  :down                    | :shift          | _        => :act(:move(0, leap))
+  :home                    | :plain          | _        => :act(:turn_page(-1, 0))
+  :end                     | :plain          | _        => :act(:turn_page(1, 0))
+  :page_up                 | :plain          | _        => :act(:turn_page(0, -1))
+  :page_down               | :plain          | _        => :act(:turn_page(0, 1))
+  :char('[')               | :plain          | _        => :act(:select_next(-1))
+  :char(']')               | :plain          | _        => :act(:select_next(1))
+  :char(' ') or :enter     | :plain          | :preview => :act(:paste)
+  :char(' ') or :enter     | :plain          | _        => :act(:put)
+  :char('d')               | :plain          | _        => :act(:toggle_pen)
+  :char('+') or :char('=') | :plain          | _        => :act(:widen_brush(1))
+  :char('-')               | :plain          | _        => :act(:widen_brush(-1))
+  :tab                     | :plain          | _        => :act(:next_tool)
+  :char('l')               | :plain          | _        => :act(:toggle_lock)
+  :char('v')               | :plain          | _        => :act(:next_variant)
+  :char('x') or :delete    | :plain          | :box(_)  => :act(:cut_box)
+  :char('x') or :delete    | :plain          | _        => :act(:remove_object)
+  :char('u')               | :plain          | _        => :act(:undo)
+  :char('U')               | :plain          | _        => :act(:redo)
+  :char('f')               | :plain          | :box(_)  => :act(:fill_box)
+  :char('f')               | :plain          | _        => :act(:fill)
+  :char('m')               | :plain          | _        => :act(:next_mark)
+  :char('b')               | :plain          | _        => :act(:start_box)
+  :char('c')               | :plain          | _        => :act(:copy_box)
+  :char('h')               | :plain          | _        => :act(:mirror_box)
+  :char('p')               | :plain          | _        => :act(:start_preview)
+  :escape                  | :plain          | _        => :act(:leave)
+  :char('s')               | :plain or :ctrl | _        => :save
+  :char('q')               | :plain          | _        => :quit
+  :char('c')               | :ctrl           | _        => :interrupt
+  :char('?')               | :plain          | _        => :show_help
+  :char('r')               | :plain          | _        => :read_set
+  :char('e')               | :plain          | _        => :sketch_this_tile
+  :char('n')               | :plain          | _        => :sketch_new_tile
+  _                        | _               | _        => none
+}
+
+pub table reply_for(key: Key, mods: Mods, dialog: Dialog) -> Reply? {
+  :escape    | :plain | _             => :go_back
+  :char('c') | :ctrl  | _             => :interrupt
+  :enter     | :plain | :sketch(_)    => :accept
+  _          | :plain | :sketch(_)    => :typed
+  _          | :plain | :help         => :go_back
+  :tab       | _      | :help         => :go_back
+  :char('y') | :plain | _             => :accept
+  :char('n') | :plain | :quit_unsaved => :quit_without_saving
+  :char('n') | :plain | _             => :go_back
+  _          | :plain | _             => :typed
+  :tab       | _      | _             => :typed
+  _          | _      | _             => none
 }

@@ -1,9 +1,11 @@
 // The screen's layout, and where its keys go.
 import extra/term_ui as ui
 import extra/tui { Style }
-import ./app { App, Mode, Tool }
+import ./app { App, Tool }
+import ./commands { Mode }
+import ./dialog { Dialog }
 import ./drawing
-import ./editor { Dialog, Editor }
+import ./editor { Editor }
 import ./keys
 import ./palette
 import ./sketch_view
