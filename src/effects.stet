@@ -1,6 +1,8 @@
 // All that each action may do to the map. These are only used in claims.
 import ./app { App }
-import ./board { changes_only, keeps_locks, keeps_variant, keeps_variants }
+import ./board {
+  adds_no_locks, changes_only, keeps_locks, keeps_variant, keeps_variants, keeps_what_fits,
+}
 import ./commands { Action }
 import ./grid { Area, Point }
 import ./level { Level, footprint, has_objects_outside, is_caught_up, is_copy }
@@ -108,6 +110,13 @@ pub spec fn is_clipboard_right(was: App, action: Action, now: App) -> Bool {
   } else {
     identical(now.clipboard, was.clipboard)
   }
+}
+
+// All that reading the set again may do to the map.
+pub spec fn only_follows_set(was: Level, now: Level) -> Bool {
+  keeps_what_fits(was.board, now.board)
+    and adds_no_locks(was.board, now.board)
+    and identical(now.objects, was.objects)
 }
 
 // The map is as it was at that step, or it's unchanged.

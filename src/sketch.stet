@@ -3,7 +3,7 @@ import extra/tui { Key, Mods }
 import ./board { Board }
 import ./grid { Point }
 import ./set_file
-import ./tile_set { Corners, Glyph, Terrain, Tile, TileNumber, TileSet }
+import ./tile_set { Glyph, Terrain, Tile, TileNumber, TileSet }
 
 pub type Field = picture | north_west | north_east | south_west | south_east | weight
 
@@ -33,6 +33,13 @@ pub fn Sketch.of_cell(board: Board, cell: Point, as_new_variant: Bool) -> Sketch
       Sketch.new(lost_number(board, cell), Tile { corners, picture })
     }
   }
+}
+
+// This sketch could show at the cell: it has its corners, and the number of any tile that's there.
+pub spec fn is_for_spot(sketch: Sketch, board: Board, cell: Point) -> Bool {
+  board.cells.has(cell)
+    and sketch.tile.corners == board.corners(cell)
+    and if board.cells.at(cell) is :locked(number) | :chosen(number) { sketch.number == number }
 }
 
 fn Sketch.new(number: TileNumber?, tile: Tile) -> Sketch { Sketch { number, tile, begun: tile } }
