@@ -88,8 +88,8 @@ pub fn App.use_set(edit self, take set: Frozen<TileSet>) {
   @level.use_set(set)
 
   // A copy that has a lost terrain waits with the old set, and can't be previewed meanwhile.
-  if edit @clipboard is some(piece) {
-    piece.use_set(@level.board.set) catch LostTerrain(_) {}
+  if edit @clipboard is some(copied) {
+    copied.use_set(@level.board.set) catch LostTerrain(_) {}
   }
 
   for tool in Tool.all {
@@ -185,9 +185,9 @@ fn App.end_box(edit self) -> Area {
 
 // `done` and `locks` are the notice's words for what's become of the cells, and of their locks.
 fn App.take_copy(edit self, cells: Area, done: Str, locks: Str) {
-  piece = @level.cropped(cells)
-  @notice = "{summary(done, cells, piece.objects.count())} {locks}: {piece.board.count_locks()}."
-  @clipboard = piece
+  copied = @level.cropped(cells)
+  @notice = "{summary(done, cells, copied.objects.count())} {locks}: {copied.board.count_locks()}."
+  @clipboard = copied
 }
 
 fn summary(done: Str, cells: Area, objects: Int) -> Text {
@@ -211,22 +211,22 @@ fn App.mirror(edit self, cells: Area) {
 
 fn App.start_preview(edit self) {
   @is_pen_down = false
-  piece = @clipboard else fail Refusal.nothing_copied
-  if piece.board.set != @level.board.set { fail Refusal.stale_copy }
+  copied = @clipboard else fail Refusal.nothing_copied
+  if copied.board.set != @level.board.set { fail Refusal.stale_copy }
   @mode = :preview
 }
 
-// The piece that Space would paste.
-pub fn App.held_piece(self) -> read Level? {
-  if @mode is :preview and @clipboard is some(piece) { piece } else { none }
+// The copy that Space would paste.
+pub fn App.held_copy(self) -> read Level? {
+  if @mode is :preview and @clipboard is some(copied) { copied } else { none }
 }
 
 fn App.paste(edit self) {
   claim only_pastes(old self, self)
 
-  piece = @clipboard else panic("a preview only starts with a copy")
-  pasting.paste(edit @level, piece, @cursor)
-  @notice = summary("Pasted", piece.board.cells.area(), piece.objects.count())
+  copied = @clipboard else panic("a preview only starts with a copy")
+  pasting.paste(edit @level, copied, @cursor)
+  @notice = summary("Pasted", copied.board.cells.area(), copied.objects.count())
   @has_just_pasted = true
 }
 
@@ -309,7 +309,7 @@ pub fn App.held_object(self) -> Object? {
 // The cells in the box, or else those that Space would cover.
 pub fn App.target(self) -> Area {
   if @mode is :box(anchor) { return Area.at(anchor, 1, 1).including(@cursor) }
-  if @held_piece() is some(piece) { return piece.board.area_at(@cursor) }
+  if @held_copy() is some(copied) { return copied.board.area_at(@cursor) }
   back = max(@brush_size - 1, 0) / 2
   area = match @tool {
     :terrain => Area.at(@cursor.moved(-back, -back), @brush_size, @brush_size)

@@ -211,15 +211,15 @@ pub fn Board.cropped(self, area: Area) -> Board {
 
 // A piece's cell has the same corners as the one that it's over.
 proof fn same_corners(
-  piece: Grid<Terrain>,
+  inner: Grid<Terrain>,
   whole: Grid<Terrain>,
   own: Point,
   origin: Point,
   cell: Point,
 ) {
-  require piece.lies_in(whole, origin), is_over(own, origin, cell)
-  require 0 <= own.x < piece.width - 1, 0 <= own.y < piece.height - 1
-  claim corners_of(piece, own) == corners_of(whole, cell)
+  require inner.lies_in(whole, origin), is_over(own, origin, cell)
+  require 0 <= own.x < inner.width - 1, 0 <= own.y < inner.height - 1
+  claim corners_of(inner, own) == corners_of(whole, cell)
 
   prove is_over(own.moved(1, 0), origin, cell.moved(1, 0))
   prove is_over(own.moved(0, 1), origin, cell.moved(0, 1))

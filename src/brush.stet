@@ -6,7 +6,7 @@
 // fewest clashes.
 //
 // This module only proposes corners. The board picks the tiles, and keeps its own rules.
-part draft, mending, placing, proofs/draft
+part draft, placing, mending, proofs/draft
 
 import ./board {
   Board, adds_no_locks, covers, has_landed, has_no_idle_strips, is_corner_of, keeps_locks,
@@ -22,7 +22,11 @@ import ./tile_set { Corners, Terrain, TileNumber, TileSet, has_join }
 pub fn paint(edit board: Board, corners: [Point], terrain: Terrain) {
   claim keeps_locks(old board, board) and keeps_variants(old board, board)
   claim adds_no_locks(old board, board) and identical(board.set, old board.set)
-  claim is_no_worse(board.set.value, board.ground, painted_plainly(old board, corners, terrain))
+  claim is_no_worse(
+    board.set.value,
+    board.ground,
+    painted_by_first_chains(old board, corners, terrain),
+  )
   claim lands(old board, board.ground, corners, Routes.to((old board).set.value, terrain))
   claim has_joined_strips(
     old board,
@@ -92,7 +96,7 @@ spec fn touch(a: Point, b: Point) -> Bool { -1 <= a.x - b.x <= 1 and -1 <= a.y -
 
 // The ground that `paint` would leave if strips always went by the terrains that are declared
 // first.
-fn painted_plainly(board: Board, corners: [Point], terrain: Terrain) -> Grid<Terrain> {
+fn painted_by_first_chains(board: Board, corners: [Point], terrain: Terrain) -> Grid<Terrain> {
   Draft.of_paint(board, corners, terrain, Routes.to(board.set.value, terrain)).ground
 }
 
@@ -103,7 +107,11 @@ pub fn fill(edit board: Board, start: Point, terrain: Terrain) {
   claim any patch: List<Point> {
     patch.has(start)
       and is_covered_in((old board).ground, patch, (old board).ground.at(start))
-      and is_no_worse(board.set.value, board.ground, painted_plainly(old board, patch, terrain))
+      and is_no_worse(
+        board.set.value,
+        board.ground,
+        painted_by_first_chains(old board, patch, terrain),
+      )
       and lands(old board, board.ground, patch, Routes.to((old board).set.value, terrain))
       and has_joined_strips(
         old board,
@@ -160,12 +168,12 @@ pub fn place(edit board: Board, point: Point, number: TileNumber) {
   }
 
   claim if succeeds {
-    plain =
-      Draft.of_tile(old board, point, number).surrounded_plainly(old board, Area.at(point, 2, 2))
+    plain = Draft.of_tile(old board, point, number)
+      .ground_by_first_chains(old board, Area.at(point, 2, 2))
     is_no_worse(board.set.value, board.ground, plain)
   }
 
-  draft = Draft.of_tile(board, point, number).surrounded_best(board, Area.at(point, 2, 2))
+  draft = Draft.of_tile(board, point, number).with_best_strips(board, Area.at(point, 2, 2))
   board.repaint(draft.touched, draft.ground)
   proof clashes.same_corners_tie(board.set.value, board.ground, draft.ground, [])
   board.choose(point, number)
@@ -189,10 +197,10 @@ pub fn paste(edit board: Board, piece: Board, origin: Point) {
   claim {
     (bare, area) = (Draft.of_piece(old board, piece, origin), piece.area_at(origin).corners())
     bare.ground.agrees_in((old board).ground, area)
-      or is_no_worse(board.set.value, board.ground, bare.surrounded_plainly(old board, area))
+      or is_no_worse(board.set.value, board.ground, bare.ground_by_first_chains(old board, area))
   }
 
-  draft = Draft.of_piece(board, piece, origin).edged(board, piece.area_at(origin).corners())
+  draft = Draft.of_piece(board, piece, origin).joined_to_map(board, piece.area_at(origin).corners())
   board.repaint(draft.touched, draft.ground)
   proof clashes.same_corners_tie(board.set.value, board.ground, draft.ground, [])
   board.take_tiles(piece, origin)
@@ -209,11 +217,11 @@ pub fn reshape(edit board: Board, area: Area, proposed: Grid<Terrain>) {
   claim keeps_locks(old board, board) and keeps_variants(old board, board)
   claim adds_no_locks(old board, board) and identical(board.set, old board.set)
   claim proposed.agrees_in((old board).ground, area) or {
-    plain = Draft { ground: proposed, touched: area }.surrounded_plainly(old board, area)
+    plain = Draft { ground: proposed, touched: area }.ground_by_first_chains(old board, area)
     is_no_worse(board.set.value, board.ground, plain)
   }
 
-  draft = Draft { ground: proposed, touched: area }.edged(board, area)
+  draft = Draft { ground: proposed, touched: area }.joined_to_map(board, area)
   board.repaint(draft.touched, draft.ground)
   proof clashes.same_corners_tie(board.set.value, board.ground, draft.ground, [])
 }

@@ -157,7 +157,7 @@ fn Draft.add_strips(
   claim hugs(old self, self, sources, routes, spared)
   claim every corner: Point {
     if sources.has(corner) or not is_untouched(old self, self, corner) {
-      is_edged(@ground, board, routes, spared, corner)
+      is_in_step_all_round(@ground, board, routes, spared, corner)
     }
   }
 
@@ -181,7 +181,7 @@ fn Draft.add_strips(
     invariant has_replaced(old self, self, replaced)
     invariant every other: Point {
       if sources.has(other) or not is_untouched(old self, self, other) {
-        waiting.items().has(other) or is_edged(@ground, board, routes, spared, other)
+        waiting.items().has(other) or is_in_step_all_round(@ground, board, routes, spared, other)
       }
     }
 
@@ -198,7 +198,7 @@ fn Draft.add_strips(
       invariant @ground.has(corner) and routes.depth(@ground.at(corner)) == allowed - 1
       invariant every other: Point {
         if other != corner and (sources.has(other) or not is_untouched(old self, self, other)) {
-          waiting.items().has(other) or is_edged(@ground, board, routes, spared, other)
+          waiting.items().has(other) or is_in_step_all_round(@ground, board, routes, spared, other)
         }
       }
 

@@ -37,7 +37,7 @@ pub fn draw_map(edit frame: Frame, app: App) {
   }
 
   var objects = app.level.objects.filter(object => footprint(board, object).overlaps(visible))
-  if app.held_piece() is some(piece) { objects.append(pasting.objects_at(piece, app.cursor)) }
+  if app.held_copy() is some(copied) { objects.append(pasting.objects_at(copied, app.cursor)) }
   draw_objects(edit frame, app, objects, visible)
 
   // These come after the objects, so that nothing can hide them.
@@ -57,7 +57,10 @@ pub fn draw_map(edit frame: Frame, app: App) {
 // A preview covers the map's ground, but not its locks or its objects, since those would stay.
 fn shown_spot(app: App, cell: Point) -> Spot {
   own = cell.relative_to(app.cursor)
-  if app.held_piece() is some(piece) and piece.board.cells.has(own) { return piece.board.spot(own) }
+  if app.held_copy() is some(copied) and copied.board.cells.has(own) {
+    return copied.board.spot(own)
+  }
+
   app.level.board.spot(cell)
 }
 
@@ -70,7 +73,7 @@ fn shown_corners(app: App, cell: Point) -> Corners {
 
 fn shows_lock(app: App, cell: Point) -> Bool {
   app.level.board.is_locked(cell)
-    or (app.held_piece() is some(piece) and piece.board.is_locked(cell.relative_to(app.cursor)))
+    or (app.held_copy() is some(copied) and copied.board.is_locked(cell.relative_to(app.cursor)))
 }
 
 // Where a cell's top left character goes.
@@ -184,9 +187,9 @@ fn draw_cursor(edit frame: Frame, app: App, signs: Signs) {
     signs.draw_outline(edit frame, first, last, ('─', '│'), style)
   }
 
-  if app.held_piece() is some(piece)
+  if app.held_copy() is some(copied)
       and not app.has_just_pasted
-      and pasting.find_refusal(app.level, piece, app.cursor) is not none {
+      and pasting.find_refusal(app.level, copied, app.cursor) is not none {
     return signs.draw_outline(edit frame, first, last, ('╳', '╳'), refused_style)
   }
 

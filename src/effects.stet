@@ -84,7 +84,7 @@ pub spec fn only_removes(was: Level, now: Level, cursor: Point) -> Bool {
 // The copy lands whole at the cursor, or nothing changes.
 pub spec fn only_pastes(was: App, now: App) -> Bool {
   identical(now.level, was.level)
-    or (was.clipboard is some(piece) and is_pasted(was.level, piece, was.cursor, now.level))
+    or (was.clipboard is some(copied) and is_pasted(was.level, copied, was.cursor, now.level))
 }
 
 pub spec fn only_cuts(was: Level, now: Level, box: Area) -> Bool {
@@ -100,7 +100,7 @@ pub spec fn only_mirrors(was: Level, now: Level, box: Area) -> Bool {
 
 // The clipboard has what was in the box.
 pub spec fn has_copy(was: Level, now: App, box: Area) -> Bool {
-  now.clipboard is some(piece) and is_copy(piece, was, box)
+  now.clipboard is some(copied) and is_copy(copied, was, box)
 }
 
 // Only a copy or a cut changes the clipboard.

@@ -109,9 +109,10 @@ pub fn Level.remove_objects_inside(edit self, area: Area) {
   @objects.retain(object => not area.contains(footprint(@board, object)))
 }
 
-pub spec fn is_copy(piece: Level, level: Level, area: Area) -> Bool {
+pub spec fn is_copy(copied: Level, level: Level, area: Area) -> Bool {
   inside = level.objects.items().filter(object => area.contains(footprint(level.board, object)))
-  is_part(piece.board, level.board, area) and are_over(piece.objects.items(), area.origin(), inside)
+  is_part(copied.board, level.board, area)
+    and are_over(copied.objects.items(), area.origin(), inside)
 }
 
 // `now` has just the objects that a copy of this area leaves out.
@@ -120,7 +121,7 @@ pub spec fn has_objects_outside(was: Level, now: Level, area: Area) -> Bool {
     == was.objects.items().filter(object => not area.contains(footprint(was.board, object)))
 }
 
-// Whether a piece's objects are the same as these, when its top left is at `origin`.
+// Whether a copy's objects are the same as these, when its top left is at `origin`.
 pub spec fn are_over(own: [Object], origin: Point, objects: [Object]) -> Bool {
   own.size == objects.size and every index, object in objects {
     own[index].stamp == object.stamp and is_over(own[index].at, origin, object.at)

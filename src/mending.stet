@@ -16,59 +16,37 @@ fn is_more_promising(a: Attempt, b: Attempt) -> Bool {
   a.changes.size + a.clashing.size < b.changes.size + b.clashing.size
 }
 
-// This draft with strips around the piece whose corners are `piece`, mended if rule 12 needs it.
-// A piece that changes nothing gets none, by rule 13.
-fn Draft.edged(self, board: Board, piece: Area) -> Draft {
-  proved require @suits(board)
-  claim result.extends(self, board, piece)
-  claim if @ground.agrees_in(board.ground, piece) {
-    identical(result, self)
-  } else {
-    @surrounded_plainly(board, piece) returns _
-      and is_no_worse(board.set.value, result.ground, @surrounded_plainly(board, piece))
+// What to take in place of this draft, which is `bare` with its strips, or none if rule 12 asks for
+// nothing or no way is found.
+fn Draft.mended_if_needed(self, bare: Draft, board: Board, placed: Area) -> Draft? {
+  proved require bare.suits(board), @extends(bare, board, placed)
+  claim if result is some(draft) {
+    draft.extends(bare, board, placed) and is_no_worse(board.set.value, draft.ground, @ground)
   }
-
-  if not @changes_any(board, piece) { return self }
 
   set = board.set.value
-  best = @surrounded_best(board, piece)
-  cells = cells_around(board, piece, best.touched.grown(1))
-  if clashes.count(set, best.ground, cells) == 0 { return best }
-  if not has_single_chains(set) or clashes.count(set, board.ground, cells) > 0 { return best }
+  cells = cells_around(board, placed, @touched.grown(1))
+  if clashes.count(set, @ground, cells) == 0 { return none }
+  if not has_single_chains(set) or clashes.count(set, board.ground, cells) > 0 { return none }
 
   // The piece may fit with no strips at all, as it does where it came from.
-  mended = if clashes.count(set, @ground, cells) == 0 {
-    Draft { ..self, touched: best.touched }
+  mended = if clashes.count(set, bare.ground, cells) == 0 {
+    Draft { ..bare, touched: @touched }
   } else {
-    best.mended(board, piece, cells) else return best
+    try @mended(board, placed, cells)
   }
 
-  better = best.or_better(mended, board, piece)
-  proof clashes.stays_no_worse(set, better.ground, best.ground, @surrounded_plainly(board, piece))
-  better
-}
-
-fn Draft.changes_any(self, board: Board, area: Area) -> Bool {
-  claim result == not @ground.agrees_in(board.ground, area)
-
-  for y in area.top..area.bottom {
-    for x in area.left..area.right {
-      corner = Point { x, y }
-      if @ground.at(corner) != board.ground.at(corner) { return true }
-    }
-  }
-
-  false
+  @or_better(mended, board, placed)
 }
 
 // It isn't proved that mending helps, so this checks that it has.
-fn Draft.or_better(self, mended: Draft, board: Board, piece: Area) -> Draft {
-  proved require @suits(board), mended.extends(self, board, piece)
+fn Draft.or_better(self, mended: Draft, board: Board, placed: Area) -> Draft {
+  proved require @suits(board), mended.extends(self, board, placed)
   claim identical(result, self) or identical(result, mended)
   claim is_no_worse(board.set.value, result.ground, @ground)
 
   set = board.set.value
-  cells = cells_around(board, piece, mended.touched.grown(1))
+  cells = cells_around(board, placed, mended.touched.grown(1))
   proof clashes.other_cells_cancel(set, mended.ground, @ground, cells)
   if clashes.count(set, mended.ground, cells) < clashes.count(set, @ground, cells) {
     mended
@@ -85,13 +63,13 @@ fn has_single_chains(set: TileSet) -> Bool {
 }
 
 // This draft with no clash in `cells` and no new one elsewhere, if a way can be found.
-fn Draft.mended(self, board: Board, piece: Area, cells: [Point]) -> Draft? {
+fn Draft.mended(self, board: Board, placed: Area, cells: [Point]) -> Draft? {
   proved require @suits(board)
-  claim if result is some(draft) { draft.extends(self, board, piece) }
+  claim if result is some(draft) { draft.extends(self, board, placed) }
 
   var draft = self
   for cell in cells {
-    changes = try draft.find_changes(board, piece, cell)
+    changes = try draft.find_changes(board, placed, cell)
     for corner, terrain in changes { draft.put(corner, terrain) }
   }
 
@@ -100,21 +78,21 @@ fn Draft.mended(self, board: Board, piece: Area, cells: [Point]) -> Draft? {
 
 // Finds changes that leave no clash at this cell, or beside any corner that they change. It fits
 // each tile that it can at a clash, and goes on from the most promising attempt so far.
-fn Draft.find_changes(self, board: Board, piece: Area, cell: Point) -> Changes? {
-  claim if result is some(changes) { are_free(board, piece, changes) }
+fn Draft.find_changes(self, board: Board, placed: Area, cell: Point) -> Changes? {
+  claim if result is some(changes) { are_free(board, placed, changes) }
 
   var waiting = Heap<Attempt>()
   waiting.push(@attempt(board, cell, Map()), is_more_promising)
   for _ in 0..most_tries {
-    invariant every each in waiting.unordered() { are_free(board, piece, each.changes) }
+    invariant every each in waiting.unordered() { are_free(board, placed, each.changes) }
 
     attempt = try waiting.pop(is_more_promising)
     clash = attempt.clashing.first() else return attempt.changes
     for _, tile in board.set.tiles {
-      invariant every each in waiting.unordered() { are_free(board, piece, each.changes) }
+      invariant every each in waiting.unordered() { are_free(board, placed, each.changes) }
 
       if tile.weight == 0 { continue }
-      changes = @fitting(board, piece, attempt.changes, clash, tile.corners) else continue
+      changes = @fitting(board, placed, attempt.changes, clash, tile.corners) else continue
       waiting.push(@attempt(board, cell, changes), is_more_promising)
     }
   }
@@ -126,20 +104,20 @@ fn Draft.find_changes(self, board: Board, piece: Area, cell: Point) -> Changes? 
 fn Draft.fitting(
   self,
   board: Board,
-  piece: Area,
+  placed: Area,
   made: Changes,
   cell: Point,
   corners: Corners,
 ) -> Changes? {
-  claim if are_free(board, piece, made) and result is some(changes) {
-    are_free(board, piece, changes)
+  claim if are_free(board, placed, made) and result is some(changes) {
+    are_free(board, placed, changes)
   }
 
   var changes = made
   for index, terrain in corners.list() {
     corner = cell.moved(index % 2, index / 2)
     if @terrain_after(made, corner) == terrain { continue }
-    if piece.has(corner) or board.is_pinned(corner) or made.has(corner) { return none }
+    if placed.has(corner) or board.is_pinned(corner) or made.has(corner) { return none }
     changes[corner] = terrain
   }
 

@@ -1,4 +1,4 @@
-// What the proofs of draft.stet and placing.stet say about a draft.
+// What the proofs of draft.stet, placing.stet and mending.stet say about a draft.
 part of brush
 
 // The board would take all of this draft, since it only changes corners that are free to change.
@@ -93,7 +93,7 @@ spec fn is_free(board: Board, spared: Area?, corner: Point) -> Bool {
 }
 
 // Each free corner that touches this one is at most one join further from the paint.
-spec fn is_edged(
+spec fn is_in_step_all_round(
   ground: Grid<Terrain>,
   board: Board,
   routes: Routes,
@@ -140,12 +140,12 @@ spec fn Draft.has_drafted(
     if corners.has(corner) {
       now == routes.goal
         and not @strips.has(corner)
-        and is_edged(@ground, board, routes, none, corner)
+        and is_in_step_all_round(@ground, board, routes, none, corner)
     } else if now == was and not @strips.has(corner) {
       true
     } else {
       @has_laid(corner, Strip { from: was, distance: routes.depth(now) }, routes)
-        and is_edged(@ground, board, routes, none, corner)
+        and is_in_step_all_round(@ground, board, routes, none, corner)
     }
   }
 }
@@ -197,12 +197,12 @@ proof fn strips_join(
   }
 }
 
-// Around a tile, a strip that's n joins from the paint is at most n corners from the tile.
+// Around a piece, a strip that's n joins from the paint is at most n corners from the piece.
 spec fn hugs(was: Draft, now: Draft, sources: [Point], routes: Routes, spared: Area?) -> Bool {
-  if spared is some(tile) and every source in sources { tile.has(source) } {
+  if spared is some(placed) and every source in sources { placed.has(source) } {
     every corner: Point {
       if now.ground.has(corner) and not is_untouched(was, now, corner) {
-        is_near(tile, corner, routes.depth(now.ground.at(corner)))
+        is_near(placed, corner, routes.depth(now.ground.at(corner)))
       }
     }
   }
@@ -214,11 +214,11 @@ spec fn is_within(plan: Plan, reach: Int) -> Bool {
   }
 }
 
-// The grounds only differ at corners that are outside the tile, and less than `reach` from it.
-spec fn differs_within(was: Grid<Terrain>, now: Grid<Terrain>, tile: Area, reach: Int) -> Bool {
+// The grounds only differ at corners that are outside the piece, and less than `reach` from it.
+spec fn differs_within(was: Grid<Terrain>, now: Grid<Terrain>, placed: Area, reach: Int) -> Bool {
   now.area() == was.area() and every corner: Point {
     if was.has(corner) and now.at(corner) != was.at(corner) {
-      is_near(tile, corner, reach - 1) and not tile.has(corner)
+      is_near(placed, corner, reach - 1) and not placed.has(corner)
     }
   }
 }
@@ -229,21 +229,21 @@ spec fn is_near(area: Area, corner: Point, margin: Int) -> Bool {
 }
 
 // The piece's corners are as they were.
-spec fn spares(was: Draft, now: Draft, piece: Area) -> Bool {
+spec fn spares(was: Draft, now: Draft, placed: Area) -> Bool {
   now.ground.area() == was.ground.area() and every corner: Point {
-    if was.ground.has(corner) and piece.has(corner) {
+    if was.ground.has(corner) and placed.has(corner) {
       now.ground.at(corner) == was.ground.at(corner)
     }
   }
 }
 
 // This draft goes on from `was`, and only changes corners that are free.
-spec fn Draft.extends(self, was: Draft, board: Board, piece: Area) -> Bool {
-  @suits(board) and spares(was, self, piece) and every corner: Point {
+spec fn Draft.extends(self, was: Draft, board: Board, placed: Area) -> Bool {
+  @suits(board) and spares(was, self, placed) and every corner: Point {
     if was.touched.has(corner) { @touched.has(corner) }
   }
 }
 
-spec fn are_free(board: Board, piece: Area, changes: Changes) -> Bool {
-  every corner, _ in changes { is_free(board, piece, corner) }
+spec fn are_free(board: Board, placed: Area, changes: Changes) -> Bool {
+  every corner, _ in changes { is_free(board, placed, corner) }
 }
