@@ -169,7 +169,8 @@ pub fn Board.new(take set: Frozen<TileSet>, width: Extent, height: Extent, base:
 }
 
 // Makes a board from parts that may have been made with another set. It keeps every tile that's
-// locked or still fits, and picks the others again.
+// locked or still fits, and picks the others again. That seals `cells`, but `ground` is kept as it
+// is, so it has to be sealed already.
 pub fn Board.restore(
   take set: Frozen<TileSet>,
   take ground: Grid<Terrain>,
@@ -351,7 +352,10 @@ pub fn Board.repaint(edit self, area: Area, proposed: Grid<Terrain>) {
   claim keeps_variants(old self, self) and adds_no_locks(old self, self)
 
   inside = area.within(@ground.area())
-  copy_unpinned(edit @ground, inside, proposed, @cells)
+  @ground.update(inside, (corner, was) => {
+    if was == proposed.at(corner) or is_pinned(@cells, corner) { was } else { proposed.at(corner) }
+  })
+
   touched = Area { ..area, left: area.left - 1, top: area.top - 1 }
 
   // So only unlocked cells in `touched` can need another tile.
@@ -461,14 +465,9 @@ pub fn Board.take_tiles(edit self, piece: Board, origin: Point) {
 
   area = piece.area_at(origin)
   var cells = @cells
-  for y in area.top..area.bottom {
-    for x in area.left..area.right {
-      invariant has_taken(cells, self, piece, area, x, y)
-
-      cell = Point { x, y }
-      if not @is_locked(cell) { cells.put(cell, piece.cells.at(cell.relative_to(origin))) }
-    }
-  }
+  cells.update(area, (cell, was) => {
+    if was is :locked(_) { was } else { piece.cells.at(cell.relative_to(origin)) }
+  })
 
   prove every cell: Point {
     if cells.has(cell) and area.has(cell) {
@@ -480,18 +479,7 @@ pub fn Board.take_tiles(edit self, piece: Board, origin: Point) {
     prove is_settled(piece.set.value, piece.cells.at(own), corners_of(piece.ground, own))
   }
 
-  cells.seal()
   @cells = cells
-}
-
-spec fn has_taken(now: Grid<Cell>, was: Board, piece: Board, area: Area, x: Int, y: Int) -> Bool {
-  now.area() == was.cells.area() and every cell: Point {
-    if is_behind(area, x, y, cell) and not was.is_locked(cell) {
-      now.has(cell) and now.at(cell) == piece.cells.at(cell.relative_to(area.origin()))
-    } else {
-      not now.has(cell) or now.at(cell) == was.cells.at(cell)
-    }
-  }
 }
 
 // Gives each wanted cell the tile that `other` has there, if neither is locked and their corners
@@ -500,23 +488,19 @@ pub fn Board.copy_variants(edit self, other: Board, is_wanted: fn(Point) -> Bool
   require other.cells.area() == @cells.area()
   proved require other.set == @set
   claim identical(@ground, old @ground)
-  claim has_copied(@cells, old self, other, is_wanted, 0, @cells.height)
+  claim has_copied(@cells, old self, other, is_wanted, @cells.height)
 
   var cells = @cells
   for y in 0..cells.height {
-    invariant has_copied(cells, self, other, is_wanted, 0, y)
+    invariant cells.is_sealed() and has_copied(cells, self, other, is_wanted, y)
 
     if @cells.has_same_row(other.cells, y) { continue }
-    for x in 0..cells.width {
-      invariant has_copied(cells, self, other, is_wanted, x, y)
-
-      point = Point { x, y }
-      if @cells.at(point) == other.cells.at(point) { continue }
-      if @can_copy(other, point) and is_wanted(point) { cells.put(point, other.cells.at(point)) }
-    }
+    cells.update(Area { ..cells.area(), top: y, bottom: y + 1 }, (point, own) => {
+      theirs = other.cells.at(point)
+      if own != theirs and @can_copy(other, point) and is_wanted(point) { theirs } else { own }
+    })
   }
 
-  cells.seal()
   @cells = cells
 }
 
@@ -524,24 +508,22 @@ fn Board.can_copy(self, other: Board, point: Point) -> Bool {
   not @is_locked(point) and not other.is_locked(point) and @corners(point) == other.corners(point)
 }
 
+// The rows above `y` have been copied, and the rest are as they were.
 spec fn has_copied(
   now: Grid<Cell>,
   was: Board,
   other: Board,
   is_wanted: fn(Point) -> Bool,
-  x: Int,
   y: Int,
 ) -> Bool {
   now.area() == was.cells.area() and every point: Point {
     if was.cells.has(point) {
       now.at(point)
-        == if is_behind(was.cells.area(), x, y, point)
-            and was.can_copy(other, point)
-            and is_wanted(point) {
-              other.cells.at(point)
-            } else {
-              was.cells.at(point)
-            }
+        == if point.y < y and was.can_copy(other, point) and is_wanted(point) {
+          other.cells.at(point)
+        } else {
+          was.cells.at(point)
+        }
     }
   }
 }
@@ -574,95 +556,25 @@ pub fn Board.unlock(edit self, point: Point) {
 }
 
 fn replace_cell(edit cells: Grid<Cell>, point: Point, cell: Cell) {
-  cells.put(point, cell)
-  cells.seal()
-}
-
-fn copy_unpinned(
-  edit ground: Grid<Terrain>,
-  area: Area,
-  proposed: Grid<Terrain>,
-  cells: Grid<Cell>,
-) {
-  claim ground.area() == (old ground).area() and ground.is_sealed()
-  claim is_copied(ground, old ground, proposed, cells, area, area.left, area.bottom)
-
-  for y in area.top..area.bottom {
-    for x in area.left..area.right {
-      // The corners that the loop has passed are copied, and the rest are as they were.
-      invariant is_copied(ground, old ground, proposed, cells, area, x, y)
-
-      corner = Point { x, y }
-      if ground.at(corner) != proposed.at(corner) and not is_pinned(cells, corner) {
-        ground.put(corner, proposed.at(corner))
-      }
-    }
-  }
-
-  ground.seal()
-}
-
-spec fn is_copied(
-  now: Grid<Terrain>,
-  was: Grid<Terrain>,
-  proposed: Grid<Terrain>,
-  cells: Grid<Cell>,
-  area: Area,
-  x: Int,
-  y: Int,
-) -> Bool {
-  every corner: Point {
-    if was.has(corner) {
-      now.at(corner)
-        == if is_behind(area, x, y, corner) and not is_pinned(cells, corner) {
-          proposed.at(corner)
-        } else {
-          was.at(corner)
-        }
-    }
-  }
+  cells.update(Area.at(point, 1, 1), (_, _) => cell)
 }
 
 // Picks a tile for each cell in `area` that doesn't match its corners, and leaves the rest alone.
 fn settle(edit cells: Grid<Cell>, area: Area, set: TileSet, ground: Grid<Terrain>) {
   proved require surrounds(ground, cells)
   claim cells.area() == (old cells).area() and cells.is_sealed()
-  claim has_settled(cells, old cells, set, ground, area, area.left, area.bottom)
-
-  for y in area.top..area.bottom {
-    for x in area.left..area.right {
-      invariant has_settled(cells, old cells, set, ground, area, x, y)
-
-      point = Point { x, y }
-      was = cells.at(point)
-      cell = settled(set, was, corners_of(ground, point), point)
-      if cell != was { cells.put(point, cell) }
-    }
-  }
-
-  cells.seal()
-}
-
-spec fn has_settled(
-  now: Grid<Cell>,
-  was: Grid<Cell>,
-  set: TileSet,
-  ground: Grid<Terrain>,
-  area: Area,
-  x: Int,
-  y: Int,
-) -> Bool {
-  every point: Point {
-    if was.has(point) {
-      if is_behind(area, x, y, point)
-          and not is_settled(set, was.at(point), corners_of(ground, point)) {
-        is_settled(set, now.at(point), corners_of(ground, point))
-          and now.at(point) is not :locked(_)
+  claim every point: Point {
+    if cells.has(point) {
+      if area.has(point) and not is_settled(set, (old cells).at(point), corners_of(ground, point)) {
+        is_settled(set, cells.at(point), corners_of(ground, point))
+          and cells.at(point) is not :locked(_)
       } else {
-        now.at(point) == was.at(point)
+        cells.at(point) == (old cells).at(point)
       }
     }
   }
+
+  cells.update(area, (point, cell) => settled(set, cell, corners_of(ground, point), point))
 }
 
 fn settled(set: TileSet, cell: Cell, corners: Corners, point: Point) -> Cell {

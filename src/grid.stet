@@ -226,6 +226,49 @@ pub fn Grid.has_same_row<T: Plain + Equal>(self, other: Grid<T>, y: Int) -> Bool
   @rows[y..=y] == other.rows[y..=y]
 }
 
+// Puts what `f` returns at each point of `area`, and seals the grid. A row that doesn't change is
+// still shared.
+pub fn Grid.update<T: Plain + Equal>(edit self, area: Area, f: fn(Point, T) -> T) {
+  claim @is_sealed() and is_updated(self, old self, area, f, area.left, area.bottom)
+
+  for y in area.top..area.bottom {
+    for x in area.left..area.right {
+      invariant is_updated(self, old self, area, f, x, y)
+
+      point = Point { x, y }
+      was = @at(point)
+      now = call(f, point, was)
+      if now != was { @put(point, now) }
+    }
+  }
+
+  @seal()
+}
+
+// A claim can say that this has returned, and can't say so of `f` itself.
+fn call<T: Plain>(f: fn(Point, T) -> T, point: Point, was: T) -> T { f(point, was) }
+
+// The points that the loop has passed have what `f` returns, and the rest are as they were.
+spec fn is_updated<T: Plain + Equal>(
+  now: Grid<T>,
+  was: Grid<T>,
+  area: Area,
+  f: fn(Point, T) -> T,
+  x: Int,
+  y: Int,
+) -> Bool {
+  now.area() == was.area() and every point: Point {
+    if is_behind(area, x, y, point) {
+      was.has(point)
+        and call(f, point, was.at(point)) returns _
+        and now.at(point) == call(f, point, was.at(point))
+    } else {
+      not was.has(point) or now.at(point) == was.at(point)
+    }
+  }
+}
+
+// This leaves the grid unsealed, for a caller that has more to put.
 pub fn Grid.put<T: Plain>(edit self, point: Point, value: T) {
   claim @width == old @width and @height == old @height
   claim @at(point) == value
@@ -278,6 +321,12 @@ test "a change to a copy leaves the original, and the other rows, as they were" 
   if each(true, false) { draft.seal() }
   expect draft.at(Point { x: 1, y: 0 }) == 7 and draft.at(Point { x: 1, y: 1 }) == 0
   expect original.at(Point { x: 1, y: 0 }) == 0
+}
+
+test "an update changes just its area, and leaves the grid sealed" {
+  var grid = Grid.filled(3, 2, 1)
+  grid.update(Area.at(Point { x: 1, y: 1 }, 2, 1), (point, was) => was + point.x)
+  expect grid.is_sealed() and grid.row(0) == [1, 1, 1] and grid.row(1) == [1, 2, 3]
 }
 
 type Place = Int where 0 <= it < 9

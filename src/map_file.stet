@@ -111,6 +111,8 @@ pub fn holds(source: [u8], level: Level) -> Bool {
   (json.decode_saved<SavedMap>(source) catch _ { return false }) == to_saved(level)
 }
 
+// `Board.restore` seals these once it has picked tiles again. Sealing them here would have it copy
+// each row that it changes a second time.
 fn read_cells(saved: SavedMap) -> Grid<Cell> {
   if saved.tiles.size != saved.height or saved.tiles.any(row => row.size != saved.width) {
     fail BadMap { message: "the tiles don't match the width and height" }
@@ -149,6 +151,6 @@ fn read_ground(saved: SavedMap, set: TileSet) -> Grid<Terrain> {
     }
   }
 
-  ground.seal()
+  ground.seal()  // `Board.restore` keeps this grid as it is.
   ground
 }
