@@ -2,6 +2,8 @@
 //
 // The corner at a point is the top left one of the cell at that point. Cells that touch read the
 // same corners, so tiles that each fit their own corners also agree with each other.
+part board_pieces, board_rules
+
 import ./grid { Area, Grid, Point, is_behind, is_over }
 import ./tile_set { Corners, Extent, Terrain, TileNumber, TileSet, lacks }
 
@@ -37,109 +39,6 @@ pub type Board {
     identical(@set, old @set) and @cells.area() == (old @cells).area()
   }
   claim every method except [unlock] { keeps_locks(old self, self) }
-
-pub spec fn keeps_locks(was: Board, now: Board) -> Bool {
-  every point: Point { keeps_lock(was, now, point) }
-}
-
-// If this cell was locked, it's still locked, with the same tile and the same corners.
-pub spec fn keeps_lock(was: Board, now: Board, point: Point) -> Bool {
-  if was.cells.has(point) and was.cells.at(point) is :locked(_) {
-    now.cells.has(point)
-      and now.cells.at(point) == was.cells.at(point)
-      and corners_of(now.ground, point) == corners_of(was.ground, point)
-  }
-}
-
-pub spec fn adds_no_locks(was: Board, now: Board) -> Bool {
-  every point: Point {
-    if now.is_locked(point) { was.is_locked(point) }
-  }
-}
-
-pub spec fn keeps_variants(was: Board, now: Board) -> Bool {
-  now.cells.area() == was.cells.area() and every point: Point { keeps_variant(was, now, point) }
-}
-
-// If this cell's corners are the same, it has the same tile.
-pub spec fn keeps_variant(was: Board, now: Board, point: Point) -> Bool {
-  if was.cells.has(point) {
-    now.cells.has(point)
-      and if corners_of(now.ground, point) == corners_of(was.ground, point) {
-        now.cells.at(point) == was.cells.at(point)
-      }
-  }
-}
-
-// Rule 13: if none of these corners has changed, nor has any other.
-pub spec fn has_no_idle_strips(was: Board, now: Board, corners: Area) -> Bool {
-  if now.ground.agrees_in(was.ground, corners) {
-    now.ground.agrees_in(was.ground, was.ground.area())
-  }
-}
-
-// The ground is the same, and so is every cell but this one.
-pub spec fn changes_only(was: Board, now: Board, point: Point) -> Bool {
-  identical(now.ground, was.ground) and every other: Point {
-    if was.cells.has(other) and other != point { now.cells.at(other) == was.cells.at(other) }
-  }
-}
-
-// The ground is the same, and so is every tile that's locked or that suits the new set.
-pub spec fn keeps_what_fits(was: Board, now: Board) -> Bool {
-  identical(now.ground, was.ground) and every point: Point {
-    if was.cells.has(point) and is_settled(now.set.value, was.cells.at(point), was.corners(point)) {
-      now.cells.at(point) == was.cells.at(point)
-    }
-  }
-}
-
-// Each of the piece's corners, tile numbers and locks is on the board, and so are the locks that
-// were.
-pub spec fn has_landed(was: Board, piece: Board, origin: Point, now: Board) -> Bool {
-  piece.ground.lies_in(now.ground, origin) and every own: Point {
-    every cell: Point {
-      if piece.cells.has(own) and is_over(own, origin, cell) {
-        now.cells.has(cell)
-          and now.cells.at(cell).number() == piece.cells.at(own).number()
-          and now.is_locked(cell) == (piece.is_locked(own) or was.is_locked(cell))
-      }
-    }
-  }
-}
-
-pub spec fn covers(piece: Board, origin: Point, cell: Point) -> Bool {
-  0 <= cell.x - origin.x < piece.cells.width and 0 <= cell.y - origin.y < piece.cells.height
-}
-
-pub spec fn respects_locks(board: Board, piece: Board, origin: Point) -> Bool {
-  every cell: Point {
-    if board.is_locked(cell) { respects_lock(board, piece, origin, cell) }
-  }
-}
-
-// As far as the piece covers this cell, it has the same number and the same corners.
-spec fn respects_lock(board: Board, piece: Board, origin: Point, cell: Point) -> Bool {
-  every own: Point {
-    (if piece.cells.has(own) and is_over(own, origin, cell) {
-      piece.cells.at(own).number() == board.cells.at(cell).number()
-    })
-      and every corner: Point {
-        if piece.ground.has(own) and is_over(own, origin, corner) and is_corner_of(cell, corner) {
-          piece.ground.at(own) == board.ground.at(corner)
-        }
-      }
-  }
-}
-
-// `proposed` has the board's terrain at each corner in `area` that a locked tile touches.
-pub spec fn keeps_pins(board: Board, area: Area, proposed: Grid<Terrain>) -> Bool {
-  every corner: Point {
-    if board.ground.has(corner) and area.has(corner) and board.is_pinned(corner) {
-      proposed.has(corner) and proposed.at(corner) == board.ground.at(corner)
-    }
-  }
-}
 
 spec fn surrounds(ground: Grid<Terrain>, cells: Grid<Cell>) -> Bool {
   ground.width == cells.width + 1 and ground.height == cells.height + 1
@@ -191,48 +90,6 @@ pub fn Board.restore(
 
   settle(edit cells, cells.area(), set.value, ground)
   Board { set, ground, cells }
-}
-
-// A board of just these cells.
-pub fn Board.cropped(self, area: Area) -> Board {
-  claim is_part(result, self, area)
-
-  (ground, cells) = (@ground.cropped(area.corners()), @cells.cropped(area))
-  prove every own: Point {
-    if cells.has(own) {
-      is_settled(@set.value, cells.at(own), corners_of(ground, own))
-    }
-  } by {
-    cell = Point { x: area.left + own.x, y: area.top + own.y }
-    same_corners(ground, @ground, own, area.origin(), cell)
-  }
-
-  Board { set: @set, ground, cells }
-}
-
-// A piece's cell has the same corners as the one that it's over.
-proof fn same_corners(
-  inner: Grid<Terrain>,
-  whole: Grid<Terrain>,
-  own: Point,
-  origin: Point,
-  cell: Point,
-) {
-  require inner.lies_in(whole, origin), is_over(own, origin, cell)
-  require 0 <= own.x < inner.width - 1, 0 <= own.y < inner.height - 1
-  claim corners_of(inner, own) == corners_of(whole, cell)
-
-  prove is_over(own.moved(1, 0), origin, cell.moved(1, 0))
-  prove is_over(own.moved(0, 1), origin, cell.moved(0, 1))
-  prove is_over(own.moved(1, 1), origin, cell.moved(1, 1))
-}
-
-// `piece` has all of the board's corners, tiles and locks in `area`, and no more.
-pub spec fn is_part(piece: Board, board: Board, area: Area) -> Bool {
-  piece.cells.width == area.right - area.left
-    and piece.cells.height == area.bottom - area.top
-    and piece.ground.lies_in(board.ground, area.origin())
-    and piece.cells.lies_in(board.cells, area.origin())
 }
 
 pub fn Board.corners(self, point: Point) -> Corners { corners_of(@ground, point) }
@@ -287,26 +144,6 @@ pub fn Board.highest_locked(self) -> Int {
   highest
 }
 
-// Any two tiles that are side by side, one above the other or diagonal agree where they touch.
-pub proof fn neighbors_agree(board: Board, a: Point, b: Point) {
-  require board.cells.has(a), board.cells.has(b)
-  claim if board.spot(a) is :tile(first) and board.spot(b) is :tile(second) {
-    board.set.tiles.get(first) is some(one)
-      and board.set.tiles.get(second) is some(other)
-      and agree(one.corners, other.corners, b.x - a.x, b.y - a.y)
-  }
-}
-
-spec fn agree(a: Corners, b: Corners, right: Int, down: Int) -> Bool {
-  match (right, down) {
-    (1, 0) => a.north_east == b.north_west and a.south_east == b.south_west
-    (0, 1) => a.south_west == b.north_west and a.south_east == b.north_east
-    (1, 1) => a.south_east == b.north_west
-    (-1, 1) => a.south_west == b.north_east
-    else => true
-  }
-}
-
 pub fn Board.is_locked(self, point: Point) -> Bool { is_locked(@cells, point) }
 
 fn is_locked(cells: Grid<Cell>, point: Point) -> Bool {
@@ -315,19 +152,6 @@ fn is_locked(cells: Grid<Cell>, point: Point) -> Bool {
 
 // Whether a locked tile touches this corner.
 pub fn Board.is_pinned(self, corner: Point) -> Bool { is_pinned(@cells, corner) }
-
-pub spec fn is_corner_of(cell: Point, corner: Point) -> Bool {
-  0 <= corner.x - cell.x <= 1 and 0 <= corner.y - cell.y <= 1
-}
-
-pub proof fn only_locks_pin(board: Board, corner: Point) {
-  require board.ground.has(corner)
-  claim board.is_pinned(corner)
-    == any cell: Point { board.is_locked(cell) and is_corner_of(cell, corner) }
-
-  prove is_corner_of(corner.moved(-1, 0), corner) and is_corner_of(corner.moved(0, -1), corner)
-  prove is_corner_of(corner, corner) and is_corner_of(corner.moved(-1, -1), corner)
-}
 
 fn is_pinned(cells: Grid<Cell>, corner: Point) -> Bool {
   is_locked(cells, corner)
@@ -384,102 +208,6 @@ proof fn keeps_corners(was: Grid<Terrain>, now: Grid<Terrain>, cell: Point) {
 
   prove is_corner_of(cell, cell) and is_corner_of(cell, cell.moved(1, 1))
   prove is_corner_of(cell, cell.moved(1, 0)) and is_corner_of(cell, cell.moved(0, 1))
-}
-
-// The cells that this board would cover as a piece, with its top left at `origin`.
-pub fn Board.area_at(self, origin: Point) -> Area { Area.at(origin, @cells.width, @cells.height) }
-
-// The first locked cell, in reading order, whose number or corners a piece would change.
-pub fn Board.lock_in_way(self, piece: Board, origin: Point) -> Point? {
-  claim if result is none { respects_locks(self, piece, origin) }
-
-  near = piece.area_at(origin).grown(1)
-  for y in near.top..near.bottom {
-    for x in near.left..near.right {
-      invariant every done: Point {
-        if is_behind(near, x, y, done) and @is_locked(done) {
-          respects_lock(self, piece, origin, done)
-        }
-      }
-
-      cell = Point { x, y }
-      if @is_locked(cell) and not @agrees_with(piece, origin, cell) { return cell }
-    }
-  }
-
-  none
-}
-
-fn Board.agrees_with(self, piece: Board, origin: Point, cell: Point) -> Bool {
-  claim if result { respects_lock(self, piece, origin, cell) }
-
-  own = cell.relative_to(origin)
-  (not piece.cells.has(own) or piece.cells.at(own).number() == @cells.at(cell).number())
-    and @keeps_corner(piece, origin, cell)
-    and @keeps_corner(piece, origin, cell.moved(1, 0))
-    and @keeps_corner(piece, origin, cell.moved(0, 1))
-    and @keeps_corner(piece, origin, cell.moved(1, 1))
-}
-
-// Whether a piece has the same terrain at this corner, or doesn't cover it.
-fn Board.keeps_corner(self, piece: Board, origin: Point, corner: Point) -> Bool {
-  own = corner.relative_to(origin)
-  not piece.ground.has(own) or piece.ground.at(own) == @ground.at(corner)
-}
-
-// The first locked cell, in reading order, that would be changed by the corners that `proposed` has
-// in `area`.
-pub fn Board.lock_against(self, area: Area, proposed: Grid<Terrain>) -> Point? {
-  require proposed.area() == @ground.area()
-  claim if result is none { keeps_pins(self, area, proposed) }
-  claim if result is some(cell) {
-    @is_locked(cell) and corners_of(proposed, cell) != @corners(cell)
-  }
-
-  near = area.grown(1).points()
-  found =
-    near.first_where(cell => @is_locked(cell) and corners_of(proposed, cell) != @corners(cell))
-  prove every corner: Point {
-    if found is none and @ground.has(corner) and area.has(corner) and @is_pinned(corner) {
-      proposed.at(corner) == @ground.at(corner)
-    }
-  } by {
-    prove near.has(corner) and near.has(corner.moved(-1, -1))
-    prove near.has(corner.moved(-1, 0)) and near.has(corner.moved(0, -1))
-  }
-
-  found
-}
-
-// Takes a piece's tiles and locks, once its corners have been painted. A locked cell stays as it
-// is.
-pub fn Board.take_tiles(edit self, piece: Board, origin: Point) {
-  require piece.set == @set
-  proved require piece.ground.lies_in(@ground, origin), respects_locks(self, piece, origin)
-  claim identical(@ground, old @ground) and has_landed(old self, piece, origin, self)
-  claim every cell: Point {
-    if @cells.has(cell) and not covers(piece, origin, cell) {
-      @cells.at(cell) == (old @cells).at(cell)
-    }
-  }
-
-  area = piece.area_at(origin)
-  var cells = @cells
-  cells.update(area, (cell, was) => {
-    if was is :locked(_) { was } else { piece.cells.at(cell.relative_to(origin)) }
-  })
-
-  prove every cell: Point {
-    if cells.has(cell) and area.has(cell) {
-      is_settled(@set.value, cells.at(cell), corners_of(@ground, cell))
-    }
-  } by {
-    own = cell.relative_to(origin)
-    same_corners(piece.ground, @ground, own, origin, cell)
-    prove is_settled(piece.set.value, piece.cells.at(own), corners_of(piece.ground, own))
-  }
-
-  @cells = cells
 }
 
 // Gives each wanted cell the tile that `other` has there, if neither is locked and their corners

@@ -362,7 +362,7 @@ test "with tiles of three terrains, a piece lands whole, and leaves no mark wher
   home = at(rng.below(8), rng.below(8))
   piece = before.cropped(Area.at(home, 3, 3))
   for origin in [home, at(rng.below(8), rng.below(8))] {
-    if before.lock_in_way(piece, origin) is not none { continue }
+    if before.lock_changed_by_piece(piece, origin) is not none { continue }
     var board = copy before
     paste(edit board, piece, origin)
     expect board.cropped(piece.area_at(origin)).ground == piece.ground

@@ -25,7 +25,7 @@ pub fn mirror(edit level: Level, box: Area) {
   }
 
   ground = level.board.ground.mirrored(box.corners())
-  if level.board.lock_against(box.corners(), ground) is some(cell) {
+  if level.board.lock_changed_by_ground(box.corners(), ground) is some(cell) {
     fail Refusal.lock_in_way(cell)
   }
 

@@ -44,7 +44,7 @@ pub fn find_refusal(level: Level, copied: Level, origin: Point) -> Refusal? {
 
   // An object sticks out of the piece if its stamp has grown since it was copied.
   if not objects.all(object => map.contains(footprint(board, object))) { return :off_the_map }
-  if board.lock_in_way(copied.board, origin) is some(cell) { return :lock_in_way(cell) }
+  if board.lock_changed_by_piece(copied.board, origin) is some(cell) { return :lock_in_way(cell) }
   :object_in_way(try covered_objects(level, objects).min_by(object => (object.at.y, object.at.x)))
 }
 

@@ -293,7 +293,7 @@ test "a piece that's pasted takes the chain with the fewest clashes" (seed: Int)
     (width, height) = (1 + rng.below(3), 1 + rng.below(3))
     piece = draw_board(edit rng, set).cropped(Area.at(at(1, 1), width, height))
     (before, origin) = (draw_board(edit rng, set), at(rng.below(7 - width), rng.below(7 - height)))
-    if before.lock_in_way(piece, origin) is not none { continue }
+    if before.lock_changed_by_piece(piece, origin) is not none { continue }
 
     var board = copy before
     brush.paste(edit board, piece, origin)
@@ -309,7 +309,7 @@ test "a box that's mirrored takes the chain with the fewest clashes" (seed: Int)
     before = draw_board(edit rng, set)
     box = Area.at(at(rng.below(4), rng.below(4)), 1 + rng.below(3), 1 + rng.below(3))
     ground = before.ground.mirrored(box.corners())
-    if before.lock_against(box.corners(), ground) is not none { continue }
+    if before.lock_changed_by_ground(box.corners(), ground) is not none { continue }
 
     var board = copy before
     brush.reshape(edit board, box.corners(), ground)
