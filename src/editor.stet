@@ -15,7 +15,7 @@ pub type Editor {
   pub readonly dialog: Dialog? = none,
   pub readonly has_quit: Bool = false,
 }
-  // Only a key changes the map, and drawing the screen can't.
+  // Only a key changes the map, and showing the screen can't.
   claim every pub method except [press] { identical(@app.level, old @app.level) }
 
 pub fn Editor.new(take app: App, take files: Storage) -> Editor {

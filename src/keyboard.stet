@@ -1,4 +1,4 @@
-// Keeps Alt from being read as Esc, which would throw a drawing away.
+// Keeps Alt from being read as Esc, which would throw a sketch away.
 //
 // A terminal sends Alt with a key as Esc and then that key. term_ui reads most of those as Alt, but
 // not Alt-Esc, or Alt with a key that it doesn't know. Both begin with two Escs.

@@ -1,8 +1,8 @@
 // The list beside the map, of what the user can put on it.
 import extra/tui { Frame, Style }
 import ./app { App }
-import ./drawing
 import ./grid { Point }
+import ./picture_view { draw_picture }
 import ./tile_set { Corners, Glyph, Picture, TileSet }
 
 data Item { title: Text, corners: Corners, picture: Picture }
@@ -17,7 +17,7 @@ pub fn draw_palette(edit frame: Frame, app: App) {
     top = (position - first) * height
     if position == selected { frame.put(0, top, "▶", Style { bold: true }) }
     if position < 9 { frame.put(1, top, "{position + 1}", Style { dim: true }) }
-    drawing.draw_picture(edit frame, Point { x: 3, y: top }, app.set(), item.corners, item.picture)
+    draw_picture(edit frame, Point { x: 3, y: top }, app.set(), item.corners, item.picture)
 
     // The title goes over the edge of a picture that's too wide to leave it room.
     left = min(item.picture[0].size + 4, frame.columns - item.title.char_count())

@@ -1,8 +1,8 @@
 // The dialog in which a tile is drawn.
 import extra/term_ui as ui
 import extra/tui { Frame, Style }
-import ./drawing
 import ./grid { Point }
+import ./picture_view { draw_picture }
 import ./sketch { Field, Sketch }
 import ./tile_set { Terrain, TileSet }
 
@@ -39,7 +39,7 @@ fn corner_row(sketch: Sketch, set: TileSet, west: (Field, Terrain), east: (Field
 
 fn draw_centered(edit frame: Frame, sketch: Sketch, set: TileSet) {
   origin = Point { x: (frame.columns - set.columns) / 2, y: 0 }
-  drawing.draw_picture(edit frame, origin, set, sketch.tile.corners, sketch.tile.picture)
+  draw_picture(edit frame, origin, set, sketch.tile.corners, sketch.tile.picture)
   if sketch.field == :picture { frame.cursor = (origin.x + sketch.caret.x, sketch.caret.y) }
 }
 

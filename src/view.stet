@@ -4,9 +4,9 @@ import extra/tui { Style }
 import ./app { App, Tool }
 import ./commands { Mode }
 import ./dialog { Dialog }
-import ./drawing
 import ./editor { Editor }
 import ./keys
+import ./map_view
 import ./palette
 import ./sketch_view
 import ./tile_set { Corners, TileSet }
@@ -31,7 +31,7 @@ fn workspace(edit editor: Editor) {
       set = editor.app.set()
       (width, height) = (max(columns / set.columns, 1), max(rows / set.rows, 1))
       editor.fit_window(width, height)
-      ui.canvas((edit frame) => drawing.draw_map(edit frame, editor.app))
+      ui.canvas((edit frame) => map_view.draw_map(edit frame, editor.app))
     })
 
     sidebar(editor.app)

@@ -1,12 +1,12 @@
-// Draws tiles, and the map that's made of them, on a frame.
-import colors
+// Puts the map on a frame, with its objects, marks and locks, and the cursor over them.
 import extra/tui { Color, Frame, Style }
 import ./app { App }
 import ./board { Spot }
 import ./grid { Area, Point }
 import ./level { Object, footprint }
 import ./pasting
-import ./tile_set { Corners, Glyph, Picture, Terrain, TileSet, Tint }
+import ./picture_view { draw_picture, glyph_style }
+import ./tile_set { Corners, Glyph, Terrain, TileSet }
 
 const mark_style = Style { color: :rgb(255, 255, 255), background: :rgb(200, 20, 130), bold: true }
 
@@ -36,9 +36,7 @@ pub fn draw_map(edit frame: Frame, app: App) {
     }
   }
 
-  var objects = app.level.objects.filter(object => footprint(board, object).overlaps(visible))
-  if app.held_copy() is some(copied) { objects.append(pasting.objects_at(copied, app.cursor)) }
-  draw_objects(edit frame, app, objects, visible)
+  draw_objects(edit frame, app, visible)
 
   // These come after the objects, so that nothing can hide them.
   var signs = Signs {}
@@ -84,25 +82,16 @@ fn on_screen(app: App, cell: Point) -> Point {
   }
 }
 
-// `corners` gives the picture the colors of its ground.
-pub fn draw_picture(
-  edit frame: Frame,
-  origin: Point,
-  set: TileSet,
-  corners: Corners,
-  art: Picture,
-) {
-  for row, glyphs in art {
-    for column, glyph in glyphs {
-      tint = tint_of(set, glyph).over(ground_tint(set, corners, column, row))
-      frame.put(origin.x + column, origin.y + row, "{glyph.char}", style_of(tint))
-    }
+// A preview's objects go over the map's own.
+fn draw_objects(edit frame: Frame, app: App, visible: Area) {
+  board = app.level.board
+  for object in app.level.objects.filter(each => footprint(board, each).overlaps(visible)) {
+    draw_object(edit frame, app, object)
   }
-}
 
-fn draw_objects(edit frame: Frame, app: App, objects: [Object], visible: Area) {
-  for object in objects {
-    if footprint(app.level.board, object).overlaps(visible) { draw_object(edit frame, app, object) }
+  copied = app.held_copy() else return
+  for object in pasting.objects_at(copied, app.cursor) {
+    if footprint(board, object).overlaps(visible) { draw_object(edit frame, app, object) }
   }
 }
 
@@ -114,8 +103,8 @@ fn draw_object(edit frame: Frame, app: App, object: Object) {
     for column, glyph in glyphs {
       cell = object.at.moved(column / set.columns, row / set.rows)
       if glyph == (Glyph { char: ' ' }) or not app.level.board.cells.has(cell) { continue }
-      ground = ground_tint(set, shown_corners(app, cell), column % set.columns, row % set.rows)
-      style = style_of(tint_of(set, glyph).over(ground))
+      corners = shown_corners(app, cell)
+      style = glyph_style(set, glyph, corners, column % set.columns, row % set.rows)
       frame.put(origin.x + column, origin.y + row, "{glyph.char}", style)
     }
   }
@@ -171,30 +160,40 @@ fn Signs.draw_outline(
 }
 
 fn draw_cursor(edit frame: Frame, app: App, signs: Signs) {
-  ink: Color = if app.is_pen_down { :rgb(255, 90, 60) } else { :rgb(255, 255, 255) }
-  style = Style { color: ink, background: :rgb(20, 20, 20), bold: true }
-  area = app.target()
-  first = on_screen(app, Point { x: area.left, y: area.top })
-
-  // A narrow mark has no room between its letters, so the frame goes outside them.
-  inward = if app.set().columns > 2 { 1 } else { -1 }
-  if area.width() == 0 {
-    return signs.draw_around(edit frame, first, '┼', style, inward)
+  target = app.target()
+  if target.width() == 0 {
+    return draw_corner_brush(edit frame, app, signs, target.origin())
   }
 
-  last = on_screen(app, Point { x: area.right, y: area.bottom }).moved(-1, -1)
+  (first, last) = corners_on_screen(app, target)
   if app.mode is :box(_) {
-    signs.draw_outline(edit frame, first, last, ('─', '│'), style)
+    signs.draw_outline(edit frame, first, last, ('─', '│'), cursor_style(app))
   }
 
-  if app.held_copy() is some(copied)
-      and not app.has_just_pasted
-      and pasting.find_refusal(app.level, copied, app.cursor) is not none {
-    return signs.draw_outline(edit frame, first, last, ('╳', '╳'), refused_style)
+  if is_preview_refused(app) {
+    signs.draw_outline(edit frame, first, last, ('╳', '╳'), refused_style)
+  } else {
+    draw_cursor_frame(edit frame, app, signs, target)
   }
+}
+
+// Just after a paste, the objects that it put down are in the way, but that's no news.
+fn is_preview_refused(app: App) -> Bool {
+  app.held_copy() is some(copied)
+    and not app.has_just_pasted
+    and pasting.find_refusal(app.level, copied, app.cursor) is not none
+}
+
+fn draw_corner_brush(edit frame: Frame, app: App, signs: Signs, corner: Point) {
+  signs.draw_around(edit frame, on_screen(app, corner), '┼', cursor_style(app), inward_step(app))
+}
+
+fn draw_cursor_frame(edit frame: Frame, app: App, signs: Signs, target: Area) {
+  (first, last) = corners_on_screen(app, target)
+  (style, inward) = (cursor_style(app), inward_step(app))
 
   // Locks and variants act on the cursor's own cell, so that's shown inside a wide target.
-  if area.width() > 1 or area.height() > 1 {
+  if target.width() > 1 or target.height() > 1 {
     middle = on_screen(app, app.cursor).moved(app.set().columns / 2, app.set().rows / 2)
     signs.draw_around(edit frame, middle, '+', style, -inward)
   }
@@ -205,25 +204,18 @@ fn draw_cursor(edit frame: Frame, app: App, signs: Signs) {
   signs.draw_around(edit frame, first, '┌', style, inward)
 }
 
-// A character has the colors of the terrain at the corner that it's nearest to.
-fn ground_tint(set: TileSet, corners: Corners, column: Int, row: Int) -> Tint {
-  terrain = match (row * 2 < set.rows, column * 2 < set.columns) {
-    (true, true) => corners.north_west
-    (true, false) => corners.north_east
-    (false, true) => corners.south_west
-    (false, false) => corners.south_east
-  }
-
-  set.terrains[terrain].tint
+// Where the top left and bottom right characters of these cells go.
+fn corners_on_screen(app: App, cells: Area) -> (Point, Point) {
+  past = on_screen(app, Point { x: cells.right, y: cells.bottom })
+  (on_screen(app, cells.origin()), past.moved(-1, -1))
 }
 
-fn tint_of(set: TileSet, glyph: Glyph) -> Tint { set.tints[glyph.tint else return Tint {}] }
-
-fn style_of(tint: Tint) -> Style {
-  Style { color: screen_color(tint.ink), background: screen_color(tint.paper) }
+fn cursor_style(app: App) -> Style {
+  ink: Color = if app.is_pen_down { :rgb(255, 90, 60) } else { :rgb(255, 255, 255) }
+  Style { color: ink, background: :rgb(20, 20, 20), bold: true }
 }
 
-fn screen_color(color: colors.Color?) -> Color {
-  given = color else return :usual
-  :rgb(given.red(), given.green(), given.blue())
+// A narrow mark has no room between its letters, so the frame goes outside them.
+fn inward_step(app: App) -> Int {
+  if app.set().columns > 2 { 1 } else { -1 }
 }
