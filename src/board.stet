@@ -222,10 +222,11 @@ pub fn Board.copy_variants(edit self, other: Board, is_wanted: fn(Point) -> Bool
   for y in 0..cells.height {
     invariant cells.is_sealed() and has_copied(cells, self, other, is_wanted, y)
 
-    if @cells.has_same_row(other.cells, y) { continue }
-    cells.update(Area { ..cells.area(), top: y, bottom: y + 1 }, (point, own) => {
+    differing = @cells.differing_part(other.cells, y)
+    if differing.width() == 0 { continue }
+    cells.update(differing, (point, own) => {
       theirs = other.cells.at(point)
-      if own != theirs and @can_copy(other, point) and is_wanted(point) { theirs } else { own }
+      if own != theirs and is_wanted(point) and @can_copy(other, point) { theirs } else { own }
     })
   }
 

@@ -213,17 +213,23 @@ pub spec fn Grid.lies_in<T: Plain + Equal>(self, whole: Grid<T>, origin: Point) 
   }
 }
 
-// This is quick for a row that the two grids still share.
-pub fn Grid.has_same_row<T: Plain + Equal>(self, other: Grid<T>, y: Int) -> Bool {
+// The part of a row from the first point where the grids differ to the last, which may be empty.
+// This is quick for a row that they still share.
+pub fn Grid.differing_part<T: Plain + Equal>(self, other: Grid<T>, y: Int) -> Area {
   require @is_sealed(), other.is_sealed()
-  claim if result {
-    every point: Point {
-      if @has(point) and point.y == y { @at(point) == other.at(point) }
-    }
+  claim result.top == y and result.bottom == y + 1
+  claim every point: Point {
+    if @has(point) and point.y == y and not result.has(point) { @at(point) == other.at(point) }
   }
 
   // Comparing slices notices a shared row. `@rows[y] == other.rows[y]` would read all of it.
-  @rows[y..=y] == other.rows[y..=y]
+  if @rows[y..=y] == other.rows[y..=y] { return Area.at(Point { x: 0, y }, 0, 1) }
+
+  (own, theirs) = (@row(y), other.row(y))
+  var left = 0, right: Int = @width
+  while left < right and own[left] == theirs[left] { left += 1 }
+  while left < right and own[right - 1] == theirs[right - 1] { right -= 1 }
+  Area { left, top: y, right, bottom: y + 1 }
 }
 
 // Puts what `f` returns at each point of `area`, and seals the grid. A row that doesn't change is
@@ -327,6 +333,14 @@ test "an update changes just its area, and leaves the grid sealed" {
   var grid = Grid.filled(3, 2, 1)
   grid.update(Area.at(Point { x: 1, y: 1 }, 2, 1), (point, was) => was + point.x)
   expect grid.is_sealed() and grid.row(0) == [1, 1, 1] and grid.row(1) == [1, 2, 3]
+}
+
+test "the differing part of a row reaches from its first difference to its last" {
+  original = Grid.filled(5, 2, 0)
+  var changed = copy original
+  changed.update(changed.area(), (point, _) => Int(point.y == 1 and point.x % 2 == 1))
+  expect changed.differing_part(original, 0).width() == 0
+  expect changed.differing_part(original, 1) == Area.at(Point { x: 1, y: 1 }, 3, 1)
 }
 
 type Place = Int where 0 <= it < 9
