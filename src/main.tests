@@ -10,7 +10,7 @@ import ./level { Level }
 import ./map_file
 import ./samples { at, disk_with_tiles, example_text, island_text, save_island, set_from }
 import /test/key_codes {
-  alt, backspace, ctrl_c, delete, enter, escape, f1, right, shift_right, shift_tab, tab,
+  alt, backspace, ctrl_c, delete, down, enter, escape, f1, right, shift_right, shift_tab, tab,
 }
 
 with Env = FakeEnv { vars: Map(), arguments: ["my.tiles", "map.json"] },
@@ -97,6 +97,15 @@ test "s saves, and the next run carries on from there" {
   expect run_typing("2 sq") == 0 and saved_terrain() == 'w'
   expect run_typing("lsq") == 0 and saved_terrain() == 'w'
   expect io.read_text("map.json").contains(`{"x":0,"y":0,"tile":`)
+}
+
+const readme: [u8] = embed "../README.md"
+
+test "README.md's first map is saved as it shows" {
+  run_as_written()
+  Env.arguments = ["my.tiles", "pond.json", "--size", "6x3"]
+  expect run_typing("{right}{down}2 {right.repeat(3)}{tab} sq") == 0
+  expect readme.contains(io.read_text("pond.json").lines().map(line => "    {line}\n").join(""))
 }
 
 test "quitting with changes asks first" {
