@@ -188,10 +188,6 @@ pub fn Board.repaint(edit self, area: Area, proposed: Grid<Terrain>) {
       corners_of(@ground, point) == corners_of(old @ground, point)
     }
   } by {
-    prove every corner: Point {
-      if is_corner_of(point, corner) { is_pinned(@cells, corner) or not inside.has(corner) }
-    }
-
     keeps_corners(old @ground, @ground, point)
   }
 

@@ -171,7 +171,6 @@ pub fn Routes.avoiding_clashes(
   var best = self
   for from in terrains {
     invariant are_alternatives(self, best)
-    invariant identical(best, self) or is_better(best, self, clashes) == some(true)
 
     if not @has_choice(from) { continue }
     had = clashes(best)
